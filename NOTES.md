@@ -1,0 +1,37 @@
+# Notes
+
+## Open questions
+The brief leaves these open. Each has the answer that the app gives today.
+
+- **Does an edit close an objection?** No. The brief says that an edit clears signatures, and if it cleared objections too, an author could shake one off by moving a comma.
+- **Who closes an objection?** The checker who raised it. A leader can also set one aside, with a reason that everyone sees, so that someone who has left can't block advice for ever.
+- **Is it the edit or the signature that's "sent from an old screen"?** Both are covered. An edit clears even the signatures that its screen never showed, and a signature for an earlier version is refused.
+- **May one person sign for every trade?** Yes, if they're qualified for each. The second signature is the one that isn't the author's.
+- **May a leader record their own qualifications?** Yes, since in a small club the leader is often the main checker. The register shows everyone who recorded what.
+- **Who may join?** Anyone who can reach the site and has an email address, and they can then read the whole board. The app can't tell that two accounts are one person, so a club that wants to be sure of that should turn on invitations in share/joining.stet.
+- **Should the screens be in German?** They're in English, as the brief is, with each trade's German name beside it.
+
+## Rules that must always hold
+
+### Who may do what
+- A **visitor** sees nothing but the forms for signing in.
+- A **member** reads the whole board and the register of checkers, asks questions and gives advice. They never see anyone's email address.
+- A **checker** is a member who is qualified for a trade today. They sign or object in that trade.
+- A **workshop leader** records qualifications, manages accounts, and can close a question, withdraw advice or set an objection aside. Being a leader doesn't qualify anyone to sign.
+
+### Advice
+1. Advice counts as checked only when every ticked trade has a currently qualified signer and no objection is open.
+2. The asker, like everyone else, sees checked advice first, and everything else is labeled provisional.
+3. Advice always has at least one trade ticked.
+4. Nobody signs their own advice.
+5. Only its author can edit advice, and any edit clears its signatures.
+6. A signature is only for the version that its signer saw.
+7. People sign and object only in their own name, and only in a trade that they're qualified for at that moment.
+8. Only its signer can take back a signature, short of an edit.
+9. An objection has a reason, and is never reworded or erased. Only its checker or a leader can close it, and never the advice's author.
+10. Advice is never erased, and never moves to another question or author.
+11. Once a question has advice, its wording can't change and it can't be deleted, so nothing that was signed ends up under a different problem.
+
+### Qualifications and records
+12. Only a workshop leader records or ends a qualification.
+13. The history of advice and the register's log only ever grow.
