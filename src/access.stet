@@ -1,8 +1,12 @@
 // Who may do what. Queries and mutations get their rows from these functions, and don't test the
 // user themselves.
 import calls
+import server/backend { User }
 import ./records { Question }
+import ./roles
 import ./state { State }
+
+pub fn is_leader(user: User) -> Bool { roles.with_rank(user.role) is :leader }
 
 // Every member may read every question.
 pub fn question(db: State, id: Str) -> Question {

@@ -21,25 +21,23 @@ pub const store_options: saved_state.Options = saved_state.Options {
   members: members.Options {
     token_transport: :cookie,
     names: :confirmed_emails,
-    top_role: Role.admin.rank(),  // so that one who leaves can be removed by another
+    top_role: Role.leader.rank(),  // so that one who leaves can be removed by another
   },
 }
 
 pub State is saved_state.Stored {
   keeps_members = true
   keeps_jobs = true
-  staff_role = Role.staff.rank()  // The lowest rank for an export that takes `Staff`.
+  staff_role = Role.leader.rank()  // The lowest rank for an export that takes `Staff`.
 
   // This runs after every change, and nothing is saved if a rule is broken. Each `proved require`
   // has the prover show that no mutation can break that rule.
   fn rules(before: State, after: State, edit tx: saved_state.Tx) {
     State { names, questions } = after
+    is_leader = tx.role >= Role.leader.rank()
 
     only_own_name = names.all_changes(before.names, (member_id, _, _) => member_id == tx.user_id)
-    tx.guard_rule(
-      "only staff can set someone else's name",
-      only_own_name or tx.role >= Role.staff.rank(),
-    )
+    tx.guard_rule("only a leader can set someone else's name", only_own_name or is_leader)
 
     is_asker = questions.all_new_values(before.questions, it => it.asker_id, id => id == tx.user_id)
     kept_askers = tx.keeps_rule("nobody asks in someone else's name", is_asker)

@@ -24,10 +24,10 @@ fn is_allowed(user_id: Str, role: Role = :member, make_edit: fn(edit State)) -> 
   tx.broken_rule is none
 }
 
-test "only staff can set someone else's name" {
+test "only a leader can set someone else's name" {
   expect is_allowed("ann", db => db.names.put("ann", "Ann"))
   expect not is_allowed("bo", db => db.names.put("ann", "Ann"))
-  expect is_allowed("bo", :staff, db => db.names.put("ann", "Ann"))
+  expect is_allowed("bo", :leader, db => db.names.put("ann", "Ann"))
 }
 
 test "nobody asks in someone else's name" {

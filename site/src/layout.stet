@@ -3,6 +3,8 @@ import avatar { Avatar }
 import drafts
 import icons { Icon }
 import router
+import widgets/dialog
+import widgets/toasts
 import ../../src/account
 import ./sign_in { SignInAgain }
 
@@ -23,8 +25,7 @@ pub view Lobby(children: view()) in Layout { <main class="flow narrow">children(
 
 // Goes around the members' screens.
 pub view Shell(children: view()) in Layout {
-  live name = await Server.account.my_name()
-  live is_staff = await Server.account.is_staff()
+  live me = await Server.account.me()
   live section = router.segments().first() else "questions"
 
   task live { await Server.follow_changes() }
@@ -37,7 +38,7 @@ pub view Shell(children: view()) in Layout {
           <Icon name={icons.messages_square}/>
           "Questions"
         </a>
-        if @is_staff {
+        if @me.is_leader {
           <a href="/people" aria-current={if @section == "people" { "page" }}>
             <Icon name={icons.users}/>
             "People"
@@ -45,8 +46,8 @@ pub view Shell(children: view()) in Layout {
         }
       </nav>
       <a class="row account-link" href="/account" aria-label="Your account">
-        <Avatar name={@name}/>
-        <span class="wide-only">{@name}</span>
+        <Avatar name={@me.name}/>
+        <span class="wide-only">{@me.name}</span>
       </a>
     </header>
     <main class="flow">
@@ -54,6 +55,8 @@ pub view Shell(children: view()) in Layout {
       <drafts.UnsavedDrafts/>
     </main>
   </div>
+  <dialog.ConfirmDialog/>
+  <toasts.ToastList/>
 }
 
 // An input and its label. If what's typed is refused, Stet puts the reason after the label, inside
