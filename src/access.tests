@@ -4,6 +4,7 @@ import server/two_worlds
 import ./account { joined, signed_in }
 import ./main { play }
 import ./people { invited }
+import ./qualifications { qualify }
 
 // This finds each export by itself, and fails if a member can see or change what's another's, or
 // use what's only for leaders. The list has what the whole club shares.
@@ -13,6 +14,7 @@ test "each route keeps users apart" with scenarios {
     :shared("/_calls/account/join"),
     :shared("/_calls/reset/*"),
     :shared("/_calls/board/*"),
+    :shared("/_calls/register/*"),
     :shared("/_calls/thread/*"),
   ])
 }
@@ -38,10 +40,11 @@ fn set_up_users(name: Str) -> Customer {
   (user, signed_out, admin) = (joined(name), joined("old-{name}"), signed_in("admin"))
   expect signed_out.post("/_calls/sign_out", "").status() == 204
   (leaver, leaver_id) = invited("left-{name}", :leader)
+  qualify(name, :wood)
   Customer {
     people: [user],
     staff: [copy admin],
-    staff_only: ["/_calls/people/*"],
+    staff_only: ["/_calls/people/*", "/_calls/qualifications/*"],
     refused: [(signed_out, "/_calls/account/me")],
     leavers: [(leaver, admin.new_call(Server.people.set_disabled(leaver_id, true)))],
   }

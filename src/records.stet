@@ -1,4 +1,7 @@
 // The rows that the server saves. A form shows the message that follows each `where`.
+import json { Json }
+import time
+import ../share/trades { Trade }
 
 pub type UserName = Text
   where not it.is_blank() and it.char_count() <= 100, "Enter a name of up to 100 characters."
@@ -19,3 +22,27 @@ pub type Description = Text
 pub data Problem { title: Title, glider: Glider, description: Description }
 
 pub data Question { asker_id: Text, asked_at: Moment, problem: Problem }
+
+// ## Qualifications
+
+pub type Basis = Text where it.char_count() <= 200, "Keep this to 200 characters."
+
+// One person's right to check one trade. `basis` is what it rests on, such as a course or a
+// license. With no `last_day`, it lasts until a leader ends it.
+pub data Qualification { last_day: time.Date?, basis: Basis = "" }
+
+// A leader sets the whole row, and every member may read it.
+pub Qualification is Json
+
+pub fn Qualification.is_valid_on(self, day: time.Date) -> Bool {
+  if @last_day is some(last_day) { day <= last_day } else { true }
+}
+
+// A leader's change to the register. `qualification` is none if they ended it.
+pub data RegisterEntry {
+  at: Moment,
+  leader_id: Text,
+  person_id: Text,
+  trade: Trade,
+  qualification: Qualification?,
+}

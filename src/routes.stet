@@ -5,7 +5,9 @@ import ./account
 import ./account_mail
 import ./board
 import ./people
+import ./qualifications
 import ./questions
+import ./register
 import ./reset
 import ./state { database }
 import ./thread
@@ -22,7 +24,9 @@ pub fn add(edit router: backend.Router) {
   account.add_routes(edit router)
   board.add_routes(edit router)
   people.add_routes(edit router)
+  qualifications.add_routes(edit router)
   questions.add_routes(edit router)
+  register.add_routes(edit router)
   reset.add_routes(edit router)
   thread.add_routes(edit router)
   backend.add_sign_out(edit router, database)

@@ -1,18 +1,33 @@
 // What the server saves, and the rules that every change has to follow. Rows are held in memory,
 // and each change is synced to a log on disk before the reply is sent.
+import time
 import server/members
 import server/saved_state
 import server/store
-import ./records { Question, UserName }
+import ../share/trades { Trade }
+import ./records { Qualification, Question, RegisterEntry, UserName }
 import ./roles { Role }
 
 // Every member may see all of these rows. Email addresses are kept with the accounts, and not here.
 pub type State {
   pub names: store.Table<Text, UserName> = store.Table(),      // by user id
   pub questions: store.Table<Text, Question> = store.Table(),  // by id, oldest first
+
+  // By user id and trade name.
+  pub qualifications: store.Table<(Text, Text), Qualification> = store.Table(),
+  pub register_log: store.Table<Text, RegisterEntry> = store.Table(),  // by id, oldest first
 }
 
 pub State is store.Tables
+
+pub fn State.is_qualified(self, person_id: Str, trade: Trade, today: time.Date) -> Bool {
+  // The rules and the code both call this, so only this claim would notice a mistake in it.
+  claim result
+    == (@qualifications.row((person_id, trade.name)) is some(held)
+      and not (held.last_day is some(last_day) and last_day < today))
+
+  @qualifications.get((person_id, trade.name))?.is_valid_on(today) else false
+}
 
 pub const database = saved_state.Database<State>.new()
 
@@ -33,7 +48,7 @@ pub State is saved_state.Stored {
   // This runs after every change, and nothing is saved if a rule is broken. Each `proved require`
   // has the prover show that no mutation can break that rule.
   fn rules(before: State, after: State, edit tx: saved_state.Tx) {
-    State { names, questions } = after
+    State { names, questions, qualifications, register_log } = after
     is_leader = tx.role >= Role.leader.rank()
 
     only_own_name = names.all_changes(before.names, (member_id, _, _) => member_id == tx.user_id)
@@ -42,5 +57,13 @@ pub State is saved_state.Stored {
     is_asker = questions.all_new_values(before.questions, it => it.asker_id, id => id == tx.user_id)
     kept_askers = tx.keeps_rule("nobody asks in someone else's name", is_asker)
     proved require kept_askers
+
+    by_leader = qualifications.all_changes(before.qualifications, (_, _, _) => is_leader)
+    kept_register = tx.keeps_rule("only a leader records or ends a qualification", by_leader)
+    proved require kept_register
+
+    log_only_grows = register_log.all_old_rows(before.register_log, _ => false)
+    kept_log = tx.keeps_rule("the register's log only grows", log_only_grows)
+    proved require kept_log
   }
 }

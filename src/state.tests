@@ -4,10 +4,12 @@ import ./questions { problem_titled }
 
 const now = Moment.epoch()
 
-// Ann has asked a question.
+// Ann has asked a question, and Cy checks wood.
 fn sample_state() -> State {
   var sample = State {}
   sample.questions.insert("rib", question_by("ann"))
+  sample.qualifications.insert(("cy", "wood"), open_ended)
+  sample.register_log.insert("1", entry_for("cy"))
   sample
 }
 
@@ -33,4 +35,23 @@ test "only a leader can set someone else's name" {
 test "nobody asks in someone else's name" {
   expect is_allowed("ann", db => db.questions.put("new", question_by("ann")))
   expect not is_allowed("bo", db => db.questions.put("new", question_by("ann")))
+}
+
+const open_ended = Qualification { last_day: none }
+
+test "only a leader records or ends a qualification" {
+  expect is_allowed("lea", :leader, db => db.qualifications.put(("bo", "metal"), open_ended))
+  expect is_allowed("lea", :leader, db => db.qualifications.remove(("cy", "wood")))
+  expect not is_allowed("bo", db => db.qualifications.put(("bo", "metal"), open_ended))
+  expect not is_allowed("bo", db => db.qualifications.remove(("cy", "wood")))
+}
+
+test "the register's log only grows" {
+  expect is_allowed("lea", :leader, db => db.register_log.put("2", entry_for("bo")))
+  expect not is_allowed("lea", :leader, db => db.register_log.put("1", entry_for("bo")))
+  expect not is_allowed("lea", :leader, db => db.register_log.remove("1"))
+}
+
+fn entry_for(person_id: Str) -> RegisterEntry {
+  RegisterEntry { at: now, leader_id: "lea", person_id, trade: :wood, qualification: open_ended }
 }

@@ -75,7 +75,7 @@ action disable(person: Person) {
 
   is_sure = await dialog.confirm(
     "Disable {person.name}'s account?",
-    detail: "They won't be able to sign in. What they wrote stays on the board.",
+    detail: "They won't be able to sign in, and their qualifications end, so their signatures stop counting. What they wrote stays on the board.",
     accept: "Disable",
     is_destructive: true,
   )
