@@ -26,7 +26,6 @@ pub view Lobby(children: view()) in Layout { <main class="flow narrow">children(
 // Goes around the members' screens.
 pub view Shell(children: view()) in Layout {
   live me = await Server.account.me()
-  live section = router.segments().first() else "questions"
 
   task live { await Server.follow_changes() }
 
@@ -34,15 +33,16 @@ pub view Shell(children: view()) in Layout {
     <header>
       <a class="brand" href="/"><Icon name={icons.signature}/>"Second Signature"</a>
       <nav>
-        <a href="/" aria-current={if @section == "questions" { "page" }}>
+        <NavLink href="/" section="questions" label="Questions">
           <Icon name={icons.messages_square}/>
-          "Questions"
-        </a>
+        </NavLink>
+        <NavLink href="/checkers" section="checkers" label="Checkers">
+          <Icon name={icons.stamp}/>
+        </NavLink>
         if @me.is_leader {
-          <a href="/people" aria-current={if @section == "people" { "page" }}>
+          <NavLink href="/people" section="people" label="People">
             <Icon name={icons.users}/>
-            "People"
-          </a>
+          </NavLink>
         }
       </nav>
       <a class="row account-link" href="/account" aria-label="Your account">
@@ -57,6 +57,15 @@ pub view Shell(children: view()) in Layout {
   </div>
   <dialog.ConfirmDialog/>
   <toasts.ToastList/>
+}
+
+// `section` is how its screens' addresses begin, and `children` is its icon.
+view NavLink(href: Href, section: Str, label: Str, children: view()) {
+  live is_current = (router.segments().first() else "questions") == section
+
+  <a href={href} aria-current={if @is_current { "page" }}>
+    children() {label}
+  </a>
 }
 
 // An input and its label. If what's typed is refused, Stet puts the reason after the label, inside

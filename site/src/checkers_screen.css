@@ -1,0 +1,9 @@
+.trade-depths { display: grid; grid-template-columns: repeat(auto-fit, minmax(8.5rem, 1fr)); gap: 0.5rem }
+.trade-depths > div { display: grid; gap: 0.5rem; padding: 0.75rem; border: 1px solid var(--border); border-radius: var(--radius); background: var(--card) }
+.trade-depths dt { font-weight: 600; color: var(--foreground) }
+.trade-depths dd { margin: 0; font-size: 0.875rem }
+
+dt small, .checker-name small { display: block; font-weight: 400; color: var(--muted-foreground) }
+
+.cell { display: flex; align-items: center; width: 100%; min-height: 2.25rem; color: var(--muted-foreground) }
+.cell:not(:hover, :focus-visible) > :global(svg) { opacity: 0.45 }
