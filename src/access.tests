@@ -1,10 +1,12 @@
 import server/access_test { Customer }
-import server/scenarios { anonymous }
+import server/scenarios { TestClient, anonymous }
 import server/two_worlds
 import ./account { joined, signed_in }
+import ./advice { advised, card_of, reword, withdraw_advice }
 import ./main { play }
 import ./people { invited }
 import ./qualifications { qualify }
+import ./questions { asked }
 
 // This finds each export by itself, and fails if a member can see or change what's another's, or
 // use what's only for leaders. The list has what the whole club shares.
@@ -13,6 +15,7 @@ test "each route keeps users apart" with scenarios {
   access_test.run(play, set_up_users, [
     :shared("/_calls/account/join"),
     :shared("/_calls/reset/*"),
+    :shared("/_calls/advice/give"),
     :shared("/_calls/board/*"),
     :shared("/_calls/register/*"),
     :shared("/_calls/thread/*"),
@@ -41,6 +44,7 @@ fn set_up_users(name: Str) -> Customer {
   expect signed_out.post("/_calls/sign_out", "").status() == 204
   (leaver, leaver_id) = invited("left-{name}", :leader)
   qualify(name, :wood)
+  take_part(user, name)
   Customer {
     people: [user],
     staff: [copy admin],
@@ -48,4 +52,13 @@ fn set_up_users(name: Str) -> Customer {
     refused: [(signed_out, "/_calls/account/me")],
     leavers: [(leaver, admin.new_call(Server.people.set_disabled(leaver_id, true)))],
   }
+}
+
+// The test can't make up these calls, so it copies them.
+fn take_part(member: TestClient, name: Str) {
+  question_id = asked(member, "{name}'s rib")
+  kept = advised(member, question_id, [:wood], "{name} would glue it.")
+  reword(member, card_of(member, kept), "{name} would scarf it.")
+  dropped = advised(member, question_id, [:wood], "{name} would tape it.")
+  withdraw_advice(member, card_of(member, dropped))
 }

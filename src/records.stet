@@ -23,6 +23,29 @@ pub data Problem { title: Title, glider: Glider, description: Description }
 
 pub data Question { asker_id: Text, asked_at: Moment, problem: Problem }
 
+// ## Advice
+
+pub type Instructions = Text
+  where not it.is_blank() and it.char_count() <= 10_000,
+    "Write your advice in up to 10,000 characters."
+
+pub type Source = Text where it.char_count() <= 200, "Keep the source to 200 characters."
+pub type Trades = List<Trade> where it.size >= 1, "Tick at least one trade."
+
+// What the author wrote, which is all that a checker signs for.
+pub data Content { text: Instructions, trades: Trades, source: Source = "" }
+
+pub data Advice {
+  question_id: Text,
+  author_id: Text,
+  given_at: Moment,
+  content: Content,
+  version: Int = 1,
+  withdrawn_by: Text? = none,
+}
+
+pub fn Advice.is_withdrawn(self) -> Bool { @withdrawn_by is not none }
+
 // ## Qualifications
 
 pub type Basis = Text where it.char_count() <= 200, "Keep this to 200 characters."

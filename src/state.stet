@@ -5,13 +5,15 @@ import server/members
 import server/saved_state
 import server/store
 import ../share/trades { Trade }
-import ./records { Qualification, Question, RegisterEntry, UserName }
+import ./advice_rules
+import ./records { Advice, Qualification, Question, RegisterEntry, UserName }
 import ./roles { Role }
 
 // Every member may see all of these rows. Email addresses are kept with the accounts, and not here.
 pub type State {
-  pub names: store.Table<Text, UserName> = store.Table(),      // by user id
+  pub names: store.Table<Text, UserName> = store.Table(),  // by user id
   pub questions: store.Table<Text, Question> = store.Table(),  // by id, oldest first
+  pub advice: store.Table<Text, Advice, store.InMemory, AdviceIndexes> = store.Table(),  // by id
 
   // By user id and trade name.
   pub qualifications: store.Table<(Text, Text), Qualification> = store.Table(),
@@ -19,6 +21,17 @@ pub type State {
 }
 
 pub State is store.Tables
+
+pub data AdviceIndexes { question: store.Index<Text> }
+
+pub AdviceIndexes is store.Indexes<Text, Advice> {
+  fn add_keys(edit self, _id: Text, advice: Advice) { @question.add(advice.question_id) }
+}
+
+// Gives a question's advice with its ids, oldest first.
+pub fn State.advice_on(self, question_id: Str) -> List<(Text, Advice)> {
+  @advice.all_with_key(it => it.question, question_id).to_list()
+}
 
 pub fn State.is_qualified(self, person_id: Str, trade: Trade, today: time.Date) -> Bool {
   // The rules and the code both call this, so only this claim would notice a mistake in it.
@@ -48,7 +61,7 @@ pub State is saved_state.Stored {
   // This runs after every change, and nothing is saved if a rule is broken. Each `proved require`
   // has the prover show that no mutation can break that rule.
   fn rules(before: State, after: State, edit tx: saved_state.Tx) {
-    State { names, questions, qualifications, register_log } = after
+    State { names, questions, advice, qualifications, register_log } = after
     is_leader = tx.role >= Role.leader.rank()
 
     only_own_name = names.all_changes(before.names, (member_id, _, _) => member_id == tx.user_id)
@@ -57,6 +70,21 @@ pub State is saved_state.Stored {
     is_asker = questions.all_new_values(before.questions, it => it.asker_id, id => id == tx.user_id)
     kept_askers = tx.keeps_rule("nobody asks in someone else's name", is_asker)
     proved require kept_askers
+
+    in_place = advice.all_changes(
+      before.advice,
+      (_, was, now) => advice_rules.keeps_its_place(was, now, tx.user_id),
+    )
+    kept_places =
+      tx.keeps_rule("advice is never erased, and keeps its author and question", in_place)
+    proved require kept_places
+
+    by_author = advice.all_changes(
+      before.advice,
+      (_, was, now) => advice_rules.only_author_edits(was, now, tx.user_id),
+    )
+    kept_edits = tx.keeps_rule("only its author edits advice, which makes a new version", by_author)
+    proved require kept_edits
 
     by_leader = qualifications.all_changes(before.qualifications, (_, _, _) => is_leader)
     kept_register = tx.keeps_rule("only a leader records or ends a qualification", by_leader)

@@ -1,13 +1,15 @@
 // These tests break each rule in `State.rules` on purpose. The mutations never do, so nothing else
 // would notice if a rule were weakened or removed.
 import ./questions { problem_titled }
+import ./records { Content }
 
 const now = Moment.epoch()
 
-// Ann has asked a question, and Cy checks wood.
+// Ann has asked a question, Bo has answered it, and Cy checks wood.
 fn sample_state() -> State {
   var sample = State {}
   sample.questions.insert("rib", question_by("ann"))
+  sample.advice.insert("scarf", advice_by("bo"))
   sample.qualifications.insert(("cy", "wood"), open_ended)
   sample.register_log.insert("1", entry_for("cy"))
   sample
@@ -15,6 +17,11 @@ fn sample_state() -> State {
 
 fn question_by(asker_id: Str) -> Question {
   Question { asker_id, asked_at: now, problem: problem_titled("Cracked rib") }
+}
+
+fn advice_by(author_id: Str) -> Advice {
+  content = Content { text: "Scarf it.", trades: [:wood, :fabric] }
+  Advice { question_id: "rib", author_id, given_at: now, content }
 }
 
 // Returns whether the rules let `user_id` make this edit to the sample.
@@ -26,6 +33,11 @@ fn is_allowed(user_id: Str, role: Role = :member, make_edit: fn(edit State)) -> 
   tx.broken_rule is none
 }
 
+// The same, for an edit to Bo's advice.
+fn may_change(user_id: Str, role: Role = :member, change: fn(edit Advice)) -> Bool {
+  is_allowed(user_id, role, db => _ = db.advice.update("scarf", advice => change(edit advice)))
+}
+
 test "only a leader can set someone else's name" {
   expect is_allowed("ann", db => db.names.put("ann", "Ann"))
   expect not is_allowed("bo", db => db.names.put("ann", "Ann"))
@@ -35,6 +47,26 @@ test "only a leader can set someone else's name" {
 test "nobody asks in someone else's name" {
   expect is_allowed("ann", db => db.questions.put("new", question_by("ann")))
   expect not is_allowed("bo", db => db.questions.put("new", question_by("ann")))
+}
+
+test "advice is never erased, and keeps its author and question" {
+  expect is_allowed("cy", db => db.advice.put("new", advice_by("cy")))
+  expect not is_allowed("cy", db => db.advice.put("new", advice_by("bo")))
+  expect not is_allowed("bo", :leader, db => db.advice.remove("scarf"))
+  expect not may_change("bo", advice => advice.author_id = "cy")
+  expect not may_change("bo", advice => advice.question_id = "spar")
+}
+
+fn reword(edit advice: Advice) {
+  advice.content.text = "Glue it."
+  advice.version += 1
+}
+
+test "only its author edits advice, which makes a new version" {
+  expect may_change("bo", advice => reword(edit advice))
+  expect not may_change("lea", :leader, advice => reword(edit advice))
+  expect not may_change("bo", advice => advice.content.trades = [:wood])
+  expect not may_change("bo", advice => advice.version = 0)
 }
 
 const open_ended = Qualification { last_day: none }

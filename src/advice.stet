@@ -1,0 +1,61 @@
+// Giving advice, editing it and withdrawing it.
+import calls { Edit, Seen }
+import server/backend { Tx }
+import ../share/trades { Trade }
+import ./access
+import ./records { Advice, Content, Problem }
+import ./state { State }
+
+// The advice as someone saw it when they decided something about it. The number goes up with each
+// edit, so it differs even if the words have been changed and changed back.
+pub data Version { advice_id: Text, number: Int }
+
+pub fn check_version(seen: Seen<Version>, saved: Advice) {
+  claim succeeds == (seen.value.number == saved.version)
+
+  if seen.value.number != saved.version {
+    fail calls.invalid("This advice has been edited since you opened it. Please read it again.")
+      .with_code("changed_elsewhere")
+  }
+}
+
+// `seen` is the question that was answered, which may have been reworded since. Returns the
+// advice's id.
+export mutation give(
+  edit db: State,
+  edit tx: Tx,
+  question_id: Text,
+  seen: Seen<Problem>,
+  content: Content,
+) -> Text {
+  question = access.question(db, question_id)
+  seen.check_unchanged(question.problem, "The question has been reworded. Please read it again.")
+  id = tx.new_id()
+  advice = Advice { question_id, author_id: tx.user_id, given_at: tx.now, content: tidied(content) }
+  db.advice.insert(id, advice)
+  id
+}
+
+// Saving the form as it was isn't an edit.
+export mutation revise(edit db: State, edit tx: Tx, id: Text, change: Edit<Content>) -> Content {
+  saved = access.advice(db, access.actor(tx), id, :revise)
+  content = tidied(change.over(saved.content))
+  if content != saved.content {
+    db.advice.put(id, Advice { ..saved, content, version: saved.version + 1 })
+  }
+
+  content
+}
+
+// Puts the trades in their usual order, so that unticking one and ticking it again changes nothing.
+fn tidied(content: Content) -> Content {
+  Content { ..content, trades: Trade.all.filter(trade => content.trades.has(trade)) }
+}
+
+// The advice stays on the board, since someone may already have followed it.
+export mutation withdraw(edit db: State, edit tx: Tx, seen: Seen<Version>) {
+  id = seen.value.advice_id
+  saved = access.advice(db, access.actor(tx), id, :withdraw)
+  check_version(seen, saved)
+  db.advice.put(id, Advice { ..saved, withdrawn_by: tx.user_id })
+}
