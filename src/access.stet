@@ -4,6 +4,7 @@
 import calls
 import time
 import server/backend { Tx, User }
+import ../share/trades { Trade }
 import ./records { Advice, Question }
 import ./roles
 import ./state { State }
@@ -32,6 +33,10 @@ pub fn actor(tx: Tx) -> Actor {
 
 pub fn is_leader(user: User) -> Bool { roles.with_rank(user.role) is :leader }
 
+pub fn refuse_if(refusal: Str?) {
+  if refusal is some(reason) { fail calls.forbidden(reason) }
+}
+
 // ## Questions
 
 // Every member may read every question.
@@ -46,7 +51,7 @@ pub type AdviceAction = read | revise | withdraw
 // Returns the advice if `who` may do `action` to it.
 pub fn advice(db: State, who: Actor, id: Str, action: AdviceAction) -> Advice {
   saved = db.advice.get(id) else fail calls.not_found("That advice isn't on the board.")
-  if advice_refusal(who, saved, action) is some(reason) { fail calls.forbidden(reason) }
+  refuse_if(advice_refusal(who, saved, action))
   saved
 }
 
@@ -66,4 +71,21 @@ table advice_table(
   :revise   | _    | false | _     => "Only its author can edit advice."
   :withdraw | _    | false | false => "Only its author or a leader can withdraw advice."
   _         | _    | _     | _     => none
+}
+
+// ## Checking
+
+pub fn signing_refusal(db: State, who: Actor, saved: Advice, trade: Trade) -> Text? {
+  if saved.is_withdrawn() { return "That advice has been withdrawn." }
+  if saved.author_id == who.id { return "You can't sign your own advice." }
+  if not saved.content.trades.has(trade) {
+    return "This advice doesn't have {trade.word()} ticked."
+  }
+
+  if not db.is_qualified(who.id, trade, who.today) {
+    return "You aren't currently qualified to check {trade.word()}."
+  }
+
+  if saved.is_signed_by(who.id, trade) { return "You've already signed for {trade.word()}." }
+  none
 }

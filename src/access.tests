@@ -5,8 +5,9 @@ import ./account { joined, signed_in }
 import ./advice { advised, card_of, reword, withdraw_advice }
 import ./main { play }
 import ./people { invited }
-import ./qualifications { qualify }
+import ./qualifications { checker, qualify }
 import ./questions { asked }
+import ./signatures { sign_for }
 
 // This finds each export by itself, and fails if a member can see or change what's another's, or
 // use what's only for leaders. The list has what the whole club shares.
@@ -18,6 +19,7 @@ test "each route keeps users apart" with scenarios {
     :shared("/_calls/advice/give"),
     :shared("/_calls/board/*"),
     :shared("/_calls/register/*"),
+    :shared("/_calls/signatures/sign"),
     :shared("/_calls/thread/*"),
   ])
 }
@@ -43,10 +45,11 @@ fn set_up_users(name: Str) -> Customer {
   (user, signed_out, admin) = (joined(name), joined("old-{name}"), signed_in("admin"))
   expect signed_out.post("/_calls/sign_out", "").status() == 204
   (leaver, leaver_id) = invited("left-{name}", :leader)
-  qualify(name, :wood)
-  take_part(user, name)
+  inspector = checker("inspector-{name}", [:wood])
+  take_part(user, inspector, name)
+  qualify(name, :fabric)
   Customer {
-    people: [user],
+    people: [user, inspector],
     staff: [copy admin],
     staff_only: ["/_calls/people/*", "/_calls/qualifications/*"],
     refused: [(signed_out, "/_calls/account/me")],
@@ -55,10 +58,12 @@ fn set_up_users(name: Str) -> Customer {
 }
 
 // The test can't make up these calls, so it copies them.
-fn take_part(member: TestClient, name: Str) {
+fn take_part(member: TestClient, inspector: TestClient, name: Str) {
   question_id = asked(member, "{name}'s rib")
   kept = advised(member, question_id, [:wood], "{name} would glue it.")
   reword(member, card_of(member, kept), "{name} would scarf it.")
+  sign_for(inspector, kept, :wood)
+  inspector.send(Server.signatures.take_back(kept.id, :wood))
   dropped = advised(member, question_id, [:wood], "{name} would tape it.")
   withdraw_advice(member, card_of(member, dropped))
 }

@@ -36,14 +36,17 @@ export mutation give(
   id
 }
 
-// Saving the form as it was isn't an edit.
+// An edit clears every signature, including any that the author's screen hadn't shown. Saving the
+// form as it was isn't an edit.
 export mutation revise(edit db: State, edit tx: Tx, id: Text, change: Edit<Content>) -> Content {
-  saved = access.advice(db, access.actor(tx), id, :revise)
+  var saved = access.advice(db, access.actor(tx), id, :revise)
   content = tidied(change.over(saved.content))
-  if content != saved.content {
-    db.advice.put(id, Advice { ..saved, content, version: saved.version + 1 })
-  }
+  if content == saved.content { return content }
 
+  saved.content = content
+  saved.version += 1
+  saved.signatures.clear()
+  db.advice.put(id, saved)
   content
 }
 

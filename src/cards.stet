@@ -1,8 +1,11 @@
-// One piece of advice as a member sees it, with what they may do about it.
+// Advice as a member sees it, with what they may do about it.
+import text_search
+import ../share/trades { Trade }
 import ./access { Actor }
 import ./account { name_of }
 import ./advice { Version }
-import ./records { Advice, Content }
+import ./records { Advice, Content, Signature }
+import ./standing { Standing }
 import ./state { State }
 
 pub data Card {
@@ -11,20 +14,71 @@ pub data Card {
   author: Text,
   given_at: Moment,
   content: Content,
+  standing: Standing,
+  slots: List<Slot>,
   withdrawn_by: Text?,
   may_revise: Bool,
   may_withdraw: Bool,
 }
 
+// The place to sign for one ticked trade. `candidates` are the names of those who could.
+pub data Slot {
+  key trade: Trade,
+  is_covered: Bool,
+  stamps: List<Stamp>,
+  candidates: List<Text>,
+  may_sign: Bool,
+}
+
+// A signature. It stays in view once its signer is no longer qualified, but doesn't count.
+pub data Stamp { signer: Text, signed_at: Moment, counts: Bool, is_mine: Bool }
+
+// Gives a question's advice with what's checked first. The rest follows by how close it is to being
+// checked, and ties go to the older.
+pub fn for_question(db: State, viewer: Actor, question_id: Str) -> List<Card> {
+  claim every i in 1..result.size {
+    if result[i].standing is :checked { result[i - 1].standing is :checked }
+  }
+
+  var cards = db.advice_on(question_id).map(((id, saved)) => card(db, viewer, id, saved))
+  cards.sort_by(it => it.slots.count(slot => not slot.is_covered))
+  cards.sort_by(it => Int(it.standing))
+  cards
+}
+
 pub fn card(db: State, viewer: Actor, id: Str, saved: Advice) -> Card {
+  claim result.standing == standing.of(db, saved, viewer.today)
+
   Card {
     id,
     version: Version { advice_id: id, number: saved.version },
     author: name_of(db, saved.author_id),
     given_at: saved.given_at,
     content: saved.content,
+    standing: standing.of(db, saved, viewer.today),
+    slots: saved.content.trades.map(trade => slot(db, viewer, saved, trade)),
     withdrawn_by: saved.withdrawn_by.map(person_id => name_of(db, person_id)),
     may_revise: access.advice_refusal(viewer, saved, :revise) is none,
     may_withdraw: access.advice_refusal(viewer, saved, :withdraw) is none,
+  }
+}
+
+fn slot(db: State, viewer: Actor, saved: Advice, trade: Trade) -> Slot {
+  candidates = standing.candidates(db, saved, trade, viewer.today).map(id => name_of(db, id))
+  Slot {
+    trade,
+    is_covered: standing.is_covered(db, saved, trade, viewer.today),
+    stamps: saved.signatures.filter(it => it.trade == trade).map(it => stamp(db, viewer, it)),
+    candidates: candidates.sorted_by(name => text_search.fold(name)),
+    may_sign: access.signing_refusal(db, viewer, saved, trade) is none,
+  }
+}
+
+fn stamp(db: State, viewer: Actor, signature: Signature) -> Stamp {
+  Stamp {
+    signer: name_of(db, signature.signer_id),
+    signed_at: signature.signed_at,
+    counts: db.is_qualified(signature.signer_id, signature.trade, viewer.today),
+    is_mine: signature.signer_id == viewer.id,
   }
 }

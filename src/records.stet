@@ -35,16 +35,25 @@ pub type Trades = List<Trade> where it.size >= 1, "Tick at least one trade."
 // What the author wrote, which is all that a checker signs for.
 pub data Content { text: Instructions, trades: Trades, source: Source = "" }
 
+pub data Signature { trade: Trade, signer_id: Text, signed_at: Moment }
+
 pub data Advice {
   question_id: Text,
   author_id: Text,
   given_at: Moment,
   content: Content,
   version: Int = 1,
+  signatures: List<Signature> = [],
   withdrawn_by: Text? = none,
 }
+  // Nobody signs their own advice.
+  where signatures.all(it => it.signer_id != author_id)
 
 pub fn Advice.is_withdrawn(self) -> Bool { @withdrawn_by is not none }
+
+pub fn Advice.is_signed_by(self, person_id: Str, trade: Trade) -> Bool {
+  @signatures.any(it => it.signer_id == person_id and it.trade == trade)
+}
 
 // ## Qualifications
 

@@ -10,6 +10,7 @@ import ./qualifications
 import ./questions
 import ./register
 import ./reset
+import ./signatures
 import ./state { database }
 import ./thread
 
@@ -30,6 +31,7 @@ pub fn add(edit router: backend.Router) {
   questions.add_routes(edit router)
   register.add_routes(edit router)
   reset.add_routes(edit router)
+  signatures.add_routes(edit router)
   thread.add_routes(edit router)
   backend.add_sign_out(edit router, database)
   router.background(() => account_mail.send_codes(database))

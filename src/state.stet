@@ -8,6 +8,7 @@ import ../share/trades { Trade }
 import ./advice_rules
 import ./records { Advice, Qualification, Question, RegisterEntry, UserName }
 import ./roles { Role }
+import ./workshop_time
 
 // Every member may see all of these rows. Email addresses are kept with the accounts, and not here.
 pub type State {
@@ -63,6 +64,7 @@ pub State is saved_state.Stored {
   fn rules(before: State, after: State, edit tx: saved_state.Tx) {
     State { names, questions, advice, qualifications, register_log } = after
     is_leader = tx.role >= Role.leader.rank()
+    today = workshop_time.day_of(tx.now)
 
     only_own_name = names.all_changes(before.names, (member_id, _, _) => member_id == tx.user_id)
     tx.guard_rule("only a leader can set someone else's name", only_own_name or is_leader)
@@ -85,6 +87,27 @@ pub State is saved_state.Stored {
     )
     kept_edits = tx.keeps_rule("only its author edits advice, which makes a new version", by_author)
     proved require kept_edits
+
+    is_cleared = advice.all_changes(before.advice, (_, was, now) => {
+      advice_rules.edit_clears_signatures(was, now)
+    })
+
+    kept_cleared = tx.keeps_rule("any edit clears the signatures", is_cleared)
+    proved require kept_cleared
+
+    by_checker = advice.all_changes(before.advice, (_, was, now) => {
+      advice_rules.signers_are_qualified(before, was, now, tx.user_id, today)
+    })
+
+    kept_signers = tx.keeps_rule("people sign as themselves, while qualified", by_checker)
+    proved require kept_signers
+
+    by_signer = advice.all_changes(before.advice, (_, was, now) => {
+      advice_rules.only_signer_takes_back(was, now, tx.user_id)
+    })
+
+    kept_signatures = tx.keeps_rule("only its signer takes back a signature", by_signer)
+    proved require kept_signatures
 
     by_leader = qualifications.all_changes(before.qualifications, (_, _, _) => is_leader)
     kept_register = tx.keeps_rule("only a leader records or ends a qualification", by_leader)

@@ -1,16 +1,22 @@
 // These tests break each rule in `State.rules` on purpose. The mutations never do, so nothing else
 // would notice if a rule were weakened or removed.
 import ./questions { problem_titled }
-import ./records { Content }
+import ./records { Content, Signature }
 
 const now = Moment.epoch()
 
-// Ann has asked a question, Bo has answered it, and Cy checks wood.
+// Ann has asked a question, and Bo has answered it. Cy checks wood, and has signed for it. Di
+// checks fabric, and so did Ed until yesterday.
 fn sample_state() -> State {
   var sample = State {}
   sample.questions.insert("rib", question_by("ann"))
-  sample.advice.insert("scarf", advice_by("bo"))
+  sample.advice.insert("scarf", Advice { ..advice_by("bo"), signatures: [signed("cy", :wood)] })
   sample.qualifications.insert(("cy", "wood"), open_ended)
+  sample.qualifications.insert(("di", "fabric"), open_ended)
+  sample.qualifications.insert(("ed", "fabric"), Qualification {
+    last_day: time.Date.of(1969, 12, 31),
+  })
+
   sample.register_log.insert("1", entry_for("cy"))
   sample
 }
@@ -22,6 +28,10 @@ fn question_by(asker_id: Str) -> Question {
 fn advice_by(author_id: Str) -> Advice {
   content = Content { text: "Scarf it.", trades: [:wood, :fabric] }
   Advice { question_id: "rib", author_id, given_at: now, content }
+}
+
+fn signed(signer_id: Str, trade: Trade) -> Signature {
+  Signature { trade, signer_id, signed_at: now }
 }
 
 // Returns whether the rules let `user_id` make this edit to the sample.
@@ -53,20 +63,47 @@ test "advice is never erased, and keeps its author and question" {
   expect is_allowed("cy", db => db.advice.put("new", advice_by("cy")))
   expect not is_allowed("cy", db => db.advice.put("new", advice_by("bo")))
   expect not is_allowed("bo", :leader, db => db.advice.remove("scarf"))
-  expect not may_change("bo", advice => advice.author_id = "cy")
+  expect not may_change("bo", advice => advice.author_id = "di")
   expect not may_change("bo", advice => advice.question_id = "spar")
 }
 
 fn reword(edit advice: Advice) {
   advice.content.text = "Glue it."
   advice.version += 1
+  advice.signatures.clear()
 }
 
 test "only its author edits advice, which makes a new version" {
   expect may_change("bo", advice => reword(edit advice))
   expect not may_change("lea", :leader, advice => reword(edit advice))
-  expect not may_change("bo", advice => advice.content.trades = [:wood])
+  expect not may_change("bo", advice => {
+    advice.content.trades = [:wood]
+    advice.signatures.clear()
+  })
+
   expect not may_change("bo", advice => advice.version = 0)
+}
+
+test "any edit clears the signatures" {
+  expect not may_change("bo", advice => {
+    advice.content.text = "Glue it."
+    advice.version += 1
+  })
+
+  presigned = Advice { ..advice_by("di"), signatures: [signed("cy", :wood)] }
+  expect not is_allowed("di", db => db.advice.put("new", presigned))
+}
+
+test "people sign as themselves, while qualified" {
+  expect may_change("di", advice => advice.signatures.push(signed("di", :fabric)))
+  expect not may_change("cy", advice => advice.signatures.push(signed("di", :fabric)))
+  expect not may_change("cy", advice => advice.signatures.push(signed("cy", :fabric)))
+  expect not may_change("ed", advice => advice.signatures.push(signed("ed", :fabric)))
+}
+
+test "only its signer takes back a signature" {
+  expect may_change("cy", advice => advice.signatures.clear())
+  expect not may_change(each("bo", "lea"), :leader, advice => advice.signatures.clear())
 }
 
 const open_ended = Qualification { last_day: none }

@@ -15,6 +15,6 @@ export query get(user: User, now: Now, db: State, id: Text) -> Thread {
     problem: question.problem,
     asker: name_of(db, question.asker_id),
     asked_at: question.asked_at,
-    cards: db.advice_on(id).map(((advice_id, advice)) => cards.card(db, viewer, advice_id, advice)),
+    cards: cards.for_question(db, viewer, id),
   }
 }

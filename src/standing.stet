@@ -1,0 +1,46 @@
+// Whether advice counts as checked. That's never saved, but worked out each time it's shown, so it
+// changes as soon as a qualification ends.
+import time
+import ../share/trades { Trade }
+import ./records { Advice }
+import ./state { State }
+
+// These are in the order that advice is shown in. All but the first are provisional.
+pub type Standing = checked | uncovered | withdrawn
+
+pub fn of(db: State, advice: Advice, today: time.Date) -> Standing {
+  spec is_fully_signed = every trade in advice.content.trades {
+    any signature in advice.signatures {
+      signature.trade == trade and db.is_qualified(signature.signer_id, trade, today)
+    }
+  }
+
+  claim (result is :checked) == (is_fully_signed and advice.withdrawn_by is none)
+
+  // Nobody is told that advice is checked on its author's word alone.
+  claim if result is :checked {
+    any signature in advice.signatures { signature.signer_id != advice.author_id }
+  }
+
+  if advice.is_withdrawn() { return :withdrawn }
+  if advice.content.trades.all(trade => is_covered(db, advice, trade, today)) {
+    :checked
+  } else {
+    :uncovered
+  }
+}
+
+pub fn is_covered(db: State, advice: Advice, trade: Trade, today: time.Date) -> Bool {
+  advice.signatures.any(it => it.trade == trade and db.is_qualified(it.signer_id, trade, today))
+}
+
+// The ids of the people who could cover a trade for this advice.
+pub fn candidates(db: State, advice: Advice, trade: Trade, today: time.Date) -> List<Text> {
+  claim every id in result { id != advice.author_id and db.is_qualified(id, trade, today) }
+
+  db.qualifications.all()
+    .keys()
+    .filter(key => key.1 == trade.name)
+    .map(key => key.0)
+    .filter(id => id != advice.author_id and db.is_qualified(id, trade, today))
+}
