@@ -5,7 +5,7 @@ import calls
 import time
 import server/backend { Tx, User }
 import ../share/trades { Trade }
-import ./records { Advice, Question }
+import ./records { Advice, Objection, Question }
 import ./roles
 import ./state { State }
 import ./workshop_time
@@ -87,5 +87,47 @@ pub fn signing_refusal(db: State, who: Actor, saved: Advice, trade: Trade) -> Te
   }
 
   if saved.is_signed_by(who.id, trade) { return "You've already signed for {trade.word()}." }
+  if saved.objections.any(it => it.objector_id == who.id and it.is_open()) {
+    return "Lift your objection before you sign."
+  }
+
   none
+}
+
+pub fn objecting_refusal(db: State, who: Actor, saved: Advice, trade: Trade) -> Text? {
+  if saved.is_withdrawn() { return "That advice has been withdrawn." }
+  if saved.author_id == who.id { return "This is your own advice, so edit it or withdraw it." }
+  if not db.is_qualified(who.id, trade, who.today) {
+    return "You aren't currently qualified to check {trade.word()}."
+  }
+
+  none
+}
+
+pub type ClosingAction = lift | set_aside
+
+pub fn closing_refusal(
+  who: Actor,
+  saved: Advice,
+  objection: Objection,
+  action: ClosingAction,
+) -> Str? {
+  claim if result is none {
+    objection.closing is none
+      and who.id != saved.author_id
+      and (who.id == objection.objector_id or who.is_leader)
+  }
+
+  if saved.is_withdrawn() { return "That advice has been withdrawn." }
+  if not objection.is_open() { return "That objection is already closed." }
+  if saved.author_id == who.id { return "You can't close an objection to your own advice." }
+  closing_table(action, objection.objector_id == who.id, who.is_leader)
+}
+
+table closing_table(action: ClosingAction, is_objector: Bool, is_leader: Bool) -> Str? {
+  :lift      | true  | _     => none
+  :lift      | false | _     => "Only the checker who objected can lift an objection."
+  :set_aside | true  | _     => "This is your own objection, so lift it instead."
+  :set_aside | false | true  => none
+  :set_aside | false | false => "Only a leader can set an objection aside."
 }

@@ -2,8 +2,9 @@ import server/access_test { Customer }
 import server/scenarios { TestClient, anonymous }
 import server/two_worlds
 import ./account { joined, signed_in }
-import ./advice { advised, card_of, reword, withdraw_advice }
+import ./advice { Posted, advised, card_of, reword, withdraw_advice }
 import ./main { play }
+import ./objections { lift_objection, object, overrule }
 import ./people { invited }
 import ./qualifications { checker, qualify }
 import ./questions { asked }
@@ -18,6 +19,7 @@ test "each route keeps users apart" with scenarios {
     :shared("/_calls/reset/*"),
     :shared("/_calls/advice/give"),
     :shared("/_calls/board/*"),
+    :shared("/_calls/objections/raise"),
     :shared("/_calls/register/*"),
     :shared("/_calls/signatures/sign"),
     :shared("/_calls/thread/*"),
@@ -46,24 +48,28 @@ fn set_up_users(name: Str) -> Customer {
   expect signed_out.post("/_calls/sign_out", "").status() == 204
   (leaver, leaver_id) = invited("left-{name}", :leader)
   inspector = checker("inspector-{name}", [:wood])
-  take_part(user, inspector, name)
+  posted = take_part(user, inspector, name)
   qualify(name, :fabric)
+  overrule(admin, posted, 1)
   Customer {
     people: [user, inspector],
     staff: [copy admin],
-    staff_only: ["/_calls/people/*", "/_calls/qualifications/*"],
+    staff_only: ["/_calls/objections/set_aside", "/_calls/people/*", "/_calls/qualifications/*"],
     refused: [(signed_out, "/_calls/account/me")],
     leavers: [(leaver, admin.new_call(Server.people.set_disabled(leaver_id, true)))],
   }
 }
 
 // The test can't make up these calls, so it copies them.
-fn take_part(member: TestClient, inspector: TestClient, name: Str) {
+fn take_part(member: TestClient, inspector: TestClient, name: Str) -> Posted {
   question_id = asked(member, "{name}'s rib")
   kept = advised(member, question_id, [:wood], "{name} would glue it.")
   reword(member, card_of(member, kept), "{name} would scarf it.")
   sign_for(inspector, kept, :wood)
   inspector.send(Server.signatures.take_back(kept.id, :wood))
+  for _ in 0..2 { object(inspector, kept, :wood, "{name} is wrong.") }
+  lift_objection(inspector, kept, 0)
   dropped = advised(member, question_id, [:wood], "{name} would tape it.")
   withdraw_advice(member, card_of(member, dropped))
+  kept
 }

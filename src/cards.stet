@@ -16,9 +16,11 @@ pub data Card {
   content: Content,
   standing: Standing,
   slots: List<Slot>,
+  objections: List<OpenObjection>,
   withdrawn_by: Text?,
   may_revise: Bool,
   may_withdraw: Bool,
+  may_object_in: List<Trade>,
 }
 
 // The place to sign for one ticked trade. `candidates` are the names of those who could.
@@ -32,6 +34,18 @@ pub data Slot {
 
 // A signature. It stays in view once its signer is no longer qualified, but doesn't count.
 pub data Stamp { signer: Text, signed_at: Moment, counts: Bool, is_mine: Bool }
+
+// An objection that's still open. `version` is the one that it was about.
+pub data OpenObjection {
+  key number: Int,
+  trade: Trade,
+  objector: Text,
+  reason: Text,
+  raised_at: Moment,
+  version: Int,
+  may_lift: Bool,
+  may_set_aside: Bool,
+}
 
 // Gives a question's advice with what's checked first. The rest follows by how close it is to being
 // checked, and ties go to the older.
@@ -57,9 +71,11 @@ pub fn card(db: State, viewer: Actor, id: Str, saved: Advice) -> Card {
     content: saved.content,
     standing: standing.of(db, saved, viewer.today),
     slots: saved.content.trades.map(trade => slot(db, viewer, saved, trade)),
+    objections: open_objections(db, viewer, saved),
     withdrawn_by: saved.withdrawn_by.map(person_id => name_of(db, person_id)),
     may_revise: access.advice_refusal(viewer, saved, :revise) is none,
     may_withdraw: access.advice_refusal(viewer, saved, :withdraw) is none,
+    may_object_in: Trade.all.filter(it => access.objecting_refusal(db, viewer, saved, it) is none),
   }
 }
 
@@ -81,4 +97,23 @@ fn stamp(db: State, viewer: Actor, signature: Signature) -> Stamp {
     counts: db.is_qualified(signature.signer_id, signature.trade, viewer.today),
     is_mine: signature.signer_id == viewer.id,
   }
+}
+
+fn open_objections(db: State, viewer: Actor, saved: Advice) -> List<OpenObjection> {
+  var shown = List<OpenObjection>()
+  for number, objection in saved.objections {
+    if not objection.is_open() { continue }
+    shown.push(OpenObjection {
+      number,
+      trade: objection.trade,
+      objector: name_of(db, objection.objector_id),
+      reason: objection.reason,
+      raised_at: objection.raised_at,
+      version: objection.version,
+      may_lift: access.closing_refusal(viewer, saved, objection, :lift) is none,
+      may_set_aside: access.closing_refusal(viewer, saved, objection, :set_aside) is none,
+    })
+  }
+
+  shown
 }

@@ -37,6 +37,25 @@ pub data Content { text: Instructions, trades: Trades, source: Source = "" }
 
 pub data Signature { trade: Trade, signer_id: Text, signed_at: Moment }
 
+pub type Reason = Text
+  where not it.is_blank() and it.char_count() <= 2_000, "Give a reason, in up to 2,000 characters."
+
+// `version` is the one that its checker had read. Their trade needn't be ticked, since leaving it
+// out may be just what's wrong.
+pub data Objection {
+  trade: Trade,
+  objector_id: Text,
+  reason: Reason,
+  raised_at: Moment,
+  version: Int,
+  closing: Closing? = none,
+}
+
+pub fn Objection.is_open(self) -> Bool { @closing is none }
+
+// `overruled_because` is none if the objection's own checker lifted it.
+pub data Closing { closer_id: Text, at: Moment, overruled_because: Reason? }
+
 pub data Advice {
   question_id: Text,
   author_id: Text,
@@ -44,6 +63,7 @@ pub data Advice {
   content: Content,
   version: Int = 1,
   signatures: List<Signature> = [],
+  objections: List<Objection> = [],
   withdrawn_by: Text? = none,
 }
   // Nobody signs their own advice.

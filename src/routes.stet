@@ -5,6 +5,7 @@ import ./account
 import ./account_mail
 import ./advice
 import ./board
+import ./objections
 import ./people
 import ./qualifications
 import ./questions
@@ -26,6 +27,7 @@ pub fn add(edit router: backend.Router) {
   account.add_routes(edit router)
   advice.add_routes(edit router)
   board.add_routes(edit router)
+  objections.add_routes(edit router)
   people.add_routes(edit router)
   qualifications.add_routes(edit router)
   questions.add_routes(edit router)

@@ -6,7 +6,7 @@ import ./records { Advice }
 import ./state { State }
 
 // These are in the order that advice is shown in. All but the first are provisional.
-pub type Standing = checked | uncovered | withdrawn
+pub type Standing = checked | uncovered | objected | withdrawn
 
 pub fn of(db: State, advice: Advice, today: time.Date) -> Standing {
   spec is_fully_signed = every trade in advice.content.trades {
@@ -15,7 +15,8 @@ pub fn of(db: State, advice: Advice, today: time.Date) -> Standing {
     }
   }
 
-  claim (result is :checked) == (is_fully_signed and advice.withdrawn_by is none)
+  spec is_unopposed = every objection in advice.objections { objection.closing is not none }
+  claim (result is :checked) == (is_fully_signed and is_unopposed and advice.withdrawn_by is none)
 
   // Nobody is told that advice is checked on its author's word alone.
   claim if result is :checked {
@@ -23,6 +24,7 @@ pub fn of(db: State, advice: Advice, today: time.Date) -> Standing {
   }
 
   if advice.is_withdrawn() { return :withdrawn }
+  if advice.objections.any(it => it.is_open()) { return :objected }
   if advice.content.trades.all(trade => is_covered(db, advice, trade, today)) {
     :checked
   } else {

@@ -109,6 +109,23 @@ pub State is saved_state.Stored {
     kept_signatures = tx.keeps_rule("only its signer takes back a signature", by_signer)
     proved require kept_signatures
 
+    by_objector = advice.all_changes(before.advice, (_, was, now) => {
+      advice_rules.objectors_are_qualified(before, was, now, tx.user_id, today)
+    })
+
+    kept_objectors = tx.keeps_rule("people object as themselves, while qualified", by_objector)
+    proved require kept_objectors
+
+    only_closed = advice.all_changes(before.advice, (_, was, now) => {
+      advice_rules.objections_stay(was, now, tx.user_id, is_leader)
+    })
+
+    kept_objections = tx.keeps_rule(
+      "an objection is only ever closed, by its checker or a leader, and never by the author",
+      only_closed,
+    )
+    proved require kept_objections
+
     by_leader = qualifications.all_changes(before.qualifications, (_, _, _) => is_leader)
     kept_register = tx.keeps_rule("only a leader records or ends a qualification", by_leader)
     proved require kept_register

@@ -1,16 +1,21 @@
 // These tests break each rule in `State.rules` on purpose. The mutations never do, so nothing else
 // would notice if a rule were weakened or removed.
 import ./questions { problem_titled }
-import ./records { Content, Signature }
+import ./records { Closing, Content, Objection, Signature }
 
 const now = Moment.epoch()
 
 // Ann has asked a question, and Bo has answered it. Cy checks wood, and has signed for it. Di
-// checks fabric, and so did Ed until yesterday.
+// checks fabric, and has objected. Ed checked fabric until yesterday.
 fn sample_state() -> State {
   var sample = State {}
   sample.questions.insert("rib", question_by("ann"))
-  sample.advice.insert("scarf", Advice { ..advice_by("bo"), signatures: [signed("cy", :wood)] })
+  sample.advice.insert("scarf", Advice {
+    ..advice_by("bo"),
+    signatures: [signed("cy", :wood)],
+    objections: [objection_by("di")],
+  })
+
   sample.qualifications.insert(("cy", "wood"), open_ended)
   sample.qualifications.insert(("di", "fabric"), open_ended)
   sample.qualifications.insert(("ed", "fabric"), Qualification {
@@ -32,6 +37,10 @@ fn advice_by(author_id: Str) -> Advice {
 
 fn signed(signer_id: Str, trade: Trade) -> Signature {
   Signature { trade, signer_id, signed_at: now }
+}
+
+fn objection_by(objector_id: Str) -> Objection {
+  Objection { trade: :fabric, objector_id, reason: "Too small.", raised_at: now, version: 1 }
 }
 
 // Returns whether the rules let `user_id` make this edit to the sample.
@@ -104,6 +113,24 @@ test "people sign as themselves, while qualified" {
 test "only its signer takes back a signature" {
   expect may_change("cy", advice => advice.signatures.clear())
   expect not may_change(each("bo", "lea"), :leader, advice => advice.signatures.clear())
+}
+
+test "people object as themselves, while qualified" {
+  expect may_change("di", advice => advice.objections.push(objection_by("di")))
+  expect not may_change("cy", advice => advice.objections.push(objection_by(each("cy", "di"))))
+  expect not may_change("ed", advice => advice.objections.push(objection_by("ed")))
+}
+
+fn may_close(user_id: Str, role: Role = :member) -> Bool {
+  closing = Closing { closer_id: user_id, at: now, overruled_because: none }
+  may_change(user_id, role, advice => advice.objections[0].closing = closing)
+}
+
+test "an objection is only ever closed, by its checker or a leader, and never by the author" {
+  expect may_close("di") and may_close("lea", :leader)
+  expect not may_close("cy") and not may_close("bo", :leader)
+  expect not may_change("di", advice => advice.objections.clear())
+  expect not may_change("di", advice => advice.objections[0].reason = "Fine.")
 }
 
 const open_ended = Qualification { last_day: none }

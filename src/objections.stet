@@ -1,0 +1,77 @@
+// Objecting to advice, and closing an objection.
+import calls { Seen }
+import server/backend { Staff, Tx }
+import ../share/trades { Trade }
+import ./access
+import ./advice { Version }
+import ./advice_rules
+import ./records { Advice, Closing, Objection, Reason }
+import ./state { State }
+
+// A doubt is worth keeping even if it comes from an old screen, so this isn't refused after an
+// edit. The objection says which version it was about.
+export mutation raise(edit db: State, edit tx: Tx, seen: Version, trade: Trade, reason: Reason) {
+  (who, id) = (access.actor(tx), seen.advice_id)
+  var saved = access.advice(db, who, id, :read)
+  access.refuse_if(access.objecting_refusal(db, who, saved, trade))
+  if not (1 <= seen.number <= saved.version) { fail calls.invalid("There's no such version.") }
+
+  objection = Objection {
+    trade,
+    objector_id: who.id,
+    reason,
+    raised_at: tx.now,
+    version: seen.number,
+  }
+
+  saved.objections.push(objection)
+
+  // Otherwise their signature would count again if a leader set the objection aside.
+  saved.signatures.retain(it => it.signer_id != who.id)
+  db.advice.put(id, saved)
+}
+
+// For the checker who raised it, once they're satisfied. `number` is its place in the advice's
+// list.
+export mutation lift(edit db: State, edit tx: Tx, seen: Seen<Version>, number: Int) {
+  close(edit db, edit tx, seen, number, overruled_because: none)
+}
+
+// For a leader, who has to say why.
+export mutation set_aside(
+  _: Staff,
+  edit db: State,
+  edit tx: Tx,
+  seen: Seen<Version>,
+  number: Int,
+  reason: Reason,
+) {
+  close(edit db, edit tx, seen, number, overruled_because: reason)
+}
+
+fn close(
+  edit db: State,
+  edit tx: Tx,
+  seen: Seen<Version>,
+  number: Int,
+  overruled_because: Reason?,
+) {
+  (who, id) = (access.actor(tx), seen.value.advice_id)
+  var saved = access.advice(db, who, id, :read)
+  objection = saved.objections.get(number) else fail calls.not_found("There's no such objection.")
+  how: access.ClosingAction = if overruled_because is none { :lift } else { :set_aside }
+  access.refuse_if(access.closing_refusal(who, saved, objection, how))
+  advice.check_version(seen, saved)
+
+  spec was = saved
+  saved.objections[number].closing = Closing {
+    closer_id: tx.user_id,
+    at: tx.now,
+    overruled_because,
+  }
+
+  // The proof of the rule about objections needs this step.
+  prove advice_rules.objections_stay(was, saved, tx.user_id, who.is_leader)
+
+  db.advice.put(id, saved)
+}

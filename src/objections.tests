@@ -1,0 +1,127 @@
+import tasks
+import server/scenarios { TestClient }
+import ./account { joined, signed_in }
+import ./advice { Posted, advised, card_of, reword, withdraw_advice }
+import ./main { play }
+import ./qualifications { checker, disqualify }
+import ./questions { asked }
+import ./signatures { sign_for, sign_seen }
+
+with scenarios
+
+pub fn object(member: TestClient, posted: Posted, trade: Trade, reason: Str = "Too steep.") {
+  member.send(Server.objections.raise(card_of(member, posted).version, trade, reason))
+}
+
+pub fn lift_objection(member: TestClient, posted: Posted, number: Int = 0) {
+  member.send(Server.objections.lift(Seen.of(card_of(member, posted).version), number))
+}
+
+pub fn overrule(member: TestClient, posted: Posted, number: Int = 0) {
+  seen = Seen.of(card_of(member, posted).version)
+  member.send(Server.objections.set_aside(seen, number, "The manual allows it."))
+}
+
+test "signed advice is provisional until every objection has been closed" {
+  play(() => {
+    (bo, cy, di) = (joined("bo"), checker("cy", [:wood]), checker("di", [:wood, :fabric]))
+    posted = advised(bo, asked(bo), [:wood])
+    sign_for(cy, posted, :wood)
+    object(di, posted, :wood)
+    object(di, posted, :fabric, "This cuts the fabric, which isn't ticked.")
+    expect card_of(bo, posted).standing is :objected
+    lift_objection(di, posted, 1)
+    expect card_of(bo, posted).standing is :objected
+    overrule(signed_in("admin"), posted, 0)
+    expect card_of(bo, posted).standing is :checked
+  })
+}
+
+test "an objection outlasts an edit, and its checker's qualification" {
+  play(() => {
+    (bo, cy, di) = (joined("bo"), checker("cy", [:wood]), checker("di", [:wood]))
+    posted = advised(bo, asked(bo), [:wood])
+    object(di, posted, :wood)
+    reword(bo, card_of(bo, posted), "Scarf it at 1:20.")
+    sign_for(cy, posted, :wood)
+    disqualify("di", :wood)
+    expect card_of(bo, posted).standing is :objected
+  })
+}
+
+test "a checker never has a signature beside their own open objection" {
+  play(() => {
+    (bo, cy) = (joined("bo"), checker("cy", [:wood]))
+    posted = advised(bo, asked(bo), [:wood])
+    sign_for(cy, posted, :wood)
+    object(cy, posted, :wood)
+    expect not card_of(cy, posted).slots[0].may_sign
+    expect sign_for(cy, posted, :wood) fails e
+      and e.message == "Lift your objection before you sign."
+    overrule(signed_in("admin"), posted)
+    expect card_of(bo, posted).standing is :uncovered
+  })
+}
+
+test "only a checker objects, in a trade of theirs, to someone else's advice" {
+  play(() => {
+    (ann, bo, cy) = (joined("ann"), checker("bo", [:wood]), checker("cy", [:fabric]))
+    posted = advised(bo, asked(ann), [:wood])
+    expect [copy ann, copy bo, copy cy].map(it => card_of(it, posted).may_object_in)
+      == [[], [], [:fabric]]
+    for member in [ann, copy bo, copy cy] {
+      expect object(member, posted, :wood) fails e and e.kind is :forbidden
+    }
+
+    withdraw_advice(bo, card_of(bo, posted))
+    expect object(cy, posted, :fabric) fails e and e.message == "That advice has been withdrawn."
+  })
+}
+
+test "another checker can't close an objection, and nor can the author, even as a leader" {
+  play(() => {
+    (leader, cy, di) = (signed_in("admin"), checker("cy", [:wood]), checker("di", [:wood]))
+    posted = advised(leader, asked(leader), [:wood])
+    object(cy, posted, :wood)
+    for member in [leader, di] {
+      shown = copy card_of(member, posted).objections[0]
+      expect not shown.may_lift and not shown.may_set_aside
+      expect lift_objection(member, posted) fails e and e.kind is :forbidden
+      expect overrule(member, posted) fails e and e.kind is :forbidden
+    }
+
+    expect lift_objection(cy, posted, each(-1, 1)) fails e and e.kind is :not_found
+    lift_objection(cy, posted)
+    expect lift_objection(cy, posted) fails e and e.message == "That objection is already closed."
+  })
+}
+
+test "an old screen can raise an objection, but can't close one" {
+  play(() => {
+    (bo, cy) = (joined("bo"), checker("cy", [:wood]))
+    posted = advised(bo, asked(bo), [:wood])
+    old_screen = card_of(cy, posted).version
+    reword(bo, card_of(bo, posted), "Glue it.")
+    cy.send(Server.objections.raise(old_screen, :wood, "Too steep."))
+    expect card_of(bo, posted).objections[0].version == 1
+    expect cy.send(Server.objections.lift(Seen.of(old_screen), 0)) fails e
+      and e.code == "changed_elsewhere"
+
+    made_up = Version { ..old_screen, number: each(0, 3) }
+    expect cy.send(Server.objections.raise(made_up, :wood, "No.")) fails e and e.kind is :invalid
+  })
+}
+
+test "when a signature and an objection race, both are kept" {
+  play(() => {
+    (bo, cy, di) = (joined("bo"), checker("cy", [:wood]), checker("di", [:wood]))
+    posted = advised(bo, asked(bo), [:wood])
+    simulate(only: [], () => {
+      _ = tasks.map_index(2, i => {
+        if i == 0 { sign_for(cy, posted, :wood) } else { object(di, posted, :wood) }
+      })
+    })
+
+    expect card_of(bo, posted).standing is :objected and card_of(bo, posted).slots[0].is_covered
+  })
+}
