@@ -18,3 +18,5 @@ h1 { overflow-wrap: anywhere }
 fieldset[name=code] { display: contents }
 
 .account-link { color: inherit; text-decoration: none; --gap: 0.5rem }
+
+@media print { .no-print { display: none } }

@@ -1,0 +1,86 @@
+// One piece of advice: how it stands, what it says, and who has signed for it.
+import avatar { Avatar }
+import calls
+import icons { Icon }
+import locale
+import widgets/dialog
+import ../../src/advice
+import ../../src/cards { Card }
+import ./advice_forms { AdviceEditor }
+import ./badges { StandingBadge }
+import ./sign_off { SignOff }
+
+pub view AdviceCard(card: Card) {
+  var is_editing = false
+
+  <article class="advice is-{card.standing.name}" aria-label="{card.author}'s advice" tabindex="-1">
+    <header>
+      <StandingBadge standing={card.standing}/>
+      <p class="verdict">{verdict(card)}</p>
+    </header>
+    <div class="body stack">
+      <Byline card={card}/>
+      if @is_editing {
+        <AdviceEditor card={card} on.close={@is_editing = false}/>
+      } else {
+        <p class="written">{card.content.text}</p>
+        if not card.content.source.is_blank() {
+          <p class="source muted"><Icon name={icons.book_open}/>{card.content.source}</p>
+        }
+      }
+      <SignOff card={card}/>
+      if not @is_editing { <Buttons card={card} on.edit={@is_editing = true}/> }
+    </div>
+  </article>
+}
+
+// Says why the advice is checked, or all that still stands in its way.
+fn verdict(card: Card) -> Text {
+  if card.withdrawn_by is some(name) { return "Withdrawn by {name}. Don't follow it." }
+  if card.standing is :checked { return "Signed for every trade, with no open objection." }
+
+  var reasons = List<Text>()
+  if not card.objections.is_empty() {
+    reasons.push("{card.objections.size.with_noun("objection is", "objections are")} open.")
+  }
+
+  uncovered = card.slots.filter(slot => not slot.is_covered).map(slot => slot.trade.word())
+  if not uncovered.is_empty() { reasons.push("Not yet covered: {locale.list(uncovered)}.") }
+  reasons.join(" ")
+}
+
+view Byline(card: Card) {
+  <p class="byline">
+    <Avatar name={card.author}/>
+    <strong>{card.author}</strong>
+    <span class="muted">
+      {locale.moment_date(card.given_at)}
+      if card.version.number > 1 { " · version {card.version.number}" }
+    </span>
+  </p>
+}
+
+view Buttons(card: Card, on.edit) {
+  live decision = calls.deciding_on(card.version)
+
+  action withdraw() {
+    skip if running
+
+    is_sure = await dialog.confirm(
+      "Withdraw this advice?",
+      detail: "It stays on the board, marked as withdrawn. This can't be undone.",
+      accept: "Withdraw for good",
+      is_destructive: true,
+    )
+    if is_sure { await Server.advice.withdraw(@decision.seen) }
+  }
+
+  <footer class="row no-print">
+    if card.may_revise {
+      <button class="ghost small" on.click={on.edit()}><Icon name={icons.pencil}/>"Edit"</button>
+    }
+    if card.may_withdraw {
+      <button class="ghost small" on.click={withdraw()}><Icon name={icons.ban}/>"Withdraw"</button>
+    }
+  </footer>
+}

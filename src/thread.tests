@@ -1,0 +1,134 @@
+// What the screen of one question shows, and what people do on it.
+import test_tabs { BrowserTab, css }
+import server/scenarios { TestClient, becomes_true, wait }
+import ./account { joined }
+import ./advice { Posted, advised, card_of, reword, withdraw_advice }
+import ./main { play }
+import ./objections { object }
+import ./qualifications { checker, qualify }
+import ./questions { asked }
+import ./signatures { sign_for }
+
+with scenarios
+
+pub fn open_thread(member: TestClient, posted: Posted) -> BrowserTab {
+  member.open_tab("/questions/{posted.question_id}")
+}
+
+pub fn labels(tab: BrowserTab) -> List<Text> { tab.texts(css("article > header .badge")) }
+pub fn verdicts(tab: BrowserTab) -> List<Text> { tab.texts(css(".verdict")) }
+
+test "the asker sees checked advice first, and everything else is labeled provisional"
+    with test_tabs {
+  play(() => {
+    (ann, bo, cy) = (joined("ann"), joined("bo"), checker("cy", [:wood, :fabric]))
+    rib = asked(ann)
+    withdrawn = advised(bo, rib, [:wood], "Tape it.")
+    sign_for(cy, withdrawn, :wood)
+    withdraw_advice(bo, card_of(bo, withdrawn))
+    object(cy, advised(bo, rib, [:wood], "Nail it."), :wood)
+    _ = advised(bo, rib, [:wood, :fabric], "Replace it.")
+    sign_for(cy, advised(bo, rib, [:wood, :fabric], "Patch it."), :wood)
+    sign_for(cy, advised(bo, rib, [:wood], "Scarf it."), :wood)
+
+    tab = open_thread(ann, withdrawn)
+    expect tab.texts(css("h2, article .written"))[..7] == [
+      "Checked advice", "Scarf it.", "Provisional advice", "Patch it.", "Replace it.", "Nail it.",
+      "Tape it.",
+    ]
+    expect labels(tab) == ["Checked", "Provisional", "Provisional", "Provisional", "Provisional"]
+    expect verdicts(tab) == [
+      "Signed for every trade, with no open objection.",
+      "Not yet covered: fabric.",
+      "Not yet covered: wood and fabric.",
+      "1 objection is open. Not yet covered: wood.",
+      "Withdrawn by bo. Don't follow it.",
+    ]
+  })
+}
+
+test "an uncovered trade names who could sign, which is never the author or a lapsed checker"
+    with test_tabs {
+  play(() => {
+    (bo, _, _) = (checker("bo", [:wood, :fabric]), checker("di", [:wood]), checker("cy", [:wood]))
+    qualify("di", :fabric, until: "2027-03-01")
+    wait(24h)
+    tab = open_thread(bo, advised(bo, asked(bo), [:wood, :fabric]))
+    expect tab.texts(css(".candidates")) == [
+      "Uncovered. cy or di could sign.",
+      "Uncovered, and nobody can sign. Ask the workshop leader.",
+    ]
+    expect not tab.is_visible("Sign for wood")
+  })
+}
+
+test "advice is given, signed and edited, while the asker watches" with test_tabs {
+  play(() => {
+    (ann, bo, cy) = (joined("ann"), joined("bo"), checker("cy", [:wood]))
+    address = "/questions/{asked(ann)}"
+    (asker, author) = (ann.open_tab(address), bo.open_tab(address))
+    author.type("How would you repair it?", "Scarf it.")
+    author.click("Post advice")
+    expect author.is_visible("Tick at least one trade.")
+    author.click("Wood")
+    author.set_network(:lost_reply(1))
+    author.click("Post advice")
+    wait(10s)
+    expect labels(asker) == ["Provisional"] and author.value("How would you repair it?") == ""
+
+    signer = cy.open_tab(address)
+    signer.click("Sign for wood")
+    signer.click("Sign")
+    expect becomes_true(5s, () => labels(asker) == ["Checked"] and labels(author) == ["Checked"])
+    expect asker.texts(css(".stamp strong, .stamp small")) == ["cy", "Signed 1 Mar 2027"]
+
+    author.click("Edit")
+    expect author.has_text(css(".editor"), "Any change clears 1 signature,")
+    author.type("Your advice", "Scarf it at 1:15.")
+    author.click("Save")
+    expect becomes_true(5s, () => labels(asker) == ["Provisional"])
+    expect asker.count(css(".stamp")) == 0 and asker.is_visible("1 Mar 2027 · version 2")
+  })
+}
+
+test "a checker is stopped if the advice changes while they're confirming" with test_tabs {
+  play(() => {
+    (bo, cy) = (joined("bo"), checker("cy", [:wood]))
+    posted = advised(bo, asked(bo), [:wood])
+    tab = open_thread(cy, posted)
+    tab.click("Sign for wood")
+    reword(bo, card_of(bo, posted), "Glue it.")
+    wait(each(0s, 5s))  // The edit has reached their screen, or it hasn't yet.
+    tab.click("Sign")
+    expect tab.has_text(css("#notices"), "since") and tab.is_visible("Glue it.")
+    expect card_of(bo, posted).standing is :uncovered
+  })
+}
+
+test "an open screen stops saying Checked when the signer's last day ends" with test_tabs {
+  play(() => {
+    (bo, cy) = (joined("bo"), joined("cy"))
+    qualify("cy", :wood, until: "2027-03-01")
+    posted = advised(bo, asked(bo), [:wood])
+    sign_for(cy, posted, :wood)
+    wait(13h + 58m)
+    tab = open_thread(bo, posted)
+    expect labels(tab) == ["Checked"]
+    wait(3m)
+    expect labels(tab) == ["Provisional"] and tab.is_visible("No longer qualified")
+  })
+}
+
+test "a checker takes back a signature, and the author withdraws the advice" with test_tabs {
+  play(() => {
+    (bo, cy) = (joined("bo"), checker("cy", [:wood]))
+    posted = advised(bo, asked(bo), [:wood])
+    sign_for(cy, posted, :wood)
+    open_thread(cy, posted).click("Take back my signature for wood")
+    tab = open_thread(bo, posted)
+    expect verdicts(tab) == ["Not yet covered: wood."]
+    tab.click("Withdraw")
+    tab.click("Withdraw for good")
+    expect verdicts(tab) == ["Withdrawn by bo. Don't follow it."] and not tab.is_visible("Edit")
+  })
+}
