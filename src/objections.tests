@@ -1,11 +1,13 @@
 import tasks
-import server/scenarios { TestClient }
+import test_tabs { css }
+import server/scenarios { TestClient, wait }
 import ./account { joined, signed_in }
 import ./advice { Posted, advised, card_of, reword, withdraw_advice }
 import ./main { play }
 import ./qualifications { checker, disqualify }
 import ./questions { asked }
 import ./signatures { sign_for, sign_seen }
+import ./thread { labels, open_thread, verdicts }
 
 with scenarios
 
@@ -123,5 +125,58 @@ test "when a signature and an objection race, both are kept" {
     })
 
     expect card_of(bo, posted).standing is :objected and card_of(bo, posted).slots[0].is_covered
+  })
+}
+
+// ## Through the page
+
+test "a checker objects, sees the advice edited, lifts the objection and signs" with test_tabs {
+  play(() => {
+    (bo, cy) = (joined("bo"), checker("cy", [:wood, :fabric]))
+    posted = advised(bo, asked(bo), [:fabric])
+    tab = open_thread(cy, posted)
+    tab.click("Object")
+    expect tab.texts(css("option")) == ["Fabric", "Wood (not ticked)"]
+    tab.type("What's wrong or missing?", " ")
+    tab.click("Raise objection")
+    expect tab.is_visible("Give a reason, in up to 2,000 characters.")
+
+    tab.type("What's wrong or missing?", "The overlap is too small.")
+    reword(bo, card_of(bo, posted), "Overlap it by 50 mm.")
+    wait(5s)
+    tab.click("Raise objection")
+    expect tab.texts(css(".objection > :not(button)")) == [
+      "cy objects",
+      "The overlap is too small.",
+      "Fabric · 1 Mar 2027 · about version 1, which has since been edited",
+    ]
+
+    tab.click("Lift my objection")
+    tab.click("Lift it")
+
+    // The edit came while this screen was open, so the first signature is stopped to say so.
+    tab.click("Sign for fabric")
+    tab.click("Sign")
+    expect tab.has_text(css("#notices"), "has changed since") and labels(tab) == ["Provisional"]
+    tab.click("Sign for fabric")
+    tab.click("Sign")
+    expect labels(tab) == ["Checked"]
+  })
+}
+
+test "a leader sets one of two objections aside, with a reason" with test_tabs {
+  play(() => {
+    (bo, cy, di) = (joined("bo"), checker("cy", [:wood]), checker("di", [:wood]))
+    posted = advised(bo, asked(bo), [:wood])
+    sign_for(di, posted, :wood)
+    object(cy, posted, :wood, "Too steep.")
+    object(cy, posted, :wood, "Wrong glue.")
+    tab = open_thread(signed_in("admin"), posted)
+    expect verdicts(tab) == ["2 objections are open."]
+    tab.click(css(".objection:nth-of-type(2) button"))
+    tab.type("Why doesn't it apply?", "The manual names that glue.")
+    tab.click("Set it aside")
+    expect verdicts(tab) == ["1 objection is open."]
+    expect tab.texts(css(".objection .written")) == ["Too steep."]
   })
 }

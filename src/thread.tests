@@ -32,7 +32,7 @@ test "the asker sees checked advice first, and everything else is labeled provis
     sign_for(cy, advised(bo, rib, [:wood], "Scarf it."), :wood)
 
     tab = open_thread(ann, withdrawn)
-    expect tab.texts(css("h2, article .written"))[..7] == [
+    expect tab.texts(css("h2, article .body > .written"))[..7] == [
       "Checked advice", "Scarf it.", "Provisional advice", "Patch it.", "Replace it.", "Nail it.",
       "Tape it.",
     ]

@@ -8,6 +8,7 @@ import ../../src/advice
 import ../../src/cards { Card }
 import ./advice_forms { AdviceEditor }
 import ./badges { StandingBadge }
+import ./objection_views { ObjectionDialog, ObjectionNote }
 import ./sign_off { SignOff }
 
 pub view AdviceCard(card: Card) {
@@ -28,6 +29,7 @@ pub view AdviceCard(card: Card) {
           <p class="source muted"><Icon name={icons.book_open}/>{card.content.source}</p>
         }
       }
+      for objection in card.objections { <ObjectionNote card={card} objection={objection}/> }
       <SignOff card={card}/>
       if not @is_editing { <Buttons card={card} on.edit={@is_editing = true}/> }
     </div>
@@ -62,6 +64,7 @@ view Byline(card: Card) {
 
 view Buttons(card: Card, on.edit) {
   live decision = calls.deciding_on(card.version)
+  var is_objecting = false
 
   action withdraw() {
     skip if running
@@ -76,6 +79,12 @@ view Buttons(card: Card, on.edit) {
   }
 
   <footer class="row no-print">
+    if not card.may_object_in.is_empty() {
+      <button class="ghost small" on.click={@is_objecting = true}>
+        <Icon name={icons.octagon_alert}/>
+        "Object"
+      </button>
+    }
     if card.may_revise {
       <button class="ghost small" on.click={on.edit()}><Icon name={icons.pencil}/>"Edit"</button>
     }
@@ -83,4 +92,7 @@ view Buttons(card: Card, on.edit) {
       <button class="ghost small" on.click={withdraw()}><Icon name={icons.ban}/>"Withdraw"</button>
     }
   </footer>
+  if @is_objecting {
+    <ObjectionDialog card={card} on.close={@is_objecting = false}/>
+  }
 }

@@ -5,5 +5,5 @@
 
 dt small, .checker-name small { display: block; font-weight: 400; color: var(--muted-foreground) }
 
-.cell { display: flex; align-items: center; width: 100%; min-height: 2.25rem; color: var(--muted-foreground) }
+.cell { display: flex; align-items: center; justify-content: start; width: 100%; min-height: 2.25rem; color: var(--muted-foreground) }
 .cell:not(:hover, :focus-visible) > :global(svg) { opacity: 0.45 }

@@ -13,3 +13,4 @@ h3 small { margin-inline-start: 0.5rem; font-weight: 400; color: var(--muted-for
 .stamp small { color: inherit; font-size: 0.6875rem; letter-spacing: 0.08em; text-transform: uppercase }
 .void { color: var(--muted-foreground) }
 .void strong { text-decoration: line-through }
+.slot > * { margin: 0 }

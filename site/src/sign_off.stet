@@ -32,7 +32,7 @@ pub view SignOff(card: Card) {
         if slot.may_sign {
           <button
             class="small no-print"
-            class.primary={not slot.is_covered}
+            class.primary={not slot.is_covered and card.objections.is_empty()}
             on.click={sign(slot.trade)}
           >
             <Icon name={icons.signature}/>

@@ -1,0 +1,106 @@
+// The open objections on a piece of advice, and the forms that raise one and set one aside.
+import calls
+import icons { Icon }
+import locale
+import widgets/dialog
+import ../../src/cards { Card, OpenObjection }
+import ../../src/objections
+
+pub view ObjectionNote(card: Card, objection: OpenObjection) {
+  live decision = calls.deciding_on(card.version)
+  var is_setting_aside = false
+
+  action lift() {
+    skip if running
+
+    is_sure = await dialog.confirm(
+      "Lift your objection?",
+      detail: "You're saying that the advice, as it now reads, no longer has this problem.",
+      accept: "Lift it",
+    )
+    if is_sure {
+      await Server.objections.lift(@decision.seen, objection.number)
+    }
+  }
+
+  <aside class="objection" aria-label="{objection.objector}'s objection">
+    <h3><Icon name={icons.octagon_alert}/>"{objection.objector} objects"</h3>
+    <p class="written">{objection.reason}</p>
+    <p class="about muted">
+      "{objection.trade.label} · {locale.moment_date(objection.raised_at)}"
+      if objection.version != card.version.number {
+        " · about version {objection.version}, which has since been edited"
+      }
+    </p>
+    if objection.may_lift {
+      <button class="link no-print" on.click={lift()}>"Lift my objection"</button>
+    }
+    if objection.may_set_aside {
+      <button class="link no-print" on.click={@is_setting_aside = true}>"Set aside"</button>
+    }
+  </aside>
+  if @is_setting_aside {
+    <dialog.Dialog aria-label="Set this objection aside" on.close={@is_setting_aside = false}>
+      <form
+        on.submit={
+          await Server.objections.set_aside(@decision.seen, objection.number, form)
+          @is_setting_aside = false
+        }
+      >
+        <h2>"Set {objection.objector}'s objection aside"</h2>
+        <p class="muted">
+          "It will no longer hold this advice back. Everyone can read your reason."
+        </p>
+        <ReasonField label="Why doesn't it apply?"/>
+        <footer>
+          <button type="button" on.click={@is_setting_aside = false}>"Cancel"</button>
+          <button class="primary">"Set it aside"</button>
+        </footer>
+      </form>
+    </dialog.Dialog>
+  }
+}
+
+pub view ObjectionDialog(card: Card, on.close) {
+  // This is the version that they'd read when they began, even if an edit arrives meanwhile.
+  var version = card.version
+
+  // The trades that are ticked come first, so that one of those is chosen to begin with.
+  live offered = card.may_object_in.sorted_by(trade => not card.content.trades.has(trade))
+  live has_signed = card.slots.any(slot => slot.stamps.any(stamp => stamp.is_mine))
+
+  <dialog.Dialog aria-label="Object to this advice" on.close={on.close()}>
+    <form
+      on.submit={
+        await Server.objections.raise(@version, form)
+        on.close()
+      }
+    >
+      <h2>"Object to {card.author}'s advice"</h2>
+      <p class="muted">
+        "It stays provisional until your objection is closed, even if it's edited."
+        if @has_signed { " Objecting takes back your signature." }
+      </p>
+      <label>
+        "Trade"
+        <select name="trade">
+          for trade in @offered {
+            <option value={trade}>
+              {trade.label}
+              if not card.content.trades.has(trade) { " (not ticked)" }
+            </option>
+          }
+        </select>
+      </label>
+      <ReasonField label="What's wrong or missing?"/>
+      <footer>
+        <button type="button" on.click={on.close()}>"Cancel"</button>
+        <button class="danger">"Raise objection"</button>
+      </footer>
+    </form>
+  </dialog.Dialog>
+}
+
+view ReasonField(label: Str) {
+  <div><label>{label} <textarea name="reason" required autofocus></textarea></label></div>
+}
