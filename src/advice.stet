@@ -3,6 +3,7 @@ import calls { Edit, Seen }
 import server/backend { Tx }
 import ../share/trades { Trade }
 import ./access
+import ./history
 import ./records { Advice, Content, Problem }
 import ./state { State }
 
@@ -32,7 +33,7 @@ export mutation give(
   seen.check_unchanged(question.problem, "The question has been reworded. Please read it again.")
   id = tx.new_id()
   advice = Advice { question_id, author_id: tx.user_id, given_at: tx.now, content: tidied(content) }
-  db.advice.insert(id, advice)
+  history.save(edit db, edit tx, id, advice, :gave(advice.content))
   id
 }
 
@@ -43,10 +44,11 @@ export mutation revise(edit db: State, edit tx: Tx, id: Text, change: Edit<Conte
   content = tidied(change.over(saved.content))
   if content == saved.content { return content }
 
+  signatures_cleared = saved.signatures.size
   saved.content = content
   saved.version += 1
   saved.signatures.clear()
-  db.advice.put(id, saved)
+  history.save(edit db, edit tx, id, saved, :edited(content, signatures_cleared))
   content
 }
 
@@ -60,5 +62,5 @@ export mutation withdraw(edit db: State, edit tx: Tx, seen: Seen<Version>) {
   id = seen.value.advice_id
   saved = access.advice(db, access.actor(tx), id, :withdraw)
   check_version(seen, saved)
-  db.advice.put(id, Advice { ..saved, withdrawn_by: tx.user_id })
+  history.save(edit db, edit tx, id, Advice { ..saved, withdrawn_by: tx.user_id }, :withdrew)
 }

@@ -17,6 +17,7 @@ pub data Card {
   standing: Standing,
   slots: List<Slot>,
   objections: List<OpenObjection>,
+  set_aside_count: Int,
   withdrawn_by: Text?,
   may_revise: Bool,
   may_withdraw: Bool,
@@ -72,6 +73,7 @@ pub fn card(db: State, viewer: Actor, id: Str, saved: Advice) -> Card {
     standing: standing.of(db, saved, viewer.today),
     slots: saved.content.trades.map(trade => slot(db, viewer, saved, trade)),
     objections: open_objections(db, viewer, saved),
+    set_aside_count: saved.objections.count(it => it.closing?.overruled_because is not none),
     withdrawn_by: saved.withdrawn_by.map(person_id => name_of(db, person_id)),
     may_revise: access.advice_refusal(viewer, saved, :revise) is none,
     may_withdraw: access.advice_refusal(viewer, saved, :withdraw) is none,

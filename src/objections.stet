@@ -5,7 +5,8 @@ import ../share/trades { Trade }
 import ./access
 import ./advice { Version }
 import ./advice_rules
-import ./records { Advice, Closing, Objection, Reason }
+import ./history
+import ./records { Closing, Deed, Objection, Reason }
 import ./state { State }
 
 // A doubt is worth keeping even if it comes from an old screen, so this isn't refused after an
@@ -16,6 +17,13 @@ export mutation raise(edit db: State, edit tx: Tx, seen: Version, trade: Trade, 
   access.refuse_if(access.objecting_refusal(db, who, saved, trade))
   if not (1 <= seen.number <= saved.version) { fail calls.invalid("There's no such version.") }
 
+  // Otherwise their signature would count again if a leader set the objection aside.
+  for signature in saved.signatures.filter(it => it.signer_id == who.id) {
+    history.note(edit db, edit tx, id, saved.version, :took_back(signature.trade))
+  }
+
+  saved.signatures.retain(it => it.signer_id != who.id)
+
   objection = Objection {
     trade,
     objector_id: who.id,
@@ -25,10 +33,7 @@ export mutation raise(edit db: State, edit tx: Tx, seen: Version, trade: Trade, 
   }
 
   saved.objections.push(objection)
-
-  // Otherwise their signature would count again if a leader set the objection aside.
-  saved.signatures.retain(it => it.signer_id != who.id)
-  db.advice.put(id, saved)
+  history.save(edit db, edit tx, id, saved, :objected(trade, reason))
 }
 
 // For the checker who raised it, once they're satisfied. `number` is its place in the advice's
@@ -63,6 +68,11 @@ fn close(
   access.refuse_if(access.closing_refusal(who, saved, objection, how))
   advice.check_version(seen, saved)
 
+  deed: Deed = match overruled_because {
+    some(because) => :set_aside(objection.reason, because)
+    none => :lifted(objection.reason)
+  }
+
   spec was = saved
   saved.objections[number].closing = Closing {
     closer_id: tx.user_id,
@@ -73,5 +83,5 @@ fn close(
   // The proof of the rule about objections needs this step.
   prove advice_rules.objections_stay(was, saved, tx.user_id, who.is_leader)
 
-  db.advice.put(id, saved)
+  history.save(edit db, edit tx, id, saved, deed)
 }

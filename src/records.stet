@@ -75,6 +75,21 @@ pub fn Advice.is_signed_by(self, person_id: Str, trade: Trade) -> Bool {
   @signatures.any(it => it.signer_id == person_id and it.trade == trade)
 }
 
+// ## The history of advice
+
+pub type Deed =
+  | gave(Content)
+  | edited(content: Content, signatures_cleared: Int)
+  | signed(Trade)
+  | took_back(Trade)
+  | objected(trade: Trade, reason: Text)
+  | lifted(objection: Text)
+  | set_aside(objection: Text, because: Text)
+  | withdrew
+
+// `version` is the advice's, once the deed was done.
+pub data Event { at: Moment, actor_id: Text, version: Int, deed: Deed }
+
 // ## Qualifications
 
 pub type Basis = Text where it.char_count() <= 200, "Keep this to 200 characters."

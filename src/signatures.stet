@@ -4,6 +4,7 @@ import server/backend { Tx }
 import ../share/trades { Trade }
 import ./access
 import ./advice { Version }
+import ./history
 import ./records { Advice, Signature }
 import ./state { State }
 
@@ -18,7 +19,7 @@ export mutation sign(edit db: State, edit tx: Tx, seen: Seen<Version>, trade: Tr
   advice.check_version(seen, saved)
   access.refuse_if(access.signing_refusal(db, who, saved, trade))
   saved.signatures.push(Signature { trade, signer_id: who.id, signed_at: tx.now })
-  db.advice.put(id, saved)
+  history.save(edit db, edit tx, id, saved, :signed(trade))
 }
 
 // This can only make advice less trusted, so it works from an old screen too.
@@ -30,5 +31,5 @@ export mutation take_back(edit db: State, edit tx: Tx, id: Text, trade: Trade) {
   }
 
   saved.signatures.retain(it => it.signer_id != who.id or it.trade != trade)
-  db.advice.put(id, saved)
+  history.save(edit db, edit tx, id, saved, :took_back(trade))
 }

@@ -6,7 +6,7 @@ import server/saved_state
 import server/store
 import ../share/trades { Trade }
 import ./advice_rules
-import ./records { Advice, Qualification, Question, RegisterEntry, UserName }
+import ./records { Advice, Event, Qualification, Question, RegisterEntry, UserName }
 import ./roles { Role }
 import ./workshop_time
 
@@ -15,6 +15,7 @@ pub type State {
   pub names: store.Table<Text, UserName> = store.Table(),  // by user id
   pub questions: store.Table<Text, Question> = store.Table(),  // by id, oldest first
   pub advice: store.Table<Text, Advice, store.InMemory, AdviceIndexes> = store.Table(),  // by id
+  pub history: store.Table<(Text, Text), Event> = store.Table(),  // by advice id, oldest first
 
   // By user id and trade name.
   pub qualifications: store.Table<(Text, Text), Qualification> = store.Table(),
@@ -62,7 +63,7 @@ pub State is saved_state.Stored {
   // This runs after every change, and nothing is saved if a rule is broken. Each `proved require`
   // has the prover show that no mutation can break that rule.
   fn rules(before: State, after: State, edit tx: saved_state.Tx) {
-    State { names, questions, advice, qualifications, register_log } = after
+    State { names, questions, advice, history, qualifications, register_log } = after
     is_leader = tx.role >= Role.leader.rank()
     today = workshop_time.day_of(tx.now)
 
@@ -130,8 +131,16 @@ pub State is saved_state.Stored {
     kept_register = tx.keeps_rule("only a leader records or ends a qualification", by_leader)
     proved require kept_register
 
-    log_only_grows = register_log.all_old_rows(before.register_log, _ => false)
-    kept_log = tx.keeps_rule("the register's log only grows", log_only_grows)
-    proved require kept_log
+    is_recorded = advice.all_changes(before.advice, (id, _, _) => {
+      history.count_under(id) > before.history.count_under(id)
+    })
+
+    kept_history = tx.keeps_rule("each change to advice goes in its history", is_recorded)
+    proved require kept_history
+
+    only_grow = history.all_old_rows(before.history, _ => false)
+      and register_log.all_old_rows(before.register_log, _ => false)
+    kept_logs = tx.keeps_rule("the history and the register's log only grow", only_grow)
+    proved require kept_logs
   }
 }

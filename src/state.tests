@@ -16,6 +16,7 @@ fn sample_state() -> State {
     objections: [objection_by("di")],
   })
 
+  sample.history.insert(("scarf", "1"), event_by("bo"))
   sample.qualifications.insert(("cy", "wood"), open_ended)
   sample.qualifications.insert(("di", "fabric"), open_ended)
   sample.qualifications.insert(("ed", "fabric"), Qualification {
@@ -43,6 +44,8 @@ fn objection_by(objector_id: Str) -> Objection {
   Objection { trade: :fabric, objector_id, reason: "Too small.", raised_at: now, version: 1 }
 }
 
+fn event_by(actor_id: Str) -> Event { Event { at: now, actor_id, version: 1, deed: :withdrew } }
+
 // Returns whether the rules let `user_id` make this edit to the sample.
 fn is_allowed(user_id: Str, role: Role = :member, make_edit: fn(edit State)) -> Bool {
   before = sample_state()
@@ -52,9 +55,19 @@ fn is_allowed(user_id: Str, role: Role = :member, make_edit: fn(edit State)) -> 
   tx.broken_rule is none
 }
 
+// The same, for saving advice along with a line of history.
+fn may_save(user_id: Str, role: Role = :member, id: Str, advice: Advice) -> Bool {
+  is_allowed(user_id, role, db => {
+    db.advice.put(id, advice)
+    db.history.insert((id, "2"), event_by(user_id))
+  })
+}
+
 // The same, for an edit to Bo's advice.
 fn may_change(user_id: Str, role: Role = :member, change: fn(edit Advice)) -> Bool {
-  is_allowed(user_id, role, db => _ = db.advice.update("scarf", advice => change(edit advice)))
+  var advice = sample_state().advice.get("scarf") else never
+  change(edit advice)
+  may_save(user_id, role, "scarf", advice)
 }
 
 test "only a leader can set someone else's name" {
@@ -69,9 +82,13 @@ test "nobody asks in someone else's name" {
 }
 
 test "advice is never erased, and keeps its author and question" {
-  expect is_allowed("cy", db => db.advice.put("new", advice_by("cy")))
-  expect not is_allowed("cy", db => db.advice.put("new", advice_by("bo")))
-  expect not is_allowed("bo", :leader, db => db.advice.remove("scarf"))
+  expect may_save("cy", :member, "new", advice_by("cy"))
+  expect not may_save("cy", :member, "new", advice_by("bo"))
+  expect not is_allowed("bo", :leader, db => {
+    db.advice.remove("scarf")
+    db.history.insert(("scarf", "2"), event_by("bo"))
+  })
+
   expect not may_change("bo", advice => advice.author_id = "di")
   expect not may_change("bo", advice => advice.question_id = "spar")
 }
@@ -100,7 +117,7 @@ test "any edit clears the signatures" {
   })
 
   presigned = Advice { ..advice_by("di"), signatures: [signed("cy", :wood)] }
-  expect not is_allowed("di", db => db.advice.put("new", presigned))
+  expect not may_save("di", :member, "new", presigned)
 }
 
 test "people sign as themselves, while qualified" {
@@ -142,7 +159,13 @@ test "only a leader records or ends a qualification" {
   expect not is_allowed("bo", db => db.qualifications.remove(("cy", "wood")))
 }
 
-test "the register's log only grows" {
+test "each change to advice goes in its history" {
+  expect not is_allowed("cy", db => db.advice.put("new", advice_by("cy")))
+}
+
+test "the history and the register's log only grow" {
+  expect not is_allowed("bo", :leader, db => db.history.put(("scarf", "1"), event_by("cy")))
+  expect not is_allowed("bo", :leader, db => db.history.remove(("scarf", "1")))
   expect is_allowed("lea", :leader, db => db.register_log.put("2", entry_for("bo")))
   expect not is_allowed("lea", :leader, db => db.register_log.put("1", entry_for("bo")))
   expect not is_allowed("lea", :leader, db => db.register_log.remove("1"))

@@ -12,4 +12,3 @@
 .byline, .source { display: flex; align-items: center; gap: 0.5rem; overflow-wrap: anywhere }
 .byline { flex-wrap: wrap }
 footer { --gap: 0.25rem }
-footer:not(:has(*)) { display: none }

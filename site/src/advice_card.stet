@@ -8,6 +8,7 @@ import ../../src/advice
 import ../../src/cards { Card }
 import ./advice_forms { AdviceEditor }
 import ./badges { StandingBadge }
+import ./history_sheet { HistorySheet }
 import ./objection_views { ObjectionDialog, ObjectionNote }
 import ./sign_off { SignOff }
 
@@ -30,6 +31,11 @@ pub view AdviceCard(card: Card) {
         }
       }
       for objection in card.objections { <ObjectionNote card={card} objection={objection}/> }
+      if card.set_aside_count > 0 {
+        <p class="muted">
+          "A leader has set {card.set_aside_count.with_noun("objection", "objections")} aside. The history says why."
+        </p>
+      }
       <SignOff card={card}/>
       if not @is_editing { <Buttons card={card} on.edit={@is_editing = true}/> }
     </div>
@@ -65,6 +71,7 @@ view Byline(card: Card) {
 view Buttons(card: Card, on.edit) {
   live decision = calls.deciding_on(card.version)
   var is_objecting = false
+  var shows_history = false
 
   action withdraw() {
     skip if running
@@ -91,7 +98,18 @@ view Buttons(card: Card, on.edit) {
     if card.may_withdraw {
       <button class="ghost small" on.click={withdraw()}><Icon name={icons.ban}/>"Withdraw"</button>
     }
+    <button
+      class="ghost small end"
+      aria-label="History of {card.author}'s advice"
+      on.click={@shows_history = true}
+    >
+      <Icon name={icons.history}/>
+      "History"
+    </button>
   </footer>
+  if @shows_history {
+    <HistorySheet card={card} on.close={@shows_history = false}/>
+  }
   if @is_objecting {
     <ObjectionDialog card={card} on.close={@is_objecting = false}/>
   }

@@ -1,0 +1,40 @@
+// All that has happened to a piece of advice, which every member may read.
+import server/backend { Now, Tx, User }
+import ./access
+import ./account { name_of }
+import ./records { Advice, Content, Deed, Event }
+import ./state { State }
+
+// Saves advice, along with what was done to it. `State.rules` refuses a change that skips this.
+pub fn save(edit db: State, edit tx: Tx, id: Str, take changed: Advice, take deed: Deed) {
+  note(edit db, edit tx, id, changed.version, deed)
+  db.advice.put(id, changed)
+}
+
+pub fn note(edit db: State, edit tx: Tx, advice_id: Str, version: Int, take deed: Deed) {
+  event = Event { at: tx.now, actor_id: tx.user_id, version, deed }
+  db.history.insert((advice_id, tx.new_id()), event)
+}
+
+// `earlier` is what the advice said until then, to compare an edit with.
+pub data Entry {
+  key id: Text,
+  at: Moment,
+  actor: Text,
+  version: Int,
+  deed: Deed,
+  earlier: Content?,
+}
+
+// Gives the newest entries first.
+export query entries(user: User, now: Now, db: State, advice_id: Text) -> List<Entry> {
+  _ = access.advice(db, access.viewer(user, now), advice_id, :read)
+  var found = List<Entry>(), earlier: Content? = none
+  for row in db.history.all().under(advice_id) {
+    Event { at, actor_id, version, deed } = row.value()
+    found.push(Entry { id: row.key().1, at, actor: name_of(db, actor_id), version, deed, earlier })
+    if deed is :gave(content) | :edited(content, _) { earlier = content }
+  }
+
+  found.reversed()
+}
