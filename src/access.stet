@@ -39,9 +39,32 @@ pub fn refuse_if(refusal: Str?) {
 
 // ## Questions
 
-// Every member may read every question.
-pub fn question(db: State, id: Str) -> Question {
-  db.questions.get(id) else fail calls.not_found("That question isn't on the board.")
+pub type QuestionAction = read | answer | reword | delete | close
+
+// Returns the question if `who` may do `action` to it.
+pub fn question(db: State, who: Actor, id: Str, action: QuestionAction) -> Question {
+  saved = db.questions.get(id) else fail calls.not_found("That question isn't on the board.")
+  refuse_if(question_refusal(db, who, id, saved, action))
+  saved
+}
+
+pub fn question_refusal(
+  db: State,
+  who: Actor,
+  id: Str,
+  saved: Question,
+  action: QuestionAction,
+) -> Str? {
+  is_asker = saved.asker_id == who.id
+  match action {
+    :answer if saved.is_closed => "This question has been closed, so it takes no more advice."
+    :reword if not is_asker => "Only the person who asked can reword a question."
+    :delete | :close if not is_asker and not who.is_leader =>
+      "Only the person who asked, or a leader, can do that."
+    :reword | :delete if db.has_advice(id) =>
+      "This question has advice now, so it has to stay as it was asked."
+    else => none
+  }
 }
 
 // ## Advice

@@ -29,11 +29,12 @@ export mutation give(
   seen: Seen<Problem>,
   content: Content,
 ) -> Text {
-  question = access.question(db, question_id)
+  question = access.question(db, access.actor(tx), question_id, :answer)
   seen.check_unchanged(question.problem, "The question has been reworded. Please read it again.")
   id = tx.new_id()
   advice = Advice { question_id, author_id: tx.user_id, given_at: tx.now, content: tidied(content) }
-  history.save(edit db, edit tx, id, advice, :gave(advice.content))
+  history.note(edit db, edit tx, id, advice.version, :gave(advice.content))
+  db.advice.insert(id, advice)
   id
 }
 
@@ -48,7 +49,8 @@ export mutation revise(edit db: State, edit tx: Tx, id: Text, change: Edit<Conte
   saved.content = content
   saved.version += 1
   saved.signatures.clear()
-  history.save(edit db, edit tx, id, saved, :edited(content, signatures_cleared))
+  history.note(edit db, edit tx, id, saved.version, :edited(content, signatures_cleared))
+  db.advice.put(id, saved)
   content
 }
 
@@ -62,5 +64,6 @@ export mutation withdraw(edit db: State, edit tx: Tx, seen: Seen<Version>) {
   id = seen.value.advice_id
   saved = access.advice(db, access.actor(tx), id, :withdraw)
   check_version(seen, saved)
-  history.save(edit db, edit tx, id, Advice { ..saved, withdrawn_by: tx.user_id }, :withdrew)
+  history.note(edit db, edit tx, id, saved.version, :withdrew)
+  db.advice.put(id, Advice { ..saved, withdrawn_by: tx.user_id })
 }

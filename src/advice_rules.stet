@@ -16,6 +16,13 @@ pub fn only_author_edits(was: Advice?, now: Advice?, user_id: Str) -> Bool {
   before.author_id == user_id and after.version > before.version
 }
 
+pub fn author_does_not_sign(was: Advice?, now: Advice?) -> Bool {
+  after = now else return true
+  after.signatures.all(it => {
+    it.signer_id != after.author_id or was?.signatures.has(it) == true
+  })
+}
+
 pub fn edit_clears_signatures(was: Advice?, now: Advice?) -> Bool {
   after = now else return true
   was?.content == after.content or after.signatures.is_empty()

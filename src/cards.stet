@@ -86,17 +86,19 @@ fn slot(db: State, viewer: Actor, saved: Advice, trade: Trade) -> Slot {
   Slot {
     trade,
     is_covered: standing.is_covered(db, saved, trade, viewer.today),
-    stamps: saved.signatures.filter(it => it.trade == trade).map(it => stamp(db, viewer, it)),
+    stamps: saved.signatures
+      .filter(it => it.trade == trade)
+      .map(it => stamp(db, viewer, saved, it)),
     candidates: candidates.sorted_by(name => text_search.fold(name)),
     may_sign: access.signing_refusal(db, viewer, saved, trade) is none,
   }
 }
 
-fn stamp(db: State, viewer: Actor, signature: Signature) -> Stamp {
+fn stamp(db: State, viewer: Actor, saved: Advice, signature: Signature) -> Stamp {
   Stamp {
     signer: name_of(db, signature.signer_id),
     signed_at: signature.signed_at,
-    counts: db.is_qualified(signature.signer_id, signature.trade, viewer.today),
+    counts: standing.counts(db, saved, signature, viewer.today),
     is_mine: signature.signer_id == viewer.id,
   }
 }

@@ -2,15 +2,10 @@
 import server/backend { Now, Tx, User }
 import ./access
 import ./account { name_of }
-import ./records { Advice, Content, Deed, Event }
+import ./records { Content, Deed, Event }
 import ./state { State }
 
-// Saves advice, along with what was done to it. `State.rules` refuses a change that skips this.
-pub fn save(edit db: State, edit tx: Tx, id: Str, take changed: Advice, take deed: Deed) {
-  note(edit db, edit tx, id, changed.version, deed)
-  db.advice.put(id, changed)
-}
-
+// Call this with each change to advice. `State.rules` refuses one that leaves it out.
 pub fn note(edit db: State, edit tx: Tx, advice_id: Str, version: Int, take deed: Deed) {
   event = Event { at: tx.now, actor_id: tx.user_id, version, deed }
   db.history.insert((advice_id, tx.new_id()), event)

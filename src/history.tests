@@ -1,5 +1,5 @@
 import test_tabs { css }
-import server/scenarios
+import server/scenarios { wait }
 import ./account { joined, signed_in }
 import ./advice { advised, card_of, reword, withdraw_advice }
 import ./main { play }
@@ -29,8 +29,7 @@ test "the history has every step, and compares each edit with the one before"
     tab.click("History of bo's advice")
     expect tab.texts(css(".deed")) == [
       "Workshop leader set an objection aside",
-      "cy objected, as a checker of wood",
-      "cy took back their signature for wood",
+      "cy objected, as a checker of wood, which undid their signing",
       "cy signed for wood",
       "cy lifted their objection",
       "bo edited it",
@@ -43,7 +42,11 @@ test "the history has every step, and compares each edit with the one before"
     expect tab.texts(css(".timeline ins")) == ["shallowly", "gently"]
     expect tab.is_visible("Their reason: The manual allows it.")
 
+    sign_for(cy, posted, :wood)
+    cy.send(Server.signatures.take_back(posted.id, :wood))
     withdraw_advice(bo, card_of(bo, posted))
-    expect bo.send(Server.history.entries(posted.id))[0].deed is :withdrew
+    wait(5s)
+    expect tab.texts(css(".deed"))[..2]
+      == ["bo withdrew it", "cy took back their signature for wood"]
   })
 }

@@ -1,8 +1,7 @@
 // Starts the server, which embeds the built page. Its settings are HOST, PORT, HOSTS, DATA,
 // STET_BEHIND_PROXY, ADMIN_EMAIL, ADMIN_PASSWORD and those in mail_settings.stet.
 
-// This has the prover show that no `where` is ever broken, including the one which says that nobody
-// signs their own advice.
+// This has the prover show that no index, sum or `where` in the server can go wrong.
 must only panic explicitly
 
 import cores

@@ -18,10 +18,7 @@ export mutation raise(edit db: State, edit tx: Tx, seen: Version, trade: Trade, 
   if not (1 <= seen.number <= saved.version) { fail calls.invalid("There's no such version.") }
 
   // Otherwise their signature would count again if a leader set the objection aside.
-  for signature in saved.signatures.filter(it => it.signer_id == who.id) {
-    history.note(edit db, edit tx, id, saved.version, :took_back(signature.trade))
-  }
-
+  signatures_taken_back = saved.signatures.count(it => it.signer_id == who.id)
   saved.signatures.retain(it => it.signer_id != who.id)
 
   objection = Objection {
@@ -33,7 +30,8 @@ export mutation raise(edit db: State, edit tx: Tx, seen: Version, trade: Trade, 
   }
 
   saved.objections.push(objection)
-  history.save(edit db, edit tx, id, saved, :objected(trade, reason))
+  history.note(edit db, edit tx, id, saved.version, :objected(trade, reason, signatures_taken_back))
+  db.advice.put(id, saved)
 }
 
 // For the checker who raised it, once they're satisfied. `number` is its place in the advice's
@@ -83,5 +81,6 @@ fn close(
   // The proof of the rule about objections needs this step.
   prove advice_rules.objections_stay(was, saved, tx.user_id, who.is_leader)
 
-  history.save(edit db, edit tx, id, saved, deed)
+  history.note(edit db, edit tx, id, saved.version, deed)
+  db.advice.put(id, saved)
 }

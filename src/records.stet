@@ -21,7 +21,8 @@ pub type Description = Text
 // What the asker wrote.
 pub data Problem { title: Title, glider: Glider, description: Description }
 
-pub data Question { asker_id: Text, asked_at: Moment, problem: Problem }
+// A closed question takes no more advice, and no longer asks for checkers.
+pub data Question { asker_id: Text, asked_at: Moment, problem: Problem, is_closed: Bool = false }
 
 // ## Advice
 
@@ -66,8 +67,6 @@ pub data Advice {
   objections: List<Objection> = [],
   withdrawn_by: Text? = none,
 }
-  // Nobody signs their own advice.
-  where signatures.all(it => it.signer_id != author_id)
 
 pub fn Advice.is_withdrawn(self) -> Bool { @withdrawn_by is not none }
 
@@ -82,7 +81,7 @@ pub type Deed =
   | edited(content: Content, signatures_cleared: Int)
   | signed(Trade)
   | took_back(Trade)
-  | objected(trade: Trade, reason: Text)
+  | objected(trade: Trade, reason: Text, signatures_taken_back: Int)
   | lifted(objection: Text)
   | set_aside(objection: Text, because: Text)
   | withdrew

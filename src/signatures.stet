@@ -19,7 +19,8 @@ export mutation sign(edit db: State, edit tx: Tx, seen: Seen<Version>, trade: Tr
   advice.check_version(seen, saved)
   access.refuse_if(access.signing_refusal(db, who, saved, trade))
   saved.signatures.push(Signature { trade, signer_id: who.id, signed_at: tx.now })
-  history.save(edit db, edit tx, id, saved, :signed(trade))
+  history.note(edit db, edit tx, id, saved.version, :signed(trade))
+  db.advice.put(id, saved)
 }
 
 // This can only make advice less trusted, so it works from an old screen too.
@@ -31,5 +32,6 @@ export mutation take_back(edit db: State, edit tx: Tx, id: Text, trade: Trade) {
   }
 
   saved.signatures.retain(it => it.signer_id != who.id or it.trade != trade)
-  history.save(edit db, edit tx, id, saved, :took_back(trade))
+  history.note(edit db, edit tx, id, saved.version, :took_back(trade))
+  db.advice.put(id, saved)
 }

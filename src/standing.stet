@@ -2,7 +2,7 @@
 // changes as soon as a qualification ends.
 import time
 import ../share/trades { Trade }
-import ./records { Advice }
+import ./records { Advice, Signature }
 import ./state { State }
 
 // These are in the order that advice is shown in. All but the first are provisional.
@@ -11,7 +11,9 @@ pub type Standing = checked | uncovered | objected | withdrawn
 pub fn of(db: State, advice: Advice, today: time.Date) -> Standing {
   spec is_fully_signed = every trade in advice.content.trades {
     any signature in advice.signatures {
-      signature.trade == trade and db.is_qualified(signature.signer_id, trade, today)
+      signature.trade == trade
+        and signature.signer_id != advice.author_id
+        and db.is_qualified(signature.signer_id, trade, today)
     }
   }
 
@@ -33,7 +35,14 @@ pub fn of(db: State, advice: Advice, today: time.Date) -> Standing {
 }
 
 pub fn is_covered(db: State, advice: Advice, trade: Trade, today: time.Date) -> Bool {
-  advice.signatures.any(it => it.trade == trade and db.is_qualified(it.signer_id, trade, today))
+  advice.signatures.any(it => it.trade == trade and counts(db, advice, it, today))
+}
+
+// The rules never let an author's own signature be saved. If one ever were, it still wouldn't
+// count.
+pub fn counts(db: State, advice: Advice, signature: Signature, today: time.Date) -> Bool {
+  signature.signer_id != advice.author_id
+    and db.is_qualified(signature.signer_id, signature.trade, today)
 }
 
 // The ids of the people who could cover a trade for this advice.

@@ -35,6 +35,10 @@ pub fn State.advice_on(self, question_id: Str) -> List<(Text, Advice)> {
   @advice.all_with_key(it => it.question, question_id).to_list()
 }
 
+pub fn State.has_advice(self, question_id: Str) -> Bool {
+  @advice.count_by(it => it.question, question_id) > 0
+}
+
 pub fn State.is_qualified(self, person_id: Str, trade: Trade, today: time.Date) -> Bool {
   // The rules and the code both call this, so only this claim would notice a mistake in it.
   claim result
@@ -74,6 +78,25 @@ pub State is saved_state.Stored {
     kept_askers = tx.keeps_rule("nobody asks in someone else's name", is_asker)
     proved require kept_askers
 
+    by_asker = questions.all_changes(before.questions, (_, was, now) => {
+      earlier = was else return true
+      is_reworded = now is some(later) and later.problem != earlier.problem
+      earlier.asker_id == tx.user_id or (is_leader and not is_reworded)
+    })
+
+    kept_questions = tx.keeps_rule(
+      "only its asker rewords a question, and only they or a leader close it",
+      by_asker,
+    )
+    proved require kept_questions
+
+    stays_as_asked = questions.all_changes(before.questions, (id, was, now) => {
+      was is none or was?.problem == now?.problem or not after.has_advice(id)
+    })
+
+    kept_wording = tx.keeps_rule("a question that has advice stays as it was asked", stays_as_asked)
+    proved require kept_wording
+
     in_place = advice.all_changes(
       before.advice,
       (_, was, now) => advice_rules.keeps_its_place(was, now, tx.user_id),
@@ -88,6 +111,13 @@ pub State is saved_state.Stored {
     )
     kept_edits = tx.keeps_rule("only its author edits advice, which makes a new version", by_author)
     proved require kept_edits
+
+    not_own = advice.all_changes(before.advice, (_, was, now) => {
+      advice_rules.author_does_not_sign(was, now)
+    })
+
+    kept_not_own = tx.keeps_rule("nobody signs their own advice", not_own)
+    proved require kept_not_own
 
     is_cleared = advice.all_changes(before.advice, (_, was, now) => {
       advice_rules.edit_clears_signatures(was, now)

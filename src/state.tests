@@ -5,11 +5,11 @@ import ./records { Closing, Content, Objection, Signature }
 
 const now = Moment.epoch()
 
-// Ann has asked a question, and Bo has answered it. Cy checks wood, and has signed for it. Di
+// Ann has asked two questions, and Bo has answered one. Cy checks wood, and has signed for it. Di
 // checks fabric, and has objected. Ed checked fabric until yesterday.
 fn sample_state() -> State {
   var sample = State {}
-  sample.questions.insert("rib", question_by("ann"))
+  for id in ["rib", "skid"] { sample.questions.insert(id, question_by("ann")) }
   sample.advice.insert("scarf", Advice {
     ..advice_by("bo"),
     signatures: [signed("cy", :wood)],
@@ -81,6 +81,22 @@ test "nobody asks in someone else's name" {
   expect not is_allowed("bo", db => db.questions.put("new", question_by("ann")))
 }
 
+fn retitle(edit db: State, id: Str) { _ = db.questions.update(id, it => it.problem.title = "Spar") }
+
+test "only its asker rewords a question, and only they or a leader close it" {
+  closed = Question { ..question_by("ann"), is_closed: true }
+  expect is_allowed("ann", db => retitle(edit db, "skid"))
+  expect not is_allowed("lea", :leader, db => retitle(edit db, "skid"))
+  expect is_allowed("lea", :leader, db => db.questions.put("rib", closed))
+  expect not is_allowed("bo", db => db.questions.put("rib", closed))
+  expect not is_allowed("bo", db => db.questions.remove("skid"))
+}
+
+test "a question that has advice stays as it was asked" {
+  expect not is_allowed("ann", db => retitle(edit db, "rib"))
+  expect not is_allowed("ann", :leader, db => db.questions.remove("rib"))
+}
+
 test "advice is never erased, and keeps its author and question" {
   expect may_save("cy", :member, "new", advice_by("cy"))
   expect not may_save("cy", :member, "new", advice_by("bo"))
@@ -108,6 +124,15 @@ test "only its author edits advice, which makes a new version" {
   })
 
   expect not may_change("bo", advice => advice.version = 0)
+}
+
+test "nobody signs their own advice" {
+  var before = sample_state(), tx = saved_state.fake_tx("bo", now)
+  before.qualifications.insert(("bo", "fabric"), open_ended)
+  var after = copy before
+  _ = after.advice.update("scarf", advice => advice.signatures.push(signed("bo", :fabric)))
+  saved_state.run_rules(before, after, edit tx)
+  expect tx.broken_rule?.text() == "nobody signs their own advice"
 }
 
 test "any edit clears the signatures" {

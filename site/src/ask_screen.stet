@@ -1,4 +1,4 @@
-// The form for a new question.
+// The forms that ask a question and reword it.
 import drafts
 import editing { Draft }
 import router
@@ -10,7 +10,10 @@ view AskScreen() at "/questions/new" in Shell {
   var draft = Draft<Problem>.blank()
 
   <title>"Ask a question"</title>
-  <h1>"Ask a question"</h1>
+  <hgroup>
+    <h1>"Ask a question"</h1>
+    <p>"You can reword it until the first advice comes in."</p>
+  </hgroup>
   <form
     class="card"
     edits={edit @draft}
@@ -27,7 +30,27 @@ view AskScreen() at "/questions/new" in Shell {
   </form>
 }
 
-pub view ProblemFields(edit problem: Draft<Problem>) {
+pub view QuestionEditor(id: Text, problem: Problem, on.close) {
+  var draft = Draft.of(problem)
+
+  <form
+    class="card editor"
+    edits={edit @draft}
+    key={id}
+    on.submit={
+      await Server.questions.reword(id, form)
+      on.close()
+    }
+  >
+    <ProblemFields problem={edit @draft}/>
+    <footer>
+      <button type="button" on.click={on.close()}>"Cancel"</button>
+      <button class="primary">"Save"</button>
+    </footer>
+  </form>
+}
+
+view ProblemFields(edit problem: Draft<Problem>) {
   <Field
     label="Question"
     value={edit @problem.title}

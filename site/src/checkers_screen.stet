@@ -9,6 +9,7 @@ import ./layout { Shell }
 import ./qualification_form { QualificationDialog }
 import ./register_log { RegisterLog }
 
+// allow(may-not-terminate): the recursion that it reports is inside extra/data_table.
 view CheckersScreen() at "/checkers" in Shell {
   live checkers = await Server.register.checkers()
   live log = await Server.register.log()

@@ -37,7 +37,8 @@ fn summary(deed: Deed) -> Text {
     :edited(_, cleared) => "edited it, which cleared {cleared.with_noun("signature", "signatures")}"
     :signed(trade) => "signed for {trade.word()}"
     :took_back(trade) => "took back their signature for {trade.word()}"
-    :objected(trade, _) => "objected, as a checker of {trade.word()}"
+    :objected(trade, _, 0) => "objected, as a checker of {trade.word()}"
+    :objected(trade, _, _) => "objected, as a checker of {trade.word()}, which undid their signing"
     :lifted(_) => "lifted their objection"
     :set_aside(_, _) => "set an objection aside"
     :withdrew => "withdrew it"
@@ -52,7 +53,7 @@ view Particulars(entry: Entry) {
       after={paragraphs(content)}
       whole_text={true}
     />
-    :objected(_, reason) | :lifted(reason) => <blockquote class="written">{reason}</blockquote>
+    :objected(_, reason, _) | :lifted(reason) => <blockquote class="written">{reason}</blockquote>
     :set_aside(reason, because) => {
       <blockquote class="written">{reason}</blockquote>
       <p class="written">"Their reason: {because}"</p>

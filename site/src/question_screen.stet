@@ -1,14 +1,21 @@
 // One question, and its advice with what's checked first.
+import calls
+import icons { Icon }
 import locale
+import router
+import widgets/dialog
 import ../../src/cards { Card }
-import ../../src/thread
+import ../../src/questions
+import ../../src/thread { Thread }
 import ./advice_card { AdviceCard }
 import ./advice_forms { NewAdviceForm }
+import ./ask_screen { QuestionEditor }
 import ./layout { Shell }
 
 view QuestionScreen(id: Text) at "/questions/{id}" in Shell {
   live shown = await Server.thread.get(id)
   live problem = @shown.problem
+  var is_editing = false
 
   <title>{@problem.title}</title>
   <div class="thread stack">
@@ -16,9 +23,50 @@ view QuestionScreen(id: Text) at "/questions/{id}" in Shell {
       <h1>{@problem.title}</h1>
       <p>"{@problem.glider} · asked by {@shown.asker} on {locale.moment_date(@shown.asked_at)}"</p>
     </hgroup>
-    <p class="written">{@problem.description}</p>
+    if @shown.is_closed {
+      <p class="alert">"This question is closed, and takes no more advice."</p>
+    }
+    if @is_editing {
+      <QuestionEditor id={id} problem={@problem} on.close={@is_editing = false}/>
+    } else {
+      <p class="written">{@problem.description}</p>
+      <Toolbar shown={@shown} on.edit={@is_editing = true}/>
+    }
     <AdviceList cards={@shown.cards}/>
-    <NewAdviceForm question_id={id} problem={@problem}/>
+    if @shown.allowed.has(:answer) { <NewAdviceForm question_id={id} problem={@problem}/> }
+  </div>
+}
+
+view Toolbar(shown: Thread, on.edit) {
+  live decision = calls.deciding_on(shown.problem)
+
+  action delete() {
+    skip if running
+
+    if await dialog.confirm("Delete this question?", accept: "Delete", is_destructive: true) {
+      await Server.questions.delete(shown.id, @decision.seen)
+      router.replace("/")
+    }
+  }
+
+  <div class="toolbar row no-print">
+    if shown.allowed.has(:reword) {
+      <button class="small" on.click={on.edit()}><Icon name={icons.pencil}/>"Edit question"</button>
+    }
+    if shown.allowed.has(:close) {
+      <button
+        class="small"
+        on.click={await Server.questions.set_closed(shown.id, not shown.is_closed)}
+      >
+        <Icon name={icons.archive}/>
+        if shown.is_closed { "Reopen question" } else { "Close question" }
+      </button>
+    }
+    if shown.allowed.has(:delete) {
+      <button class="small" on.click={delete()}>
+        <Icon name={icons.trash_2}/>"Delete question"
+      </button>
+    }
   </div>
 }
 
