@@ -20,3 +20,18 @@ fieldset[name=code] { display: contents }
 .account-link { color: inherit; text-decoration: none; --gap: 0.5rem }
 
 @media print { .no-print { display: none } }
+
+/* A list whose rows each lead to a question. The link covers its whole row. */
+.link-rows { margin: 0; padding: 0; border: 1px solid var(--border); border-radius: calc(var(--radius) * 1.5); background: var(--card); list-style: none; overflow: clip }
+.link-rows > li { position: relative; display: flex; flex-wrap: wrap; align-items: center; gap: 0.5rem 1.5rem; margin: 0; padding: 0.875rem 1.25rem }
+.link-rows > li + li { border-top: 1px solid var(--border) }
+.link-rows > li:hover { background: var(--muted) }
+.link-rows .subject { display: grid; flex: 1 1 20rem; gap: 0.125rem; min-width: 0; overflow-wrap: anywhere }
+.link-rows .subject small { color: var(--muted-foreground) }
+.link-rows a { color: inherit; font-size: 1.0625rem; font-weight: 600; text-decoration: none }
+.link-rows a::after { content: ""; position: absolute; inset: 0 }
+.link-rows .marks { display: flex; flex-wrap: wrap; align-items: center; gap: 0.375rem }
+.link-rows .marks > .badge { justify-content: center; min-width: 7.25rem }
+
+.trade-chip { display: inline-flex; align-items: center; gap: 0.25rem; padding: 0.0625rem 0.5rem; border: 1px dashed var(--input); border-radius: 1rem; color: var(--muted-foreground); font-size: 0.8125rem }
+.trade-chip.covered { border: 1px solid; color: var(--primary-text) }

@@ -1,22 +1,134 @@
-// The list of questions.
-import server/backend { User }
+// The list of questions, with its search and its filters. All of it leaves out withdrawn advice.
+import text_search
+import time
+import server/backend { Now, User }
+import ../share/trades { Trade }
+import ./access { Actor }
 import ./account { name_of }
-import ./records { Question }
+import ./cards
+import ./records { Advice, Question }
+import ./standing
 import ./state { State }
 
-pub data Listing { key id: Text, title: Text, glider: Text, asker: Text, asked_at: Moment }
+// How far a question has got.
+pub type Progress = unanswered | provisional | checked
 
-// Gives the newest questions first.
-export query list(_user: User, db: State) -> List<Listing> {
-  db.questions.all().reversed().map(row => listing(db, row.key(), row.value()))
+// The board's tabs.
+pub type Shelf = open | unanswered | provisional | checked | closed
+
+// The first row that matches wins.
+table is_on(shelf: Shelf, is_closed: Bool, progress: Progress) -> Bool {
+  :closed      | true | _            => true
+  _            | true | _            => false
+  :open        | _    | _            => true
+  :unanswered  | _    | :unanswered  => true
+  :provisional | _    | :provisional => true
+  :checked     | _    | :checked     => true
+  _            | _    | _            => false
 }
 
-fn listing(db: State, id: Str, question: Question) -> Listing {
+// `trades` are those of the advice that the question's screen shows first.
+pub data Listing {
+  key id: Text,
+  title: Text,
+  glider: Text,
+  asker: Text,
+  asked_at: Moment,
+  progress: Progress,
+  advice_count: Int,
+  trades: List<TradeMark>,
+}
+
+pub data TradeMark { key trade: Trade, is_covered: Bool }
+
+// How many questions match the search on one shelf.
+pub data Tally { shelf: Shelf, count: Int }
+
+pub data Found { listings: List<Listing>, has_more: Bool, tallies: List<Tally> }
+
+data Match { id: Text, question: Question, progress: Progress }
+
+fn Match.is_on(self, shelf: Shelf) -> Bool { is_on(shelf, @question.is_closed, @progress) }
+
+// Gives the newest `limit` questions on one shelf that have every word of `search`.
+export query list(
+  user: User,
+  now: Now,
+  db: State,
+  shelf: Shelf = :open,
+  search: Text = "",
+  trade: Trade? = none,
+  limit: Size = 25,
+) -> Found {
+  viewer = access.viewer(user, now)
+  matches = matching(db, search, trade, viewer.today)
+  on_shelf = matches.filter(it => it.is_on(shelf))
+  Found {
+    listings: on_shelf[..min(limit, on_shelf.size)].map(
+      it => listing(db, viewer, it.id, it.question)
+    ),
+    has_more: on_shelf.size > limit,
+    tallies: Shelf.all.map(each_shelf => Tally {
+      shelf: each_shelf,
+      count: matches.count(it => it.is_on(each_shelf)),
+    }),
+  }
+}
+
+fn matching(db: State, search: Str, trade: Trade?, today: time.Date) -> List<Match> {
+  var matches = List<Match>()
+  for row in db.questions.all().reversed() {
+    (id, question) = (row.key(), row.value())
+    advice = advice_in_force(db, id)
+    if trade is some(wanted) and not advice.any(it => it.content.trades.has(wanted)) { continue }
+    if not search.is_blank() and not has_words(question, advice, search) { continue }
+    matches.push(Match { id, question, progress: progress_of(db, advice, today) })
+  }
+
+  matches
+}
+
+// A longer search is cut short, so that it can't keep the server busy.
+const max_search_bytes = 200
+
+fn has_words(question: Question, advice: [Advice], search: Str) -> Bool {
+  problem = question.problem
+  answers = advice.map(it => "{it.content.text} {it.content.source}").join(" ")
+  text = text_search.fold("{problem.title} {problem.glider} {problem.description} {answers}")
+  text_search.fold(search.first_bytes(max_search_bytes))
+    .words()
+    .list()
+    .all(word => text.contains(word))
+}
+
+fn advice_in_force(db: State, question_id: Str) -> List<Advice> {
+  db.advice_on(question_id).map(row => row.1).filter(advice => not advice.is_withdrawn())
+}
+
+fn progress_of(db: State, advice: [Advice], today: time.Date) -> Progress {
+  claim (result is :checked) == any one in advice { standing.of(db, one, today) is :checked }
+
+  if advice.is_empty() { return :unanswered }
+  if advice.any(it => standing.of(db, it, today) is :checked) { :checked } else { :provisional }
+}
+
+pub fn listing(db: State, viewer: Actor, id: Str, question: Question) -> Listing {
+  advice = advice_in_force(db, id)
   Listing {
     id,
     title: question.problem.title,
     glider: question.problem.glider,
     asker: name_of(db, question.asker_id),
     asked_at: question.asked_at,
+    progress: progress_of(db, advice, viewer.today),
+    advice_count: advice.size,
+    trades: leading_trades(db, viewer, id),
   }
+}
+
+fn leading_trades(db: State, viewer: Actor, question_id: Str) -> List<TradeMark> {
+  shown = cards.for_question(db, viewer, question_id)
+  first = shown.first() else return []
+  if first.standing is :withdrawn { return [] }
+  first.slots.map(slot => TradeMark { trade: slot.trade, is_covered: slot.is_covered })
 }

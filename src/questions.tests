@@ -48,7 +48,7 @@ test "a question is posted once, even if it's sent again after the server is kil
     kill()
     start([])
     expect asked(same_call) == id
-    expect ann.send(Server.board.list()).size == 1
+    expect ann.send(Server.board.list()).listings.size == 1
   })
 }
 
