@@ -17,6 +17,7 @@ h1 { overflow-wrap: anywhere }
 .sign-in-again::backdrop { background: var(--background) }
 fieldset[name=code] { display: contents }
 
+nav .count { margin-inline-start: 0.375rem; padding: 0 0.375rem; border-radius: 1rem; background: var(--primary); color: var(--primary-foreground); font-size: 0.75rem; font-weight: 700 }
 .account-link { color: inherit; text-decoration: none; --gap: 0.5rem }
 
 @media print { .no-print { display: none } }

@@ -19,6 +19,7 @@ test "each route keeps users apart" with scenarios {
     :shared("/_calls/reset/*"),
     :shared("/_calls/advice/give"),
     :shared("/_calls/board/*"),
+    :shared("/_calls/desk/*"),
     :shared("/_calls/history/*"),
     :shared("/_calls/objections/raise"),
     :shared("/_calls/register/*"),

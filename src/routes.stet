@@ -5,6 +5,7 @@ import ./account
 import ./account_mail
 import ./advice
 import ./board
+import ./desk
 import ./history
 import ./objections
 import ./people
@@ -28,6 +29,7 @@ pub fn add(edit router: backend.Router) {
   account.add_routes(edit router)
   advice.add_routes(edit router)
   board.add_routes(edit router)
+  desk.add_routes(edit router)
   history.add_routes(edit router)
   objections.add_routes(edit router)
   people.add_routes(edit router)

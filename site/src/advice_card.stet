@@ -15,7 +15,12 @@ import ./sign_off { SignOff }
 pub view AdviceCard(card: Card) {
   var is_editing = false
 
-  <article class="advice is-{card.standing.name}" aria-label="{card.author}'s advice" tabindex="-1">
+  <article
+    id="advice-{card.id}"
+    class="advice is-{card.standing.name}"
+    aria-label="{card.author}'s advice"
+    tabindex="-1"
+  >
     <header>
       <StandingBadge standing={card.standing}/>
       <p class="verdict">{verdict(card)}</p>

@@ -1,6 +1,7 @@
 // The page. Each screen is a view with an address, in one of the files that's imported here.
 import calls { CallError }
 import ./checkers_screen
+import ./desk_screen
 import ./layout { Layout }
 import ./account_screen
 import ./ask_screen

@@ -6,6 +6,7 @@ import router
 import widgets/dialog
 import widgets/toasts
 import ../../src/account
+import ../../src/desk
 import ./sign_in { SignInAgain }
 
 // Goes around every screen.
@@ -26,6 +27,7 @@ pub view Lobby(children: view()) in Layout { <main class="flow narrow">children(
 // Goes around the members' screens.
 pub view Shell(children: view()) in Layout {
   live me = await Server.account.me()
+  live job_count = await Server.desk.job_count()
 
   task live { await Server.follow_changes() }
 
@@ -35,6 +37,9 @@ pub view Shell(children: view()) in Layout {
       <nav>
         <NavLink href="/" section="questions" label="Questions">
           <Icon name={icons.messages_square}/>
+        </NavLink>
+        <NavLink href="/desk" section="desk" label="For you" count={@job_count}>
+          <Icon name={icons.inbox}/>
         </NavLink>
         <NavLink href="/checkers" section="checkers" label="Checkers">
           <Icon name={icons.stamp}/>
@@ -60,11 +65,15 @@ pub view Shell(children: view()) in Layout {
 }
 
 // `section` is how its screens' addresses begin, and `children` is its icon.
-view NavLink(href: Href, section: Str, label: Str, children: view()) {
+view NavLink(href: Href, section: Str, label: Str, count: Int = 0, children: view()) {
   live is_current = (router.segments().first() else "questions") == section
 
   <a href={href} aria-current={if @is_current { "page" }}>
-    children() {label}
+    children()
+    <span>
+      {label}
+      if count > 0 { <span class="count">"{count}"</span> }
+    </span>
   </a>
 }
 

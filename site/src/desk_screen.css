@@ -1,0 +1,1 @@
+.group { --gap: 0.75rem; margin-top: 0.75rem }

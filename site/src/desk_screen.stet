@@ -1,0 +1,49 @@
+// What's waiting for this member, and how their own questions are doing.
+import widgets/relative_time { RelativeTime }
+import ../../src/desk { Duty, Job }
+import ./layout { Shell }
+import ./question_rows { QuestionRows }
+
+table heading(duty: Duty) -> Str {
+  :sign    => "Waiting for your signature"
+  :recheck => "Edited since you objected"
+  :mend    => "Objections to your advice"
+  :staff   => "Nobody is qualified to sign these"
+}
+
+view DeskScreen() at "/desk" in Shell {
+  live mine = await Server.desk.get()
+
+  <title>"For you"</title>
+  <h1>"For you"</h1>
+  if @mine.jobs.is_empty() { <p class="empty">"Nothing is waiting for you."</p> }
+  for duty in Duty.all {
+    jobs = @mine.jobs.filter(job => job.duty == duty)
+    if not jobs.is_empty() {
+      <div class="group stack duty-{duty.name}">
+        <h2>{heading(duty)}</h2>
+        <ul class="link-rows">
+          for job in jobs key job.advice_id { <JobRow job={job}/> }
+        </ul>
+      </div>
+    }
+  }
+  if not @mine.questions.is_empty() {
+    <div class="group stack my-questions">
+      <h2>"Your open questions"</h2>
+      <QuestionRows listings={@mine.questions}/>
+    </div>
+  }
+}
+
+view JobRow(job: Job) {
+  <li>
+    <div class="subject">
+      <a href="/questions/{job.question_id}#advice-{job.advice_id}">{job.title}</a>
+      <small>"{job.author}'s advice · " <RelativeTime at={job.given_at} is_past={true}/></small>
+    </div>
+    <div class="marks">
+      for trade in job.trades { <span class="trade-chip">{trade.label}</span> }
+    </div>
+  </li>
+}

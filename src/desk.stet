@@ -1,0 +1,90 @@
+// What's waiting for one member.
+import server/backend { Now, User }
+import ../share/trades { Trade }
+import ./access { Actor }
+import ./account { name_of }
+import ./board { Listing }
+import ./records { Advice }
+import ./standing
+import ./state { State }
+
+pub type Duty =
+  | sign     // They could cover a trade that's uncovered.
+  | recheck  // Advice that they objected to has been edited since.
+  | mend     // Their own advice has an objection, and they haven't edited it since.
+  | staff    // They're a leader, and nobody is able to cover a trade.
+
+// `trades` are the ones that the duty is about.
+pub data Job {
+  duty: Duty,
+  advice_id: Text,
+  question_id: Text,
+  title: Text,
+  author: Text,
+  given_at: Moment,
+  trades: List<Trade>,
+}
+
+// The jobs are oldest first, and `questions` are the member's open ones, newest first.
+pub data Desk { jobs: List<Job>, questions: List<Listing> }
+
+export query get(user: User, now: Now, db: State) -> Desk {
+  viewer = access.viewer(user, now)
+  asked = db.questions.all()
+    .reversed()
+    .to_list()
+    .filter(((_, question)) => { question.asker_id == viewer.id and not question.is_closed })
+  Desk {
+    jobs: jobs_for(db, viewer),
+    questions: asked.map(((id, question)) => board.listing(db, viewer, id, question)),
+  }
+}
+
+export query job_count(user: User, now: Now, db: State) -> Int {
+  jobs_for(db, access.viewer(user, now)).size
+}
+
+fn jobs_for(db: State, viewer: Actor) -> List<Job> {
+  var jobs = List<Job>()
+  for row in db.advice.all() {
+    advice = row.value()
+    question = access.question(db, viewer, advice.question_id, :read)
+    if advice.is_withdrawn() or question.is_closed { continue }
+    for duty in Duty.all {
+      trades = Trade.all.filter(trade => is_owed(db, viewer, advice, duty, trade))
+      if trades.is_empty() { continue }
+      jobs.push(Job {
+        duty,
+        advice_id: row.key(),
+        question_id: advice.question_id,
+        title: question.problem.title,
+        author: name_of(db, advice.author_id),
+        given_at: advice.given_at,
+        trades,
+      })
+    }
+  }
+
+  jobs
+}
+
+fn is_owed(db: State, viewer: Actor, advice: Advice, duty: Duty, trade: Trade) -> Bool {
+  objections = advice.objections.filter(it => it.is_open() and it.trade == trade)
+  match duty {
+    :sign => awaits_signature(db, viewer, advice, trade)
+      and access.signing_refusal(db, viewer, advice, trade) is none
+    :recheck => objections.any(it => it.objector_id == viewer.id and it.version < advice.version)
+    :mend => advice.author_id == viewer.id and objections.any(it => it.version == advice.version)
+    :staff => viewer.is_leader
+      and awaits_signature(db, viewer, advice, trade)
+      and standing.candidates(db, advice, trade, viewer.today).is_empty()
+  }
+}
+
+// Nobody is asked to sign while an objection is open, since the edit that mends it would clear
+// their signature.
+fn awaits_signature(db: State, viewer: Actor, advice: Advice, trade: Trade) -> Bool {
+  advice.content.trades.has(trade)
+    and standing.of(db, advice, viewer.today) is :uncovered
+    and not standing.is_covered(db, advice, trade, viewer.today)
+}

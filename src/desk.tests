@@ -1,0 +1,62 @@
+import test_tabs { css }
+import server/scenarios { TestClient }
+import ./account { joined, signed_in }
+import ./advice { advised, card_of, reword, withdraw_advice }
+import ./main { play }
+import ./objections { lift_objection, object }
+import ./qualifications { checker, qualify }
+import ./questions { asked }
+import ./signatures { sign_for }
+
+with scenarios
+
+fn duties(member: TestClient) -> List<(Duty, List<Trade>)> {
+  member.send(Server.desk.get()).jobs.map(job => (job.duty, job.trades))
+}
+
+test "a checker's desk has just the uncovered trades that they could sign for" with test_tabs {
+  play(() => {
+    (bo, cy, di) = (joined("bo"), checker("cy", [:wood, :fabric]), checker("di", [:wood]))
+    sign_for(di, advised(bo, asked(bo, "Rib"), [:wood, :fabric, :metal]), :wood)
+    _ = advised(bo, asked(bo, "Aileron"), [:wood, :fabric])
+    _ = advised(cy, asked(cy, "Their own"), [:wood])
+    withdraw_advice(bo, card_of(bo, advised(bo, asked(bo, "Withdrawn"), [:wood])))
+    closed = advised(bo, asked(bo, "Closed"), [:wood]).question_id
+    bo.send(Server.questions.set_closed(closed, true))
+
+    tab = cy.open_tab("/desk")
+    expect tab.texts(css(".duty-sign a, .duty-sign .trade-chip"))
+      == ["Rib", "Fabric", "Aileron", "Wood", "Fabric"]
+    expect tab.texts(css(".my-questions a")) == ["Their own"]
+      and tab.texts(css("nav .count")) == ["2"]
+
+    tab.click("Rib")
+    tab.click("Sign for fabric")
+    tab.click("Sign")
+    expect tab.texts(css("nav .count")) == ["1"]
+    expect bo.open_tab("/desk").is_visible("Nothing is waiting for you.")
+  })
+}
+
+test "an objection goes to the author, and comes back to its checker after an edit" {
+  play(() => {
+    (bo, cy, di) = (joined("bo"), checker("cy", [:wood]), checker("di", [:wood]))
+    posted = advised(bo, asked(bo), [:wood])
+    object(cy, posted, :wood)
+    expect duties(bo) == [(:mend, [:wood])] and duties(cy).is_empty() and duties(di).is_empty()
+    reword(bo, card_of(bo, posted), "Scarf it at 1:20.")
+    expect duties(bo).is_empty() and duties(cy) == [(:recheck, [:wood])] and duties(di).is_empty()
+    lift_objection(cy, posted)
+    expect duties(cy) == [(:sign, [:wood])] and duties(di) == [(:sign, [:wood])]
+  })
+}
+
+test "a leader is told when the only checker of a trade is the author" {
+  play(() => {
+    (bo, cy, leader) = (checker("bo", [:wood]), checker("cy", [:fabric]), signed_in("admin"))
+    _ = advised(bo, asked(bo), [:wood, :fabric])
+    expect duties(leader) == [(:staff, [:wood])] and duties(cy) == [(:sign, [:fabric])]
+    qualify("cy", :wood)
+    expect duties(leader).is_empty()
+  })
+}
