@@ -39,7 +39,7 @@ pub fn refuse_if(refusal: Str?) {
 
 // ## Questions
 
-pub type QuestionAction = read | answer | reword | delete | close
+pub type QuestionAction = read | answer | reword | delete | close | add_photo | remove_photo
 
 // Returns the question if `who` may do `action` to it.
 pub fn question(db: State, who: Actor, id: Str, action: QuestionAction) -> Question {
@@ -58,11 +58,13 @@ pub fn question_refusal(
   is_asker = saved.asker_id == who.id
   match action {
     :answer if saved.is_closed => "This question has been closed, so it takes no more advice."
-    :reword if not is_asker => "Only the person who asked can reword a question."
-    :delete | :close if not is_asker and not who.is_leader =>
+    :reword | :add_photo if not is_asker => "Only the person who asked can change a question."
+    :delete | :close | :remove_photo if not is_asker and not who.is_leader =>
       "Only the person who asked, or a leader, can do that."
     :reword | :delete if db.has_advice(id) =>
       "This question has advice now, so it has to stay as it was asked."
+    :remove_photo if db.has_advice(id) and not who.is_leader =>
+      "The advice may rest on this photo, so only a leader can remove it."
     else => none
   }
 }

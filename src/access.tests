@@ -1,3 +1,4 @@
+import calls { Edit }
 import server/access_test { Customer }
 import server/scenarios { TestClient, anonymous }
 import server/two_worlds
@@ -6,8 +7,10 @@ import ./advice { Posted, advised, card_of, reword, withdraw_advice }
 import ./main { play }
 import ./objections { lift_objection, object, overrule }
 import ./people { invited }
+import ./photos { add_photo }
 import ./qualifications { checker, qualify }
 import ./questions { asked }
+import ./records { Qualification }
 import ./signatures { sign_for }
 
 // This finds each export by itself, and fails if a member can see or change what's another's, or
@@ -25,6 +28,7 @@ test "each route keeps users apart" with scenarios {
     :shared("/_calls/register/*"),
     :shared("/_calls/signatures/sign"),
     :shared("/_calls/thread/*"),
+    :shared("/photos/*"),
   ])
 }
 
@@ -40,6 +44,14 @@ test "only leaders can tell what a member's email address is" with scenarios {
       () => admin.post_call(Server.people.invite("Ann", "ann@example.com", :member)),
       () => admin.post_call(Server.people.invite("Ann", "amy@example.com", :member)),
     )
+
+    // As a checker, Ann is in the register, and is named under Bo's advice.
+    ann = copy (admin.send(Server.people.list()).first_where(it => it.name == "Ann") else never)
+    qualified = Edit<Qualification?>.of(none, Qualification { last_day: none })
+    _ = admin.send(Server.qualifications.set(ann.id, :wood, qualified))
+    question_id = advised(bo, asked(bo), [:wood]).question_id
+    add_photo(bo, question_id)
+    add_photo(anonymous(), question_id) catch _ {}
   })
 }
 
@@ -65,6 +77,7 @@ fn set_up_users(name: Str) -> Customer {
 // The test can't make up these calls, so it copies them.
 fn take_part(member: TestClient, inspector: TestClient, name: Str) -> Posted {
   question_id = asked(member, "{name}'s rib")
+  add_photo(member, question_id)
   kept = advised(member, question_id, [:wood], "{name} would glue it.")
   reword(member, card_of(member, kept), "{name} would scarf it.")
   sign_for(inspector, kept, :wood)

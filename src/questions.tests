@@ -102,7 +102,7 @@ test "a question that has advice can't be reworded or deleted" {
   play(() => {
     ann = joined("ann")
     id = advised(joined("bo"), asked(ann), [:wood]).question_id
-    expect ann.send(Server.thread.get(id)).allowed == [:read, :answer, :close]
+    expect ann.send(Server.thread.get(id)).allowed == [:read, :answer, :close, :add_photo]
     expect ann.send(Server.questions.reword(id, Edit.of(rib, spar))) fails e
       and e.message == "This question has advice now, so it has to stay as it was asked."
     expect ann.send(Server.questions.delete(id, Seen.of(rib))) fails e and e.kind is :forbidden

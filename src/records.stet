@@ -1,6 +1,7 @@
 // The rows that the server saves. A form shows the message that follows each `where`.
 import json { Json }
 import time
+import server/backend_uploads { SavedFile }
 import ../share/trades { Trade }
 
 pub type UserName = Text
@@ -21,8 +22,16 @@ pub type Description = Text
 // What the asker wrote.
 pub data Problem { title: Title, glider: Glider, description: Description }
 
+pub data Photo { id: Text, added_at: Moment, file: SavedFile }
+
 // A closed question takes no more advice, and no longer asks for checkers.
-pub data Question { asker_id: Text, asked_at: Moment, problem: Problem, is_closed: Bool = false }
+pub data Question {
+  asker_id: Text,
+  asked_at: Moment,
+  problem: Problem,
+  photos: List<Photo> = [],
+  is_closed: Bool = false,
+}
 
 // ## Advice
 

@@ -1,6 +1,7 @@
 // The server's routes.
 import server/backend
 import server/http
+import server/verbs { Verbs }
 import ./account
 import ./account_mail
 import ./advice
@@ -9,6 +10,7 @@ import ./desk
 import ./history
 import ./objections
 import ./people
+import ./photos
 import ./qualifications
 import ./questions
 import ./register
@@ -33,12 +35,14 @@ pub fn add(edit router: backend.Router) {
   history.add_routes(edit router)
   objections.add_routes(edit router)
   people.add_routes(edit router)
+  photos.add_routes(edit router)
   qualifications.add_routes(edit router)
   questions.add_routes(edit router)
   register.add_routes(edit router)
   reset.add_routes(edit router)
   signatures.add_routes(edit router)
   thread.add_routes(edit router)
+  router.stream("GET /photos/:question_id/:id", photos.send)
   backend.add_sign_out(edit router, database)
   router.background(() => account_mail.send_codes(database))
   router.background(() => account_mail.send_links(database))

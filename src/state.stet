@@ -1,6 +1,7 @@
 // What the server saves, and the rules that every change has to follow. Rows are held in memory,
 // and each change is synced to a log on disk before the reply is sent.
 import time
+import server/attachments
 import server/members
 import server/saved_state
 import server/store
@@ -57,11 +58,19 @@ pub const store_options: saved_state.Options = saved_state.Options {
     names: :confirmed_emails,
     top_role: Role.leader.rank(),  // so that one who leaves can be removed by another
   },
+
+  // Anyone can join, so photos mustn't be able to fill the disk.
+  files: attachments.Options {
+    max_bytes_per_owner: 1_000_000_000,
+    max_files_per_owner: 1_000,
+    max_bytes_total: 20_000_000_000,
+  },
 }
 
 pub State is saved_state.Stored {
   keeps_members = true
   keeps_jobs = true
+  keeps_files = true
   staff_role = Role.leader.rank()  // The lowest rank for an export that takes `Staff`.
 
   // This runs after every change, and nothing is saved if a rule is broken. Each `proved require`

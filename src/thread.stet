@@ -6,12 +6,16 @@ import ./cards { Card }
 import ./records { Problem }
 import ./state { State }
 
+// Whoever gave the first advice can't have seen a photo that's later than it.
+pub data ShownPhoto { key id: Text, added_at: Moment, is_later_than_advice: Bool }
+
 // `allowed` is what this member may do to the question.
 pub data Thread {
   id: Text,
   problem: Problem,
   asker: Text,
   asked_at: Moment,
+  photos: List<ShownPhoto>,
   is_closed: Bool,
   allowed: List<QuestionAction>,
   cards: List<Card>,
@@ -20,11 +24,17 @@ pub data Thread {
 export query get(user: User, now: Now, db: State, id: Text) -> Thread {
   viewer = access.viewer(user, now)
   question = access.question(db, viewer, id, :read)
+  first_advised_at = db.advice_on(id).map(row => row.1.given_at).min()
   Thread {
     id,
     problem: question.problem,
     asker: name_of(db, question.asker_id),
     asked_at: question.asked_at,
+    photos: question.photos.map(photo => ShownPhoto {
+      id: photo.id,
+      added_at: photo.added_at,
+      is_later_than_advice: first_advised_at is some(advised_at) and advised_at < photo.added_at,
+    }),
     is_closed: question.is_closed,
     allowed: QuestionAction.all.filter(action => {
       access.question_refusal(db, viewer, id, question, action) is none

@@ -12,7 +12,7 @@ view AskScreen() at "/questions/new" in Shell {
   <title>"Ask a question"</title>
   <hgroup>
     <h1>"Ask a question"</h1>
-    <p>"You can reword it until the first advice comes in."</p>
+    <p>"Once it's posted you can add photos, and reword it until the first advice comes in."</p>
   </hgroup>
   <form
     class="card"

@@ -11,6 +11,7 @@ import ./advice_card { AdviceCard }
 import ./advice_forms { NewAdviceForm }
 import ./ask_screen { QuestionEditor }
 import ./layout { Shell }
+import ./photo_strip { PhotoStrip }
 
 view QuestionScreen(id: Text) at "/questions/{id}" in Shell {
   live shown = await Server.thread.get(id)
@@ -30,6 +31,7 @@ view QuestionScreen(id: Text) at "/questions/{id}" in Shell {
       <QuestionEditor id={id} problem={@problem} on.close={@is_editing = false}/>
     } else {
       <p class="written">{@problem.description}</p>
+      <PhotoStrip shown={@shown}/>
       <Toolbar shown={@shown} on.edit={@is_editing = true}/>
     }
     <AdviceList cards={@shown.cards}/>
