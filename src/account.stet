@@ -9,7 +9,7 @@ import ./state { database, State }
 
 pub type UserName = records.UserName
 
-pub fn name_of(db: State, user_id: Str) -> Text { db.names.get(user_id) else "A former member" }
+pub fn name_of(db: State, user_id: Str) -> UserName { db.names.get(user_id) else "A former member" }
 
 pub data Me { name: Text, is_leader: Bool }
 

@@ -1,8 +1,9 @@
-// What workshop leaders do to other people's accounts, including each other's. Nobody can change
-// their own, so a leader is always left.
+// What workshop leaders do to other people's accounts, including each other's. Nobody can demote
+// or disable themselves, so a leader is always left.
 //
 // Nothing here sets a password or an address, since whoever can do that can sign in as anyone, and
 // read what's private to them. People choose their own passwords, by a link that's mailed to them.
+import calls { Edit }
 import fields
 import server/backend { After, Staff, Tx }
 import server/members
@@ -29,7 +30,7 @@ pub fn add_first_leader() {
 
 pub data Person {
   key id: Text,
-  name: Text,
+  name: UserName,
   email: Text,
   role: Role,
   is_invited: Bool,
@@ -74,6 +75,14 @@ export mutation withdraw(staff: Staff, edit db: State, edit tx: Tx, id: Text) {
   members.withdraw_invitation(edit tx, id, members.as_staff(staff), database)
   qualifications.end_all(edit db, edit tx, id)
   db.names.remove(id)
+}
+
+// Signatures are shown by name, so members can't change their own.
+export mutation rename(_: Staff, edit db: State, id: Text, change: Edit<UserName>) -> UserName {
+  saved = db.names.get(id) else fail calls.not_found("That person has no account.")
+  name = change.over(saved)
+  db.names.put(id, name)
+  name
 }
 
 export mutation set_role(staff: Staff, edit _db: State, edit tx: Tx, id: Text, role: Role) {

@@ -1,4 +1,4 @@
-import test_tabs { open_tab }
+import test_tabs { css }
 import server/scenarios { TestClient, anonymous, checkpoint }
 import ./account { mailed_code, signed_in }
 import ./main { play }
@@ -59,5 +59,22 @@ test "a leader can disable another, even the first, but not themselves" with sce
     ann.send(Server.people.set_disabled(id_of(ann, "admin"), true))
     expect first.send(Server.people.list()) fails e and e.kind is :signed_out
     expect ann.send(Server.people.set_disabled(ann_id, true)) fails e and e.kind is :forbidden
+  })
+}
+
+test "the first leader puts in their real name, and a member can't change theirs"
+    with scenarios, test_tabs {
+  play(() => {
+    tab = signed_in("admin").open_tab("/people")
+    tab.click("Change admin@example.com")
+    expect not tab.is_visible("Disable account")
+    tab.click("Correct name")
+    tab.type("Name", "Greta Lindner")
+    tab.click("Save")
+    expect tab.has_text(css(".account-link"), "Greta Lindner")
+
+    (bo, bo_id) = invited("bo")
+    expect bo.send(Server.people.rename(bo_id, Edit.of("bo", "Greta Lindner"))) fails e
+      and e.kind is :forbidden
   })
 }

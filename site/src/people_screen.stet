@@ -1,4 +1,5 @@
 // The leaders' list of accounts. For anyone else the query is refused, and they get the error page.
+import editing { Draft }
 import icons { Icon }
 import extra/data_table { DataTable }
 import widgets/dialog
@@ -18,6 +19,7 @@ view PeopleScreen() at "/people" in Shell {
   ]
   live table = data_table.table(@everyone, person => person.id, @columns, default_sort: "name")
   var is_inviting = false
+  var renaming_id: Text? = none
 
   <title>"People"</title>
   <header>
@@ -31,12 +33,15 @@ view PeopleScreen() at "/people" in Shell {
     view cell(person, field) {
       match field {
         "role" => <Standing person={person}/>
-        "actions" => if person.may_change { <AccountMenu person={person}/> }
+        "actions" => <AccountMenu person={person} on.rename={@renaming_id = person.id}/>
         else => "{@table.cell_text(person, field)}"
       }
     }
   </DataTable>
   if @is_inviting { <InviteDialog on.close={@is_inviting = false}/> }
+  if @everyone.first_where(it => it.id == @renaming_id) is some(person) {
+    <RenameDialog person={person} on.close={@renaming_id = none}/>
+  }
 }
 
 view Standing(person: Person) {
@@ -47,27 +52,32 @@ view Standing(person: Person) {
   </span>
 }
 
-view AccountMenu(person: Person) {
+view AccountMenu(person: Person, on.rename) {
   <menus.Menu class="ghost icon" aria-label="Change {person.email}">
     view label() { <Icon name={icons.ellipsis}/> }
-    for role in Role.all if role != person.role {
-      <menus.MenuItem on.click={await Server.people.set_role(person.id, role)}>
-        "Make {role.label.lower_ascii()}"
-      </menus.MenuItem>
-    }
-    if person.is_disabled {
-      <menus.MenuItem on.click={await Server.people.set_disabled(person.id, false)}>
-        "Enable account"
-      </menus.MenuItem>
-    } else {
-      <menus.MenuItem on.click={disable(person)}>"Disable account"</menus.MenuItem>
-    }
-    if person.is_invited {
-      <menus.MenuItem on.click={await Server.people.withdraw(person.id)}>
-        "Withdraw invitation"
-      </menus.MenuItem>
-    }
+    <menus.MenuItem on.click={on.rename()}>"Correct name"</menus.MenuItem>
+    if person.may_change { <AccessItems person={person}/> }
   </menus.Menu>
+}
+
+view AccessItems(person: Person) {
+  for role in Role.all if role != person.role {
+    <menus.MenuItem on.click={await Server.people.set_role(person.id, role)}>
+      "Make {role.label.lower_ascii()}"
+    </menus.MenuItem>
+  }
+  if person.is_disabled {
+    <menus.MenuItem on.click={await Server.people.set_disabled(person.id, false)}>
+      "Enable account"
+    </menus.MenuItem>
+  } else {
+    <menus.MenuItem on.click={disable(person)}>"Disable account"</menus.MenuItem>
+  }
+  if person.is_invited {
+    <menus.MenuItem on.click={await Server.people.withdraw(person.id)}>
+      "Withdraw invitation"
+    </menus.MenuItem>
+  }
 }
 
 action disable(person: Person) {
@@ -104,6 +114,31 @@ view InviteDialog(on.close) {
       <footer>
         <button type="button" on.click={on.close()}>"Cancel"</button>
         <button class="primary">"Invite"</button>
+      </footer>
+    </form>
+  </dialog.Dialog>
+}
+
+view RenameDialog(person: Person, on.close) {
+  var draft = Draft.of(person.name)
+
+  <dialog.Dialog aria-label="Correct a name" on.close={on.close()}>
+    <form
+      edits={edit @draft}
+      key={person.id}
+      on.submit={
+        await Server.people.rename(person.id, form)
+        on.close()
+      }
+    >
+      <hgroup>
+        <h2>"Correct a name"</h2>
+        <p>"It also changes on all that {person.email} has written and signed."</p>
+      </hgroup>
+      <Field label="Name" value={edit @draft} required autocomplete="off"/>
+      <footer>
+        <button type="button" on.click={on.close()}>"Cancel"</button>
+        <button class="primary">"Save"</button>
       </footer>
     </form>
   </dialog.Dialog>
