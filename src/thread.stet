@@ -1,4 +1,5 @@
 // One question and its advice, as its screen shows them.
+import time
 import server/backend { Now, User }
 import ./access { QuestionAction }
 import ./account { name_of }
@@ -19,6 +20,7 @@ pub data Thread {
   is_closed: Bool,
   allowed: List<QuestionAction>,
   cards: List<Card>,
+  as_of: time.Date,
 }
 
 export query get(user: User, now: Now, db: State, id: Text) -> Thread {
@@ -40,5 +42,6 @@ export query get(user: User, now: Now, db: State, id: Text) -> Thread {
       access.question_refusal(db, viewer, id, question, action) is none
     }),
     cards: cards.for_question(db, viewer, id),
+    as_of: viewer.today,
   }
 }

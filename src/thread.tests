@@ -132,3 +132,13 @@ test "a checker takes back a signature, and the author withdraws the advice" wit
     expect verdicts(tab) == ["Withdrawn by bo. Don't follow it."] and not tab.is_visible("Edit")
   })
 }
+
+test "a printout has its date and its labels, and no buttons" with test_tabs {
+  play(() => {
+    bo = joined("bo")
+    tab = open_thread(bo, advised(bo, asked(bo), [:wood]))
+    tab.set_printing(true)
+    expect tab.has_text(css("main"), "This is how things stood on 1 Mar 2027.")
+    expect labels(tab) == ["Provisional"] and not tab.is_visible("Edit")
+  })
+}

@@ -1,5 +1,5 @@
 /* Checked advice has a solid edge, and anything provisional has a dashed one, even in black and white. */
-.advice { --tone: var(--warning-mark); --tint: var(--warning-soft); border: 1.5px dashed var(--tone); border-radius: calc(var(--radius) * 1.5); background: var(--card); overflow: clip; scroll-margin-top: 5rem }
+.advice { --tone: var(--warning-mark); --tint: var(--warning-soft); border: 1.5px dashed var(--tone); border-radius: calc(var(--radius) * 1.5); background: var(--card); overflow: clip; scroll-margin-top: 5rem; break-inside: avoid }
 .is-checked { --tone: var(--success); --tint: var(--success-soft); border-style: solid }
 .is-objected { --tone: var(--destructive); --tint: var(--destructive-soft) }
 .is-withdrawn { --tone: var(--input); --tint: var(--muted) }

@@ -20,6 +20,9 @@ view QuestionScreen(id: Text) at "/questions/{id}" in Shell {
 
   <title>{@problem.title}</title>
   <div class="thread stack">
+    <p class="print-only alert">
+      "This is how things stood on {locale.date(@shown.as_of)}. Advice can lose its check, so look at the board again before you start."
+    </p>
     <hgroup>
       <h1>{@problem.title}</h1>
       <p>"{@problem.glider} · asked by {@shown.asker} on {locale.moment_date(@shown.asked_at)}"</p>
@@ -52,6 +55,7 @@ view Toolbar(shown: Thread, on.edit) {
   }
 
   <div class="toolbar row no-print">
+    <button class="small" on.click={Window.print()}><Icon name={icons.printer}/>"Print"</button>
     if shown.allowed.has(:reword) {
       <button class="small" on.click={on.edit()}><Icon name={icons.pencil}/>"Edit question"</button>
     }
