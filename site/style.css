@@ -3,11 +3,20 @@
 /* The blue of stamp ink, on the warm grays of a logbook's paper. */
 @palette { color: #1d4f91; gray: warm }
 
-:root { --radius: 6px; --font-heading: Charter, "Bitstream Charter", Cambria, Georgia, serif }
+:root { --radius: 6px; --font-size: 0.9375rem; --font-heading: Charter, "Bitstream Charter", Cambria, Georgia, serif }
 
 /* People's own words keep their line breaks, and a long part number can't widen the page. */
-.written { white-space: pre-wrap; overflow-wrap: anywhere; max-width: 70ch; line-height: 1.6 }
+.written { white-space: pre-wrap; overflow-wrap: anywhere; max-width: 72ch; font-size: 1rem; line-height: 1.6 }
 h1 { overflow-wrap: anywhere }
+
+/* A screen that's read from top to bottom. */
+.reading { --gap: 1.25rem; width: 100%; max-width: 52rem; margin-inline: auto }
+.reading > * { max-width: none }
+.reading > .written { max-width: 72ch }
+textarea { min-height: 7rem }
+
+/* On a phone, the tabs wrap so that none is hidden. */
+[role=tablist] { flex-wrap: wrap; row-gap: 0 }
 
 .sign-in { width: 100%; max-width: 24rem; margin-inline: auto }
 .signed-out { visibility: hidden }
@@ -30,10 +39,12 @@ nav .count { margin-inline-start: 0.375rem; padding: 0 0.375rem; border-radius: 
 .link-rows > li:hover { background: var(--muted) }
 .link-rows .subject { display: grid; flex: 1 1 20rem; gap: 0.125rem; min-width: 0; overflow-wrap: anywhere }
 .link-rows .subject small { color: var(--muted-foreground) }
+.link-rows .unbroken { white-space: nowrap }
 .link-rows a { color: inherit; font-size: 1.0625rem; font-weight: 600; text-decoration: none }
 .link-rows a::after { content: ""; position: absolute; inset: 0 }
 .link-rows .marks { display: flex; flex-wrap: wrap; align-items: center; gap: 0.375rem }
 .link-rows .marks > .badge { justify-content: center; min-width: 7.25rem }
 
 .trade-chip { display: inline-flex; align-items: center; gap: 0.25rem; padding: 0.0625rem 0.5rem; border: 1px dashed var(--input); border-radius: 1rem; color: var(--muted-foreground); font-size: 0.8125rem }
+.trade-chip.objected { border: 1px solid; color: var(--destructive) }
 .trade-chip.covered { border: 1px solid; color: var(--primary-text) }

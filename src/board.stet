@@ -27,7 +27,7 @@ table is_on(shelf: Shelf, is_closed: Bool, progress: Progress) -> Bool {
   _            | _    | _            => false
 }
 
-// `trades` are those of the advice that the question's screen shows first.
+// `trades` and `has_objection` are about the advice that the question's screen shows first.
 pub data Listing {
   key id: Text,
   title: Text,
@@ -37,6 +37,7 @@ pub data Listing {
   progress: Progress,
   advice_count: Int,
   trades: List<TradeMark>,
+  has_objection: Bool,
 }
 
 pub data TradeMark { key trade: Trade, is_covered: Bool }
@@ -113,22 +114,17 @@ fn progress_of(db: State, advice: [Advice], today: time.Date) -> Progress {
 }
 
 pub fn listing(db: State, viewer: Actor, id: Str, question: Question) -> Listing {
-  advice = advice_in_force(db, id)
+  shown = cards.for_question(db, viewer, id).filter(card => card.standing is not :withdrawn)
+  slots = shown.first()?.slots else []
   Listing {
     id,
     title: question.problem.title,
     glider: question.problem.glider,
     asker: name_of(db, question.asker_id),
     asked_at: question.asked_at,
-    progress: progress_of(db, advice, viewer.today),
-    advice_count: advice.size,
-    trades: leading_trades(db, viewer, id),
+    progress: progress_of(db, advice_in_force(db, id), viewer.today),
+    advice_count: shown.size,
+    trades: slots.map(slot => TradeMark { trade: slot.trade, is_covered: slot.is_covered }),
+    has_objection: shown.first()?.standing is some(:objected),
   }
-}
-
-fn leading_trades(db: State, viewer: Actor, question_id: Str) -> List<TradeMark> {
-  shown = cards.for_question(db, viewer, question_id)
-  first = shown.first() else return []
-  if first.standing is :withdrawn { return [] }
-  first.slots.map(slot => TradeMark { trade: slot.trade, is_covered: slot.is_covered })
 }

@@ -18,7 +18,9 @@ fn open_busy_board() -> BrowserTab {
   rib = asked(ann, "Rib")
   object(cy, advised(bo, rib, [:metal], "Bolt it."), :wood)
   sign_for(cy, advised(bo, rib, [:wood], "Schäftung, at 1:15."), :wood)
-  sign_for(cy, advised(bo, asked(ann, "Aileron"), [:wood, :fabric]), :wood)
+  aileron = advised(bo, asked(ann, "Aileron"), [:wood, :fabric])
+  object(checker("di", [:metal]), aileron, :metal)
+  sign_for(cy, aileron, :wood)
 
   withdrawn = advised(bo, asked(ann, "Canopy"), [:wood], "Tape it.")
   sign_for(cy, withdrawn, :wood)
@@ -41,7 +43,7 @@ test "the board says how far each question has got, newest first" with test_tabs
     expect tab.texts(css(".marks .badge"))
       == ["No advice yet", "No advice yet", "Provisional", "Checked"]
     expect tab.texts(css(".trade-chip"))
-      == ["Wood is covered", "Fabric is uncovered", "Wood is covered"]
+      == ["Wood is covered", "Fabric is uncovered", "Objection open", "Wood is covered"]
     expect tab.texts(css(".subject small")).map(line => line.cut_last(' ').1 == "answers")
       == [false, false, false, true]
     expect tab.has_text(css(".link-rows"), "2 answers") and tallies(tab) == "4 2 1 1 1"

@@ -57,8 +57,9 @@ test "a member sees each trade's checkers, not counting one who has lapsed" with
     expect tab.texts(css(".checker-name")) == ["bo", "cy"]
     expect tab.texts(css("tbody tr:nth-child(2) td"))
       == ["cy", "Qualified", "", "", "", "Ended 1 Mar 2027", "", ""]
-    expect tab.texts(css(".trade-depths dd"))[..5]
+    expect tab.texts(css(".trade-depths .status"))[..5]
       == ["2 checkers", "No checker", "Only 1 checker", "No checker", "No checker"]
+    expect tab.texts(css(".names")) == ["bo cy", "bo"]
     expect tab.count(css("td button")) == 0
   })
 }

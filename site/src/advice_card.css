@@ -5,7 +5,7 @@
 .is-withdrawn { --tone: var(--input); --tint: var(--muted) }
 .is-withdrawn .written { color: var(--muted-foreground); text-decoration: line-through }
 
-.advice > header { display: flex; flex-wrap: wrap; align-items: center; gap: 0.25rem 0.75rem; padding: 0.75rem 1.25rem; background: var(--tint) }
+.advice > header { display: flex; flex-wrap: wrap; align-items: center; gap: 0.25rem 0.75rem; margin: 0; padding: 0.75rem 1.25rem; background: var(--tint) }
 .advice > header :global(.badge) { border: 1px solid; font-weight: 700 }
 .verdict { font-weight: 500 }
 .body { --gap: 1rem; margin: 0; padding: 1rem 1.25rem }

@@ -10,24 +10,26 @@ view AskScreen() at "/questions/new" in Shell {
   var draft = Draft<Problem>.blank()
 
   <title>"Ask a question"</title>
-  <hgroup>
-    <h1>"Ask a question"</h1>
-    <p>"Once it's posted you can add photos, and reword it until the first advice comes in."</p>
-  </hgroup>
-  <form
-    class="card"
-    edits={edit @draft}
-    key={1}
-    on.submit={
-      id = await Server.questions.ask(form)
-      form.reset()
-      router.replace("/questions/{id}")
-    }
-  >
-    <ProblemFields problem={edit @draft}/>
-    <drafts.Autosave name="new question"/>
-    <footer><button class="primary">"Post question"</button></footer>
-  </form>
+  <div class="reading stack">
+    <hgroup>
+      <h1>"Ask a question"</h1>
+      <p>"Once it's posted you can add photos, and reword it until the first advice comes in."</p>
+    </hgroup>
+    <form
+      class="card"
+      edits={edit @draft}
+      key={1}
+      on.submit={
+        id = await Server.questions.ask(form)
+        form.reset()
+        router.replace("/questions/{id}")
+      }
+    >
+      <ProblemFields problem={edit @draft}/>
+      <drafts.Autosave name="new question"/>
+      <footer><button class="primary">"Post question"</button></footer>
+    </form>
+  </div>
 }
 
 pub view QuestionEditor(id: Text, problem: Problem, on.close) {

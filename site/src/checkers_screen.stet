@@ -63,15 +63,18 @@ pub fn held_for(checker: Checker, trade: Trade) -> Held? {
 
 // With one checker, a trade stalls whenever they give the advice themselves.
 view TradeDepth(trade: Trade, checkers: List<Checker>) {
-  live count = checkers.count(it => held_for(it, trade)?.validity is some(:current | :ending_soon))
+  live names = checkers
+    .filter(it => held_for(it, trade)?.validity is some(:current | :ending_soon))
+    .map(it => it.name)
 
   <div>
     <dt>{trade.label} <small lang="de">{trade.german}</small></dt>
-    match @count {
+    match @names.size {
       0 => <dd class="status danger">"No checker"</dd>
       1 => <dd class="status warning">"Only 1 checker"</dd>
-      else => <dd class="status success">"{@count} checkers"</dd>
+      else => <dd class="status success">"{@names.size} checkers"</dd>
     }
+    if not @names.is_empty() { <dd class="names muted">{@names.join("\n")}</dd> }
   </div>
 }
 

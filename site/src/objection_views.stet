@@ -78,7 +78,7 @@ pub view ObjectionDialog(card: Card, on.close) {
     >
       <h2>"Object to {card.author}'s advice"</h2>
       <p class="muted">
-        "It stays provisional until your objection is closed, even if it's edited."
+        "It will be provisional until your objection is closed, even if it's edited."
         if @has_signed { " Objecting takes back your signature." }
       </p>
       <label>

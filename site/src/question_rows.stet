@@ -14,12 +14,14 @@ pub view QuestionRows(listings: List<Listing>) {
             "{listing.glider} · {listing.asker} · "
             <RelativeTime at={listing.asked_at} is_past={true}/>
             if listing.advice_count > 0 {
-              " · {listing.advice_count.with_noun("answer", "answers")}"
+              " · "
+              <span class="unbroken">{listing.advice_count.with_noun("answer", "answers")}</span>
             }
           </small>
         </div>
         <div class="marks">
           for mark in listing.trades { <TradeChip mark={mark}/> }
+          if listing.has_objection { <span class="trade-chip objected">"Objection open"</span> }
           <ProgressBadge progress={listing.progress}/>
         </div>
       </li>

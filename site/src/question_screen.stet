@@ -19,7 +19,7 @@ view QuestionScreen(id: Text) at "/questions/{id}" in Shell {
   var is_editing = false
 
   <title>{@problem.title}</title>
-  <div class="thread stack">
+  <div class="reading stack">
     <p class="print-only alert">
       "This is how things stood on {locale.date(@shown.as_of)}. Advice can lose its check, so look at the board again before you start."
     </p>
