@@ -1,8 +1,8 @@
 import test_tabs { css }
-import server/scenarios { becomes_true, wait }
+import server/scenarios { wait }
 import ./account { joined, signed_in }
 import ./main { play }
-import ./qualifications { checker, qualify }
+import ./qualifications { checker, disqualify, qualify }
 
 with scenarios
 
@@ -61,5 +61,16 @@ test "a member sees each trade's checkers, not counting one who has lapsed" with
       == ["2 checkers", "No checker", "Only 1 checker", "No checker", "No checker"]
     expect tab.texts(css(".names")) == ["bo cy", "bo"]
     expect tab.count(css("td button")) == 0
+  })
+}
+
+test "a form that was left open doesn't restore what another leader has ended" with test_tabs {
+  play(() => {
+    (_, tab) = (checker("bo", [:wood]), signed_in("admin").open_tab("/checkers"))
+    tab.click("Wood for bo")
+    disqualify("bo", :wood)
+    wait(5s)
+    tab.click("Save")
+    expect tab.count(css("td .badge")) == 0
   })
 }

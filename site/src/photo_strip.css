@@ -1,5 +1,5 @@
 .photos { display: grid; grid-template-columns: repeat(auto-fill, minmax(9.5rem, 1fr)); gap: 0.5rem }
-.photos button { position: relative; display: block; height: auto; padding: 0; border-radius: var(--radius); overflow: clip; cursor: zoom-in }
+.photos button { position: relative; display: block; height: auto; padding: 0; border: 1px solid var(--border); border-radius: var(--radius); overflow: clip; cursor: zoom-in }
 .photos img { display: block; width: 100%; aspect-ratio: 4 / 3; object-fit: cover; background: var(--muted) }
 .photos small { position: absolute; inset: auto 0 0; padding: 0.125rem; background: var(--warning-soft); color: var(--warning); text-align: center }
 

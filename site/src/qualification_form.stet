@@ -9,7 +9,11 @@ import ./layout { Field }
 
 pub view QualificationDialog(checker: Checker, trade: Trade, on.close) {
   live saved = held_for(checker, trade)?.qualification
-  var draft = Draft.of(@saved).preset((edit new) => new.switch(true))
+
+  // Only an empty cell starts switched on. If another leader ends the qualification while this is
+  // open, Save mustn't bring it back.
+  var is_new = @saved is none
+  var draft = Draft.of(@saved).preset((edit new) => if @is_new { new.switch(true) })
 
   <dialog.Dialog aria-label="{trade.label} for {checker.name}" on.close={on.close()}>
     <form
