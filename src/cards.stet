@@ -51,6 +51,7 @@ pub data OpenObjection {
 // Gives a question's advice with what's checked first. The rest follows by how close it is to being
 // checked, and ties go to the older.
 pub fn for_question(db: State, viewer: Actor, question_id: Str) -> List<Card> {
+  claim result.size == db.advice_on(question_id).size
   claim every i in 1..result.size {
     if result[i].standing is :checked { result[i - 1].standing is :checked }
   }

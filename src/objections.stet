@@ -4,9 +4,9 @@ import server/backend { Staff, Tx }
 import ../share/trades { Trade }
 import ./access
 import ./advice { Version }
-import ./advice_rules
 import ./history
 import ./records { Closing, Deed, Objection, Reason }
+import ./rules/objection_rules
 import ./state { State }
 
 // A doubt is worth keeping even if it comes from an old screen, so this isn't refused after an
@@ -23,13 +23,18 @@ export mutation raise(edit db: State, edit tx: Tx, seen: Version, trade: Trade, 
 
   objection = Objection {
     trade,
-    objector_id: who.id,
+    objector_id: tx.user_id,
     reason,
     raised_at: tx.now,
     version: seen.number,
   }
 
+  spec first_new = saved.objections.size
   saved.objections.push(objection)
+
+  // The proof of the rule about who may object needs this step.
+  prove objection_rules.are_by_checker(db, saved.objections, first_new, tx.user_id, who.today)
+
   history.note(edit db, edit tx, id, saved.version, :objected(trade, reason, signatures_taken_back))
   db.advice.put(id, saved)
 }
@@ -78,8 +83,8 @@ fn close(
     overruled_because,
   }
 
-  // The proof of the rule about objections needs this step.
-  prove advice_rules.objections_stay(was, saved, tx.user_id, who.is_leader)
+  // The proof of the rule about closing objections needs this step.
+  prove objection_rules.keeps_objections(was, saved, tx.user_id, who.is_leader)
 
   history.note(edit db, edit tx, id, saved.version, deed)
   db.advice.put(id, saved)

@@ -6,9 +6,12 @@ import server/members
 import server/saved_state
 import server/store
 import ../share/trades { Trade }
-import ./advice_rules
 import ./records { Advice, Event, Qualification, Question, RegisterEntry, UserName }
 import ./roles { Role }
+import ./rules/advice_rules
+import ./rules/objection_rules
+import ./rules/question_rules
+import ./rules/signature_rules
 import ./workshop_time
 
 // Every member may see all of these rows. Email addresses are kept with the accounts, and not here.
@@ -74,112 +77,104 @@ pub State is saved_state.Stored {
   staff_role = Role.leader.rank()  // The lowest rank for an export that takes `Staff`.
 
   // This runs after every change, and nothing is saved if a rule is broken. Each `proved require`
-  // has the prover show that no mutation can break that rule.
+  // has the prover show that no mutation can break that rule. In rules/, `was` is none for a row
+  // that's being added, and `now` is none for one that's being removed.
   fn rules(before: State, after: State, edit tx: saved_state.Tx) {
-    State { names, questions, advice, history, qualifications, register_log } = after
-    is_leader = tx.role >= Role.leader.rank()
+    // A new table won't compile until it's listed here, as a reminder to give it rules.
+    State { names, questions: _, advice: _, history, qualifications, register_log } = after
+    (user_id, is_leader) = (copy tx.user_id, tx.role >= Role.leader.rank())
     today = workshop_time.day_of(tx.now)
 
-    only_own_name = names.all_changes(before.names, (member_id, _, _) => member_id == tx.user_id)
+    only_own_name = names.all_changes(before.names, (member_id, _, _) => member_id == user_id)
     tx.guard_rule("only a leader can set someone else's name", only_own_name or is_leader)
 
-    is_asker = questions.all_new_values(before.questions, it => it.asker_id, id => id == tx.user_id)
-    kept_askers = tx.keeps_rule("nobody asks in someone else's name", is_asker)
+    kept_askers = tx.keeps_rule(
+      "nobody asks in someone else's name",
+      question_rules.asked_as_oneself(before, after, user_id),
+    )
     proved require kept_askers
-
-    by_asker = questions.all_changes(before.questions, (_, was, now) => {
-      earlier = was else return true
-      is_reworded = now is some(later) and later.problem != earlier.problem
-      earlier.asker_id == tx.user_id or (is_leader and not is_reworded)
-    })
 
     kept_questions = tx.keeps_rule(
       "only its asker rewords a question, and only they or a leader close it",
-      by_asker,
+      question_rules.only_asker_rewords(before, after, user_id, is_leader),
     )
     proved require kept_questions
 
-    stays_as_asked = questions.all_changes(before.questions, (id, was, now) => {
-      was is none or was?.problem == now?.problem or not after.has_advice(id)
-    })
-
-    kept_wording = tx.keeps_rule("a question that has advice stays as it was asked", stays_as_asked)
+    kept_wording = tx.keeps_rule(
+      "a question that has advice stays as it was asked",
+      question_rules.fixed_once_answered(before, after),
+    )
     proved require kept_wording
 
-    in_place = advice.all_changes(
-      before.advice,
-      (_, was, now) => advice_rules.keeps_its_place(was, now, tx.user_id),
+    kept_places = tx.keeps_rule(
+      "advice is never erased, and keeps its author and question",
+      advice_rules.keeps_its_place(before, after, user_id),
     )
-    kept_places =
-      tx.keeps_rule("advice is never erased, and keeps its author and question", in_place)
     proved require kept_places
 
-    by_author = advice.all_changes(
-      before.advice,
-      (_, was, now) => advice_rules.only_author_edits(was, now, tx.user_id),
+    kept_edits = tx.keeps_rule(
+      "only its author edits advice, which makes a new version",
+      advice_rules.only_author_edits(before, after, user_id),
     )
-    kept_edits = tx.keeps_rule("only its author edits advice, which makes a new version", by_author)
     proved require kept_edits
 
-    not_own = advice.all_changes(before.advice, (_, was, now) => {
-      advice_rules.author_does_not_sign(was, now)
-    })
+    kept_withdrawals = tx.keeps_rule(
+      "only its author or a leader withdraws advice, which is final",
+      advice_rules.withdrawal_is_final(before, after, user_id, is_leader),
+    )
+    proved require kept_withdrawals
 
-    kept_not_own = tx.keeps_rule("nobody signs their own advice", not_own)
+    kept_not_own =
+      tx.keeps_rule("nobody signs their own advice", signature_rules.not_by_author(before, after))
     proved require kept_not_own
 
-    is_cleared = advice.all_changes(before.advice, (_, was, now) => {
-      advice_rules.edit_clears_signatures(was, now)
-    })
-
-    kept_cleared = tx.keeps_rule("any edit clears the signatures", is_cleared)
+    kept_cleared = tx.keeps_rule(
+      "any edit clears the signatures",
+      signature_rules.cleared_by_edit(before, after),
+    )
     proved require kept_cleared
 
-    by_checker = advice.all_changes(before.advice, (_, was, now) => {
-      advice_rules.signers_are_qualified(before, was, now, tx.user_id, today)
-    })
-
-    kept_signers = tx.keeps_rule("people sign as themselves, while qualified", by_checker)
+    kept_signers = tx.keeps_rule(
+      "people sign as themselves, while qualified",
+      signature_rules.by_checker(before, after, user_id, today),
+    )
     proved require kept_signers
 
-    by_signer = advice.all_changes(before.advice, (_, was, now) => {
-      advice_rules.only_signer_takes_back(was, now, tx.user_id)
-    })
-
-    kept_signatures = tx.keeps_rule("only its signer takes back a signature", by_signer)
+    kept_signatures = tx.keeps_rule(
+      "only its signer takes back a signature",
+      signature_rules.only_signer_takes_back(before, after, user_id),
+    )
     proved require kept_signatures
 
-    by_objector = advice.all_changes(before.advice, (_, was, now) => {
-      advice_rules.objectors_are_qualified(before, was, now, tx.user_id, today)
-    })
-
-    kept_objectors = tx.keeps_rule("people object as themselves, while qualified", by_objector)
+    kept_objectors = tx.keeps_rule(
+      "people object as themselves, while qualified",
+      objection_rules.by_checker(before, after, user_id, today),
+    )
     proved require kept_objectors
-
-    only_closed = advice.all_changes(before.advice, (_, was, now) => {
-      advice_rules.objections_stay(was, now, tx.user_id, is_leader)
-    })
 
     kept_objections = tx.keeps_rule(
       "an objection is only ever closed, by its checker or a leader, and never by the author",
-      only_closed,
+      objection_rules.only_ever_closed(before, after, user_id, is_leader),
     )
     proved require kept_objections
 
-    by_leader = qualifications.all_changes(before.qualifications, (_, _, _) => is_leader)
-    kept_register = tx.keeps_rule("only a leader records or ends a qualification", by_leader)
+    kept_register = tx.keeps_rule(
+      "only a leader records or ends a qualification",
+      qualifications.all_changes(before.qualifications, (_, _, _) => is_leader),
+    )
     proved require kept_register
 
-    is_recorded = advice.all_changes(before.advice, (id, _, _) => {
-      history.count_under(id) > before.history.count_under(id)
-    })
-
-    kept_history = tx.keeps_rule("each change to advice goes in its history", is_recorded)
+    kept_history = tx.keeps_rule(
+      "each change to advice goes in its history",
+      advice_rules.goes_in_history(before, after),
+    )
     proved require kept_history
 
-    only_grow = history.all_old_rows(before.history, _ => false)
-      and register_log.all_old_rows(before.register_log, _ => false)
-    kept_logs = tx.keeps_rule("the history and the register's log only grow", only_grow)
+    kept_logs = tx.keeps_rule(
+      "the history and the register's log only grow",
+      history.all_old_rows(before.history, _ => false)
+        and register_log.all_old_rows(before.register_log, _ => false),
+    )
     proved require kept_logs
   }
 }

@@ -126,11 +126,25 @@ test "only its author edits advice, which makes a new version" {
   expect not may_change("bo", advice => advice.version = 0)
 }
 
+test "only its author or a leader withdraws advice, which is final" {
+  expect may_change("bo", advice => advice.withdrawn_by = "bo")
+  expect may_change("lea", :leader, advice => advice.withdrawn_by = "lea")
+  expect not may_change("cy", advice => advice.withdrawn_by = "cy")
+
+  var before = sample_state(), tx = saved_state.fake_tx("bo", now)
+  var after = copy before
+  _ = before.advice.update("scarf", advice => advice.withdrawn_by = "lea")
+  after.history.insert(("scarf", "2"), event_by("bo"))
+  saved_state.run_rules(before, after, edit tx)
+  expect tx.broken_rule is not none
+}
+
 test "nobody signs their own advice" {
   var before = sample_state(), tx = saved_state.fake_tx("bo", now)
   before.qualifications.insert(("bo", "fabric"), open_ended)
   var after = copy before
   _ = after.advice.update("scarf", advice => advice.signatures.push(signed("bo", :fabric)))
+  after.history.insert(("scarf", "2"), event_by("bo"))
   saved_state.run_rules(before, after, edit tx)
   expect tx.broken_rule?.text() == "nobody signs their own advice"
 }

@@ -53,7 +53,12 @@ view CheckersScreen() at "/checkers" in Shell {
   <RegisterLog lines={@log}/>
 
   if @editing is some((id, trade)) and @checkers.first_where(it => it.id == id) is some(checker) {
-    <QualificationDialog key={"{id} {trade.name}"} checker={checker} trade={trade} on.close={@editing = none}/>
+    <QualificationDialog
+      key={"{id} {trade.name}"}
+      checker={checker}
+      trade={trade}
+      on.close={@editing = none}
+    />
   }
 }
 

@@ -1,0 +1,32 @@
+// How advice may change.
+import ../state { State }
+
+pub fn keeps_its_place(before: State, after: State, user_id: Str) -> Bool {
+  after.advice.all_changes(before.advice, (_, was, now) => {
+    later = now else return was is none
+    earlier = was else return later.author_id == user_id
+    later.author_id == earlier.author_id and later.question_id == earlier.question_id
+  })
+}
+
+pub fn only_author_edits(before: State, after: State, user_id: Str) -> Bool {
+  after.advice.all_changes(before.advice, (_, was, now) => {
+    (some(earlier), some(later)) = (was, now) else return true
+    if later.content == earlier.content { return later.version == earlier.version }
+    earlier.author_id == user_id and later.version > earlier.version
+  })
+}
+
+pub fn withdrawal_is_final(before: State, after: State, user_id: Str, is_leader: Bool) -> Bool {
+  after.advice.all_changes(before.advice, (_, was, now) => {
+    (some(earlier), some(later)) = (was, now) else return true
+    later.withdrawn_by == earlier.withdrawn_by
+      or (earlier.withdrawn_by is none and (earlier.author_id == user_id or is_leader))
+  })
+}
+
+pub fn goes_in_history(before: State, after: State) -> Bool {
+  after.advice.all_changes(before.advice, (id, _, _) => {
+    after.history.count_under(id) > before.history.count_under(id)
+  })
+}
