@@ -4,6 +4,7 @@ import server/scenarios { TestClient, kill, start, wait }
 import ./account { joined, signed_in }
 import ./advice { Posted, advised, card_of, reword, withdraw_advice }
 import ./cards { Card }
+import ./history
 import ./main { play }
 import ./qualifications { checker, disqualify, qualify }
 import ./questions { asked }
@@ -117,6 +118,19 @@ test "when an edit and two signatures race, the new words are never signed" {
     })
 
     expect card_of(bo, posted).version.number == 2 and signers(card_of(bo, posted)).is_empty()
+  })
+}
+
+test "a signature is saved once, with its history, even if the server crashes or its disk fails" {
+  play(() => {
+    (bo, cy) = (joined("bo"), checker("cy", [:wood]))
+    posted = advised(bo, asked(bo), [:wood])
+    same_call = cy.with_header("idempotency-key", "first-signature")
+    signing = Server.signatures.sign(Seen.of(card_of(cy, posted).version), :wood)
+    _ = simulate(() => same_call.post_call(signing))
+    same_call.send(signing)
+    expect signers(card_of(bo, posted)) == ["cy"]
+    expect bo.send(Server.history.entries(posted.id)).size == 2
   })
 }
 

@@ -105,6 +105,24 @@ test "a checker is stopped if the advice changes while they're confirming" with 
   })
 }
 
+test "an edit that arrives late clears a signature that was given meanwhile" with test_tabs {
+  play(() => {
+    (bo, cy) = (joined("bo"), checker("cy", [:wood]))
+    posted = advised(bo, asked(bo), [:wood])
+    tab = open_thread(bo, posted)
+    tab.click("Edit")
+    tab.type("Your advice", "Glue it.")
+    tab.set_network(:late_request(5s))
+    tab.click("Save")
+    sign_for(cy, posted, :wood)
+    expect card_of(cy, posted).standing is :checked
+    tab.set_network(:ok)
+    wait(20s)
+    expect tab.is_visible("Glue it.") and labels(tab) == ["Provisional"]
+    expect tab.count(css(".stamp")) == 0
+  })
+}
+
 test "an open screen stops saying Checked when the signer's last day ends" with test_tabs {
   play(() => {
     (bo, cy) = (joined("bo"), joined("cy"))
