@@ -23,6 +23,7 @@ test "a checker's desk has just the uncovered trades that they could sign for" w
     withdraw_advice(bo, card_of(bo, advised(bo, asked(bo, "Withdrawn"), [:wood])))
     closed = advised(bo, asked(bo, "Closed"), [:wood]).question_id
     bo.send(Server.questions.set_closed(closed, true))
+    cy.send(Server.questions.set_closed(asked(cy, "Their own, closed"), true))
 
     tab = cy.open_tab("/desk")
     expect tab.texts(css(".duty-sign a, .duty-sign .trade-chip"))

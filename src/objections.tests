@@ -53,10 +53,10 @@ test "an objection outlasts an edit, and its checker's qualification" {
 
 test "a checker never has a signature beside their own open objection" {
   play(() => {
-    (bo, cy) = (joined("bo"), checker("cy", [:wood]))
+    (bo, cy) = (joined("bo"), checker("cy", [:wood, :fabric]))
     posted = advised(bo, asked(bo), [:wood])
     sign_for(cy, posted, :wood)
-    object(cy, posted, :wood)
+    object(cy, posted, each(:wood, :fabric))
     expect not card_of(cy, posted).slots[0].may_sign
     expect sign_for(cy, posted, :wood) fails e
       and e.message == "Lift your objection before you sign."

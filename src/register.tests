@@ -17,6 +17,7 @@ test "a leader records a qualification, renews it and ends it" with test_tabs {
     tab.type("Based on", "Covering course")
     tab.click("Save")
     expect tab.texts(css("td .badge")) == ["Ends 20 Mar 2027"]
+    expect tab.texts(css(".names")) == ["bo"]
 
     tab.click("Fabric for bo")
     tab.type("Last day, if there is one", "2029-03-20")

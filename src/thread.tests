@@ -58,7 +58,7 @@ test "an uncovered trade names who could sign, which is never the author or a la
       "Uncovered. cy or di could sign.",
       "Uncovered, and nobody can sign. Ask the workshop leader.",
     ]
-    expect not tab.is_visible("Sign for wood")
+    expect not tab.is_visible("Sign for wood") and not tab.is_visible("Checked advice")
   })
 }
 
@@ -81,6 +81,7 @@ test "advice is given, signed and edited, while the asker watches" with test_tab
     signer.click("Sign")
     expect becomes_true(5s, () => labels(asker) == ["Checked"] and labels(author) == ["Checked"])
     expect asker.texts(css(".stamp strong, .stamp small")) == ["cy", "Signed 1 Mar 2027"]
+    expect not asker.is_visible("Take back my signature for wood")
 
     author.click("Edit")
     expect author.has_text(css(".editor"), "Any change clears 1 signature,")
@@ -111,6 +112,7 @@ test "an edit that arrives late clears a signature that was given meanwhile" wit
     posted = advised(bo, asked(bo), [:wood])
     tab = open_thread(bo, posted)
     tab.click("Edit")
+    expect not tab.has_text(css(".editor"), "Any change clears")
     tab.type("Your advice", "Glue it.")
     tab.set_network(:late_request(5s))
     tab.click("Save")
