@@ -17,7 +17,7 @@ The brief leaves these open. Each has the answer that the app gives today.
 - A **visitor** sees nothing but the forms for signing in.
 - A **member** reads the whole board and the register of checkers, asks questions and gives advice. They never see anyone's email address.
 - A **checker** is a member who is qualified for a trade today. They sign or object in that trade.
-- A **workshop leader** records qualifications, manages accounts, and can close a question, withdraw advice or set an objection aside. Being a leader doesn't qualify anyone to sign.
+- A **workshop leader** records qualifications, manages accounts, and can close a question, delete an unanswered one, remove a photo, withdraw advice or set an objection aside. Being a leader doesn't qualify anyone to sign.
 
 ### Advice
 1. Advice counts as checked only when every ticked trade has a currently qualified signer and no objection is open.
@@ -29,9 +29,26 @@ The brief leaves these open. Each has the answer that the app gives today.
 7. People sign and object only in their own name, and only in a trade that they're qualified for at that moment.
 8. Only its signer can take back a signature, short of an edit.
 9. An objection has a reason, and is never reworded or erased. Only its checker or a leader can close it, and never the advice's author.
-10. Advice is never erased, and never moves to another question or author.
+10. Advice is never erased, and never moves to another question or author. Its author or a leader can withdraw it, for good, and it then never counts as checked.
 11. Once a question has advice, its wording can't change and it can't be deleted, so nothing that was signed ends up under a different problem.
 
 ### Qualifications and records
 12. Only a workshop leader records or ends a qualification.
 13. The history of advice and the register's log only ever grow.
+
+## Other rules
+- A qualification can have a last day, and lasts to the end of that day in Berlin. The register flags it from 30 days before. A day that has passed can't be entered.
+- A signature stays in view when its signer's qualification ends, but stops counting. It counts again if they're qualified again.
+- Disabling an account ends its qualifications, and enabling it doesn't bring them back. Its objections stay open.
+- A change to the text, the trades or the source is an edit. Saving the form unchanged isn't.
+- A checker can object in a trade that isn't ticked, since leaving it out may be the fault.
+- Objecting takes back all of that checker's signatures on the advice, and they can't sign it while their objection is open.
+- An objection from an old screen is kept, and says which version it was about. An old screen can't close one, or withdraw advice.
+- A checker can still lift their objection or take back their signature once their qualification has ended.
+- The asker may sign advice on their own question, if they're a checker and didn't write it.
+- Provisional advice is listed with the fewest uncovered trades first, then any that has an objection, then any that's withdrawn. Ties go to the older.
+- The asker or a leader can close a question and reopen it. While it's closed it takes no new advice and is left off For you, but its advice can still be edited, signed and objected to.
+- For you doesn't ask anyone to sign advice that has an open objection.
+- The asker can add up to eight JPEG or PNG photos of 15 MB each, and has room for 1 GB or 1,000 photos in all. Once there's advice, a new photo is marked as later, and only a leader can remove one. Photos don't affect signatures.
+- Only a leader can change a name once someone has joined.
+- The app mails only codes and links for accounts. Nobody is told by mail that advice has gained or lost its check.
