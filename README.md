@@ -19,7 +19,7 @@ NOTES.md has the rules in full, and the choices made where the brief is silent.
 
 It also shows these, of the functions that decide them:
 - Advice is reported as checked exactly when each ticked trade has a signature from someone other than its author who is qualified that day, no objection is open, and it hasn't been withdrawn (src/standing.stet).
-- A question's checked advice is listed before the rest (src/cards.stet).
+- A question's checked advice is listed before the rest (src/cards.stet). Finding the advice to list is only tested.
 - A signature is accepted only for the version number that its screen sent (src/signatures.stet).
 
 The proofs take the word of Stet's store and accounts.

@@ -12,7 +12,7 @@ pub type Duty =
   | sign     // They could cover a trade that's uncovered.
   | recheck  // Advice that they objected to has been edited since.
   | mend     // Their own advice has an objection, and they haven't edited it since.
-  | staff    // They're a leader, and nobody is able to cover a trade.
+  | recruit  // They're a leader, and nobody is able to cover a trade.
 
 // `trades` are the ones that the duty is about.
 pub data Job {
@@ -75,7 +75,7 @@ fn is_owed(db: State, viewer: Actor, advice: Advice, duty: Duty, trade: Trade) -
       and access.signing_refusal(db, viewer, advice, trade) is none
     :recheck => objections.any(it => it.objector_id == viewer.id and it.version < advice.version)
     :mend => advice.author_id == viewer.id and objections.any(it => it.version == advice.version)
-    :staff => viewer.is_leader
+    :recruit => viewer.is_leader
       and awaits_signature(db, viewer, advice, trade)
       and standing.candidates(db, advice, trade, viewer.today).is_empty()
   }

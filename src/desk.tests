@@ -56,7 +56,7 @@ test "a leader is told when the only checker of a trade is the author" {
   play(() => {
     (bo, cy, leader) = (checker("bo", [:wood]), checker("cy", [:fabric]), signed_in("admin"))
     _ = advised(bo, asked(bo), [:wood, :fabric])
-    expect duties(leader) == [(:staff, [:wood])] and duties(cy) == [(:sign, [:fabric])]
+    expect duties(leader) == [(:recruit, [:wood])] and duties(cy) == [(:sign, [:fabric])]
     qualify("cy", :wood)
     expect duties(leader).is_empty()
   })

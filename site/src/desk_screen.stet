@@ -8,7 +8,7 @@ table heading(duty: Duty) -> Str {
   :sign    => "Waiting for your signature"
   :recheck => "Edited since you objected"
   :mend    => "Objections to your advice"
-  :staff   => "Nobody is qualified to sign these"
+  :recruit => "Nobody is qualified to sign these"
 }
 
 view DeskScreen() at "/desk" in Shell {
