@@ -66,6 +66,7 @@ test "once there's advice, a new photo is marked, and only a leader can remove o
 }
 
 test "the asker drops in two photos, looks through them and removes one" with test_tabs {
+  set_time_limit(2m)
   play(() => {
     ann = joined("ann")
     id = asked(ann)

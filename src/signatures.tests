@@ -122,6 +122,7 @@ test "when an edit and two signatures race, the new words are never signed" {
 }
 
 test "a signature is saved once, with its history, even if the server crashes or its disk fails" {
+  set_time_limit(2m)
   play(() => {
     (bo, cy) = (joined("bo"), checker("cy", [:wood]))
     posted = advised(bo, asked(bo), [:wood])

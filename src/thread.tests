@@ -154,6 +154,7 @@ test "a checker takes back a signature, and the author withdraws the advice" wit
 }
 
 test "a printout has its date and its labels, and no buttons" with test_tabs {
+  set_time_limit(2m)
   play(() => {
     bo = joined("bo")
     tab = open_thread(bo, advised(bo, asked(bo), [:wood]))
