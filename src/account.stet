@@ -9,7 +9,11 @@ import ./state { database, State }
 
 pub type UserName = records.UserName
 
-pub fn name_of(db: State, user_id: Str) -> UserName { db.names.get(user_id) else "A former member" }
+pub fn name_of(db: State, user_id: Str) -> UserName {
+  claim if db.names.row(user_id) is some(name) { result == name }
+
+  db.names.get(user_id) else "A former member"
+}
 
 pub data Me { name: Text, is_leader: Bool }
 

@@ -4,6 +4,7 @@ import ../share/trades { Trade }
 import ./access { Actor }
 import ./account { name_of }
 import ./advice { Version }
+import ./card_claims
 import ./records { Advice, Content, Signature }
 import ./standing { Standing }
 import ./state { State }
@@ -52,9 +53,8 @@ pub data OpenObjection {
 // checked, and ties go to the older.
 pub fn for_question(db: State, viewer: Actor, question_id: Str) -> List<Card> {
   claim result.size == db.advice_on(question_id).size
-  claim every i in 1..result.size {
-    if result[i].standing is :checked { result[i - 1].standing is :checked }
-  }
+  claim card_claims.lists_question(result, db, question_id, viewer.today)
+  claim card_claims.has_checked_first(result)
 
   var cards = db.advice_on(question_id).map(((id, saved)) => card(db, viewer, id, saved))
   cards.sort_by(it => it.slots.count(slot => not slot.is_covered))
@@ -63,7 +63,7 @@ pub fn for_question(db: State, viewer: Actor, question_id: Str) -> List<Card> {
 }
 
 pub fn card(db: State, viewer: Actor, id: Str, saved: Advice) -> Card {
-  claim result.standing == standing.of(db, saved, viewer.today)
+  claim result.id == id and card_claims.shows_advice(result, db, saved, viewer.today)
 
   Card {
     id,
@@ -83,6 +83,8 @@ pub fn card(db: State, viewer: Actor, id: Str, saved: Advice) -> Card {
 }
 
 fn slot(db: State, viewer: Actor, saved: Advice, trade: Trade) -> Slot {
+  claim result.trade == trade and card_claims.shows_trade(result, db, saved, viewer.today)
+
   candidates = standing.candidates(db, saved, trade, viewer.today).map(id => name_of(db, id))
   Slot {
     trade,
@@ -105,6 +107,8 @@ fn stamp(db: State, viewer: Actor, saved: Advice, signature: Signature) -> Stamp
 }
 
 fn open_objections(db: State, viewer: Actor, saved: Advice) -> List<OpenObjection> {
+  claim card_claims.lists_open_objections(result, db, saved.objections)
+
   var shown = List<OpenObjection>()
   for number, objection in saved.objections {
     if not objection.is_open() { continue }

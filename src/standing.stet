@@ -8,17 +8,37 @@ import ./state { State }
 // These are in the order that advice is shown in. All but the first are provisional.
 pub type Standing = checked | uncovered | objected | withdrawn
 
+// The brief's words, for claims to use. The code doesn't call these, so it can't share a slip.
+pub spec fn could_cover(
+  db: State,
+  advice: Advice,
+  person_id: Str,
+  trade: Trade,
+  today: time.Date,
+) -> Bool {
+  person_id != advice.author_id and db.is_qualified(person_id, trade, today)
+}
+
+pub spec fn has_second_signature(
+  db: State,
+  advice: Advice,
+  trade: Trade,
+  today: time.Date,
+) -> Bool {
+  any signature in advice.signatures {
+    signature.trade == trade and could_cover(db, advice, signature.signer_id, trade, today)
+  }
+}
+
 pub fn of(db: State, advice: Advice, today: time.Date) -> Standing {
   spec is_fully_signed = every trade in advice.content.trades {
-    any signature in advice.signatures {
-      signature.trade == trade
-        and signature.signer_id != advice.author_id
-        and db.is_qualified(signature.signer_id, trade, today)
-    }
+    has_second_signature(db, advice, trade, today)
   }
 
   spec is_unopposed = every objection in advice.objections { objection.closing is not none }
   claim (result is :checked) == (is_fully_signed and is_unopposed and advice.withdrawn_by is none)
+  claim (result is :objected) == (not is_unopposed and advice.withdrawn_by is none)
+  claim (result is :withdrawn) == (advice.withdrawn_by is not none)
 
   // Nobody is told that advice is checked on its author's word alone.
   claim if result is :checked {
@@ -35,19 +55,26 @@ pub fn of(db: State, advice: Advice, today: time.Date) -> Standing {
 }
 
 pub fn is_covered(db: State, advice: Advice, trade: Trade, today: time.Date) -> Bool {
+  claim result == has_second_signature(db, advice, trade, today)
+
   advice.signatures.any(it => it.trade == trade and counts(db, advice, it, today))
 }
 
 // The rules never let an author's own signature be saved. If one ever were, it still wouldn't
 // count.
 pub fn counts(db: State, advice: Advice, signature: Signature, today: time.Date) -> Bool {
+  claim result == could_cover(db, advice, signature.signer_id, signature.trade, today)
+
   signature.signer_id != advice.author_id
     and db.is_qualified(signature.signer_id, signature.trade, today)
 }
 
 // The ids of the people who could cover a trade for this advice.
 pub fn candidates(db: State, advice: Advice, trade: Trade, today: time.Date) -> List<Text> {
-  claim every id in result { id != advice.author_id and db.is_qualified(id, trade, today) }
+  claim every id: Text { result.has(id) == could_cover(db, advice, id, trade, today) }
+  claim every i, id in result {
+    every j in 0..i { result[j] != id }
+  }
 
   db.qualifications.all()
     .keys()

@@ -36,10 +36,26 @@ pub AdviceIndexes is store.Indexes<Text, Advice> {
 
 // Gives a question's advice with its ids, oldest first.
 pub fn State.advice_on(self, question_id: Str) -> List<(Text, Advice)> {
+  claim every (id, advice) in result {
+    identical(@advice.row(id), some(advice)) and advice.question_id == question_id
+  }
+
+  claim every id: Text {
+    if @advice.row(id)?.question_id == question_id {
+      any found in result { found.0 == id }
+    }
+  }
+
+  claim every i, found in result {
+    every j in 0..i { result[j].0 != found.0 }
+  }
+
   @advice.all_with_key(it => it.question, question_id).to_list()
 }
 
 pub fn State.has_advice(self, question_id: Str) -> Bool {
+  claim result == any id: Text { @advice.row(id)?.question_id == question_id }
+
   @advice.count_by(it => it.question, question_id) > 0
 }
 

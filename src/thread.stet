@@ -3,9 +3,11 @@ import time
 import server/backend { Now, User }
 import ./access { QuestionAction }
 import ./account { name_of }
+import ./card_claims
 import ./cards { Card }
 import ./records { Problem }
 import ./state { State }
+import ./workshop_time
 
 // Whoever gave the first advice can't have seen a photo that's later than it.
 pub data ShownPhoto { key id: Text, added_at: Moment, is_later_than_advice: Bool }
@@ -24,6 +26,15 @@ pub data Thread {
 }
 
 export query get(user: User, now: Now, db: State, id: Text) -> Thread {
+  spec today = workshop_time.day_of(now)
+  claim succeeds == db.questions.has(id)
+  claim if succeeds {
+    db.questions.row(id)?.problem == result.problem
+      and result.as_of == today
+      and card_claims.lists_question(result.cards, db, id, today)
+      and card_claims.has_checked_first(result.cards)
+  }
+
   viewer = access.viewer(user, now)
   question = access.question(db, viewer, id, :read)
   first_advised_at = db.advice_on(id).map(row => row.1.given_at).min()
