@@ -9,9 +9,18 @@ import ./cards
 import ./records { Advice, Question }
 import ./standing
 import ./state { State }
+import ./workshop_time
 
 // How far a question has got.
 pub type Progress = unanswered | provisional | checked
+
+spec fn has_checked_advice(db: State, question_id: Str, today: time.Date) -> Bool {
+  any id: Text {
+    db.advice.row(id) is some(advice)
+      and advice.question_id == question_id
+      and standing.of(db, advice, today) is :checked
+  }
+}
 
 // The board's tabs.
 pub type Shelf = open | unanswered | provisional | checked | closed
@@ -61,6 +70,10 @@ export query list(
   trade: Trade? = none,
   limit: Size = 25,
 ) -> Found {
+  claim succeeds and every listed in result.listings {
+    (listed.progress is :checked) == has_checked_advice(db, listed.id, workshop_time.day_of(now))
+  }
+
   viewer = access.viewer(user, now)
   matches = matching(db, search, trade, viewer.today)
   on_shelf = matches.filter(it => it.is_on(shelf))
@@ -114,6 +127,9 @@ fn progress_of(db: State, advice: [Advice], today: time.Date) -> Progress {
 }
 
 pub fn listing(db: State, viewer: Actor, id: Str, question: Question) -> Listing {
+  claim result.id == id
+  claim (result.progress is :checked) == has_checked_advice(db, id, viewer.today)
+
   shown = cards.for_question(db, viewer, id).filter(card => card.standing is not :withdrawn)
   slots = shown.first()?.slots else []
   Listing {
