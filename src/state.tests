@@ -1,5 +1,6 @@
 // These tests break each rule in `State.rules` on purpose. The mutations never do, so nothing else
-// would notice if a rule were weakened or removed.
+// would notice if a rule were weakened or removed. Each refusal is expected to name its rule, or
+// one rule could stand in for another unnoticed.
 import ./questions { problem_titled }
 import ./records { Closing, Content, Objection, Signature }
 
@@ -46,67 +47,89 @@ fn objection_by(objector_id: Str) -> Objection {
 
 fn event_by(actor_id: Str) -> Event { Event { at: now, actor_id, version: 1, deed: :withdrew } }
 
-// Returns whether the rules let `user_id` make this edit to the sample.
-fn is_allowed(user_id: Str, role: Role = :member, make_edit: fn(edit State)) -> Bool {
-  before = sample_state()
+// Returns the first rule that `user_id` would break by this edit, or none if it's allowed.
+fn broken_by(
+  user_id: Str,
+  role: Role = :member,
+  before: State = sample_state(),
+  make_edit: fn(edit State),
+) -> Text? {
   var after = copy before, tx = saved_state.fake_tx(user_id, now, role.rank())
   make_edit(edit after)
   saved_state.run_rules(before, after, edit tx)
-  tx.broken_rule is none
+  tx.broken_rule.map(rule => "{rule.text()}")
 }
 
-// The same, for saving advice along with a line of history.
-fn may_save(user_id: Str, role: Role = :member, id: Str, advice: Advice) -> Bool {
-  is_allowed(user_id, role, db => {
-    db.advice.put(id, advice)
-    db.history.insert((id, "2"), event_by(user_id))
+// The same, for giving new advice along with its line of history.
+fn giving(user_id: Str, advice: Advice) -> Text? {
+  broken_by(user_id, db => {
+    db.advice.put("new", advice)
+    db.history.insert(("new", "2"), event_by(user_id))
   })
 }
 
-// The same, for an edit to Bo's advice.
-fn may_change(user_id: Str, role: Role = :member, change: fn(edit Advice)) -> Bool {
-  var advice = sample_state().advice.get("scarf") else never
-  change(edit advice)
-  may_save(user_id, role, "scarf", advice)
+// The same, for a change to Bo's advice.
+fn changing(
+  user_id: Str,
+  role: Role = :member,
+  before: State = sample_state(),
+  change: fn(edit Advice),
+) -> Text? {
+  broken_by(user_id, role, before, db => {
+    _ = db.advice.update("scarf", advice => change(edit advice))
+    db.history.insert(("scarf", "2"), event_by(user_id))
+  })
 }
 
+// The sample, once this has been done to Bo's advice.
+fn sample_after(change: fn(edit Advice)) -> State {
+  var sample = sample_state()
+  _ = sample.advice.update("scarf", advice => change(edit advice))
+  sample
+}
+
+// ## Names and questions
+
 test "only a leader can set someone else's name" {
-  expect is_allowed("ann", db => db.names.put("ann", "Ann"))
-  expect not is_allowed("bo", db => db.names.put("ann", "Ann"))
-  expect is_allowed("bo", :leader, db => db.names.put("ann", "Ann"))
+  expect broken_by("ann", db => db.names.put("ann", "Ann")) is none
+  expect broken_by("bo", db => db.names.put("ann", "Ann"))
+    == "only a leader can set someone else's name"
+  expect broken_by("bo", :leader, db => db.names.put("ann", "Ann")) is none
 }
 
 test "nobody asks in someone else's name" {
-  expect is_allowed("ann", db => db.questions.put("new", question_by("ann")))
-  expect not is_allowed("bo", db => db.questions.put("new", question_by("ann")))
+  expect broken_by("ann", db => db.questions.put("new", question_by("ann"))) is none
+  expect broken_by("bo", db => db.questions.put("new", question_by("ann")))
+    == "nobody asks in someone else's name"
 }
 
 fn retitle(edit db: State, id: Str) { _ = db.questions.update(id, it => it.problem.title = "Spar") }
 
 test "only its asker rewords a question, and only they or a leader close it" {
+  rule = "only its asker rewords a question, and only they or a leader close it"
   closed = Question { ..question_by("ann"), is_closed: true }
-  expect is_allowed("ann", db => retitle(edit db, "skid"))
-  expect not is_allowed("lea", :leader, db => retitle(edit db, "skid"))
-  expect is_allowed("lea", :leader, db => db.questions.put("rib", closed))
-  expect not is_allowed("bo", db => db.questions.put("rib", closed))
-  expect not is_allowed("bo", db => db.questions.remove("skid"))
+  expect broken_by("ann", db => retitle(edit db, "skid")) is none
+  expect broken_by("lea", :leader, db => retitle(edit db, "skid")) == rule
+  expect broken_by("lea", :leader, db => db.questions.put("rib", closed)) is none
+  expect broken_by("bo", db => db.questions.put("rib", closed)) == rule
+  expect broken_by("bo", db => db.questions.remove("skid")) == rule
 }
 
 test "a question that has advice stays as it was asked" {
-  expect not is_allowed("ann", db => retitle(edit db, "rib"))
-  expect not is_allowed("ann", :leader, db => db.questions.remove("rib"))
+  rule = "a question that has advice stays as it was asked"
+  expect broken_by("ann", db => retitle(edit db, "rib")) == rule
+  expect broken_by("ann", :leader, db => db.questions.remove("rib")) == rule
 }
 
-test "advice is never erased, and keeps its author and question" {
-  expect may_save("cy", :member, "new", advice_by("cy"))
-  expect not may_save("cy", :member, "new", advice_by("bo"))
-  expect not is_allowed("bo", :leader, db => {
-    db.advice.remove("scarf")
-    db.history.insert(("scarf", "2"), event_by("bo"))
-  })
+// ## Advice
 
-  expect not may_change("bo", advice => advice.author_id = "di")
-  expect not may_change("bo", advice => advice.question_id = "spar")
+test "advice is never erased, and keeps its author and question" {
+  rule = "advice is never erased, and keeps its author and question"
+  expect giving("cy", advice_by("cy")) is none
+  expect giving("cy", advice_by("bo")) == rule
+  expect broken_by("bo", :leader, db => db.advice.remove("scarf")) == rule
+  expect changing("bo", advice => advice.author_id = "di") == rule
+  expect changing("bo", advice => advice.question_id = "spar") == rule
 }
 
 fn reword(edit advice: Advice) {
@@ -116,98 +139,111 @@ fn reword(edit advice: Advice) {
 }
 
 test "only its author edits advice, which makes a new version" {
-  expect may_change("bo", advice => reword(edit advice))
-  expect not may_change("lea", :leader, advice => reword(edit advice))
-  expect not may_change("bo", advice => {
+  rule = "only its author edits advice, which makes a new version"
+  expect changing("bo", advice => reword(edit advice)) is none
+  expect changing("lea", :leader, advice => reword(edit advice)) == rule
+  expect changing("bo", advice => advice.version = 0) == rule
+  expect rule == changing("bo", advice => {
     advice.content.trades = [:wood]
     advice.signatures.clear()
   })
-
-  expect not may_change("bo", advice => advice.version = 0)
 }
 
 test "only its author or a leader withdraws advice, which is final" {
-  expect may_change("bo", advice => advice.withdrawn_by = "bo")
-  expect may_change("lea", :leader, advice => advice.withdrawn_by = "lea")
-  expect not may_change("cy", advice => advice.withdrawn_by = "cy")
+  rule = "only its author or a leader withdraws advice, which is final"
+  expect changing("bo", advice => advice.withdrawn_by = "bo") is none
+  expect changing("lea", :leader, advice => advice.withdrawn_by = "lea") is none
+  expect changing("cy", advice => advice.withdrawn_by = "cy") == rule
 
-  var before = sample_state(), tx = saved_state.fake_tx("bo", now)
-  var after = copy before
-  _ = before.advice.update("scarf", advice => advice.withdrawn_by = "lea")
-  after.history.insert(("scarf", "2"), event_by("bo"))
-  saved_state.run_rules(before, after, edit tx)
-  expect tx.broken_rule is not none
+  withdrawn = sample_after(advice => advice.withdrawn_by = "lea")
+  expect changing("bo", before: withdrawn, advice => advice.withdrawn_by = none) == rule
+}
+
+// ## Signatures
+
+fn signing(user_id: Str, signature: Signature, before: State = sample_state()) -> Text? {
+  changing(user_id, before: before, advice => advice.signatures.push(signature))
 }
 
 test "nobody signs their own advice" {
-  var before = sample_state(), tx = saved_state.fake_tx("bo", now)
+  var before = sample_state()
   before.qualifications.insert(("bo", "fabric"), open_ended)
-  var after = copy before
-  _ = after.advice.update("scarf", advice => advice.signatures.push(signed("bo", :fabric)))
-  after.history.insert(("scarf", "2"), event_by("bo"))
-  saved_state.run_rules(before, after, edit tx)
-  expect tx.broken_rule?.text() == "nobody signs their own advice"
+  expect signing("bo", signed("bo", :fabric), before) == "nobody signs their own advice"
 }
 
 test "any edit clears the signatures" {
-  expect not may_change("bo", advice => {
+  rule = "any edit clears the signatures"
+  expect giving("di", Advice { ..advice_by("di"), signatures: [signed("cy", :wood)] }) == rule
+  expect rule == changing("bo", advice => {
     advice.content.text = "Glue it."
     advice.version += 1
   })
-
-  presigned = Advice { ..advice_by("di"), signatures: [signed("cy", :wood)] }
-  expect not may_save("di", :member, "new", presigned)
 }
 
 test "people sign as themselves, while qualified" {
-  expect may_change("di", advice => advice.signatures.push(signed("di", :fabric)))
-  expect not may_change("cy", advice => advice.signatures.push(signed("di", :fabric)))
-  expect not may_change("cy", advice => advice.signatures.push(signed("cy", :fabric)))
-  expect not may_change("ed", advice => advice.signatures.push(signed("ed", :fabric)))
+  rule = "people sign as themselves, while qualified"
+  expect signing("di", signed("di", :fabric)) is none
+  expect signing("cy", signed("di", :fabric)) == rule
+  expect signing("cy", signed("cy", :fabric)) == rule
+  expect signing("ed", signed("ed", :fabric)) == rule
 }
 
 test "only its signer takes back a signature" {
-  expect may_change("cy", advice => advice.signatures.clear())
-  expect not may_change(each("bo", "lea"), :leader, advice => advice.signatures.clear())
+  expect changing("cy", advice => advice.signatures.clear()) is none
+  expect changing(each("bo", "lea"), :leader, advice => advice.signatures.clear())
+    == "only its signer takes back a signature"
+}
+
+// ## Objections
+
+fn objecting(user_id: Str, objection: Objection, before: State = sample_state()) -> Text? {
+  changing(user_id, before: before, advice => advice.objections.push(objection))
 }
 
 test "people object as themselves, while qualified" {
-  expect may_change("di", advice => advice.objections.push(objection_by("di")))
-  expect not may_change("cy", advice => advice.objections.push(objection_by(each("cy", "di"))))
-  expect not may_change("ed", advice => advice.objections.push(objection_by("ed")))
+  rule = "people object as themselves, while qualified"
+  expect objecting("di", objection_by("di")) is none
+  expect objecting("cy", objection_by(each("cy", "di"))) == rule
+  expect objecting("ed", objection_by("ed")) == rule
 }
 
-fn may_close(user_id: Str, role: Role = :member) -> Bool {
-  closing = Closing { closer_id: user_id, at: now, overruled_because: none }
-  may_change(user_id, role, advice => advice.objections[0].closing = closing)
+fn closing(user_id: Str, role: Role = :member) -> Text? {
+  closed = Closing { closer_id: user_id, at: now, overruled_because: none }
+  changing(user_id, role, advice => advice.objections[0].closing = closed)
 }
 
 test "an objection is only ever closed, by its checker or a leader, and never by the author" {
-  expect may_close("di") and may_close("lea", :leader)
-  expect not may_close("cy") and not may_close("bo", :leader)
-  expect not may_change("di", advice => advice.objections.clear())
-  expect not may_change("di", advice => advice.objections[0].reason = "Fine.")
+  rule = "an objection is only ever closed, by its checker or a leader, and never by the author"
+  expect closing("di") is none and closing("lea", :leader) is none
+  expect closing("cy") == rule and closing("bo", :leader) == rule
+  expect changing("di", advice => advice.objections.clear()) == rule
+  expect changing("di", advice => advice.objections[0].reason = "Fine.") == rule
 }
+
+// ## The register and the history
 
 const open_ended = Qualification { last_day: none }
 
 test "only a leader records or ends a qualification" {
-  expect is_allowed("lea", :leader, db => db.qualifications.put(("bo", "metal"), open_ended))
-  expect is_allowed("lea", :leader, db => db.qualifications.remove(("cy", "wood")))
-  expect not is_allowed("bo", db => db.qualifications.put(("bo", "metal"), open_ended))
-  expect not is_allowed("bo", db => db.qualifications.remove(("cy", "wood")))
+  rule = "only a leader records or ends a qualification"
+  expect broken_by("lea", :leader, db => db.qualifications.put(("bo", "metal"), open_ended)) is none
+  expect broken_by("lea", :leader, db => db.qualifications.remove(("cy", "wood"))) is none
+  expect broken_by("bo", db => db.qualifications.put(("bo", "metal"), open_ended)) == rule
+  expect broken_by("bo", db => db.qualifications.remove(("cy", "wood"))) == rule
 }
 
 test "each change to advice goes in its history" {
-  expect not is_allowed("cy", db => db.advice.put("new", advice_by("cy")))
+  expect broken_by("cy", db => db.advice.put("new", advice_by("cy")))
+    == "each change to advice goes in its history"
 }
 
 test "the history and the register's log only grow" {
-  expect not is_allowed("bo", :leader, db => db.history.put(("scarf", "1"), event_by("cy")))
-  expect not is_allowed("bo", :leader, db => db.history.remove(("scarf", "1")))
-  expect is_allowed("lea", :leader, db => db.register_log.put("2", entry_for("bo")))
-  expect not is_allowed("lea", :leader, db => db.register_log.put("1", entry_for("bo")))
-  expect not is_allowed("lea", :leader, db => db.register_log.remove("1"))
+  rule = "the history and the register's log only grow"
+  expect broken_by("bo", :leader, db => db.history.put(("scarf", "1"), event_by("cy"))) == rule
+  expect broken_by("bo", :leader, db => db.history.remove(("scarf", "1"))) == rule
+  expect broken_by("lea", :leader, db => db.register_log.put("2", entry_for("bo"))) is none
+  expect broken_by("lea", :leader, db => db.register_log.put("1", entry_for("bo"))) == rule
+  expect broken_by("lea", :leader, db => db.register_log.remove("1")) == rule
 }
 
 fn entry_for(person_id: Str) -> RegisterEntry {
