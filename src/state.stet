@@ -101,8 +101,12 @@ pub State is saved_state.Stored {
     (user_id, is_leader) = (copy tx.user_id, tx.role >= Role.leader.rank())
     today = workshop_time.day_of(tx.now)
 
-    only_own_name = names.all_changes(before.names, (member_id, _, _) => member_id == user_id)
-    tx.guard_rule("only a leader can set someone else's name", only_own_name or is_leader)
+    // Signatures are shown by name, so a new name could pass one off as someone else's.
+    kept_names = tx.keeps_rule(
+      "members name themselves once, and only a leader changes a name",
+      names.all_changes(before.names, (id, was, _) => is_leader or (id == user_id and was is none)),
+    )
+    proved require kept_names
 
     kept_askers = tx.keeps_rule(
       "nobody asks in someone else's name",
@@ -121,6 +125,18 @@ pub State is saved_state.Stored {
       question_rules.fixed_once_answered(before, after),
     )
     proved require kept_wording
+
+    kept_photos = tx.keeps_rule(
+      "only its asker adds a photo to a question, and only a leader removes one after advice",
+      question_rules.keeps_photos(before, after, user_id, is_leader),
+    )
+    proved require kept_photos
+
+    kept_closed = tx.keeps_rule(
+      "advice is only given on an open question",
+      advice_rules.answers_open_question(before, after),
+    )
+    proved require kept_closed
 
     kept_places = tx.keeps_rule(
       "advice is never erased, and keeps its author and question",

@@ -1,8 +1,9 @@
 // These tests break each rule in `State.rules` on purpose. The mutations never do, so nothing else
 // would notice if a rule were weakened or removed. Each refusal is expected to name its rule, or
 // one rule could stand in for another unnoticed.
+import server/backend_uploads { SavedFile }
 import ./questions { problem_titled }
-import ./records { Closing, Content, Objection, Signature }
+import ./records { Closing, Content, Objection, Photo, Signature }
 
 const now = Moment.epoch()
 
@@ -10,6 +11,7 @@ const now = Moment.epoch()
 // checks fabric, and has objected. Ed checked fabric until yesterday.
 fn sample_state() -> State {
   var sample = State {}
+  sample.names.insert("cy", "Cy")
   for id in ["rib", "skid"] { sample.questions.insert(id, question_by("ann")) }
   sample.advice.insert("scarf", Advice {
     ..advice_by("bo"),
@@ -90,16 +92,20 @@ fn sample_after(change: fn(edit Advice)) -> State {
 
 // ## Names and questions
 
-test "only a leader can set someone else's name" {
+test "members name themselves once, and only a leader changes a name" {
+  rule = "members name themselves once, and only a leader changes a name"
   expect broken_by("ann", db => db.names.put("ann", "Ann")) is none
-  expect broken_by("bo", db => db.names.put("ann", "Ann"))
-    == "only a leader can set someone else's name"
-  expect broken_by("bo", :leader, db => db.names.put("ann", "Ann")) is none
+  expect broken_by("bo", db => db.names.put("ann", "Ann")) == rule
+  expect broken_by("bo", :leader, db => db.names.put(each("ann", "cy"), "Ann")) is none
+  expect broken_by("cy", db => db.names.put("cy", "Di")) == rule
+  expect broken_by("cy", db => db.names.remove("cy")) == rule
 }
 
 test "nobody asks in someone else's name" {
   expect broken_by("ann", db => db.questions.put("new", question_by("ann"))) is none
   expect broken_by("bo", db => db.questions.put("new", question_by("ann")))
+    == "nobody asks in someone else's name"
+  expect broken_by("lea", :leader, db => db.questions.put("skid", question_by("lea")))
     == "nobody asks in someone else's name"
 }
 
@@ -121,7 +127,30 @@ test "a question that has advice stays as it was asked" {
   expect broken_by("ann", :leader, db => db.questions.remove("rib")) == rule
 }
 
+test "only its asker adds a photo to a question, and only a leader removes one after advice" {
+  rule = "only its asker adds a photo to a question, and only a leader removes one after advice"
+  file = SavedFile { file: attachments.fake_file(), name: "photo", media_type: "image/jpeg" }
+  pictured = Question { ..question_by("ann"), photos: [Photo { id: "1", added_at: now, file }] }
+  expect broken_by("ann", db => db.questions.put("rib", pictured)) is none
+  expect broken_by("lea", :leader, db => db.questions.put("rib", pictured)) == rule
+
+  var before = sample_state()
+  for id in ["rib", "skid"] { before.questions.put(id, pictured) }
+  bare = question_by("ann")
+  expect broken_by("ann", :member, before, db => db.questions.put("skid", bare)) is none
+  expect broken_by("ann", :member, before, db => db.questions.put("rib", bare)) == rule
+  expect broken_by("lea", :leader, before, db => db.questions.put("rib", bare)) is none
+}
+
 // ## Advice
+
+test "advice is only given on an open question" {
+  var before = sample_state()
+  _ = before.questions.update("skid", question => question.is_closed = true)
+  advice = Advice { ..advice_by("cy"), question_id: each("skid", "missing") }
+  expect broken_by("cy", :member, before, db => db.advice.put("new", advice))
+    == "advice is only given on an open question"
+}
 
 test "advice is never erased, and keeps its author and question" {
   rule = "advice is never erased, and keeps its author and question"

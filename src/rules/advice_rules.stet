@@ -1,6 +1,13 @@
 // How advice may change.
 import ../state { State }
 
+pub fn answers_open_question(before: State, after: State) -> Bool {
+  after.advice.all_changes(before.advice, (_, was, now) => {
+    (none, some(given)) = (was, now) else return true
+    after.questions.get(given.question_id)?.is_closed == false
+  })
+}
+
 pub fn keeps_its_place(before: State, after: State, user_id: Str) -> Bool {
   after.advice.all_changes(before.advice, (_, was, now) => {
     later = now else return was is none
