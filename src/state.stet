@@ -151,10 +151,16 @@ pub State is saved_state.Stored {
     proved require kept_edits
 
     kept_withdrawals = tx.keeps_rule(
-      "only its author or a leader withdraws advice, which is final",
+      "only its author or a leader withdraws advice, in their own name and for good",
       advice_rules.withdrawal_is_final(before, after, user_id, is_leader),
     )
     proved require kept_withdrawals
+
+    kept_withdrawn = tx.keeps_rule(
+      "withdrawn advice isn't edited, signed or objected to",
+      advice_rules.fixed_once_withdrawn(before, after),
+    )
+    proved require kept_withdrawn
 
     kept_not_own =
       tx.keeps_rule("nobody signs their own advice", signature_rules.not_by_author(before, after))

@@ -178,14 +178,26 @@ test "only its author edits advice, which makes a new version" {
   })
 }
 
-test "only its author or a leader withdraws advice, which is final" {
-  rule = "only its author or a leader withdraws advice, which is final"
+test "only its author or a leader withdraws advice, in their own name and for good" {
+  rule = "only its author or a leader withdraws advice, in their own name and for good"
   expect changing("bo", advice => advice.withdrawn_by = "bo") is none
   expect changing("lea", :leader, advice => advice.withdrawn_by = "lea") is none
   expect changing("cy", advice => advice.withdrawn_by = "cy") == rule
+  expect changing("lea", :leader, advice => advice.withdrawn_by = "bo") == rule
+  expect changing("bo", advice => advice.withdrawn_by = "lea") == rule
+  expect giving("cy", Advice { ..advice_by("cy"), withdrawn_by: "lea" }) == rule
 
   withdrawn = sample_after(advice => advice.withdrawn_by = "lea")
   expect changing("bo", before: withdrawn, advice => advice.withdrawn_by = none) == rule
+}
+
+test "withdrawn advice isn't edited, signed or objected to" {
+  rule = "withdrawn advice isn't edited, signed or objected to"
+  withdrawn = sample_after(advice => advice.withdrawn_by = "lea")
+  expect changing("bo", before: withdrawn, advice => reword(edit advice)) == rule
+  expect signing("di", signed("di", :fabric), withdrawn) == rule
+  expect objecting("di", objection_by("di"), withdrawn) == rule
+  expect changing("cy", before: withdrawn, advice => advice.signatures.clear()) is none
 }
 
 // ## Signatures

@@ -26,9 +26,23 @@ pub fn only_author_edits(before: State, after: State, user_id: Str) -> Bool {
 
 pub fn withdrawal_is_final(before: State, after: State, user_id: Str, is_leader: Bool) -> Bool {
   after.advice.all_changes(before.advice, (_, was, now) => {
-    (some(earlier), some(later)) = (was, now) else return true
+    later = now else return true
+    earlier = was else return later.withdrawn_by is none
     later.withdrawn_by == earlier.withdrawn_by
-      or (earlier.withdrawn_by is none and (earlier.author_id == user_id or is_leader))
+      or (earlier.withdrawn_by is none
+        and later.withdrawn_by == user_id
+        and (earlier.author_id == user_id or is_leader))
+  })
+}
+
+// A signer can still take their name off it.
+pub fn fixed_once_withdrawn(before: State, after: State) -> Bool {
+  after.advice.all_changes(before.advice, (_, was, now) => {
+    (some(earlier), some(later)) = (was, now) else return true
+    earlier.withdrawn_by is none
+      or (later.content == earlier.content
+        and later.objections == earlier.objections
+        and later.signatures.all(it => earlier.signatures.has(it)))
   })
 }
 
