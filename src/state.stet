@@ -178,6 +178,12 @@ pub State is saved_state.Stored {
     )
     proved require kept_signers
 
+    kept_trades = tx.keeps_rule(
+      "people sign only for a ticked trade that they haven't signed for",
+      signature_rules.once_for_ticked_trade(before, after),
+    )
+    proved require kept_trades
+
     kept_signatures = tx.keeps_rule(
       "only its signer takes back a signature",
       signature_rules.only_signer_takes_back(before, after, user_id),
@@ -190,11 +196,23 @@ pub State is saved_state.Stored {
     )
     proved require kept_objectors
 
+    kept_openings = tx.keeps_rule(
+      "an objection begins open, and is to a version of someone else's advice",
+      objection_rules.begin_open(before, after),
+    )
+    proved require kept_openings
+
     kept_objections = tx.keeps_rule(
-      "an objection is only ever closed, by its checker or a leader, and never by the author",
+      "only its checker closes an objection, or a leader with a reason, and never the author",
       objection_rules.only_ever_closed(before, after, user_id, is_leader),
     )
     proved require kept_objections
+
+    kept_sides = tx.keeps_rule(
+      "nobody has a signature beside their own open objection",
+      signature_rules.not_beside_own_objection(before, after),
+    )
+    proved require kept_sides
 
     kept_register = tx.keeps_rule(
       "only a leader records or ends a qualification",

@@ -8,7 +8,7 @@ import ./records { Closing, Content, Objection, Photo, Signature }
 const now = Moment.epoch()
 
 // Ann has asked two questions, and Bo has answered one. Cy checks wood, and has signed for it. Di
-// checks fabric, and has objected. Ed checked fabric until yesterday.
+// checks fabric, and has objected. Ed checked fabric until yesterday. Fay checks fabric and metal.
 fn sample_state() -> State {
   var sample = State {}
   sample.names.insert("cy", "Cy")
@@ -22,6 +22,7 @@ fn sample_state() -> State {
   sample.history.insert(("scarf", "1"), event_by("bo"))
   sample.qualifications.insert(("cy", "wood"), open_ended)
   sample.qualifications.insert(("di", "fabric"), open_ended)
+  for trade in ["fabric", "metal"] { sample.qualifications.insert(("fay", trade), open_ended) }
   sample.qualifications.insert(("ed", "fabric"), Qualification {
     last_day: time.Date.of(1969, 12, 31),
   })
@@ -223,10 +224,16 @@ test "any edit clears the signatures" {
 
 test "people sign as themselves, while qualified" {
   rule = "people sign as themselves, while qualified"
-  expect signing("di", signed("di", :fabric)) is none
+  expect signing("fay", signed("fay", :fabric)) is none
   expect signing("cy", signed("di", :fabric)) == rule
   expect signing("cy", signed("cy", :fabric)) == rule
   expect signing("ed", signed("ed", :fabric)) == rule
+}
+
+test "people sign only for a ticked trade that they haven't signed for" {
+  rule = "people sign only for a ticked trade that they haven't signed for"
+  expect signing("fay", signed("fay", :metal)) == rule
+  expect signing("cy", Signature { ..signed("cy", :wood), signed_at: now + 1s }) == rule
 }
 
 test "only its signer takes back a signature" {
@@ -248,17 +255,40 @@ test "people object as themselves, while qualified" {
   expect objecting("ed", objection_by("ed")) == rule
 }
 
-fn closing(user_id: Str, role: Role = :member) -> Text? {
-  closed = Closing { closer_id: user_id, at: now, overruled_because: none }
+test "an objection begins open, and is to a version of someone else's advice" {
+  rule = "an objection begins open, and is to a version of someone else's advice"
+  closed = Closing { closer_id: "di", at: now, overruled_because: none }
+  expect objecting("di", Objection { ..objection_by("di"), closing: closed }) == rule
+  expect objecting("di", Objection { ..objection_by("di"), version: each(0, 2) }) == rule
+
+  var before = sample_state()
+  before.qualifications.insert(("bo", "fabric"), open_ended)
+  expect objecting("bo", objection_by("bo"), before) == rule
+}
+
+fn closing(user_id: Str, role: Role = :member, because: records.Reason? = none) -> Text? {
+  closed = Closing { closer_id: user_id, at: now, overruled_because: because }
   changing(user_id, role, advice => advice.objections[0].closing = closed)
 }
 
-test "an objection is only ever closed, by its checker or a leader, and never by the author" {
-  rule = "an objection is only ever closed, by its checker or a leader, and never by the author"
-  expect closing("di") is none and closing("lea", :leader) is none
-  expect closing("cy") == rule and closing("bo", :leader) == rule
+test "only its checker closes an objection, or a leader with a reason, and never the author" {
+  rule = "only its checker closes an objection, or a leader with a reason, and never the author"
+  expect closing("di") is none and closing("lea", :leader, "It's allowed.") is none
+  expect closing(each("cy", "bo", "lea"), each(:member, :leader)) == rule
+  expect closing("cy", :member, "It's allowed.") == rule
+  expect closing("bo", :leader, "It's allowed.") == rule
   expect changing("di", advice => advice.objections.clear()) == rule
   expect changing("di", advice => advice.objections[0].reason = "Fine.") == rule
+}
+
+test "nobody has a signature beside their own open objection" {
+  rule = "nobody has a signature beside their own open objection"
+  expect signing("di", signed("di", :fabric)) == rule
+  expect objecting("cy", Objection { ..objection_by("cy"), trade: :wood }) == rule
+
+  closed = Closing { closer_id: "di", at: now, overruled_because: none }
+  lifted = sample_after(advice => advice.objections[0].closing = closed)
+  expect signing("di", signed("di", :fabric), lifted) is none
 }
 
 // ## The register and the history

@@ -24,6 +24,18 @@ pub fn are_by_checker(
   }
 }
 
+pub fn begin_open(before: State, after: State) -> Bool {
+  after.advice.all_changes(before.advice, (_, was, now) => {
+    later = now else return true
+    every i, objection in later.objections {
+      i < (was?.objections.size else 0)
+        or (objection.closing is none
+          and objection.objector_id != later.author_id
+          and 1 <= objection.version <= later.version)
+    }
+  })
+}
+
 pub fn only_ever_closed(before: State, after: State, user_id: Str, is_leader: Bool) -> Bool {
   after.advice.all_changes(before.advice, (_, was, now) => {
     (some(earlier), some(later)) = (was, now) else return true
@@ -40,8 +52,11 @@ pub fn keeps_objections(earlier: Advice, later: Advice, user_id: Str, is_leader:
   }
 }
 
+// Its own checker lifts an objection, and anyone else has to give a reason.
 fn is_closed_by(user_id: Str, earlier: Objection, later: Objection) -> Bool {
-  earlier.is_open()
-    and later.closing?.closer_id == user_id
+  closing = later.closing else return false
+  earlier.closing is none
+    and closing.closer_id == user_id
+    and (closing.overruled_because is none) == (user_id == earlier.objector_id)
     and later == Objection { ..earlier, closing: later.closing }
 }
