@@ -3,6 +3,7 @@ import calls { Edit }
 import server/backend { Staff, Tx }
 import ../share/trades { Trade }
 import ./records { Qualification, RegisterEntry }
+import ./rules/register_rules
 import ./state { State }
 import ./workshop_time
 
@@ -38,10 +39,38 @@ fn check_can_record(tx: Tx, person_id: Str, qualification: Qualification) {
 
 // For someone who has left, so that their signatures stop counting.
 pub fn end_all(edit db: State, edit tx: Tx, person_id: Str) {
+  claim every trade: Trade { db.qualifications.row((person_id, trade.name)) is none }
+
   for trade in Trade.all {
+    invariant db.register_log.has_same_origin(old db.register_log)
+    invariant db.qualifications.has_same_origin(old db.qualifications)
+    invariant has_logged_each_ending(old db, db)
+    invariant has_logged_only_endings(old db, db, tx.user_id, tx.now)
+
     if db.qualifications.has((person_id, trade.name)) {
       save(edit db, edit tx, person_id, trade, none)
     }
+  }
+}
+
+// The proofs of the two rules about the register's log need these, to follow the loop above.
+spec fn has_logged_each_ending(before: State, after: State) -> Bool {
+  every key: (Text, Text) {
+    identical(after.qualifications.row(key), before.qualifications.row(key))
+      or register_rules.is_logged(before, after, key)
+  }
+}
+
+spec fn has_logged_only_endings(before: State, after: State, leader_id: Str, at: Moment) -> Bool {
+  every id: Text {
+    identical(after.register_log.row(id), before.register_log.row(id))
+      or (before.register_log.row(id) is none
+        and after.register_log.row(id) is some(entry)
+        and entry.leader_id == leader_id
+        and entry.at == at
+        and entry.qualification is none
+        and before.qualifications.row((entry.person_id, entry.trade.name)) is not none
+        and after.qualifications.row((entry.person_id, entry.trade.name)) is none)
   }
 }
 

@@ -11,6 +11,7 @@ import ./roles { Role }
 import ./rules/advice_rules
 import ./rules/objection_rules
 import ./rules/question_rules
+import ./rules/register_rules
 import ./rules/signature_rules
 import ./workshop_time
 
@@ -232,5 +233,17 @@ pub State is saved_state.Stored {
         and register_log.all_old_rows(before.register_log, _ => false),
     )
     proved require kept_logs
+
+    kept_log = tx.keeps_rule(
+      "each change to a qualification goes in the register's log",
+      register_rules.goes_in_log(before, after),
+    )
+    proved require kept_log
+
+    kept_log_true = tx.keeps_rule(
+      "the register's log says who changed what, and when",
+      register_rules.log_is_true(before, after, user_id, tx.now),
+    )
+    proved require kept_log_true
   }
 }
