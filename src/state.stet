@@ -9,6 +9,7 @@ import ../share/trades { Trade }
 import ./records { Advice, Event, Qualification, Question, RegisterEntry, UserName }
 import ./roles { Role }
 import ./rules/advice_rules
+import ./rules/history_rules
 import ./rules/objection_rules
 import ./rules/question_rules
 import ./rules/register_rules
@@ -221,12 +222,6 @@ pub State is saved_state.Stored {
     )
     proved require kept_register
 
-    kept_history = tx.keeps_rule(
-      "each change to advice goes in its history",
-      advice_rules.goes_in_history(before, after),
-    )
-    proved require kept_history
-
     kept_logs = tx.keeps_rule(
       "the history and the register's log only grow",
       history.all_old_rows(before.history, _ => false)
@@ -245,5 +240,17 @@ pub State is saved_state.Stored {
       register_rules.log_is_true(before, after, user_id, tx.now),
     )
     proved require kept_log_true
+
+    kept_history = tx.keeps_rule(
+      "each change to advice goes in its history, once",
+      history_rules.has_each_change(before, after),
+    )
+    proved require kept_history
+
+    kept_history_true = tx.keeps_rule(
+      "the history says who did what, when, and to which version",
+      history_rules.is_true(before, after, user_id, tx.now),
+    )
+    proved require kept_history_true
   }
 }

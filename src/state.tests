@@ -3,7 +3,7 @@
 // one rule could stand in for another unnoticed.
 import server/backend_uploads { SavedFile }
 import ./questions { problem_titled }
-import ./records { Closing, Content, Objection, Photo, Signature }
+import ./records { Closing, Content, Deed, Objection, Photo, Signature }
 
 const now = Moment.epoch()
 
@@ -48,7 +48,9 @@ fn objection_by(objector_id: Str) -> Objection {
   Objection { trade: :fabric, objector_id, reason: "Too small.", raised_at: now, version: 1 }
 }
 
-fn event_by(actor_id: Str) -> Event { Event { at: now, actor_id, version: 1, deed: :withdrew } }
+fn event_by(actor_id: Str, deed: Deed = :withdrew) -> Event {
+  Event { at: now, actor_id, version: 1, deed }
+}
 
 // Returns the first rule that `user_id` would break by this edit, or none if it's allowed.
 fn broken_by(
@@ -67,20 +69,23 @@ fn broken_by(
 fn giving(user_id: Str, advice: Advice) -> Text? {
   broken_by(user_id, db => {
     db.advice.put("new", advice)
-    db.history.insert(("new", "2"), event_by(user_id))
+    db.history.insert(("new", "2"), event_by(user_id, :gave(advice.content)))
   })
 }
 
-// The same, for a change to Bo's advice.
+// The same, for a change to Bo's advice. The rules about the history come last, so `deed` only
+// matters to a change that the others allow.
 fn changing(
   user_id: Str,
   role: Role = :member,
   before: State = sample_state(),
+  deed: Deed = :withdrew,
   change: fn(edit Advice),
 ) -> Text? {
   broken_by(user_id, role, before, db => {
     _ = db.advice.update("scarf", advice => change(edit advice))
-    db.history.insert(("scarf", "2"), event_by(user_id))
+    version = db.advice.get("scarf")?.version else never
+    db.history.insert(("scarf", "2"), Event { ..event_by(user_id, deed), version })
   })
 }
 
@@ -162,15 +167,17 @@ test "advice is never erased, and keeps its author and question" {
   expect changing("bo", advice => advice.question_id = "spar") == rule
 }
 
+const glue_it = Content { text: "Glue it.", trades: [:wood, :fabric] }
+
 fn reword(edit advice: Advice) {
-  advice.content.text = "Glue it."
+  advice.content = glue_it
   advice.version += 1
   advice.signatures.clear()
 }
 
 test "only its author edits advice, which makes a new version" {
   rule = "only its author edits advice, which makes a new version"
-  expect changing("bo", advice => reword(edit advice)) is none
+  expect changing("bo", deed: :edited(glue_it, 1), advice => reword(edit advice)) is none
   expect changing("lea", :leader, advice => reword(edit advice)) == rule
   expect changing("bo", advice => advice.version = 0) == rule
   expect rule == changing("bo", advice => {
@@ -198,13 +205,13 @@ test "withdrawn advice isn't edited, signed or objected to" {
   expect changing("bo", before: withdrawn, advice => reword(edit advice)) == rule
   expect signing("di", signed("di", :fabric), withdrawn) == rule
   expect objecting("di", objection_by("di"), withdrawn) == rule
-  expect changing("cy", before: withdrawn, advice => advice.signatures.clear()) is none
+  expect changing("cy", :member, withdrawn, :took_back(:wood), it => it.signatures.clear()) is none
 }
 
 // ## Signatures
 
 fn signing(user_id: Str, signature: Signature, before: State = sample_state()) -> Text? {
-  changing(user_id, before: before, advice => advice.signatures.push(signature))
+  changing(user_id, :member, before, :signed(signature.trade), it => it.signatures.push(signature))
 }
 
 test "nobody signs their own advice" {
@@ -237,7 +244,7 @@ test "people sign only for a ticked trade that they haven't signed for" {
 }
 
 test "only its signer takes back a signature" {
-  expect changing("cy", advice => advice.signatures.clear()) is none
+  expect changing("cy", deed: :took_back(:wood), advice => advice.signatures.clear()) is none
   expect changing(each("bo", "lea"), :leader, advice => advice.signatures.clear())
     == "only its signer takes back a signature"
 }
@@ -245,7 +252,8 @@ test "only its signer takes back a signature" {
 // ## Objections
 
 fn objecting(user_id: Str, objection: Objection, before: State = sample_state()) -> Text? {
-  changing(user_id, before: before, advice => advice.objections.push(objection))
+  deed = Deed.objected(objection.trade, objection.reason, 0)
+  changing(user_id, :member, before, deed, advice => advice.objections.push(objection))
 }
 
 test "people object as themselves, while qualified" {
@@ -268,7 +276,12 @@ test "an objection begins open, and is to a version of someone else's advice" {
 
 fn closing(user_id: Str, role: Role = :member, because: records.Reason? = none) -> Text? {
   closed = Closing { closer_id: user_id, at: now, overruled_because: because }
-  changing(user_id, role, advice => advice.objections[0].closing = closed)
+  deed: Deed = match because {
+    some(reason) => :set_aside("Too small.", reason)
+    none => :lifted("Too small.")
+  }
+
+  changing(user_id, role, deed: deed, advice => advice.objections[0].closing = closed)
 }
 
 test "only its checker closes an objection, or a leader with a reason, and never the author" {
@@ -341,9 +354,89 @@ test "the register's log says who changed what, and when" {
   }
 }
 
-test "each change to advice goes in its history" {
-  expect broken_by("cy", db => db.advice.put("new", advice_by("cy")))
-    == "each change to advice goes in its history"
+// Has Bo withdraw the advice, and adds these to its history.
+fn withdrawing(events: [Event]) -> Text? {
+  broken_by("bo", db => {
+    _ = db.advice.update("scarf", advice => advice.withdrawn_by = "bo")
+    for i, event in events { db.history.insert(("scarf", "{i + 2}"), event) }
+  })
+}
+
+test "each change to advice goes in its history, once" {
+  rule = "each change to advice goes in its history, once"
+  expect broken_by("cy", db => db.advice.put("new", advice_by("cy"))) == rule
+  expect withdrawing([]) == rule and withdrawing([event_by("bo"), event_by("bo")]) == rule
+  expect withdrawing([event_by("bo")]) is none
+}
+
+const history_is_true = "the history says who did what, when, and to which version"
+
+test "the history names the person, the time and the version" {
+  event = event_by("bo")
+  untrue = each(event_by("lea"), Event { ..event, at: now - 1s }, Event { ..event, version: 2 })
+  expect withdrawing([untrue]) == history_is_true
+}
+
+// No two of these describe the same change. The first seven are true of those in the test below.
+const deeds: [Deed] = [
+  :edited(glue_it, 1),
+  :signed(:fabric),
+  :took_back(:wood),
+  :objected(:wood, "Too small.", 1),
+  :lifted("Too small."),
+  :set_aside("Too small.", "It's allowed."),
+  :withdrew,
+  :gave(glue_it),
+  :edited(glue_it, 0),
+  :edited(Content { ..glue_it, trades: [:wood] }, 1),
+  :signed(:wood),
+  :took_back(:fabric),
+  :objected(:fabric, "Too small.", 1),
+  :objected(:wood, "Too big.", 1),
+  :objected(:wood, "Too small.", 0),
+  :lifted("Too big."),
+  :set_aside("Too big.", "It's allowed."),
+  :set_aside("Too small.", "It's fine."),
+]
+
+fn expect_only_deed(number: Int, user_id: Str, role: Role, change: fn(edit Advice)) {
+  for i, deed in deeds {
+    broken = changing(user_id, role, deed: deed, advice => change(edit advice))
+    expect if i == number { broken is none } else { broken == history_is_true }
+  }
+}
+
+test "the history names the deed that was done, and no other" {
+  expect_only_deed(0, "bo", :member, advice => reword(edit advice))
+  expect_only_deed(1, "fay", :member, advice => advice.signatures.push(signed("fay", :fabric)))
+  expect_only_deed(2, "cy", :member, advice => advice.signatures.clear())
+  expect_only_deed(3, "cy", :member, advice => {
+    advice.signatures.clear()
+    advice.objections.push(Objection { ..objection_by("cy"), trade: :wood })
+  })
+
+  lifted = Closing { closer_id: "di", at: now, overruled_because: none }
+  overruled = Closing { closer_id: "lea", at: now, overruled_because: "It's allowed." }
+  expect_only_deed(4, "di", :member, advice => advice.objections[0].closing = lifted)
+  expect_only_deed(5, "lea", :leader, advice => advice.objections[0].closing = overruled)
+  expect_only_deed(6, "bo", :member, advice => advice.withdrawn_by = "bo")
+}
+
+test "the history has no deed that wasn't done, and hides none behind another" {
+  key = (each("scarf", "missing"), "2")
+  for deed in deeds {
+    expect broken_by("cy", db => db.history.insert(key, event_by("cy", deed))) == history_is_true
+  }
+
+  expect history_is_true == changing("bo", deed: each(:withdrew, :edited(glue_it, 1)), advice => {
+    reword(edit advice)
+    advice.withdrawn_by = "bo"
+  })
+
+  expect history_is_true == broken_by("cy", db => {
+    db.advice.put("new", advice_by("cy"))
+    db.history.insert(("new", "2"), event_by("cy", :gave(glue_it)))
+  })
 }
 
 test "the history and the register's log only grow" {

@@ -45,9 +45,3 @@ pub fn fixed_once_withdrawn(before: State, after: State) -> Bool {
         and later.signatures.all(it => earlier.signatures.has(it)))
   })
 }
-
-pub fn goes_in_history(before: State, after: State) -> Bool {
-  after.advice.all_changes(before.advice, (id, _, _) => {
-    after.history.count_under(id) > before.history.count_under(id)
-  })
-}
