@@ -5,6 +5,7 @@ import ../share/trades { Trade }
 import ./access
 import ./history
 import ./records { Advice, Content, Problem }
+import ./roles { Role }
 import ./state { State }
 
 // The advice as someone saw it when they decided something about it. The number goes up with each
@@ -29,6 +30,16 @@ export mutation give(
   seen: Seen<Problem>,
   content: Content,
 ) -> Text {
+  claim succeeds
+    == ((old db).questions.row(question_id) is some(asked)
+      and asked.problem == seen.value
+      and not asked.is_closed)
+  claim if succeeds {
+    db.advice.row(result) is some(given)
+      and given.question_id == question_id
+      and given.content == tidied(content)
+  }
+
   question = access.question(db, access.actor(tx), question_id, :answer)
   seen.check_unchanged(question.problem, "The question has been reworded. Please read it again.")
   id = tx.new_id()
@@ -56,11 +67,24 @@ export mutation revise(edit db: State, edit tx: Tx, id: Text, change: Edit<Conte
 
 // Puts the trades in their usual order, so that unticking one and ticking it again changes nothing.
 fn tidied(content: Content) -> Content {
+  // A trade that was dropped would need no signature.
+  claim every trade: Trade { result.trades.has(trade) == content.trades.has(trade) }
+  claim result.text == content.text and result.source == content.source
+
   Content { ..content, trades: Trade.all.filter(trade => content.trades.has(trade)) }
 }
 
 // The advice stays on the board, since someone may already have followed it.
 export mutation withdraw(edit db: State, edit tx: Tx, seen: Seen<Version>) {
+  claim succeeds
+    == ((old db).advice.row(seen.value.advice_id) is some(was)
+      and was.version == seen.value.number
+      and was.withdrawn_by is none
+      and (was.author_id == tx.user_id or tx.role >= Role.leader.rank()))
+  claim if succeeds {
+    db.advice.row(seen.value.advice_id)?.withdrawn_by == tx.user_id
+  }
+
   id = seen.value.advice_id
   saved = access.advice(db, access.actor(tx), id, :withdraw)
   check_version(seen, saved)

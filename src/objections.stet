@@ -6,12 +6,29 @@ import ./access
 import ./advice { Version }
 import ./history
 import ./records { Closing, Deed, Objection, Reason }
+import ./roles { Role }
 import ./rules/objection_rules
+import ./standing
 import ./state { State }
+import ./workshop_time
 
 // A doubt is worth keeping even if it comes from an old screen, so this isn't refused after an
 // edit. The objection says which version it was about.
 export mutation raise(edit db: State, edit tx: Tx, seen: Version, trade: Trade, reason: Reason) {
+  spec today = workshop_time.day_of(old tx.now)
+  claim succeeds
+    == ((old db).advice.row(seen.advice_id) is some(was)
+      and 1 <= seen.number <= was.version
+      and was.withdrawn_by is none
+      and standing.could_cover(old db, was, tx.user_id, trade, today))
+
+  claim if succeeds {
+    db.advice.row(seen.advice_id) is some(now)
+      and now.objections.last() is some(raised)
+      and (raised.trade, raised.reason, raised.version) == (trade, reason, seen.number)
+      and standing.of(db, now, today) is :objected
+  }
+
   (who, id) = (access.actor(tx), seen.advice_id)
   var saved = access.advice(db, who, id, :read)
   access.refuse_if(access.objecting_refusal(db, who, saved, trade))
@@ -42,6 +59,9 @@ export mutation raise(edit db: State, edit tx: Tx, seen: Version, trade: Trade, 
 // For the checker who raised it, once they're satisfied. `number` is its place in the advice's
 // list.
 export mutation lift(edit db: State, edit tx: Tx, seen: Seen<Version>, number: Int) {
+  claim succeeds == (closable(old db, seen, number, tx.user_id)?.objector_id == tx.user_id)
+  claim if succeeds { closing_of(db, seen, number) is not none }
+
   close(edit db, edit tx, seen, number, overruled_because: none)
 }
 
@@ -54,7 +74,29 @@ export mutation set_aside(
   number: Int,
   reason: Reason,
 ) {
+  claim succeeds
+    == (closable(old db, seen, number, tx.user_id) is some(objection)
+      and objection.objector_id != tx.user_id
+      and tx.role >= Role.leader.rank())
+  claim if succeeds { closing_of(db, seen, number)?.overruled_because == reason }
+
   close(edit db, edit tx, seen, number, overruled_because: reason)
+}
+
+// The objection, if it's open, and is to someone else's advice that still stands as they saw it.
+spec fn closable(db: State, seen: Seen<Version>, number: Int, user_id: Str) -> Objection? {
+  saved = try db.advice.row(seen.value.advice_id)
+  objection = try saved.objections.get(number)
+  is_as_seen = saved.version == seen.value.number and saved.withdrawn_by is none
+  if is_as_seen and objection.closing is none and saved.author_id != user_id {
+    objection
+  } else {
+    none
+  }
+}
+
+spec fn closing_of(db: State, seen: Seen<Version>, number: Int) -> Closing? {
+  db.advice.row(seen.value.advice_id)?.objections.get(number)?.closing
 }
 
 fn close(

@@ -8,6 +8,7 @@ import fields
 import server/backend { After, Staff, Tx }
 import server/members
 import server/password_reset
+import ../share/trades { Trade }
 import ./account
 import ./account { UserName }
 import ./account_mail
@@ -98,6 +99,10 @@ export mutation set_disabled(
   id: Text,
   is_disabled: Bool,
 ) {
+  claim if succeeds and is_disabled {
+    every trade: Trade { db.qualifications.row((id, trade.name)) is none }
+  }
+
   if is_disabled {
     members.disable(edit tx, id, members.as_staff(staff), database)
     qualifications.end_all(edit db, edit tx, id)

@@ -17,6 +17,9 @@ export mutation set(
   trade: Trade,
   change: Edit<Qualification?>,
 ) -> Qualification? {
+  claim if succeeds { db.qualifications.row((person_id, trade.name)) == result }
+  claim db.qualifications.differs_only_at(old db.qualifications, (person_id, trade.name))
+
   saved = db.qualifications.get((person_id, trade.name))
   wanted = change.over(saved)
   if wanted == saved { return saved }

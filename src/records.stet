@@ -80,6 +80,9 @@ pub data Advice {
 pub fn Advice.is_withdrawn(self) -> Bool { @withdrawn_by is not none }
 
 pub fn Advice.is_signed_by(self, person_id: Str, trade: Trade) -> Bool {
+  // The rules, the claims and the code all call this.
+  claim result == any it in @signatures { it.signer_id == person_id and it.trade == trade }
+
   @signatures.any(it => it.signer_id == person_id and it.trade == trade)
 }
 

@@ -6,12 +6,26 @@ import ./access
 import ./advice { Version }
 import ./history
 import ./records { Advice, Signature }
+import ./standing
 import ./state { State }
+import ./workshop_time
 
 export mutation sign(edit db: State, edit tx: Tx, seen: Seen<Version>, trade: Trade) {
-  // A signature is only for the version that its signer saw.
+  spec today = workshop_time.day_of(old tx.now)
+  claim succeeds
+    == ((old db).advice.row(seen.value.advice_id) is some(was)
+      and was.version == seen.value.number
+      and was.withdrawn_by is none
+      and was.content.trades.has(trade)
+      and standing.could_cover(old db, was, tx.user_id, trade, today)
+      and not was.is_signed_by(tx.user_id, trade)
+      and every it in was.objections { it.objector_id != tx.user_id or it.closing is not none })
+
+  // A signature is only for the version that its signer saw, and for the trade that they chose.
   claim if succeeds {
-    db.advice.row(seen.value.advice_id)?.version == seen.value.number
+    db.advice.row(seen.value.advice_id) is some(now)
+      and now.version == seen.value.number
+      and now.is_signed_by(tx.user_id, trade)
   }
 
   (who, id) = (access.actor(tx), seen.value.advice_id)
@@ -25,6 +39,11 @@ export mutation sign(edit db: State, edit tx: Tx, seen: Seen<Version>, trade: Tr
 
 // This can only make advice less trusted, so it works from an old screen too.
 export mutation take_back(edit db: State, edit tx: Tx, id: Text, trade: Trade) {
+  claim succeeds == ((old db).advice.row(id) is some(was) and was.is_signed_by(tx.user_id, trade))
+  claim if succeeds {
+    db.advice.row(id) is some(now) and not now.is_signed_by(tx.user_id, trade)
+  }
+
   who = access.actor(tx)
   var saved = access.advice(db, who, id, :read)
   if not saved.is_signed_by(who.id, trade) {
