@@ -1,0 +1,132 @@
+// A slow, plain workshop with one question, written from the brief and NOTES.md. It shares no code
+// with the server, which workshop.tests compares with it.
+import ../share/trades { Trade }
+import ./desk { Duty }
+import ./standing { Standing }
+
+// These are in the order of their names. Ann asked the question, and Lea is a leader.
+pub type Person = ann | bo | cy | lea
+
+// `number` is a piece of advice's place among those given, and `seen` is the version on the screen.
+pub type Step =
+  | give(text: Text, trades: List<Trade>)
+  | revise(number: Int, text: Text, trades: List<Trade>)
+  | withdraw(number: Int, seen: Int)
+  | sign(number: Int, seen: Int, trade: Trade)
+  | take_back(number: Int, trade: Trade)
+  | object(number: Int, seen: Int, trade: Trade)
+  | lift(number: Int, seen: Int, objection: Int)
+  | set_aside(number: Int, seen: Int, objection: Int)
+  | set_closed(Bool)
+  | qualify(person: Person, trade: Trade, last_day: Int?)
+  | disqualify(person: Person, trade: Trade)
+
+pub data Doubt { by: Person, trade: Trade, version: Int, is_open: Bool = true }
+
+pub data Answer {
+  author: Person,
+  text: Text,
+  trades: List<Trade>,
+  version: Int = 1,
+  signed: List<(Person, Trade)> = [],
+  doubts: List<Doubt> = [],
+  is_withdrawn: Bool = false,
+}
+
+pub data Model {
+  today: Int = 0,
+  last_days: Map<(Person, Trade), Int?> = Map(),
+  answers: List<Answer> = [],
+  is_closed: Bool = false,
+}
+
+pub fn Model.could_cover(self, person: Person, answer: Answer, trade: Trade) -> Bool {
+  last_day = @last_days.get((person, trade)) else return false
+  person != answer.author and @today <= (last_day else @today)
+}
+
+pub fn Model.uncovered(self, answer: Answer) -> List<Trade> {
+  answer.trades.filter(trade => {
+    not Person.all.any(it => answer.signed.has((it, trade)) and @could_cover(it, answer, trade))
+  })
+}
+
+pub fn Model.standing(self, answer: Answer) -> Standing {
+  if answer.is_withdrawn { return :withdrawn }
+  if answer.doubts.any(it => it.is_open) { return :objected }
+  if @uncovered(answer).is_empty() { :checked } else { :uncovered }
+}
+
+pub fn Model.allows(self, who: Person, step: Step) -> Bool {
+  match step {
+    :give(_, _) => not @is_closed
+    :revise(n, _, _) => who == @answers[n].author and not @answers[n].is_withdrawn
+    :withdraw(n, seen) => @stands_at(n, seen) and (who == @answers[n].author or who is :lea)
+    :sign(n, seen, trade) => @stands_at(n, seen)
+      and @answers[n].trades.has(trade)
+      and @could_cover(who, @answers[n], trade)
+      and not @answers[n].signed.has((who, trade))
+      and not @answers[n].doubts.any(it => it.by == who and it.is_open)
+    :take_back(n, trade) => @answers[n].signed.has((who, trade))
+    :object(n, _, trade) => not @answers[n].is_withdrawn and @could_cover(who, @answers[n], trade)
+    :lift(n, seen, i) => @stands_at(n, seen) and @open_doubt_by(n, i) == who
+    :set_aside(n, seen, i) => @stands_at(n, seen)
+      and who is :lea
+      and who != @answers[n].author
+      and @open_doubt_by(n, i) is some(:ann | :bo | :cy)
+    :set_closed(_) => who is :ann | :lea
+    :qualify(_, _, _) | :disqualify(_, _) => who is :lea
+  }
+}
+
+fn Model.stands_at(self, number: Int, version: Int) -> Bool {
+  @answers[number].version == version and not @answers[number].is_withdrawn
+}
+
+fn Model.open_doubt_by(self, number: Int, objection: Int) -> Person? {
+  doubt = try @answers[number].doubts.get(objection)
+  if doubt.is_open { doubt.by } else { none }
+}
+
+pub fn Model.apply(edit self, who: Person, step: Step) {
+  match step {
+    :give(text, trades) => @answers.push(Answer { author: who, text, trades })
+    :revise(n, text, trades) => if text != @answers[n].text or trades != @answers[n].trades {
+      version = @answers[n].version + 1
+      @answers[n] = Answer { ..@answers[n], text, trades, version, signed: [] }
+    }
+    :withdraw(n, _) => @answers[n].is_withdrawn = true
+    :sign(n, _, trade) => @answers[n].signed.push((who, trade))
+    :take_back(n, trade) => @answers[n].signed.retain(it => it != (who, trade))
+    :object(n, seen, trade) => {
+      @answers[n].signed.retain(it => it.0 != who)
+      @answers[n].doubts.push(Doubt { by: who, trade, version: seen })
+    }
+    :lift(n, _, i) | :set_aside(n, _, i) => @answers[n].doubts[i].is_open = false
+    :set_closed(is_closed) => @is_closed = is_closed
+    :qualify(person, trade, last_day) => @last_days[(person, trade)] = last_day
+    :disqualify(person, trade) => _ = @last_days.swap_remove((person, trade))
+  }
+}
+
+// The advice's numbers, in the order that it's listed.
+pub fn Model.order(self) -> List<Int> {
+  kinds: [Standing] = [:checked, :uncovered, :objected, :withdrawn]
+  List.filled_by(@answers.size, n => n).sorted_by(n => {
+    (kinds.find(@standing(@answers[n])) else never, @uncovered(@answers[n]).size, n)
+  })
+}
+
+// Whether For you asks this of someone.
+pub fn Model.asks(self, who: Person, number: Int, duty: Duty, trade: Trade) -> Bool {
+  answer = @answers[number]
+  if @is_closed or answer.is_withdrawn { return false }
+  is_wanted = @standing(answer) is :uncovered and @uncovered(answer).has(trade)
+  doubts = answer.doubts.filter(it => it.is_open and it.trade == trade)
+  match duty {
+    :sign => is_wanted and @could_cover(who, answer, trade)
+    :recheck => doubts.any(it => it.by == who and it.version != answer.version)
+    :mend => who == answer.author and doubts.any(it => it.version == answer.version)
+    :recruit => who is :lea and is_wanted and not Person.all.any(it => @could_cover(it, answer, trade))
+  }
+}
