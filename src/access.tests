@@ -1,8 +1,8 @@
 import calls { Edit }
 import server/access_test { Customer }
-import server/scenarios { TestClient, anonymous }
+import server/scenarios { Reply, TestClient, anonymous, as_user, checkpoint }
 import server/two_worlds
-import ./account { joined, signed_in }
+import ./account { joined, mailed_code, signed_in }
 import ./advice { Posted, advised, card_of, reword, withdraw_advice }
 import ./main { play }
 import ./objections { lift_objection, object, overrule }
@@ -11,7 +11,9 @@ import ./photos { add_photo }
 import ./qualifications { checker, qualify }
 import ./questions { asked }
 import ./records { Qualification }
+import ./reset
 import ./signatures { sign_for }
+import ./thread
 
 // This finds each export by itself, and fails if a member can see or change what's another's, or
 // use what's only for leaders. The list has what the whole club shares.
@@ -52,6 +54,68 @@ test "only leaders can tell what a member's email address is" with scenarios {
     question_id = advised(bo, asked(bo), [:wood]).question_id
     add_photo(bo, question_id)
     add_photo(anonymous(), question_id) catch _ {}
+  })
+}
+
+// The test would try the passwords that a scene has used, and whoever has one is no outsider.
+const signing_in: [Str] = ["POST /_calls/account/sign_in"]
+
+test "nor does anything that a member has done give their address away" with scenarios {
+  set_time_limit(5m)
+  two_worlds.run(play, except: signing_in, worlds => {
+    (admin, (bo, _)) = (signed_in("admin"), invited("bo"))
+    _ = worlds.secretly_either(
+      owner: admin,
+      outsiders: [copy bo, anonymous()],
+      () => enroll_ann(admin, "ann"),
+      () => enroll_ann(admin, "amy"),
+    )
+
+    listed = admin.send(Server.people.list()).first_where(it => it.name == "Ann") else never
+
+    qualified = Edit<Qualification?>.of(none, Qualification { last_day: none })
+    _ = admin.send(Server.qualifications.set(listed.id, :wood, qualified))
+    posted = advised(bo, asked(bo), [:wood])
+    add_photo(bo, posted.question_id)
+    add_photo(anonymous(), posted.question_id) catch _ {}
+
+    // Ann asks, advises, objects and signs, so a refusal about any of those could name her.
+    login = anonymous().post_call(Server.account.sign_in(listed.email, "a-password"))
+    ann = as_user("ann").with_login(login)
+    anns = advised(ann, asked(ann), [:wood])
+    object(ann, posted, :wood)
+    sign_for(ann, advised(bo, anns.question_id, [:wood]), :wood)
+    meddle(bo, anns)
+    expect lift_objection(bo, posted) fails e and e.kind is :forbidden
+  })
+}
+
+fn enroll_ann(admin: TestClient, mailbox: Str) -> Reply {
+  since = checkpoint()
+  reply = admin.post_call(Server.people.invite("Ann", "{mailbox}@example.com", :member))
+  anonymous().send(Server.reset.set_password(mailed_code(mailbox, since), "a-password"))
+  reply
+}
+
+// These are all refused. Their inputs have to agree, so the test can't make them up.
+fn meddle(member: TestClient, posted: Posted) {
+  seen = card_of(member, posted)
+  expect sign_for(member, posted, :wood) fails e and e.kind is :forbidden
+  expect object(member, posted, :wood) fails e and e.kind is :forbidden
+  expect reword(member, seen, "Glue it.") fails e and e.kind is :forbidden
+  expect withdraw_advice(member, seen) fails e and e.kind is :forbidden
+  expect member.send(Server.signatures.take_back(posted.id, :wood)) fails e and e.kind is :invalid
+  expect add_photo(member, posted.question_id) fails e and e.kind is :forbidden
+}
+
+test "a visitor can't tell that anything has happened in the workshop" with scenarios {
+  set_time_limit(5m)
+  two_worlds.run(play, except: signing_in, worlds => {
+    (ann, (cy, _)) = (joined("ann"), invited("cy"))
+    _ = worlds.secretly(owner: ann, outsiders: [anonymous()], () => {
+      qualify("cy", :wood)
+      ann.post_call(Server.thread.get(take_part(ann, cy, "ann").question_id))
+    })
   })
 }
 
