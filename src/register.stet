@@ -7,6 +7,7 @@ import ../share/trades { Trade }
 import ./access
 import ./account { name_of }
 import ./records { Qualification }
+import ./roles { Role }
 import ./state { database, State }
 import ./workshop_time
 
@@ -33,9 +34,15 @@ pub data LogLine {
 // Gives everyone who has a qualification, by name. A leader also gets the other members, after
 // them.
 export query checkers(user: User, now: Now) -> List<Checker> {
+  claim if succeeds and user.role < Role.leader.rank() {
+    every checker in result { checker.email == "" }
+  }
+
   (db, today, is_leader) = (database.state(), workshop_time.day_of(now), access.is_leader(user))
   var found = List<Checker>()
   for member in database.members().list().items {
+    invariant is_leader or every checker in found { checker.email == "" }
+
     held = held_by(db, member.id, today)
     if held.is_empty() and (member.disabled or not is_leader) { continue }
     email = if is_leader { member.name } else { "" }

@@ -127,6 +127,7 @@ pub fn Model.asks(self, who: Person, number: Int, duty: Duty, trade: Trade) -> B
     :sign => is_wanted and @could_cover(who, answer, trade)
     :recheck => doubts.any(it => it.by == who and it.version != answer.version)
     :mend => who == answer.author and doubts.any(it => it.version == answer.version)
-    :recruit => who is :lea and is_wanted and not Person.all.any(it => @could_cover(it, answer, trade))
+    :recruit =>
+      who is :lea and is_wanted and not Person.all.any(it => @could_cover(it, answer, trade))
   }
 }
