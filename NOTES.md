@@ -9,6 +9,7 @@ The brief leaves these open. Each has the answer that the app gives today.
 - **May one person sign for every trade?** Yes, if they're qualified for each. The second signature is the one that isn't the author's.
 - **May a leader record their own qualifications?** Yes, since in a small club the leader is often the main checker. The register shows everyone who recorded what.
 - **Who may join?** Anyone who can reach the site and has an email address, and they can then read the whole board. The app can't tell that two accounts are one person, so a club that wants to be sure of that should turn on invitations in share/joining.stet.
+- **May two members have the same name?** Yes. Signatures are shown by name, so the board can't tell them apart, and only leaders see the addresses that do. A leader can correct either name.
 - **Should the screens be in German?** They're in English, as the brief is, with each trade's German name beside it.
 
 ## Rules that must always hold
@@ -26,15 +27,16 @@ The brief leaves these open. Each has the answer that the app gives today.
 4. Nobody signs their own advice.
 5. Only its author can edit advice, and any edit clears its signatures.
 6. A signature is only for the version that its signer saw.
-7. People sign and object only in their own name, and only in a trade that they're qualified for at that moment.
+7. People sign and object only in their own name, and only in a trade that they're qualified for at that moment. Nobody has a signature beside their own open objection.
 8. Only its signer can take back a signature, short of an edit.
-9. An objection has a reason, and is never reworded or erased. Only its checker or a leader can close it, and never the advice's author.
-10. Advice is never erased, and never moves to another question or author. Its author or a leader can withdraw it, for good, and it then never counts as checked.
+9. An objection begins open, has a reason, and is never reworded or erased. Only its checker can close it, or a leader who gives a reason, and never the advice's author.
+10. Advice is never erased, and never moves to another question or author. Its author or a leader can withdraw it, in their own name and for good. It then never counts as checked, and can't be edited, signed or objected to.
 11. Once a question has advice, its wording can't change and it can't be deleted, so nothing that was signed ends up under a different problem.
 
 ### Qualifications and records
 12. Only a workshop leader records or ends a qualification.
-13. The history of advice and the register's log only ever grow.
+13. The history of advice and the register's log only ever grow. They have every change to advice or a qualification, say truly who did what and when, and have nothing else.
+14. Only a leader can change a name once someone has joined.
 
 ## Other rules
 - A qualification can have a last day, and lasts to the end of that day in Berlin. The register flags it from 30 days before. A day that has passed can't be entered.
@@ -45,10 +47,10 @@ The brief leaves these open. Each has the answer that the app gives today.
 - Objecting takes back all of that checker's signatures on the advice, and they can't sign it while their objection is open.
 - An objection from an old screen is kept, and says which version it was about. An old screen can't close one, or withdraw advice.
 - A checker can still lift their objection or take back their signature once their qualification has ended.
+- A signature can be taken back from withdrawn advice, but an objection to it can't be closed.
 - The asker may sign advice on their own question, if they're a checker and didn't write it.
 - Provisional advice is listed with the fewest uncovered trades first, then any that has an objection, then any that's withdrawn. Ties go to the older.
 - The asker or a leader can close a question and reopen it. While it's closed it takes no new advice and is left off For you, but its advice can still be edited, signed and objected to.
 - For you doesn't ask anyone to sign advice that has an open objection.
 - The asker can add up to eight JPEG or PNG photos of 15 MB each, and has room for 1 GB or 1,000 photos in all. Once there's advice, a new photo is marked as later, and only a leader can remove one. Photos don't affect signatures.
-- Only a leader can change a name once someone has joined.
 - The app mails only codes and links for accounts. Nobody is told by mail that advice has gained or lost its check.

@@ -9,28 +9,36 @@ Open http://127.0.0.1:8081 and sign in with those, as the first leader. Put in y
 NOTES.md has the rules in full, and the choices made where the brief is silent.
 
 ## What's proved
-`stet prove` shows that no mutation can break these, and they're checked again on every save (`State.rules` in src/state.stet):
-- Nobody signs their own advice. People sign and object only as themselves, and only in a trade that they're qualified for that day.
+**No mutation can break these,** including one that's added later. They're checked again on every save, and no change may skip their proofs (`State.rules` in src/state.stet). That a trade is ticked and that a reason isn't blank come from the types in src/records.stet.
+- Nobody signs their own advice, or objects to it. People sign and object only as themselves, and only in a trade that they're qualified for that day. They sign only for a ticked trade, and never have a signature beside their own open objection.
 - Only its author edits advice, and any edit clears its signatures. Otherwise only its signer can remove a signature.
-- An objection is never erased or reworded. Only its checker or a leader closes it, and never the advice's author.
-- Advice is never erased or moved, and only its author or a leader withdraws it, for good. A question that has advice is never reworded or deleted.
-- Only a leader changes a qualification.
-- Each change to advice adds to its history, and nothing in that or in the register's log is ever changed or removed.
+- An objection begins open, has a reason, and is never erased, reworded or reopened. Only its checker closes it, or a leader who gives a reason, and never the advice's author.
+- Advice is given only on an open question, has a trade ticked, and is never erased or moved. Only its author or a leader withdraws it, in their own name and for good, and it's then never edited, signed or objected to.
+- A question keeps its asker, and only they reword it or add a photo to it. Once it has advice it's never reworded or deleted, and only a leader removes a photo.
+- Only a leader changes a qualification, or a name that has been set.
+- Each change to advice has one entry in its history, with the right person, time, version and deed. Each change to a qualification is in the register's log, with the right leader, time and outcome. Neither has an entry for something that didn't happen, and no entry is ever changed or removed.
 
-It also shows these, of the functions that decide them:
-- Advice is reported as checked exactly when each ticked trade has a signature from someone other than its author who is qualified that day, no objection is open, and it hasn't been withdrawn (src/standing.stet).
-- A question's checked advice is listed before the rest (src/cards.stet). Finding the advice to list is only tested.
-- A signature is accepted only for the version number that its screen sent (src/signatures.stet).
+**What the server sends is true to what's saved.**
+- Advice is checked exactly when each ticked trade has a signature from someone other than its author who is qualified that day, no objection is open, and it hasn't been withdrawn (src/standing.stet).
+- A question's screen is sent each piece of its advice once, with what's checked first. Each has its own words, version, author, standing and open objections. A trade is marked as covered exactly when it is, and a signature as counting exactly when it does. Everyone who could cover a trade is named, and nobody else (`thread.get`, and src/card_claims.stet).
+- A question that the board lists is marked as checked exactly when it has checked advice. Which questions it lists is only tested.
+- The register's email field is empty unless a leader is asking.
 
-The proofs take the word of Stet's store and accounts.
+**A fair request is accepted.** Giving advice, withdrawing it, signing, taking a signature back, objecting, and lifting or setting aside an objection each succeed exactly when they're allowed, and then do what was asked. A signature is accepted only for the version number that its screen sent. Disabling an account ends all of its qualifications.
+
+### Where the proofs stop
+- They end at the server's reply, and say nothing of what the page draws or sends.
+- They take the word of Stet's store and accounts, on what's saved and who is calling. The store can still refuse a fair request, as when its disk is full.
+- They take the date in Berlin from src/workshop_time.stet, which is only tested.
+- The rules are about changes. They don't cover rows that a migration converts, or that another build saved.
 
 ## What's only tested
-- All that the page shows, including the labels Checked and Provisional, the board's counts and search, and the For you list.
-- That what ought to be allowed is allowed, and that each refusal gives its reason.
-- Which day it is in Berlin, and that disabling an account ends its qualifications.
-- That everyone who could cover a trade is named, and that the history's entries say the right thing.
-- That visitors see nothing, and that only leaders see email addresses. No table is private, since every member may read all the rest.
-- Who may add and remove photos, and that a photo's hidden notes, such as where it was taken, are removed.
+- All that the page shows, including the labels Checked and Provisional.
+- Which buttons each person is offered, the order of provisional advice, the board's counts and the For you list. src/workshop.tests compares those with a plain model, on random steps by four people.
+- The board's search, and how the history and the register are sent for display.
+- That the other fair requests are accepted, such as an edit, a question, a photo or a qualification, and that each refusal gives its reason.
+- That visitors see nothing, and that no other reply or refusal gives away an email address. No table is private, since every member may read all the rest.
+- The limit of eight photos, and that a photo's hidden notes, such as where it was taken, are removed.
 - Old screens, races, lost replies and crashes, in simulation. test/largest.py runs the largest inputs and 1,000 questions through the built server.
 
 Run the tests with `stet test`, and add `--scripts` for those in test/.

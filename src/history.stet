@@ -5,7 +5,8 @@ import ./account { name_of }
 import ./records { Content, Deed, Event }
 import ./state { State }
 
-// Call this with each change to advice. `State.rules` refuses one that leaves it out.
+// Call this with each change to advice. `State.rules` refuses one that leaves it out, or
+// whose deed isn't what happened.
 pub fn note(edit db: State, edit tx: Tx, advice_id: Str, version: Int, take deed: Deed) {
   event = Event { at: tx.now, actor_id: tx.user_id, version, deed }
   db.history.insert((advice_id, tx.new_id()), event)
