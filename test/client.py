@@ -1,0 +1,66 @@
+"""Starts the built server for a script, and calls it as the page would."""
+import contextlib
+import http.client
+import json
+import os
+import subprocess
+import time
+import uuid
+
+PORT = int(os.environ["PORT"])
+LEADER = {"email": "leader@example.com", "password": "a-long-password"}
+LARGEST_LETTER = "\N{SMALL AIRPLANE}"  # This takes four bytes.
+
+
+class Refused(Exception):
+    def __init__(self, path, status, content):
+        super().__init__(path, status, content[:300])
+        self.status = status
+
+
+class Client:
+    """One person's browser."""
+
+    def __init__(self):
+        self.cookie = ""
+
+    def request(self, method, path, body=None, content_type="application/json"):
+        connection = http.client.HTTPConnection("127.0.0.1", PORT, timeout=60)
+        key = str(uuid.uuid4())
+        headers = {"content-type": content_type, "cookie": self.cookie, "idempotency-key": key}
+        connection.request(method, path, body, headers)
+        reply = connection.getresponse()
+        self.cookie = reply.getheader("set-cookie", self.cookie).split(";")[0]
+        content = reply.read()
+        connection.close()
+        if reply.status != 200:
+            raise Refused(path, reply.status, content)
+        return content
+
+    def call(self, export, /, **arguments):
+        return json.loads(self.request("POST", f"/_calls/{export}", json.dumps(arguments)))
+
+
+def wait_until_ready():
+    for _ in range(300):
+        try:
+            return Client().request("GET", "/healthz")
+        except OSError:
+            time.sleep(0.1)
+    raise SystemExit("The server didn't start.")
+
+
+@contextlib.contextmanager
+def running_server():
+    """Gives the first leader, who is signed in."""
+    settings = {"ADMIN_EMAIL": LEADER["email"], "ADMIN_PASSWORD": LEADER["password"]}
+    with open("server.log", "w") as log:
+        server = subprocess.Popen([os.environ["PROGRAM"]], env={**os.environ, **settings}, stderr=log)
+    try:
+        wait_until_ready()
+        leader = Client()
+        leader.call("account/sign_in", **LEADER)
+        yield leader
+    finally:
+        server.terminate()
+        server.wait()
