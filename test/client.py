@@ -3,6 +3,7 @@ import contextlib
 import http.client
 import json
 import os
+import re
 import subprocess
 import time
 import uuid
@@ -41,6 +42,21 @@ class Client:
         return json.loads(self.request("POST", f"/_calls/{export}", json.dumps(arguments)))
 
 
+def joined(name):
+    """Gives a new member, whose code to join is read from the server's log."""
+    member = Client()
+    account = {"name": name, "email": f"{name}@example.com", "password": "a-long-password"}
+    member.call("account/join", **account, code=None)
+    for _ in range(300):
+        with open("server.log") as log:
+            mail = re.search(rf'to "{account["email"]}".*? mail:   (\S+)', log.read(), re.DOTALL)
+        if mail:
+            member.call("account/join", **account, code=mail[1])
+            return member
+        time.sleep(0.1)
+    raise SystemExit("No code was mailed.")
+
+
 def wait_until_ready():
     for _ in range(300):
         try:
@@ -53,7 +69,7 @@ def wait_until_ready():
 @contextlib.contextmanager
 def running_server():
     """Gives the first leader, who is signed in."""
-    settings = {"ADMIN_EMAIL": LEADER["email"], "ADMIN_PASSWORD": LEADER["password"]}
+    settings = {"ADMIN_EMAIL": LEADER["email"], "ADMIN_PASSWORD": LEADER["password"], "SMTP": "log"}
     with open("server.log", "w") as log:
         server = subprocess.Popen([os.environ["PROGRAM"]], env={**os.environ, **settings}, stderr=log)
     try:
