@@ -8,20 +8,26 @@ import server/store
 import ../share/trades { Trade }
 import ./records { Advice, Event, Qualification, Question, RegisterEntry, UserName }
 import ./roles { Role }
+import ./room
 import ./rules/advice_rules
 import ./rules/history_rules
 import ./rules/objection_rules
 import ./rules/question_rules
 import ./rules/register_rules
+import ./rules/room_rules
 import ./rules/signature_rules
 import ./workshop_time
 
 // Every member may see all of these rows. Email addresses are kept with the accounts, and not here.
 pub type State {
   pub names: store.Table<Text, UserName> = store.Table(),  // by user id
-  pub questions: store.Table<Text, Question> = store.Table(),  // by id, oldest first
-  pub advice: store.Table<Text, Advice, store.InMemory, AdviceIndexes> = store.Table(),  // by id
-  pub history: store.Table<(Text, Text), Event> = store.Table(),  // by advice id, oldest first
+
+  // By id, oldest first.
+  pub questions: store.Table<Text, Question, store.InMemory, QuestionIndexes> = store.Table(),
+  pub advice: store.Table<Text, Advice, store.InMemory, AdviceIndexes> = store.Table(),
+
+  // By advice id, oldest first.
+  pub history: store.Table<(Text, Text), Event, store.InMemory, HistoryIndexes> = store.Table(),
 
   // By user id and trade name.
   pub qualifications: store.Table<(Text, Text), Qualification> = store.Table(),
@@ -30,10 +36,41 @@ pub type State {
 
 pub State is store.Tables
 
-pub data AdviceIndexes { question: store.Index<Text> }
+pub data QuestionIndexes { asker: store.Index<Text> }
+
+pub QuestionIndexes is store.Indexes<Text, Question> {
+  fn add_keys(edit self, _id: Text, question: Question) {
+    @asker.add_amount(question.asker_id, room.taken_by_question(question.problem))
+  }
+}
+
+pub data AdviceIndexes { question: store.Index<Text>, question_author: store.Index<(Text, Text)> }
 
 pub AdviceIndexes is store.Indexes<Text, Advice> {
-  fn add_keys(edit self, _id: Text, advice: Advice) { @question.add(advice.question_id) }
+  fn add_keys(edit self, _id: Text, advice: Advice) {
+    @question.add(advice.question_id)
+    @question_author.add((advice.question_id, advice.author_id))
+  }
+}
+
+pub data HistoryIndexes { writer: store.Index<Text> }
+
+pub HistoryIndexes is store.Indexes<(Text, Text), Event> {
+  fn add_keys(edit self, _key: (Text, Text), event: Event) {
+    if room.taken_by_deed(event.deed) is some(bytes) { @writer.add_amount(event.actor_id, bytes) }
+  }
+}
+
+pub fn State.room_taken_by(self, person_id: Str) -> Int {
+  Int(@questions.sum_by(it => it.asker, person_id)) + @history.sum_by(it => it.writer, person_id)
+}
+
+pub fn State.advice_count(self, question_id: Str) -> Int {
+  @advice.count_by(it => it.question, question_id)
+}
+
+pub fn State.advice_count_by(self, author_id: Str, question_id: Str) -> Int {
+  @advice.count_by(it => it.question_author, (question_id, author_id))
 }
 
 // Gives a question's advice with its ids, oldest first.
@@ -58,7 +95,7 @@ pub fn State.advice_on(self, question_id: Str) -> List<(Text, Advice)> {
 pub fn State.has_advice(self, question_id: Str) -> Bool {
   claim result == any id: Text { @advice.row(id)?.question_id == question_id }
 
-  @advice.count_by(it => it.question, question_id) > 0
+  @advice_count(question_id) > 0
 }
 
 pub fn State.is_qualified(self, person_id: Str, trade: Trade, today: time.Date) -> Bool {
@@ -215,6 +252,18 @@ pub State is saved_state.Stored {
       signature_rules.not_beside_own_objection(before, after),
     )
     proved require kept_sides
+
+    kept_room = tx.keeps_rule(
+      "a member whose room is used up writes no more",
+      room_rules.writes_only_with_room(before, after, user_id),
+    )
+    proved require kept_room
+
+    kept_question_size = tx.keeps_rule(
+      "a question has only so much advice, in all and from one author",
+      room_rules.fits_its_question(before, after),
+    )
+    proved require kept_question_size
 
     kept_register = tx.keeps_rule(
       "only a leader records or ends a qualification",

@@ -1,0 +1,30 @@
+// How much may be written. Anyone can join and advice is never erased, so without these limits a
+// stranger could make a screen too large to send, for good.
+import ./records { Deed, Problem }
+
+// For all of one member's questions, advice, edits and objections.
+pub const bytes_per_member = 10_000_000
+
+// A short post counts as this much, so that there can't be millions of them.
+const least_bytes_per_post = 1_000
+
+pub const advice_per_question = 200
+
+// So that one member can't use up all of a question's places.
+pub const advice_per_author = 20
+
+pub fn taken_by_question(problem: Problem) -> Size {
+  counted(problem.title.size + problem.glider.size + problem.description.size)
+}
+
+// Gives none for a deed that takes no room. Anyone may always make advice less trusted by taking
+// back a signature or withdrawing it, and an objection can only be closed once.
+pub fn taken_by_deed(deed: Deed) -> Size? {
+  match deed {
+    :gave(content) | :edited(content, _) => counted(content.text.size + content.source.size)
+    :objected(_, reason, _) => counted(reason.size)
+    :signed(_) | :took_back(_) | :lifted(_) | :set_aside(_, _) | :withdrew => none
+  }
+}
+
+fn counted(bytes: Int) -> Size { bytes.clamp(least_bytes_per_post, bytes_per_member) }

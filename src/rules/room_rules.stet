@@ -1,0 +1,23 @@
+// How much a change may add.
+import ../room
+import ../state { State }
+
+pub fn writes_only_with_room(before: State, after: State, user_id: Str) -> Bool {
+  asks_nothing = after.questions.all_changes(before.questions, (_, was, now) => {
+    now is none or was?.problem == now?.problem
+  })
+
+  says_nothing = after.history.all_changes(before.history, (_, _, now) => {
+    not (now is some(event) and room.taken_by_deed(event.deed) is not none)
+  })
+
+  before.room_taken_by(user_id) < room.bytes_per_member or (asks_nothing and says_nothing)
+}
+
+pub fn fits_its_question(before: State, after: State) -> Bool {
+  after.advice.all_changes(before.advice, (_, was, now) => {
+    (none, some(given)) = (was, now) else return true
+    after.advice_count(given.question_id) <= room.advice_per_question
+      and after.advice_count_by(given.author_id, given.question_id) <= room.advice_per_author
+  })
+}
