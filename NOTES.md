@@ -38,6 +38,10 @@ The brief leaves these open. Each has the answer that the app gives today.
 13. The history of advice and the register's log only ever grow. They have every change to advice or a qualification, say truly who did what and when, and have nothing else.
 14. Only a leader can change a name once someone has joined.
 
+### Room
+15. A member who has written 10 MB of questions, advice, edits and objections writes no more. Each of those counts as at least 1,000 bytes. They can still sign, take back, lift and withdraw.
+16. A question takes up to 200 pieces of advice, and up to 20 from one author, counting any that's withdrawn.
+
 ## Other rules
 - A qualification can have a last day, and lasts to the end of that day in Berlin. The register flags it from 30 days before. A day that has passed can't be entered.
 - A signature stays in view when its signer's qualification ends, but stops counting. It counts again if they're qualified again.

@@ -7,6 +7,7 @@ import server/backend { Tx, User }
 import ../share/trades { Trade }
 import ./records { Advice, Objection, Question }
 import ./roles
+import ./room
 import ./state { State }
 import ./workshop_time
 
@@ -35,6 +36,25 @@ pub fn is_leader(user: User) -> Bool { roles.with_rank(user.role) is :leader }
 
 pub fn refuse_if(refusal: Str?) {
   if refusal is some(reason) { fail calls.forbidden(reason) }
+}
+
+// ## Room
+
+// Call this before saving any of a member's words.
+pub fn check_room(db: State, who: Actor) {
+  if db.room_taken_by(who.id) >= room.bytes_per_member {
+    fail calls.forbidden("You've used up your room on the board.")
+  }
+}
+
+pub fn check_room_on_question(db: State, who: Actor, question_id: Str) {
+  if db.advice_count_by(who.id, question_id) >= room.advice_per_author {
+    fail calls.forbidden("You've answered this question as often as you can. Edit an answer instead.")
+  }
+
+  if db.advice_count(question_id) >= room.advice_per_question {
+    fail calls.forbidden("This question has no room for more advice.")
+  }
 }
 
 // ## Questions

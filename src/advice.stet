@@ -6,6 +6,7 @@ import ./access
 import ./history
 import ./records { Advice, Content, Problem }
 import ./roles { Role }
+import ./room
 import ./state { State }
 
 // The advice as someone saw it when they decided something about it. The number goes up with each
@@ -33,14 +34,20 @@ export mutation give(
   claim succeeds
     == ((old db).questions.row(question_id) is some(asked)
       and asked.problem == seen.value
-      and not asked.is_closed)
+      and not asked.is_closed
+      and (old db).room_taken_by(tx.user_id) < room.bytes_per_member
+      and (old db).advice_count(question_id) < room.advice_per_question
+      and (old db).advice_count_by(tx.user_id, question_id) < room.advice_per_author)
   claim if succeeds {
     db.advice.row(result) is some(given)
       and given.question_id == question_id
       and given.content == tidied(content)
   }
 
-  question = access.question(db, access.actor(tx), question_id, :answer)
+  who = access.actor(tx)
+  question = access.question(db, who, question_id, :answer)
+  access.check_room(db, who)
+  access.check_room_on_question(db, who, question_id)
   seen.check_unchanged(question.problem, "The question has been reworded. Please read it again.")
   id = tx.new_id()
   advice = Advice { question_id, author_id: tx.user_id, given_at: tx.now, content: tidied(content) }
@@ -52,10 +59,12 @@ export mutation give(
 // An edit clears every signature, including any that the author's screen hadn't shown. Saving the
 // form as it was isn't an edit.
 export mutation revise(edit db: State, edit tx: Tx, id: Text, change: Edit<Content>) -> Content {
-  var saved = access.advice(db, access.actor(tx), id, :revise)
+  who = access.actor(tx)
+  var saved = access.advice(db, who, id, :revise)
   content = tidied(change.over(saved.content))
   if content == saved.content { return content }
 
+  access.check_room(db, who)
   signatures_cleared = saved.signatures.size
   saved.content = content
   saved.version += 1

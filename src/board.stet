@@ -56,9 +56,10 @@ pub data Tally { shelf: Shelf, count: Int }
 
 pub data Found { listings: List<Listing>, has_more: Bool, tallies: List<Tally> }
 
-data Match { id: Text, question: Question, progress: Progress }
+// There's one for every question that matches, so it leaves out the question's words.
+data Match { id: Text, is_closed: Bool, progress: Progress }
 
-fn Match.is_on(self, shelf: Shelf) -> Bool { is_on(shelf, @question.is_closed, @progress) }
+fn Match.is_on(self, shelf: Shelf) -> Bool { is_on(shelf, @is_closed, @progress) }
 
 // Gives the newest `limit` questions on one shelf that have every word of `search`.
 export query list(
@@ -78,9 +79,7 @@ export query list(
   matches = matching(db, search, trade, viewer.today)
   on_shelf = matches.filter(it => it.is_on(shelf))
   Found {
-    listings: on_shelf[..min(limit, on_shelf.size)].map(
-      it => listing(db, viewer, it.id, it.question)
-    ),
+    listings: on_shelf[..min(limit, on_shelf.size)].map(it => listing(db, viewer, it.id)),
     has_more: on_shelf.size > limit,
     tallies: Shelf.all.map(each_shelf => Tally {
       shelf: each_shelf,
@@ -96,7 +95,8 @@ fn matching(db: State, search: Str, trade: Trade?, today: time.Date) -> List<Mat
     advice = advice_in_force(db, id)
     if trade is some(wanted) and not advice.any(it => it.content.trades.has(wanted)) { continue }
     if not search.is_blank() and not has_words(question, advice, search) { continue }
-    matches.push(Match { id, question, progress: progress_of(db, advice, today) })
+    progress = progress_of(db, advice, today)
+    matches.push(Match { id, is_closed: question.is_closed, progress })
   }
 
   matches
@@ -126,10 +126,11 @@ fn progress_of(db: State, advice: [Advice], today: time.Date) -> Progress {
   if advice.any(it => standing.of(db, it, today) is :checked) { :checked } else { :provisional }
 }
 
-pub fn listing(db: State, viewer: Actor, id: Str, question: Question) -> Listing {
+pub fn listing(db: State, viewer: Actor, id: Str) -> Listing {
   claim result.id == id
   claim (result.progress is :checked) == has_checked_advice(db, id, viewer.today)
 
+  question = db.questions.get(id) else panic("only saved questions are listed")
   shown = cards.for_question(db, viewer, id).filter(card => card.standing is not :withdrawn)
   slots = shown.first()?.slots else []
   Listing {

@@ -30,13 +30,10 @@ pub data Desk { jobs: List<Job>, questions: List<Listing> }
 
 export query get(user: User, now: Now, db: State) -> Desk {
   viewer = access.viewer(user, now)
-  asked = db.questions.all()
-    .reversed()
-    .to_list()
-    .filter(((_, question)) => { question.asker_id == viewer.id and not question.is_closed })
+  asked = db.questions.all_with_key(it => it.asker, viewer.id).reversed().to_list()
   Desk {
     jobs: jobs_for(db, viewer),
-    questions: asked.map(((id, question)) => board.listing(db, viewer, id, question)),
+    questions: asked.filter(it => not it.1.is_closed).map(it => board.listing(db, viewer, it.0)),
   }
 }
 

@@ -12,7 +12,7 @@ pub fn note(edit db: State, edit tx: Tx, advice_id: Str, version: Int, take deed
   db.history.insert((advice_id, tx.new_id()), event)
 }
 
-// `earlier` is what the advice said until then, to compare an edit with.
+// Only an edit has `earlier`, which is what the advice said until then.
 pub data Entry {
   key id: Text,
   at: Moment,
@@ -25,11 +25,12 @@ pub data Entry {
 // Gives the newest entries first.
 export query entries(user: User, now: Now, db: State, advice_id: Text) -> List<Entry> {
   _ = access.advice(db, access.viewer(user, now), advice_id, :read)
-  var found = List<Entry>(), earlier: Content? = none
+  var found = List<Entry>(), wording: Content? = none
   for row in db.history.all().under(advice_id) {
     Event { at, actor_id, version, deed } = row.value()
+    earlier = if deed is :edited(_, _) { wording } else { none }
     found.push(Entry { id: row.key().1, at, actor: name_of(db, actor_id), version, deed, earlier })
-    if deed is :gave(content) | :edited(content, _) { earlier = content }
+    if deed is :gave(content) | :edited(content, _) { wording = content }
   }
 
   found.reversed()

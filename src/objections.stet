@@ -7,6 +7,7 @@ import ./advice { Version }
 import ./history
 import ./records { Closing, Deed, Objection, Reason }
 import ./roles { Role }
+import ./room
 import ./rules/objection_rules
 import ./standing
 import ./state { State }
@@ -20,7 +21,8 @@ export mutation raise(edit db: State, edit tx: Tx, seen: Version, trade: Trade, 
     == ((old db).advice.row(seen.advice_id) is some(was)
       and 1 <= seen.number <= was.version
       and was.withdrawn_by is none
-      and standing.could_cover(old db, was, tx.user_id, trade, today))
+      and standing.could_cover(old db, was, tx.user_id, trade, today)
+      and (old db).room_taken_by(tx.user_id) < room.bytes_per_member)
 
   claim if succeeds {
     db.advice.row(seen.advice_id) is some(now)
@@ -32,6 +34,7 @@ export mutation raise(edit db: State, edit tx: Tx, seen: Version, trade: Trade, 
   (who, id) = (access.actor(tx), seen.advice_id)
   var saved = access.advice(db, who, id, :read)
   access.refuse_if(access.objecting_refusal(db, who, saved, trade))
+  access.check_room(db, who)
   if not (1 <= seen.number <= saved.version) { fail calls.invalid("There's no such version.") }
 
   // Otherwise their signature would count again if a leader set the objection aside.

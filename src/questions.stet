@@ -7,13 +7,16 @@ import ./state { State }
 
 // Returns the new question's id.
 export mutation ask(edit db: State, edit tx: Tx, problem: Problem) -> Text {
+  access.check_room(db, access.actor(tx))
   id = tx.new_id()
   db.questions.insert(id, Question { asker_id: tx.user_id, asked_at: tx.now, problem })
   id
 }
 
 export mutation reword(edit db: State, edit tx: Tx, id: Text, change: Edit<Problem>) -> Problem {
-  saved = access.question(db, access.actor(tx), id, :reword)
+  who = access.actor(tx)
+  saved = access.question(db, who, id, :reword)
+  access.check_room(db, who)
   problem = change.over(saved.problem)
   db.questions.put(id, Question { ..saved, problem })
   problem

@@ -59,7 +59,7 @@ pub fn Model.standing(self, answer: Answer) -> Standing {
 
 pub fn Model.allows(self, who: Person, step: Step) -> Bool {
   match step {
-    :give(_, _) => not @is_closed
+    :give(_, _) => not @is_closed and @answers.count(it => it.author == who) < 20
     :revise(n, _, _) => who == @answers[n].author and not @answers[n].is_withdrawn
     :withdraw(n, seen) => @stands_at(n, seen) and (who == @answers[n].author or who is :lea)
     :sign(n, seen, trade) => @stands_at(n, seen)

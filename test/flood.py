@@ -42,6 +42,17 @@ def flood_with_edits(author):
     assert ann.call("history/entries", advice_id=advice_id)
 
 
+def flood_with_signatures(checker):
+    checker_id = next(it["id"] for it in leader.call("people/list") if it["name"] == "checker")
+    qualified = {"was": None, "now": {"last_day": None, "basis": ""}}
+    leader.call("qualifications/set", person_id=checker_id, trade="wood", change=qualified)
+    advice_id = give(ann, LONG_CONTENT)
+    for _ in range(2_000):
+        checker.call("signatures/sign", seen={"advice_id": advice_id, "number": 1}, trade="wood")
+        checker.call("signatures/take_back", id=advice_id, trade="wood")
+    assert ann.call("history/entries", advice_id=advice_id)
+
+
 def flood_with_advice(author):
     flood(3_000, lambda _: give(author, LONG_CONTENT))
 
@@ -61,6 +72,7 @@ with running_server() as leader:
     check_screens()
 
     flood_with_edits(crowd[1])
+    flood_with_signatures(joined("checker"))
     for stranger in crowd:
         flood_with_advice(stranger)
         flood_with_questions(stranger)

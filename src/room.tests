@@ -1,0 +1,65 @@
+import calls { Edit }
+import server/scenarios { kill, start }
+import ./account { joined }
+import ./advice { advised, card_of, reword, withdraw_advice }
+import ./main { play }
+import ./objections { object }
+import ./qualifications { checker }
+import ./questions { asked, problem_titled }
+import ./signatures { sign_for }
+
+with scenarios
+
+test "a post takes the bytes of all its words, and at least a thousand" {
+  (long, content) = ("ä".repeat(600), records.Content { text: "Glue it.", trades: [:wood] })
+  expect taken_by_question(problem_titled("Rib")) == 1_000
+  expect taken_by_question(Problem { title: "Rib", glider: "Ka 8b", description: long }) == 1_208
+  expect taken_by_deed(:gave(content)) == 1_000
+  expect taken_by_deed(:edited(records.Content { ..content, text: long, source: "p. 4" }, 0))
+    == 1_204
+  expect taken_by_deed(:objected(:wood, long, 0)) == 1_200
+}
+
+test "someone whose room is used up is told so, and can still sign and withdraw" {
+  set_time_limit(5m)
+  play(() => {
+    (bo, cy) = (joined("bo"), checker("cy", [:wood]))
+    (bos, unanswered) = (advised(bo, asked(bo), [:wood]), asked(cy))
+    cys = advised(cy, bos.question_id, [:wood])
+
+    // Each of these takes just under 40,000 bytes, so the 251st crosses the limit.
+    for number in 100..=350 { reword(cy, card_of(cy, cys), "🛩".repeat(9_997) + "{number}") }
+    kill()
+    start([])
+
+    is_full = "You've used up your room on the board."
+    change = Edit.of(problem_titled("Cracked rib"), problem_titled("Cracked spar"))
+    expect asked(cy) fails e and e.message == is_full
+    expect cy.send(Server.questions.reword(unanswered, change)) fails e and e.message == is_full
+    expect advised(cy, bos.question_id, [:wood]) fails e and e.message == is_full
+    expect reword(cy, card_of(cy, cys), "Glue it.") fails e and e.message == is_full
+    expect object(cy, bos, :wood) fails e and e.message == is_full
+
+    sign_for(cy, bos, :wood)
+    cy.send(Server.signatures.take_back(bos.id, :wood))
+    withdraw_advice(cy, card_of(cy, cys))
+    _ = asked(bo)
+  })
+}
+
+test "one member answers a question up to 20 times, and it takes 200 answers in all" {
+  set_time_limit(5m)
+  play(() => {
+    ann = joined("ann")
+    rib = asked(ann)
+    for number in 0..10 {
+      author = joined("author{number}")
+      for _ in 0..20 { _ = advised(author, rib, [:wood]) }
+      expect advised(author, rib, [:wood]) fails e and e.message.contains("as often as you can")
+      _ = advised(author, asked(author), [:wood])
+    }
+
+    expect advised(ann, rib, [:wood]) fails e
+      and e.message == "This question has no room for more advice."
+  })
+}
