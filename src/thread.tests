@@ -163,3 +163,20 @@ test "a printout has its date and its labels, and no buttons" with test_tabs {
     expect labels(tab) == ["Provisional"] and not tab.is_visible("Edit")
   })
 }
+
+test "a printout has the words that were signed, even while they're being edited" with test_tabs {
+  set_time_limit(2m)
+  play(() => {
+    (bo, cy) = (joined("bo"), checker("cy", [:wood]))
+    posted = advised(bo, asked(bo), [:wood], "Scarf it.")
+    sign_for(cy, posted, :wood)
+    tab = open_thread(bo, posted)
+    tab.click("Edit")
+    tab.type("Your advice", "Tape it.")
+    tab.set_printing(true)
+    expect labels(tab) == ["Checked"]
+    expect tab.screen().contains("Scarf it.") and not tab.screen().contains("Tape it.")
+    tab.set_printing(false)
+    expect tab.value("Your advice") == "Tape it." and not tab.is_visible("Scarf it.")
+  })
+}
