@@ -1,7 +1,7 @@
 // What the screen of one question shows, and what people do on it.
 import test_tabs { BrowserTab, css }
 import server/scenarios { TestClient, becomes_true, wait }
-import ./account { joined }
+import ./account { joined, signed_in }
 import ./advice { Posted, advised, card_of, reword, withdraw_advice }
 import ./main { play }
 import ./objections { object }
@@ -178,5 +178,40 @@ test "a printout has the words that were signed, even while they're being edited
     expect tab.screen().contains("Scarf it.") and not tab.screen().contains("Tape it.")
     tab.set_printing(false)
     expect tab.value("Your advice") == "Tape it." and not tab.is_visible("Scarf it.")
+  })
+}
+
+fn printout(tab: BrowserTab) -> Text {
+  wait(1s)
+  tab.set_printing(true)
+  printed = tab.screen()
+  tab.set_printing(false)
+  printed
+}
+
+test "a printout is the same whatever is open or half typed on the screen" with test_tabs {
+  set_time_limit(5m)
+  play(() => {
+    (leader, bo, cy) = (signed_in("admin"), joined("bo"), checker("cy", [:wood]))
+    qualify("admin", :wood)
+    (answered, unanswered) = (asked(leader), asked(leader))
+    sign_for(cy, advised(leader, answered, [:wood]), :wood)
+    object(cy, advised(bo, answered, [:wood]), :wood)
+
+    (id, button, field): (Text, Str?, Str?) = each(
+      (answered, none, "How would you repair it?"),
+      (answered, "Edit", "Your advice"),
+      (answered, "Object", "What's wrong or missing?"),
+      (answered, "Set aside", "Why doesn't it apply?"),
+      (answered, "Sign for wood", none),
+      (answered, "History of bo's advice", none),
+      (unanswered, "Edit question", "What's damaged?"),
+    )
+
+    tab = leader.open_tab("/questions/{id}")
+    as_saved = printout(tab)
+    if button is some(label) { tab.click(label) }
+    if field is some(label) { tab.type(label, "Tape it.") }
+    expect printout(tab) == as_saved
   })
 }
