@@ -30,7 +30,7 @@ nav .count { margin-inline-start: 0.375rem; padding: 0 0.375rem; border-radius: 
 .account-link { color: inherit; text-decoration: none; --gap: 0.5rem }
 
 @media screen { .print-only { display: none !important } }
-@media print { .no-print { display: none !important } }
+@media print { .no-print, dialog { display: none !important } }
 
 /* A list whose rows each lead to a question. The link covers its whole row. */
 .link-rows { margin: 0; padding: 0; border: 1px solid var(--border); border-radius: calc(var(--radius) * 1.5); background: var(--card); list-style: none; overflow: clip }

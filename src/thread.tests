@@ -184,7 +184,7 @@ test "a printout has the words that were signed, even while they're being edited
 fn printout(tab: BrowserTab) -> Text {
   wait(1s)
   tab.set_printing(true)
-  printed = tab.screen()
+  printed = tab.screen().replace(", disabled", "")  // Links are inert behind a dialog.
   tab.set_printing(false)
   printed
 }

@@ -27,13 +27,14 @@ pub view AdviceCard(card: Card) {
     </header>
     <div class="body stack">
       <Byline card={card}/>
-      if @is_editing {
-        <AdviceEditor card={card} on.close={@is_editing = false}/>
-      } else {
-        <p class="written">{card.content.text}</p>
-        if not card.content.source.is_blank() {
-          <p class="source muted"><Icon name={icons.book_open}/>{card.content.source}</p>
-        }
+      if @is_editing { <AdviceEditor card={card} on.close={@is_editing = false}/> }
+
+      // The label and the stamps are about the saved words, so those are what's printed.
+      <p class="written" class.print-only={@is_editing}>{card.content.text}</p>
+      if not card.content.source.is_blank() {
+        <p class="source muted" class.print-only={@is_editing}>
+          <Icon name={icons.book_open}/>{card.content.source}
+        </p>
       }
       for objection in card.objections { <ObjectionNote card={card} objection={objection}/> }
       if card.set_aside_count > 0 {

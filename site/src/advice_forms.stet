@@ -35,7 +35,7 @@ pub view AdviceEditor(card: Card, on.close) {
   var draft = Draft.of(card.content)
 
   <form
-    class="editor"
+    class="editor no-print"
     edits={edit @draft}
     key={card.id}
     on.submit={

@@ -36,7 +36,7 @@ pub view QuestionEditor(id: Text, problem: Problem, on.close) {
   var draft = Draft.of(problem)
 
   <form
-    class="card editor"
+    class="card editor no-print"
     edits={edit @draft}
     key={id}
     on.submit={

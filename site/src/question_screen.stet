@@ -32,11 +32,10 @@ view QuestionScreen(id: Text) at "/questions/{id}" in Shell {
     }
     if @is_editing {
       <QuestionEditor id={id} problem={@problem} on.close={@is_editing = false}/>
-    } else {
-      <p class="written">{@problem.description}</p>
-      <PhotoStrip shown={@shown}/>
-      <Toolbar shown={@shown} on.edit={@is_editing = true}/>
     }
+    <p class="written" class.print-only={@is_editing}>{@problem.description}</p>
+    <PhotoStrip shown={@shown}/>
+    if not @is_editing { <Toolbar shown={@shown} on.edit={@is_editing = true}/> }
     <AdviceList cards={@shown.cards}/>
     if @shown.allowed.has(:answer) { <NewAdviceForm question_id={id} problem={@problem}/> }
   </div>
