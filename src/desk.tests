@@ -52,6 +52,19 @@ test "an objection goes to the author, and comes back to its checker after an ed
   })
 }
 
+test "an objection from an old screen goes to the author too, until their next edit" {
+  play(() => {
+    (bo, cy) = (joined("bo"), checker("cy", [:wood]))
+    posted = advised(bo, asked(bo), [:wood])
+    old_screen = card_of(cy, posted).version
+    reword(bo, card_of(bo, posted), "Scarf it at 1:15, please.")
+    cy.send(Server.objections.raise(old_screen, :wood, "Too steep."))
+    expect duties(bo) == [(:mend, [:wood])] and duties(cy) == [(:recheck, [:wood])]
+    reword(bo, card_of(bo, posted), "Scarf it at 1:20.")
+    expect duties(bo).is_empty()
+  })
+}
+
 test "a leader is told when the only checker of a trade is the author" {
   play(() => {
     (bo, cy, leader) = (checker("bo", [:wood]), checker("cy", [:fabric]), signed_in("admin"))
