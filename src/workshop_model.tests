@@ -21,7 +21,14 @@ pub type Step =
   | qualify(person: Person, trade: Trade, last_day: Int?)
   | disqualify(person: Person, trade: Trade)
 
-pub data Doubt { by: Person, trade: Trade, version: Int, is_open: Bool = true }
+// `is_answered` is whether the author has made an edit since it was raised.
+pub data Doubt {
+  by: Person,
+  trade: Trade,
+  version: Int,
+  is_open: Bool = true,
+  is_answered: Bool = false,
+}
 
 pub data Answer {
   author: Person,
@@ -94,6 +101,7 @@ pub fn Model.apply(edit self, who: Person, step: Step) {
     :revise(n, text, trades) => if text != @answers[n].text or trades != @answers[n].trades {
       version = @answers[n].version + 1
       @answers[n] = Answer { ..@answers[n], text, trades, version, signed: [] }
+      for edit doubt in @answers[n].doubts { doubt.is_answered = true }
     }
     :withdraw(n, _) => @answers[n].is_withdrawn = true
     :sign(n, _, trade) => @answers[n].signed.push((who, trade))
@@ -126,7 +134,7 @@ pub fn Model.asks(self, who: Person, number: Int, duty: Duty, trade: Trade) -> B
   match duty {
     :sign => is_wanted and @could_cover(who, answer, trade)
     :recheck => doubts.any(it => it.by == who and it.version != answer.version)
-    :mend => who == answer.author and doubts.any(it => it.version == answer.version)
+    :mend => who == answer.author and doubts.any(it => not it.is_answered)
     :recruit =>
       who is :lea and is_wanted and not Person.all.any(it => @could_cover(it, answer, trade))
   }
