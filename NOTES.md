@@ -55,6 +55,7 @@ The brief leaves these open. Each has the answer that the app gives today.
 - The asker may sign advice on their own question, if they're a checker and didn't write it.
 - Provisional advice is listed with the fewest uncovered trades first, then any that has an objection, then any that's withdrawn. Ties go to the older.
 - The asker or a leader can close a question and reopen it. While it's closed it takes no new advice and is left off For you, but its advice can still be edited, signed and objected to.
+- For you shows an open objection to the advice's author until their next edit, and to its checker once there's a newer version than they objected to. One from an old screen goes to both.
 - For you doesn't ask anyone to sign advice that has an open objection.
 - The asker can add up to eight JPEG or PNG photos of 15 MB each, and has room for 1 GB or 1,000 photos in all. Once there's advice, a new photo is marked as later, and only a leader can remove one. Photos don't affect signatures.
 - The app mails only codes and links for accounts. Nobody is told by mail that advice has gained or lost its check.

@@ -4,13 +4,14 @@ import ../share/trades { Trade }
 import ./access { Actor }
 import ./account { name_of }
 import ./board { Listing }
+import ./history
 import ./records { Advice }
 import ./standing
 import ./state { State }
 
 pub type Duty =
   | sign     // They could cover a trade that's uncovered.
-  | recheck  // Advice that they objected to has been edited since.
+  | recheck  // There's a newer version than the one that they objected to.
   | mend     // Their own advice has an objection, and they haven't edited it since.
   | recruit  // They're a leader, and nobody is able to cover a trade.
 
@@ -48,7 +49,7 @@ fn jobs_for(db: State, viewer: Actor) -> List<Job> {
     question = access.question(db, viewer, advice.question_id, :read)
     if advice.is_withdrawn() or question.is_closed { continue }
     for duty in Duty.all {
-      trades = Trade.all.filter(trade => is_owed(db, viewer, advice, duty, trade))
+      trades = Trade.all.filter(trade => is_owed(db, viewer, row.key(), advice, duty, trade))
       if trades.is_empty() { continue }
       jobs.push(Job {
         duty,
@@ -65,17 +66,25 @@ fn jobs_for(db: State, viewer: Actor) -> List<Job> {
   jobs
 }
 
-fn is_owed(db: State, viewer: Actor, advice: Advice, duty: Duty, trade: Trade) -> Bool {
+fn is_owed(db: State, viewer: Actor, id: Str, advice: Advice, duty: Duty, trade: Trade) -> Bool {
   objections = advice.objections.filter(it => it.is_open() and it.trade == trade)
   match duty {
     :sign => awaits_signature(db, viewer, advice, trade)
       and access.signing_refusal(db, viewer, advice, trade) is none
     :recheck => objections.any(it => it.objector_id == viewer.id and it.version < advice.version)
-    :mend => advice.author_id == viewer.id and objections.any(it => it.version == advice.version)
+    :mend => advice.author_id == viewer.id
+      and not objections.is_empty()
+      and has_new_objection(db, id, advice, trade)
     :recruit => viewer.is_leader
       and awaits_signature(db, viewer, advice, trade)
       and standing.candidates(db, advice, trade, viewer.today).is_empty()
   }
+}
+
+// Whether an objection is open in this trade that no edit has followed.
+fn has_new_objection(db: State, id: Str, advice: Advice, trade: Trade) -> Bool {
+  first_new = advice.objections.size - history.objections_since_edit(db, id)
+  any number, it in advice.objections { number >= first_new and it.is_open() and it.trade == trade }
 }
 
 // Nobody is asked to sign while an objection is open, since the edit that mends it would clear

@@ -12,6 +12,21 @@ pub fn note(edit db: State, edit tx: Tx, advice_id: Str, version: Int, take deed
   db.history.insert((advice_id, tx.new_id()), event)
 }
 
+// How many of the advice's objections came after its last edit. An objection's own version can't
+// tell, since one from an old screen names an earlier one.
+pub fn objections_since_edit(db: State, advice_id: Str) -> Int {
+  var count = 0
+  for row in db.history.all().under(advice_id).reversed() {
+    match row.value().deed {
+      :edited(_, _) => break
+      :objected(_, _, _) => count += 1
+      else => {}
+    }
+  }
+
+  count
+}
+
 // Only an edit has `earlier`, which is what the advice said until then.
 pub data Entry {
   key id: Text,
