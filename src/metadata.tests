@@ -26,6 +26,16 @@ test "a JPEG keeps its picture and which way is up, and nothing else" {
   expect strip(expected) == expected
 }
 
+// Version 1.1, with 72 dots to the inch each way.
+const jfif: [u8] = ['J', 'F', 'I', 'F', 0, 1, 1, 1, 0, 72, 0, 72]
+
+test "a JPEG loses the preview in its header, which may show what was cropped away" {
+  with_preview =
+    concat([jpeg_start, segment(0xe0, concat([jfif, [2, 1], "a home"])), scan, jpeg_end])
+  without = concat([jpeg_start, segment(0xe0, concat([jfif, [0, 0]])), scan, jpeg_end])
+  expect strip(with_preview) == without and strip(without) == without
+}
+
 fn chunk(name: Str, body: Str) -> List<u8> {
   var bytes = List<u8>()
   bytes.put_be32(u32(body.size))
