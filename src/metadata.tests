@@ -36,6 +36,23 @@ test "a JPEG loses the preview in its header, which may show what was cropped aw
   expect strip(with_preview) == without and strip(without) == without
 }
 
+// Version 100, with no flags, and colors in YCbCr.
+const adobe: [u8] = ['A', 'd', 'o', 'b', 'e', 0, 100, 0, 0, 0, 0, 1]
+
+test "whatever its label, nothing follows a segment's settings into the kept file" {
+  marker = u8(if each(true, false) { each(0xe0..=0xef) } else { 0xfe })
+  settings: List<u8> =
+    each([], concat([jfif, [0, 0]]), copy adobe, copy phone_exif, concat(["JFXX\0"]))
+  with_note = concat([jpeg_start, segment(marker, concat([settings, "a note"])), scan, jpeg_end])
+  expect strip(with_note) == strip(concat([jpeg_start, segment(marker, settings), scan, jpeg_end]))
+}
+
+test "a JPEG keeps the segments that say what its colors are" {
+  colors = each(segment(0xee, adobe), segment(0xe2, "ICC_PROFILE\0 of a screen"))
+  photo = concat([jpeg_start, colors, scan, jpeg_end])
+  expect strip(photo) == photo
+}
+
 fn chunk(name: Str, body: Str) -> List<u8> {
   var bytes = List<u8>()
   bytes.put_be32(u32(body.size))
