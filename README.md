@@ -39,7 +39,7 @@ NOTES.md has the rules in full, and the choices made where the brief is silent.
 - The board's search, and how the history and the register are sent for display.
 - That the other fair requests are accepted, such as an edit, a question, a photo or a qualification, and that each refusal gives its reason.
 - That visitors see nothing, and that no other reply or refusal gives away an email address. No table is private, since every member may read all the rest.
-- The limit of eight photos, and that a photo's hidden notes, such as where it was taken, are removed.
+- The limit of eight photos, and that a photo's hidden notes, such as where it was taken, are removed. Its color profile stays, and may name the camera's make.
 - Old screens, races, lost replies and crashes, in simulation. test/largest.py runs the largest inputs and 1,000 questions through the built server, and test/flood.py checks that the screens still load once 16 strangers have written all that they can.
 
 Run the tests with `stet test`, and add `--scripts` for those in test/.

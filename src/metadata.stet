@@ -28,7 +28,12 @@ fn strip_jpeg(segments: [u8]) -> List<u8>? {
     size = 2 + Int(try rest.be16(2))
     if size < 4 or size > rest.size { return none }
     body = rest[4..size]
-    if is_needed(marker, body) { kept.extend(rest[..size]) }
+    if needed_part(marker, body) is some(part) {
+      kept.extend([0xff, marker])
+      kept.put_be16(u16.of(2 + part.size) else panic("it's at most a body, or 14 bytes"))
+      kept.extend(part)
+    }
+
     if marker == exif_marker and orientation_in(body) is some(orientation) {
       kept.extend(exif_with_only(orientation))
     }
@@ -45,14 +50,18 @@ fn strip_jpeg(segments: [u8]) -> List<u8>? {
   kept
 }
 
-// Of the segments that are for applications and comments, these three affect the colors.
-fn is_needed(marker: u8, body: [u8]) -> Bool {
+// A JFIF or Adobe segment begins with this many bytes of settings.
+const settings_size = 12
+
+// Of the segments that are for applications and comments, three affect the colors.
+fn needed_part(marker: u8, body: [u8]) -> List<u8>? {
+  settings = if body.size >= settings_size { body[..settings_size] } else { [] }
   match marker {
-    0xe0 => body.starts_with("JFIF")
-    0xe2 => body.starts_with("ICC_PROFILE")
-    0xee => body.starts_with("Adobe")
-    0xe1 | 0xe3..=0xed | 0xef | 0xfe => false
-    else => true
+    0xe0 if settings.starts_with("JFIF") => concat([settings, [0, 0]])  // Its preview is 0 by 0.
+    0xe2 if body.starts_with("ICC_PROFILE") => copy body
+    0xee if settings.starts_with("Adobe") => copy settings
+    0xe0..=0xef | 0xfe => none
+    else => copy body
   }
 }
 
