@@ -83,8 +83,10 @@ fn is_owed(db: State, viewer: Actor, id: Str, advice: Advice, duty: Duty, trade:
 
 // Whether an objection is open in this trade that no edit has followed.
 fn has_new_objection(db: State, id: Str, advice: Advice, trade: Trade) -> Bool {
-  first_new = advice.objections.size - history.objections_since_edit(db, id)
-  any number, it in advice.objections { number >= first_new and it.is_open() and it.trade == trade }
+  new_count = history.objections_since_edit(db, id)
+  any age, it in advice.objections.reversed() {
+    age < new_count and it.is_open() and it.trade == trade
+  }
 }
 
 // Nobody is asked to sign while an objection is open, since the edit that mends it would clear
