@@ -4,12 +4,19 @@
 The brief leaves these open. Each has the answer that the app gives today.
 
 - **Does an edit close an objection?** No. The brief says that an edit clears signatures, and if it cleared objections too, an author could shake one off by moving a comma.
-- **Who closes an objection?** The checker who raised it. A leader can also set one aside, with a reason that everyone sees, so that someone who has left can't block advice for ever.
+- **Who closes an objection?** The checker who raised it. A leader can also set one aside, with a reason that everyone sees, so that someone who has left can't block advice for ever. But once the author has edited, no leader's For you shows such an objection, and a leader who wrote the advice needs a second leader to set it aside.
+- **May advice that was objected to be posted again?** Yes. The copy begins with no objection, its objector isn't told, and one other checker can make it checked. The alternative is to warn a signer of objections to the author's other advice on that question.
 - **Is it the edit or the signature that's "sent from an old screen"?** Both are covered. An edit clears even the signatures that its screen never showed, and a signature for an earlier version is refused.
 - **May one person sign for every trade?** Yes, if they're qualified for each. The second signature is the one that isn't the author's.
 - **May a leader record their own qualifications?** Yes, since in a small club the leader is often the main checker. The register shows everyone who recorded what.
-- **Who may join?** Anyone who can reach the site and has an email address, and they can then read the whole board. The app can't tell that two accounts are one person, so a club that wants to be sure of that should turn on invitations in share/joining.stet.
-- **May two members have the same name?** Yes. Signatures are shown by name, so the board can't tell them apart, and only leaders see the addresses that do. A leader can correct either name.
+- **Is a leader trusted?** Yes. A leader can qualify a second account of their own, even with invitations on, and sign their own advice from it. They can also rename a signer or remove a photo, and neither is logged. Logging those would make them visible.
+- **Should an old signature count again when its signer is qualified again?** It does, even if a leader had ended the qualification for a fault or disabled the account. The alternative is that only a lapse can be made good.
+- **Should a change of photos affect advice?** It doesn't. Checked advice stays checked when a photo is added or a leader removes one. And if the asker swaps a photo while the first answer is being written, its author isn't stopped as they are for new wording, and the photo isn't marked as later.
+- **Who "could cover" a trade?** Anyone but the author who is qualified today. That includes a checker who would first have to lift their own objection, and someone who hasn't accepted their invitation, in which case the leader isn't told that nobody can sign.
+- **Should a printout say that the screen was out of date?** It doesn't. It has the day of the last news from the server, but no time, and leaves out the screen's notice of a lost connection.
+- **Who may join?** Anyone who can reach the site and has an email address, and they can then read the whole board. The app can't tell that two accounts are one person, and each account has room to post thousands of times, with no way for a leader to clear that in bulk. Ten accounts can fill a question, and hundreds could fill the server. A club whose site is public should turn on invitations in share/joining.stet.
+- **Are the limits in rules 15 and 16 right?** They're a guess at far more than a club needs, and a leader can't raise them for one member. They're in src/room.stet.
+- **May two members have the same name?** Yes. Signatures are shown by name, so the board can't tell them apart, and only leaders see the addresses that do. A newcomer can even call themselves "Workshop leader". A leader can correct any name.
 - **Should the screens be in German?** They're in English, as the brief is, with each trade's German name beside it.
 
 ## Rules that must always hold
@@ -58,4 +65,5 @@ The brief leaves these open. Each has the answer that the app gives today.
 - For you shows an open objection to the advice's author until their next edit, and to its checker once there's a newer version than they objected to. One from an old screen goes to both.
 - For you doesn't ask anyone to sign advice that has an open objection.
 - The asker can add up to eight JPEG or PNG photos of 15 MB each, and has room for 1 GB or 1,000 photos in all. Once there's advice, a new photo is marked as later, and only a leader can remove one. Photos don't affect signatures.
+- A printout has only what's saved, whatever form or dialog is open.
 - The app mails only codes and links for accounts. Nobody is told by mail that advice has gained or lost its check.

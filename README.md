@@ -16,12 +16,12 @@ NOTES.md has the rules in full, and the choices made where the brief is silent.
 - Advice is given only on an open question, has a trade ticked, and is never erased or moved. Only its author or a leader withdraws it, in their own name and for good, and it's then never edited, signed or objected to.
 - A question keeps its asker, and only they reword it or add a photo to it. Once it has advice it's never reworded or deleted, and only a leader removes a photo.
 - Only a leader changes a qualification, or a name that has been set.
-- A member whose room is used up writes no more, and a question takes only so much advice, in all and from one author (src/room.stet). Counting the bytes is only tested.
+- A member whose room is used up can't ask, reword, advise, edit or object, and a question takes only so much advice, in all and from one author (src/room.stet). The counting is only tested.
 - Each change to advice has one entry in its history, with the right person, time, version and deed. Each change to a qualification is in the register's log, with the right leader, time and outcome. Neither has an entry for something that didn't happen, and no entry is ever changed or removed.
 
 **What the server sends is true to what's saved.**
 - Advice is checked exactly when each ticked trade has a signature from someone other than its author who is qualified that day, no objection is open, and it hasn't been withdrawn (src/standing.stet).
-- A question's screen is sent each piece of its advice once, with what's checked first. Each has its own words, version, author, standing and open objections. A trade is marked as covered exactly when it is, and a signature as counting exactly when it does. Everyone who could cover a trade is named, and nobody else (`thread.get`, and src/card_claims.stet).
+- A question's screen is sent each piece of its advice once, with what's checked first. Each has its own words, version, author, standing and open objections. A trade is marked as covered exactly when it is, and a signature as counting exactly when it does. Those named as able to cover a trade are exactly the people, other than the author, who are qualified for it that day (`thread.get`, and src/card_claims.stet).
 - A question that the board lists is marked as checked exactly when it has checked advice. Which questions it lists is only tested.
 - The register's email field is empty unless a leader is asking.
 
@@ -30,12 +30,14 @@ NOTES.md has the rules in full, and the choices made where the brief is silent.
 ### Where the proofs stop
 - They end at the server's reply, and say nothing of what the page draws or sends.
 - They take the word of Stet's store and accounts, on what's saved and who is calling. The store can still refuse a fair request, as when its disk is full.
+- A person is an account. They can't tell that two accounts are one person, or that a name is true.
 - They take the date in Berlin from src/workshop_time.stet, which is only tested.
 - The rules are about changes. They don't cover rows that a migration converts, or that another build saved.
 
 ## What's only tested
 - All that the page shows, including the labels Checked and Provisional.
 - Which buttons each person is offered, the order of provisional advice, the board's counts and the For you list. src/workshop.tests compares those with a plain model, on random steps by four people.
+- A question's list of photos with its marks, and the note that a leader has set an objection aside.
 - The board's search, and how the history and the register are sent for display.
 - That the other fair requests are accepted, such as an edit, a question, a photo or a qualification, and that each refusal gives its reason.
 - That visitors see nothing, and that no other reply or refusal gives away an email address. No table is private, since every member may read all the rest.
