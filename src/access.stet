@@ -49,7 +49,9 @@ pub fn check_room(db: State, who: Actor) {
 
 pub fn check_room_on_question(db: State, who: Actor, question_id: Str) {
   if db.advice_count_by(who.id, question_id) >= room.advice_per_author {
-    fail calls.forbidden("You've answered this question as often as you can. Edit an answer instead.")
+    fail calls.forbidden(
+      "You've answered this question as often as you can. Edit an answer instead."
+    )
   }
 
   if db.advice_count(question_id) >= room.advice_per_question {

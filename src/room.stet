@@ -17,8 +17,7 @@ pub fn taken_by_question(problem: Problem) -> Size {
   counted(problem.title.size + problem.glider.size + problem.description.size)
 }
 
-// Gives none for a deed that takes no room. Anyone may always make advice less trusted by taking
-// back a signature or withdrawing it, and an objection can only be closed once.
+// Gives none for a deed that takes no room, and so is never refused for lack of it.
 pub fn taken_by_deed(deed: Deed) -> Size? {
   match deed {
     :gave(content) | :edited(content, _) => counted(content.text.size + content.source.size)
@@ -27,4 +26,5 @@ pub fn taken_by_deed(deed: Deed) -> Size? {
   }
 }
 
+// No post comes near the upper bound, which is there to show that this is a Size.
 fn counted(bytes: Int) -> Size { bytes.clamp(least_bytes_per_post, bytes_per_member) }

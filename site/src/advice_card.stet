@@ -27,7 +27,9 @@ pub view AdviceCard(card: Card) {
     </header>
     <div class="body stack">
       <Byline card={card}/>
-      if @is_editing { <AdviceEditor card={card} on.close={@is_editing = false}/> }
+      if @is_editing {
+        <AdviceEditor card={card} on.close={@is_editing = false}/>
+      }
 
       // The label and the stamps are about the saved words, so those are what's printed.
       <p class="written" class.print-only={@is_editing}>{card.content.text}</p>
