@@ -1,24 +1,5 @@
 # Notes
 
-## Open questions
-The brief leaves these open. Each has the answer that the app gives today.
-
-- **Does an edit close an objection?** No. The brief says that an edit clears signatures, and if it cleared objections too, an author could shake one off by moving a comma.
-- **Who closes an objection?** The checker who raised it. A leader can also set one aside, with a reason that everyone sees, so that someone who has left can't block advice for ever. But once the author has edited, no leader's For you shows such an objection, and a leader who wrote the advice needs a second leader to set it aside.
-- **May advice that was objected to be posted again?** Yes. The copy begins with no objection, its objector isn't told, and one other checker can make it checked. The alternative is to warn a signer of objections to the author's other advice on that question.
-- **Is it the edit or the signature that's "sent from an old screen"?** Both are covered. An edit clears even the signatures that its screen never showed, and a signature for an earlier version is refused.
-- **May one person sign for every trade?** Yes, if they're qualified for each. The second signature is the one that isn't the author's.
-- **May a leader record their own qualifications?** Yes, since in a small club the leader is often the main checker. The register shows everyone who recorded what.
-- **Is a leader trusted?** Yes. A leader can qualify a second account of their own, even with invitations on, and sign their own advice from it. They can also rename a signer or remove a photo, and neither is logged. Logging those would make them visible.
-- **Should an old signature count again when its signer is qualified again?** It does, even if a leader had ended the qualification for a fault or disabled the account. The alternative is that only a lapse can be made good.
-- **Should a change of photos affect advice?** It doesn't. Checked advice stays checked when a photo is added or a leader removes one. And if the asker swaps a photo while the first answer is being written, its author isn't stopped as they are for new wording, and the photo isn't marked as later.
-- **Who "could cover" a trade?** Anyone but the author who is qualified today. That includes a checker who would first have to lift their own objection, and someone who hasn't accepted their invitation, in which case the leader isn't told that nobody can sign.
-- **Should a printout say that the screen was out of date?** It doesn't. It has the day of the last news from the server, but no time, and leaves out the screen's notice of a lost connection.
-- **Who may join?** Anyone who can reach the site and has an email address, and they can then read the whole board. The app can't tell that two accounts are one person, and each account has room to post thousands of times, with no way for a leader to clear that in bulk. Ten accounts can fill a question, and hundreds could fill the server. A club whose site is public should turn on invitations in share/joining.stet.
-- **Are the limits in rules 15 and 16 right?** They're a guess at far more than a club needs, and a leader can't raise them for one member. They're in src/room.stet.
-- **May two members have the same name?** Yes. Signatures are shown by name, so the board can't tell them apart, and only leaders see the addresses that do. A newcomer can even call themselves "Workshop leader". A leader can correct any name.
-- **Should the screens be in German?** They're in English, as the brief is, with each trade's German name beside it.
-
 ## Rules that must always hold
 
 ### Who may do what
@@ -39,31 +20,60 @@ The brief leaves these open. Each has the answer that the app gives today.
 9. An objection begins open, has a reason, and is never reworded or erased. Only its checker can close it, or a leader who gives a reason, and never the advice's author.
 10. Advice is never erased, and never moves to another question or author. Its author or a leader can withdraw it, in their own name and for good. It then never counts as checked, and can't be edited, signed or objected to.
 11. Once a question has advice, its wording can't change and it can't be deleted, so nothing that was signed ends up under a different problem.
+12. While an objection is open, everyone sees it on all of that author's advice on that question that isn't withdrawn.
 
 ### Qualifications and records
-12. Only a workshop leader records or ends a qualification.
-13. The history of advice and the register's log only ever grow. They have every change to advice or a qualification, say truly who did what and when, and have nothing else.
-14. Only a leader can change a name once someone has joined.
+13. Only a workshop leader records or ends a qualification.
+14. The history of advice and the register's log only ever grow. They have every change to advice or a qualification, say truly who did what and when, and have nothing else.
+15. Only a leader can change a name once someone has joined.
+16. Nobody joins, is invited or is renamed under a name that another account has.
 
 ### Room
-15. A member who has written 10 MB of questions, advice, edits and objections writes no more. Each of those counts as at least 1,000 bytes. They can still sign, take back, lift and withdraw.
-16. A question takes up to 200 pieces of advice, and up to 20 from one author, counting any that's withdrawn.
+17. A member who has written 10 MB of questions, advice, edits and objections writes no more. Each of those counts as at least 1,000 bytes. They can still sign, take back, lift and withdraw.
+18. A question takes up to 200 pieces of advice, and up to 20 from one author, counting any that's withdrawn.
 
 ## Other rules
+
+### Accounts and names
+- Anyone who can reach the site and has an email address may join, and can then read the whole board. A club whose site is public should turn on invitations in share/joining.stet.
+- A name is taken even if its account is disabled or only invited. Upper and lower case, spaces at the ends and repeated spaces are ignored, and accents count. The refusal suggests adding an initial.
+- Someone who is joining is told that a name is taken only once their mailed code is right, and can then choose another.
+- Accounts that already share a name keep it, and ADMIN_EMAIL always adds its leader, as "Workshop leader".
+- A leader is trusted. They may record their own qualifications, and nothing stops them from signing their own advice from a second account. Renaming someone and removing a photo aren't logged.
+- A leader can't raise the limits on room for one member, or clear a member's posts in bulk.
+
+### Qualifications and signatures
 - A qualification can have a last day, and lasts to the end of that day in Berlin. The register flags it from 30 days before. A day that has passed can't be entered.
-- A signature stays in view when its signer's qualification ends, but stops counting. It counts again if they're qualified again.
+- A signature stays in view when its signer's qualification ends, but stops counting. It counts again if they're qualified again, even if a leader had ended the qualification or disabled the account.
 - Disabling an account ends its qualifications, and enabling it doesn't bring them back. Its objections stay open.
+- One person may sign for every trade, if they're qualified for each.
+- The asker may sign advice on their own question, if they're a checker and didn't write it.
+- Those who "could cover" a trade are all but the author who are qualified for it today. That includes a checker who would first have to lift their own objection, and someone who hasn't accepted their invitation.
 - A change to the text, the trades or the source is an edit. Saving the form unchanged isn't.
+- An edit from an old screen clears even the signatures that its screen never showed, and a signature for an earlier version is refused.
+- A signature can be taken back from withdrawn advice.
+
+### Objections
 - A checker can object in a trade that isn't ticked, since leaving it out may be the fault.
 - Objecting takes back all of that checker's signatures on the advice, and they can't sign it while their objection is open.
+- An edit doesn't close an objection. A leader who wrote the advice needs a second leader to set one aside.
 - An objection from an old screen is kept, and says which version it was about. An old screen can't close one, or withdraw advice.
 - A checker can still lift their objection or take back their signature once their qualification has ended.
-- A signature can be taken back from withdrawn advice, but an objection to it can't be closed.
-- The asker may sign advice on their own question, if they're a checker and didn't write it.
+- An objection to withdrawn advice can be lifted or set aside like any other, and the advice stays withdrawn.
+- Advice that isn't withdrawn has a warning for each open objection to its author's other advice on that question, whether that's older, newer or withdrawn. It gives the objector, trade and reason, and says that it's about other advice. It's on a printout too, and the dialog for signing repeats it.
+- A warning changes neither the standing, the order nor who may sign.
+
+### For you
+- It shows an open objection to the advice's author until their next edit, and to its checker once there's a newer version than they objected to. One from an old screen goes to both.
+- It shows an objector each piece of advice that warns of their objection and was given or edited after they raised it, while they have neither a signature nor an open objection on that piece.
+- It shows a leader each open objection whose checker isn't qualified today in its trade, and says that this is why, unless the advice is withdrawn or is that leader's own. The objection stays open until someone closes it.
+- It doesn't ask anyone to sign advice that has an open objection of its own.
+
+### Questions and screens
 - Provisional advice is listed with the fewest uncovered trades first, then any that has an objection, then any that's withdrawn. Ties go to the older.
 - The asker or a leader can close a question and reopen it. While it's closed it takes no new advice and is left off For you, but its advice can still be edited, signed and objected to.
-- For you shows an open objection to the advice's author until their next edit, and to its checker once there's a newer version than they objected to. One from an old screen goes to both.
-- For you doesn't ask anyone to sign advice that has an open objection.
-- The asker can add up to eight JPEG or PNG photos of 15 MB each, and has room for 1 GB or 1,000 photos in all. Once there's advice, a new photo is marked as later, and only a leader can remove one. Photos don't affect signatures.
-- A printout has only what's saved, whatever form or dialog is open.
+- The asker can add up to eight JPEG or PNG photos of 15 MB each, and has room for 1 GB or 1,000 photos in all. Once there's advice, a new photo is marked as later, and only a leader can remove one.
+- Photos don't affect advice or its signatures. One that's swapped while the first answer is being written doesn't stop its author, and isn't marked as later.
+- A printout has only what's saved, whatever form or dialog is open. It has the day of the last news from the server, but no time, and doesn't say if the screen had lost its connection.
+- The screens are in English, with each trade's German name beside it.
 - The app mails only codes and links for accounts. Nobody is told by mail that advice has gained or lost its check.
