@@ -1,7 +1,7 @@
 import calls { Edit }
-import server/scenarios { kill, start }
+import server/scenarios { TestClient, kill, start }
 import ./account { joined }
-import ./advice { advised, card_of, reword, withdraw_advice }
+import ./advice { Posted, advised, card_of, reword, withdraw_advice }
 import ./main { play }
 import ./objections { object }
 import ./qualifications { checker }
@@ -20,15 +20,21 @@ test "a post takes the bytes of all its words, and at least a thousand" {
   expect taken_by_deed(:objected(:wood, long, 0)) == 1_200
 }
 
+// Edits their own advice until they have no room left.
+fn use_up_room(author: TestClient, posted: Posted) {
+  // Each of these takes just under 40,000 bytes, so the 251st crosses the limit.
+  for number in 100..=350 {
+    reword(author, card_of(author, posted), "🛩".repeat(9_997) + "{number}")
+  }
+}
+
 test "someone whose room is used up is told so, and can still sign and withdraw" {
   set_time_limit(5m)
   play(() => {
     (bo, cy) = (joined("bo"), checker("cy", [:wood]))
     (bos, unanswered) = (advised(bo, asked(bo), [:wood]), asked(cy))
     cys = advised(cy, bos.question_id, [:wood])
-
-    // Each of these takes just under 40,000 bytes, so the 251st crosses the limit.
-    for number in 100..=350 { reword(cy, card_of(cy, cys), "🛩".repeat(9_997) + "{number}") }
+    use_up_room(cy, cys)
     kill()
     start([])
 
@@ -44,6 +50,27 @@ test "someone whose room is used up is told so, and can still sign and withdraw"
     cy.send(Server.signatures.take_back(bos.id, :wood))
     withdraw_advice(cy, card_of(cy, cys))
     _ = asked(bo)
+  })
+}
+
+test "a checker whose room is used up can still object to advice that they've signed" {
+  set_time_limit(5m)
+  play(() => {
+    (ann, bo, ed) = (joined("ann"), joined("bo"), checker("ed", [:wood]))
+    (bos, eds) = (advised(bo, asked(ann), [:wood]), advised(ed, asked(ann), [:wood]))
+    use_up_room(ed, eds)
+    sign_for(ed, bos, :wood)
+    expect card_of(ann, bos).standing is :checked
+
+    object(ed, bos, :wood, "Wrong glue.")
+    shown = card_of(ann, bos)
+    expect shown.standing is :objected and shown.slots[0].stamps.is_empty()
+    expect shown.objections.map(it => it.reason) == ["Wrong glue."]
+
+    is_full = "You've used up your room on the board."
+    expect asked(ed) fails e and e.message == is_full
+    expect advised(ed, bos.question_id, [:wood]) fails e and e.message == is_full
+    expect reword(ed, card_of(ed, eds), "Glue it.") fails e and e.message == is_full
   })
 }
 
