@@ -7,7 +7,6 @@ import ./advice { Version }
 import ./history
 import ./records { Closing, Deed, Objection, Reason }
 import ./roles { Role }
-import ./room
 import ./rules/objection_rules
 import ./standing
 import ./state { State }
@@ -21,8 +20,14 @@ export mutation raise(edit db: State, edit tx: Tx, seen: Version, trade: Trade, 
     == ((old db).advice.row(seen.advice_id) is some(was)
       and 1 <= seen.number <= was.version
       and was.withdrawn_by is none
-      and standing.could_cover(old db, was, tx.user_id, trade, today)
-      and (old db).room_taken_by(tx.user_id) < room.bytes_per_member)
+      and standing.could_cover(old db, was, tx.user_id, trade, today))
+
+  // Nobody is left able to vouch for advice, but not to warn against it.
+  claim if (old db).advice.row(seen.advice_id) is some(was)
+      and seen.number == was.version >= 1
+      and access.signing_refusal(old db, access.actor(old tx), was, trade) is none {
+    succeeds
+  }
 
   claim if succeeds {
     db.advice.row(seen.advice_id) is some(now)

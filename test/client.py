@@ -57,6 +57,15 @@ def joined(name):
     raise SystemExit("No code was mailed.")
 
 
+def wood_checker(leader, name):
+    """Gives a new member, whom the leader has qualified for wood."""
+    member = joined(name)
+    person_id = next(it["id"] for it in leader.call("people/list") if it["name"] == name)
+    qualified = {"was": None, "now": {"last_day": None, "basis": ""}}
+    leader.call("qualifications/set", person_id=person_id, trade="wood", change=qualified)
+    return member
+
+
 def wait_until_ready():
     for _ in range(300):
         try:
@@ -67,9 +76,9 @@ def wait_until_ready():
 
 
 @contextlib.contextmanager
-def running_server():
+def running_server(**settings):
     """Gives the first leader, who is signed in."""
-    settings = {"ADMIN_EMAIL": LEADER["email"], "ADMIN_PASSWORD": LEADER["password"], "SMTP": "log"}
+    settings |= {"ADMIN_EMAIL": LEADER["email"], "ADMIN_PASSWORD": LEADER["password"], "SMTP": "log"}
     with open("server.log", "w") as log:
         server = subprocess.Popen([os.environ["PROGRAM"]], env={**os.environ, **settings}, stderr=log)
     try:

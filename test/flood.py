@@ -1,6 +1,6 @@
 #!/usr/bin/env python3
 """Has strangers write all that the built server lets them, and then reads every screen."""
-from client import LARGEST_LETTER, Refused, joined, running_server
+from client import LARGEST_LETTER, Refused, joined, running_server, wood_checker
 
 PROBLEM = {"title": "Cracked rib", "glider": "Ka 8b", "description": "It split."}
 LONG_PROBLEM = {**PROBLEM, "description": LARGEST_LETTER * 5_000}
@@ -43,9 +43,6 @@ def flood_with_edits(author):
 
 
 def flood_with_signatures(checker):
-    checker_id = next(it["id"] for it in leader.call("people/list") if it["name"] == "checker")
-    qualified = {"was": None, "now": {"last_day": None, "basis": ""}}
-    leader.call("qualifications/set", person_id=checker_id, trade="wood", change=qualified)
     advice_id = give(ann, LONG_CONTENT)
     for _ in range(2_000):
         checker.call("signatures/sign", seen={"advice_id": advice_id, "number": 1}, trade="wood")
@@ -72,7 +69,7 @@ with running_server() as leader:
     check_screens()
 
     flood_with_edits(crowd[1])
-    flood_with_signatures(joined("checker"))
+    flood_with_signatures(wood_checker(leader, "checker"))
     for stranger in crowd:
         flood_with_advice(stranger)
         flood_with_questions(stranger)
