@@ -20,17 +20,18 @@
 9. An objection begins open, has a reason, and is never reworded or erased. Only its checker can close it, or a leader who gives a reason, and never the advice's author.
 10. Advice is never erased, and never moves to another question or author. Its author or a leader can withdraw it, in their own name and for good. It then never counts as checked, and can't be edited, signed or objected to.
 11. Once a question has advice, its wording can't change and it can't be deleted, so nothing that was signed ends up under a different problem.
-12. While an objection is open, everyone sees it on all of that author's advice on that question that isn't withdrawn.
+12. A checker who is qualified today can always object to someone else's advice that isn't withdrawn.
+13. While an objection is open, everyone sees it on all of that author's advice on that question that isn't withdrawn.
 
 ### Qualifications and records
-13. Only a workshop leader records or ends a qualification.
-14. The history of advice and the register's log only ever grow. They have every change to advice or a qualification, say truly who did what and when, and have nothing else.
-15. Only a leader can change a name once someone has joined.
-16. Nobody joins, is invited or is renamed under a name that another account has.
+14. Only a workshop leader records or ends a qualification.
+15. The history of advice and the register's log only ever grow. They have every change to advice or a qualification, say truly who did what and when, and have nothing else.
+16. Only a leader can change a name once someone has joined.
+17. Nobody joins, is invited or is renamed under a name that another account has.
 
 ### Room
-17. A member who has written 10 MB of questions, advice, edits and objections writes no more. Each of those counts as at least 1,000 bytes. They can still sign, take back, lift and withdraw.
-18. A question takes up to 200 pieces of advice, and up to 20 from one author, counting any that's withdrawn.
+18. A member who has written 10 MB of questions, advice, edits and objections can't ask, advise or edit. Each of those counts as at least 1,000 bytes. They can still object, sign, take back, lift and withdraw.
+19. A question takes up to 200 pieces of advice, and up to 20 from one author, counting any that's withdrawn.
 
 ## Other rules
 

@@ -16,7 +16,7 @@ NOTES.md has the rules in full, and the choices made where the brief is silent.
 - Advice is given only on an open question, has a trade ticked, and is never erased or moved. Only its author or a leader withdraws it, in their own name and for good, and it's then never edited, signed or objected to.
 - A question keeps its asker, and only they reword it or add a photo to it. Once it has advice it's never reworded or deleted, and only a leader removes a photo.
 - Only a leader changes a qualification, or a name that has been set.
-- A member whose room is used up can't ask, reword, advise, edit or object, and a question takes only so much advice, in all and from one author (src/room.stet). The counting is only tested.
+- A member whose room is used up can't ask, reword, advise or edit, and a question takes only so much advice, in all and from one author (src/room.stet). The counting is only tested.
 - Each change to advice has one entry in its history, with the right person, time, version and deed. Each change to a qualification is in the register's log, with the right leader, time and outcome. Neither has an entry for something that didn't happen, and no entry is ever changed or removed.
 
 **What the server sends is true to what's saved.**
@@ -25,11 +25,11 @@ NOTES.md has the rules in full, and the choices made where the brief is silent.
 - A question that the board lists is marked as checked exactly when it has checked advice. Which questions it lists is only tested.
 - The register's email field is empty unless a leader is asking.
 
-**A fair request is accepted.** Giving advice, withdrawing it, signing, taking a signature back, objecting, and lifting or setting aside an objection each succeed exactly when they're allowed and there's room, and then do what was asked. A signature is accepted only for the version number that its screen sent. Disabling an account ends all of its qualifications.
+**A fair request is accepted.** Giving advice, withdrawing it, signing, taking a signature back, objecting, and lifting or setting aside an objection each succeed exactly when they're allowed, and then do what was asked. Of those, only giving advice needs room, so a checker who is qualified today can always object to someone else's advice that isn't withdrawn. A signature is accepted only for the version number that its screen sent. Disabling an account ends all of its qualifications.
 
 ### Where the proofs stop
 - They end at the server's reply, and say nothing of what the page draws or sends.
-- They take the word of Stet's store and accounts, on what's saved and who is calling. The store can still refuse a fair request, as when its disk is full.
+- They take the word of Stet's store and accounts, on what's saved and who is calling. The store can still refuse a fair request, as when its disk is full. Once the server's memory is full, it takes an objection only if the reason is a sentence or so.
 - A person is an account. They can't tell that two accounts are one person, or that a name is true.
 - They take the date in Berlin from src/workshop_time.stet, which is only tested.
 - The rules are about changes. They don't cover rows that a migration converts, or that another build saved.
@@ -42,7 +42,7 @@ NOTES.md has the rules in full, and the choices made where the brief is silent.
 - That the other fair requests are accepted, such as an edit, a question, a photo or a qualification, and that each refusal gives its reason.
 - That visitors see nothing, and that no other reply or refusal gives away an email address. No table is private, since every member may read all the rest.
 - The limit of eight photos, and that a photo's hidden notes, such as where it was taken, are removed. Its color profile stays, and may name the camera's make.
-- Old screens, races, lost replies and crashes, in simulation. test/largest.py runs the largest inputs and 1,000 questions through the built server, and test/flood.py checks that the screens still load once 16 strangers have written all that they can.
+- Old screens, races, lost replies and crashes, in simulation. test/largest.py runs the largest inputs and 1,000 questions through the built server, and test/flood.py checks that the screens still load once 16 strangers have written all that they can. test/full.py checks that a short objection is still saved once they've filled the server's memory.
 
 Run the tests with `stet test`, and add `--scripts` for those in test/.
 

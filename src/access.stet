@@ -40,7 +40,7 @@ pub fn refuse_if(refusal: Str?) {
 
 // ## Room
 
-// Call this before saving any of a member's words.
+// Call this before saving a member's question, advice or edit. An objection needs no room.
 pub fn check_room(db: State, who: Actor) {
   if db.room_taken_by(who.id) >= room.bytes_per_member {
     fail calls.forbidden("You've used up your room on the board.")

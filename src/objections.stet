@@ -39,8 +39,10 @@ export mutation raise(edit db: State, edit tx: Tx, seen: Version, trade: Trade, 
   (who, id) = (access.actor(tx), seen.advice_id)
   var saved = access.advice(db, who, id, :read)
   access.refuse_if(access.objecting_refusal(db, who, saved, trade))
-  access.check_room(db, who)
   if not (1 <= seen.number <= saved.version) { fail calls.invalid("There's no such version.") }
+
+  // Strangers who fill the server mustn't be able to keep faulty advice checked.
+  tx.allow_when_full()
 
   // Otherwise their signature would count again if a leader set the objection aside.
   signatures_taken_back = saved.signatures.count(it => it.signer_id == who.id)

@@ -17,7 +17,7 @@ pub fn taken_by_question(problem: Problem) -> Size {
   counted(problem.title.size + problem.glider.size + problem.description.size)
 }
 
-// Gives none for a deed that takes no room, and so is never refused for lack of it.
+// Gives none for a deed that takes no room. An objection takes some, but is accepted without it.
 pub fn taken_by_deed(deed: Deed) -> Size? {
   match deed {
     :gave(content) | :edited(content, _) => counted(content.text.size + content.source.size)

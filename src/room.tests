@@ -44,7 +44,6 @@ test "someone whose room is used up is told so, and can still sign and withdraw"
     expect cy.send(Server.questions.reword(unanswered, change)) fails e and e.message == is_full
     expect advised(cy, bos.question_id, [:wood]) fails e and e.message == is_full
     expect reword(cy, card_of(cy, cys), "Glue it.") fails e and e.message == is_full
-    expect object(cy, bos, :wood) fails e and e.message == is_full
 
     sign_for(cy, bos, :wood)
     cy.send(Server.signatures.take_back(bos.id, :wood))

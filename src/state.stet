@@ -254,7 +254,7 @@ pub State is saved_state.Stored {
     proved require kept_sides
 
     kept_room = tx.keeps_rule(
-      "a member whose room is used up writes no more",
+      "a member whose room is used up writes nothing but objections",
       room_rules.writes_only_with_room(before, after, user_id),
     )
     proved require kept_room

@@ -465,15 +465,16 @@ fn sample_filled_by(person_id: Str, is_full: Bool) -> State {
   sample
 }
 
-test "a member whose room is used up writes no more, but can still withdraw or delete" {
-  is_full = each(false, true)
-  broken: Text? = if is_full { "a member whose room is used up writes no more" } else { none }
+test "a member whose room is used up writes nothing but objections, and can withdraw or delete" {
+  (rule, is_full) =
+    ("a member whose room is used up writes nothing but objections", each(false, true))
+  broken: Text? = if is_full { rule } else { none }
   (bo, cy) = (sample_filled_by("bo", is_full), sample_filled_by("cy", is_full))
   expect broken == broken_by("bo", before: bo, db => db.questions.put("new", question_by("bo")))
   expect broken == broken_by("bo", before: bo, db => db.questions.put("1", question_by("bo")))
   expect broken == changing("bo", before: bo, deed: :edited(glue_it, 1), it => reword(edit it))
   expect broken == broken_by("bo", before: bo, db => give_on_rib(edit db, "bo"))
-  expect broken == changing("cy", before: cy, deed: :objected(:wood, "Too small.", 1), advice => {
+  expect none == changing("cy", before: cy, deed: :objected(:wood, "Too small.", 1), advice => {
     advice.signatures.clear()
     advice.objections.push(Objection { ..objection_by("cy"), trade: :wood })
   })

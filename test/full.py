@@ -28,5 +28,7 @@ with running_server(STET_MEMORY="128M") as leader:
     ed.call("signatures/sign", seen=seen, trade="wood")
 
     fill([joined(f"stranger{number}") for number in range(16)])
-    ed.call("objections/raise", seen=seen, trade="wood", reason=LARGEST_LETTER * 2_000)
+
+    # The store's reserve is only for small changes, so a long reason wouldn't fit.
+    ed.call("objections/raise", seen=seen, trade="wood", reason="Wrong glue.")
     assert bo.call("thread/get", id=question_id)["cards"][0]["standing"] == "objected"

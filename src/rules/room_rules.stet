@@ -7,11 +7,12 @@ pub fn writes_only_with_room(before: State, after: State, user_id: Str) -> Bool 
     now is none or was?.problem == now?.problem
   })
 
-  says_nothing = after.history.all_changes(before.history, (_, _, now) => {
-    not (now is some(event) and room.taken_by_deed(event.deed) is not none)
+  only_objects = after.history.all_changes(before.history, (_, _, now) => {
+    event = now else return true
+    event.deed is :objected(_, _, _) or room.taken_by_deed(event.deed) is none
   })
 
-  before.room_taken_by(user_id) < room.bytes_per_member or (asks_nothing and says_nothing)
+  before.room_taken_by(user_id) < room.bytes_per_member or (asks_nothing and only_objects)
 }
 
 pub fn fits_its_question(before: State, after: State) -> Bool {
