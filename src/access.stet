@@ -165,7 +165,6 @@ pub fn closing_refusal(
       and (who.id == objection.objector_id or who.is_leader)
   }
 
-  if saved.is_withdrawn() { return "That advice has been withdrawn." }
   if not objection.is_open() { return "That objection is already closed." }
   if saved.author_id == who.id { return "You can't close an objection to your own advice." }
   closing_table(action, objection.objector_id == who.id, who.is_leader)

@@ -93,11 +93,11 @@ export mutation set_aside(
   close(edit db, edit tx, seen, number, overruled_because: reason)
 }
 
-// The objection, if it's open, and is to someone else's advice that still stands as they saw it.
+// The objection, if it's open, and is to someone else's advice that still reads as they saw it.
 spec fn closable(db: State, seen: Seen<Version>, number: Int, user_id: Str) -> Objection? {
   saved = try db.advice.row(seen.value.advice_id)
   objection = try saved.objections.get(number)
-  is_as_seen = saved.version == seen.value.number and saved.withdrawn_by is none
+  is_as_seen = saved.version == seen.value.number
   if is_as_seen and objection.closing is none and saved.author_id != user_id {
     objection
   } else {

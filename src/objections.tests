@@ -4,6 +4,7 @@ import server/scenarios { TestClient, wait }
 import ./account { joined, signed_in }
 import ./advice { Posted, advised, card_of, reword, withdraw_advice }
 import ./main { play }
+import ./people { invited }
 import ./qualifications { checker, disqualify }
 import ./questions { asked }
 import ./signatures { sign_for, sign_seen }
@@ -178,5 +179,30 @@ test "a leader sets one of two objections aside, with a reason" with test_tabs {
     tab.click("Set it aside")
     expect verdicts(tab) == ["1 objection is open."]
     expect tab.texts(css(".objection .written")) == ["Too steep."]
+  })
+}
+
+test "an objection to withdrawn advice is closed by the same people, and it stays withdrawn"
+    with test_tabs {
+  play(() => {
+    ((bo, _), cy, di) = (invited("bo", :leader), checker("cy", [:wood]), checker("di", [:wood]))
+    posted = advised(bo, asked(bo), [:wood])
+    for _ in 0..2 { object(cy, posted, :wood) }
+    withdraw_advice(bo, card_of(bo, posted))
+    for member in [copy bo, di] {
+      expect lift_objection(member, posted) fails e and e.kind is :forbidden
+      expect overrule(member, posted) fails e and e.kind is :forbidden
+    }
+
+    overrule(signed_in("admin"), posted)
+    tab = open_thread(cy, posted)
+    tab.click("Lift my objection")
+    expect tab.has_text(css("dialog"), "The advice stays withdrawn")
+    tab.click("Lift it")
+    expect tab.count(css(".objection")) == 0
+    expect verdicts(tab) == ["Withdrawn by bo. Don't follow it."]
+    tab.click("History of bo's advice")
+    expect tab.texts(css(".deed"))[..3]
+      == ["cy lifted their objection", "Workshop leader set an objection aside", "bo withdrew it"]
   })
 }

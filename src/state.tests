@@ -205,6 +205,7 @@ test "withdrawn advice isn't edited, signed or objected to" {
   expect changing("bo", before: withdrawn, advice => reword(edit advice)) == rule
   expect signing("di", signed("di", :fabric), withdrawn) == rule
   expect objecting("di", objection_by("di"), withdrawn) == rule
+  expect changing("di", before: withdrawn, advice => advice.objections.clear()) == rule
   expect changing("cy", :member, withdrawn, :took_back(:wood), it => it.signatures.clear()) is none
 }
 
@@ -274,24 +275,31 @@ test "an objection begins open, and is to a version of someone else's advice" {
   expect objecting("bo", objection_by("bo"), before) == rule
 }
 
-fn closing(user_id: Str, role: Role = :member, because: records.Reason? = none) -> Text? {
+fn closing(
+  user_id: Str,
+  role: Role = :member,
+  because: records.Reason? = none,
+  before: State = sample_state(),
+) -> Text? {
   closed = Closing { closer_id: user_id, at: now, overruled_because: because }
   deed: Deed = match because {
     some(reason) => :set_aside("Too small.", reason)
     none => :lifted("Too small.")
   }
 
-  changing(user_id, role, deed: deed, advice => advice.objections[0].closing = closed)
+  changing(user_id, role, before, deed, advice => advice.objections[0].closing = closed)
 }
 
 test "only its checker closes an objection, or a leader with a reason, and never the author" {
   rule = "only its checker closes an objection, or a leader with a reason, and never the author"
-  expect closing("di") is none and closing("lea", :leader, "It's allowed.") is none
-  expect closing(each("cy", "bo", "lea"), each(:member, :leader)) == rule
-  expect closing("cy", :member, "It's allowed.") == rule
-  expect closing("bo", :leader, "It's allowed.") == rule
+  before = each(sample_state(), sample_after(advice => advice.withdrawn_by = "bo"))
+  expect closing("di", before: before) is none
+  expect closing("lea", :leader, "It's allowed.", before) is none
+  expect closing(each("cy", "bo", "lea"), each(:member, :leader), before: before) == rule
+  expect closing("cy", :member, "It's allowed.", before) == rule
+  expect closing("bo", :leader, "It's allowed.", before) == rule
   expect changing("di", advice => advice.objections.clear()) == rule
-  expect changing("di", advice => advice.objections[0].reason = "Fine.") == rule
+  expect changing("di", before: before, advice => advice.objections[0].reason = "Fine.") == rule
 }
 
 test "nobody has a signature beside their own open objection" {

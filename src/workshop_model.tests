@@ -76,8 +76,8 @@ pub fn Model.allows(self, who: Person, step: Step) -> Bool {
       and not @answers[n].doubts.any(it => it.by == who and it.is_open)
     :take_back(n, trade) => @answers[n].signed.has((who, trade))
     :object(n, _, trade) => not @answers[n].is_withdrawn and @could_cover(who, @answers[n], trade)
-    :lift(n, seen, i) => @stands_at(n, seen) and @open_doubt_by(n, i) == who
-    :set_aside(n, seen, i) => @stands_at(n, seen)
+    :lift(n, seen, i) => @answers[n].version == seen and @open_doubt_by(n, i) == who
+    :set_aside(n, seen, i) => @answers[n].version == seen
       and who is :lea
       and who != @answers[n].author
       and @open_doubt_by(n, i) is some(:ann | :bo | :cy)

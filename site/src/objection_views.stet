@@ -6,6 +6,8 @@ import widgets/dialog
 import ../../src/cards { Card, OpenObjection }
 import ../../src/objections
 
+const stays_withdrawn = "The advice stays withdrawn, and no other advice will warn of this objection."
+
 pub view ObjectionNote(card: Card, objection: OpenObjection) {
   live decision = calls.deciding_on(card.version)
   var is_setting_aside = false
@@ -15,7 +17,11 @@ pub view ObjectionNote(card: Card, objection: OpenObjection) {
 
     is_sure = await dialog.confirm(
       "Lift your objection?",
-      detail: "You're saying that the advice, as it now reads, no longer has this problem.",
+      detail: if card.standing is :withdrawn {
+        stays_withdrawn
+      } else {
+        "You're saying that the advice, as it now reads, no longer has this problem."
+      },
       accept: "Lift it",
     )
     if is_sure {
@@ -49,7 +55,12 @@ pub view ObjectionNote(card: Card, objection: OpenObjection) {
       >
         <h2>"Set {objection.objector}'s objection aside"</h2>
         <p class="muted">
-          "It will no longer hold this advice back. Everyone can read your reason."
+          if card.standing is :withdrawn {
+            {stays_withdrawn}
+          } else {
+            "It will no longer hold this advice back."
+          }
+          " Everyone can read your reason."
         </p>
         <ReasonField label="Why doesn't it apply?"/>
         <footer>

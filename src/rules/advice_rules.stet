@@ -35,13 +35,13 @@ pub fn withdrawal_is_final(before: State, after: State, user_id: Str, is_leader:
   })
 }
 
-// A signer can still take their name off it.
+// A signer can still take their name off it, and an objection to it can still be closed.
 pub fn fixed_once_withdrawn(before: State, after: State) -> Bool {
   after.advice.all_changes(before.advice, (_, was, now) => {
     (some(earlier), some(later)) = (was, now) else return true
     earlier.withdrawn_by is none
       or (later.content == earlier.content
-        and later.objections == earlier.objections
+        and later.objections.size == earlier.objections.size
         and later.signatures.all(it => earlier.signatures.has(it)))
   })
 }
