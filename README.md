@@ -8,6 +8,8 @@ Open http://127.0.0.1:8081 and sign in with those, as the first leader. Put in y
 
 NOTES.md has the rules in full, and the choices made where the brief is silent.
 
+An open objection also shows as a warning on its author's other advice on that question, so posting again doesn't shake it off. Words aren't compared, so a copy by another member, or on another question, has no warning.
+
 ## What's proved
 **No mutation can break these,** including one that's added later. They're checked again on every save, and no change may skip their proofs (`State.rules` in src/state.stet). That a trade is ticked and that a reason isn't blank come from the types in src/records.stet.
 - Nobody signs their own advice, or objects to it. People sign and object only as themselves, and only in a trade that they're qualified for that day. They sign only for a ticked trade, and never have a signature beside their own open objection.
@@ -22,6 +24,7 @@ NOTES.md has the rules in full, and the choices made where the brief is silent.
 **What the server sends is true to what's saved.**
 - Advice is checked exactly when each ticked trade has a signature from someone other than its author who is qualified that day, no objection is open, and it hasn't been withdrawn (src/standing.stet).
 - A question's screen is sent each piece of its advice once, with what's checked first. Each has its own words, version, author, standing and open objections. A trade is marked as covered exactly when it is, and a signature as counting exactly when it does. Those named as able to cover a trade are exactly the people, other than the author, who are qualified for it that day (`thread.get`, and src/card_claims.stet).
+- Each piece that isn't withdrawn is sent a warning of exactly those other pieces, by its author and on its question, that have an open objection. The page draws the warning from those pieces' objections, which is only tested.
 - A question that the board lists is marked as checked exactly when it has checked advice. Which questions it lists is only tested.
 - The register's email field is empty unless a leader is asking.
 
@@ -35,7 +38,7 @@ NOTES.md has the rules in full, and the choices made where the brief is silent.
 - The rules are about changes. They don't cover rows that a migration converts, or that another build saved.
 
 ## What's only tested
-- All that the page shows, including the labels Checked and Provisional.
+- All that the page shows, including the labels Checked and Provisional, and a warning on a card, on a printout and in the dialog for signing.
 - Which buttons each person is offered, the order of provisional advice, the board's counts and the For you list. src/workshop.tests compares those with a plain model, on random steps by four people.
 - A question's list of photos with its marks, and the note that a leader has set an objection aside.
 - The board's search, and how the history and the register are sent for display.
@@ -49,7 +52,7 @@ Run the tests with `stet test`, and add `--scripts` for those in test/.
 ## Finding your way
 src/ is the server. Start with records.stet for the data, state.stet and rules/ for how it may change, access.stet for who may do what, and standing.stet for what counts as checked. The page is in site/, and the trades are listed in share/trades.stet. Run `stet accept` after changing a saved type.
 
-The page uses Stet's look, data table, diff view, zoomable picture, uploads, dialogs, menus, tabs and toasts. It leaves out the combobox's MultiSelect, since an author should see all seven trades when ticking them, and tooltips, since a workshop's phones can't hover. Stet's package for removing a photo's hidden notes isn't in this toolchain, so src/metadata.stet does that.
+The page uses Stet's look, data table, diff view, zoomable picture, uploads, dialogs, menus, tabs and toasts. It leaves out the combobox's MultiSelect, since an author should see all seven trades when ticking them, and tooltips, since a workshop's phones can't hover. Signing uses a dialog of its own in place of `dialog.confirm`, which couldn't show a warning that comes while it's open. Stet's package for removing a photo's hidden notes isn't in this toolchain, so src/metadata.stet does that.
 
 ## Putting it online
 Stet's pages are experimental.

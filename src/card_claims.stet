@@ -14,6 +14,7 @@ pub spec fn lists_question(shown: [Card], db: State, question_id: Str, today: ti
     db.advice.row(card.id) is some(saved)
       and saved.question_id == question_id
       and shows_advice(card, db, saved, today)
+      and has_its_warnings(card, db, saved)
   })
     and (every id: Text {
       if db.advice.row(id)?.question_id == question_id {
@@ -23,6 +24,39 @@ pub spec fn lists_question(shown: [Card], db: State, question_id: Str, today: ti
     and (every i, card in shown {
       every j in 0..i { shown[j].id != card.id }
     })
+}
+
+// Advice that isn't withdrawn warns of just those other pieces, by its author and on its question,
+// that have an open objection.
+pub spec fn has_its_warnings(card: Card, db: State, saved: Advice) -> Bool {
+  every id: Text {
+    card.warns_of.has(id)
+      == (saved.withdrawn_by is none
+        and id != card.id
+        and db.advice.row(id) is some(other)
+        and other.author_id == saved.author_id
+        and other.question_id == saved.question_id
+        and any objection in other.objections { objection.closing is none })
+  }
+}
+
+// An author can't shake off an objection by posting again: its reason can be read on each piece of
+// theirs that still stands, or on a card which that piece warns of.
+pub spec fn loses_no_objection(shown: [Card], db: State) -> Bool {
+  every card in shown {
+    every id: Text {
+      if card.standing is not :withdrawn
+          and db.advice.row(card.id) is some(saved)
+          and db.advice.row(id) is some(opposed)
+          and opposed.question_id == saved.question_id
+          and opposed.author_id == saved.author_id
+          and opposed.objections.any(it => it.closing is none) {
+        (id == card.id or card.warns_of.has(id)) and any source in shown {
+          source.id == id and lists_open_objections(source.objections, db, opposed.objections)
+        }
+      }
+    }
+  }
 }
 
 pub spec fn has_checked_first(shown: [Card]) -> Bool {

@@ -9,6 +9,9 @@ import ./records { Advice, Content, Signature }
 import ./standing { Standing }
 import ./state { State }
 
+// `warns_of` has the ids of the author's other advice on the question whose open objections this
+// card has to show. Those are on their own cards, and aren't sent again with each warning, since
+// there's no limit to them.
 pub data Card {
   key id: Text,
   version: Version,
@@ -18,6 +21,7 @@ pub data Card {
   standing: Standing,
   slots: List<Slot>,
   objections: List<OpenObjection>,
+  warns_of: List<Text>,
   set_aside_count: Int,
   withdrawn_by: Text?,
   may_revise: Bool,
@@ -56,14 +60,35 @@ pub fn for_question(db: State, viewer: Actor, question_id: Str) -> List<Card> {
   claim card_claims.lists_question(result, db, question_id, viewer.today)
   claim card_claims.has_checked_first(result)
 
-  var cards = db.advice_on(question_id).map(((id, saved)) => card(db, viewer, id, saved))
+  rows = db.advice_on(question_id)
+  var cards = rows.map(((id, saved)) => card(db, viewer, id, saved, warnings(rows, id, saved)))
   cards.sort_by(it => it.slots.count(slot => not slot.is_covered))
   cards.sort_by(it => Int(it.standing))
   cards
 }
 
-pub fn card(db: State, viewer: Actor, id: Str, saved: Advice) -> Card {
+// `rows` are all of the question's advice.
+fn warnings(rows: [(Text, Advice)], id: Str, saved: Advice) -> List<Text> {
+  claim every other_id: Text {
+    result.has(other_id)
+      == (saved.withdrawn_by is none and other_id != id and any row in rows {
+        row.0 == other_id and is_opposed_advice_by(saved.author_id, row.1)
+      })
+  }
+
+  if saved.is_withdrawn() { return [] }
+  rows.filter_map(row => {
+    if row.0 != id and is_opposed_advice_by(saved.author_id, row.1) { some(row.0) } else { none }
+  })
+}
+
+fn is_opposed_advice_by(author_id: Str, saved: Advice) -> Bool {
+  saved.author_id == author_id and saved.objections.any(it => it.is_open())
+}
+
+fn card(db: State, viewer: Actor, id: Str, saved: Advice, take warns_of: List<Text>) -> Card {
   claim result.id == id and card_claims.shows_advice(result, db, saved, viewer.today)
+  claim result.warns_of == warns_of
 
   Card {
     id,
@@ -74,6 +99,7 @@ pub fn card(db: State, viewer: Actor, id: Str, saved: Advice) -> Card {
     standing: standing.of(db, saved, viewer.today),
     slots: saved.content.trades.map(trade => slot(db, viewer, saved, trade)),
     objections: open_objections(db, viewer, saved),
+    warns_of,
     set_aside_count: saved.objections.count(it => it.closing?.overruled_because is not none),
     withdrawn_by: saved.withdrawn_by.map(person_id => name_of(db, person_id)),
     may_revise: access.advice_refusal(viewer, saved, :revise) is none,

@@ -35,6 +35,8 @@ export query get(user: User, now: Now, db: State, id: Text) -> Thread {
       and card_claims.has_checked_first(result.cards)
   }
 
+  claim if succeeds { card_claims.loses_no_objection(result.cards, db) }
+
   viewer = access.viewer(user, now)
   question = access.question(db, viewer, id, :read)
   first_advised_at = db.advice_on(id).map(row => row.1.given_at).min()

@@ -168,7 +168,11 @@ fn Workshop.check_thread(self, viewer: Person) -> List<Standing> {
   shown = @members[Int(viewer)].0.send(Server.thread.get(@question_id)).cards
   order = @model.order()
   expect shown.map(card => card.id) == order.map(n => @advice_ids[n])
-  for i, card in shown { check_card(card, @model, viewer, order[i]) }
+  for i, card in shown {
+    check_card(card, @model, viewer, order[i])
+    expect card.warns_of == @model.warnings(order[i]).map(n => @advice_ids[n])
+  }
+
   shown.map(card => card.standing)
 }
 

@@ -125,6 +125,16 @@ pub fn Model.order(self) -> List<Int> {
   })
 }
 
+// The numbers of the other advice whose open objections this piece shows.
+pub fn Model.warnings(self, number: Int) -> List<Int> {
+  if @answers[number].is_withdrawn { return [] }
+  List.filled_by(@answers.size, n => n).filter(n => {
+    n != number
+      and @answers[n].author == @answers[number].author
+      and @answers[n].doubts.any(it => it.is_open)
+  })
+}
+
 // Whether For you asks this of someone.
 pub fn Model.asks(self, who: Person, number: Int, duty: Duty, trade: Trade) -> Bool {
   answer = @answers[number]

@@ -9,10 +9,11 @@ import ../../src/cards { Card }
 import ./advice_forms { AdviceEditor }
 import ./badges { StandingBadge }
 import ./history_sheet { HistorySheet }
-import ./objection_views { ObjectionDialog, ObjectionNote }
+import ./objection_views { ObjectionDialog, ObjectionNote, Warnings }
 import ./sign_off { SignOff }
 
-pub view AdviceCard(card: Card) {
+// `opposed` is the other advice that it warns of.
+pub view AdviceCard(card: Card, opposed: List<Card>) {
   var is_editing = false
 
   <article
@@ -44,7 +45,8 @@ pub view AdviceCard(card: Card) {
           "A leader has set {card.set_aside_count.with_noun("objection", "objections")} aside. The history says why."
         </p>
       }
-      <SignOff card={card}/>
+      <Warnings opposed={opposed}/>
+      <SignOff card={card} opposed={opposed}/>
       if not @is_editing { <Buttons card={card} on.edit={@is_editing = true}/> }
     </div>
   </article>

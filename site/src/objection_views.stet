@@ -6,7 +6,8 @@ import widgets/dialog
 import ../../src/cards { Card, OpenObjection }
 import ../../src/objections
 
-const stays_withdrawn = "The advice stays withdrawn, and no other advice will warn of this objection."
+const stays_withdrawn =
+  "The advice stays withdrawn, and no other advice will warn of this objection."
 
 pub view ObjectionNote(card: Card, objection: OpenObjection) {
   live decision = calls.deciding_on(card.version)
@@ -69,6 +70,25 @@ pub view ObjectionNote(card: Card, objection: OpenObjection) {
         </footer>
       </form>
     </dialog.Dialog>
+  }
+}
+
+// The open objections to an author's other advice on the same question.
+pub view Warnings(opposed: List<Card>) {
+  for other in opposed {
+    which = if other.standing is :withdrawn { "a withdrawn answer" } else { "another answer" }
+    for objection in other.objections {
+      <aside class="other-objection" aria-label="Warning about other advice">
+        <h3>
+          <Icon name={icons.triangle_alert}/>
+          "Warning: {objection.objector} objects to other advice by {other.author}"
+        </h3>
+        <p class="written">{objection.reason}</p>
+        <p class="about muted">
+          "{objection.trade.label} · {locale.moment_date(objection.raised_at)} · about {which} to this question"
+        </p>
+      </aside>
+    }
   }
 }
 

@@ -88,6 +88,6 @@ view AdviceList(cards: List<Card>) {
         <p>"This hasn't been cleared by the checkers, so don't start a repair on it."</p>
       </hgroup>
     }
-    <AdviceCard card={card}/>
+    <AdviceCard card={card} opposed={cards.filter(other => card.warns_of.has(other.id))}/>
   }
 }

@@ -6,19 +6,17 @@ import widgets/dialog
 import ../../share/trades { Trade }
 import ../../src/cards { Card, Slot, Stamp }
 import ../../src/signatures
+import ./objection_views { Warnings }
 
-pub view SignOff(card: Card) {
+pub view SignOff(card: Card, opposed: List<Card>) {
   live decision = calls.deciding_on(card.version)
+  var signing_for: Trade? = none
 
   action sign(trade: Trade) {
     skip if running
 
-    is_sure = await dialog.confirm(
-      "Sign for {trade.word()}?",
-      detail: "You're saying that you've read {card.author}'s advice, and that what it says about {trade.word()} is sound.",
-      accept: "Sign",
-    )
-    if is_sure { await Server.signatures.sign(@decision.seen, trade) }
+    @signing_for = none
+    await Server.signatures.sign(@decision.seen, trade)
   }
 
   <ul class="slots">
@@ -33,7 +31,7 @@ pub view SignOff(card: Card) {
           <button
             class="small no-print"
             class.primary={not slot.is_covered and card.objections.is_empty()}
-            on.click={sign(slot.trade)}
+            on.click={@signing_for = slot.trade}
           >
             <Icon name={icons.signature}/>
             "Sign for {slot.trade.word()}"
@@ -51,6 +49,25 @@ pub view SignOff(card: Card) {
       </li>
     }
   </ul>
+
+  // This isn't `dialog.confirm`, whose words would miss a warning that came while it was open.
+  if @signing_for is some(trade) {
+    <dialog.AlertDialog aria-label="Sign for {trade.word()}?" on.close={@signing_for = none}>
+      <form on.submit={sign(trade)}>
+        <hgroup>
+          <h2>"Sign for {trade.word()}?"</h2>
+          <p>
+            "You're saying that you've read {card.author}'s advice, and that what it says about {trade.word()} is sound."
+          </p>
+        </hgroup>
+        <Warnings opposed={opposed}/>
+        <footer>
+          <button type="button" on.click={@signing_for = none}>"Cancel"</button>
+          <button class="primary">"Sign"</button>
+        </footer>
+      </form>
+    </dialog.AlertDialog>
+  }
 }
 
 view StampMark(stamp: Stamp) {
