@@ -12,6 +12,7 @@ import ./state { State }
 pub type Duty =
   | sign     // They could cover a trade that's uncovered.
   | recheck  // There's a newer version than the one that they objected to.
+  | compare  // It warns of their objection to other advice, and was given or edited since.
   | mend     // Their own advice has an objection, and they haven't edited it since.
   | recruit  // They're a leader, and nobody is able to cover a trade.
 
@@ -43,13 +44,15 @@ export query job_count(user: User, now: Now, db: State) -> Int {
 }
 
 fn jobs_for(db: State, viewer: Actor) -> List<Job> {
+  doubts = doubts_of(db, viewer)
   var jobs = List<Job>()
   for row in db.advice.all() {
     advice = row.value()
     question = access.question(db, viewer, advice.question_id, :read)
     if advice.is_withdrawn() or question.is_closed { continue }
     for duty in Duty.all {
-      trades = Trade.all.filter(trade => is_owed(db, viewer, row.key(), advice, duty, trade))
+      trades =
+        Trade.all.filter(trade => is_owed(db, viewer, doubts, row.key(), advice, duty, trade))
       if trades.is_empty() { continue }
       jobs.push(Job {
         duty,
@@ -66,12 +69,24 @@ fn jobs_for(db: State, viewer: Actor) -> List<Job> {
   jobs
 }
 
-fn is_owed(db: State, viewer: Actor, id: Str, advice: Advice, duty: Duty, trade: Trade) -> Bool {
+fn is_owed(
+  db: State,
+  viewer: Actor,
+  doubts: Doubts,
+  id: Str,
+  advice: Advice,
+  duty: Duty,
+  trade: Trade,
+) -> Bool {
   objections = advice.objections.filter(it => it.is_open() and it.trade == trade)
   match duty {
     :sign => awaits_signature(db, viewer, advice, trade)
       and access.signing_refusal(db, viewer, advice, trade) is none
     :recheck => objections.any(it => it.objector_id == viewer.id and it.version < advice.version)
+    :compare => doubts.get((advice.question_id, advice.author_id, trade)) is some(raising)
+      and not advice.signatures.any(it => it.signer_id == viewer.id)
+      and not is_opposed_by(viewer, advice)
+      and raising < history.last_writing(db, id)
     :mend => advice.author_id == viewer.id
       and not objections.is_empty()
       and has_new_objection(db, id, advice, trade)
@@ -79,6 +94,31 @@ fn is_owed(db: State, viewer: Actor, id: Str, advice: Advice, duty: Duty, trade:
       and awaits_signature(db, viewer, advice, trade)
       and standing.candidates(db, advice, trade, viewer.today).is_empty()
   }
+}
+
+// The id of the history's entry for one checker's oldest open objection, by question, author and
+// trade.
+type Doubts = Map<(Text, Text, Trade), Text>
+
+fn doubts_of(db: State, viewer: Actor) -> Doubts {
+  var doubts: Doubts = Map()
+  for row in db.advice.all() {
+    if not row.read(advice => is_opposed_by(viewer, advice)) { continue }
+    (advice, raisings) = (row.value(), history.raisings(db, row.key()))
+    for number, objection in advice.objections {
+      if objection.objector_id != viewer.id or not objection.is_open() { continue }
+      raising = raisings.get(number) else panic("each objection has an entry in the history")
+      edit oldest =
+        doubts.get_or_insert((advice.question_id, advice.author_id, objection.trade), raising)
+      if raising < oldest { oldest = raising }
+    }
+  }
+
+  doubts
+}
+
+fn is_opposed_by(viewer: Actor, advice: Advice) -> Bool {
+  advice.objections.any(it => it.objector_id == viewer.id and it.is_open())
 }
 
 // Whether an objection is open in this trade that no edit has followed.

@@ -1,7 +1,8 @@
 import test_tabs { css }
-import server/scenarios { TestClient }
+import server/scenarios { TestClient, kill, move_clock, start }
 import ./account { joined, signed_in }
 import ./advice { advised, card_of, reword, withdraw_advice }
+import ./cards { reposted }
 import ./main { play }
 import ./objections { lift_objection, object }
 import ./qualifications { checker, qualify }
@@ -62,6 +63,58 @@ test "an objection from an old screen goes to the author too, until their next e
     expect duties(bo) == [(:mend, [:wood])] and duties(cy) == [(:recheck, [:wood])]
     reword(bo, card_of(bo, posted), "Scarf it at 1:20.")
     expect duties(bo).is_empty()
+  })
+}
+
+test "advice that's posted again goes to its objector, until they sign, object or lift"
+    with test_tabs {
+  play(() => {
+    (ann, bo) = (joined("ann"), joined("bo"))
+    (cy, di) = (checker("cy", [:wood]), checker("di", [:wood]))
+    (first, second) = reposted(bo, cy, asked(ann))
+    sign_for(di, second, :wood)
+    sign_for(di, advised(ann, first.question_id, [:wood], "Nail it."), :wood)
+    sign_for(di, advised(bo, asked(ann), [:wood], "Nail it."), :wood)
+    expect duties(cy) == [(:compare, [:wood])] and duties(di).is_empty()
+
+    tab = cy.open_tab("/desk")
+    expect tab.texts(css(".duty-compare h2, .duty-compare a"))
+      == ["New or edited since you objected to its author's other advice", "Cracked rib"]
+    expect tab.attribute(css(".duty-compare a"), "href")
+      == "/questions/{second.question_id}#advice-{second.id}"
+
+    match each("sign", "object", "lift") {
+      "sign" => sign_for(cy, second, :wood)
+      "object" => object(cy, second, :wood)
+      else => lift_objection(cy, first)
+    }
+
+    expect duties(cy).is_empty()
+  })
+}
+
+test "older advice goes to an objector once it's edited, and until the question is closed" {
+  play(() => {
+    (ann, bo) = (joined("ann"), joined("bo"))
+    (cy, di) = (checker("cy", [:wood]), checker("di", [:wood]))
+    older = advised(bo, asked(ann), [:wood])
+    newer = advised(bo, older.question_id, [:wood])
+    sign_for(di, older, :wood)
+    object(cy, newer, :wood)
+    expect duties(cy).is_empty()
+
+    // What counts is which came first, whatever the clock says.
+    kill()
+    move_clock(each(0s, -1h))
+    start([])
+    reword(bo, card_of(bo, older), "Scarf it at 1:20.")
+    expect duties(cy) == [(:sign, [:wood]), (:compare, [:wood])]
+
+    // A later objection doesn't hide it.
+    object(cy, newer, :wood)
+    expect duties(cy) == [(:sign, [:wood]), (:compare, [:wood])]
+    ann.send(Server.questions.set_closed(older.question_id, true))
+    expect duties(cy).is_empty() and card_of(cy, older).warns_of == [newer.id]
   })
 }
 

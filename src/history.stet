@@ -27,6 +27,26 @@ pub fn objections_since_edit(db: State, advice_id: Str) -> Int {
   count
 }
 
+// The id of the entry that gave the advice its present words. Unlike times, these ids never tie,
+// and they keep their order if the clock is set back.
+pub fn last_writing(db: State, advice_id: Str) -> Text {
+  for row in db.history.all().under(advice_id).reversed() {
+    if row.read(event => event.deed is :gave(_) | :edited(_, _)) { return row.key().1 }
+  }
+
+  panic("advice is given with an entry in its history")
+}
+
+// The id of the entry that raised each of the advice's objections, in their order.
+pub fn raisings(db: State, advice_id: Str) -> List<Text> {
+  var ids = List<Text>()
+  for row in db.history.all().under(advice_id) {
+    if row.read(event => event.deed is :objected(_, _, _)) { ids.push(row.key().1) }
+  }
+
+  ids
+}
+
 // Only an edit has `earlier`, which is what the advice said until then.
 pub data Entry {
   key id: Text,

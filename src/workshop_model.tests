@@ -21,13 +21,15 @@ pub type Step =
   | qualify(person: Person, trade: Trade, last_day: Int?)
   | disqualify(person: Person, trade: Trade)
 
-// `is_answered` is whether the author has made an edit since it was raised.
+// `is_answered` is whether the author has made an edit since it was raised, and `written_since` has
+// the numbers of all the advice that has been given or edited since.
 pub data Doubt {
   by: Person,
   trade: Trade,
   version: Int,
   is_open: Bool = true,
   is_answered: Bool = false,
+  written_since: List<Int> = [],
 }
 
 pub data Answer {
@@ -97,11 +99,15 @@ fn Model.open_doubt_by(self, number: Int, objection: Int) -> Person? {
 
 pub fn Model.apply(edit self, who: Person, step: Step) {
   match step {
-    :give(text, trades) => @answers.push(Answer { author: who, text, trades })
+    :give(text, trades) => {
+      @note_writing(@answers.size)
+      @answers.push(Answer { author: who, text, trades })
+    }
     :revise(n, text, trades) => if text != @answers[n].text or trades != @answers[n].trades {
       version = @answers[n].version + 1
       @answers[n] = Answer { ..@answers[n], text, trades, version, signed: [] }
       for edit doubt in @answers[n].doubts { doubt.is_answered = true }
+      @note_writing(n)
     }
     :withdraw(n, _) => @answers[n].is_withdrawn = true
     :sign(n, _, trade) => @answers[n].signed.push((who, trade))
@@ -114,6 +120,12 @@ pub fn Model.apply(edit self, who: Person, step: Step) {
     :set_closed(is_closed) => @is_closed = is_closed
     :qualify(person, trade, last_day) => @last_days[(person, trade)] = last_day
     :disqualify(person, trade) => _ = @last_days.swap_remove((person, trade))
+  }
+}
+
+fn Model.note_writing(edit self, number: Int) {
+  for edit answer in @answers {
+    for edit doubt in answer.doubts { doubt.written_since.push(number) }
   }
 }
 
@@ -144,6 +156,11 @@ pub fn Model.asks(self, who: Person, number: Int, duty: Duty, trade: Trade) -> B
   match duty {
     :sign => is_wanted and @could_cover(who, answer, trade)
     :recheck => doubts.any(it => it.by == who and it.version != answer.version)
+    :compare => not answer.signed.any(it => it.0 == who)
+      and not answer.doubts.any(it => it.by == who and it.is_open)
+      and @warnings(number).flat_map(n => @answers[n].doubts).any(it => {
+        it.is_open and it.by == who and it.trade == trade and it.written_since.has(number)
+      })
     :mend => who == answer.author and doubts.any(it => not it.is_answered)
     :recruit =>
       who is :lea and is_wanted and not Person.all.any(it => @could_cover(it, answer, trade))

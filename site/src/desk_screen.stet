@@ -7,6 +7,7 @@ import ./question_rows { QuestionRows }
 table heading(duty: Duty) -> Str {
   :sign    => "Waiting for your signature"
   :recheck => "Edited since you objected"
+  :compare => "New or edited since you objected to its author's other advice"
   :mend    => "Objections to your advice"
   :recruit => "Nobody is qualified to sign these"
 }
