@@ -5,7 +5,7 @@ import ./access { Actor }
 import ./account { name_of }
 import ./board { Listing }
 import ./history
-import ./records { Advice }
+import ./records { Advice, Objection }
 import ./standing
 import ./state { State }
 
@@ -15,8 +15,9 @@ pub type Duty =
   | compare  // It warns of their objection to other advice, and was given or edited since.
   | mend     // Their own advice has an objection, and they haven't edited it since.
   | recruit  // They're a leader, and nobody is able to cover a trade.
+  | settle   // They're a leader, and an open objection's checker isn't qualified in its trade.
 
-// `trades` are the ones that the duty is about.
+// `trades` are the ones that the duty is about. Only a job to settle has any `stranded`.
 pub data Job {
   duty: Duty,
   advice_id: Text,
@@ -25,7 +26,11 @@ pub data Job {
   author: Text,
   given_at: Moment,
   trades: List<Trade>,
+  stranded: List<Stranded>,
 }
+
+// An open objection whose checker isn't qualified today in its trade.
+pub data Stranded { objector: Text, trade: Trade }
 
 // The jobs are oldest first, and `questions` are the member's open ones, newest first.
 pub data Desk { jobs: List<Job>, questions: List<Listing> }
@@ -62,6 +67,7 @@ fn jobs_for(db: State, viewer: Actor) -> List<Job> {
         author: name_of(db, advice.author_id),
         given_at: advice.given_at,
         trades,
+        stranded: if duty is :settle { stranded(db, viewer, advice) } else { [] },
       })
     }
   }
@@ -93,7 +99,20 @@ fn is_owed(
     :recruit => viewer.is_leader
       and awaits_signature(db, viewer, advice, trade)
       and standing.candidates(db, advice, trade, viewer.today).is_empty()
+    :settle => viewer.is_leader
+      and advice.author_id != viewer.id
+      and objections.any(it => is_stranded(db, viewer, it))
   }
+}
+
+fn is_stranded(db: State, viewer: Actor, objection: Objection) -> Bool {
+  objection.is_open() and not db.is_qualified(objection.objector_id, objection.trade, viewer.today)
+}
+
+fn stranded(db: State, viewer: Actor, advice: Advice) -> List<Stranded> {
+  advice.objections
+    .filter(it => is_stranded(db, viewer, it))
+    .map(it => Stranded { objector: name_of(db, it.objector_id), trade: it.trade })
 }
 
 // The id of the history's entry for one checker's oldest open objection, by question, author and

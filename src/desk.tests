@@ -4,8 +4,9 @@ import ./account { joined, signed_in }
 import ./advice { advised, card_of, reword, withdraw_advice }
 import ./cards { reposted }
 import ./main { play }
-import ./objections { lift_objection, object }
-import ./qualifications { checker, qualify }
+import ./objections { lift_objection, object, overrule }
+import ./people { id_of, invited }
+import ./qualifications { checker, disqualify, qualify }
 import ./questions { asked }
 import ./signatures { sign_for }
 
@@ -125,5 +126,66 @@ test "a leader is told when the only checker of a trade is the author" {
     expect duties(leader) == [(:recruit, [:wood])] and duties(cy) == [(:sign, [:fabric])]
     qualify("cy", :wood)
     expect duties(leader).is_empty()
+  })
+}
+
+test "a leader is asked to settle an objection whose checker has left, edited or not"
+    with test_tabs {
+  play(() => {
+    ((lea, _), bo) = (invited("lea", :leader), joined("bo"))
+    (cy, di) = (checker("cy", [:wood]), checker("di", [:wood]))
+    posted = advised(bo, asked(bo), [:wood])
+    object(di, posted, :wood)
+    expect duties(lea).is_empty()
+    lea.send(Server.people.set_disabled(id_of(lea, "di"), true))
+    expect duties(lea) == [(:settle, [:wood])]
+    reword(bo, card_of(bo, posted), "Scarf it at 1:20.")
+    expect duties(bo).is_empty() and duties(cy).is_empty()
+
+    tab = lea.open_tab("/desk")
+    expect tab.texts(css(".duty-settle h2, .duty-settle a, .stranded")) == [
+      "Objections whose checker is no longer qualified",
+      "Cracked rib",
+      "di objected, and isn't qualified to check wood today.",
+    ]
+
+    expect card_of(bo, posted).standing is :objected
+    overrule(lea, posted)
+    expect duties(lea).is_empty()
+  })
+}
+
+test "an objection goes to a leader after its checker's last day, until they're qualified again" {
+  play(() => {
+    (leader, bo, di) = (signed_in("admin"), joined("bo"), checker("di", [:fabric]))
+    qualify("di", :wood, until: "2027-03-01")
+    object(di, advised(bo, asked(bo), [:wood]), :wood)
+    move_clock(13h + 58m)
+    expect duties(leader).is_empty()
+    move_clock(3m)
+    expect duties(leader) == [(:settle, [:wood])]
+    qualify("di", :wood)
+    expect duties(leader).is_empty()
+  })
+}
+
+test "a leader sees each such objection, unless the advice is theirs, withdrawn or on a closed question"
+    with test_tabs {
+  play(() => {
+    (leader, bo) = (signed_in("admin"), joined("bo"))
+    (cy, di) = (checker("cy", [:wood, :fabric]), checker("di", [:wood]))
+    (listed, own) = (advised(bo, asked(bo, "Rib"), [:wood]), advised(leader, asked(bo), [:wood]))
+    (withdrawn, closed) = (advised(bo, asked(bo), [:wood]), advised(bo, asked(bo), [:wood]))
+    for posted in [copy listed, own, copy withdrawn, copy closed] { object(di, posted, :wood) }
+    for trade in [Trade.wood, :fabric] { object(cy, listed, trade) }
+    withdraw_advice(bo, card_of(bo, withdrawn))
+    bo.send(Server.questions.set_closed(closed.question_id, true))
+    for name in ["cy", "di"] { disqualify(name, :wood) }
+
+    expect leader.open_tab("/desk").texts(css(".duty-settle a, .stranded")) == [
+      "Rib",
+      "di objected, and isn't qualified to check wood today.",
+      "cy objected, and isn't qualified to check wood today.",
+    ]
   })
 }

@@ -215,6 +215,13 @@ fn Workshop.check_desk(self, viewer: Person) -> List<Duty> {
 
   jobs = @members[Int(viewer)].0.send(Server.desk.get()).jobs
   expect jobs.map(job => (job.advice_id, job.duty, job.trades)) == expected
+  for job in jobs {
+    answer = @model.answers[@advice_ids.find(job.advice_id) else never]
+    doubts = if job.duty is :settle { @model.stranded(answer) } else { [] }
+    expect job.stranded.map(it => (it.objector, it.trade))
+      == doubts.map(it => (Text(it.by.name), it.trade))
+  }
+
   jobs.map(job => job.duty)
 }
 

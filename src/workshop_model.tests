@@ -164,5 +164,11 @@ pub fn Model.asks(self, who: Person, number: Int, duty: Duty, trade: Trade) -> B
     :mend => who == answer.author and doubts.any(it => not it.is_answered)
     :recruit =>
       who is :lea and is_wanted and not Person.all.any(it => @could_cover(it, answer, trade))
+    :settle => who is :lea and who != answer.author and @stranded(answer).any(it => it.trade == trade)
   }
+}
+
+// An objector is never the author, so they could cover just the trades that they're qualified for.
+pub fn Model.stranded(self, answer: Answer) -> List<Doubt> {
+  answer.doubts.filter(it => it.is_open and not @could_cover(it.by, answer, it.trade))
 }

@@ -10,6 +10,7 @@ table heading(duty: Duty) -> Str {
   :compare => "New or edited since you objected to its author's other advice"
   :mend    => "Objections to your advice"
   :recruit => "Nobody is qualified to sign these"
+  :settle  => "Objections whose checker is no longer qualified"
 }
 
 view DeskScreen() at "/desk" in Shell {
@@ -42,6 +43,9 @@ view JobRow(job: Job) {
     <div class="subject">
       <a href="/questions/{job.question_id}#advice-{job.advice_id}">{job.title}</a>
       <small>"{job.author}'s advice · " <RelativeTime at={job.given_at} is_past={true}/></small>
+      for i, objection in job.stranded key i {
+        <small class="stranded">"{objection.objector} objected, and isn't qualified to check {objection.trade.word()} today."</small>
+      }
     </div>
     <div class="marks">
       for trade in job.trades { <span class="trade-chip">{trade.label}</span> }
