@@ -10,6 +10,8 @@ NOTES.md has the rules in full, and the choices made where the brief is silent.
 
 An open objection also shows as a warning on its author's other advice on that question, so posting again doesn't shake it off. Words aren't compared, so a copy by another member, or on another question, has no warning.
 
+Signatures are shown by name, so nobody can take a name that another account has, in any case or spacing. Names that merely look alike get through, such as "Jorg" beside "Jörg", or one with a letter from another alphabet.
+
 ## What's proved
 **No mutation can break these,** including one that's added later. They're checked again on every save, and no change may skip their proofs (`State.rules` in src/state.stet). That a trade is ticked and that a reason isn't blank come from the types in src/records.stet.
 - Nobody signs their own advice, or objects to it. People sign and object only as themselves, and only in a trade that they're qualified for that day. They sign only for a ticked trade, and never have a signature beside their own open objection.
@@ -18,6 +20,7 @@ An open objection also shows as a warning on its author's other advice on that q
 - Advice is given only on an open question, has a trade ticked, and is never erased or moved. Only its author or a leader withdraws it, in their own name and for good, and it's then never edited, signed or objected to.
 - A question keeps its asker, and only they reword it or add a photo to it. Once it has advice it's never reworded or deleted, and only a leader removes a photo.
 - Only a leader changes a qualification, or a name that has been set.
+- Nobody joins, is invited or is renamed under a name that another account has. The leader that ADMIN_EMAIL adds is let off, and accounts that already share a name keep it. Which spellings count as one name is only tested.
 - A member whose room is used up can't ask, reword, advise or edit, and a question takes only so much advice, in all and from one author (src/room.stet). The counting is only tested.
 - Each change to advice has one entry in its history, with the right person, time, version and deed. Each change to a qualification is in the register's log, with the right leader, time and outcome. Neither has an entry for something that didn't happen, and no entry is ever changed or removed.
 
@@ -43,6 +46,7 @@ An open objection also shows as a warning on its author's other advice on that q
 - A question's list of photos with its marks, and the note that a leader has set an objection aside.
 - The board's search, and how the history and the register are sent for display.
 - That the other fair requests are accepted, such as an edit, a question, a photo or a qualification, and that each refusal gives its reason.
+- That someone who is joining learns that a name is taken only with the right code.
 - That visitors see nothing, and that no other reply or refusal gives away an email address. No table is private, since every member may read all the rest.
 - The limit of eight photos, and that a photo's hidden notes, such as where it was taken, are removed. Its color profile stays, and may name the camera's make.
 - Old screens, races, lost replies and crashes, in simulation. test/largest.py runs the largest inputs and 1,000 questions through the built server, and test/flood.py checks that the screens still load once 16 strangers have written all that they can. test/full.py checks that a short objection is still saved once they've filled the server's memory.

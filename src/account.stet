@@ -1,5 +1,6 @@
 // Joining, signing in, and a user's own account.
 import calls
+import error
 import server/backend { Password, Session, User }
 import ../share/joining { anyone_may_join }
 import ./access
@@ -15,6 +16,16 @@ pub fn name_of(db: State, user_id: Str) -> UserName {
   db.names.get(user_id) else "A former member"
 }
 
+// Call this before saving a name, since signatures are shown by name. An account can always keep
+// the one that it has.
+pub fn check_name(db: State, user_id: Str, name: UserName) {
+  claim succeeds == (db.names.row(user_id) == name or not db.is_name_taken(name, user_id))
+
+  if db.names.get(user_id) != name and db.is_name_taken(name, user_id) {
+    fail error.with_field(error.bad_request("That name is taken. Try adding an initial."), "name")
+  }
+}
+
 pub data Me { name: Text, is_leader: Bool }
 
 export query me(user: User, db: State) -> Me {
@@ -23,7 +34,8 @@ export query me(user: User, db: State) -> Me {
 
 // The page calls this twice: the first call mails a code, and the second brings it. Without that, a
 // stranger could take someone's address, and be qualified by a leader who goes by it. The function
-// that's passed last runs in the transaction that adds the user.
+// that's passed last runs in the transaction that adds the user, so only someone with the right
+// code can learn that a name is taken.
 export mutation join(
   edit session: Session,
   name: UserName,
@@ -36,6 +48,7 @@ export mutation join(
   if not anyone_may_join { fail calls.forbidden("You need an invitation to join.") }
   account_mail.check_can_send()
   backend.sign_up_with_code(edit session, email, password, code, database, (draft, user) => {
+    check_name(draft.state, user.id, name)
     draft.state.names.insert(user.id, name)
   })
 }

@@ -18,14 +18,19 @@ import ./roles { Role }
 import ./state { database, State }
 
 // If the role went to whoever joined first, a stranger could take over a new server. If no leader
-// can sign in, a new ADMIN_EMAIL adds another, who can then disable the old ones.
+// can sign in, a new ADMIN_EMAIL adds another, who can then disable the old ones. So that this
+// always works, it doesn't ask whether the name is taken.
 pub fn add_first_leader() {
   members.add_admin_from_env_with(
     "ADMIN_EMAIL",
     "ADMIN_PASSWORD",
     database,
     Role.leader.rank(),
-    (draft, leader) => { draft.state.names.insert(leader.id, "Workshop leader") },
+    (draft, leader) => {
+      // The rule about names lets this change off for its role, which a proof can't otherwise see.
+      if draft.tx.role < Role.leader.rank() { panic("a leader is added in their own role") }
+      draft.state.names.insert(leader.id, "Workshop leader")
+    },
   )
 }
 
@@ -67,6 +72,7 @@ Invitation is backend.Change {
   fn save(self, staff: Staff, edit db: State, edit tx: Tx) {
     member = password_reset.invite(edit tx, @email, members.as_staff(staff), database)
     members.set_role(edit tx, member.id, @role.rank(), members.as_staff(staff), database)
+    account.check_name(db, member.id, @name)
     db.names.put(member.id, @name)
   }
 }
@@ -82,6 +88,7 @@ export mutation withdraw(staff: Staff, edit db: State, edit tx: Tx, id: Text) {
 export mutation rename(_: Staff, edit db: State, id: Text, change: Edit<UserName>) -> UserName {
   saved = db.names.get(id) else fail calls.not_found("That person has no account.")
   name = change.over(saved)
+  account.check_name(db, id, name)
   db.names.put(id, name)
   name
 }

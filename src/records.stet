@@ -1,11 +1,15 @@
 // The rows that the server saves. A form shows the message that follows each `where`.
 import json { Json }
 import time
+import unicode
 import server/backend_uploads { SavedFile }
 import ../share/trades { Trade }
 
 pub type UserName = Text
   where not it.is_blank() and it.char_count() <= 100, "Enter a name of up to 100 characters."
+
+// Two names are the same if their keys are. That ignores case and spacing, but not accents.
+pub fn name_key(name: Str) -> Text { unicode.name_key(unicode.words(name).join(" ")) }
 
 // ## Questions
 

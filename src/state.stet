@@ -6,11 +6,12 @@ import server/members
 import server/saved_state
 import server/store
 import ../share/trades { Trade }
-import ./records { Advice, Event, Qualification, Question, RegisterEntry, UserName }
+import ./records { Advice, Event, Qualification, Question, RegisterEntry, UserName, name_key }
 import ./roles { Role }
 import ./room
 import ./rules/advice_rules
 import ./rules/history_rules
+import ./rules/name_rules
 import ./rules/objection_rules
 import ./rules/question_rules
 import ./rules/register_rules
@@ -20,7 +21,8 @@ import ./workshop_time
 
 // Every member may see all of these rows. Email addresses are kept with the accounts, and not here.
 pub type State {
-  pub names: store.Table<Text, UserName> = store.Table(),  // by user id
+  // By user id.
+  pub names: store.Table<Text, UserName, store.InMemory, NameIndexes> = store.Table(),
 
   // By id, oldest first.
   pub questions: store.Table<Text, Question, store.InMemory, QuestionIndexes> = store.Table(),
@@ -35,6 +37,13 @@ pub type State {
 }
 
 pub State is store.Tables
+
+pub data NameIndexes { name: store.Index<Text> }
+
+// This isn't `add_unique`, since some accounts may share a name (rules/name_rules.stet).
+pub NameIndexes is store.Indexes<Text, UserName> {
+  fn add_keys(edit self, _id: Text, name: UserName) { @name.add(name_key(name)) }
+}
 
 pub data QuestionIndexes { asker: store.Index<Text> }
 
@@ -59,6 +68,16 @@ pub HistoryIndexes is store.Indexes<(Text, Text), Event> {
   fn add_keys(edit self, _key: (Text, Text), event: Event) {
     if room.taken_by_deed(event.deed) is some(bytes) { @writer.add_amount(event.actor_id, bytes) }
   }
+}
+
+// Whether any account but this person's has the name.
+pub fn State.is_name_taken(self, name: Str, person_id: Str) -> Bool {
+  // The rules and the code both call this, so only this claim would notice a mistake in it.
+  claim result == any id: Text {
+    id != person_id and @names.row(id) is some(theirs) and name_key(theirs) == name_key(name)
+  }
+
+  @names.all_with_key(it => it.name, name_key(name)).keys().any(id => id != person_id)
 }
 
 pub fn State.room_taken_by(self, person_id: Str) -> Int {
@@ -146,6 +165,12 @@ pub State is saved_state.Stored {
       names.all_changes(before.names, (id, was, _) => is_leader or (id == user_id and was is none)),
     )
     proved require kept_names
+
+    kept_names_apart = tx.keeps_rule(
+      "nobody is given a name that another account has",
+      name_rules.not_taken(before, after, user_id, is_leader),
+    )
+    proved require kept_names_apart
 
     kept_askers = tx.keeps_rule(
       "nobody asks in someone else's name",
