@@ -3,10 +3,11 @@
 import json
 import time
 
-from client import LARGEST_LETTER, running_server
+from client import LARGEST_LETTER, Refused, joined, running_server, wood_checker
 
 MAX_PHOTO_BYTES = 15_000_000
 QUESTIONS = 1_000
+OBJECTIONS_EACH = 70
 
 
 def ask_and_answer(problem, content):
@@ -61,6 +62,42 @@ def check_full_board():
     assert timed("desk/job_count") == QUESTIONS + 1
 
 
+def check_longest_name():
+    name = "\N{MUSICAL SYMBOL EIGHTH NOTE}" * 100  # Each is three letters when names are compared.
+    leader.call("people/invite", name=name, email="first@example.com", role="member")
+    try:
+        leader.call("people/invite", name=name, email="second@example.com", role="member")
+    except Refused as refusal:
+        assert refusal.status == 400
+    else:
+        raise SystemExit("Two accounts have one name.")
+
+
+def check_most_warnings():
+    """Has a checker go past their room with objections, to an author who has all 20 answers."""
+    author, checker = joined("bo"), wood_checker(leader, "cy")
+    problem = {"title": "Spar", "glider": "Ka 8b", "description": "Gerissen."}
+    question_id = author.call("questions/ask", problem=problem)
+    content = {"text": LARGEST_LETTER * 10_000, "trades": ["wood"], "source": ""}
+
+    def give():
+        return author.call("advice/give", question_id=question_id, seen=problem, content=content)
+
+    opposed = [give() for _ in range(19)]
+    for advice_id in opposed * OBJECTIONS_EACH:
+        seen = {"advice_id": advice_id, "number": 1}
+        checker.call("objections/raise", seen=seen, trade="wood", reason=LARGEST_LETTER * 2_000)
+    last = give()
+
+    for card in timed("thread/get", id=question_id)["cards"]:
+        assert card["warns_of"] == [it for it in opposed if it != card["id"]]
+        assert len(card["objections"]) == (0 if card["id"] == last else OBJECTIONS_EACH)
+    jobs = checker.call("desk/get")["jobs"]
+    assert [job["advice_id"] for job in jobs if job["duty"] == "compare"] == [last]
+
+
 with running_server() as leader:
     check_largest_photo(check_longest_texts())
     check_full_board()
+    check_longest_name()
+    check_most_warnings()
