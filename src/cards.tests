@@ -40,6 +40,7 @@ test "advice that's posted again warns its signer of the objection, and can stil
     expect warnings_on(tab, second) == about_nails and warnings_on(tab, first).is_empty()
     tab.click("Sign for wood")
     expect tab.texts(css("dialog .other-objection > *")) == about_nails
+    expect tab.is_focused(css("dialog h2"))
     tab.click("Sign")
     expect labels(tab) == ["Checked", "Provisional"] and warnings_on(tab, second) == about_nails
 

@@ -54,8 +54,9 @@ pub view SignOff(card: Card, opposed: List<Card>) {
   if @signing_for is some(trade) {
     <dialog.AlertDialog aria-label="Sign for {trade.word()}?" on.close={@signing_for = none}>
       <form on.submit={sign(trade)}>
+        // The focus starts above any warnings, or a small screen would scroll past them.
         <hgroup>
-          <h2>"Sign for {trade.word()}?"</h2>
+          <h2 tabindex="-1" autofocus>"Sign for {trade.word()}?"</h2>
           <p>
             "You're saying that you've read {card.author}'s advice, and that what it says about {trade.word()} is sound."
           </p>
