@@ -1,5 +1,11 @@
 # Notes
 
+## Open questions
+Each has the answer that the app gives today.
+
+- **Does an objection use up its checker's room?** Yes. It's never refused for that, but it leaves less room for their questions, advice and edits (rule 18).
+- **May a name that two accounts share be respelled, as from "Cy" to "CY"?** No, since the other account has it (rule 17). It can be saved as it is, and an invitation can be sent again under it.
+
 ## Rules that must always hold
 
 ### Who may do what
@@ -68,7 +74,7 @@
 - It shows an open objection to the advice's author until their next edit, and to its checker once there's a newer version than they objected to. One from an old screen goes to both.
 - It shows an objector each piece of advice that warns of their objection and was given or edited after they raised it, while they have neither a signature nor an open objection on that piece.
 - It shows a leader each open objection whose checker isn't qualified today in its trade, and says that this is why, unless the advice is withdrawn or is that leader's own. The objection stays open until someone closes it.
-- It doesn't ask anyone to sign advice that has an open objection of its own.
+- It doesn't ask anyone to sign advice that has an open objection of its own. A warning doesn't stop it, so an objector can be asked both to sign a piece and to look at it.
 
 ### Questions and screens
 - Provisional advice is listed with the fewest uncovered trades first, then any that has an objection, then any that's withdrawn. Ties go to the older.

@@ -20,7 +20,7 @@ Signatures are shown by name, so nobody can take a name that another account has
 - Advice is given only on an open question, has a trade ticked, and is never erased or moved. Only its author or a leader withdraws it, in their own name and for good, and it's then never edited, signed or objected to.
 - A question keeps its asker, and only they reword it or add a photo to it. Once it has advice it's never reworded or deleted, and only a leader removes a photo.
 - Only a leader changes a qualification, or a name that has been set.
-- Nobody joins, is invited or is renamed under a name that another account has. The leader that ADMIN_EMAIL adds is let off, and accounts that already share a name keep it. Which spellings count as one name is only tested.
+- Nobody joins, is invited or is renamed under a name that another account has. A leader who has no name yet and names themselves is let off, which is how ADMIN_EMAIL adds one. Accounts that already share a name keep it. Which spellings count as one name is only tested.
 - A member whose room is used up can't ask, reword, advise or edit, and a question takes only so much advice, in all and from one author (src/room.stet). The counting is only tested.
 - Each change to advice has one entry in its history, with the right person, time, version and deed. Each change to a qualification is in the register's log, with the right leader, time and outcome. Neither has an entry for something that didn't happen, and no entry is ever changed or removed.
 
@@ -35,7 +35,7 @@ Signatures are shown by name, so nobody can take a name that another account has
 
 ### Where the proofs stop
 - They end at the server's reply, and say nothing of what the page draws or sends.
-- They take the word of Stet's store and accounts, on what's saved and who is calling. The store can still refuse a fair request, as when its disk is full. Once the server's memory is full, it takes an objection only if the reason is a sentence or so.
+- They take the word of Stet's store and accounts, on what's saved and who is calling. The store can still refuse a fair request, as when its disk is full. Once the server's memory is full, it takes an objection only if the reason is a sentence or so. Objections have no limit, but each saves its advice again with all the earlier ones, so a thousand long ones to one piece take gigabytes of disk.
 - A person is an account. They can't tell that two accounts are one person, or that a name is true.
 - They take the date in Berlin from src/workshop_time.stet, which is only tested.
 - The rules are about changes. They don't cover rows that a migration converts, or that another build saved.

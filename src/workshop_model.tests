@@ -164,7 +164,8 @@ pub fn Model.asks(self, who: Person, number: Int, duty: Duty, trade: Trade) -> B
     :mend => who == answer.author and doubts.any(it => not it.is_answered)
     :recruit =>
       who is :lea and is_wanted and not Person.all.any(it => @could_cover(it, answer, trade))
-    :settle => who is :lea and who != answer.author and @stranded(answer).any(it => it.trade == trade)
+    :settle =>
+      who is :lea and who != answer.author and @stranded(answer).any(it => it.trade == trade)
   }
 }
 

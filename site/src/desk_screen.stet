@@ -44,7 +44,9 @@ view JobRow(job: Job) {
       <a href="/questions/{job.question_id}#advice-{job.advice_id}">{job.title}</a>
       <small>"{job.author}'s advice · " <RelativeTime at={job.given_at} is_past={true}/></small>
       for i, objection in job.stranded key i {
-        <small class="stranded">"{objection.objector} objected, and isn't qualified to check {objection.trade.word()} today."</small>
+        <small class="stranded">
+          "{objection.objector} objected, and isn't qualified to check {objection.trade.word()} today."
+        </small>
       }
     </div>
     <div class="marks">
