@@ -3,16 +3,16 @@
 ## Open questions
 Each has the answer that the app gives today.
 
-- **Does an objection use up its checker's room?** Yes. It's never refused for that, but it leaves less room for their questions, advice and edits (rule 18).
-- **May a name that two accounts share be respelled, as from "Cy" to "CY"?** No, since the other account has it (rule 17). It can be saved as it is, and an invitation can be sent again under it.
+- **Should anything but room limit one member's repairs?** No, as the ticket gives no other limit. So anyone who joins can start 10,000, each with an ending of up to 8,000 bytes that takes no room. If their advice then fails, every leader gets a mail for each, and each stays on For you until it's cleared.
+- **Can a mistyped registration be put right?** No (rule 20). Its repair can be abandoned and started again, but the mistyped aircraft stays listed.
 
 ## Rules that must always hold
 
 ### Who may do what
 - A **visitor** sees nothing but the forms for signing in.
-- A **member** reads the whole board and the register of checkers, asks questions and gives advice. They never see anyone's email address.
-- A **checker** is a member who is qualified for a trade today. They sign or object in that trade.
-- A **workshop leader** records qualifications, manages accounts, and can close a question, delete an unanswered one, remove a photo, withdraw advice or set an objection aside. Being a leader doesn't qualify anyone to sign.
+- A **member** reads the whole board and the register of checkers, asks questions, gives advice and starts repairs. They read every aircraft's record, and never see anyone's email address.
+- A **checker** is a member who is qualified for a trade today. They sign, object or clear a repair in that trade.
+- A **workshop leader** records qualifications, manages accounts, and can close a question, delete an unanswered one, remove a photo, withdraw advice, set an objection aside or end a repair. Being a leader doesn't qualify anyone to sign or clear.
 
 ### Advice
 1. Advice counts as checked only when every ticked trade has a currently qualified signer and no objection is open.
@@ -36,8 +36,17 @@ Each has the answer that the app gives today.
 17. Nobody joins, is invited or is renamed under a name that another account has.
 
 ### Room
-18. A member who has written 10 MB of questions, advice, edits and objections can't ask, advise or edit. Each of those counts as at least 1,000 bytes. They can still object, sign, take back, lift and withdraw.
+18. A member who has written 10 MB of questions, advice, edits, objections and repairs can't ask, advise, edit or start a repair. Each of those counts as at least 1,000 bytes, and a repair as just that. They can still object, sign, take back, lift, withdraw, end a repair and clear one.
 19. A question takes up to 200 pieces of advice, and up to 20 from one author, counting any that's withdrawn.
+
+### Repairs
+20. A repair starts only on advice that's checked at that moment, and nothing in its record is ever altered or erased. It keeps its repairer, its time, that version's words, trades and source, and the signatures that counted then.
+21. An aircraft never has two repairs under way on the same advice.
+22. Only its repairer or a leader ends a repair, once and with a note. One that's in doubt can be abandoned, but not finished.
+23. An objection to advice, an edit or its withdrawal puts an alarm on every repair already started on it, in any version, unless that's abandoned. So does a signer taking back a signature that the repair kept.
+24. A repair is in doubt from any alarm until every trade needed has been cleared since its latest alarm. Those are its own trades, and the trade of each objection behind this doubt.
+25. People clear only in their own name, with a note, and in a trade that they're qualified for that day. Nobody clears their own repair, or one that followed their own advice.
+26. Repairs and clearances change nothing about the advice.
 
 ## Other rules
 
@@ -45,7 +54,8 @@ Each has the answer that the app gives today.
 - Anyone who can reach the site and has an email address may join, and can then read the whole board. A club whose site is public should turn on invitations in share/joining.stet.
 - A name is taken even if its account is disabled or only invited. Upper and lower case, spaces at the ends and repeated spaces are ignored, and accents count. The refusal suggests adding an initial.
 - Someone who is joining is told that a name is taken only once their mailed code is right, and can then choose another.
-- Accounts that already share a name keep it, and ADMIN_EMAIL always adds its leader, as "Workshop leader".
+- Accounts that already share a name keep it, and can be invited again under it, but it can't be respelled, as from "Cy" to "CY".
+- ADMIN_EMAIL always adds its leader, as "Workshop leader".
 - A leader is trusted. They may record their own qualifications, and nothing stops them from signing their own advice from a second account. Renaming someone and removing a photo aren't logged.
 - A leader can't raise the limits on room for one member, or clear a member's posts in bulk.
 
@@ -63,14 +73,32 @@ Each has the answer that the app gives today.
 ### Objections
 - A checker can object in a trade that isn't ticked, since leaving it out may be the fault.
 - Objecting takes back all of that checker's signatures on the advice, and they can't sign it while their objection is open.
+- An objection is never refused for lack of room, but it uses some up.
 - An edit doesn't close an objection. A leader who wrote the advice needs a second leader to set one aside.
 - An objection from an old screen is kept, and says which version it was about. An old screen can't close one, or withdraw advice.
 - A checker can still lift their objection or take back their signature once their qualification has ended.
 - An objection to withdrawn advice can be lifted or set aside like any other, and the advice stays withdrawn.
-- Advice that isn't withdrawn has a warning for each open objection to its author's other advice on that question, whether that's older, newer or withdrawn. It gives the objector, trade and reason, and says that it's about other advice. It's on a printout too, and the dialog for signing repeats it.
+- Advice that isn't withdrawn has a warning for each open objection to its author's other advice on that question, whether that's older, newer or withdrawn. It gives the objector, trade and reason, and says that it's about other advice. It's on a printout too, and the dialogs for signing and for starting a repair repeat it.
 - A warning changes neither the standing, the order nor who may sign.
 
+### Aircraft and repairs
+- A registration has up to 12 characters from A–Z in either case, digits, hyphens and spaces, with at least one letter or digit. Case, hyphens and spaces are ignored when comparing and sorting. An aircraft is shown as it was first entered, in capitals.
+- Any member can start a repair, even on a closed question, or on advice that they wrote or signed. It's refused if the advice has been edited since they opened the dialog.
+- A note has the limits of a reason: it isn't blank, and has up to 2,000 characters.
+- An alarm says who did what and when, with any reason. An objection that takes back a signature is one alarm.
+- A qualification that ends raises no alarm, nor does a warning about other advice. Nor does taking back a signature that was given after the start, even if the repair kept an earlier one from that signer.
+- Closing the objection, signing again or abandoning the repair doesn't end a doubt.
+- Only a trade that remains can be cleared, so the second of two checkers is refused. A clearance outlasts its checker's qualification. It's refused if an alarm has come since they opened the dialog.
+- Advice lists its repairs with those in doubt first, and then the newest. The Aircraft screen lists those with a repair in doubt first, and then goes by registration.
+- An aircraft's page has its repairs newest first. One in doubt shows which trades remain, and who could clear them.
+
+### Mail
+- When a repair falls into doubt, its repairer and the leaders each get one mail with the registration and a link, unless their account is disabled. Further alarms during that doubt send none.
+- Mail that fails, or isn't set up, holds nothing up.
+- The only other mail is codes and links for accounts. Nobody is mailed that advice has gained or lost its check.
+
 ### For you
+- A repair in doubt comes first, for its repairer, every leader, and each checker who could clear a remaining trade, even if the question is closed.
 - It shows an open objection to the advice's author until their next edit, and to its checker once there's a newer version than they objected to. One from an old screen goes to both.
 - It shows an objector each piece of advice that warns of their objection and was given or edited after they raised it, while they have neither a signature nor an open objection on that piece.
 - It shows a leader each open objection whose checker isn't qualified today in its trade, and says that this is why, unless the advice is withdrawn or is that leader's own. The objection stays open until someone closes it.
@@ -78,9 +106,8 @@ Each has the answer that the app gives today.
 
 ### Questions and screens
 - Provisional advice is listed with the fewest uncovered trades first, then any that has an objection, then any that's withdrawn. Ties go to the older.
-- The asker or a leader can close a question and reopen it. While it's closed it takes no new advice and is left off For you, but its advice can still be edited, signed and objected to.
+- The asker or a leader can close a question and reopen it. While it's closed it takes no new advice and is left off For you, apart from its repairs in doubt, but its advice can still be edited, signed and objected to.
 - The asker can add up to eight JPEG or PNG photos of 15 MB each, and has room for 1 GB or 1,000 photos in all. Once there's advice, a new photo is marked as later, and only a leader can remove one.
 - Photos don't affect advice or its signatures. One that's swapped while the first answer is being written doesn't stop its author, and isn't marked as later.
 - A printout has only what's saved, whatever form or dialog is open. It has the day of the last news from the server, but no time, and doesn't say if the screen had lost its connection.
 - The screens are in English, with each trade's German name beside it.
-- The app mails only codes and links for accounts. Nobody is told by mail that advice has gained or lost its check.
