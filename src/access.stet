@@ -8,6 +8,7 @@ import ../share/trades { Trade }
 import ./records { Advice, Objection, Question }
 import ./roles
 import ./room
+import ./standing
 import ./state { State }
 import ./workshop_time
 
@@ -40,7 +41,7 @@ pub fn refuse_if(refusal: Str?) {
 
 // ## Room
 
-// Call this before saving a member's question, advice or edit. An objection needs no room.
+// Call this before saving a member's question, advice, edit or repair. An objection needs no room.
 pub fn check_room(db: State, who: Actor) {
   if db.room_taken_by(who.id) >= room.bytes_per_member {
     fail calls.forbidden("You've used up your room on the board.")
@@ -176,4 +177,11 @@ table closing_table(action: ClosingAction, is_objector: Bool, is_leader: Bool) -
   :set_aside | true  | _     => "This is your own objection, so lift it instead."
   :set_aside | false | true  => none
   :set_aside | false | false => "Only a leader can set an objection aside."
+}
+
+// ## Repairs
+
+pub fn starting_refusal(db: State, who: Actor, saved: Advice) -> Str? {
+  if standing.of(db, saved, who.today) is :checked { return none }
+  "This advice isn't checked, so no repair can start on it."
 }

@@ -11,6 +11,7 @@ import ./photos { add_photo }
 import ./qualifications { checker, qualify }
 import ./questions { asked }
 import ./records { Qualification }
+import ./repairs { record_of, started }
 import ./reset
 import ./signatures { sign_for }
 import ./thread
@@ -23,11 +24,13 @@ test "each route keeps users apart" with scenarios {
     :shared("/_calls/account/join"),
     :shared("/_calls/reset/*"),
     :shared("/_calls/advice/give"),
+    :shared("/_calls/aircraft/*"),
     :shared("/_calls/board/*"),
     :shared("/_calls/desk/*"),
     :shared("/_calls/history/*"),
     :shared("/_calls/objections/raise"),
     :shared("/_calls/register/*"),
+    :shared("/_calls/repairs/start"),
     :shared("/_calls/signatures/sign"),
     :shared("/_calls/thread/*"),
     :shared("/photos/*"),
@@ -145,6 +148,7 @@ fn take_part(member: TestClient, inspector: TestClient, name: Str) -> Posted {
   kept = advised(member, question_id, [:wood], "{name} would glue it.")
   reword(member, card_of(member, kept), "{name} would scarf it.")
   sign_for(inspector, kept, :wood)
+  _ = record_of(member, started(member, kept))
   inspector.send(Server.signatures.take_back(kept.id, :wood))
   for _ in 0..2 { object(inspector, kept, :wood, "{name} is wrong.") }
   lift_objection(inspector, kept, 0)

@@ -3,6 +3,7 @@ import json { Json }
 import time
 import unicode
 import server/backend_uploads { SavedFile }
+import ../share/registrations
 import ../share/trades { Trade }
 
 pub type UserName = Text
@@ -104,6 +105,25 @@ pub type Deed =
 
 // `version` is the advice's, once the deed was done.
 pub data Event { at: Moment, actor_id: Text, version: Int, deed: Deed }
+
+// ## Repairs
+
+pub type Registration = Text
+  where registrations.is_valid(it),
+    "Enter up to 12 letters from A to Z, digits, hyphens and spaces, such as D-1234."
+
+// `writing_id` is the entry of the advice's history that has the words which were followed. That
+// never changes, and a copy here could take forty times the room that a repair counts as.
+pub data Repair {
+  aircraft_key: Text,
+  advice_id: Text,
+  repairer_id: Text,
+  started_at: Moment,
+  version: Int,
+  writing_id: Text,
+  trades: Trades,
+  signatures: List<Signature>,
+}
 
 // ## Qualifications
 

@@ -2,11 +2,13 @@
 // stranger could make a screen too large to send, for good.
 import ./records { Deed, Problem }
 
-// For all of one member's questions, advice, edits and objections.
+// For all of one member's questions, advice, edits, objections and repairs.
 pub const bytes_per_member = 10_000_000
 
 // A short post counts as this much, so that there can't be millions of them.
 const least_bytes_per_post = 1_000
+
+pub const bytes_per_repair = 1_000
 
 pub const advice_per_question = 200
 

@@ -5,6 +5,7 @@ import server/verbs { Verbs }
 import ./account
 import ./account_mail
 import ./advice
+import ./aircraft
 import ./board
 import ./desk
 import ./history
@@ -14,6 +15,7 @@ import ./photos
 import ./qualifications
 import ./questions
 import ./register
+import ./repairs
 import ./reset
 import ./signatures
 import ./state { database }
@@ -30,6 +32,7 @@ pub fn config() -> http.Config {
 pub fn add(edit router: backend.Router) {
   account.add_routes(edit router)
   advice.add_routes(edit router)
+  aircraft.add_routes(edit router)
   board.add_routes(edit router)
   desk.add_routes(edit router)
   history.add_routes(edit router)
@@ -39,6 +42,7 @@ pub fn add(edit router: backend.Router) {
   qualifications.add_routes(edit router)
   questions.add_routes(edit router)
   register.add_routes(edit router)
+  repairs.add_routes(edit router)
   reset.add_routes(edit router)
   signatures.add_routes(edit router)
   thread.add_routes(edit router)

@@ -6,7 +6,9 @@ import server/members
 import server/saved_state
 import server/store
 import ../share/trades { Trade }
-import ./records { Advice, Event, Qualification, Question, RegisterEntry, UserName, name_key }
+import ./records {
+  Advice, Content, Event, Qualification, Question, RegisterEntry, Repair, UserName, name_key,
+}
 import ./roles { Role }
 import ./room
 import ./rules/advice_rules
@@ -15,6 +17,7 @@ import ./rules/name_rules
 import ./rules/objection_rules
 import ./rules/question_rules
 import ./rules/register_rules
+import ./rules/repair_rules
 import ./rules/room_rules
 import ./rules/signature_rules
 import ./workshop_time
@@ -34,6 +37,12 @@ pub type State {
   // By user id and trade name.
   pub qualifications: store.Table<(Text, Text), Qualification> = store.Table(),
   pub register_log: store.Table<Text, RegisterEntry> = store.Table(),  // by id, oldest first
+
+  // Each registration as it's shown, by its key.
+  pub aircraft: store.Table<Text, Text> = store.Table(),
+
+  // By id, oldest first.
+  pub repairs: store.Table<Text, Repair, store.InMemory, RepairIndexes> = store.Table(),
 }
 
 pub State is store.Tables
@@ -70,6 +79,22 @@ pub HistoryIndexes is store.Indexes<(Text, Text), Event> {
   }
 }
 
+pub data RepairIndexes {
+  advice: store.Index<Text>,
+  aircraft: store.Index<Text>,
+  repairer: store.Index<Text>,
+  under_way: store.Index<(Text, Text)>,
+}
+
+pub RepairIndexes is store.Indexes<Text, Repair> {
+  fn add_keys(edit self, _id: Text, repair: Repair) {
+    @advice.add(repair.advice_id)
+    @aircraft.add(repair.aircraft_key)
+    @repairer.add_amount(repair.repairer_id, room.bytes_per_repair)
+    @under_way.add((repair.aircraft_key, repair.advice_id))
+  }
+}
+
 // Whether any account but this person's has the name.
 pub fn State.is_name_taken(self, name: Str, person_id: Str) -> Bool {
   // The rules and the code both call this, so only this claim would notice a mistake in it.
@@ -81,7 +106,9 @@ pub fn State.is_name_taken(self, name: Str, person_id: Str) -> Bool {
 }
 
 pub fn State.room_taken_by(self, person_id: Str) -> Int {
-  Int(@questions.sum_by(it => it.asker, person_id)) + @history.sum_by(it => it.writer, person_id)
+  Int(@questions.sum_by(it => it.asker, person_id))
+    + @history.sum_by(it => it.writer, person_id)
+    + @repairs.sum_by(it => it.repairer, person_id)
 }
 
 pub fn State.advice_count(self, question_id: Str) -> Int {
@@ -115,6 +142,16 @@ pub fn State.has_advice(self, question_id: Str) -> Bool {
   claim result == any id: Text { @advice.row(id)?.question_id == question_id }
 
   @advice_count(question_id) > 0
+}
+
+// What the advice said as of one entry in its history, if that entry gave it or edited it.
+pub fn State.words_at(self, advice_id: Str, entry_id: Str) -> Content? {
+  event = try @history.get((advice_id, entry_id))
+  if event.deed is :gave(content) | :edited(content, _) { content } else { none }
+}
+
+pub fn State.count_under_way(self, aircraft_key: Str, advice_id: Str) -> Int {
+  @repairs.count_by(it => it.under_way, (aircraft_key, advice_id))
 }
 
 pub fn State.is_qualified(self, person_id: Str, trade: Trade, today: time.Date) -> Bool {
@@ -155,7 +192,17 @@ pub State is saved_state.Stored {
   // that's being added, and `now` is none for one that's being removed.
   fn rules(before: State, after: State, edit tx: saved_state.Tx) {
     // A new table won't compile until it's listed here, as a reminder to give it rules.
-    State { names, questions: _, advice: _, history, qualifications, register_log } = after
+    State {
+      names,
+      questions: _,
+      advice: _,
+      history,
+      qualifications,
+      register_log,
+      aircraft: _,
+      repairs: _,
+    } = after
+
     (user_id, is_leader) = (copy tx.user_id, tx.role >= Role.leader.rank())
     today = workshop_time.day_of(tx.now)
 
@@ -326,5 +373,35 @@ pub State is saved_state.Stored {
       history_rules.is_true(before, after, user_id, tx.now),
     )
     proved require kept_history_true
+
+    kept_starts = tx.keeps_rule(
+      "a repair starts only on advice that's checked at that moment",
+      repair_rules.start_on_checked_advice(before, after, today),
+    )
+    proved require kept_starts
+
+    kept_starts_true = tx.keeps_rule(
+      "a repair begins with its repairer, its time, and the advice's words and signatures",
+      repair_rules.begin_true(before, after, user_id, tx.now, today),
+    )
+    proved require kept_starts_true
+
+    kept_records = tx.keeps_rule(
+      "nothing in a repair's record is altered or erased",
+      repair_rules.only_grow(before, after),
+    )
+    proved require kept_records
+
+    kept_repairs_apart = tx.keeps_rule(
+      "an aircraft has one repair under way on the same advice",
+      repair_rules.one_under_way(before, after),
+    )
+    proved require kept_repairs_apart
+
+    kept_advice = tx.keeps_rule(
+      "repairs change nothing about advice",
+      repair_rules.leave_advice_alone(before, after),
+    )
+    proved require kept_advice
   }
 }

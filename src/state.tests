@@ -528,3 +528,114 @@ test "a question has up to 200 pieces of advice, and up to 20 from one author" {
   before.advice.insert("last", advice_by("di"))
   expect broken_by("cy", before: before, db => give_on_rib(edit db, "cy")) == rule
 }
+
+// ## Repairs
+
+// In this sample, Bo's advice is checked. Cy and Fay have signed it, and so has Ed, who no longer
+// counts. Ann has started a repair on D-1.
+fn sample_with_repair() -> State {
+  var sample = sample_after(advice => {
+    advice.objections.clear()
+    advice.signatures += [signed("ed", :fabric), signed("fay", :fabric)]
+  })
+
+  sample.history.put(("scarf", "1"), event_by("bo", :gave(advice_by("bo").content)))
+  for key in ["D1", "D2"] { sample.aircraft.insert(key, key) }
+  sample.repairs.insert("anns", Repair { ..repair_by("ann"), aircraft_key: "D1" })
+  sample
+}
+
+fn repair_by(repairer_id: Str) -> Repair {
+  Repair {
+    aircraft_key: "D2",
+    advice_id: "scarf",
+    repairer_id,
+    started_at: now,
+    version: 1,
+    writing_id: "1",
+    trades: [:wood, :fabric],
+    signatures: [signed("cy", :wood), signed("fay", :fabric)],
+  }
+}
+
+fn starting(repair: Repair, before: State = sample_with_repair()) -> Text? {
+  broken_by("di", before: before, db => db.repairs.insert("new", repair))
+}
+
+// The same, for a change to Ann's repair.
+fn amending(
+  user_id: Str,
+  role: Role = :member,
+  before: State = sample_with_repair(),
+  change: fn(edit Repair),
+) -> Text? {
+  broken_by(user_id, role, before, db => _ = db.repairs.update("anns", it => change(edit it)))
+}
+
+test "a repair starts only on advice that's checked at that moment" {
+  rule = "a repair starts only on advice that's checked at that moment"
+  expect starting(repair_by("di")) is none
+  expect starting(Repair { ..repair_by("di"), advice_id: "missing" }) == rule
+
+  var before = sample_with_repair()
+  match each(0..3) {
+    0 => before.qualifications.remove(("fay", "fabric"))
+    1 => _ = before.advice.update("scarf", advice => advice.objections.push(objection_by("di")))
+    else => _ = before.advice.update("scarf", advice => advice.withdrawn_by = "bo")
+  }
+
+  expect starting(repair_by("di"), before) == rule
+}
+
+test "a repair begins with its repairer, its time, and the advice's words and signatures" {
+  fair = repair_by("di")
+  var before = sample_with_repair()
+  before.history.insert(("scarf", "0"), event_by("bo", :gave(glue_it)))
+  untrue = each(
+    repair_by("cy"),
+    Repair { ..fair, started_at: now - 1s },
+    Repair { ..fair, aircraft_key: "D3" },
+    Repair { ..fair, version: 2 },
+    Repair { ..fair, writing_id: "0" },
+    Repair { ..fair, trades: [:wood] },
+    Repair { ..fair, signatures: [signed("cy", :wood)] },
+    Repair { ..fair, signatures: fair.signatures + [signed("ed", :fabric)] },
+  )
+  expect starting(untrue, before)
+    == "a repair begins with its repairer, its time, and the advice's words and signatures"
+}
+
+test "nothing in a repair's record is altered or erased" {
+  (rule, before) = ("nothing in a repair's record is altered or erased", sample_with_repair())
+  expect broken_by("ann", :leader, before, db => db.repairs.remove("anns")) == rule
+  expect broken_by("ann", :leader, before, db => db.aircraft.remove("D1")) == rule
+  expect broken_by("ann", :leader, before, db => db.aircraft.put("D1", "D-1")) == rule
+  expect amending("ann", :leader, repair => repair.signatures.clear()) == rule
+  expect amending("ann", :leader, repair => repair.aircraft_key = "D2") == rule
+}
+
+test "an aircraft has one repair under way on the same advice" {
+  expect starting(Repair { ..repair_by("di"), aircraft_key: "D1" })
+    == "an aircraft has one repair under way on the same advice"
+}
+
+test "repairs change nothing about advice" {
+  expect "repairs change nothing about advice"
+    == broken_by("bo", before: sample_with_repair(), db => {
+      db.repairs.insert("new", repair_by("bo"))
+      _ = db.advice.update("scarf", advice => advice.withdrawn_by = "bo")
+      db.history.insert(("scarf", "2"), event_by("bo"))
+    })
+}
+
+test "a repair needs room, and takes a thousand bytes" {
+  var before = sample_with_repair()
+  for number in 1..10_000 {
+    before.repairs.insert("{number}", Repair { ..repair_by("di"), aircraft_key: "{number}" })
+  }
+
+  expect starting(repair_by("di"), before) is none
+  before.repairs.insert("last", Repair { ..repair_by("di"), aircraft_key: "last" })
+  expect starting(repair_by("di"), before)
+    == "a member whose room is used up writes nothing but objections"
+}

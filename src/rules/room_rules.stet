@@ -12,7 +12,10 @@ pub fn writes_only_with_room(before: State, after: State, user_id: Str) -> Bool 
     event.deed is :objected(_, _, _) or room.taken_by_deed(event.deed) is none
   })
 
-  before.room_taken_by(user_id) < room.bytes_per_member or (asks_nothing and only_objects)
+  starts_nothing = after.repairs.all_changes(before.repairs, (_, was, _) => was is not none)
+
+  before.room_taken_by(user_id) < room.bytes_per_member
+    or (asks_nothing and only_objects and starts_nothing)
 }
 
 pub fn fits_its_question(before: State, after: State) -> Bool {

@@ -1,0 +1,74 @@
+// Each aircraft's record of repairs, which every member may read.
+import calls
+import fields
+import time
+import server/backend { Now, User }
+import ../share/registrations
+import ../share/trades { Trade }
+import ./access { Actor }
+import ./account { name_of }
+import ./records { Content, Repair }
+import ./state { State }
+
+pub data Summary { key key: Text, registration: Text, repair_count: Int }
+
+pub Summary is fields.Fields
+
+// Gives every aircraft, by registration.
+export query list(_user: User, db: State) -> List<Summary> {
+  db.aircraft.all().map(row => Summary {
+    key: row.key(),
+    registration: row.value(),
+    repair_count: db.repairs.count_by(it => it.aircraft, row.key()),
+  })
+}
+
+// The repairs are newest first.
+pub data Logbook { registration: Text, repairs: List<Record>, as_of: time.Date }
+
+// One repair in full. `content` and `signatures` are those that it kept.
+pub data Record {
+  key id: Text,
+  repairer: Text,
+  started_at: Moment,
+  question_id: Text,
+  title: Text,
+  advice_id: Text,
+  author: Text,
+  version: Int,
+  content: Content,
+  signatures: List<KeptSignature>,
+}
+
+pub data KeptSignature { trade: Trade, signer: Text, signed_at: Moment }
+
+export query get(user: User, now: Now, db: State, registration: Text) -> Logbook {
+  (viewer, key) = (access.viewer(user, now), registrations.key_of(registration))
+  shown = db.aircraft.get(key) else fail calls.not_found("No repair is recorded on that aircraft.")
+  var repairs = List<Record>()
+  for row in db.repairs.all_with_key(it => it.aircraft, key).reversed() {
+    repairs.push(record(db, viewer, row.key(), row.value()))
+  }
+
+  Logbook { registration: shown, repairs, as_of: viewer.today }
+}
+
+fn record(db: State, viewer: Actor, id: Str, saved: Repair) -> Record {
+  followed = access.advice(db, viewer, saved.advice_id, :read)
+  Record {
+    id,
+    repairer: name_of(db, saved.repairer_id),
+    started_at: saved.started_at,
+    question_id: followed.question_id,
+    title: access.question(db, viewer, followed.question_id, :read).problem.title,
+    advice_id: saved.advice_id,
+    author: name_of(db, followed.author_id),
+    version: saved.version,
+    content: db.words_at(saved.advice_id, saved.writing_id) else panic("the history only grows"),
+    signatures: saved.signatures.map(it => KeptSignature {
+      trade: it.trade,
+      signer: name_of(db, it.signer_id),
+      signed_at: it.signed_at,
+    }),
+  }
+}

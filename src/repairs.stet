@@ -1,0 +1,70 @@
+// Starting a repair on checked advice.
+import calls { Seen }
+import server/backend { Tx }
+import ../share/registrations
+import ./access
+import ./advice { Version }
+import ./history
+import ./records { Registration, Repair }
+import ./room
+import ./standing
+import ./state { State }
+import ./workshop_time
+
+// `seen` is the version that they had read when they began. Returns the repair's id.
+export mutation start(
+  edit db: State,
+  edit tx: Tx,
+  seen: Seen<Version>,
+  registration: Registration,
+) -> Text {
+  spec today = workshop_time.day_of(old tx.now)
+  claim succeeds
+    == ((old db).advice.row(seen.value.advice_id) is some(was)
+      and was.version == seen.value.number
+      and standing.of(old db, was, today) is :checked
+      and (old db).room_taken_by(tx.user_id) < room.bytes_per_member
+      and (old db).count_under_way(registrations.key_of(registration), seen.value.advice_id) == 0)
+  claim if succeeds {
+    db.repairs.row(result) is some(started)
+      and started.aircraft_key == registrations.key_of(registration)
+      and started.advice_id == seen.value.advice_id
+      and started.version == seen.value.number
+  }
+
+  (who, advice_id) = (access.actor(tx), seen.value.advice_id)
+  saved = access.advice(db, who, advice_id, :read)
+  advice.check_version(seen, saved)
+  access.refuse_if(access.starting_refusal(db, who, saved))
+  access.check_room(db, who)
+  aircraft_key = registrations.key_of(registration)
+  if db.count_under_way(aircraft_key, advice_id) > 0 {
+    fail calls.invalid(
+      "That aircraft already has a repair under way on this advice.",
+      field: "registration",
+    )
+  }
+
+  writing_id = history.last_writing(db, advice_id)
+  if db.words_at(advice_id, writing_id) != saved.content {
+    panic("the history's last writing has the advice's present words")
+  }
+
+  if not db.aircraft.has(aircraft_key) {
+    db.aircraft.insert(aircraft_key, registration.upper_ascii())
+  }
+
+  id = tx.new_id()
+  db.repairs.insert(id, Repair {
+    aircraft_key,
+    advice_id,
+    repairer_id: tx.user_id,
+    started_at: tx.now,
+    version: saved.version,
+    writing_id,
+    trades: saved.content.trades,
+    signatures: saved.signatures.filter(it => standing.counts(db, saved, it, who.today)),
+  })
+
+  id
+}

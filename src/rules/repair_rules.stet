@@ -1,0 +1,44 @@
+// How repairs and aircraft may change.
+import time
+import ../standing
+import ../state { State }
+
+pub fn start_on_checked_advice(before: State, after: State, today: time.Date) -> Bool {
+  after.repairs.all_changes(before.repairs, (_, was, now) => {
+    (none, some(started)) = (was, now) else return true
+    followed = before.advice.get(started.advice_id) else return false
+    standing.of(before, followed, today) is :checked
+  })
+}
+
+pub fn begin_true(before: State, after: State, user_id: Str, at: Moment, today: time.Date) -> Bool {
+  after.repairs.all_changes(before.repairs, (_, was, now) => {
+    (none, some(started)) = (was, now) else return true
+    followed = before.advice.get(started.advice_id) else return false
+    started.repairer_id == user_id
+      and started.started_at == at
+      and after.aircraft.has(started.aircraft_key)
+      and started.version == followed.version
+      and before.words_at(started.advice_id, started.writing_id) == followed.content
+      and started.trades == followed.content.trades
+      and started.signatures
+        == followed.signatures.filter(it => standing.counts(before, followed, it, today))
+  })
+}
+
+pub fn only_grow(before: State, after: State) -> Bool {
+  after.aircraft.all_old_rows(before.aircraft, _ => false)
+    and after.repairs.all_old_rows(before.repairs, _ => false)
+}
+
+pub fn one_under_way(before: State, after: State) -> Bool {
+  after.repairs.all_changes(before.repairs, (_, was, now) => {
+    (none, some(started)) = (was, now) else return true
+    after.count_under_way(started.aircraft_key, started.advice_id) <= 1
+  })
+}
+
+pub fn leave_advice_alone(before: State, after: State) -> Bool {
+  after.repairs.all_changes(before.repairs, (_, _, _) => false)
+    or after.advice.all_changes(before.advice, (_, _, _) => false)
+}
