@@ -5,7 +5,7 @@ import calls
 import time
 import server/backend { Tx, User }
 import ../share/trades { Trade }
-import ./records { Advice, Objection, Question }
+import ./records { Advice, Objection, Question, Repair }
 import ./roles
 import ./room
 import ./standing
@@ -181,7 +181,20 @@ table closing_table(action: ClosingAction, is_objector: Bool, is_leader: Bool) -
 
 // ## Repairs
 
+pub fn repair(db: State, id: Str) -> Repair {
+  db.repairs.get(id) else fail calls.not_found("That repair isn't on record.")
+}
+
 pub fn starting_refusal(db: State, who: Actor, saved: Advice) -> Str? {
   if standing.of(db, saved, who.today) is :checked { return none }
   "This advice isn't checked, so no repair can start on it."
+}
+
+pub fn ending_refusal(who: Actor, saved: Repair) -> Str? {
+  if saved.repairer_id != who.id and not who.is_leader {
+    return "Only its repairer or a leader can end a repair."
+  }
+
+  if saved.ending is not none { return "That repair has already ended." }
+  none
 }

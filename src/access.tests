@@ -11,7 +11,7 @@ import ./photos { add_photo }
 import ./qualifications { checker, qualify }
 import ./questions { asked }
 import ./records { Qualification }
-import ./repairs { record_of, started }
+import ./repairs { finish, record_of, started }
 import ./reset
 import ./signatures { sign_for }
 import ./thread
@@ -148,7 +148,9 @@ fn take_part(member: TestClient, inspector: TestClient, name: Str) -> Posted {
   kept = advised(member, question_id, [:wood], "{name} would glue it.")
   reword(member, card_of(member, kept), "{name} would scarf it.")
   sign_for(inspector, kept, :wood)
-  _ = record_of(member, started(member, kept))
+  repair = started(member, kept)
+  finish(member, repair, "{name} is done.")
+  _ = record_of(member, repair)
   inspector.send(Server.signatures.take_back(kept.id, :wood))
   for _ in 0..2 { object(inspector, kept, :wood, "{name} is wrong.") }
   lift_objection(inspector, kept, 0)

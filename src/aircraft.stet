@@ -7,7 +7,7 @@ import ../share/registrations
 import ../share/trades { Trade }
 import ./access { Actor }
 import ./account { name_of }
-import ./records { Content, Repair }
+import ./records { Content, Outcome, Repair }
 import ./state { State }
 
 pub data Summary { key key: Text, registration: Text, repair_count: Int }
@@ -38,7 +38,11 @@ pub data Record {
   version: Int,
   content: Content,
   signatures: List<KeptSignature>,
+  ending: ShownEnding?,
+  may_end: Bool,
 }
+
+pub data ShownEnding { outcome: Outcome, ender: Text, at: Moment, note: Text }
 
 pub data KeptSignature { trade: Trade, signer: Text, signed_at: Moment }
 
@@ -70,5 +74,12 @@ fn record(db: State, viewer: Actor, id: Str, saved: Repair) -> Record {
       signer: name_of(db, it.signer_id),
       signed_at: it.signed_at,
     }),
+    ending: saved.ending.map(it => ShownEnding {
+      outcome: it.outcome,
+      ender: name_of(db, it.ender_id),
+      at: it.at,
+      note: it.note,
+    }),
+    may_end: access.ending_refusal(viewer, saved) is none,
   }
 }

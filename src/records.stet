@@ -123,7 +123,15 @@ pub data Repair {
   writing_id: Text,
   trades: Trades,
   signatures: List<Signature>,
+  ending: Ending? = none,
 }
+
+pub type Note = Text
+  where not it.is_blank() and it.char_count() <= 2_000, "Write a note, in up to 2,000 characters."
+
+pub type Outcome = finished | abandoned
+
+pub data Ending { outcome: Outcome, ender_id: Text, at: Moment, note: Note }
 
 // ## Qualifications
 

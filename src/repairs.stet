@@ -1,11 +1,12 @@
-// Starting a repair on checked advice.
+// Starting a repair on checked advice, and ending it.
 import calls { Seen }
 import server/backend { Tx }
 import ../share/registrations
 import ./access
 import ./advice { Version }
 import ./history
-import ./records { Registration, Repair }
+import ./records { Ending, Note, Outcome, Registration, Repair }
+import ./roles { Role }
 import ./room
 import ./standing
 import ./state { State }
@@ -67,4 +68,19 @@ export mutation start(
   })
 
   id
+}
+
+export mutation end(edit db: State, edit tx: Tx, id: Text, outcome: Outcome, note: Note) {
+  claim succeeds
+    == ((old db).repairs.row(id) is some(was)
+      and was.ending is none
+      and (was.repairer_id == tx.user_id or tx.role >= Role.leader.rank()))
+  claim if succeeds {
+    db.repairs.row(id)?.ending is some(ending) and ending.outcome == outcome and ending.note == note
+  }
+
+  saved = access.repair(db, id)
+  access.refuse_if(access.ending_refusal(access.actor(tx), saved))
+  ending = Ending { outcome, ender_id: tx.user_id, at: tx.now, note }
+  db.repairs.put(id, Repair { ..saved, ending })
 }

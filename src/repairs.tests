@@ -56,6 +56,14 @@ pub fn started(
   start_seen(member, card_of(member, posted), registration)
 }
 
+pub fn finish(member: TestClient, repair: Started, note: Note = "Done.") {
+  member.send(Server.repairs.end(repair.id, :finished, note))
+}
+
+pub fn abandon(member: TestClient, repair: Started) {
+  member.send(Server.repairs.end(repair.id, :abandoned, "Given up."))
+}
+
 // The repair as its aircraft's page would show it now.
 pub fn record_of(member: TestClient, repair: Started) -> Record {
   listed = member.send(Server.aircraft.get(repair.registration)).repairs
@@ -154,4 +162,33 @@ test "of two people who start on one aircraft at once, just one does" {
     expect logbook.repairs.map(it => (it.repairer, logbook.registration)) is [("ann", "D-1234")]
       | [("ed", "D 1234")]
   })
+}
+
+// ## Ending
+
+test "its repairer or a leader ends a repair once, and another can then start" {
+  play(() => {
+    Club { ann, bo, ed, lea, scarf, .. } = checked_club()
+    anns = started(ann, scarf, "d-1234")
+    finish(ann, anns)
+    expect abandon(ann, anns) fails e and e.message == "That repair has already ended."
+    eds = started(ed, scarf, "d1234")
+    expect [copy ann, copy bo, copy ed, copy lea].map(it => record_of(it, eds).may_end)
+      == [false, false, true, true]
+    expect finish(bo, eds) fails e
+      and e.message == "Only its repairer or a leader can end a repair."
+    abandon(lea, eds)
+
+    logbook = bo.send(Server.aircraft.get("D1234"))
+    expect logbook.registration == "D-1234"
+      and logbook.repairs.map(it => it.id) == [eds.id, anns.id]
+    expect logbook.repairs.filter_map(it => it.ending).map(it => (it.outcome, it.ender, it.note))
+      == [(:abandoned, "Workshop leader", "Given up."), (:finished, "ann", "Done.")]
+  })
+}
+
+test "a note has the limits of a reason" {
+  for text in ["", " \n", "x", "🛩".repeat(2_000), "x".repeat(2_001)] {
+    expect (Note.of(text) is none) == (records.Reason.of(text) is none)
+  }
 }

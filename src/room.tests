@@ -6,6 +6,7 @@ import ./main { play }
 import ./objections { object }
 import ./qualifications { checker }
 import ./questions { asked, problem_titled }
+import ./repairs { Club, checked_club, finish, started }
 import ./signatures { sign_for }
 
 with scenarios
@@ -21,9 +22,9 @@ test "a post takes the bytes of all its words, and at least a thousand" {
 }
 
 // Edits their own advice until they have no room left.
-fn use_up_room(author: TestClient, posted: Posted) {
-  // Each of these takes just under 40,000 bytes, so the 251st crosses the limit.
-  for number in 100..=350 {
+fn use_up_room(author: TestClient, posted: Posted, edits: Int = 251) {
+  // Each of these takes 39,991 bytes, so 250 leave room for two short posts, but not for three.
+  for number in 100..100 + edits {
     reword(author, card_of(author, posted), "🛩".repeat(9_997) + "{number}")
   }
 }
@@ -70,6 +71,17 @@ test "a checker whose room is used up can still object to advice that they've si
     expect asked(ed) fails e and e.message == is_full
     expect advised(ed, bos.question_id, [:wood]) fails e and e.message == is_full
     expect reword(ed, card_of(ed, eds), "Glue it.") fails e and e.message == is_full
+  })
+}
+
+test "someone whose room is used up can finish a repair, but can't start another" {
+  set_time_limit(5m)
+  play(() => {
+    Club { ann, scarf, .. } = checked_club()
+    repair = started(ann, scarf)
+    use_up_room(ann, advised(ann, scarf.question_id, [:wood]), edits: 250)
+    finish(ann, repair)
+    expect started(ann, scarf) fails e and e.message == "You've used up your room on the board."
   })
 }
 

@@ -91,7 +91,7 @@ pub RepairIndexes is store.Indexes<Text, Repair> {
     @advice.add(repair.advice_id)
     @aircraft.add(repair.aircraft_key)
     @repairer.add_amount(repair.repairer_id, room.bytes_per_repair)
-    @under_way.add((repair.aircraft_key, repair.advice_id))
+    if repair.ending is none { @under_way.add((repair.aircraft_key, repair.advice_id)) }
   }
 }
 
@@ -391,6 +391,12 @@ pub State is saved_state.Stored {
       repair_rules.only_grow(before, after),
     )
     proved require kept_records
+
+    kept_endings = tx.keeps_rule(
+      "only its repairer or a leader ends a repair, in their own name",
+      repair_rules.ended_by_repairer(before, after, user_id, is_leader, tx.now),
+    )
+    proved require kept_endings
 
     kept_repairs_apart = tx.keeps_rule(
       "an aircraft has one repair under way on the same advice",

@@ -3,7 +3,7 @@
 // one rule could stand in for another unnoticed.
 import server/backend_uploads { SavedFile }
 import ./questions { problem_titled }
-import ./records { Closing, Content, Deed, Objection, Photo, Signature }
+import ./records { Closing, Content, Deed, Ending, Objection, Photo, Signature }
 
 const now = Moment.epoch()
 
@@ -558,6 +558,10 @@ fn repair_by(repairer_id: Str) -> Repair {
   }
 }
 
+fn ending_by(ender_id: Str) -> Ending {
+  Ending { outcome: :finished, ender_id, at: now, note: "Done." }
+}
+
 fn starting(repair: Repair, before: State = sample_with_repair()) -> Text? {
   broken_by("di", before: before, db => db.repairs.insert("new", repair))
 }
@@ -596,6 +600,7 @@ test "a repair begins with its repairer, its time, and the advice's words and si
     Repair { ..fair, started_at: now - 1s },
     Repair { ..fair, aircraft_key: "D3" },
     Repair { ..fair, version: 2 },
+    Repair { ..fair, ending: ending_by("di") },
     Repair { ..fair, writing_id: "0" },
     Repair { ..fair, trades: [:wood] },
     Repair { ..fair, signatures: [signed("cy", :wood)] },
@@ -612,6 +617,20 @@ test "nothing in a repair's record is altered or erased" {
   expect broken_by("ann", :leader, before, db => db.aircraft.put("D1", "D-1")) == rule
   expect amending("ann", :leader, repair => repair.signatures.clear()) == rule
   expect amending("ann", :leader, repair => repair.aircraft_key = "D2") == rule
+
+  var ended = sample_with_repair()
+  _ = ended.repairs.update("anns", repair => repair.ending = ending_by("ann"))
+  other = each(none, some(Ending { ..ending_by("ann"), outcome: :abandoned }))
+  expect amending("ann", :leader, ended, repair => repair.ending = other) == rule
+}
+
+test "only its repairer or a leader ends a repair, in their own name" {
+  rule = "only its repairer or a leader ends a repair, in their own name"
+  expect amending("ann", repair => repair.ending = ending_by("ann")) is none
+  expect amending("lea", :leader, repair => repair.ending = ending_by("lea")) is none
+  expect amending("bo", repair => repair.ending = ending_by("bo")) == rule
+  expect amending("lea", :leader, repair => repair.ending = ending_by("ann")) == rule
+  expect amending("ann", it => it.ending = Ending { ..ending_by("ann"), at: now - 1s }) == rule
 }
 
 test "an aircraft has one repair under way on the same advice" {

@@ -1,5 +1,6 @@
 // How repairs and aircraft may change.
 import time
+import ../records { Repair }
 import ../standing
 import ../state { State }
 
@@ -17,6 +18,7 @@ pub fn begin_true(before: State, after: State, user_id: Str, at: Moment, today: 
     followed = before.advice.get(started.advice_id) else return false
     started.repairer_id == user_id
       and started.started_at == at
+      and started.ending is none
       and after.aircraft.has(started.aircraft_key)
       and started.version == followed.version
       and before.words_at(started.advice_id, started.writing_id) == followed.content
@@ -28,7 +30,26 @@ pub fn begin_true(before: State, after: State, user_id: Str, at: Moment, today: 
 
 pub fn only_grow(before: State, after: State) -> Bool {
   after.aircraft.all_old_rows(before.aircraft, _ => false)
-    and after.repairs.all_old_rows(before.repairs, _ => false)
+    and after.repairs.all_changes(before.repairs, (_, was, now) => {
+      earlier = was else return true
+      later = now else return false
+      later == Repair { ..earlier, ending: later.ending }
+        and (earlier.ending is none or later.ending == earlier.ending)
+    })
+}
+
+pub fn ended_by_repairer(
+  before: State,
+  after: State,
+  user_id: Str,
+  is_leader: Bool,
+  at: Moment,
+) -> Bool {
+  after.repairs.all_changes(before.repairs, (_, was, now) => {
+    (some(earlier), some(later)) = (was, now) else return true
+    (none, some(ending)) = (earlier.ending, later.ending) else return true
+    (earlier.repairer_id == user_id or is_leader) and ending.ender_id == user_id and ending.at == at
+  })
 }
 
 pub fn one_under_way(before: State, after: State) -> Bool {
