@@ -5,7 +5,7 @@ import calls
 import time
 import server/backend { Tx, User }
 import ../share/trades { Trade }
-import ./records { Advice, Objection, Question, Repair }
+import ./records { Advice, Objection, Outcome, Question, Repair }
 import ./roles
 import ./room
 import ./standing
@@ -190,11 +190,16 @@ pub fn starting_refusal(db: State, who: Actor, saved: Advice) -> Str? {
   "This advice isn't checked, so no repair can start on it."
 }
 
-pub fn ending_refusal(who: Actor, saved: Repair) -> Str? {
+// `remaining` are the trades that have to be cleared, from doubt.stet.
+pub fn ending_refusal(who: Actor, saved: Repair, remaining: [Trade], outcome: Outcome) -> Str? {
   if saved.repairer_id != who.id and not who.is_leader {
     return "Only its repairer or a leader can end a repair."
   }
 
   if saved.ending is not none { return "That repair has already ended." }
+  if outcome is :finished and not remaining.is_empty() {
+    return "This repair is in doubt, so it can't be finished until it's cleared."
+  }
+
   none
 }

@@ -7,26 +7,39 @@ import ../share/registrations
 import ../share/trades { Trade }
 import ./access { Actor }
 import ./account { name_of }
-import ./records { Content, Outcome, Repair }
+import ./doubt { Story }
+import ./records { Content, Deed, Outcome, Repair }
 import ./state { State }
 
-pub data Summary { key key: Text, registration: Text, repair_count: Int }
+pub data Summary { key key: Text, registration: Text, repair_count: Int, doubt_count: Int }
 
 pub Summary is fields.Fields
 
-// Gives every aircraft, by registration.
+// Gives every aircraft, with those that have a repair in doubt first, and then by registration.
 export query list(_user: User, db: State) -> List<Summary> {
-  db.aircraft.all().map(row => Summary {
+  var doubt_counts = Map<Text, Int>()
+  for row in db.advice.all() {
+    for case in doubt.cases_on(db, row.key()) {
+      doubt_counts.get_or_insert(access.repair(db, case.id).aircraft_key, 0) += 1
+    }
+  }
+
+  var fleet = db.aircraft.all().map(row => Summary {
     key: row.key(),
     registration: row.value(),
     repair_count: db.repairs.count_by(it => it.aircraft, row.key()),
+    doubt_count: doubt_counts.get(row.key()) else 0,
   })
+
+  fleet.sort_by(it => it.doubt_count == 0)
+  fleet
 }
 
 // The repairs are newest first.
 pub data Logbook { registration: Text, repairs: List<Record>, as_of: time.Date }
 
-// One repair in full. `content` and `signatures` are those that it kept.
+// One repair in full. `content` and `signatures` are those that it kept, and its
+// `entries` are oldest first. It's in doubt while any trade remains.
 pub data Record {
   key id: Text,
   repairer: Text,
@@ -39,8 +52,16 @@ pub data Record {
   content: Content,
   signatures: List<KeptSignature>,
   ending: ShownEnding?,
-  may_end: Bool,
+  entries: List<Entry>,
+  remaining: List<Remaining>,
+  may_end_as: List<Outcome>,
 }
+
+pub data Entry { actor: Text, at: Moment, happening: Happening }
+
+pub type Happening = objected(trade: Trade, reason: Text) | edited | withdrew | took_back(Trade)
+
+pub data Remaining { key trade: Trade }
 
 pub data ShownEnding { outcome: Outcome, ender: Text, at: Moment, note: Text }
 
@@ -59,6 +80,8 @@ export query get(user: User, now: Now, db: State, registration: Text) -> Logbook
 
 fn record(db: State, viewer: Actor, id: Str, saved: Repair) -> Record {
   followed = access.advice(db, viewer, saved.advice_id, :read)
+  story = doubt.story_of(db, saved.advice_id)
+  remaining = story.remaining(saved)
   Record {
     id,
     repairer: name_of(db, saved.repairer_id),
@@ -80,6 +103,34 @@ fn record(db: State, viewer: Actor, id: Str, saved: Repair) -> Record {
       at: it.at,
       note: it.note,
     }),
-    may_end: access.ending_refusal(viewer, saved) is none,
+    entries: entries(db, story, saved),
+    remaining: remaining.map(trade => Remaining { trade }),
+    may_end_as: Outcome.all.filter(
+      it => access.ending_refusal(viewer, saved, remaining, it) is none
+    ),
+  }
+}
+
+fn entries(db: State, story: Story, saved: Repair) -> List<Entry> {
+  var found = List<Entry>()
+  for number, row in db.history.all().under(saved.advice_id) {
+    if not story.is_alarm(saved, number) { continue }
+    found.push(row.read(event => Entry {
+      actor: name_of(db, event.actor_id),
+      at: event.at,
+      happening: as_alarm(event.deed),
+    }))
+  }
+
+  found
+}
+
+fn as_alarm(deed: Deed) -> Happening {
+  match deed {
+    :objected(trade, reason, _) => :objected(trade, reason)
+    :edited(_, _) => :edited
+    :withdrew => :withdrew
+    :took_back(trade) => :took_back(trade)
+    :gave(_) | :signed(_) | :lifted(_) | :set_aside(_, _) => panic("that deed raises no alarm")
   }
 }

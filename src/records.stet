@@ -114,11 +114,13 @@ pub type Registration = Text
 
 // `writing_id` is the entry of the advice's history that has the words which were followed. That
 // never changes, and a copy here could take forty times the room that a repair counts as.
+// `history_size`, here and below, is how many entries that history had at the time.
 pub data Repair {
   aircraft_key: Text,
   advice_id: Text,
   repairer_id: Text,
   started_at: Moment,
+  history_size: Size,
   version: Int,
   writing_id: Text,
   trades: Trades,
@@ -131,7 +133,7 @@ pub type Note = Text
 
 pub type Outcome = finished | abandoned
 
-pub data Ending { outcome: Outcome, ender_id: Text, at: Moment, note: Note }
+pub data Ending { outcome: Outcome, ender_id: Text, at: Moment, history_size: Size, note: Note }
 
 // ## Qualifications
 

@@ -4,6 +4,8 @@ import server/backend { Tx }
 import ../share/registrations
 import ./access
 import ./advice { Version }
+import ./doubt
+import ./doubt_claims
 import ./history
 import ./records { Ending, Note, Outcome, Registration, Repair }
 import ./roles { Role }
@@ -61,6 +63,7 @@ export mutation start(
     advice_id,
     repairer_id: tx.user_id,
     started_at: tx.now,
+    history_size: db.history_size(advice_id),
     version: saved.version,
     writing_id,
     trades: saved.content.trades,
@@ -74,13 +77,16 @@ export mutation end(edit db: State, edit tx: Tx, id: Text, outcome: Outcome, not
   claim succeeds
     == ((old db).repairs.row(id) is some(was)
       and was.ending is none
-      and (was.repairer_id == tx.user_id or tx.role >= Role.leader.rank()))
+      and (was.repairer_id == tx.user_id or tx.role >= Role.leader.rank())
+      and (outcome is :abandoned or not doubt_claims.is_in_doubt(old db, was)))
   claim if succeeds {
     db.repairs.row(id)?.ending is some(ending) and ending.outcome == outcome and ending.note == note
   }
 
   saved = access.repair(db, id)
-  access.refuse_if(access.ending_refusal(access.actor(tx), saved))
-  ending = Ending { outcome, ender_id: tx.user_id, at: tx.now, note }
+  remaining = doubt.story_of(db, saved.advice_id).remaining(saved)
+  access.refuse_if(access.ending_refusal(access.actor(tx), saved, remaining, outcome))
+  history_size = db.history_size(saved.advice_id)
+  ending = Ending { outcome, ender_id: tx.user_id, at: tx.now, history_size, note }
   db.repairs.put(id, Repair { ..saved, ending })
 }

@@ -173,8 +173,8 @@ test "its repairer or a leader ends a repair once, and another can then start" {
     finish(ann, anns)
     expect abandon(ann, anns) fails e and e.message == "That repair has already ended."
     eds = started(ed, scarf, "d1234")
-    expect [copy ann, copy bo, copy ed, copy lea].map(it => record_of(it, eds).may_end)
-      == [false, false, true, true]
+    expect [copy ann, copy bo, copy ed, copy lea].map(it => record_of(it, eds).may_end_as.size)
+      == [0, 0, 2, 2]
     expect finish(bo, eds) fails e
       and e.message == "Only its repairer or a leader can end a repair."
     abandon(lea, eds)

@@ -144,6 +144,8 @@ pub fn State.has_advice(self, question_id: Str) -> Bool {
   @advice_count(question_id) > 0
 }
 
+pub fn State.history_size(self, advice_id: Str) -> Size { @history.count_under(advice_id) }
+
 // What the advice said as of one entry in its history, if that entry gave it or edited it.
 pub fn State.words_at(self, advice_id: Str, entry_id: Str) -> Content? {
   event = try @history.get((advice_id, entry_id))
@@ -397,6 +399,12 @@ pub State is saved_state.Stored {
       repair_rules.ended_by_repairer(before, after, user_id, is_leader, tx.now),
     )
     proved require kept_endings
+
+    kept_unfinished = tx.keeps_rule(
+      "a repair in doubt isn't finished",
+      repair_rules.not_finished_in_doubt(before, after),
+    )
+    proved require kept_unfinished
 
     kept_repairs_apart = tx.keeps_rule(
       "an aircraft has one repair under way on the same advice",

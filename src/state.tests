@@ -551,6 +551,7 @@ fn repair_by(repairer_id: Str) -> Repair {
     advice_id: "scarf",
     repairer_id,
     started_at: now,
+    history_size: 1,
     version: 1,
     writing_id: "1",
     trades: [:wood, :fabric],
@@ -559,7 +560,7 @@ fn repair_by(repairer_id: Str) -> Repair {
 }
 
 fn ending_by(ender_id: Str) -> Ending {
-  Ending { outcome: :finished, ender_id, at: now, note: "Done." }
+  Ending { outcome: :finished, ender_id, at: now, history_size: 1, note: "Done." }
 }
 
 fn starting(repair: Repair, before: State = sample_with_repair()) -> Text? {
@@ -592,13 +593,15 @@ test "a repair starts only on advice that's checked at that moment" {
 }
 
 test "a repair begins with its repairer, its time, and the advice's words and signatures" {
-  fair = repair_by("di")
+  fair = Repair { ..repair_by("di"), history_size: 2 }
   var before = sample_with_repair()
   before.history.insert(("scarf", "0"), event_by("bo", :gave(glue_it)))
+  expect starting(fair, before) is none
   untrue = each(
-    repair_by("cy"),
+    Repair { ..fair, repairer_id: "cy" },
     Repair { ..fair, started_at: now - 1s },
     Repair { ..fair, aircraft_key: "D3" },
+    Repair { ..fair, history_size: 3 },
     Repair { ..fair, version: 2 },
     Repair { ..fair, ending: ending_by("di") },
     Repair { ..fair, writing_id: "0" },
@@ -631,6 +634,23 @@ test "only its repairer or a leader ends a repair, in their own name" {
   expect amending("bo", repair => repair.ending = ending_by("bo")) == rule
   expect amending("lea", :leader, repair => repair.ending = ending_by("ann")) == rule
   expect amending("ann", it => it.ending = Ending { ..ending_by("ann"), at: now - 1s }) == rule
+  expect amending("ann", it => it.ending = Ending { ..ending_by("ann"), history_size: 0 }) == rule
+}
+
+// The same sample, once Di's objection in fabric has put Ann's repair in doubt.
+fn sample_in_doubt() -> State {
+  var sample = sample_with_repair()
+  _ = sample.advice.update("scarf", advice => advice.objections.push(objection_by("di")))
+  sample.history.insert(("scarf", "2"), event_by("di", :objected(:fabric, "Too small.", 0)))
+  sample
+}
+
+test "a repair in doubt isn't finished" {
+  finished = Ending { ..ending_by("ann"), history_size: 2 }
+  abandoned = Ending { ..finished, outcome: :abandoned }
+  expect amending("ann", before: sample_in_doubt(), repair => repair.ending = abandoned) is none
+  expect amending("ann", before: sample_in_doubt(), repair => repair.ending = finished)
+    == "a repair in doubt isn't finished"
 }
 
 test "an aircraft has one repair under way on the same advice" {

@@ -1,5 +1,6 @@
 // How repairs and aircraft may change.
 import time
+import ../doubt
 import ../records { Repair }
 import ../standing
 import ../state { State }
@@ -18,6 +19,7 @@ pub fn begin_true(before: State, after: State, user_id: Str, at: Moment, today: 
     followed = before.advice.get(started.advice_id) else return false
     started.repairer_id == user_id
       and started.started_at == at
+      and started.history_size == before.history_size(started.advice_id)
       and started.ending is none
       and after.aircraft.has(started.aircraft_key)
       and started.version == followed.version
@@ -48,7 +50,18 @@ pub fn ended_by_repairer(
   after.repairs.all_changes(before.repairs, (_, was, now) => {
     (some(earlier), some(later)) = (was, now) else return true
     (none, some(ending)) = (earlier.ending, later.ending) else return true
-    (earlier.repairer_id == user_id or is_leader) and ending.ender_id == user_id and ending.at == at
+    (earlier.repairer_id == user_id or is_leader)
+      and ending.ender_id == user_id
+      and ending.at == at
+      and ending.history_size == before.history_size(earlier.advice_id)
+  })
+}
+
+pub fn not_finished_in_doubt(before: State, after: State) -> Bool {
+  after.repairs.all_changes(before.repairs, (_, was, now) => {
+    (some(earlier), some(later)) = (was, now) else return true
+    (none, some(:finished)) = (earlier.ending, later.ending?.outcome) else return true
+    doubt.story_of(before, earlier.advice_id).remaining(earlier).is_empty()
   })
 }
 

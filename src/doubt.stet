@@ -1,0 +1,113 @@
+// A repair's alarms, and whether it's in doubt. Neither is saved: an alarm is an entry in the
+// advice's history. So none can be missed, and an objection saves no more for a thousand repairs
+// than for one, which keeps anyone from blocking it by starting repairs.
+import ../share/trades { Trade }
+import ./doubt_claims
+import ./records { Event, Repair }
+import ./state { State }
+
+// All that matters here about an entry in the history.
+pub type Mark =
+  | edited_or_withdrew
+  | objected(Trade)
+  | signed(signer_id: Text, trade: Trade)
+  | took_back(signer_id: Text, trade: Trade)
+  | other
+
+pub fn mark_of(event: Event) -> Mark {
+  match event.deed {
+    :edited(_, _) | :withdrew => :edited_or_withdrew
+    :objected(trade, _, _) => :objected(trade)
+    :signed(trade) => :signed(event.actor_id, trade)
+    :took_back(trade) => :took_back(event.actor_id, trade)
+    :gave(_) | :lifted(_) | :set_aside(_, _) => :other
+  }
+}
+
+// One piece of advice's history, which all of its repairs share. An entry's number is its place in
+// `marks`. `objections` has the numbers of those, so that each repair needn't look through what may
+// be thousands of edits.
+pub type Story { pub readonly marks: List<Mark>, objections: List<Int> }
+  claim every number: Int {
+    @objections.has(number) == (@marks.get(number) is some(:objected(_)))
+  }
+
+pub fn story_of(db: State, advice_id: Str) -> Story {
+  claim result.marks == doubt_claims.marks_of(db, advice_id)
+
+  marks = db.history.all().under(advice_id).map(row => row.read(mark_of))
+  var objections = List<Int>()
+  for number, mark in marks {
+    if mark is :objected(_) { objections.push(number) }
+  }
+
+  Story { marks, objections }
+}
+
+// The number of the first entry that's too late to alarm this repair.
+fn Story.end_for(self, repair: Repair) -> Size {
+  if repair.ending is some(ending) and ending.outcome is :abandoned {
+    min(ending.history_size, @marks.size)
+  } else {
+    @marks.size
+  }
+}
+
+pub fn Story.is_alarm(self, repair: Repair, number: Int) -> Bool {
+  claim result == doubt_claims.is_alarm(@marks, repair, number)
+
+  if not (repair.history_size <= number < @end_for(repair)) { return false }
+  match @marks[number] {
+    :edited_or_withdrew | :objected(_) => true
+    :took_back(signer_id, trade) => {
+      // If they've signed since the start, this was a newer signature than the one that was kept.
+      signing = Mark.signed(signer_id, trade)
+      repair.signatures.any(it => it.signer_id == signer_id and it.trade == trade)
+        and @marks[repair.history_size..number].find_last_where(it => it == signing) is none
+    }
+    :signed(_, _) | :other => false
+  }
+}
+
+pub fn Story.latest_alarm(self, repair: Repair) -> Int? {
+  claim if result is some(latest) { doubt_claims.is_alarm(@marks, repair, latest) }
+  claim every number: Int {
+    if doubt_claims.is_alarm(@marks, repair, number) { result is some(latest) and number <= latest }
+  }
+
+  for number in reverse repair.history_size..@end_for(repair) {
+    if @is_alarm(repair, number) { return number }
+  }
+
+  none
+}
+
+// The trades that have to be cleared. The repair is in doubt while there are any.
+pub fn Story.remaining(self, repair: Repair) -> List<Trade> {
+  claim every trade: Trade {
+    result.has(trade) == doubt_claims.remains(@marks, repair, trade)
+  }
+
+  if @latest_alarm(repair) is none { return [] }
+  Trade.all.filter(trade => @is_needed(repair, trade))
+}
+
+fn Story.is_needed(self, repair: Repair, trade: Trade) -> Bool {
+  claim result == doubt_claims.is_needed(@marks, repair, trade)
+
+  repair.trades.has(trade)
+    or @objections.any(number => @marks[number] == :objected(trade) and @is_alarm(repair, number))
+}
+
+// A repair that's in doubt, with the trades that remain.
+pub data Case { id: Text, remaining: List<Trade> }
+
+// The repairs on one piece of advice that are in doubt, oldest first.
+pub fn cases_on(db: State, advice_id: Str) -> List<Case> {
+  if db.repairs.count_by(it => it.advice, advice_id) == 0 { return [] }
+  story = story_of(db, advice_id)
+  db.repairs
+    .all_with_key(it => it.advice, advice_id)
+    .map(row => Case { id: row.key(), remaining: row.read(repair => story.remaining(repair)) })
+    .filter(it => not it.remaining.is_empty())
+}
