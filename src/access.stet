@@ -203,3 +203,26 @@ pub fn ending_refusal(who: Actor, saved: Repair, remaining: [Trade], outcome: Ou
 
   none
 }
+
+pub fn clearing_refusal(
+  db: State,
+  who: Actor,
+  saved: Repair,
+  remaining: [Trade],
+  trade: Trade,
+) -> Text? {
+  if saved.repairer_id == who.id { return "You can't clear your own repair." }
+  if db.advice.read(saved.advice_id, it => it.author_id == who.id) == true {
+    return "You can't clear a repair that followed your own advice."
+  }
+
+  if not db.is_qualified(who.id, trade, who.today) {
+    return "You aren't currently qualified to check {trade.word()}."
+  }
+
+  if not remaining.has(trade) {
+    return "This repair doesn't need clearing for {trade.word()}."
+  }
+
+  none
+}

@@ -4,6 +4,7 @@ import server/scenarios { Reply, TestClient, anonymous, as_user, checkpoint }
 import server/two_worlds
 import ./account { joined, mailed_code, signed_in }
 import ./advice { Posted, advised, card_of, reword, withdraw_advice }
+import ./clearances { clear_trade }
 import ./main { play }
 import ./objections { lift_objection, object, overrule }
 import ./people { invited }
@@ -26,6 +27,7 @@ test "each route keeps users apart" with scenarios {
     :shared("/_calls/advice/give"),
     :shared("/_calls/aircraft/*"),
     :shared("/_calls/board/*"),
+    :shared("/_calls/clearances/clear"),
     :shared("/_calls/desk/*"),
     :shared("/_calls/history/*"),
     :shared("/_calls/objections/raise"),
@@ -154,6 +156,7 @@ fn take_part(member: TestClient, inspector: TestClient, name: Str) -> Posted {
   inspector.send(Server.signatures.take_back(kept.id, :wood))
   for _ in 0..2 { object(inspector, kept, :wood, "{name} is wrong.") }
   lift_objection(inspector, kept, 0)
+  clear_trade(inspector, repair, :wood, "{name}'s repair is sound.")
   dropped = advised(member, question_id, [:wood], "{name} would tape it.")
   withdraw_advice(member, card_of(member, dropped))
   kept

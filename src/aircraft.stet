@@ -1,6 +1,7 @@
 // Each aircraft's record of repairs, which every member may read.
 import calls
 import fields
+import text_search
 import time
 import server/backend { Now, User }
 import ../share/registrations
@@ -8,7 +9,8 @@ import ../share/trades { Trade }
 import ./access { Actor }
 import ./account { name_of }
 import ./doubt { Story }
-import ./records { Content, Deed, Outcome, Repair }
+import ./records { Advice, Content, Deed, Outcome, Repair }
+import ./standing
 import ./state { State }
 
 pub data Summary { key key: Text, registration: Text, repair_count: Int, doubt_count: Int }
@@ -53,15 +55,23 @@ pub data Record {
   signatures: List<KeptSignature>,
   ending: ShownEnding?,
   entries: List<Entry>,
+  latest_alarm: Int?,
   remaining: List<Remaining>,
   may_end_as: List<Outcome>,
 }
 
 pub data Entry { actor: Text, at: Moment, happening: Happening }
 
-pub type Happening = objected(trade: Trade, reason: Text) | edited | withdrew | took_back(Trade)
+// All but the last are alarms.
+pub type Happening =
+  | objected(trade: Trade, reason: Text)
+  | edited
+  | withdrew
+  | took_back(Trade)
+  | cleared(trade: Trade, note: Text, ends_doubt: Bool)
 
-pub data Remaining { key trade: Trade }
+// `candidates` are the names of those who could clear it.
+pub data Remaining { key trade: Trade, candidates: List<Text>, may_clear: Bool }
 
 pub data ShownEnding { outcome: Outcome, ender: Text, at: Moment, note: Text }
 
@@ -104,25 +114,49 @@ fn record(db: State, viewer: Actor, id: Str, saved: Repair) -> Record {
       note: it.note,
     }),
     entries: entries(db, story, saved),
-    remaining: remaining.map(trade => Remaining { trade }),
+    latest_alarm: story.latest_alarm(saved),
+    remaining: remaining.map(
+      trade => still_to_clear(db, viewer, followed, saved, remaining, trade)
+    ),
     may_end_as: Outcome.all.filter(
       it => access.ending_refusal(viewer, saved, remaining, it) is none
     ),
   }
 }
 
+fn still_to_clear(
+  db: State,
+  viewer: Actor,
+  followed: Advice,
+  saved: Repair,
+  remaining: [Trade],
+  trade: Trade,
+) -> Remaining {
+  candidates = standing.candidates(db, followed, trade, viewer.today)
+    .filter(id => id != saved.repairer_id)
+    .map(id => name_of(db, id))
+  Remaining {
+    trade,
+    candidates: candidates.sorted_by(name => text_search.fold(name)),
+    may_clear: access.clearing_refusal(db, viewer, saved, remaining, trade) is none,
+  }
+}
+
+// These go by the advice's history and not by the clock, which may tie or be set back.
 fn entries(db: State, story: Story, saved: Repair) -> List<Entry> {
-  var found = List<Entry>()
+  var found: List<(Int, Entry)> = saved.clearances.map(it => {
+    happening = Happening.cleared(it.trade, it.note, it.ends_doubt)
+    (Int(it.history_size), Entry { actor: name_of(db, it.checker_id), at: it.at, happening })
+  })
+
   for number, row in db.history.all().under(saved.advice_id) {
     if not story.is_alarm(saved, number) { continue }
-    found.push(row.read(event => Entry {
-      actor: name_of(db, event.actor_id),
-      at: event.at,
-      happening: as_alarm(event.deed),
-    }))
+    event = row.value()
+    happening = as_alarm(event.deed)
+    found.push((number, Entry { actor: name_of(db, event.actor_id), at: event.at, happening }))
   }
 
-  found
+  found.sorted_by(it => it.0).map(it => it.1)
 }
 
 fn as_alarm(deed: Deed) -> Happening {

@@ -88,15 +88,32 @@ pub fn Story.remaining(self, repair: Repair) -> List<Trade> {
     result.has(trade) == doubt_claims.remains(@marks, repair, trade)
   }
 
-  if @latest_alarm(repair) is none { return [] }
-  Trade.all.filter(trade => @is_needed(repair, trade))
+  // Nobody is told that a repair is sound until it has been looked at since its advice failed.
+  claim if result.is_empty() {
+    every number: Int {
+      if doubt_claims.is_alarm(@marks, repair, number) {
+        every trade in repair.trades {
+          any it in repair.clearances { it.trade == trade and it.history_size > number }
+        }
+      }
+    }
+  }
+
+  latest = @latest_alarm(repair) else return []
+  Trade.all.filter(trade => {
+    @is_needed(repair, trade)
+      and not repair.clearances.any(it => it.trade == trade and it.history_size > latest)
+  })
 }
 
 fn Story.is_needed(self, repair: Repair, trade: Trade) -> Bool {
   claim result == doubt_claims.is_needed(@marks, repair, trade)
 
-  repair.trades.has(trade)
-    or @objections.any(number => @marks[number] == :objected(trade) and @is_alarm(repair, number))
+  repair.trades.has(trade) or @objections.any(number => {
+    @marks[number] == :objected(trade)
+      and @is_alarm(repair, number)
+      and not repair.clearances.any(it => it.ends_doubt and it.history_size > number)
+  })
 }
 
 // A repair that's in doubt, with the trades that remain.

@@ -1,5 +1,6 @@
 // The rules about alarms and doubt, in their own words. Only claims use these, and doubt.stet is
 // proved to meet them. `marks` is the history of the repair's advice.
+import time
 import ../share/trades { Trade }
 import ./doubt { Mark }
 import ./records { Repair }
@@ -22,17 +23,42 @@ pub spec fn is_alarm(marks: [Mark], repair: Repair, number: Int) -> Bool {
   }
 }
 
-// It's one of the repair's trades, or that of an objection behind this doubt.
-pub spec fn is_needed(marks: [Mark], repair: Repair, trade: Trade) -> Bool {
-  repair.trades.has(trade) or any number: Int {
-    is_alarm(marks, repair, number) and marks.get(number) == some(Mark.objected(trade))
+pub spec fn is_latest_alarm(db: State, repair: Repair, latest: Int) -> Bool {
+  marks = marks_of(db, repair.advice_id)
+  is_alarm(marks, repair, latest) and every number: Int {
+    if is_alarm(marks, repair, number) { number <= latest }
   }
 }
 
+// It's one of the repair's trades, or that of an objection whose doubt hasn't ended.
+pub spec fn is_needed(marks: [Mark], repair: Repair, trade: Trade) -> Bool {
+  repair.trades.has(trade) or any number: Int {
+    is_alarm(marks, repair, number)
+      and marks.get(number) == some(Mark.objected(trade))
+      and every it in repair.clearances { it.history_size <= number or not it.ends_doubt }
+  }
+}
+
+// It's needed, and there's an alarm since which it hasn't been cleared.
 pub spec fn remains(marks: [Mark], repair: Repair, trade: Trade) -> Bool {
-  is_needed(marks, repair, trade) and any number: Int { is_alarm(marks, repair, number) }
+  is_needed(marks, repair, trade) and any number: Int {
+    is_alarm(marks, repair, number)
+      and every it in repair.clearances { it.history_size <= number or it.trade != trade }
+  }
 }
 
 pub spec fn is_in_doubt(db: State, repair: Repair) -> Bool {
   any trade: Trade { remains(marks_of(db, repair.advice_id), repair, trade) }
+}
+
+pub spec fn could_clear(
+  db: State,
+  repair: Repair,
+  person_id: Str,
+  trade: Trade,
+  today: time.Date,
+) -> Bool {
+  person_id != repair.repairer_id
+    and db.advice.row(repair.advice_id)?.author_id != person_id
+    and db.is_qualified(person_id, trade, today)
 }

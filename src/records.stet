@@ -126,6 +126,7 @@ pub data Repair {
   trades: Trades,
   signatures: List<Signature>,
   ending: Ending? = none,
+  clearances: List<Clearance> = [],
 }
 
 pub type Note = Text
@@ -134,6 +135,16 @@ pub type Note = Text
 pub type Outcome = finished | abandoned
 
 pub data Ending { outcome: Outcome, ender_id: Text, at: Moment, history_size: Size, note: Note }
+
+// `ends_doubt` is whether its trade was the last that remained.
+pub data Clearance {
+  trade: Trade,
+  checker_id: Text,
+  at: Moment,
+  history_size: Size,
+  note: Note,
+  ends_doubt: Bool,
+}
 
 // ## Qualifications
 

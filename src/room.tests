@@ -2,6 +2,8 @@ import calls { Edit }
 import server/scenarios { TestClient, kill, start }
 import ./account { joined }
 import ./advice { Posted, advised, card_of, reword, withdraw_advice }
+import ./clearances { clear_trade }
+import ./doubt { trades_left }
 import ./main { play }
 import ./objections { object }
 import ./qualifications { checker }
@@ -82,6 +84,19 @@ test "someone whose room is used up can finish a repair, but can't start another
     use_up_room(ann, advised(ann, scarf.question_id, [:wood]), edits: 250)
     finish(ann, repair)
     expect started(ann, scarf) fails e and e.message == "You've used up your room on the board."
+  })
+}
+
+test "a checker whose room is used up can still raise an alarm, and clear a repair" {
+  set_time_limit(5m)
+  play(() => {
+    Club { ann, ed, scarf, .. } = checked_club()
+    repair = started(ann, scarf)
+    use_up_room(ed, advised(ed, scarf.question_id, [:wood]))
+    object(ed, scarf, :wood)
+    expect trades_left(ann, repair) == [:wood, :fabric]
+    clear_trade(ed, repair, :wood)
+    expect trades_left(ann, repair) == [:fabric]
   })
 }
 

@@ -7,6 +7,7 @@ import ./account_mail
 import ./advice
 import ./aircraft
 import ./board
+import ./clearances
 import ./desk
 import ./history
 import ./objections
@@ -34,6 +35,7 @@ pub fn add(edit router: backend.Router) {
   advice.add_routes(edit router)
   aircraft.add_routes(edit router)
   board.add_routes(edit router)
+  clearances.add_routes(edit router)
   desk.add_routes(edit router)
   history.add_routes(edit router)
   objections.add_routes(edit router)

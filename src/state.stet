@@ -12,6 +12,7 @@ import ./records {
 import ./roles { Role }
 import ./room
 import ./rules/advice_rules
+import ./rules/clearance_rules
 import ./rules/history_rules
 import ./rules/name_rules
 import ./rules/objection_rules
@@ -405,6 +406,24 @@ pub State is saved_state.Stored {
       repair_rules.not_finished_in_doubt(before, after),
     )
     proved require kept_unfinished
+
+    kept_not_own_repair = tx.keeps_rule(
+      "nobody clears their own repair, or one that followed their own advice",
+      clearance_rules.not_ones_own(before, after),
+    )
+    proved require kept_not_own_repair
+
+    kept_clearers = tx.keeps_rule(
+      "people clear as themselves, while qualified",
+      clearance_rules.by_checker(before, after, user_id, tx.now, today),
+    )
+    proved require kept_clearers
+
+    kept_doubts = tx.keeps_rule(
+      "a clearance is for one trade that remains, and only the last ends the doubt",
+      clearance_rules.for_remaining_trade(before, after),
+    )
+    proved require kept_doubts
 
     kept_repairs_apart = tx.keeps_rule(
       "an aircraft has one repair under way on the same advice",

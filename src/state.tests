@@ -3,7 +3,7 @@
 // one rule could stand in for another unnoticed.
 import server/backend_uploads { SavedFile }
 import ./questions { problem_titled }
-import ./records { Closing, Content, Deed, Ending, Objection, Photo, Signature }
+import ./records { Clearance, Closing, Content, Deed, Ending, Objection, Photo, Signature }
 
 const now = Moment.epoch()
 
@@ -603,6 +603,7 @@ test "a repair begins with its repairer, its time, and the advice's words and si
     Repair { ..fair, aircraft_key: "D3" },
     Repair { ..fair, history_size: 3 },
     Repair { ..fair, version: 2 },
+    Repair { ..fair, clearances: [cleared("cy", :wood)] },
     Repair { ..fair, ending: ending_by("di") },
     Repair { ..fair, writing_id: "0" },
     Repair { ..fair, trades: [:wood] },
@@ -651,6 +652,59 @@ test "a repair in doubt isn't finished" {
   expect amending("ann", before: sample_in_doubt(), repair => repair.ending = abandoned) is none
   expect amending("ann", before: sample_in_doubt(), repair => repair.ending = finished)
     == "a repair in doubt isn't finished"
+}
+
+fn cleared(checker_id: Str, trade: Trade, ends_doubt: Bool = false) -> Clearance {
+  Clearance { trade, checker_id, at: now, history_size: 2, note: "It's sound.", ends_doubt }
+}
+
+fn clearing(user_id: Str, clearance: Clearance, before: State = sample_in_doubt()) -> Text? {
+  amending(user_id, before: before, repair => repair.clearances.push(clearance))
+}
+
+// The same sample, once Cy has cleared wood.
+fn sample_half_cleared() -> State {
+  var sample = sample_in_doubt()
+  _ = sample.repairs.update("anns", repair => repair.clearances.push(cleared("cy", :wood)))
+  sample
+}
+
+test "a clearance is never altered or erased" {
+  (rule, before) = ("nothing in a repair's record is altered or erased", sample_half_cleared())
+  expect amending("cy", :leader, before, repair => repair.clearances.clear()) == rule
+  expect amending("cy", :leader, before, repair => repair.clearances[0].note = "Fine.") == rule
+}
+
+test "nobody clears their own repair, or one that followed their own advice" {
+  var before = sample_in_doubt()
+  person_id = each("ann", "bo")
+  before.qualifications.insert((person_id, "wood"), open_ended)
+  expect clearing(person_id, cleared(person_id, :wood), before)
+    == "nobody clears their own repair, or one that followed their own advice"
+}
+
+test "people clear as themselves, while qualified" {
+  (rule, fair) = ("people clear as themselves, while qualified", cleared("di", :fabric))
+  expect clearing("di", fair) is none
+  expect clearing("fay", fair) == rule
+  expect clearing("di", cleared("di", :wood)) == rule
+  expect clearing("ed", cleared("ed", :fabric)) == rule
+  expect clearing("di", Clearance { ..fair, at: now - 1s }) == rule
+  expect clearing("di", Clearance { ..fair, history_size: 3 }) == rule
+}
+
+test "a clearance is for one trade that remains, and only the last ends the doubt" {
+  rule = "a clearance is for one trade that remains, and only the last ends the doubt"
+  expect clearing("fay", cleared("fay", :metal)) == rule
+  expect clearing("di", cleared("di", :fabric, ends_doubt: true)) == rule
+  expect rule == amending("fay", before: sample_in_doubt(), repair => {
+    repair.clearances += [cleared("fay", :fabric), cleared("fay", :metal, ends_doubt: true)]
+  })
+
+  half = sample_half_cleared()
+  expect clearing("cy", cleared("cy", :wood), half) == rule
+  expect clearing("di", cleared("di", :fabric), half) == rule
+  expect clearing("di", cleared("di", :fabric, ends_doubt: true), half) is none
 }
 
 test "an aircraft has one repair under way on the same advice" {

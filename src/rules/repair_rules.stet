@@ -21,6 +21,7 @@ pub fn begin_true(before: State, after: State, user_id: Str, at: Moment, today: 
       and started.started_at == at
       and started.history_size == before.history_size(started.advice_id)
       and started.ending is none
+      and started.clearances.is_empty()
       and after.aircraft.has(started.aircraft_key)
       and started.version == followed.version
       and before.words_at(started.advice_id, started.writing_id) == followed.content
@@ -35,8 +36,10 @@ pub fn only_grow(before: State, after: State) -> Bool {
     and after.repairs.all_changes(before.repairs, (_, was, now) => {
       earlier = was else return true
       later = now else return false
-      later == Repair { ..earlier, ending: later.ending }
+      later == Repair { ..earlier, ending: later.ending, clearances: later.clearances }
         and (earlier.ending is none or later.ending == earlier.ending)
+        and later.clearances.size >= earlier.clearances.size
+        and every i, clearance in earlier.clearances { later.clearances[i] == clearance }
     })
 }
 
