@@ -4,6 +4,7 @@ import ./checkers_screen
 import ./desk_screen
 import ./layout { Layout }
 import ./account_screen
+import ./aircraft_screens
 import ./ask_screen
 import ./board_screen
 import ./people_screen

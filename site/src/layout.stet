@@ -41,6 +41,9 @@ pub view Shell(children: view()) in Layout {
         <NavLink href="/desk" section="desk" label="For you" count={@job_count}>
           <Icon name={icons.inbox}/>
         </NavLink>
+        <NavLink href="/aircraft" section="aircraft" label="Aircraft">
+          <Icon name={icons.plane}/>
+        </NavLink>
         <NavLink href="/checkers" section="checkers" label="Checkers">
           <Icon name={icons.stamp}/>
         </NavLink>

@@ -1,0 +1,109 @@
+// One repair in full: what it kept, how it ended, and its alarms and clearances.
+import icons { Icon }
+import locale
+import ../../src/aircraft { Entry, Happening, Record }
+import ./badges { RepairBadges }
+import ./repair_forms { ClearButton, EndButtons }
+
+pub view RepairCard(record: Record) {
+  live is_in_doubt = not record.remaining.is_empty()
+
+  <article
+    id="repair-{record.id}"
+    class="repair"
+    class.in-doubt={@is_in_doubt}
+    aria-label="{record.repairer}'s repair"
+    tabindex="-1"
+  >
+    <header>
+      <RepairBadges outcome={record.ending?.outcome} is_in_doubt={@is_in_doubt}/>
+      <p class="started">"Started by {record.repairer} on {locale.date_time(record.started_at)}"</p>
+    </header>
+    <div class="body stack">
+      <h2><a href="/questions/{record.question_id}#advice-{record.advice_id}">{record.title}</a></h2>
+      if @is_in_doubt { <StillToClear record={record}/> }
+      <Kept record={record}/>
+      if record.ending is some(ending) {
+        <div class="part ending">
+          <h3>
+            if ending.outcome is :finished { "Finished" } else { "Abandoned" }
+            " by {ending.ender} on {locale.date_time(ending.at)}"
+          </h3>
+          <p class="written">{ending.note}</p>
+        </div>
+      }
+      if not record.entries.is_empty() {
+        <div class="part">
+          <h3>"Alarms and clearances"</h3>
+          <ol class="entries">
+            for i, entry in record.entries key i { <EntryRow entry={entry}/> }
+          </ol>
+        </div>
+      }
+      <EndButtons record={record}/>
+    </div>
+  </article>
+}
+
+view StillToClear(record: Record) {
+  <div class="part doubt">
+    <h3><Icon name={icons.siren}/>"Someone must look at the aircraft for each of these trades"</h3>
+    <ul class="remaining">
+      for remaining in record.remaining {
+        <li>
+          <p>
+            <strong>"{remaining.trade.label}: "</strong>
+            if remaining.candidates.is_empty() {
+              "nobody can clear it. Ask the workshop leader."
+            } else {
+              "{locale.list(remaining.candidates, :disjunction)} could clear it."
+            }
+          </p>
+          if remaining.may_clear { <ClearButton record={record} trade={remaining.trade}/> }
+        </li>
+      }
+    </ul>
+  </div>
+}
+
+view Kept(record: Record) {
+  <div class="part kept">
+    <h3>"{record.author}'s advice, as it was at the start (version {record.version})"</h3>
+    <p class="written">{record.content.text}</p>
+    if not record.content.source.is_blank() {
+      <p class="muted">"Source: {record.content.source}"</p>
+    }
+    <ul class="signatures">
+      for trade in record.content.trades {
+        signers = record.signatures
+          .filter(it => it.trade == trade)
+          .map(it => "{it.signer} on {locale.moment_date(it.signed_at)}")
+        <li><strong>"{trade.label}: "</strong>"signed by {locale.list(signers)}"</li>
+      }
+    </ul>
+  </div>
+}
+
+view EntryRow(entry: Entry) {
+  <li class.cleared={entry.happening is :cleared(_, _, _)}>
+    <p><strong>{entry.actor}</strong>" {summary(entry.happening)}"</p>
+    if entry.happening is :objected(_, words) | :cleared(_, words, _) {
+      <p class="written">{words}</p>
+    }
+    <small class="muted">
+      if entry.happening is :cleared(_, _, _) { "Clearance" } else { "Alarm" }
+      " · {locale.date_time(entry.at)}"
+    </small>
+  </li>
+}
+
+fn summary(happening: Happening) -> Text {
+  match happening {
+    :objected(trade, _) => "objected to the advice, as a checker of {trade.word()}"
+    :edited => "edited the advice"
+    :withdrew => "withdrew the advice"
+    :took_back(trade) => "took back their signature for {trade.word()}"
+    :cleared(trade, _, false) => "cleared {trade.word()}"
+    :cleared(trade, _, true) => "cleared {trade.word()}, which ended the doubt"
+  }
+}

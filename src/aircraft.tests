@@ -1,0 +1,189 @@
+// What the screens of aircraft show, and what people do on them.
+import test_tabs { BrowserTab, css }
+import server/scenarios { TestClient, anonymous, becomes_true }
+import ./advice { card_of, reword }
+import ./clearances { clear_trade }
+import ./doubt { cannot_finish, trades_left }
+import ./main { play }
+import ./objections { object }
+import ./qualifications { disqualify, qualify }
+import ./records { Registration }
+import ./repairs { Club, Started, abandon, checked_club, finish, started }
+import ./signatures { sign_for }
+
+with scenarios, test_tabs
+
+fn open_logbook(member: TestClient, repair: Started) -> BrowserTab {
+  member.open_tab("/aircraft/{repair.registration}")
+}
+
+fn badges(tab: BrowserTab) -> List<Text> { tab.texts(css("article > header .badge")) }
+
+test "the Aircraft screen lists those in doubt first, and then goes by registration" {
+  play(() => {
+    Club { ann, bo, ed, scarf, .. } = checked_club()
+    tab = bo.open_tab("/")
+    tab.click("Aircraft")
+    expect tab.is_visible("Nobody has started a repair yet.")
+
+    dropped: [Registration] = ["D-B", "d a", "DC", "D-5678", "OE-1"]
+    for registration in dropped { abandon(ann, started(ann, scarf, registration)) }
+    _ = started(ann, scarf, "oe 1")
+    finish(ann, started(ann, scarf, "HB-2"))
+    _ = started(ann, scarf, "hb2")
+    object(ed, scarf, :wood)
+    tab.reload()
+    expect tab.texts(css("tbody a")) == ["HB-2", "OE-1", "D-5678", "D A", "D-B", "DC"]
+    expect tab.texts(css("tbody .badge")) == ["2 repairs in doubt", "1 repair in doubt"]
+    tab.click("OE-1")
+    expect tab.texts(css("h1")) == ["Repairs to OE-1"]
+    expect badges(tab) == ["Under way", "In doubt", "Abandoned"]
+  })
+}
+
+test "an aircraft's page has all that a repair kept, and its repairer ends it there" {
+  play(() => {
+    Club { ann, bo, cy, di, ed, scarf, .. } = checked_club()
+    was = card_of(bo, scarf).content
+    _ = bo.send(Server.advice.revise(scarf.id, calls.Edit.of(was, Content {
+      ..was,
+      source: "p. 4",
+    })))
+
+    for (signer, trade) in [(cy, Trade.wood), (di, Trade.fabric), (ed, Trade.wood)] {
+      sign_for(signer, scarf, trade)
+    }
+
+    repair = started(ann, scarf)
+    expect open_logbook(bo, repair).count(css("article button")) == 0
+    tab = open_logbook(ann, repair)
+    expect tab.has_text(css(".started"), "Started by ann on 1 Mar 2027")
+    expect tab.texts(css(".kept > h3, .kept > p, .kept li")) == [
+      "bo's advice, as it was at the start (version 2)",
+      "Scarf 1:15.",
+      "Source: p. 4",
+      "Wood: signed by cy on 1 Mar 2027 and ed on 1 Mar 2027",
+      "Fabric: signed by di on 1 Mar 2027",
+    ]
+
+    tab.click("Finish repair")
+    tab.type("What was done?", " ")
+    tab.click("Mark as finished")
+    expect tab.is_visible("Write a note, in up to 2,000 characters.")
+    tab.type("What was done?", "Done.")
+    tab.click("Mark as finished")
+    expect badges(tab) == ["Finished"] and tab.count(css("article button, dialog")) == 0
+    expect tab.has_text(css(".ending"), "Finished by ann on 1 Mar 2027") and tab.is_visible("Done.")
+    tab.click("Cracked rib")
+    expect tab.texts(css("h1")) == ["Cracked rib"]
+  })
+}
+
+test "an alarm that comes while a repair is being finished stops that, but it can be abandoned" {
+  play(() => {
+    Club { ann, ed, scarf, .. } = checked_club()
+    tab = open_logbook(ann, started(ann, scarf))
+    tab.click("Finish repair")
+    tab.type("What was done?", "Done.")
+    object(ed, scarf, :wood)
+    tab.click("Mark as finished")
+    expect tab.is_visible(cannot_finish)
+    tab.click("Cancel")
+    expect becomes_true(5s, () => tab.texts(css("article footer button")) == ["Abandon repair"])
+    tab.click("Abandon repair")
+    tab.type("Why?", "Cut out again.")
+    tab.click("Mark as abandoned")
+    expect badges(tab) == ["Abandoned", "In doubt"]
+  })
+}
+
+test "a repair in doubt says who could clear each trade, and they do that on its page" {
+  play(() => {
+    Club { ann, cy, di, fay, scarf, .. } = checked_club()
+    repair = started(ann, scarf)
+    object(fay, scarf, :cables, "It chafes.")
+    disqualify("di", :fabric)
+    tab = open_logbook(cy, repair)
+    expect tab.texts(css(".remaining p")) == [
+      "Wood: cy or ed could clear it.",
+      "Fabric: nobody can clear it. Ask the workshop leader.",
+      "Control cables: fay could clear it.",
+    ]
+    expect tab.texts(css("article button")) == ["Clear wood"]
+    tab.click("Clear wood")
+    tab.type("What did you find?", "The joint holds.")
+    tab.click("Clear it")
+    expect tab.count(css(".remaining li")) == 2 and tab.count(css("article button")) == 0
+
+    qualify("di", :fabric)
+    clear_trade(di, repair, :fabric)
+    clear_trade(fay, repair, :cables)
+    expect becomes_true(5s, () => badges(tab) == ["Under way"])
+    expect tab.texts(css(".entries p")) == [
+      "fay objected to the advice, as a checker of control cables",
+      "It chafes.",
+      "cy cleared wood",
+      "The joint holds.",
+      "di cleared fabric",
+      "It's sound.",
+      "fay cleared control cables, which ended the doubt",
+      "It's sound.",
+    ]
+  })
+}
+
+test "a clearance is refused if an alarm came behind its dialog, however often it's sent" {
+  play(() => {
+    Club { ann, bo, di, scarf, .. } = checked_club()
+    repair = started(ann, scarf)
+    di.send(Server.signatures.take_back(scarf.id, :fabric))
+    tab = open_logbook(di, repair)
+    tab.click("Clear fabric")
+    tab.type("What did you find?", "It's tight.")
+    reword(bo, card_of(bo, scarf), "Scarf 1:20.")
+    expect becomes_true(5s, () => tab.count(css(".entries li")) == 2)
+    for _ in 0..2 { tab.click("Clear it") }
+    expect tab.has_text(css("dialog"), "This repair has a new alarm.")
+    expect trades_left(ann, repair) == [:wood, :fabric]
+
+    tab.click("Cancel")
+    expect tab.texts(css(".entries p"))
+      == ["di took back their signature for fabric", "bo edited the advice"]
+    tab.click("Clear fabric")
+    tab.type("What did you find?", "It's tight.")
+    tab.click("Clear it")
+    expect trades_left(ann, repair) == [:wood]
+  })
+}
+
+test "an aircraft's printout has the doubt and its reason, and no buttons" {
+  set_time_limit(2m)
+  play(() => {
+    Club { ann, cy, ed, scarf, .. } = checked_club()
+    repair = started(ann, scarf)
+    finish(ann, repair)
+    object(ed, scarf, :wood, "Wrong glue.")
+    tab = open_logbook(cy, repair)
+    tab.click("Clear wood")
+    tab.set_printing(true)
+    for line in [
+      "Repairs to D-1234", "Finished", "In doubt", "Scarf 1:15.", "Done.", "Wrong glue.",
+    ] {
+      expect tab.is_visible(line)
+    }
+
+    expect tab.screen().contains("This is how things stood on 1 Mar 2027.")
+    expect not ["Print", "Clear wood", "Clear it"].any(label => tab.is_visible(label))
+  })
+}
+
+test "a visitor sees no aircraft or repair" {
+  play(() => {
+    Club { ann, scarf, .. } = checked_club()
+    repair = started(ann, scarf)
+    expect anonymous().send(Server.aircraft.list()) fails e and e.kind is :signed_out
+    for tab in [anonymous().open_tab("/aircraft"), open_logbook(anonymous(), repair)] {
+      expect tab.is_visible("Sign in") and not tab.has_text(css("body"), "1234")
+    }
+  })
+}
