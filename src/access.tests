@@ -32,6 +32,7 @@ test "each route keeps users apart" with scenarios {
     :shared("/_calls/history/*"),
     :shared("/_calls/objections/raise"),
     :shared("/_calls/register/*"),
+    :shared("/_calls/repair_lists/*"),
     :shared("/_calls/repairs/start"),
     :shared("/_calls/signatures/sign"),
     :shared("/_calls/thread/*"),

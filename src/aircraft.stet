@@ -20,10 +20,8 @@ pub Summary is fields.Fields
 // Gives every aircraft, with those that have a repair in doubt first, and then by registration.
 export query list(_user: User, db: State) -> List<Summary> {
   var doubt_counts = Map<Text, Int>()
-  for row in db.advice.all() {
-    for case in doubt.cases_on(db, row.key()) {
-      doubt_counts.get_or_insert(access.repair(db, case.id).aircraft_key, 0) += 1
-    }
+  for verdict in doubt.repairs_in_doubt(db) {
+    doubt_counts.get_or_insert(access.repair(db, verdict.id).aircraft_key, 0) += 1
   }
 
   var fleet = db.aircraft.all().map(row => Summary {

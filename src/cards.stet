@@ -27,6 +27,7 @@ pub data Card {
   may_revise: Bool,
   may_withdraw: Bool,
   may_object_in: List<Trade>,
+  may_start_repair: Bool,
 }
 
 // The place to sign for one ticked trade. `candidates` are the names of those who could.
@@ -105,6 +106,7 @@ fn card(db: State, viewer: Actor, id: Str, saved: Advice, take warns_of: List<Te
     may_revise: access.advice_refusal(viewer, saved, :revise) is none,
     may_withdraw: access.advice_refusal(viewer, saved, :withdraw) is none,
     may_object_in: Trade.all.filter(it => access.objecting_refusal(db, viewer, saved, it) is none),
+    may_start_repair: access.starting_refusal(db, viewer, saved) is none,
   }
 }
 

@@ -116,15 +116,21 @@ fn Story.is_needed(self, repair: Repair, trade: Trade) -> Bool {
   })
 }
 
-// A repair that's in doubt, with the trades that remain.
-pub data Case { id: Text, remaining: List<Trade> }
+// One repair's id, and the trades that remain.
+pub data Verdict { id: Text, remaining: List<Trade> }
 
-// The repairs on one piece of advice that are in doubt, oldest first.
-pub fn cases_on(db: State, advice_id: Str) -> List<Case> {
-  if db.repairs.count_by(it => it.advice, advice_id) == 0 { return [] }
+// Gives the repairs on one piece of advice, oldest first.
+pub fn repairs_on(db: State, advice_id: Str) -> List<Verdict> {
+  if not db.has_repairs(advice_id) { return [] }
   story = story_of(db, advice_id)
-  db.repairs
-    .all_with_key(it => it.advice, advice_id)
-    .map(row => Case { id: row.key(), remaining: row.read(repair => story.remaining(repair)) })
-    .filter(it => not it.remaining.is_empty())
+  db.repairs.all_with_key(it => it.advice, advice_id).map(row => {
+    Verdict { id: row.key(), remaining: row.read(repair => story.remaining(repair)) }
+  })
+}
+
+// Gives every repair that's in doubt.
+pub fn repairs_in_doubt(db: State) -> List<Verdict> {
+  db.advice.all()
+    .keys()
+    .flat_map(id => repairs_on(db, id).filter(it => not it.remaining.is_empty()))
 }

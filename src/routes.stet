@@ -16,6 +16,7 @@ import ./photos
 import ./qualifications
 import ./questions
 import ./register
+import ./repair_lists
 import ./repairs
 import ./reset
 import ./signatures
@@ -44,6 +45,7 @@ pub fn add(edit router: backend.Router) {
   qualifications.add_routes(edit router)
   questions.add_routes(edit router)
   register.add_routes(edit router)
+  repair_lists.add_routes(edit router)
   repairs.add_routes(edit router)
   reset.add_routes(edit router)
   signatures.add_routes(edit router)

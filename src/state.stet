@@ -153,6 +153,14 @@ pub fn State.words_at(self, advice_id: Str, entry_id: Str) -> Content? {
   if event.deed is :gave(content) | :edited(content, _) { content } else { none }
 }
 
+pub fn State.has_repairs(self, advice_id: Str) -> Bool {
+  @repairs.count_by(it => it.advice, advice_id) > 0
+}
+
+pub fn State.registration_of(self, repair: Repair) -> Text {
+  @aircraft.get(repair.aircraft_key) else panic("an aircraft is saved with its first repair")
+}
+
 pub fn State.count_under_way(self, aircraft_key: Str, advice_id: Str) -> Int {
   @repairs.count_by(it => it.under_way, (aircraft_key, advice_id))
 }

@@ -12,3 +12,5 @@
 .byline, .source { display: flex; align-items: center; gap: 0.5rem; overflow-wrap: anywhere }
 .byline { flex-wrap: wrap }
 footer { --gap: 0.25rem }
+.repairs { --gap: 0.5rem }
+.repairs > h3 { margin: 0; font-family: var(--font-sans); font-size: 0.9375rem }

@@ -6,14 +6,17 @@ import locale
 import widgets/dialog
 import ../../src/advice
 import ../../src/cards { Card }
+import ../../src/repair_lists { Lines }
 import ./advice_forms { AdviceEditor }
 import ./badges { StandingBadge }
 import ./history_sheet { HistorySheet }
 import ./objection_views { ObjectionDialog, ObjectionNote, Warnings }
+import ./repair_forms { StartDialog }
+import ./repair_rows { RepairRows }
 import ./sign_off { SignOff }
 
 // `opposed` is the other advice that it warns of.
-pub view AdviceCard(card: Card, opposed: List<Card>) {
+pub view AdviceCard(card: Card, opposed: List<Card>, repairs: Lines, on.more_repairs) {
   var is_editing = false
 
   <article
@@ -47,7 +50,15 @@ pub view AdviceCard(card: Card, opposed: List<Card>) {
       }
       <Warnings opposed={opposed}/>
       <SignOff card={card} opposed={opposed}/>
-      if not @is_editing { <Buttons card={card} on.edit={@is_editing = true}/> }
+      if repairs.count > 0 {
+        <div class="repairs stack">
+          <h3>"Repairs that followed this advice"</h3>
+          <RepairRows lines={repairs} on.more={on.more_repairs()}/>
+        </div>
+      }
+      if not @is_editing {
+        <Buttons card={card} opposed={opposed} on.edit={@is_editing = true}/>
+      }
     </div>
   </article>
 }
@@ -78,8 +89,9 @@ view Byline(card: Card) {
   </p>
 }
 
-view Buttons(card: Card, on.edit) {
+view Buttons(card: Card, opposed: List<Card>, on.edit) {
   live decision = calls.deciding_on(card.version)
+  var is_starting = false
   var is_objecting = false
   var shows_history = false
 
@@ -96,6 +108,12 @@ view Buttons(card: Card, on.edit) {
   }
 
   <footer class="row no-print">
+    if card.may_start_repair {
+      <button class="small" on.click={@is_starting = true}>
+        <Icon name={icons.wrench}/>
+        "Start a repair"
+      </button>
+    }
     if not card.may_object_in.is_empty() {
       <button class="ghost small" on.click={@is_objecting = true}>
         <Icon name={icons.octagon_alert}/>
@@ -119,6 +137,9 @@ view Buttons(card: Card, on.edit) {
   </footer>
   if @shows_history {
     <HistorySheet card={card} on.close={@shows_history = false}/>
+  }
+  if @is_starting {
+    <StartDialog card={card} opposed={opposed} on.close={@is_starting = false}/>
   }
   if @is_objecting {
     <ObjectionDialog card={card} on.close={@is_objecting = false}/>

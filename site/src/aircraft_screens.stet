@@ -27,8 +27,9 @@ view FleetScreen() at "/aircraft" in Shell {
     <DataTable table={@table} label="Aircraft">
       view cell(summary, field) {
         match field {
-          "registration" =>
-            <a class="row-link" href="/aircraft/{summary.key}">{summary.registration}</a>
+          "registration" => <a class="row-link" href="/aircraft/{summary.key}">
+            {summary.registration}
+          </a>
           "doubt_count" if summary.doubt_count > 0 => <DoubtBadge count={summary.doubt_count}/>
           "doubt_count" => <span class="muted">"None"</span>
           else => "{@table.cell_text(summary, field)}"

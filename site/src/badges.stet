@@ -19,7 +19,9 @@ pub view RepairBadges(outcome: Outcome?, is_in_doubt: Bool) {
     some(:finished) => <span class="badge"><Icon name={icons.check}/>"Finished"</span>
     some(:abandoned) => <span class="badge"><Icon name={icons.ban}/>"Abandoned"</span>
   }
-  if is_in_doubt { <span class="badge danger"><Icon name={icons.siren}/>"In doubt"</span> }
+  if is_in_doubt {
+    <span class="badge danger"><Icon name={icons.siren}/>"In doubt"</span>
+  }
 }
 
 pub view DoubtBadge(count: Int) {

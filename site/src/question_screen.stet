@@ -6,15 +6,18 @@ import router
 import widgets/dialog
 import ../../src/cards { Card }
 import ../../src/questions
+import ../../src/repair_lists { Lines, OnAdvice }
 import ../../src/thread { Thread }
 import ./advice_card { AdviceCard }
 import ./advice_forms { NewAdviceForm }
 import ./ask_screen { QuestionEditor }
 import ./layout { Shell }
 import ./photo_strip { PhotoStrip }
+import ./repair_rows { repairs_at_a_time }
 
-view QuestionScreen(id: Text) at "/questions/{id}" in Shell {
+view QuestionScreen(id: Text, edit limit: Size = repairs_at_a_time) at "/questions/{id}" in Shell {
   live shown = await Server.thread.get(id)
+  live repairs = await Server.repair_lists.on_question(id, @limit)
   live problem = @shown.problem
   var is_editing = false
 
@@ -36,7 +39,11 @@ view QuestionScreen(id: Text) at "/questions/{id}" in Shell {
     <p class="written" class.print-only={@is_editing}>{@problem.description}</p>
     <PhotoStrip shown={@shown}/>
     if not @is_editing { <Toolbar shown={@shown} on.edit={@is_editing = true}/> }
-    <AdviceList cards={@shown.cards}/>
+    <AdviceList
+      cards={@shown.cards}
+      repairs={@repairs}
+      on.more_repairs={@limit += repairs_at_a_time}
+    />
     if @shown.allowed.has(:answer) { <NewAdviceForm question_id={id} problem={@problem}/> }
   </div>
 }
@@ -76,7 +83,7 @@ view Toolbar(shown: Thread, on.edit) {
 }
 
 // This is one loop, so that a card keeps an open form when someone's signature moves it.
-view AdviceList(cards: List<Card>) {
+view AdviceList(cards: List<Card>, repairs: List<OnAdvice>, on.more_repairs) {
   live checked_count = cards.count(card => card.standing is :checked)
 
   if cards.is_empty() { <p class="empty">"Nobody has given any advice yet."</p> }
@@ -88,6 +95,11 @@ view AdviceList(cards: List<Card>) {
         <p>"This hasn't been cleared by the checkers, so don't start a repair on it."</p>
       </hgroup>
     }
-    <AdviceCard card={card} opposed={cards.filter(other => card.warns_of.has(other.id))}/>
+    <AdviceCard
+      card={card}
+      opposed={cards.filter(other => card.warns_of.has(other.id))}
+      repairs={repairs.first_where(it => it.advice_id == card.id)?.lines else Lines {}}
+      on.more_repairs={on.more_repairs()}
+    />
   }
 }

@@ -20,7 +20,9 @@ pub view RepairCard(record: Record) {
       <p class="started">"Started by {record.repairer} on {locale.date_time(record.started_at)}"</p>
     </header>
     <div class="body stack">
-      <h2><a href="/questions/{record.question_id}#advice-{record.advice_id}">{record.title}</a></h2>
+      <h2>
+        <a href="/questions/{record.question_id}#advice-{record.advice_id}">{record.title}</a>
+      </h2>
       if @is_in_doubt { <StillToClear record={record}/> }
       <Kept record={record}/>
       if record.ending is some(ending) {

@@ -1,12 +1,52 @@
-// The buttons and dialogs that end a repair and clear it.
+// The buttons and dialogs that start a repair, end it and clear it.
 import calls { Seen }
 import icons { Icon }
 import widgets/dialog
+import widgets/toasts
 import ../../share/trades { Trade }
 import ../../src/aircraft { Record }
+import ../../src/cards { Card }
 import ../../src/clearances
 import ../../src/records { Outcome }
 import ../../src/repairs
+import ./layout { Field }
+import ./objection_views { Warnings }
+
+// `opposed` is the other advice that the card warns of.
+pub view StartDialog(card: Card, opposed: List<Card>, on.close) {
+  // This is the version that they'd read when they began, since the dialog hides a newer one.
+  var version = card.version
+
+  <dialog.Dialog aria-label="Start a repair on this advice" on.close={on.close()}>
+    <form
+      on.submit={
+        _ = await Server.repairs.start(Seen.of(@version), form)
+        toasts.show("The repair is on the aircraft's record.", kind: :success)
+        on.close()
+      }
+    >
+      // The focus starts above any warnings, or a small screen would scroll past them.
+      <hgroup>
+        <h2 tabindex="-1" autofocus>"Start a repair on {card.author}'s advice"</h2>
+        <p>
+          "The aircraft's record will keep these words and signatures for good, and you'll be told if the advice fails."
+        </p>
+      </hgroup>
+      <Warnings opposed={opposed}/>
+      <Field
+        label="Registration"
+        name="registration"
+        placeholder="D-1234"
+        required
+        autocapitalize="characters"
+      />
+      <footer>
+        <button type="button" on.click={on.close()}>"Cancel"</button>
+        <button class="primary">"Start repair"</button>
+      </footer>
+    </form>
+  </dialog.Dialog>
+}
 
 table verb(outcome: Outcome) -> Str {
   :finished  => "Finish"

@@ -1,0 +1,36 @@
+// A list of repairs, each of which leads to its aircraft's page.
+import locale
+import ../../src/repair_lists { Lines }
+import ./badges { RepairBadges }
+
+// How many repairs a list shows at first, and how many more each time it's asked.
+pub const repairs_at_a_time = 25
+
+pub view RepairRows(lines: Lines, on.more) {
+  <ul class="link-rows repair-rows">
+    for line in lines.shown {
+      <li>
+        <div class="subject">
+          <a href="/aircraft/{line.aircraft_key}#repair-{line.id}">{line.registration}</a>
+          <small>
+            "Started by {line.repairer} on {locale.moment_date(line.started_at)}, from version {line.version}"
+          </small>
+        </div>
+        <div class="marks">
+          for trade in line.remaining {
+            <span class="trade-chip">
+              {trade.label} <span class="sr-only">" needs clearing"</span>
+            </span>
+          }
+          <RepairBadges outcome={line.outcome} is_in_doubt={not line.remaining.is_empty()}/>
+        </div>
+      </li>
+    }
+  </ul>
+  if lines.shown.size < lines.count {
+    <div class="row">
+      <p class="muted">"These are {lines.shown.size} of {lines.count.with_commas()} repairs."</p>
+      <button class="small no-print" on.click={on.more()}>"Show more repairs"</button>
+    </div>
+  }
+}

@@ -1,0 +1,65 @@
+// Short lists of repairs, which lead to their aircraft's pages. One member can start thousands, so
+// a screen asks for only as many as it shows.
+import server/backend { Now, User }
+import ../share/trades { Trade }
+import ./access
+import ./account { name_of }
+import ./doubt
+import ./records { Outcome }
+import ./state { State }
+
+// `outcome` is none while it's under way, and it's in doubt while any trade remains.
+pub data Line {
+  key id: Text,
+  aircraft_key: Text,
+  registration: Text,
+  repairer: Text,
+  started_at: Moment,
+  version: Int,
+  outcome: Outcome?,
+  remaining: List<Trade>,
+}
+
+// `shown` are the first of `count` repairs.
+pub data Lines { shown: List<Line> = [], count: Int = 0 }
+
+pub data OnAdvice { advice_id: Text, lines: Lines }
+
+// Gives up to `limit` repairs for each piece of a question's advice that has any. Those in doubt
+// come first, and then the newest.
+export query on_question(
+  user: User,
+  now: Now,
+  db: State,
+  question_id: Text,
+  limit: Size = 25,
+) -> List<OnAdvice> {
+  _ = access.question(db, access.viewer(user, now), question_id, :read)
+  var found = List<OnAdvice>()
+  for advice_id in db.advice.all_with_key(it => it.question, question_id).keys() {
+    var repairs = doubt.repairs_on(db, advice_id).reversed()
+    if repairs.is_empty() { continue }
+    repairs.sort_by(it => it.remaining.is_empty())
+    found.push(OnAdvice { advice_id, lines: first_lines(db, repairs, limit) })
+  }
+
+  found
+}
+
+pub fn first_lines(db: State, repairs: [doubt.Verdict], limit: Size) -> Lines {
+  Lines { shown: repairs[..min(limit, repairs.size)].map(it => line(db, it)), count: repairs.size }
+}
+
+fn line(db: State, verdict: doubt.Verdict) -> Line {
+  saved = db.repairs.get(verdict.id) else panic("only saved repairs are listed")
+  Line {
+    id: verdict.id,
+    aircraft_key: saved.aircraft_key,
+    registration: db.registration_of(saved),
+    repairer: name_of(db, saved.repairer_id),
+    started_at: saved.started_at,
+    version: saved.version,
+    outcome: saved.ending?.outcome,
+    remaining: verdict.remaining,
+  }
+}
