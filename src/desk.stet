@@ -4,8 +4,10 @@ import ../share/trades { Trade }
 import ./access { Actor }
 import ./account { name_of }
 import ./board { Listing }
+import ./doubt { Verdict }
 import ./history
 import ./records { Advice, Objection }
+import ./repair_lists { Lines }
 import ./standing
 import ./state { State }
 
@@ -32,20 +34,40 @@ pub data Job {
 // An open objection whose checker isn't qualified today in its trade.
 pub data Stranded { objector: Text, trade: Trade }
 
-// The jobs are oldest first, and `questions` are the member's open ones, newest first.
-pub data Desk { jobs: List<Job>, questions: List<Listing> }
+// The repairs in doubt and the jobs are oldest first, and `questions` are the member's open ones,
+// newest first.
+pub data Desk { repairs: Lines, jobs: List<Job>, questions: List<Listing> }
 
-export query get(user: User, now: Now, db: State) -> Desk {
+// `limit` is how many of the repairs to give.
+export query get(user: User, now: Now, db: State, limit: Size = 25) -> Desk {
   viewer = access.viewer(user, now)
   asked = db.questions.all_with_key(it => it.asker, viewer.id).reversed().to_list()
   Desk {
+    repairs: repair_lists.first_lines(
+      db,
+      repairs_for(db, viewer).sorted_by(it => it.id[..]),
+      limit,
+    ),
     jobs: jobs_for(db, viewer),
     questions: asked.filter(it => not it.1.is_closed).map(it => board.listing(db, viewer, it.0)),
   }
 }
 
 export query job_count(user: User, now: Now, db: State) -> Int {
-  jobs_for(db, access.viewer(user, now)).size
+  viewer = access.viewer(user, now)
+  Int(repairs_for(db, viewer).size) + jobs_for(db, viewer).size
+}
+
+// Unlike a job, a repair in doubt is listed even if its question is closed or its advice withdrawn.
+fn repairs_for(db: State, viewer: Actor) -> List<Verdict> {
+  doubt.repairs_in_doubt(db).filter(verdict => {
+    viewer.is_leader
+      or db.repairs.read(verdict.id, saved => {
+        saved.repairer_id == viewer.id or verdict.remaining.any(trade => {
+          access.clearing_refusal(db, viewer, saved, verdict.remaining, trade) is none
+        })
+      }) == true
+  })
 }
 
 fn jobs_for(db: State, viewer: Actor) -> List<Job> {

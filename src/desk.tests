@@ -3,11 +3,13 @@ import server/scenarios { TestClient, kill, move_clock, start }
 import ./account { joined, signed_in }
 import ./advice { advised, card_of, reword, withdraw_advice }
 import ./cards { reposted }
+import ./clearances { clear_trade }
 import ./main { play }
 import ./objections { lift_objection, object, overrule }
 import ./people { id_of, invited }
 import ./qualifications { checker, disqualify, qualify }
 import ./questions { asked }
+import ./repairs { Club, checked_club, finish, started }
 import ./signatures { sign_for }
 
 with scenarios
@@ -187,5 +189,63 @@ test "a leader sees each such objection, unless the advice is theirs, withdrawn 
       "di objected, and isn't qualified to check wood today.",
       "cy objected, and isn't qualified to check wood today.",
     ]
+  })
+}
+
+// ## Repairs in doubt
+
+// The names of those who have a repair on For you.
+pub fn alerted(club: Club) -> List<Text> {
+  Club { ann, bo, cy, di, ed, fay, lea, .. } = club
+  everyone: List<(Text, TestClient)> = [
+    ("ann", ann),
+    ("bo", bo),
+    ("cy", cy),
+    ("di", di),
+    ("ed", ed),
+    ("fay", fay),
+    ("lea", lea),
+  ]
+  var names = List<Text>()
+  for (name, member) in everyone {
+    if member.send(Server.desk.get()).repairs.count > 0 { names.push(name) }
+  }
+
+  names
+}
+
+test "a repair in doubt goes to its repairer, the leaders and those who could clear what remains" {
+  play(() => {
+    club = checked_club()
+    Club { ann, cy, di, ed, scarf, .. } = club
+    qualify("bo", :wood)
+    repair = started(ann, scarf)
+    finish(ann, repair)
+    ann.send(Server.questions.set_closed(scarf.question_id, true))
+    expect alerted(club).is_empty()
+    object(ed, scarf, :wood, "Wrong glue.")
+    expect alerted(club) == ["ann", "cy", "di", "ed", "lea"]
+    lift_objection(ed, scarf)
+    clear_trade(cy, repair, :wood)
+    expect alerted(club) == ["ann", "di", "lea"]
+    clear_trade(di, repair, :fabric)
+    expect alerted(club).is_empty()
+  })
+}
+
+test "repairs in doubt come first on For you, and are counted" with test_tabs {
+  play(() => {
+    Club { ann, bo, cy, scarf, .. } = checked_club()
+    _ = advised(bo, scarf.question_id, [:wood])
+    for number in 1..=26 { _ = started(ann, scarf, "D-{number}") }
+    withdraw_advice(bo, card_of(bo, scarf))
+    tab = cy.open_tab("/desk")
+    expect tab.texts(css("main h2")) == ["Repairs in doubt", "Waiting for your signature"]
+    expect tab.texts(css("nav .count")) == ["27"] and tab.count(css(".repairs-in-doubt li")) == 25
+    tab.click("Show more repairs")
+    expect tab.texts(css(".repairs-in-doubt a")) == List.filled_by(26, i => "D-{i + 1}")
+    tab.click("D-26")
+    expect tab.texts(css("h1")) == ["Repairs to D-26"]
+    expect not ann.open_tab("/desk").is_visible("Nothing is waiting for you.")
   })
 }

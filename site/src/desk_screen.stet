@@ -3,6 +3,7 @@ import widgets/relative_time { RelativeTime }
 import ../../src/desk { Duty, Job }
 import ./layout { Shell }
 import ./question_rows { QuestionRows }
+import ./repair_rows { RepairRows, repairs_at_a_time }
 
 table heading(duty: Duty) -> Str {
   :sign    => "Waiting for your signature"
@@ -13,12 +14,19 @@ table heading(duty: Duty) -> Str {
   :settle  => "Objections whose checker is no longer qualified"
 }
 
-view DeskScreen() at "/desk" in Shell {
-  live mine = await Server.desk.get()
+view DeskScreen(edit limit: Size = repairs_at_a_time) at "/desk" in Shell {
+  live mine = await Server.desk.get(@limit)
 
   <title>"For you"</title>
   <h1>"For you"</h1>
-  if @mine.jobs.is_empty() { <p class="empty">"Nothing is waiting for you."</p> }
+  if @mine.repairs.count > 0 {
+    <div class="group stack repairs-in-doubt">
+      <h2>"Repairs in doubt"</h2>
+      <RepairRows lines={@mine.repairs} on.more={@limit += repairs_at_a_time}/>
+    </div>
+  } else if @mine.jobs.is_empty() {
+    <p class="empty">"Nothing is waiting for you."</p>
+  }
   for duty in Duty.all {
     jobs = @mine.jobs.filter(job => job.duty == duty)
     if not jobs.is_empty() {
