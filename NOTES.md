@@ -94,7 +94,7 @@ Each has the answer that the app gives today.
 
 ### Mail
 - When a repair falls into doubt, its repairer and the leaders each get one mail with the registration and a link, unless their account is disabled. Further alarms during that doubt send none.
-- Mail that fails, or isn't set up, holds nothing up.
+- Mail that fails, or isn't set up, holds nothing up. It's tried again for three days, even if the doubt ends meanwhile, unless the relay refuses it for good.
 - The only other mail is codes and links for accounts. Nobody is mailed that advice has gained or lost its check.
 
 ### For you

@@ -116,6 +116,19 @@ fn Story.is_needed(self, repair: Repair, trade: Trade) -> Bool {
   })
 }
 
+// Whether this entry put the repair in doubt, and wasn't a further alarm during one. Nothing that
+// happens later changes the answer.
+pub fn Story.begins_doubt(self, repair: Repair, number: Int) -> Bool {
+  if not @is_alarm(repair, number) { return false }
+  for earlier in reverse repair.history_size..number {
+    if @is_alarm(repair, earlier) {
+      return repair.clearances.any(it => it.ends_doubt and earlier < it.history_size <= number)
+    }
+  }
+
+  true
+}
+
 // One repair's id, and the trades that remain.
 pub data Verdict { id: Text, remaining: List<Trade> }
 

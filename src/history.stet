@@ -2,6 +2,7 @@
 import server/backend { Now, Tx, User }
 import ./access
 import ./account { name_of }
+import ./alarm_mail
 import ./records { Content, Deed, Event }
 import ./state { State }
 
@@ -9,6 +10,7 @@ import ./state { State }
 // whose deed isn't what happened.
 pub fn note(edit db: State, edit tx: Tx, advice_id: Str, version: Int, take deed: Deed) {
   event = Event { at: tx.now, actor_id: tx.user_id, version, deed }
+  alarm_mail.follow_up(db, edit tx, advice_id)
   db.history.insert((advice_id, tx.new_id()), event)
 }
 

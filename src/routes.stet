@@ -6,6 +6,7 @@ import ./account
 import ./account_mail
 import ./advice
 import ./aircraft
+import ./alarm_mail
 import ./board
 import ./clearances
 import ./desk
@@ -54,6 +55,8 @@ pub fn add(edit router: backend.Router) {
   backend.add_sign_out(edit router, database)
   router.background(() => account_mail.send_codes(database))
   router.background(() => account_mail.send_links(database))
+  router.background(() => alarm_mail.run_searches())
+  router.background(() => alarm_mail.send_letters())
 }
 
 // Says who sent each request.
