@@ -3,18 +3,23 @@
 import calls { CallError, Edit, Seen }
 import random
 import time
-import server/scenarios { TestClient, kill, move_clock, start }
+import server/scenarios { TestClient, checkpoint, kill, move_clock, start }
 import ../share/trades { Trade }
 import ./advice { Version }
+import ./aircraft { Record }
+import ./alarm_mail { mailed }
 import ./board { Progress }
 import ./cards { Card }
+import ./clearances
 import ./desk { Duty }
 import ./main { play }
 import ./objections
 import ./people { invited }
 import ./qualifications
 import ./questions { asked, problem_titled }
-import ./records { Content, Qualification }
+import ./records { Content, Outcome, Qualification }
+import ./repair_lists
+import ./repairs { Started, record_of }
 import ./signatures
 import ./standing { Standing }
 import ./thread
@@ -24,16 +29,20 @@ with scenarios
 
 const two_trades: [Trade] = [:wood, :fabric]
 
+const aircraft_names: [records.Registration] = ["D-1", "D-2"]
+
 data Workshop {
   members: List<(TestClient, Text)>,  // each Person's client and id
   question_id: Text,
   advice_ids: List<Text> = [],
+  repairs: List<Started> = [],
+  alarms_shown: Map<(Int, Int), Int> = Map(),  // by repair, and how many alarms it then had
   model: Model = Model {},
 }
 
 test "the server agrees with a plain workshop" (seed: u32) {
   set_time_limit(5m)
-  play(() => _ = compare(seed, steps: 100))
+  play(() => _ = compare(seed, steps: 100, favors_repairs: seed % 2 == 1))
 }
 
 test "it does over a long run too, which meets every standing and every duty" {
@@ -44,17 +53,34 @@ test "it does over a long run too, which meets every standing and every duty" {
   })
 }
 
-// Returns the names of the standings and duties that came up.
-fn compare(seed: u32, steps: Int) -> Set<Text> {
+test "it does in a workshop full of checkers too, which meets every kind of repair" {
+  set_time_limit(5m)
+  play(() => {
+    met = compare(each(1, 2), steps: 400, favors_repairs: true)
+    expect ["finished", "abandoned", "second doubt", "unticked trade"].all(it => met.has(it))
+  })
+}
+
+// Returns the names of the standings, duties and kinds of repair that came up.
+fn compare(seed: u32, steps: Int, favors_repairs: Bool = false) -> Set<Text> {
   members = Person.all.map(it => invited(it.name, if it is :lea { :leader } else { :member }))
   var workshop = Workshop { question_id: asked(members[0].0), members }
-  var rng = random.new(seed), met = Set<Text>()
+  var rng = random.new(seed), repair_rng = random.new(~seed), met = Set<Text>()
+  since = checkpoint()
   workshop.take_step(:bo, :give("Scarf it.", two_trades))
   workshop.take_step(:lea, :qualify(:cy, :wood, none))
   workshop.take_step(:lea, :qualify(:ann, :fabric, none))
+  if favors_repairs {
+    workshop.take_step(:cy, :give("Glue it.", [:wood]))
+    for person in Person.all {
+      for trade in two_trades { workshop.take_step(:lea, :qualify(person, trade, none)) }
+    }
+  }
+
   for _ in 0..steps {
     match rng.below(40) {
       0 => {
+        workshop.check_mail(since)  // A mail that's cut off by a crash may be sent twice.
         kill()
         start([])
       }
@@ -64,16 +90,28 @@ fn compare(seed: u32, steps: Int) -> Set<Text> {
       }
       else => {
         (who, step) = choose(edit rng, workshop.model)
-        workshop.take_step(who, step)
+
+        // These leave little advice checked for long, so few repairs would start.
+        is_upsetting = step is not (:sign(_, _, _) | :take_back(_, _) | :lift(_, _, _))
+        if not (favors_repairs and is_upsetting and rng.below(3) > 0) {
+          workshop.take_step(who, step)
+        }
       }
+    }
+
+    for _ in 0..if favors_repairs { 3 } else { 1 } {
+      (who, step) = choose_for_repair(edit repair_rng, workshop.model) else continue
+      workshop.take_step(who, step)
     }
 
     viewer = pick(edit rng, Person.all)
     for standing in workshop.check_thread(viewer) { met.add(standing.name) }
     for duty in workshop.check_desk(viewer) { met.add(duty.name) }
     workshop.check_board(viewer)
+    for kind in workshop.check_repairs(viewer) { met.add(kind) }
   }
 
+  workshop.check_mail(since)
   met
 }
 
@@ -105,6 +143,28 @@ fn choose(edit rng: random.Rng, model: Model) -> (Person, Step) {
     else => :disqualify(person, trade)
   }
 
+  assign(edit rng, model, step)
+}
+
+fn choose_for_repair(edit rng: random.Rng, model: Model) -> (Person, Step)? {
+  if rng.below(4) == 0 {
+    number = max(0, model.answers.size - 1 - rng.below(3))
+    seen = if rng.below(5) == 0 { 1 } else { model.answers[number].version }
+    return assign(edit rng, model, :start(number, seen, rng.below(aircraft_names.size)))
+  }
+
+  if model.works.is_empty() { return none }
+  repair = max(0, model.works.size - 1 - rng.below(4))
+  seen = model.works[repair].alarm_count - if rng.below(5) == 0 { 1 } else { 0 }
+  step: Step = match rng.below(8) {
+    0 => :end(repair, pick(edit rng, Outcome.all))
+    else => :clear(repair, seen, pick(edit rng, two_trades))
+  }
+
+  assign(edit rng, model, step)
+}
+
+fn assign(edit rng: random.Rng, model: Model, take step: Step) -> (Person, Step) {
   allowed = Person.all.filter(it => model.allows(it, step))
   is_anyone = allowed.is_empty() or rng.below(4) == 0
   (if is_anyone { pick(edit rng, Person.all) } else { pick(edit rng, allowed) }, step)
@@ -119,6 +179,12 @@ fn Workshop.take_step(edit self, who: Person, step: Step) {
 
   expect @model.allows(who, step)
   @model.apply(who, step)
+  for r, work in @model.works {
+    if work.alarm_count > 0 and not @alarms_shown.has((r, work.alarm_count)) {
+      shown = record_of(@members[0].0, @repairs[r])
+      @alarms_shown[(r, work.alarm_count)] = shown.latest_alarm else never
+    }
+  }
 }
 
 fn Workshop.send(edit self, who: Person, step: Step) fails CallError {
@@ -144,6 +210,16 @@ fn Workshop.send(edit self, who: Person, step: Step) fails CallError {
     :set_closed(is_closed) => client.send(Server.questions.set_closed(@question_id, is_closed))
     :qualify(person, trade, last_day) => @record(client, person, trade, lasting_to(last_day))
     :disqualify(person, trade) => @record(client, person, trade, none)
+    :start(n, seen, aircraft) => {
+      registration = aircraft_names[aircraft]
+      id = client.send(Server.repairs.start(@screen(n, seen), registration))
+      @repairs.push(Started { registration, id })
+    }
+    :end(r, outcome) => client.send(Server.repairs.end(@repairs[r].id, outcome, "Done."))
+    :clear(r, seen, trade) => {
+      alarm = Seen.of(@alarms_shown.get((r, seen)) else 0)
+      client.send(Server.clearances.clear(@repairs[r].id, alarm, trade, "It's sound."))
+    }
   }
 }
 
@@ -181,6 +257,7 @@ fn check_card(card: Card, model: Model, viewer: Person, n: Int) {
   expect card.content.text == answer.text and card.author == answer.author.name
   expect seen == answer.version and card.standing == model.standing(answer)
   expect card.may_revise == model.allows(viewer, :revise(n, "", []))
+  expect card.may_start_repair == (model.standing(answer) is :checked)
   expect card.may_withdraw == model.allows(viewer, :withdraw(n, seen))
   expect card.may_object_in == two_trades.filter(it => model.allows(viewer, :object(n, seen, it)))
 
@@ -242,4 +319,70 @@ fn Workshop.check_board(self, viewer: Person) {
     == (in_force.first().map(it => @model.standing(it)) is some(:objected))
   expect found.listings[0].trades.filter(it => not it.is_covered).map(it => it.trade)
     == (in_force.first().map(it => @model.uncovered(it)) else [])
+}
+
+// Returns the kinds of repair that it met.
+fn Workshop.check_repairs(self, viewer: Person) -> List<Text> {
+  client = @members[Int(viewer)].0
+  numbers = List.filled_by(@repairs.size, r => r)
+  alerts = client.send(Server.desk.get(1_000)).repairs.shown
+  expect alerts.map(it => it.id)
+    == numbers.filter(r => @model.alerts(viewer, @model.works[r])).map(r => @repairs[r].id)
+
+  lists = client.send(Server.repair_lists.on_question(@question_id, 1_000))
+  listed = numbers.sorted_by(r => (@model.works[r].number, @model.works[r].needed.is_empty(), -r))
+  expect lists.flat_map(it => it.lines.shown).map(it => (it.id, it.outcome, it.remaining))
+    == listed.map(r => (@repairs[r].id, @model.works[r].outcome, @model.works[r].remaining()))
+
+  var met = List<Text>(), fleet = List<(Text, Int)>()
+  for aircraft, name in aircraft_names {
+    order = numbers.filter(r => @model.works[r].aircraft == aircraft).reversed()
+    if order.is_empty() { continue }
+    fleet.push((name, order.count(r => not @model.works[r].needed.is_empty())))
+    shown = client.send(Server.aircraft.get(name)).repairs
+    expect shown.map(it => it.id) == order.map(r => @repairs[r].id)
+    for i, record in shown {
+      check_record(record, @model, viewer, order[i])
+      met += kinds_of(record)
+    }
+  }
+
+  expect client.send(Server.aircraft.list()).map(it => (it.registration, Int(it.doubt_count)))
+    == fleet.sorted_by(it => it.1 == 0)
+  met
+}
+
+fn check_record(record: Record, model: Model, viewer: Person, r: Int) {
+  work = model.works[r]
+  expect record.repairer == work.by.name and record.ending?.outcome == work.outcome
+  expect record.content.text == work.text and record.content.trades == work.trades
+  expect record.signatures.map(it => (it.signer, it.trade))
+    == work.kept.map(it => (Text(it.0.name), it.1))
+  expect record.entries.map(it => it.actor) == work.actors.map(it => Text(it.name))
+  expect record.may_end_as == Outcome.all.filter(it => model.allows(viewer, :end(r, it)))
+
+  expect record.remaining.map(it => it.trade) == work.remaining()
+  for remaining in record.remaining {
+    able = Person.all.filter(it => model.could_clear(it, work, remaining.trade))
+    expect remaining.candidates == able.map(it => Text(it.name))
+    expect remaining.may_clear == able.has(viewer)
+  }
+}
+
+fn kinds_of(record: Record) -> List<Text> {
+  var kinds = List<Text>()
+  if record.ending is some(ending) { kinds.push(ending.outcome.name) }
+  if record.remaining.any(it => not record.content.trades.has(it.trade)) {
+    kinds.push("unticked trade")
+  }
+
+  has_been_cleared = record.entries.any(it => it.happening is :cleared(_, _, true))
+  if has_been_cleared and not record.remaining.is_empty() { kinds.push("second doubt") }
+  kinds
+}
+
+// The first leader takes no steps, but gets whatever Lea does.
+fn Workshop.check_mail(self, since: scenarios.Checkpoint) {
+  names = @model.mails.map(it => Text(it.name))
+  expect mailed(since) == (names + names.filter(it => it == "lea").map(_ => "admin")).sorted()
 }

@@ -2,12 +2,14 @@
 // with the server, which workshop.tests compares with it.
 import ../share/trades { Trade }
 import ./desk { Duty }
+import ./records { Outcome }
 import ./standing { Standing }
 
 // These are in the order of their names. Ann asked the question, and Lea is a leader.
 pub type Person = ann | bo | cy | lea
 
 // `number` is a piece of advice's place among those given, and `seen` is the version on the screen.
+// For a clearance, `seen` is how many alarms the screen showed.
 pub type Step =
   | give(text: Text, trades: List<Trade>)
   | revise(number: Int, text: Text, trades: List<Trade>)
@@ -20,6 +22,9 @@ pub type Step =
   | set_closed(Bool)
   | qualify(person: Person, trade: Trade, last_day: Int?)
   | disqualify(person: Person, trade: Trade)
+  | start(number: Int, seen: Int, aircraft: Int)
+  | end(repair: Int, outcome: Outcome)
+  | clear(repair: Int, seen: Int, trade: Trade)
 
 // `is_answered` is whether the author has made an edit since it was raised, and `written_since` has
 // the numbers of all the advice that has been given or edited since.
@@ -42,11 +47,34 @@ pub data Answer {
   is_withdrawn: Bool = false,
 }
 
+// A repair. `standing_signatures` are those that it kept and that are still on the advice. `needed`
+// is empty unless it's in doubt, and `actors` are those behind its alarms and clearances.
+pub data Work {
+  by: Person,
+  number: Int,
+  aircraft: Int,
+  text: Text,
+  trades: List<Trade>,
+  kept: List<(Person, Trade)>,
+  standing_signatures: List<(Person, Trade)>,
+  outcome: Outcome? = none,
+  alarm_count: Int = 0,
+  needed: List<Trade> = [],
+  cleared: List<Trade> = [],
+  actors: List<Person> = [],
+}
+
+pub fn Work.remaining(self) -> List<Trade> {
+  Trade.all.filter(it => @needed.has(it) and not @cleared.has(it))
+}
+
 pub data Model {
   today: Int = 0,
   last_days: Map<(Person, Trade), Int?> = Map(),
   answers: List<Answer> = [],
   is_closed: Bool = false,
+  works: List<Work> = [],
+  mails: List<Person> = [],
 }
 
 pub fn Model.could_cover(self, person: Person, answer: Answer, trade: Trade) -> Bool {
@@ -85,7 +113,20 @@ pub fn Model.allows(self, who: Person, step: Step) -> Bool {
       and @open_doubt_by(n, i) is some(:ann | :bo | :cy)
     :set_closed(_) => who is :ann | :lea
     :qualify(_, _, _) | :disqualify(_, _) => who is :lea
+    :start(n, seen, aircraft) => @answers[n].version == seen
+      and @standing(@answers[n]) is :checked
+      and not @works.any(it => it.number == n and it.aircraft == aircraft and it.outcome is none)
+    :end(r, outcome) => (who == @works[r].by or who is :lea)
+      and @works[r].outcome is none
+      and (outcome is :abandoned or @works[r].needed.is_empty())
+    :clear(r, seen, trade) => seen == @works[r].alarm_count
+      and @works[r].remaining().has(trade)
+      and @could_clear(who, @works[r], trade)
   }
+}
+
+pub fn Model.could_clear(self, person: Person, work: Work, trade: Trade) -> Bool {
+  person != work.by and @could_cover(person, @answers[work.number], trade)
 }
 
 fn Model.stands_at(self, number: Int, version: Int) -> Bool {
@@ -108,19 +149,58 @@ pub fn Model.apply(edit self, who: Person, step: Step) {
       @answers[n] = Answer { ..@answers[n], text, trades, version, signed: [] }
       for edit doubt in @answers[n].doubts { doubt.is_answered = true }
       @note_writing(n)
+      @alarm(who, n, [], _ => true)
     }
-    :withdraw(n, _) => @answers[n].is_withdrawn = true
+    :withdraw(n, _) => {
+      @answers[n].is_withdrawn = true
+      @alarm(who, n, [], _ => true)
+    }
     :sign(n, _, trade) => @answers[n].signed.push((who, trade))
-    :take_back(n, trade) => @answers[n].signed.retain(it => it != (who, trade))
+    :take_back(n, trade) => {
+      @answers[n].signed.retain(it => it != (who, trade))
+      @alarm(who, n, [], work => work.standing_signatures.has((who, trade)))
+    }
     :object(n, seen, trade) => {
       @answers[n].signed.retain(it => it.0 != who)
       @answers[n].doubts.push(Doubt { by: who, trade, version: seen })
+      @alarm(who, n, [trade], _ => true)
     }
     :lift(n, _, i) | :set_aside(n, _, i) => @answers[n].doubts[i].is_open = false
     :set_closed(is_closed) => @is_closed = is_closed
     :qualify(person, trade, last_day) => @last_days[(person, trade)] = last_day
     :disqualify(person, trade) => _ = @last_days.swap_remove((person, trade))
+    :start(number, _, aircraft) => {
+      Answer { text, trades, signed, .. } = @answers[number]
+      kept = signed.filter(it => @could_cover(it.0, @answers[number], it.1))
+      @works.push(Work { by: who, number, aircraft, text, trades, kept, standing_signatures: kept })
+    }
+    :end(r, outcome) => @works[r].outcome = outcome
+    :clear(r, _, trade) => {
+      @works[r].cleared.push(trade)
+      @works[r].actors.push(who)
+      if @works[r].remaining().is_empty() { @works[r].needed.clear() }
+    }
   }
+
+  for edit work in @works {
+    work.standing_signatures.retain(it => @answers[work.number].signed.has(it))
+  }
+}
+
+fn Model.alarm(edit self, who: Person, number: Int, also: [Trade], concerns: fn(Work) -> Bool) {
+  for edit work in @works {
+    if work.number != number or work.outcome is some(:abandoned) or not concerns(work) { continue }
+    if work.needed.is_empty() { @mails += Person.all.filter(it => it == work.by or it is :lea) }
+    work.needed += work.trades + also
+    work.cleared.clear()
+    work.alarm_count += 1
+    work.actors.push(who)
+  }
+}
+
+// Whether For you lists this repair for someone.
+pub fn Model.alerts(self, who: Person, work: Work) -> Bool {
+  work.remaining().any(trade => who == work.by or who is :lea or @could_clear(who, work, trade))
 }
 
 fn Model.note_writing(edit self, number: Int) {
