@@ -91,6 +91,7 @@ Each has the answer that the app gives today.
 - Only a trade that remains can be cleared, so the second of two checkers is refused. A clearance outlasts its checker's qualification. It's refused if an alarm has come since they opened the dialog.
 - Advice lists its repairs with those in doubt first, and then the newest. The Aircraft screen lists those with a repair in doubt first, and then goes by registration.
 - An aircraft's page has its repairs newest first. One in doubt shows which trades remain, and who could clear them.
+- A list of repairs shows 25, and more on request. An aircraft's page shows and prints up to 200 at a time, or about 2 MB. It says so if there are more, and a link to a repair always shows that one.
 
 ### Mail
 - When a repair falls into doubt, its repairer and the leaders each get one mail with the registration and a link, unless their account is disabled. Further alarms during that doubt send none.
@@ -98,7 +99,7 @@ Each has the answer that the app gives today.
 - The only other mail is codes and links for accounts. Nobody is mailed that advice has gained or lost its check.
 
 ### For you
-- A repair in doubt comes first, for its repairer, every leader, and each checker who could clear a remaining trade, even if the question is closed.
+- A repair in doubt comes first, for its repairer, every leader, and each checker who could clear a remaining trade, even if the question is closed. They're listed oldest first.
 - It shows an open objection to the advice's author until their next edit, and to its checker once there's a newer version than they objected to. One from an old screen goes to both.
 - It shows an objector each piece of advice that warns of their objection and was given or edited after they raised it, while they have neither a signature nor an open objection on that piece.
 - It shows a leader each open objection whose checker isn't qualified today in its trade, and says that this is why, unless the advice is withdrawn or is that leader's own. The objection stays open until someone closes it.

@@ -35,8 +35,15 @@ export query list(_user: User, db: State) -> List<Summary> {
   fleet
 }
 
-// The repairs are newest first.
-pub data Logbook { registration: Text, repairs: List<Record>, as_of: time.Date }
+// One sheet of an aircraft's `count` repairs, newest first. The next sheet begins at `older_id`.
+pub data Logbook {
+  registration: Text,
+  count: Int,
+  newer_count: Int,
+  older_id: Text?,
+  repairs: List<Record>,
+  as_of: time.Date,
+}
 
 // One repair in full. `content` and `signatures` are those that it kept, and its
 // `entries` are oldest first. It's in doubt while any trade remains.
@@ -75,15 +82,60 @@ pub data ShownEnding { outcome: Outcome, ender: Text, at: Moment, note: Text }
 
 pub data KeptSignature { trade: Trade, signer: Text, signed_at: Moment }
 
-export query get(user: User, now: Now, db: State, registration: Text) -> Logbook {
+// Gives the newest repairs. If `repair_id` isn't among those, it gives the sheet that begins there.
+export query get(
+  user: User,
+  now: Now,
+  db: State,
+  registration: Text,
+  repair_id: Text? = none,
+) -> Logbook {
   (viewer, key) = (access.viewer(user, now), registrations.key_of(registration))
   shown = db.aircraft.get(key) else fail calls.not_found("No repair is recorded on that aircraft.")
-  var repairs = List<Record>()
-  for row in db.repairs.all_with_key(it => it.aircraft, key).reversed() {
-    repairs.push(record(db, viewer, row.key(), row.value()))
+  ids = db.repairs.all_with_key(it => it.aircraft, key).reversed().keys()
+  var first: Size = 0, repairs = sheet_of(db, viewer, ids)
+  if ids.find_where(id => id == repair_id) is some(wanted) and wanted >= repairs.size {
+    first = wanted
+    repairs = sheet_of(db, viewer, ids[wanted..])
   }
 
-  Logbook { registration: shown, repairs, as_of: viewer.today }
+  Logbook {
+    registration: shown,
+    count: ids.size,
+    newer_count: first,
+    older_id: ids.get(first + repairs.size),
+    repairs,
+    as_of: viewer.today,
+  }
+}
+
+// A real aircraft's repairs fit on one sheet. But anyone can add thousands, and none is erased, so
+// without these a stranger could make its page too large to send, for good.
+const repairs_per_sheet = 200
+const bytes_per_sheet = 2_000_000
+
+// For an alarm's or a clearance's name and time.
+const bytes_per_entry = 200
+
+// Gives the first of these repairs, and at least one.
+fn sheet_of(db: State, viewer: Actor, ids: [Text]) -> List<Record> {
+  var sheet = List<Record>(), bytes = i128(0)
+  for id in ids {
+    if sheet.size == repairs_per_sheet or bytes >= bytes_per_sheet { break }
+    shown = record(db, viewer, id, access.repair(db, id))
+    bytes += rough_size(shown)
+    sheet.push(shown)
+  }
+
+  sheet
+}
+
+fn rough_size(shown: Record) -> i128 {
+  kept = i128(shown.content.text.size) + (shown.ending?.note.size else 0)
+  kept + shown.entries.sum(entry => match entry.happening {
+    :objected(_, words) | :cleared(_, words, _) => i128(words.size) + bytes_per_entry
+    else => i128(bytes_per_entry)
+  })
 }
 
 fn record(db: State, viewer: Actor, id: Str, saved: Repair) -> Record {

@@ -177,6 +177,28 @@ test "an aircraft's printout has the doubt and its reason, and no buttons" {
   })
 }
 
+test "a repair in doubt can be reached, however many have been put in front of it" {
+  set_time_limit(2m)
+  play(() => {
+    Club { ann, bo, cy, ed, scarf, .. } = checked_club()
+    finish(ann, started(ann, scarf))
+    for _ in 0..repairs_per_sheet { abandon(bo, started(bo, scarf)) }
+    object(ed, scarf, :wood)
+    tab = cy.open_tab("/desk")
+    tab.click("D-1234")
+    expect badges(tab) == ["Finished", "In doubt"]
+    expect tab.texts(css(".sheets > *"))
+      == ["These are repairs 201 to 201 of 201, newest first.", "Newest repairs"]
+
+    tab.click("Newest repairs")
+    expect badges(tab) == List.filled(200, "Abandoned")
+    expect tab.texts(css(".sheets > *"))
+      == ["These are repairs 1 to 200 of 201, newest first.", "Older repairs"]
+    tab.click("Older repairs")
+    expect badges(tab) == ["Finished", "In doubt"]
+  })
+}
+
 test "a visitor sees no aircraft or repair" {
   play(() => {
     Club { ann, scarf, .. } = checked_club()

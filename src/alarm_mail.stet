@@ -91,11 +91,11 @@ fn send(job: jobs.Job<Letter>) {
   member = database.members().get(job.value.member_id) else return
   if member.disabled { return }
 
-  db = database.state()
-  repair = db.repairs.get(job.value.repair_id) else panic("a repair is never erased")
+  (db, id) = (database.state(), job.value.repair_id)
+  repair = db.repairs.get(id) else panic("a repair is never erased")
   registration = db.registration_of(repair)
   (mailer, site_url) = (mail_settings.mailer(), mail_settings.site_url())
-  link: Href = "{site_url}/aircraft/{repair.aircraft_key}#repair-{job.value.repair_id}"
+  link: Href = "{site_url}/aircraft/{repair.aircraft_key}?repair={id}#repair-{id}"
   address = smtp.Address.parse_international(member.name)
     else fail jobs.give_up(error.other("that account has no email address"))
 

@@ -7,7 +7,6 @@ import ./doubt { happenings }
 import ./main { play }
 import ./objections { object }
 import ./people { id_of, invited }
-import ./questions
 import ./repairs { Club, abandon, checked_club, finish, started }
 import ./signatures
 

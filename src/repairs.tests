@@ -66,7 +66,7 @@ pub fn abandon(member: TestClient, repair: Started) {
 
 // The repair as its aircraft's page would show it now.
 pub fn record_of(member: TestClient, repair: Started) -> Record {
-  listed = member.send(Server.aircraft.get(repair.registration)).repairs
+  listed = member.send(Server.aircraft.get(repair.registration, repair.id)).repairs
   copy (listed.first_where(it => it.id == repair.id) else panic("it isn't on its aircraft's page"))
 }
 

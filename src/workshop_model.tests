@@ -190,7 +190,10 @@ pub fn Model.apply(edit self, who: Person, step: Step) {
 fn Model.alarm(edit self, who: Person, number: Int, also: [Trade], concerns: fn(Work) -> Bool) {
   for edit work in @works {
     if work.number != number or work.outcome is some(:abandoned) or not concerns(work) { continue }
-    if work.needed.is_empty() { @mails += Person.all.filter(it => it == work.by or it is :lea) }
+    if work.needed.is_empty() {
+      @mails += Person.all.filter(it => it == work.by or it is :lea)
+    }
+
     work.needed += work.trades + also
     work.cleared.clear()
     work.alarm_count += 1

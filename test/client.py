@@ -77,8 +77,9 @@ def wait_until_ready():
 
 @contextlib.contextmanager
 def running_server(**settings):
-    """Gives the first leader, who is signed in."""
-    settings |= {"ADMIN_EMAIL": LEADER["email"], "ADMIN_PASSWORD": LEADER["password"], "SMTP": "log"}
+    """Gives the first leader, who is signed in. A setting of None is left unset."""
+    usual = {"ADMIN_EMAIL": LEADER["email"], "ADMIN_PASSWORD": LEADER["password"], "SMTP": "log"}
+    settings = {name: value for name, value in (usual | settings).items() if value is not None}
     with open("server.log", "w") as log:
         server = subprocess.Popen([os.environ["PROGRAM"]], env={**os.environ, **settings}, stderr=log)
     try:

@@ -1,5 +1,5 @@
 #!/usr/bin/env python3
-"""Has strangers fill a small server's memory, and then has a checker object to what they signed."""
+"""Has strangers fill a small server's memory, and then has a checker object to advice with many repairs."""
 from client import LARGEST_LETTER, Refused, joined, running_server, wood_checker
 
 PROBLEM = {"title": "Cracked rib", "glider": "Ka 8b", "description": "It split."}
@@ -26,9 +26,12 @@ with running_server(STET_MEMORY="128M") as leader:
     advice_id = bo.call("advice/give", question_id=question_id, seen=PROBLEM, content=CONTENT)
     seen = {"advice_id": advice_id, "number": 1}
     ed.call("signatures/sign", seen=seen, trade="wood")
+    for number in range(1_000):
+        bo.call("repairs/start", seen=seen, registration=f"D-{number}")
 
     fill([joined(f"stranger{number}") for number in range(16)])
 
     # The store's reserve is only for small changes, so a long reason wouldn't fit.
     ed.call("objections/raise", seen=seen, trade="wood", reason="Wrong glue.")
     assert bo.call("thread/get", id=question_id)["cards"][0]["standing"] == "objected"
+    assert bo.call("desk/get")["repairs"]["count"] == 1_000

@@ -39,8 +39,12 @@ view FleetScreen() at "/aircraft" in Shell {
   }
 }
 
-view LogbookScreen(registration: Text) at "/aircraft/{registration}" in Shell {
-  live shown = await Server.aircraft.get(registration)
+// `repair` is one that has to be shown, even if they don't all fit.
+view LogbookScreen(
+  registration: Text,
+  repair: Text? = none,
+) at "/aircraft/{registration}" in Shell {
+  live shown = await Server.aircraft.get(registration, repair)
 
   <title>"Repairs to {@shown.registration}"</title>
   <div class="reading stack">
@@ -51,6 +55,19 @@ view LogbookScreen(registration: Text) at "/aircraft/{registration}" in Shell {
     <div class="no-print">
       <button class="small" on.click={Window.print()}><Icon name={icons.printer}/>"Print"</button>
     </div>
+    if @shown.repairs.size < @shown.count {
+      <p class="alert warning row sheets">
+        <span>
+          "These are repairs {@shown.newer_count + 1} to {@shown.newer_count + @shown.repairs.size} of {@shown.count}, newest first."
+        </span>
+        if @shown.newer_count > 0 {
+          <a class="no-print" href="/aircraft/{registration}">"Newest repairs"</a>
+        }
+        if @shown.older_id is some(id) {
+          <a class="no-print" href="/aircraft/{registration}?repair={id}">"Older repairs"</a>
+        }
+      </p>
+    }
     for record in @shown.repairs { <RepairCard record={record}/> }
   </div>
 }

@@ -20,6 +20,7 @@ pub view StartDialog(card: Card, opposed: List<Card>, on.close) {
   <dialog.Dialog aria-label="Start a repair on this advice" on.close={on.close()}>
     <form
       on.submit={
+        // allow(unchecked-edit): a refresh can't change this var.
         _ = await Server.repairs.start(Seen.of(@version), form)
         toasts.show("The repair is on the aircraft's record.", kind: :success)
         on.close()
@@ -67,8 +68,9 @@ pub view EndButtons(record: Record) {
     <dialog.Dialog aria-label="{verb(outcome)} this repair" on.close={@ending_as = none}>
       <form
         on.submit={
+          // allow(unchecked-edit): the note begins blank, and replaces nothing.
           await Server.repairs.end(record.id, outcome, form)
-          @ending_as = none
+          if @ending_as == outcome { @ending_as = none }
         }
       >
         <h2>"{verb(outcome)} {record.repairer}'s repair"</h2>
@@ -99,8 +101,9 @@ pub view ClearButton(record: Record, trade: Trade) {
     <dialog.Dialog aria-label="Clear this repair for {trade.word()}" on.close={@seen_alarm = none}>
       <form
         on.submit={
+          // allow(unchecked-edit): a refresh can't change this number.
           await Server.clearances.clear(record.id, Seen.of(number), trade, form)
-          @seen_alarm = none
+          if @seen_alarm == number { @seen_alarm = none }
         }
       >
         <h2>"Clear {record.repairer}'s repair for {trade.word()}"</h2>

@@ -11,7 +11,9 @@ pub view RepairRows(lines: Lines, on.more) {
     for line in lines.shown {
       <li>
         <div class="subject">
-          <a href="/aircraft/{line.aircraft_key}#repair-{line.id}">{line.registration}</a>
+          <a href="/aircraft/{line.aircraft_key}?repair={line.id}#repair-{line.id}">
+            {line.registration}
+          </a>
           <small>
             "Started by {line.repairer} on {locale.moment_date(line.started_at)}, from version {line.version}"
           </small>
