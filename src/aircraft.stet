@@ -9,6 +9,7 @@ import ../share/trades { Trade }
 import ./access { Actor }
 import ./account { name_of }
 import ./doubt { Story }
+import ./doubt_claims
 import ./records { Advice, Content, Deed, Outcome, Repair }
 import ./standing
 import ./state { State }
@@ -90,8 +91,12 @@ export query get(
   registration: Text,
   repair_id: Text? = none,
 ) -> Logbook {
+  claim if succeeds {
+    every shown in result.repairs { doubt_claims.shows_repair(shown, db) }
+  }
+
   (viewer, key) = (access.viewer(user, now), registrations.key_of(registration))
-  shown = db.aircraft.get(key) else fail calls.not_found("No repair is recorded on that aircraft.")
+  name = db.aircraft.get(key) else fail calls.not_found("No repair is recorded on that aircraft.")
   ids = db.repairs.all_with_key(it => it.aircraft, key).reversed().keys()
   var first: Size = 0, repairs = sheet_of(db, viewer, ids)
   if ids.find_where(id => id == repair_id) is some(wanted) and wanted >= repairs.size {
@@ -100,7 +105,7 @@ export query get(
   }
 
   Logbook {
-    registration: shown,
+    registration: name,
     count: ids.size,
     newer_count: first,
     older_id: ids.get(first + repairs.size),
@@ -119,18 +124,25 @@ const bytes_per_entry = 200
 
 // Gives the first of these repairs, and at least one.
 fn sheet_of(db: State, viewer: Actor, ids: [Text]) -> List<Record> {
-  var sheet = List<Record>(), bytes = i128(0)
+  claim if succeeds {
+    every shown in result { doubt_claims.shows_repair(shown, db) }
+  }
+
+  var sheet = List<Record>(), bytes_left = i128(bytes_per_sheet)
   for id in ids {
-    if sheet.size == repairs_per_sheet or bytes >= bytes_per_sheet { break }
     shown = record(db, viewer, id, access.repair(db, id))
-    bytes += rough_size(shown)
+    size = rough_size(shown)
     sheet.push(shown)
+    if sheet.size == repairs_per_sheet or size >= bytes_left { break }
+    bytes_left -= size
   }
 
   sheet
 }
 
 fn rough_size(shown: Record) -> i128 {
+  claim result >= 0
+
   kept = i128(shown.content.text.size) + (shown.ending?.note.size else 0)
   kept + shown.entries.sum(entry => match entry.happening {
     :objected(_, words) | :cleared(_, words, _) => i128(words.size) + bytes_per_entry
@@ -139,6 +151,10 @@ fn rough_size(shown: Record) -> i128 {
 }
 
 fn record(db: State, viewer: Actor, id: Str, saved: Repair) -> Record {
+  claim if succeeds and identical(db.repairs.row(id), some(saved)) {
+    doubt_claims.shows_repair(result, db)
+  }
+
   followed = access.advice(db, viewer, saved.advice_id, :read)
   story = doubt.story_of(db, saved.advice_id)
   remaining = story.remaining(saved)
@@ -182,6 +198,8 @@ fn still_to_clear(
   remaining: [Trade],
   trade: Trade,
 ) -> Remaining {
+  claim result.trade == trade
+
   candidates = standing.candidates(db, followed, trade, viewer.today)
     .filter(id => id != saved.repairer_id)
     .map(id => name_of(db, id))

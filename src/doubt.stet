@@ -35,7 +35,7 @@ pub type Story { pub readonly marks: List<Mark>, objections: List<Int> }
 pub fn story_of(db: State, advice_id: Str) -> Story {
   claim result.marks == doubt_claims.marks_of(db, advice_id)
 
-  marks = db.history.all().under(advice_id).map(row => row.read(mark_of))
+  marks = db.history.all().under(advice_id).values().map(event => mark_of(event))
   var objections = List<Int>()
   for number, mark in marks {
     if mark is :objected(_) { objections.push(number) }
@@ -87,6 +87,8 @@ pub fn Story.remaining(self, repair: Repair) -> List<Trade> {
   claim every trade: Trade {
     result.has(trade) == doubt_claims.remains(@marks, repair, trade)
   }
+
+  claim result.is_empty() == every trade: Trade { not doubt_claims.remains(@marks, repair, trade) }
 
   // Nobody is told that a repair is sound until it has been looked at since its advice failed.
   claim if result.is_empty() {

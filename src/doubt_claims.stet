@@ -2,6 +2,7 @@
 // proved to meet them. `marks` is the history of the repair's advice.
 import time
 import ../share/trades { Trade }
+import ./aircraft { Record }
 import ./doubt { Mark }
 import ./records { Repair }
 import ./state { State }
@@ -61,4 +62,15 @@ pub spec fn could_clear(
   person_id != repair.repairer_id
     and db.advice.row(repair.advice_id)?.author_id != person_id
     and db.is_qualified(person_id, trade, today)
+}
+
+// An aircraft's page is sent the words that the repair kept, and just the trades that remain.
+pub spec fn shows_repair(shown: Record, db: State) -> Bool {
+  db.repairs.row(shown.id) is some(saved)
+    and db.words_at(saved.advice_id, saved.writing_id) == shown.content
+    and shown.ending?.outcome == saved.ending?.outcome
+    and every trade: Trade {
+      shown.remaining.any(it => it.trade == trade)
+        == remains(marks_of(db, saved.advice_id), saved, trade)
+    }
 }

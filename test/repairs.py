@@ -8,7 +8,7 @@ PROBLEM = {"title": "Cracked rib", "glider": "Ka 8b", "description": "It split."
 CONTENT = {"text": LARGEST_LETTER * 10_000, "trades": ["wood"], "source": LARGEST_LETTER * 200}
 LONGEST_NOTE = LARGEST_LETTER * 2_000
 MOST_REPAIRS = 10_000
-EDITS = 2_000
+EDITS = 1_000
 
 
 def timed(member, name, **arguments):

@@ -7,6 +7,7 @@ import ./badges { DoubtBadge }
 import ./layout { Shell }
 import ./repair_card { RepairCard }
 
+// allow(may-not-terminate): the recursion that it reports is inside extra/data_table.
 view FleetScreen() at "/aircraft" in Shell {
   live fleet = await Server.aircraft.list()
   live columns = [
@@ -17,26 +18,28 @@ view FleetScreen() at "/aircraft" in Shell {
   live table = data_table.table(@fleet, it => it.key, @columns)
 
   <title>"Aircraft"</title>
-  <hgroup>
-    <h1>"Aircraft"</h1>
-    <p>"An aircraft is listed once someone has started a repair on it, from checked advice."</p>
-  </hgroup>
-  if @fleet.is_empty() {
-    <p class="empty">"Nobody has started a repair yet."</p>
-  } else {
-    <DataTable table={@table} label="Aircraft">
-      view cell(summary, field) {
-        match field {
-          "registration" => <a class="row-link" href="/aircraft/{summary.key}">
-            {summary.registration}
-          </a>
-          "doubt_count" if summary.doubt_count > 0 => <DoubtBadge count={summary.doubt_count}/>
-          "doubt_count" => <span class="muted">"None"</span>
-          else => "{@table.cell_text(summary, field)}"
+  <div class="reading stack">
+    <hgroup>
+      <h1>"Aircraft"</h1>
+      <p>"An aircraft is listed once someone has started a repair on it, from checked advice."</p>
+    </hgroup>
+    if @fleet.is_empty() {
+      <p class="empty">"Nobody has started a repair yet."</p>
+    } else {
+      <DataTable table={@table} label="Aircraft">
+        view cell(summary, field) {
+          match field {
+            "registration" => <a class="row-link" href="/aircraft/{summary.key}">
+              {summary.registration}
+            </a>
+            "doubt_count" if summary.doubt_count > 0 => <DoubtBadge count={summary.doubt_count}/>
+            "doubt_count" => <span class="muted">"None"</span>
+            else => "{@table.cell_text(summary, field)}"
+          }
         }
-      }
-    </DataTable>
-  }
+      </DataTable>
+    }
+  </div>
 }
 
 // `repair` is one that has to be shown, even if they don't all fit.
