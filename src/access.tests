@@ -4,6 +4,7 @@ import server/scenarios { Reply, TestClient, anonymous, as_user, checkpoint }
 import server/two_worlds
 import ./account { joined, mailed_code, signed_in }
 import ./advice { Posted, advised, card_of, reword, withdraw_advice }
+import ./aircraft
 import ./clearances { clear_trade }
 import ./main { play }
 import ./objections { lift_objection, object, overrule }
@@ -90,10 +91,25 @@ test "nor does anything that a member has done give their address away" with sce
     ann = as_user("ann").with_login(login)
     anns = advised(ann, asked(ann), [:wood])
     object(ann, posted, :wood)
-    sign_for(ann, advised(bo, anns.question_id, [:wood]), :wood)
+    signed = advised(bo, anns.question_id, [:wood])
+    sign_for(ann, signed, :wood)
+
+    // She also has a repair, which her own objection puts in doubt.
+    repair = started(ann, signed)
+    object(ann, signed, :wood)
+    _ = record_of(bo, repair)
+    expect record_of(anonymous(), repair) fails e and e.kind is :signed_out
+    expect finish(bo, repair) fails e and e.kind is :forbidden
+    expect clear_trade(bo, repair, :wood) fails e and e.kind is :forbidden
     meddle(bo, anns)
     expect lift_objection(bo, posted) fails e and e.kind is :forbidden
+    path = first_photo(bo, posted.question_id)
+    expect bo.get(path).status() == 200 and anonymous().get(path).status() == 401
   })
+}
+
+fn first_photo(member: TestClient, question_id: Str) -> Text {
+  "/photos/{question_id}/{member.send(Server.thread.get(question_id)).photos[0].id}"
 }
 
 fn enroll_ann(admin: TestClient, mailbox: Str) -> Reply {
@@ -122,6 +138,8 @@ test "a visitor can't tell that anything has happened in the workshop" with scen
       qualify("cy", :wood)
       ann.post_call(Server.thread.get(take_part(ann, cy, "ann").question_id))
     })
+
+    expect anonymous().send(Server.aircraft.get("D-1234")) fails e and e.kind is :signed_out
   })
 }
 
