@@ -2,6 +2,8 @@
 
 A question board for a sailplane workshop. Members ask how to handle a repair, with photos, and anyone can answer, ticking the trades involved. That advice stays provisional until other qualified people have signed for every one of those trades and no objection is open. The workshop leader keeps the register of who may check what.
 
+A member who follows checked advice records the repair under the aircraft's registration. If that advice is later objected to, edited or withdrawn, or loses a signature that the repair kept, the repair is in doubt until checkers have looked at the aircraft and cleared it. Its repairer and the leaders are told by mail.
+
     ADMIN_EMAIL=you@example.com ADMIN_PASSWORD=… stet run --watch
 
 Open http://127.0.0.1:8081 and sign in with those, as the first leader. Put in your name under People, and record the checkers under Checkers. Other people create their own accounts, or you invite them. Either takes a code that's mailed to them, which `stet run` prints instead. The server also starts with no settings, but then it has no leader, so nothing can be signed.
@@ -13,7 +15,7 @@ An open objection also shows as a warning on its author's other advice on that q
 Signatures are shown by name, so nobody can take a name that another account has, in any case or spacing. Names that merely look alike get through, such as "Jorg" beside "Jörg", or one with a letter from another alphabet.
 
 ## What's proved
-**No mutation can break these,** including one that's added later. They're checked again on every save, and no change may skip their proofs (`State.rules` in src/state.stet). That a trade is ticked and that a reason isn't blank come from the types in src/records.stet.
+**No mutation can break these,** including one that's added later. They're checked again on every save, and no change may skip their proofs (`State.rules` in src/state.stet). That a trade is ticked and that a reason or a note isn't blank come from the types in src/records.stet.
 - Nobody signs their own advice, or objects to it. People sign and object only as themselves, and only in a trade that they're qualified for that day. They sign only for a ticked trade, and never have a signature beside their own open objection.
 - Only its author edits advice, and any edit clears its signatures. Otherwise only its signer can remove a signature.
 - An objection begins open, has a reason, and is never erased, reworded or reopened. Only its checker closes it, or a leader who gives a reason, and never the advice's author.
@@ -21,40 +23,49 @@ Signatures are shown by name, so nobody can take a name that another account has
 - A question keeps its asker, and only they reword it or add a photo to it. Once it has advice it's never reworded or deleted, and only a leader removes a photo.
 - Only a leader changes a qualification, or a name that has been set.
 - Nobody joins, is invited or is renamed under a name that another account has. A leader who has no name yet and names themselves is let off, which is how ADMIN_EMAIL adds one. Accounts that already share a name keep it. Which spellings count as one name is only tested.
-- A member whose room is used up can't ask, reword, advise or edit, and a question takes only so much advice, in all and from one author (src/room.stet). The counting is only tested.
+- A member whose room is used up can't ask, reword, advise, edit or start a repair, and a question takes only so much advice, in all and from one author (src/room.stet). The counting is only tested.
 - Each change to advice has one entry in its history, with the right person, time, version and deed. Each change to a qualification is in the register's log, with the right leader, time and outcome. Neither has an entry for something that didn't happen, and no entry is ever changed or removed.
+- A repair starts only on advice that's checked at that moment, and begins with its true repairer, time, version, trades and counting signatures. Its words are an entry in the advice's history, and that this has the advice's present words is checked at every start.
+- Nothing in a repair's record, or an aircraft's registration, is ever altered or erased. An aircraft never has two repairs under way on the same advice. Which spellings count as one aircraft is only tested.
+- Only its repairer or a leader ends a repair, once and in their own name, and it's never finished while in doubt.
+- Nobody clears their own repair, or one that followed their own advice. People clear only as themselves, in a trade that remains and that they're qualified for that day. No change to a repair also changes advice.
 
 **What the server sends is true to what's saved.**
 - Advice is checked exactly when each ticked trade has a signature from someone other than its author who is qualified that day, no objection is open, and it hasn't been withdrawn (src/standing.stet).
 - A question's screen is sent each piece of its advice once, with what's checked first. Each has its own words, version, author, standing and open objections. A trade is marked as covered exactly when it is, and a signature as counting exactly when it does. Those named as able to cover a trade are exactly the people, other than the author, who are qualified for it that day (`thread.get`, and src/card_claims.stet).
 - Each piece that isn't withdrawn is sent a warning of exactly those other pieces, by its author and on its question, that have an open objection. The page draws the warning from those pieces' objections, which is only tested.
+- A repair is in doubt exactly when a trade that's needed hasn't been cleared since its latest alarm. If it has had an alarm and isn't in doubt, each of its trades was cleared after that alarm (src/doubt.stet, and src/doubt_claims.stet). Alarms are read from the advice's history. Sorting its entries into kinds, such as an edit or an objection, is only tested.
+- Each repair that an aircraft's page is sent has the words that it kept, its outcome, and just the trades that remain (`aircraft.get`). Which repairs are sent, and the rest of each one, are only tested.
 - A question that the board lists is marked as checked exactly when it has checked advice. Which questions it lists is only tested.
 - The register's email field is empty unless a leader is asking.
 
 **A fair request is accepted.** Giving advice, withdrawing it, signing, taking a signature back, objecting, and lifting or setting aside an objection each succeed exactly when they're allowed, and then do what was asked. Of those, only giving advice needs room, so a checker who is qualified today can always object to someone else's advice that isn't withdrawn. A signature is accepted only for the version number that its screen sent. Disabling an account ends all of its qualifications.
 
+Starting a repair, ending it and clearing a trade also succeed exactly when they're allowed. Only starting needs room. A start is accepted only for the version that its screen sent, and a clearance only for the latest alarm.
+
 ### Where the proofs stop
 - They end at the server's reply, and say nothing of what the page draws or sends.
-- They take the word of Stet's store and accounts, on what's saved and who is calling. The store can still refuse a fair request, as when its disk is full. Once the server's memory is full, it takes an objection only if the reason is a sentence or so. Objections have no limit, but each saves its advice again with all the earlier ones, so a thousand long ones to one piece take gigabytes of disk.
+- They take the word of Stet's store and accounts, on what's saved, in what order, and who is calling. The store can still refuse a fair request, as when its disk is full. Once the server's memory is full, it takes an objection only if the reason is short: about 440 bytes, or 140 if the advice has repairs, since it then saves a job for their mail too. Objections have no limit, but each saves its advice again with all the earlier ones, so a thousand long ones to one piece take gigabytes of disk.
 - A person is an account. They can't tell that two accounts are one person, or that a name is true.
 - They take the date in Berlin from src/workshop_time.stet, which is only tested.
 - The rules are about changes. They don't cover rows that a migration converts, or that another build saved.
 
 ## What's only tested
-- All that the page shows, including the labels Checked and Provisional, and a warning on a card, on a printout and in the dialog for signing.
+- All that the page shows, including the labels Checked and Provisional, and a warning on a card, on a printout and in the dialogs for signing and for starting a repair.
 - Which buttons each person is offered, the order of provisional advice, the board's counts and the For you list. src/workshop.tests compares those with a plain model, on random steps by four people.
+- The lists of aircraft and of repairs, the alarms that a repair shows, who is named as able to clear it, and who is mailed. The plain model covers those too. A mail can arrive twice if the server stops just as it's sent.
 - A question's list of photos with its marks, and the note that a leader has set an objection aside.
 - The board's search, and how the history and the register are sent for display.
 - That the other fair requests are accepted, such as an edit, a question, a photo or a qualification, and that each refusal gives its reason.
 - That someone who is joining learns that a name is taken only with the right code.
 - That visitors see nothing, and that no other reply or refusal gives away an email address. No table is private, since every member may read all the rest.
 - The limit of eight photos, and that a photo's hidden notes, such as where it was taken, are removed. Its color profile stays, and may name the camera's make.
-- Old screens, races, lost replies and crashes, in simulation. test/largest.py runs the largest inputs and 1,000 questions through the built server, and test/flood.py checks that the screens still load once 16 strangers have written all that they can. test/full.py checks that a short objection is still saved once they've filled the server's memory.
+- Old screens, races, lost replies and crashes, in simulation. test/largest.py runs the largest inputs and 1,000 questions through the built server, and test/flood.py checks that the screens still load once 16 strangers have written all that they can. test/full.py checks that a short objection is still saved once they've filled the server's memory. test/repairs.py raises alarms on 10,000 repairs with no mail set up, and test/upgrade.py opens data from before there were repairs.
 
 Run the tests with `stet test`, and add `--scripts` for those in test/.
 
 ## Finding your way
-src/ is the server. Start with records.stet for the data, state.stet and rules/ for how it may change, access.stet for who may do what, and standing.stet for what counts as checked. The page is in site/, and the trades are listed in share/trades.stet. Run `stet accept` after changing a saved type.
+src/ is the server. Start with records.stet for the data, state.stet and rules/ for how it may change, access.stet for who may do what, standing.stet for what counts as checked, and doubt.stet for a repair's alarms. The page is in site/, and the trades are listed in share/trades.stet. Run `stet accept` after changing a saved type.
 
 The page uses Stet's look, data table, diff view, zoomable picture, uploads, dialogs, menus, tabs and toasts. It leaves out the combobox's MultiSelect, since an author should see all seven trades when ticking them, and tooltips, since a workshop's phones can't hover. Signing uses a dialog of its own in place of `dialog.confirm`, which couldn't show a warning that comes while it's open. Stet's package for removing a photo's hidden notes isn't in this toolchain, so src/metadata.stet does that.
 
@@ -66,4 +77,6 @@ For a hosting service, run `stet release --verify --target x86_64-linux-gnu` and
 - STET_BEHIND_PROXY=https says that a proxy in front of it handles TLS. With no proxy, as on a local network, set it to `none`. Passwords and cookies then travel unencrypted.
 - DATA is the folder that it saves in, which has to be on a disk that lasts. After the first start, set DATA_THERE=1, so that it won't start empty if that disk is missing. Back it up with `out/backup --from FOLDER --to NEW_FOLDER`, and never with cp. Photos can take up to 20 GB of it.
 - ADMIN_EMAIL and ADMIN_PASSWORD add a workshop leader. Use an address that's yours, since its mail can reset the password. Any leader can demote or disable another, and if none can sign in, a new address adds one.
-- SMTP is the mail relay's HOST:PORT, and SMTP_LOGIN is user:password@HOST if it needs a login. MAIL_FROM is the sender's address, and SITE_URL is where a mail's links lead.
+- SMTP is the mail relay's HOST:PORT, and SMTP_LOGIN is user:password@HOST if it needs a login. MAIL_FROM is the sender's address, and SITE_URL is where a mail's links lead. Without them, a repair in doubt is still on For you, but nobody is mailed.
+
+Once a repair is saved, a build from before repairs won't start on that data unless you tell it to drop them.

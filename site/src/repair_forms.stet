@@ -108,7 +108,7 @@ pub view ClearButton(record: Record, trade: Trade) {
       >
         <h2>"Clear {record.repairer}'s repair for {trade.word()}"</h2>
         <p class="muted">
-          "You're saying that you've read the alarms and looked at the aircraft, and that this repair is sound as to {trade.word()}."
+          "You're saying that you've read the alarms and looked at the aircraft, and that you've found nothing wrong with this repair's {trade.word()}."
         </p>
         <NoteField label="What did you find?"/>
         <footer>
