@@ -162,6 +162,14 @@ pub fn State.registration_of(self, repair: Repair) -> Text {
 }
 
 pub fn State.count_under_way(self, aircraft_key: Str, advice_id: Str) -> Int {
+  // The rules and the code both call this, so only this claim would notice a mistake in its index.
+  claim (result > 0) == any id: Text {
+    @repairs.row(id) is some(repair)
+      and repair.aircraft_key == aircraft_key
+      and repair.advice_id == advice_id
+      and repair.ending is none
+  }
+
   @repairs.count_by(it => it.under_way, (aircraft_key, advice_id))
 }
 
