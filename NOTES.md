@@ -3,8 +3,7 @@
 ## Open questions
 Each has the answer that the app gives today.
 
-- **Should anything but room limit one member's repairs?** No, as the ticket gives no other limit. So anyone who joins can start 10,000, each with an ending of up to 8,000 bytes that takes no room. If their advice then fails, every leader gets a mail for each, and each stays on For you until it's cleared.
-- **Can a mistyped registration be put right?** No (rule 20). Its repair can be abandoned and started again, but the mistyped aircraft stays listed.
+- **Who may clear a repair that has been handed over?** Nobody who is or has been its repairer, since any of them may have done the work (rule 25). So if it's handed to the only checker of a trade, nobody can clear that trade until a leader qualifies another, even once it's handed back.
 
 ## Rules that must always hold
 
@@ -12,7 +11,7 @@ Each has the answer that the app gives today.
 - A **visitor** sees nothing but the forms for signing in.
 - A **member** reads the whole board and the register of checkers, asks questions, gives advice and starts repairs. They read every aircraft's record, and never see anyone's email address.
 - A **checker** is a member who is qualified for a trade today. They sign, object or clear a repair in that trade.
-- A **workshop leader** records qualifications, manages accounts, and can close a question, delete an unanswered one, remove a photo, withdraw advice, set an objection aside or end a repair. Being a leader doesn't qualify anyone to sign or clear.
+- A **workshop leader** records qualifications, manages accounts, and can close a question, delete an unanswered one, remove a photo, withdraw advice, set an objection aside, or end a repair or hand it over. Being a leader doesn't qualify anyone to sign or clear.
 
 ### Advice
 1. Advice counts as checked only when every ticked trade has a currently qualified signer and no objection is open.
@@ -36,17 +35,20 @@ Each has the answer that the app gives today.
 17. Nobody joins, is invited or is renamed under a name that another account has.
 
 ### Room
-18. A member who has written 10 MB of questions, advice, edits, objections and repairs can't ask, advise, edit or start a repair. Each of those counts as at least 1,000 bytes, and a repair as just that. They can still object, sign, take back, lift, withdraw, end a repair and clear one.
+18. A member who has written 10 MB of questions, advice, edits, objections, repairs and handovers can't ask, advise, edit, start a repair or hand one over. Each of those counts as at least 1,000 bytes, and a repair or a handover as just that, for whoever did it. They can still object, sign, take back, lift, withdraw, be handed a repair, end one and clear one.
 19. A question takes up to 200 pieces of advice, and up to 20 from one author, counting any that's withdrawn.
 
 ### Repairs
-20. A repair starts only on advice that's checked at that moment, and nothing in its record is ever altered or erased. It keeps its repairer, its time, that version's words, trades and source, and the signatures that counted then.
+20. A repair starts only on advice that's checked at that moment, and nothing in its record is ever altered or erased. It keeps who started it, its time, that version's words, trades and source, and the signatures that counted then.
 21. An aircraft never has two repairs under way on the same advice.
-22. Only its repairer or a leader ends a repair, once and with a note. One that's in doubt can be abandoned, but not finished.
+22. Only its present repairer or a leader ends a repair, once and with a note. One that's in doubt can be abandoned, but not finished.
 23. An objection to advice, an edit or its withdrawal puts an alarm on every repair already started on it, in any version, unless that's abandoned. So does a signer taking back a signature that the repair kept.
 24. A repair is in doubt from any alarm until every trade needed has been cleared since its latest alarm. Those are its own trades, and the trade of each objection behind this doubt.
-25. People clear only in their own name, with a note, and in a trade that they're qualified for that day. Nobody clears their own repair, or one that followed their own advice.
-26. Repairs and clearances change nothing about the advice.
+25. People clear only in their own name, with a note, and in a trade that they're qualified for that day. Nobody clears a repair that is or was their own, or one that followed their own advice.
+26. Repairs, handovers and clearances change nothing about the advice.
+27. Only its present repairer or a leader hands a repair over, and only while it's under way.
+28. Every handover stays on the record, with who did it, from whom, to whom and when.
+29. An objection that would be accepted with no repairs on the advice is accepted with any number.
 
 ## Other rules
 
@@ -83,6 +85,8 @@ Each has the answer that the app gives today.
 
 ### Aircraft and repairs
 - A registration has up to 12 characters from A–Z in either case, digits, hyphens and spaces, with at least one letter or digit. Case, hyphens and spaces are ignored when comparing and sorting. An aircraft is shown as it was first entered, in capitals.
+- A mistyped registration can't be put right. Its repair can be abandoned and started again, but that aircraft stays listed.
+- Only room limits how many repairs a member starts.
 - Any member can start a repair, even on a closed question, or on advice that they wrote or signed. It's refused if the advice has been edited since they opened the dialog.
 - A note has the limits of a reason: it isn't blank, and has up to 2,000 characters.
 - An alarm says who did what and when, with any reason. An objection that takes back a signature is one alarm.
@@ -93,13 +97,20 @@ Each has the answer that the app gives today.
 - An aircraft's page has its repairs newest first. One in doubt shows which trades remain, and who could clear them.
 - A list of repairs shows 25, and more on request. An aircraft's page shows and prints up to 200 at a time, or about 2 MB. It says so if there are more, and a link to a repair always shows that one.
 
+### Handing over
+- A repair can be handed over whether or not it's in doubt, and handed on again, or back. Its new repairer is chosen by name, isn't asked first, and can't be a disabled account, someone who's only invited, or its present repairer.
+- It's refused if the repair has been handed over since they opened the dialog, even if it has come back to the same person.
+- It sends no mail, raises no alarm and ends no doubt. A clearance stays if the repair is later handed to its checker.
+- An aircraft's page and its printout show who started each repair, who has it now, and each handover, oldest first. Lists of repairs name the present repairer.
+
 ### Mail
-- When a repair falls into doubt, its repairer and the leaders each get one mail with the registration and a link, unless their account is disabled. Further alarms during that doubt send none.
+- When a repair falls into doubt, its repairer and the leaders each get one mail with the registration and a link, unless their account is disabled. Further alarms during that doubt send none. The repairer is whoever had it at that moment, even if it's handed over before the mail goes.
+- While the server's memory is full, that mail waits until there's room, however long that takes.
 - Mail that fails, or isn't set up, holds nothing up. It's tried again for three days, even if the doubt ends meanwhile, unless the relay refuses it for good.
 - The only other mail is codes and links for accounts. Nobody is mailed that advice has gained or lost its check.
 
 ### For you
-- A repair in doubt comes first, for its repairer, every leader, and each checker who could clear a remaining trade, even if the question is closed. They're listed oldest first.
+- A repair in doubt comes first, for its present repairer, every leader, and each checker who could clear a remaining trade, even if the question is closed. They're listed oldest first, each with its question's title.
 - It shows an open objection to the advice's author until their next edit, and to its checker once there's a newer version than they objected to. One from an old screen goes to both.
 - It shows an objector each piece of advice that warns of their objection and was given or edited after they raised it, while they have neither a signature nor an open objection on that piece.
 - It shows a leader each open objection whose checker isn't qualified today in its trade, and says that this is why, unless the advice is withdrawn or is that leader's own. The objection stays open until someone closes it.
