@@ -179,7 +179,7 @@ fn record(db: State, viewer: Actor, id: Str, saved: Repair) -> Record {
       at: it.at,
       note: it.note,
     }),
-    entries: entries(db, story, saved),
+    entries: entries(db, story, followed, saved),
     latest_alarm: story.latest_alarm(saved),
     remaining: remaining.map(
       trade => still_to_clear(db, viewer, followed, saved, remaining, trade)
@@ -211,7 +211,7 @@ fn still_to_clear(
 }
 
 // These go by the advice's history and not by the clock, which may tie or be set back.
-fn entries(db: State, story: Story, saved: Repair) -> List<Entry> {
+fn entries(db: State, story: Story, followed: Advice, saved: Repair) -> List<Entry> {
   var found: List<(Int, Entry)> = saved.clearances.map(it => {
     happening = Happening.cleared(it.trade, it.note, it.ends_doubt)
     (Int(it.history_size), Entry { actor: name_of(db, it.checker_id), at: it.at, happening })
@@ -220,7 +220,7 @@ fn entries(db: State, story: Story, saved: Repair) -> List<Entry> {
   for number, row in db.history.all().under(saved.advice_id) {
     if not story.is_alarm(saved, number) { continue }
     event = row.value()
-    happening = as_alarm(event.deed)
+    happening = as_alarm(event.full_deed(followed))
     found.push((number, Entry { actor: name_of(db, event.actor_id), at: event.at, happening }))
   }
 

@@ -3,13 +3,20 @@ import server/backend { Now, Tx, User }
 import ./access
 import ./account { name_of }
 import ./alarm_mail
-import ./records { Content, Deed, Event }
+import ./records { Content, Deed, Event, ReasonPlace }
 import ./state { State }
 
 // Call this with each change to advice. `State.rules` refuses one that leaves it out, or
 // whose deed isn't what happened.
-pub fn note(edit db: State, edit tx: Tx, advice_id: Str, version: Int, take deed: Deed) {
-  event = Event { at: tx.now, actor_id: tx.user_id, version, deed }
+pub fn note(
+  edit db: State,
+  edit tx: Tx,
+  advice_id: Str,
+  version: Int,
+  take deed: Deed,
+  reason_place: ReasonPlace? = none,
+) {
+  event = Event { at: tx.now, actor_id: tx.user_id, version, deed, reason_place }
   alarm_mail.follow_up(db, edit tx, advice_id)
   db.history.insert((advice_id, tx.new_id()), event)
 }
@@ -61,10 +68,12 @@ pub data Entry {
 
 // Gives the newest entries first.
 export query entries(user: User, now: Now, db: State, advice_id: Text) -> List<Entry> {
-  _ = access.advice(db, access.viewer(user, now), advice_id, :read)
+  advice = access.advice(db, access.viewer(user, now), advice_id, :read)
   var found = List<Entry>(), wording: Content? = none
   for row in db.history.all().under(advice_id) {
-    Event { at, actor_id, version, deed } = row.value()
+    event = row.value()
+    Event { at, actor_id, version, .. } = event
+    deed = event.full_deed(advice)
     earlier = if deed is :edited(_, _) { wording } else { none }
     found.push(Entry { id: row.key().1, at, actor: name_of(db, actor_id), version, deed, earlier })
     if deed is :gave(content) | :edited(content, _) { wording = content }

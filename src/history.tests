@@ -40,6 +40,8 @@ test "the history has every step, and compares each edit with the one before"
     ]
     expect tab.texts(css(".timeline del")) == ["gently", "steeply"]
     expect tab.texts(css(".timeline ins")) == ["shallowly", "gently"]
+    expect tab.texts(css(".timeline blockquote")).filter(it => it.ends_with("?"))
+      == ["Which glue?", "Which glue?", "How gently?", "How gently?"]
     expect tab.is_visible("Their reason: The manual allows it.")
 
     sign_for(cy, posted, :wood)

@@ -5,7 +5,7 @@ import ../share/trades { Trade }
 import ./access
 import ./advice { Version }
 import ./history
-import ./records { Closing, Deed, Objection, Reason }
+import ./records { Closing, Deed, Objection, Reason, ReasonPlace }
 import ./roles { Role }
 import ./rules/objection_rules
 import ./standing
@@ -56,13 +56,20 @@ export mutation raise(edit db: State, edit tx: Tx, seen: Version, trade: Trade, 
     version: seen.number,
   }
 
-  spec first_new = saved.objections.size
+  place = ReasonPlace { number: saved.objections.size, size: reason.size }
   saved.objections.push(objection)
 
   // The proof of the rule about who may object needs this step.
-  prove objection_rules.are_by_checker(db, saved.objections, first_new, tx.user_id, who.today)
+  prove objection_rules.are_by_checker(db, saved.objections, place.number, tx.user_id, who.today)
 
-  history.note(edit db, edit tx, id, saved.version, :objected(trade, reason, signatures_taken_back))
+  history.note(
+    edit db,
+    edit tx,
+    id,
+    saved.version,
+    :objected(trade, "", signatures_taken_back),
+    place,
+  )
   db.advice.put(id, saved)
 }
 

@@ -103,8 +103,27 @@ pub type Deed =
   | set_aside(objection: Text, because: Text)
   | withdrew
 
-// `version` is the advice's, once the deed was done.
-pub data Event { at: Moment, actor_id: Text, version: Int, deed: Deed }
+// `version` is the advice's, once the deed was done. If there's a `reason_place`, the deed is an
+// objection whose reason is left empty here. A full server only takes a small change, and a second
+// copy would halve the reason that fits.
+pub data Event {
+  at: Moment,
+  actor_id: Text,
+  version: Int,
+  deed: Deed,
+  reason_place: ReasonPlace? = none,
+}
+
+// An objection's place in its advice's list, and the bytes in its reason.
+pub data ReasonPlace { number: Size, size: Size }
+
+// The deed with all of its words. `advice` is the one whose history this is in.
+pub fn Event.full_deed(self, advice: Advice) -> Deed {
+  (:objected(trade, _, signatures_taken_back), some(place)) =
+    (@deed, @reason_place) else return @deed
+  objection = advice.objections.get(place.number) else panic("an objection is never erased")
+  :objected(trade, objection.reason, signatures_taken_back)
+}
 
 // ## Repairs
 

@@ -1,6 +1,6 @@
 // How much may be written. Anyone can join and advice is never erased, so without these limits a
 // stranger could make a screen too large to send, for good.
-import ./records { Deed, Problem }
+import ./records { Deed, Event, Problem }
 
 // For all of one member's questions, advice, edits, objections and repairs.
 pub const bytes_per_member = 10_000_000
@@ -26,6 +26,10 @@ pub fn taken_by_deed(deed: Deed) -> Size? {
     :objected(_, reason, _) => counted(reason.size)
     :signed(_) | :took_back(_) | :lifted(_) | :set_aside(_, _) | :withdrew => none
   }
+}
+
+pub fn taken_by_event(event: Event) -> Size? {
+  if event.reason_place is some(place) { counted(place.size) } else { taken_by_deed(event.deed) }
 }
 
 // No post comes near the upper bound, which is there to show that this is a Size.

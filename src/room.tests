@@ -21,6 +21,10 @@ test "a post takes the bytes of all its words, and at least a thousand" {
   expect taken_by_deed(:edited(records.Content { ..content, text: long, source: "p. 4" }, 0))
     == 1_204
   expect taken_by_deed(:objected(:wood, long, 0)) == 1_200
+
+  event = Event { at: Moment.epoch(), actor_id: "cy", version: 1, deed: :objected(:wood, "", 0) }
+  reason_place = records.ReasonPlace { number: 0, size: long.size }
+  expect taken_by_event(Event { ..event, reason_place }) == 1_200
 }
 
 // Edits their own advice until they have no room left.

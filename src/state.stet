@@ -76,7 +76,7 @@ pub data HistoryIndexes { writer: store.Index<Text> }
 
 pub HistoryIndexes is store.Indexes<(Text, Text), Event> {
   fn add_keys(edit self, _key: (Text, Text), event: Event) {
-    if room.taken_by_deed(event.deed) is some(bytes) { @writer.add_amount(event.actor_id, bytes) }
+    if room.taken_by_event(event) is some(bytes) { @writer.add_amount(event.actor_id, bytes) }
   }
 }
 

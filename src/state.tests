@@ -3,7 +3,9 @@
 // one rule could stand in for another unnoticed.
 import server/backend_uploads { SavedFile }
 import ./questions { problem_titled }
-import ./records { Clearance, Closing, Content, Deed, Ending, Objection, Photo, Signature }
+import ./records {
+  Clearance, Closing, Content, Deed, Ending, Objection, Photo, ReasonPlace, Signature,
+}
 
 const now = Moment.epoch()
 
@@ -444,6 +446,21 @@ test "the history names the deed that was done, and no other" {
   expect_only_deed(4, "di", :member, advice => advice.objections[0].closing = lifted)
   expect_only_deed(5, "lea", :leader, advice => advice.objections[0].closing = overruled)
   expect_only_deed(6, "bo", :member, advice => advice.withdrawn_by = "bo")
+}
+
+test "an entry that says where its reason is names the new objection, and its size" {
+  places: [(Size, Size)] = [(1, 10), (0, 10), (2, 10), (1, 9)]
+  for i, (number, size) in places {
+    reason_place = ReasonPlace { number, size }
+    broken = broken_by("di", db => {
+      _ = db.advice.update("scarf", advice => advice.objections.push(objection_by("di")))
+      event = Event { ..event_by("di", :objected(:fabric, "", 0)), reason_place }
+      db.history.insert(("scarf", "2"), event)
+    })
+
+    expect if i == 0 { broken is none } else { broken == history_is_true }
+    expect withdrawing([Event { ..event_by("bo"), reason_place }]) == history_is_true
+  }
 }
 
 test "the history has no deed that wasn't done, and hides none behind another" {

@@ -1,5 +1,5 @@
 // How the history has to follow the advice.
-import ../records { Advice, Event, Signature }
+import ../records { Advice, Event, ReasonPlace, Signature }
 import ../state { State }
 
 pub fn has_each_change(before: State, after: State) -> Bool {
@@ -15,6 +15,7 @@ pub fn is_true(before: State, after: State, user_id: Str, at: Moment) -> Bool {
     event.actor_id == user_id
       and event.at == at
       and event.version == later.version
+      and (event.reason_place is none or event.deed is :objected(_, _, _))
       and match before.advice.get(key.0) {
         none => event.deed == :gave(later.content) and later.objections.is_empty()
         some(earlier) => tells_of(event, earlier, later)
@@ -42,7 +43,9 @@ fn tells_of(event: Event, earlier: Advice, later: Advice) -> Bool {
       }
     :objected(trade, reason, signatures_taken_back) => later.objections.last() is some(raised)
       and raised.trade == trade
-      and raised.reason == reason
+      and ((event.reason_place is none and raised.reason == reason)
+        or event.reason_place
+          == ReasonPlace { number: earlier.objections.size, size: raised.reason.size })
       and raised.raised_at == event.at
       and signatures_taken_back == earlier.signatures.count(it => it.signer_id == actor_id)
       and later == Advice {
