@@ -1,5 +1,6 @@
-// The mail that says that a repair has fallen into doubt. A change to advice saves one small job,
-// which later finds those repairs. So no number of them can hold up an objection.
+// The mail that says that a repair has fallen into doubt. A change to advice saves one small row,
+// whether or not it has repairs, and those are found later. So no number of them can hold up an
+// objection.
 import error
 import json { Json }
 import smtp
@@ -8,13 +9,28 @@ import server/mail
 import server/saved_state { Tx }
 import ./doubt
 import ./mail_settings
+import ./records { Event }
 import ./roles
 import ./state { database, State }
 
-// Call this with each entry in the history of advice, before it's saved.
-pub fn follow_up(db: State, edit tx: Tx, advice_id: Str) {
-  if not db.has_repairs(advice_id) { return }
-  Searches {}.add(edit tx, advice_id, Search { advice_id, number: db.history_size(advice_id) })
+// Call this with each entry in the history of advice, before it's saved. It can't add the search
+// itself, since a job is too large for a server whose memory is full.
+pub fn follow_up(edit db: State, advice_id: Str, event: Event) {
+  if doubt.mark_of(event) is :signed(_, _) | :other { return }
+  db.follow_ups.put((advice_id, db.history_size(advice_id)), event.at)
+}
+
+// Runs until the server stops. A row that there's no room to follow up is tried until there is.
+pub fn run_follow_ups() {
+  jobs.when_due(database, db => db.follow_ups.times(it => it.due), begin_search)
+}
+
+fn begin_search(edit db: State, edit tx: Tx, entry: (Text, Int)) {
+  (advice_id, number) = entry
+  db.follow_ups.remove(entry)
+  if db.has_repairs(advice_id) {
+    Searches {}.add(edit tx, advice_id, Search { advice_id, number })
+  }
 }
 
 // ## Finding whom to tell
@@ -35,9 +51,11 @@ Searches is jobs.Queue {
 // A search that finds this many leaves the rest to another, so that each saves little.
 const repairs_per_search = 100
 
-// Runs until the server stops.
+// Runs until the server stops. A search only fails for lack of room, which may last for weeks.
 pub fn run_searches() {
-  Searches {}.run(database, :exact, find_fallen, address_letters)
+  Searches {}.run(database, :exact, find_fallen, address_letters, jobs.Options {
+    give_up: :not_ever,
+  })
 }
 
 fn find_fallen(job: jobs.Job<Search>) -> List<Text> {

@@ -1,5 +1,7 @@
 import test_tabs { css }
-import server/scenarios { Checkpoint, checkpoint, kill, last_as_reply, set_peer, start, wait }
+import server/scenarios {
+  Checkpoint, checkpoint, kill, last_as_reply, set_disk_fault, set_peer, start, wait,
+}
 import ./advice { card_of, reword, withdraw_advice }
 import ./clearances { clear_trade }
 import ./desk { alerted }
@@ -91,6 +93,24 @@ test "a relay that's down holds nothing up, and the mail goes later, even after 
     start([])
     wait(15m)
     expect mailed(since) == if is_disabled { ["admin"] } else { ["admin", "ann"] }
+  })
+}
+
+test "mail that there's no room for waits until there is, even for over three days" {
+  set_time_limit(2m)
+  play(() => {
+    club = checked_club()
+    Club { ann, ed, scarf, .. } = club
+    (_, since) = (started(ann, scarf), checkpoint())
+    object(ed, scarf, :wood)
+    set_disk_fault(:full)
+    expect alerted(club) == ["ann", "cy", "di", "ed", "lea"]
+    wait(80h)
+    expect mailed(since).is_empty()
+
+    set_disk_fault(:ok)
+    wait(15m)
+    expect mailed(since) == ["admin", "ann"]
   })
 }
 

@@ -17,7 +17,7 @@ pub fn note(
   reason_place: ReasonPlace? = none,
 ) {
   event = Event { at: tx.now, actor_id: tx.user_id, version, deed, reason_place }
-  alarm_mail.follow_up(db, edit tx, advice_id)
+  alarm_mail.follow_up(edit db, advice_id, event)
   db.history.insert((advice_id, tx.new_id()), event)
 }
 

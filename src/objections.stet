@@ -1,6 +1,7 @@
 // Objecting to advice, and closing an objection.
 import calls { Seen }
 import server/backend { Staff, Tx }
+import server/jobs
 import ../share/trades { Trade }
 import ./access
 import ./advice { Version }
@@ -34,6 +35,18 @@ export mutation raise(edit db: State, edit tx: Tx, seen: Version, trade: Trade, 
       and now.objections.last() is some(raised)
       and (raised.trade, raised.reason, raised.version) == (trade, reason, seen.number)
       and standing.of(db, now, today) is :objected
+  }
+
+  // A full server only takes a small change, so repairs mustn't add to this one. It saves the same
+  // three rows with or without them.
+  claim never uses jobs.Queue.add
+  claim if succeeds {
+    identical(db, State {
+      ..old db,
+      advice: db.advice,
+      history: db.history,
+      follow_ups: db.follow_ups,
+    })
   }
 
   (who, id) = (access.actor(tx), seen.advice_id)

@@ -55,6 +55,7 @@ pub fn add(edit router: backend.Router) {
   backend.add_sign_out(edit router, database)
   router.background(() => account_mail.send_codes(database))
   router.background(() => account_mail.send_links(database))
+  router.background(() => alarm_mail.run_follow_ups())
   router.background(() => alarm_mail.run_searches())
   router.background(() => alarm_mail.send_letters())
 }

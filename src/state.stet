@@ -44,6 +44,10 @@ pub type State {
 
   // By id, oldest first.
   pub repairs: store.Table<Text, Repair, store.InMemory, RepairIndexes> = store.Table(),
+
+  // The time of each entry in the history that alarm_mail.stet has yet to follow up, by advice id
+  // and the entry's number.
+  pub follow_ups: store.Table<(Text, Int), Moment, store.InMemory, FollowUpIndexes> = store.Table(),
 }
 
 pub State is store.Tables
@@ -94,6 +98,12 @@ pub RepairIndexes is store.Indexes<Text, Repair> {
     @repairer.add_amount(repair.repairer_id, room.bytes_per_repair)
     if repair.ending is none { @under_way.add((repair.aircraft_key, repair.advice_id)) }
   }
+}
+
+pub data FollowUpIndexes { due: store.Due }
+
+pub FollowUpIndexes is store.Indexes<(Text, Int), Moment> {
+  fn add_keys(edit self, _key: (Text, Int), at: Moment) { @due.add(at) }
 }
 
 // Whether any account but this person's has the name.
@@ -220,6 +230,7 @@ pub State is saved_state.Stored {
       register_log,
       aircraft: _,
       repairs: _,
+      follow_ups: _,
     } = after
 
     (user_id, is_leader) = (copy tx.user_id, tx.role >= Role.leader.rank())

@@ -58,12 +58,30 @@ def joined(name):
 
 
 def wood_checker(leader, name):
-    """Gives a new member, whom the leader has qualified for wood."""
+    return checker(leader, name, "wood")
+
+
+def checker(leader, name, trade):
+    """Gives a new member, whom the leader has qualified for the trade."""
     member = joined(name)
     person_id = next(it["id"] for it in leader.call("people/list") if it["name"] == name)
     qualified = {"was": None, "now": {"last_day": None, "basis": ""}}
-    leader.call("qualifications/set", person_id=person_id, trade="wood", change=qualified)
+    leader.call("qualifications/set", person_id=person_id, trade=trade, change=qualified)
     return member
+
+
+def alarm_mails():
+    """Gives the mailbox and the registration of each mail about a doubt in the server's log."""
+    with open("server.log") as log:
+        return re.findall(r'to "(\w+)@example.com"[^\n]*A repair on (\S+) is in doubt', log.read())
+
+
+def wait_for(is_done):
+    for _ in range(600):
+        if is_done():
+            return
+        time.sleep(0.1)
+    raise SystemExit("It didn't happen within a minute.")
 
 
 def wait_until_ready():
