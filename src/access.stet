@@ -4,6 +4,7 @@
 import calls
 import time
 import server/backend { Tx, User }
+import server/members { Member }
 import ../share/trades { Trade }
 import ./records { Advice, Objection, Outcome, Question, Repair }
 import ./roles
@@ -41,7 +42,8 @@ pub fn refuse_if(refusal: Str?) {
 
 // ## Room
 
-// Call this before saving a member's question, advice, edit or repair. An objection needs no room.
+// Call this before saving a member's question, advice, edit, repair or handover. An objection needs
+// no room.
 pub fn check_room(db: State, who: Actor) {
   if db.room_taken_by(who.id) >= room.bytes_per_member {
     fail calls.forbidden("You've used up your room on the board.")
@@ -191,8 +193,15 @@ pub fn starting_refusal(db: State, who: Actor, saved: Advice) -> Str? {
 }
 
 // `remaining` are the trades that have to be cleared, from doubt.stet.
-pub fn ending_refusal(who: Actor, saved: Repair, remaining: [Trade], outcome: Outcome) -> Str? {
-  if saved.repairer_id != who.id and not who.is_leader {
+pub fn ending_refusal(
+  db: State,
+  who: Actor,
+  id: Str,
+  saved: Repair,
+  remaining: [Trade],
+  outcome: Outcome,
+) -> Str? {
+  if db.repairer_of(id, saved) != who.id and not who.is_leader {
     return "Only its repairer or a leader can end a repair."
   }
 
@@ -204,14 +213,31 @@ pub fn ending_refusal(who: Actor, saved: Repair, remaining: [Trade], outcome: Ou
   none
 }
 
+pub fn handing_refusal(db: State, who: Actor, id: Str, saved: Repair) -> Str? {
+  if db.repairer_of(id, saved) != who.id and not who.is_leader {
+    return "Only its repairer or a leader can hand a repair over."
+  }
+
+  if saved.ending is not none { return "That repair has already ended." }
+  none
+}
+
+pub fn receiving_refusal(member: Member, repairer_id: Str) -> Str? {
+  if member.id == repairer_id { return "They're already its repairer." }
+  if member.disabled or member.invited { return "That account can't be handed a repair." }
+  none
+}
+
 pub fn clearing_refusal(
   db: State,
   who: Actor,
+  id: Str,
   saved: Repair,
   remaining: [Trade],
   trade: Trade,
 ) -> Text? {
-  if saved.repairer_id == who.id { return "You can't clear your own repair." }
+  // Someone who has handed it over may still have done the work.
+  if db.has_been_repairer(who.id, id, saved) { return "You can't clear your own repair." }
   if db.advice.read(saved.advice_id, it => it.author_id == who.id) == true {
     return "You can't clear a repair that followed your own advice."
   }

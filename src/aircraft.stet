@@ -160,7 +160,7 @@ fn record(db: State, viewer: Actor, id: Str, saved: Repair) -> Record {
   remaining = story.remaining(saved)
   Record {
     id,
-    repairer: name_of(db, saved.repairer_id),
+    repairer: name_of(db, db.repairer_of(id, saved)),
     started_at: saved.started_at,
     question_id: followed.question_id,
     title: access.question(db, viewer, followed.question_id, :read).problem.title,
@@ -182,10 +182,10 @@ fn record(db: State, viewer: Actor, id: Str, saved: Repair) -> Record {
     entries: entries(db, story, followed, saved),
     latest_alarm: story.latest_alarm(saved),
     remaining: remaining.map(
-      trade => still_to_clear(db, viewer, followed, saved, remaining, trade)
+      trade => still_to_clear(db, viewer, followed, id, saved, remaining, trade)
     ),
     may_end_as: Outcome.all.filter(
-      it => access.ending_refusal(viewer, saved, remaining, it) is none
+      it => access.ending_refusal(db, viewer, id, saved, remaining, it) is none
     ),
   }
 }
@@ -194,6 +194,7 @@ fn still_to_clear(
   db: State,
   viewer: Actor,
   followed: Advice,
+  id: Str,
   saved: Repair,
   remaining: [Trade],
   trade: Trade,
@@ -201,12 +202,12 @@ fn still_to_clear(
   claim result.trade == trade
 
   candidates = standing.candidates(db, followed, trade, viewer.today)
-    .filter(id => id != saved.repairer_id)
-    .map(id => name_of(db, id))
+    .filter(person_id => not db.has_been_repairer(person_id, id, saved))
+    .map(person_id => name_of(db, person_id))
   Remaining {
     trade,
     candidates: candidates.sorted_by(name => text_search.fold(name)),
-    may_clear: access.clearing_refusal(db, viewer, saved, remaining, trade) is none,
+    may_clear: access.clearing_refusal(db, viewer, id, saved, remaining, trade) is none,
   }
 }
 

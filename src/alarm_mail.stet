@@ -76,9 +76,9 @@ fn address_letters(edit db: State, edit tx: Tx, search: Search, repair_ids: List
   for repair_id in repair_ids {
     repair = db.repairs.get(repair_id) else panic("a repair is never erased")
     for member in members {
-      if member.id == repair.repairer_id or roles.with_rank(member.role) is :leader {
+      if member.id == repair.starter_id or roles.with_rank(member.role) is :leader {
         // The queue takes each repairer in turn, so one's many repairs can't delay another's.
-        Letters {}.add(edit tx, repair.repairer_id, Letter { repair_id, member_id: member.id })
+        Letters {}.add(edit tx, repair.starter_id, Letter { repair_id, member_id: member.id })
       }
     }
   }

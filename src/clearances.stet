@@ -23,7 +23,7 @@ export mutation clear(
     == ((old db).repairs.row(id) is some(was)
       and doubt_claims.is_latest_alarm(old db, was, seen.value)
       and doubt_claims.remains(doubt_claims.marks_of(old db, was.advice_id), was, trade)
-      and doubt_claims.could_clear(old db, was, tx.user_id, trade, today))
+      and doubt_claims.could_clear(old db, id, was, tx.user_id, trade, today))
   claim if succeeds {
     db.repairs.row(id)?.clearances.last() is some(added)
       and (added.trade, added.note) == (trade, note)
@@ -32,7 +32,7 @@ export mutation clear(
   var saved = access.repair(db, id)
   story = doubt.story_of(db, saved.advice_id)
   remaining = story.remaining(saved)
-  access.refuse_if(access.clearing_refusal(db, access.actor(tx), saved, remaining, trade))
+  access.refuse_if(access.clearing_refusal(db, access.actor(tx), id, saved, remaining, trade))
   if story.latest_alarm(saved) != seen.value {
     fail calls.invalid("This repair has a new alarm. Please read it, and then begin again.")
       .with_code("changed_elsewhere")

@@ -63,8 +63,8 @@ fn repairs_for(db: State, viewer: Actor) -> List<Verdict> {
   doubt.repairs_in_doubt(db).filter(verdict => {
     viewer.is_leader
       or db.repairs.read(verdict.id, saved => {
-        saved.repairer_id == viewer.id or verdict.remaining.any(trade => {
-          access.clearing_refusal(db, viewer, saved, verdict.remaining, trade) is none
+        db.repairer_of(verdict.id, saved) == viewer.id or verdict.remaining.any(trade => {
+          access.clearing_refusal(db, viewer, verdict.id, saved, verdict.remaining, trade) is none
         })
       }) == true
   })

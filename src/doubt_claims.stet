@@ -54,12 +54,13 @@ pub spec fn is_in_doubt(db: State, repair: Repair) -> Bool {
 
 pub spec fn could_clear(
   db: State,
+  id: Str,
   repair: Repair,
   person_id: Str,
   trade: Trade,
   today: time.Date,
 ) -> Bool {
-  person_id != repair.repairer_id
+  not db.has_been_repairer(person_id, id, repair)
     and db.advice.row(repair.advice_id)?.author_id != person_id
     and db.is_qualified(person_id, trade, today)
 }

@@ -3,6 +3,7 @@ import json { Json }
 import time
 import unicode
 import server/backend_uploads { SavedFile }
+import server/store
 import ../share/registrations
 import ../share/trades { Trade }
 
@@ -137,7 +138,7 @@ pub type Registration = Text
 pub data Repair {
   aircraft_key: Text,
   advice_id: Text,
-  repairer_id: Text,
+  starter_id: Text,
   started_at: Moment,
   history_size: Size,
   version: Int,
@@ -147,6 +148,11 @@ pub data Repair {
   ending: Ending? = none,
   clearances: List<Clearance> = [],
 }
+
+// Its starter is its repairer until it's handed over. Ask `State.repairer_of`.
+pub Repair is store.Row { starter_id as "repairer_id" }
+
+pub data Handover { by_id: Text, from_id: Text, to_id: Text, at: Moment, history_size: Size }
 
 pub type Note = Text
   where not it.is_blank() and it.char_count() <= 2_000, "Write a note, in up to 2,000 characters."

@@ -56,7 +56,7 @@ fn line(db: State, verdict: doubt.Verdict) -> Line {
     id: verdict.id,
     aircraft_key: saved.aircraft_key,
     registration: db.registration_of(saved),
-    repairer: name_of(db, saved.repairer_id),
+    repairer: name_of(db, db.repairer_of(verdict.id, saved)),
     started_at: saved.started_at,
     version: saved.version,
     outcome: saved.ending?.outcome,

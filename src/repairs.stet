@@ -61,7 +61,7 @@ export mutation start(
   db.repairs.insert(id, Repair {
     aircraft_key,
     advice_id,
-    repairer_id: tx.user_id,
+    starter_id: tx.user_id,
     started_at: tx.now,
     history_size: db.history_size(advice_id),
     version: saved.version,
@@ -77,7 +77,7 @@ export mutation end(edit db: State, edit tx: Tx, id: Text, outcome: Outcome, not
   claim succeeds
     == ((old db).repairs.row(id) is some(was)
       and was.ending is none
-      and (was.repairer_id == tx.user_id or tx.role >= Role.leader.rank())
+      and ((old db).repairer_of(id, was) == tx.user_id or tx.role >= Role.leader.rank())
       and (outcome is :abandoned or not doubt_claims.is_in_doubt(old db, was)))
   claim if succeeds {
     db.repairs.row(id)?.ending is some(ending) and ending.outcome == outcome and ending.note == note
@@ -85,7 +85,7 @@ export mutation end(edit db: State, edit tx: Tx, id: Text, outcome: Outcome, not
 
   saved = access.repair(db, id)
   remaining = doubt.story_of(db, saved.advice_id).remaining(saved)
-  access.refuse_if(access.ending_refusal(access.actor(tx), saved, remaining, outcome))
+  access.refuse_if(access.ending_refusal(db, access.actor(tx), id, saved, remaining, outcome))
   history_size = db.history_size(saved.advice_id)
   ending = Ending { outcome, ender_id: tx.user_id, at: tx.now, history_size, note }
   db.repairs.put(id, Repair { ..saved, ending })

@@ -2,13 +2,14 @@
 // stranger could make a screen too large to send, for good.
 import ./records { Deed, Event, Problem }
 
-// For all of one member's questions, advice, edits, objections and repairs.
+// For all of one member's questions, advice, edits, objections, repairs and handovers.
 pub const bytes_per_member = 10_000_000
 
 // A short post counts as this much, so that there can't be millions of them.
 const least_bytes_per_post = 1_000
 
 pub const bytes_per_repair = 1_000
+pub const bytes_per_handover = 1_000
 
 pub const advice_per_question = 200
 

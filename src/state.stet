@@ -7,12 +7,14 @@ import server/saved_state
 import server/store
 import ../share/trades { Trade }
 import ./records {
-  Advice, Content, Event, Qualification, Question, RegisterEntry, Repair, UserName, name_key,
+  Advice, Content, Event, Handover, Qualification, Question, RegisterEntry, Repair, UserName,
+  name_key,
 }
 import ./roles { Role }
 import ./room
 import ./rules/advice_rules
 import ./rules/clearance_rules
+import ./rules/handover_rules
 import ./rules/history_rules
 import ./rules/name_rules
 import ./rules/objection_rules
@@ -44,6 +46,10 @@ pub type State {
 
   // By id, oldest first.
   pub repairs: store.Table<Text, Repair, store.InMemory, RepairIndexes> = store.Table(),
+
+  // By repair id, and numbered from 0. There may be thousands, so they aren't in the repair's row.
+  pub handovers: store.Table<(Text, Int), Handover, store.InMemory, HandoverIndexes> =
+    store.Table(),
 
   // The time of each entry in the history that alarm_mail.stet has yet to follow up, by advice id
   // and the entry's number.
@@ -87,7 +93,7 @@ pub HistoryIndexes is store.Indexes<(Text, Text), Event> {
 pub data RepairIndexes {
   advice: store.Index<Text>,
   aircraft: store.Index<Text>,
-  repairer: store.Index<Text>,
+  starter: store.Index<Text>,
   under_way: store.Index<(Text, Text)>,
 }
 
@@ -95,8 +101,17 @@ pub RepairIndexes is store.Indexes<Text, Repair> {
   fn add_keys(edit self, _id: Text, repair: Repair) {
     @advice.add(repair.advice_id)
     @aircraft.add(repair.aircraft_key)
-    @repairer.add_amount(repair.repairer_id, room.bytes_per_repair)
+    @starter.add_amount(repair.starter_id, room.bytes_per_repair)
     if repair.ending is none { @under_way.add((repair.aircraft_key, repair.advice_id)) }
+  }
+}
+
+pub data HandoverIndexes { doer: store.Index<Text>, receiver: store.Index<(Text, Text)> }
+
+pub HandoverIndexes is store.Indexes<(Text, Int), Handover> {
+  fn add_keys(edit self, key: (Text, Int), handover: Handover) {
+    @doer.add_amount(handover.by_id, room.bytes_per_handover)
+    @receiver.add((key.0, handover.to_id))
   }
 }
 
@@ -119,7 +134,8 @@ pub fn State.is_name_taken(self, name: Str, person_id: Str) -> Bool {
 pub fn State.room_taken_by(self, person_id: Str) -> Int {
   Int(@questions.sum_by(it => it.asker, person_id))
     + @history.sum_by(it => it.writer, person_id)
-    + @repairs.sum_by(it => it.repairer, person_id)
+    + @repairs.sum_by(it => it.starter, person_id)
+    + @handovers.sum_by(it => it.doer, person_id)
 }
 
 pub fn State.advice_count(self, question_id: Str) -> Int {
@@ -169,6 +185,22 @@ pub fn State.has_repairs(self, advice_id: Str) -> Bool {
 
 pub fn State.registration_of(self, repair: Repair) -> Text {
   @aircraft.get(repair.aircraft_key) else panic("an aircraft is saved with its first repair")
+}
+
+pub fn State.handover_count(self, repair_id: Str) -> Size { @handovers.count_under(repair_id) }
+
+// The id of its present repairer.
+pub fn State.repairer_of(self, id: Str, repair: Repair) -> Text {
+  @handovers.get((id, @handover_count(id) - 1))?.to_id else repair.starter_id
+}
+
+pub fn State.has_been_repairer(self, person_id: Str, id: Str, repair: Repair) -> Bool {
+  // The rules and the code both call this, so only this claim would notice a mistake in its index.
+  claim result
+    == (person_id == repair.starter_id
+      or any number: Int { @handovers.row((id, number))?.to_id == person_id })
+
+  person_id == repair.starter_id or @handovers.count_by(it => it.receiver, (id, person_id)) > 0
 }
 
 pub fn State.count_under_way(self, aircraft_key: Str, advice_id: Str) -> Int {
@@ -230,6 +262,7 @@ pub State is saved_state.Stored {
       register_log,
       aircraft: _,
       repairs: _,
+      handovers: _,
       follow_ups: _,
     } = after
 
@@ -427,6 +460,18 @@ pub State is saved_state.Stored {
       repair_rules.ended_by_repairer(before, after, user_id, is_leader, tx.now),
     )
     proved require kept_endings
+
+    kept_handovers = tx.keeps_rule(
+      "only its repairer or a leader hands a repair over, while it's under way",
+      handover_rules.by_repairer(before, after, user_id, is_leader),
+    )
+    proved require kept_handovers
+
+    kept_handovers_true = tx.keeps_rule(
+      "a handover says who did it, from whom, to which other person, and when",
+      handover_rules.are_true(before, after, user_id, tx.now),
+    )
+    proved require kept_handovers_true
 
     kept_unfinished = tx.keeps_rule(
       "a repair in doubt isn't finished",

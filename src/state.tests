@@ -562,11 +562,11 @@ fn sample_with_repair() -> State {
   sample
 }
 
-fn repair_by(repairer_id: Str) -> Repair {
+fn repair_by(starter_id: Str) -> Repair {
   Repair {
     aircraft_key: "D2",
     advice_id: "scarf",
-    repairer_id,
+    starter_id,
     started_at: now,
     history_size: 1,
     version: 1,
@@ -615,7 +615,7 @@ test "a repair begins with its repairer, its time, and the advice's words and si
   before.history.insert(("scarf", "0"), event_by("bo", :gave(glue_it)))
   expect starting(fair, before) is none
   untrue = each(
-    Repair { ..fair, repairer_id: "cy" },
+    Repair { ..fair, starter_id: "cy" },
     Repair { ..fair, started_at: now - 1s },
     Repair { ..fair, aircraft_key: "D3" },
     Repair { ..fair, history_size: 3 },
@@ -653,6 +653,68 @@ test "only its repairer or a leader ends a repair, in their own name" {
   expect amending("lea", :leader, repair => repair.ending = ending_by("ann")) == rule
   expect amending("ann", it => it.ending = Ending { ..ending_by("ann"), at: now - 1s }) == rule
   expect amending("ann", it => it.ending = Ending { ..ending_by("ann"), history_size: 0 }) == rule
+}
+
+fn handover(by_id: Str, from_id: Str, to_id: Str) -> Handover {
+  Handover { by_id, from_id, to_id, at: now, history_size: 1 }
+}
+
+// The same sample, once Ann has handed her repair to Gus.
+fn sample_handed_over() -> State {
+  var sample = sample_with_repair()
+  sample.handovers.insert(("anns", 0), handover("ann", "ann", "gus"))
+  sample
+}
+
+// The same, for handing that repair on.
+fn handing(
+  user_id: Str,
+  added: Handover,
+  role: Role = :member,
+  before: State = sample_handed_over(),
+  key: (Text, Int) = ("anns", 1),
+) -> Text? {
+  broken_by(user_id, role, before, db => db.handovers.insert(key, added))
+}
+
+test "only its present repairer or a leader hands a repair over, while it's under way" {
+  rule = "only its repairer or a leader hands a repair over, while it's under way"
+  expect handing("gus", handover("gus", "gus", "ann")) is none
+  expect handing("lea", handover("lea", "gus", "hal"), :leader) is none
+  for other in ["ann", "hal"] { expect handing(other, handover(other, "gus", other)) == rule }
+  expect handing("lea", handover("lea", "gus", "hal"), :leader, key: ("missing", 0)) == rule
+
+  var ended = sample_handed_over()
+  _ = ended.repairs.update("anns", repair => repair.ending = ending_by("gus"))
+  expect handing("gus", handover("gus", "gus", "hal"), :leader, ended) == rule
+}
+
+test "a handover says who did it, from whom, to which other person, and when" {
+  rule = "a handover says who did it, from whom, to which other person, and when"
+  fair = handover("gus", "gus", "hal")
+  untrue = each(
+    Handover { ..fair, by_id: "lea" },
+    Handover { ..fair, from_id: "ann" },
+    Handover { ..fair, to_id: "gus" },
+    Handover { ..fair, at: now - 1s },
+    Handover { ..fair, history_size: 2 },
+  )
+  expect handing("gus", untrue) == rule
+  for number in [-1, 2] { expect handing("gus", fair, key: ("anns", number)) == rule }
+}
+
+test "a handover is never altered or erased" {
+  (rule, before) = ("nothing in a repair's record is altered or erased", sample_handed_over())
+  other = handover("ann", "ann", "hal")
+  expect broken_by("gus", :leader, before, db => db.handovers.remove(("anns", 0))) == rule
+  expect broken_by("gus", :leader, before, db => db.handovers.put(("anns", 0), other)) == rule
+}
+
+test "the new repairer takes the old one's place in ending a repair" {
+  before = sample_handed_over()
+  expect amending("gus", before: before, repair => repair.ending = ending_by("gus")) is none
+  expect amending("ann", before: before, repair => repair.ending = ending_by("ann"))
+    == "only its repairer or a leader ends a repair, in their own name"
 }
 
 // The same sample, once Di's objection in fabric has put Ann's repair in doubt.
@@ -694,7 +756,9 @@ test "a clearance is never altered or erased" {
 
 test "nobody clears their own repair, or one that followed their own advice" {
   var before = sample_in_doubt()
-  person_id = each("ann", "bo")
+  before.handovers.insert(("anns", 0), handover("ann", "ann", "gus"))
+  before.handovers.insert(("anns", 1), handover("gus", "gus", "hal"))
+  person_id = each("ann", "bo", "gus", "hal")
   before.qualifications.insert((person_id, "wood"), open_ended)
   expect clearing(person_id, cleared(person_id, :wood), before)
     == "nobody clears their own repair, or one that followed their own advice"
@@ -730,9 +794,15 @@ test "an aircraft has one repair under way on the same advice" {
 }
 
 test "repairs change nothing about advice" {
+  is_start = each(true, false)
   expect "repairs change nothing about advice"
-    == broken_by("bo", before: sample_with_repair(), db => {
-      db.repairs.insert("new", repair_by("bo"))
+    == broken_by("bo", :leader, sample_with_repair(), db => {
+      if is_start {
+        db.repairs.insert("new", repair_by("bo"))
+      } else {
+        db.handovers.insert(("anns", 0), handover("bo", "ann", "gus"))
+      }
+
       _ = db.advice.update("scarf", advice => advice.withdrawn_by = "bo")
       db.history.insert(("scarf", "2"), event_by("bo"))
     })
@@ -748,4 +818,17 @@ test "a repair needs room, and takes a thousand bytes" {
   before.repairs.insert("last", Repair { ..repair_by("di"), aircraft_key: "last" })
   expect starting(repair_by("di"), before)
     == "a member whose room is used up writes nothing but objections"
+}
+
+test "a handover needs room, and takes a thousand bytes from whoever does it" {
+  var before = sample_handed_over()
+  for number in 1..10_000 {
+    before.handovers.insert(("other", number), handover("lea", "gus", "hal"))
+  }
+
+  expect handing("lea", handover("lea", "gus", "hal"), :leader, before) is none
+  before.handovers.insert(("other", 0), handover("lea", "gus", "hal"))
+  expect handing("lea", handover("lea", "gus", "hal"), :leader, before)
+    == "a member whose room is used up writes nothing but objections"
+  expect ["ann", "gus", "hal"].map(it => before.room_taken_by(it)) == [4_000, 0, 0]
 }

@@ -4,11 +4,11 @@ import ../doubt
 import ../state { State }
 
 pub fn not_ones_own(before: State, after: State) -> Bool {
-  after.repairs.all_changes(before.repairs, (_, was, now) => {
+  after.repairs.all_changes(before.repairs, (id, was, now) => {
     (some(earlier), some(later)) = (was, now) else return true
     every i, added in later.clearances {
       i < earlier.clearances.size
-        or (added.checker_id != earlier.repairer_id
+        or (not before.has_been_repairer(added.checker_id, id, earlier)
           and before.advice.get(earlier.advice_id)?.author_id != added.checker_id)
     }
   })

@@ -17,7 +17,7 @@ pub fn begin_true(before: State, after: State, user_id: Str, at: Moment, today: 
   after.repairs.all_changes(before.repairs, (_, was, now) => {
     (none, some(started)) = (was, now) else return true
     followed = before.advice.get(started.advice_id) else return false
-    started.repairer_id == user_id
+    started.starter_id == user_id
       and started.started_at == at
       and started.history_size == before.history_size(started.advice_id)
       and started.ending is none
@@ -33,6 +33,7 @@ pub fn begin_true(before: State, after: State, user_id: Str, at: Moment, today: 
 
 pub fn only_grow(before: State, after: State) -> Bool {
   after.aircraft.all_old_rows(before.aircraft, _ => false)
+    and after.handovers.all_old_rows(before.handovers, _ => false)
     and after.repairs.all_changes(before.repairs, (_, was, now) => {
       earlier = was else return true
       later = now else return false
@@ -50,10 +51,10 @@ pub fn ended_by_repairer(
   is_leader: Bool,
   at: Moment,
 ) -> Bool {
-  after.repairs.all_changes(before.repairs, (_, was, now) => {
+  after.repairs.all_changes(before.repairs, (id, was, now) => {
     (some(earlier), some(later)) = (was, now) else return true
     (none, some(ending)) = (earlier.ending, later.ending) else return true
-    (earlier.repairer_id == user_id or is_leader)
+    (before.repairer_of(id, earlier) == user_id or is_leader)
       and ending.ender_id == user_id
       and ending.at == at
       and ending.history_size == before.history_size(earlier.advice_id)
@@ -76,6 +77,7 @@ pub fn one_under_way(before: State, after: State) -> Bool {
 }
 
 pub fn leave_advice_alone(before: State, after: State) -> Bool {
-  after.repairs.all_changes(before.repairs, (_, _, _) => false)
+  (after.repairs.all_changes(before.repairs, (_, _, _) => false)
+      and after.handovers.all_changes(before.handovers, (_, _, _) => false))
     or after.advice.all_changes(before.advice, (_, _, _) => false)
 }

@@ -13,9 +13,10 @@ pub fn writes_only_with_room(before: State, after: State, user_id: Str) -> Bool 
   })
 
   starts_nothing = after.repairs.all_changes(before.repairs, (_, was, _) => was is not none)
+  hands_nothing_over = after.handovers.all_changes(before.handovers, (_, _, _) => false)
 
   before.room_taken_by(user_id) < room.bytes_per_member
-    or (asks_nothing and only_objects and starts_nothing)
+    or (asks_nothing and only_objects and starts_nothing and hands_nothing_over)
 }
 
 pub fn fits_its_question(before: State, after: State) -> Bool {
