@@ -222,11 +222,7 @@ pub fn handing_refusal(db: State, who: Actor, id: Str, saved: Repair) -> Str? {
   none
 }
 
-pub fn receiving_refusal(member: Member, repairer_id: Str) -> Str? {
-  if member.id == repairer_id { return "They're already its repairer." }
-  if member.disabled or member.invited { return "That account can't be handed a repair." }
-  none
-}
+pub fn may_be_handed_repairs(member: Member) -> Bool { not member.disabled and not member.invited }
 
 pub fn clearing_refusal(
   db: State,

@@ -6,6 +6,7 @@ import ./account { joined, mailed_code, signed_in }
 import ./advice { Posted, advised, card_of, reword, withdraw_advice }
 import ./aircraft
 import ./clearances { clear_trade }
+import ./handovers { hand_to_chosen }
 import ./main { play }
 import ./objections { lift_objection, object, overrule }
 import ./people { invited }
@@ -30,6 +31,7 @@ test "each route keeps users apart" with scenarios {
     :shared("/_calls/board/*"),
     :shared("/_calls/clearances/clear"),
     :shared("/_calls/desk/*"),
+    :shared("/_calls/handovers/candidates"),
     :shared("/_calls/history/*"),
     :shared("/_calls/objections/raise"),
     :shared("/_calls/register/*"),
@@ -94,8 +96,10 @@ test "nor does anything that a member has done give their address away" with sce
     signed = advised(bo, anns.question_id, [:wood])
     sign_for(ann, signed, :wood)
 
-    // She also has a repair, which her own objection puts in doubt.
-    repair = started(ann, signed)
+    // She also has a repair, which her own objection puts in doubt. Bo has one that she's had.
+    (repair, bos) = (started(ann, signed), started(bo, signed, "D-5678"))
+    hand_to_chosen(bo, bos, "Ann")
+    hand_to_chosen(ann, bos, "bo")
     object(ann, signed, :wood)
     _ = record_of(bo, repair)
     expect record_of(anonymous(), repair) fails e and e.kind is :signed_out
@@ -170,6 +174,9 @@ fn take_part(member: TestClient, inspector: TestClient, name: Str) -> Posted {
   reword(member, card_of(member, kept), "{name} would scarf it.")
   sign_for(inspector, kept, :wood)
   repair = started(member, kept)
+  other = started(member, kept, "D-5678")
+  hand_to_chosen(member, other, inspector.send(Server.account.me()).name)
+  hand_to_chosen(inspector, other, name)
   finish(member, repair, "{name} is done.")
   _ = record_of(member, repair)
   inspector.send(Server.signatures.take_back(kept.id, :wood))

@@ -46,10 +46,11 @@ pub data Logbook {
   as_of: time.Date,
 }
 
-// One repair in full. `content` and `signatures` are those that it kept, and its
+// One repair in full. `content` and `signatures` are those that it kept, and its `handovers` and
 // `entries` are oldest first. It's in doubt while any trade remains.
 pub data Record {
   key id: Text,
+  starter: Text,
   repairer: Text,
   started_at: Moment,
   question_id: Text,
@@ -59,12 +60,17 @@ pub data Record {
   version: Int,
   content: Content,
   signatures: List<KeptSignature>,
+  handover_count: Int,
+  handovers: List<ShownHandover>,
   ending: ShownEnding?,
   entries: List<Entry>,
   latest_alarm: Int?,
   remaining: List<Remaining>,
   may_end_as: List<Outcome>,
+  may_hand_over: Bool,
 }
+
+pub data ShownHandover { by: Text, from: Text, to: Text, at: Moment }
 
 pub data Entry { actor: Text, at: Moment, happening: Happening }
 
@@ -160,6 +166,7 @@ fn record(db: State, viewer: Actor, id: Str, saved: Repair) -> Record {
   remaining = story.remaining(saved)
   Record {
     id,
+    starter: name_of(db, saved.starter_id),
     repairer: name_of(db, db.repairer_of(id, saved)),
     started_at: saved.started_at,
     question_id: followed.question_id,
@@ -172,6 +179,13 @@ fn record(db: State, viewer: Actor, id: Str, saved: Repair) -> Record {
       trade: it.trade,
       signer: name_of(db, it.signer_id),
       signed_at: it.signed_at,
+    }),
+    handover_count: db.handover_count(id),
+    handovers: db.handovers.all().under(id).values().map(it => ShownHandover {
+      by: name_of(db, it.by_id),
+      from: name_of(db, it.from_id),
+      to: name_of(db, it.to_id),
+      at: it.at,
     }),
     ending: saved.ending.map(it => ShownEnding {
       outcome: it.outcome,
@@ -187,6 +201,7 @@ fn record(db: State, viewer: Actor, id: Str, saved: Repair) -> Record {
     may_end_as: Outcome.all.filter(
       it => access.ending_refusal(db, viewer, id, saved, remaining, it) is none
     ),
+    may_hand_over: access.handing_refusal(db, viewer, id, saved) is none,
   }
 }
 

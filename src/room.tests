@@ -4,6 +4,7 @@ import ./account { joined }
 import ./advice { Posted, advised, card_of, reword, withdraw_advice }
 import ./clearances { clear_trade }
 import ./doubt { trades_left }
+import ./handovers { hand_over }
 import ./main { play }
 import ./objections { object }
 import ./qualifications { checker }
@@ -88,6 +89,23 @@ test "someone whose room is used up can finish a repair, but can't start another
     use_up_room(ann, advised(ann, scarf.question_id, [:wood]), edits: 250)
     finish(ann, repair)
     expect started(ann, scarf) fails e and e.message == "You've used up your room on the board."
+  })
+}
+
+test "someone whose room is used up can't hand a repair over, but can be handed one" {
+  set_time_limit(5m)
+  play(() => {
+    (Club { ann, lea, scarf, .. }, gus) = (checked_club(), joined("gus"))
+    repair = started(ann, scarf)
+    use_up_room(ann, advised(ann, scarf.question_id, [:wood]), edits: 250)
+    use_up_room(gus, advised(gus, scarf.question_id, [:wood]))
+    is_full = "You've used up your room on the board."
+    expect hand_over(ann, repair, "gus") fails e and e.message == is_full
+    hand_over(lea, repair, "gus")
+
+    // The repair still counts for Ann, who started it.
+    for member in [ann, copy gus] { expect asked(member) fails e and e.message == is_full }
+    finish(gus, repair)
   })
 }
 

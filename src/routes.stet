@@ -10,6 +10,7 @@ import ./alarm_mail
 import ./board
 import ./clearances
 import ./desk
+import ./handovers
 import ./history
 import ./objections
 import ./people
@@ -39,6 +40,7 @@ pub fn add(edit router: backend.Router) {
   board.add_routes(edit router)
   clearances.add_routes(edit router)
   desk.add_routes(edit router)
+  handovers.add_routes(edit router)
   history.add_routes(edit router)
   objections.add_routes(edit router)
   people.add_routes(edit router)
