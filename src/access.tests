@@ -1,4 +1,4 @@
-import calls { Edit }
+import calls { Edit, Seen }
 import server/access_test { Customer }
 import server/scenarios { Reply, TestClient, anonymous, as_user, checkpoint }
 import server/two_worlds
@@ -6,10 +6,10 @@ import ./account { joined, mailed_code, signed_in }
 import ./advice { Posted, advised, card_of, reword, withdraw_advice }
 import ./aircraft
 import ./clearances { clear_trade }
-import ./handovers { hand_to_chosen }
+import ./handovers { hand_over, hand_to_chosen }
 import ./main { play }
 import ./objections { lift_objection, object, overrule }
-import ./people { invited }
+import ./people { id_of, invited }
 import ./photos { add_photo }
 import ./qualifications { checker, qualify }
 import ./questions { asked }
@@ -31,7 +31,7 @@ test "each route keeps users apart" with scenarios {
     :shared("/_calls/board/*"),
     :shared("/_calls/clearances/clear"),
     :shared("/_calls/desk/*"),
-    :shared("/_calls/handovers/candidates"),
+    :shared_reply("POST /_calls/handovers/candidates"),
     :shared("/_calls/history/*"),
     :shared("/_calls/objections/raise"),
     :shared("/_calls/register/*"),
@@ -156,6 +156,10 @@ fn set_up_users(name: Str) -> Customer {
   inspector = checker("inspector-{name}", [:wood])
   posted = take_part(user, inspector, name)
   qualify(name, :fabric)
+  sound = advised(user, posted.question_id, [:wood], "{name} would splice it.")
+  sign_for(inspector, sound, :wood)
+  handed = started(user, sound, "D-5678")
+  user.send(Server.handovers.add(handed.id, Seen.of(0), id_of(admin, "old-{name}")))
   overrule(admin, posted, 1)
   Customer {
     people: [user, inspector],
@@ -174,9 +178,6 @@ fn take_part(member: TestClient, inspector: TestClient, name: Str) -> Posted {
   reword(member, card_of(member, kept), "{name} would scarf it.")
   sign_for(inspector, kept, :wood)
   repair = started(member, kept)
-  other = started(member, kept, "D-5678")
-  hand_to_chosen(member, other, inspector.send(Server.account.me()).name)
-  hand_to_chosen(inspector, other, name)
   finish(member, repair, "{name} is done.")
   _ = record_of(member, repair)
   inspector.send(Server.signatures.take_back(kept.id, :wood))
