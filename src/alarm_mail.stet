@@ -9,7 +9,7 @@ import server/mail
 import server/saved_state { Tx }
 import ./doubt
 import ./mail_settings
-import ./records { Event }
+import ./records { Event, Repair }
 import ./roles
 import ./state { database, State }
 
@@ -75,9 +75,10 @@ fn address_letters(edit db: State, edit tx: Tx, search: Search, repair_ids: List
   members = tx.members.list().items.filter(it => not it.disabled)
   for repair_id in repair_ids {
     repair = db.repairs.get(repair_id) else panic("a repair is never erased")
+    repairer_id = repairer_at(db, repair_id, repair, search.number)
     for member in members {
-      if member.id == repair.starter_id or roles.with_rank(member.role) is :leader {
-        // The queue takes each repairer in turn, so one's many repairs can't delay another's.
+      if member.id == repairer_id or roles.with_rank(member.role) is :leader {
+        // The queue takes each starter in turn, so one's many repairs can't delay another's.
         Letters {}.add(edit tx, repair.starter_id, Letter { repair_id, member_id: member.id })
       }
     }
@@ -86,6 +87,16 @@ fn address_letters(edit db: State, edit tx: Tx, search: Search, repair_ids: List
   if repair_ids.size == repairs_per_search {
     Searches {}.add(edit tx, search.advice_id, Search { ..search, after_id: last_id })
   }
+}
+
+// Who had the repair when this entry was made, since a search may be late.
+fn repairer_at(db: State, id: Str, repair: Repair, number: Int) -> Text {
+  for row in db.handovers.all().under(id).reversed() {
+    handover = row.value()
+    if handover.history_size <= number { return handover.to_id }
+  }
+
+  repair.starter_id
 }
 
 // ## Sending

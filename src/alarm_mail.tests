@@ -6,6 +6,7 @@ import ./advice { card_of, reword, withdraw_advice }
 import ./clearances { clear_trade }
 import ./desk { alerted }
 import ./doubt { happenings }
+import ./handovers { hand_over }
 import ./main { play }
 import ./objections { object }
 import ./people { id_of, invited }
@@ -46,6 +47,42 @@ test "the repairer and the leaders get one mail for each doubt, with a link to t
     withdraw_advice(bo, card_of(bo, scarf))
     expect mailed(since) == ["admin", "admin", "ann", "ann"]
   })
+}
+
+test "the mail about a later doubt goes to the new repairer" {
+  play(() => {
+    Club { ann, ed, scarf, .. } = checked_club()
+    (_, repair) = (invited("gus"), started(ann, scarf))
+    since = checkpoint()
+    hand_over(ann, repair, "gus")
+    object(ed, scarf, :wood)
+    expect mailed(since) == ["admin", "gus"]
+  })
+}
+
+test "a late search finds who had the repair when its doubt began" {
+  repair = Repair {
+    aircraft_key: "D1",
+    advice_id: "scarf",
+    starter_id: "ann",
+    started_at: Moment.epoch(),
+    history_size: 3,
+    version: 1,
+    writing_id: "1",
+    trades: [:wood],
+    signatures: [],
+  }
+
+  var db = State {}, from_id = "ann"
+  steps: [(Text, Size)] = [("gus", 4), ("hal", 4), ("bo", 6)]
+  for i, (to_id, history_size) in steps {
+    handover = records.Handover { by_id: "lea", from_id, to_id, at: Moment.epoch(), history_size }
+    db.handovers.insert(("anns", i), handover)
+    from_id = to_id
+  }
+
+  expect [3, 4, 5, 6].map(it => repairer_at(db, "anns", repair, it)) == ["ann", "hal", "hal", "bo"]
+  expect repairer_at(db, "other", repair, 6) == "ann"
 }
 
 test "a leader who is the repairer gets one mail, and a disabled account gets none" {

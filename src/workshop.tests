@@ -12,6 +12,7 @@ import ./board { Progress }
 import ./cards { Card }
 import ./clearances
 import ./desk { Duty }
+import ./handovers
 import ./main { play }
 import ./objections
 import ./people { invited }
@@ -58,6 +59,7 @@ test "it does in a workshop full of checkers too, which meets every kind of repa
   play(() => {
     met = compare(each(1, 2), steps: 400, favors_repairs: true)
     expect ["finished", "abandoned", "second doubt", "unticked trade"].all(it => met.has(it))
+    expect ["handed on", "handed over and in doubt"].all(it => met.has(it))
   })
 }
 
@@ -66,6 +68,7 @@ fn compare(seed: u32, steps: Int, favors_repairs: Bool = false) -> Set<Text> {
   members = Person.all.map(it => invited(it.name, if it is :lea { :leader } else { :member }))
   var workshop = Workshop { question_id: asked(members[0].0), members }
   var rng = random.new(seed), repair_rng = random.new(~seed), met = Set<Text>()
+  var handover_rng = random.new(seed ^ 0xffff)
   since = checkpoint()
   workshop.take_step(:bo, :give("Scarf it.", two_trades))
   workshop.take_step(:lea, :qualify(:cy, :wood, none))
@@ -101,6 +104,10 @@ fn compare(seed: u32, steps: Int, favors_repairs: Bool = false) -> Set<Text> {
 
     for _ in 0..if favors_repairs { 3 } else { 1 } {
       (who, step) = choose_for_repair(edit repair_rng, workshop.model) else continue
+      workshop.take_step(who, step)
+    }
+
+    if choose_handover(edit handover_rng, workshop.model) is some((who, step)) {
       workshop.take_step(who, step)
     }
 
@@ -164,6 +171,14 @@ fn choose_for_repair(edit rng: random.Rng, model: Model) -> (Person, Step)? {
   assign(edit rng, model, step)
 }
 
+// These are few, since nobody who has had a repair can clear it.
+fn choose_handover(edit rng: random.Rng, model: Model) -> (Person, Step)? {
+  if model.works.is_empty() or rng.below(6) > 0 { return none }
+  repair = max(0, model.works.size - 1 - rng.below(4))
+  seen = model.works[repair].handovers.size - if rng.below(5) == 0 { 1 } else { 0 }
+  assign(edit rng, model, :hand_over(repair, seen, pick(edit rng, Person.all)))
+}
+
 fn assign(edit rng: random.Rng, model: Model, take step: Step) -> (Person, Step) {
   allowed = Person.all.filter(it => model.allows(it, step))
   is_anyone = allowed.is_empty() or rng.below(4) == 0
@@ -216,6 +231,8 @@ fn Workshop.send(edit self, who: Person, step: Step) fails CallError {
       @repairs.push(Started { registration, id })
     }
     :end(r, outcome) => client.send(Server.repairs.end(@repairs[r].id, outcome, "Done."))
+    :hand_over(r, seen, to) =>
+      client.send(Server.handovers.add(@repairs[r].id, Seen.of(seen), @members[Int(to)].1))
     :clear(r, seen, trade) => {
       alarm = Seen.of(@alarms_shown.get((r, seen)) else 0)
       client.send(Server.clearances.clear(@repairs[r].id, alarm, trade, "It's sound."))
@@ -333,6 +350,8 @@ fn Workshop.check_repairs(self, viewer: Person) -> List<Text> {
   listed = numbers.sorted_by(r => (@model.works[r].number, @model.works[r].needed.is_empty(), -r))
   expect lists.flat_map(it => it.lines.shown).map(it => (it.id, it.outcome, it.remaining))
     == listed.map(r => (@repairs[r].id, @model.works[r].outcome, @model.works[r].remaining()))
+  expect lists.flat_map(it => it.lines.shown).map(it => it.repairer)
+    == listed.map(r => Text(@model.works[r].by.name))
 
   var met = List<Text>(), fleet = List<(Text, Int)>()
   for aircraft, name in aircraft_names {
@@ -361,6 +380,12 @@ fn check_record(record: Record, model: Model, viewer: Person, r: Int) {
   expect record.entries.map(it => it.actor) == work.actors.map(it => Text(it.name))
   expect record.may_end_as == Outcome.all.filter(it => model.allows(viewer, :end(r, it)))
 
+  expect record.starter == (work.handovers.first()?.1 else work.by).name
+  expect record.handovers.map(it => (it.by, it.from, it.to))
+    == work.handovers.map(it => (Text(it.0.name), Text(it.1.name), Text(it.2.name)))
+  expect record.may_hand_over
+    == Person.all.any(to => model.allows(viewer, :hand_over(r, record.handover_count, to)))
+
   expect record.remaining.map(it => it.trade) == work.remaining()
   for remaining in record.remaining {
     able = Person.all.filter(it => model.could_clear(it, work, remaining.trade))
@@ -378,6 +403,11 @@ fn kinds_of(record: Record) -> List<Text> {
 
   has_been_cleared = record.entries.any(it => it.happening is :cleared(_, _, true))
   if has_been_cleared and not record.remaining.is_empty() { kinds.push("second doubt") }
+  if record.handover_count > 1 { kinds.push("handed on") }
+  if record.handover_count > 0 and not record.remaining.is_empty() {
+    kinds.push("handed over and in doubt")
+  }
+
   kinds
 }
 

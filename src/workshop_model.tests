@@ -9,7 +9,8 @@ import ./standing { Standing }
 pub type Person = ann | bo | cy | lea
 
 // `number` is a piece of advice's place among those given, and `seen` is the version on the screen.
-// For a clearance, `seen` is how many alarms the screen showed.
+// For a clearance, `seen` is how many alarms the screen showed, and for a handover, how many
+// handovers.
 pub type Step =
   | give(text: Text, trades: List<Trade>)
   | revise(number: Int, text: Text, trades: List<Trade>)
@@ -24,6 +25,7 @@ pub type Step =
   | disqualify(person: Person, trade: Trade)
   | start(number: Int, seen: Int, aircraft: Int)
   | end(repair: Int, outcome: Outcome)
+  | hand_over(repair: Int, seen: Int, to: Person)
   | clear(repair: Int, seen: Int, trade: Trade)
 
 // `is_answered` is whether the author has made an edit since it was raised, and `written_since` has
@@ -48,7 +50,8 @@ pub data Answer {
 }
 
 // A repair. `standing_signatures` are those that it kept and that are still on the advice. `needed`
-// is empty unless it's in doubt, and `actors` are those behind its alarms and clearances.
+// is empty unless it's in doubt, and `actors` are those behind its alarms and clearances. `by`
+// has it now, and each of its `handovers` is who did that, from whom and to whom.
 pub data Work {
   by: Person,
   number: Int,
@@ -62,6 +65,7 @@ pub data Work {
   needed: List<Trade> = [],
   cleared: List<Trade> = [],
   actors: List<Person> = [],
+  handovers: List<(Person, Person, Person)> = [],
 }
 
 pub fn Work.remaining(self) -> List<Trade> {
@@ -119,6 +123,10 @@ pub fn Model.allows(self, who: Person, step: Step) -> Bool {
     :end(r, outcome) => (who == @works[r].by or who is :lea)
       and @works[r].outcome is none
       and (outcome is :abandoned or @works[r].needed.is_empty())
+    :hand_over(r, seen, to) => (who == @works[r].by or who is :lea)
+      and @works[r].outcome is none
+      and seen == @works[r].handovers.size
+      and to != @works[r].by
     :clear(r, seen, trade) => seen == @works[r].alarm_count
       and @works[r].remaining().has(trade)
       and @could_clear(who, @works[r], trade)
@@ -126,7 +134,9 @@ pub fn Model.allows(self, who: Person, step: Step) -> Bool {
 }
 
 pub fn Model.could_clear(self, person: Person, work: Work, trade: Trade) -> Bool {
-  person != work.by and @could_cover(person, @answers[work.number], trade)
+  person != work.by
+    and not work.handovers.any(it => it.1 == person)
+    and @could_cover(person, @answers[work.number], trade)
 }
 
 fn Model.stands_at(self, number: Int, version: Int) -> Bool {
@@ -175,6 +185,11 @@ pub fn Model.apply(edit self, who: Person, step: Step) {
       @works.push(Work { by: who, number, aircraft, text, trades, kept, standing_signatures: kept })
     }
     :end(r, outcome) => @works[r].outcome = outcome
+    :hand_over(r, _, to) => {
+      from = @works[r].by
+      @works[r].handovers.push((who, from, to))
+      @works[r].by = to
+    }
     :clear(r, _, trade) => {
       @works[r].cleared.push(trade)
       @works[r].actors.push(who)
