@@ -1,9 +1,11 @@
 // What the screens of aircraft show, and what people do on them.
 import test_tabs { BrowserTab, css }
-import server/scenarios { TestClient, anonymous, becomes_true }
+import server/scenarios { TestClient, anonymous, becomes_true, wait }
+import ./account { joined }
 import ./advice { card_of, reword }
 import ./clearances { clear_trade }
 import ./doubt { cannot_finish, trades_left }
+import ./handovers { hand_over, handed }
 import ./main { play }
 import ./objections { object }
 import ./qualifications { disqualify, qualify }
@@ -89,7 +91,10 @@ test "an alarm that comes while a repair is being finished stops that, but it ca
     tab.click("Mark as finished")
     expect tab.is_visible(cannot_finish)
     tab.click("Cancel")
-    expect becomes_true(5s, () => tab.texts(css("article footer button")) == ["Abandon repair"])
+    expect becomes_true(
+      5s,
+      () => tab.texts(css("article footer button")) == ["Abandon repair", "Hand over"],
+    )
     tab.click("Abandon repair")
     tab.type("Why?", "Cut out again.")
     tab.click("Mark as abandoned")
@@ -153,6 +158,64 @@ test "a clearance is refused if an alarm came behind its dialog, however often i
     tab.type("What did you find?", "It's tight.")
     tab.click("Clear it")
     expect trades_left(ann, repair) == [:wood]
+  })
+}
+
+fn choose_repairer(tab: BrowserTab, typed: Str, name: Str) {
+  tab.type("New repairer", typed)
+  tab.click(css("[role=option]", text: name))
+}
+
+test "its repairer hands a repair over by name, which its page and printout then show" {
+  set_time_limit(2m)
+  play(() => {
+    (Club { ann, scarf, .. }, gus) = (checked_club(), joined("gus"))
+    repair = started(ann, scarf)
+    wait(24h)
+    tab = open_logbook(ann, repair)
+    expect not tab.is_visible("Handovers")
+    tab.click("Hand over")
+    expect tab.texts(css("[role=option]"))
+      == ["bo", "cy", "di", "ed", "fay", "gus", "Workshop leader"]
+    tab.type("New repairer", "ann")
+    tab.click("Hand it over")
+    expect tab.is_visible("Choose a member from the list.")
+    choose_repairer(tab, "G", "gus")
+    tab.click("Hand it over")
+    expect becomes_true(5s, () => tab.count(css("article button, dialog")) == 0)
+    expect open_logbook(gus, repair).texts(css("article button"))
+      == ["Finish repair", "Abandon repair", "Hand over"]
+
+    for is_printing in [false, true] {
+      tab.set_printing(is_printing)
+      expect badges(tab) == ["Under way"] and tab.is_visible("Handed over to gus")
+      expect tab.has_text(css(".started"), "Started by ann on 1 Mar 2027")
+      expect tab.is_visible("ann handed it from ann to gus")
+      expect tab.has_text(css(".handovers small"), "2 Mar 2027")
+    }
+  })
+}
+
+test "a handover is refused if another came behind its dialog, however often it's sent" {
+  play(() => {
+    (Club { ann, lea, scarf, .. }, _, _) = (checked_club(), joined("gus"), joined("hal"))
+    repair = started(ann, scarf)
+    tab = open_logbook(lea, repair)
+    tab.click("Hand over")
+    choose_repairer(tab, "hal", "hal")
+    hand_over(ann, repair, "gus")
+    expect becomes_true(5s, () => tab.count(css(".handovers li")) == 1)
+    for _ in 0..2 { tab.click("Hand it over") }
+    expect tab.has_text(css("dialog"), "This repair has just been handed over.")
+    expect handed(ann, repair) == [("ann", "ann", "gus")]
+
+    tab.click("Cancel")
+    tab.click("Hand over")
+    expect tab.is_visible("Hand over gus's repair")
+    choose_repairer(tab, "hal", "hal")
+    tab.click("Hand it over")
+    expect tab.texts(css(".handovers p"))
+      == ["ann handed it from ann to gus", "Workshop leader handed it from gus to hal"]
   })
 }
 

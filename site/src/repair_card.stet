@@ -1,9 +1,9 @@
-// One repair in full: what it kept, how it ended, and its alarms and clearances.
+// One repair in full: what it kept, its handovers, how it ended, and its alarms and clearances.
 import icons { Icon }
 import locale
 import ../../src/aircraft { Entry, Happening, Record }
 import ./badges { RepairBadges }
-import ./repair_forms { ClearButton, EndButtons }
+import ./repair_forms { ClearButton, RepairerButtons }
 
 pub view RepairCard(record: Record) {
   live is_in_doubt = not record.remaining.is_empty()
@@ -17,7 +17,8 @@ pub view RepairCard(record: Record) {
   >
     <header>
       <RepairBadges outcome={record.ending?.outcome} is_in_doubt={@is_in_doubt}/>
-      <p class="started">"Started by {record.repairer} on {locale.date_time(record.started_at)}"</p>
+      <p class="started">"Started by {record.starter} on {locale.date_time(record.started_at)}"</p>
+      if record.handover_count > 0 { <p class="repairer">"Handed over to {record.repairer}"</p> }
     </header>
     <div class="body stack">
       <h2>
@@ -25,6 +26,7 @@ pub view RepairCard(record: Record) {
       </h2>
       if @is_in_doubt { <StillToClear record={record}/> }
       <Kept record={record}/>
+      if record.handover_count > 0 { <Handovers record={record}/> }
       if record.ending is some(ending) {
         <div class="part ending">
           <h3>
@@ -42,7 +44,7 @@ pub view RepairCard(record: Record) {
           </ol>
         </div>
       }
-      <EndButtons record={record}/>
+      <RepairerButtons record={record}/>
     </div>
   </article>
 }
@@ -83,6 +85,20 @@ view Kept(record: Record) {
         <li><strong>"{trade.label}: "</strong>"signed by {locale.list(signers)}"</li>
       }
     </ul>
+  </div>
+}
+
+view Handovers(record: Record) {
+  <div class="part">
+    <h3>"Handovers"</h3>
+    <ol class="handovers">
+      for i, handover in record.handovers key i {
+        <li>
+          <p><strong>{handover.by}</strong>" handed it from {handover.from} to {handover.to}"</p>
+          <small class="muted">{locale.date_time(handover.at)}</small>
+        </li>
+      }
+    </ol>
   </div>
 }
 

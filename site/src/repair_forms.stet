@@ -1,12 +1,15 @@
-// The buttons and dialogs that start a repair, end it and clear it.
+// The buttons and dialogs that start a repair, hand it over, end it and clear it.
 import calls { Seen }
 import icons { Icon }
+import text_search
+import widgets/combobox { Option, SearchableSelect }
 import widgets/dialog
 import widgets/toasts
 import ../../share/trades { Trade }
 import ../../src/aircraft { Record }
 import ../../src/cards { Card }
 import ../../src/clearances
+import ../../src/handovers
 import ../../src/records { Outcome }
 import ../../src/repairs
 import ./layout { Field }
@@ -54,16 +57,27 @@ table verb(outcome: Outcome) -> Str {
   :abandoned => "Abandon"
 }
 
-pub view EndButtons(record: Record) {
+pub view RepairerButtons(record: Record) {
   var ending_as: Outcome? = none
+  var handing: Handing? = none
 
-  if not record.may_end_as.is_empty() {
+  fn begin_handing() {
+    seen = copy record
+    choices = await Server.handovers.candidates(seen.id)
+    @handing = Handing { seen, choices: choices.map(it => Option { value: it.id, label: it.name }) }
+  }
+
+  if not record.may_end_as.is_empty() or record.may_hand_over {
     <footer class="row no-print">
       for outcome in record.may_end_as {
         <button class="small" on.click={@ending_as = outcome}>"{verb(outcome)} repair"</button>
       }
+      if record.may_hand_over {
+        <button class="small" on.click={await begin_handing()}>"Hand over"</button>
+      }
     </footer>
   }
+  if @handing is some(handing) { <HandOverDialog handing={handing} on.close={@handing = none}/> }
   if @ending_as is some(outcome) {
     <dialog.Dialog aria-label="{verb(outcome)} this repair" on.close={@ending_as = none}>
       <form
@@ -87,6 +101,46 @@ pub view EndButtons(record: Record) {
       </form>
     </dialog.Dialog>
   }
+}
+
+// `seen` is the repair as it was when they began, since the dialog hides a newer handover.
+data Handing { seen: Record, choices: List<Option> }
+
+view HandOverDialog(handing: Handing, on.close) {
+  var typed = ""
+
+  <dialog.Dialog aria-label="Hand this repair over" on.close={on.close()}>
+    <form
+      on.submit={
+        // allow(unchecked-edit): a refresh can't change what was seen.
+        await Server.handovers.add(handing.seen.id, Seen.of(handing.seen.handover_count), form)
+        await on.close()
+      }
+    >
+      <h2>"Hand over {handing.seen.repairer}'s repair"</h2>
+      <p class="muted">
+        "The new repairer can end it, and hears of later doubts. They aren't mailed about this, so tell them yourself. Nobody who has had a repair can clear it."
+      </p>
+      <div class="picker">
+        <label for="new-repairer">"New repairer"</label>
+        <SearchableSelect
+          id="new-repairer"
+          name="to_id"
+          options={handing.choices.filter(it => text_search.contains(it.label, @typed))}
+          mode={:always_open}
+          no_options="Nobody of that name can take it."
+          not_an_option="Choose a member from the list."
+          on.search={@typed = value}
+          required
+          autofocus
+        />
+      </div>
+      <footer>
+        <button type="button" on.click={on.close()}>"Cancel"</button>
+        <button class="primary">"Hand it over"</button>
+      </footer>
+    </form>
+  </dialog.Dialog>
 }
 
 pub view ClearButton(record: Record, trade: Trade) {
