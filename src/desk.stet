@@ -47,6 +47,7 @@ export query get(user: User, now: Now, db: State, limit: Size = 25) -> Desk {
       db,
       repairs_for(db, viewer).sorted_by(it => it.id[..]),
       limit,
+      has_titles: true,
     ),
     jobs: jobs_for(db, viewer),
     questions: asked.filter(it => not it.1.is_closed).map(it => board.listing(db, viewer, it.0)),

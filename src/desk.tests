@@ -4,6 +4,7 @@ import ./account { joined, signed_in }
 import ./advice { advised, card_of, reword, withdraw_advice }
 import ./cards { reposted }
 import ./clearances { clear_trade }
+import ./handovers { hand_over }
 import ./main { play }
 import ./objections { lift_objection, object, overrule }
 import ./people { id_of, invited }
@@ -230,6 +231,27 @@ test "a repair in doubt goes to its repairer, the leaders and those who could cl
     expect alerted(club) == ["ann", "di", "lea"]
     clear_trade(di, repair, :fabric)
     expect alerted(club).is_empty()
+  })
+}
+
+test "a repair in doubt is on its present repairer's For you, with its question's title"
+    with test_tabs {
+  play(() => {
+    (Club { ann, bo, cy, ed, scarf, .. }, gus) = (checked_club(), joined("gus"))
+    splice = advised(bo, asked(ann, "Worn skid"), [:wood])
+    sign_for(cy, splice, :wood)
+    hand_over(ann, started(ann, scarf), "gus")
+    _ = started(gus, splice)
+    for posted in [scarf, splice] { object(ed, posted, :wood) }
+    expect gus.open_tab("/desk").texts(css(".repairs-in-doubt .subject > *")) == [
+      "D-1234",
+      "Cracked rib",
+      "Handed over to gus · Started on 1 Mar 2027, from version 1",
+      "D-1234",
+      "Worn skid",
+      "Started by gus on 1 Mar 2027, from version 1",
+    ]
+    expect ann.open_tab("/desk").is_visible("Nothing is waiting for you.")
   })
 }
 

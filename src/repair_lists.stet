@@ -8,12 +8,15 @@ import ./doubt
 import ./records { Outcome }
 import ./state { State }
 
-// `outcome` is none while it's under way, and it's in doubt while any trade remains.
+// `outcome` is none while it's under way, and it's in doubt while any trade remains. `title` is its
+// question's, and is none where that question is already on the screen.
 pub data Line {
   key id: Text,
   aircraft_key: Text,
   registration: Text,
+  title: Text?,
   repairer: Text,
+  is_handed_over: Bool,
   started_at: Moment,
   version: Int,
   outcome: Outcome?,
@@ -46,20 +49,34 @@ export query on_question(
   found
 }
 
-pub fn first_lines(db: State, repairs: [doubt.Verdict], limit: Size) -> Lines {
-  Lines { shown: repairs[..min(limit, repairs.size)].map(it => line(db, it)), count: repairs.size }
+pub fn first_lines(
+  db: State,
+  repairs: [doubt.Verdict],
+  limit: Size,
+  has_titles: Bool = false,
+) -> Lines {
+  shown = repairs[..min(limit, repairs.size)].map(it => line(db, it, has_titles))
+  Lines { shown, count: repairs.size }
 }
 
-fn line(db: State, verdict: doubt.Verdict) -> Line {
+fn line(db: State, verdict: doubt.Verdict, has_title: Bool) -> Line {
   saved = db.repairs.get(verdict.id) else panic("only saved repairs are listed")
   Line {
     id: verdict.id,
     aircraft_key: saved.aircraft_key,
     registration: db.registration_of(saved),
+    title: if has_title { title_of(db, saved.advice_id) } else { none },
     repairer: name_of(db, db.repairer_of(verdict.id, saved)),
+    is_handed_over: db.handover_count(verdict.id) > 0,
     started_at: saved.started_at,
     version: saved.version,
     outcome: saved.ending?.outcome,
     remaining: verdict.remaining,
   }
+}
+
+fn title_of(db: State, advice_id: Str) -> Text {
+  question_id =
+    db.advice.read(advice_id, it => copy it.question_id) else panic("advice is never erased")
+  db.questions.read(question_id, it => copy it.problem.title) else panic("nor is its question")
 }

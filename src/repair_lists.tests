@@ -2,6 +2,7 @@
 import test_tabs { BrowserTab, css }
 import server/scenarios { becomes_true }
 import ./advice { Posted, advised, card_of, reword }
+import ./handovers { hand_over }
 import ./main { play }
 import ./objections { object }
 import ./repairs { Club, abandon, checked_club, finish, fleet, not_checked, started }
@@ -37,6 +38,15 @@ test "a member starts a repair from checked advice, which then lists it" {
 
     tab.click("D-1234")
     expect tab.texts(css("h1")) == ["Repairs to D-1234"]
+  })
+}
+
+test "advice's list of repairs names the present repairer" {
+  play(() => {
+    Club { ann, bo, scarf, .. } = checked_club()
+    hand_over(ann, started(ann, scarf), "fay")
+    expect open_thread(bo, scarf).texts(css(".repair-rows .subject > *"))
+      == ["D-1234", "Handed over to fay · Started on 1 Mar 2027, from version 1"]
   })
 }
 

@@ -14,8 +14,14 @@ pub view RepairRows(lines: Lines, on.more) {
           <a href="/aircraft/{line.aircraft_key}?repair={line.id}#repair-{line.id}">
             {line.registration}
           </a>
+          if line.title is some(title) { <span>{title}</span> }
           <small>
-            "Started by {line.repairer} on {locale.moment_date(line.started_at)}, from version {line.version}"
+            if line.is_handed_over {
+              "Handed over to {line.repairer} · Started"
+            } else {
+              "Started by {line.repairer}"
+            }
+            " on {locale.moment_date(line.started_at)}, from version {line.version}"
           </small>
         </div>
         <div class="marks">
