@@ -102,6 +102,8 @@ Each has the answer that the app gives today.
 - It's refused if the repair has been handed over since they opened the dialog, even if it has come back to the same person.
 - It sends no mail, raises no alarm and ends no doubt. A clearance stays if the repair is later handed to its checker.
 - An aircraft's page and its printout show who started each repair, who has it now, and each handover, oldest first. Lists of repairs name the present repairer.
+- It shows and prints up to 1,000 of a repair's handovers at a time. It says so if there are more, and links to them.
+- Whoever may hand a repair over sees the name of each member who could take it. Accounts that already share a name look alike there.
 
 ### Mail
 - When a repair falls into doubt, its repairer and the leaders each get one mail with the registration and a link, unless their account is disabled. Further alarms during that doubt send none. The repairer is whoever had it at that moment, even if it's handed over before the mail goes.

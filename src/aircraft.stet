@@ -47,7 +47,8 @@ pub data Logbook {
 }
 
 // One repair in full. `content` and `signatures` are those that it kept, and its `handovers` and
-// `entries` are oldest first. It's in doubt while any trade remains.
+// `entries` are oldest first. The former leave out `skipped_handovers`, and may end early. It's in
+// doubt while any trade remains.
 pub data Record {
   key id: Text,
   starter: Text,
@@ -61,6 +62,7 @@ pub data Record {
   content: Content,
   signatures: List<KeptSignature>,
   handover_count: Int,
+  skipped_handovers: Size,
   handovers: List<ShownHandover>,
   ending: ShownEnding?,
   entries: List<Entry>,
@@ -90,12 +92,14 @@ pub data ShownEnding { outcome: Outcome, ender: Text, at: Moment, note: Text }
 pub data KeptSignature { trade: Trade, signer: Text, signed_at: Moment }
 
 // Gives the newest repairs. If `repair_id` isn't among those, it gives the sheet that begins there.
+// That repair's handovers begin after the first `skipped`.
 export query get(
   user: User,
   now: Now,
   db: State,
   registration: Text,
   repair_id: Text? = none,
+  skipped: Size = 0,
 ) -> Logbook {
   claim if succeeds {
     every shown in result.repairs { doubt_claims.shows_repair(shown, db) }
@@ -104,10 +108,10 @@ export query get(
   (viewer, key) = (access.viewer(user, now), registrations.key_of(registration))
   name = db.aircraft.get(key) else fail calls.not_found("No repair is recorded on that aircraft.")
   ids = db.repairs.all_with_key(it => it.aircraft, key).reversed().keys()
-  var first: Size = 0, repairs = sheet_of(db, viewer, ids)
+  var first: Size = 0, repairs = sheet_of(db, viewer, ids, repair_id, skipped)
   if ids.find_where(id => id == repair_id) is some(wanted) and wanted >= repairs.size {
     first = wanted
-    repairs = sheet_of(db, viewer, ids[wanted..])
+    repairs = sheet_of(db, viewer, ids[wanted..], repair_id, skipped)
   }
 
   Logbook {
@@ -124,19 +128,26 @@ export query get(
 // without these a stranger could make its page too large to send, for good.
 const repairs_per_sheet = 200
 const bytes_per_sheet = 2_000_000
+const handovers_per_repair = 1_000
 
-// For an alarm's or a clearance's name and time.
+// For an alarm's or a clearance's name and time, or a handover's time.
 const bytes_per_entry = 200
 
 // Gives the first of these repairs, and at least one.
-fn sheet_of(db: State, viewer: Actor, ids: [Text]) -> List<Record> {
+fn sheet_of(
+  db: State,
+  viewer: Actor,
+  ids: [Text],
+  repair_id: Text?,
+  skipped: Size,
+) -> List<Record> {
   claim if succeeds {
     every shown in result { doubt_claims.shows_repair(shown, db) }
   }
 
   var sheet = List<Record>(), bytes_left = i128(bytes_per_sheet)
   for id in ids {
-    shown = record(db, viewer, id, access.repair(db, id))
+    shown = record(db, viewer, id, access.repair(db, id), if id == repair_id { skipped } else { 0 })
     size = rough_size(shown)
     sheet.push(shown)
     if sheet.size == repairs_per_sheet or size >= bytes_left { break }
@@ -150,13 +161,14 @@ fn rough_size(shown: Record) -> i128 {
   claim result >= 0
 
   kept = i128(shown.content.text.size) + (shown.ending?.note.size else 0)
-  kept + shown.entries.sum(entry => match entry.happening {
+  handed = shown.handovers.sum(it => i128(it.by.size) + it.from.size + it.to.size + bytes_per_entry)
+  kept + handed + shown.entries.sum(entry => match entry.happening {
     :objected(_, words) | :cleared(_, words, _) => i128(words.size) + bytes_per_entry
     else => i128(bytes_per_entry)
   })
 }
 
-fn record(db: State, viewer: Actor, id: Str, saved: Repair) -> Record {
+fn record(db: State, viewer: Actor, id: Str, saved: Repair, skipped_handovers: Size) -> Record {
   claim if succeeds and identical(db.repairs.row(id), some(saved)) {
     doubt_claims.shows_repair(result, db)
   }
@@ -181,12 +193,8 @@ fn record(db: State, viewer: Actor, id: Str, saved: Repair) -> Record {
       signed_at: it.signed_at,
     }),
     handover_count: db.handover_count(id),
-    handovers: db.handovers.all().under(id).values().map(it => ShownHandover {
-      by: name_of(db, it.by_id),
-      from: name_of(db, it.from_id),
-      to: name_of(db, it.to_id),
-      at: it.at,
-    }),
+    skipped_handovers,
+    handovers: handovers_after(db, id, skipped_handovers),
     ending: saved.ending.map(it => ShownEnding {
       outcome: it.outcome,
       ender: name_of(db, it.ender_id),
@@ -203,6 +211,16 @@ fn record(db: State, viewer: Actor, id: Str, saved: Repair) -> Record {
     ),
     may_hand_over: access.handing_refusal(db, viewer, id, saved) is none,
   }
+}
+
+fn handovers_after(db: State, id: Str, skipped: Int) -> List<ShownHandover> {
+  sheet = db.handovers.all().under(id).from((id, skipped)).limit(handovers_per_repair).values()
+  sheet.map(it => ShownHandover {
+    by: name_of(db, it.by_id),
+    from: name_of(db, it.from_id),
+    to: name_of(db, it.to_id),
+    at: it.at,
+  })
 }
 
 fn still_to_clear(

@@ -8,6 +8,7 @@ import ./doubt { cannot_finish, trades_left }
 import ./handovers { hand_over, handed }
 import ./main { play }
 import ./objections { object }
+import ./people { id_of }
 import ./qualifications { disqualify, qualify }
 import ./records { Registration }
 import ./repairs { Club, Started, abandon, checked_club, finish, started }
@@ -259,6 +260,28 @@ test "a repair in doubt can be reached, however many have been put in front of i
       == ["These are repairs 1 to 200 of 201, newest first.", "Older repairs"]
     tab.click("Older repairs")
     expect badges(tab) == ["Finished", "In doubt"]
+  })
+}
+
+test "each handover can be reached, however many a repair has" {
+  set_time_limit(2m)
+  play(() => {
+    Club { ann, lea, scarf, .. } = checked_club()
+    (repair, other) = (started(ann, scarf), [id_of(lea, "bo"), id_of(lea, "cy")])
+    for number in 0..=handovers_per_repair {
+      lea.send(Server.handovers.add(repair.id, calls.Seen.of(number), other[number % 2]))
+    }
+
+    tab = open_logbook(ann, repair)
+    expect tab.is_visible("Handed over to bo") and tab.count(css(".handovers li")) == 1_000
+    expect tab.texts(css(".sheets > *"))
+      == ["These are handovers 1 to 1000 of 1001, oldest first.", "Later handovers"]
+    tab.click("Later handovers")
+    expect tab.texts(css(".handovers p")) == ["Workshop leader handed it from cy to bo"]
+    expect tab.texts(css(".sheets > *"))
+      == ["These are handovers 1001 to 1001 of 1001, oldest first.", "First handovers"]
+    tab.click("First handovers")
+    expect tab.texts(css(".handovers p"))[0] == "Workshop leader handed it from ann to bo"
   })
 }
 

@@ -42,12 +42,14 @@ view FleetScreen() at "/aircraft" in Shell {
   </div>
 }
 
-// `repair` is one that has to be shown, even if they don't all fit.
+// `repair` is one that has to be shown, even if they don't all fit. Its handovers begin after the
+// first `skipped`.
 view LogbookScreen(
   registration: Text,
   repair: Text? = none,
+  skipped: Size = 0,
 ) at "/aircraft/{registration}" in Shell {
-  live shown = await Server.aircraft.get(registration, repair)
+  live shown = await Server.aircraft.get(registration, repair, skipped)
 
   <title>"Repairs to {@shown.registration}"</title>
   <div class="reading stack">

@@ -89,8 +89,23 @@ view Kept(record: Record) {
 }
 
 view Handovers(record: Record) {
+  live last = record.skipped_handovers + record.handovers.size
+
   <div class="part">
     <h3>"Handovers"</h3>
+    if record.handovers.size < record.handover_count {
+      <p class="alert warning row sheets">
+        <span>
+          "These are handovers {record.skipped_handovers + 1} to {@last} of {record.handover_count}, oldest first."
+        </span>
+        if record.skipped_handovers > 0 {
+          <a class="no-print" href="?repair={record.id}#repair-{record.id}">"First handovers"</a>
+        }
+        if @last < record.handover_count {
+          <a class="no-print" href="?repair={record.id}&skipped={@last}#repair-{record.id}">"Later handovers"</a>
+        }
+      </p>
+    }
     <ol class="handovers">
       for i, handover in record.handovers key i {
         <li>
