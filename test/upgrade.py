@@ -1,15 +1,19 @@
 #!/usr/bin/env python3
-"""Starts the built server on data that was saved before there were repairs.
-
-In it, Bo has asked a question and edited his advice to "Scarf 1:15.", and Cy has signed that.
-"""
+"""Starts the built server on data that earlier builds saved."""
 import pathlib
+import shutil
 import subprocess
 
-from client import running_server
+from client import LEADER, Client, alarm_mails, running_server, wait_for
 
-subprocess.run(["tar", "-xzf", pathlib.Path(__file__).with_name("before_repairs.tar.gz")], check=True)
 
+def restore(archive):
+    shutil.rmtree("data", ignore_errors=True)
+    subprocess.run(["tar", "-xzf", pathlib.Path(__file__).with_name(archive)], check=True)
+
+
+# Bo has asked a question and edited his advice to "Scarf 1:15.", and Cy has signed that.
+restore("before_repairs.tar.gz")
 with running_server() as leader:
     [question] = leader.call("board/list")["listings"]
     assert leader.call("aircraft/list") == []
@@ -20,3 +24,26 @@ with running_server() as leader:
     [repair] = leader.call("aircraft/get", registration="D-1234")["repairs"]
     assert repair["content"]["text"] == "Scarf 1:15." and repair["entries"] == []
     assert [it["signer"] for it in repair["signatures"]] == ["cy"]
+
+# Ann has started a repair on Bo's advice. Cy has objected since, and the mail about that has gone.
+restore("before_handovers.tar.gz")
+with running_server() as leader:
+    ann, cy = Client(), Client()
+    for member, name in [(ann, "ann"), (cy, "cy")]:
+        member.call("account/sign_in", email=f"{name}@example.com", password=LEADER["password"])
+
+    [repair] = ann.call("aircraft/get", registration="D-1234")["repairs"]
+    assert (repair["starter"], repair["repairer"], repair["handovers"]) == ("ann", "ann", [])
+    [gus] = [it for it in ann.call("handovers/candidates", id=repair["id"]) if it["name"] == "gus"]
+    ann.call("handovers/add", id=repair["id"], seen=0, to_id=gus["id"])
+
+    cy.call("clearances/clear", id=repair["id"], seen=repair["latest_alarm"], trade="wood", note="Sound.")
+    seen = {"advice_id": repair["advice_id"], "number": 1}
+    cy.call("objections/raise", seen=seen, trade="wood", reason="Too steep.")
+    [repair] = ann.call("aircraft/get", registration="D-1234")["repairs"]
+    assert (repair["starter"], repair["repairer"]) == ("ann", "gus")
+    alarms = [it["happening"]["objected"] for it in repair["entries"] if "objected" in it["happening"]]
+    assert alarms == [["wood", "Wrong glue."], ["wood", "Too steep."]], alarms
+
+    wait_for(lambda: len(alarm_mails()) >= 2)
+    assert sorted(alarm_mails()) == [("gus", "D-1234"), ("leader", "D-1234")]
