@@ -21,8 +21,11 @@ export mutation add(edit db: State, edit tx: Tx, id: Text, seen: Seen<Int>, to_i
       and (old tx).members.get(to_id) is some(receiver)
       and not receiver.disabled
       and not receiver.invited)
+
+  // Its last handover is then to the person who was chosen, which makes them its repairer.
   claim if succeeds {
-    db.repairs.row(id) is some(now) and db.repairer_of(id, now) == to_id
+    db.handovers.count_in(:under(id)) == seen.value + 1
+      and db.handovers.row((id, seen.value))?.to_id == to_id
   }
 
   // So it raises no alarm, ends no doubt and leaves no mail to send.

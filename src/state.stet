@@ -191,6 +191,12 @@ pub fn State.handover_count(self, repair_id: Str) -> Size { @handovers.count_und
 
 // The id of its present repairer.
 pub fn State.repairer_of(self, id: Str, repair: Repair) -> Text {
+  // The rules and the code both call this, so only these claims would notice a mistake in it.
+  claim if @handovers.count_under(id) == 0 { result == repair.starter_id }
+  claim if @handovers.row((id, @handovers.count_under(id) - 1)) is some(last) {
+    result == last.to_id
+  }
+
   @handovers.get((id, @handover_count(id) - 1))?.to_id else repair.starter_id
 }
 

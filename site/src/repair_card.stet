@@ -102,7 +102,9 @@ view Handovers(record: Record) {
           <a class="no-print" href="?repair={record.id}#repair-{record.id}">"First handovers"</a>
         }
         if @last < record.handover_count {
-          <a class="no-print" href="?repair={record.id}&skipped={@last}#repair-{record.id}">"Later handovers"</a>
+          <a class="no-print" href="?repair={record.id}&skipped={@last}#repair-{record.id}">
+            "Later handovers"
+          </a>
         }
       </p>
     }

@@ -77,7 +77,9 @@ pub view RepairerButtons(record: Record) {
       }
     </footer>
   }
-  if @handing is some(handing) { <HandOverDialog handing={handing} on.close={@handing = none}/> }
+  if @handing is some(handing) {
+    <HandOverDialog handing={handing} on.close={@handing = none}/>
+  }
   if @ending_as is some(outcome) {
     <dialog.Dialog aria-label="{verb(outcome)} this repair" on.close={@ending_as = none}>
       <form
