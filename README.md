@@ -2,7 +2,7 @@
 
 A question board for a sailplane workshop. Members ask how to handle a repair, with photos, and anyone can answer, ticking the trades involved. That advice stays provisional until other qualified people have signed for every one of those trades and no objection is open. The workshop leader keeps the register of who may check what.
 
-A member who follows checked advice records the repair under the aircraft's registration. If that advice is later objected to, edited or withdrawn, or loses a signature that the repair kept, the repair is in doubt until checkers have looked at the aircraft and cleared it. Its repairer and the leaders are told by mail.
+A member who follows checked advice records the repair under the aircraft's registration. If that advice is later objected to, edited or withdrawn, or loses a signature that the repair kept, the repair is in doubt until checkers have looked at the aircraft and cleared it. Its repairer and the leaders are told by mail. While it's under way, its repairer or a leader can hand it over to another member.
 
     ADMIN_EMAIL=you@example.com ADMIN_PASSWORD=… stet run --watch
 
@@ -23,12 +23,13 @@ Signatures are shown by name, so nobody can take a name that another account has
 - A question keeps its asker, and only they reword it or add a photo to it. Once it has advice it's never reworded or deleted, and only a leader removes a photo.
 - Only a leader changes a qualification, or a name that has been set.
 - Nobody joins, is invited or is renamed under a name that another account has. A leader who has no name yet and names themselves is let off, which is how ADMIN_EMAIL adds one. Accounts that already share a name keep it. Which spellings count as one name is only tested.
-- A member whose room is used up can't ask, reword, advise, edit or start a repair, and a question takes only so much advice, in all and from one author (src/room.stet). The counting is only tested.
+- A member whose room is used up can't ask, reword, advise, edit, start a repair or hand one over, and a question takes only so much advice, in all and from one author (src/room.stet). The counting is only tested.
 - Each change to advice has one entry in its history, with the right person, time, version and deed. Each change to a qualification is in the register's log, with the right leader, time and outcome. Neither has an entry for something that didn't happen, and no entry is ever changed or removed.
-- A repair starts only on advice that's checked at that moment, and begins with its true repairer, time, version, trades and counting signatures. Its words are an entry in the advice's history, and that this has the advice's present words is checked at every start.
-- Nothing in a repair's record, or an aircraft's registration, is ever altered or erased. An aircraft never has two repairs under way on the same advice. Which spellings count as one aircraft is only tested.
-- Only its repairer or a leader ends a repair, once and in their own name, and it's never finished while in doubt.
-- Nobody clears their own repair, or one that followed their own advice. People clear only as themselves, in a trade that remains and that they're qualified for that day. No change to a repair also changes advice.
+- A repair starts only on advice that's checked at that moment, and begins with its true starter, time, version, trades and counting signatures. Its words are an entry in the advice's history, and that this has the advice's present words is checked at every start.
+- Nothing in a repair's record, including its handovers, or in an aircraft's registration, is ever altered or erased. An aircraft never has two repairs under way on the same advice. Which spellings count as one aircraft is only tested.
+- Only its present repairer or a leader ends a repair, once and in their own name, and it's never finished while in doubt.
+- Only its present repairer or a leader hands a repair over, and only while it's under way. Each handover says truly who did it, from whom and when, and is to someone else. The present repairer is whoever the last one was to, or else its starter.
+- Nobody clears a repair that is or was their own, or one that followed their own advice. People clear only as themselves, in a trade that remains and that they're qualified for that day. No change to a repair, and no handover, also changes advice.
 
 **What the server sends is true to what's saved.**
 - Advice is checked exactly when each ticked trade has a signature from someone other than its author who is qualified that day, no objection is open, and it hasn't been withdrawn (src/standing.stet).
@@ -43,9 +44,13 @@ Signatures are shown by name, so nobody can take a name that another account has
 
 Starting a repair, ending it and clearing a trade also succeed exactly when they're allowed. Only starting needs room. A start is accepted only for the version that its screen sent, and a clearance only for the latest alarm.
 
+A handover succeeds exactly when it's allowed, its doer has room, its screen had shown every earlier one, and it's to an account that's neither disabled nor only invited. It's then the repair's last handover, and no other row changes, so it raises no alarm and ends no doubt.
+
+Whether the app accepts an objection doesn't depend on repairs. An objection adds no job, and changes nothing but advice, the history and the list of entries to follow up with mail. That a full store takes it just the same with any number of repairs is only tested.
+
 ### Where the proofs stop
 - They end at the server's reply, and say nothing of what the page draws or sends.
-- They take the word of Stet's store and accounts, on what's saved, in what order, and who is calling. The store can still refuse a fair request, as when its disk is full. Once the server's memory is full, it takes an objection only if the reason is short: about 440 bytes, or 140 if the advice has repairs, since it then saves a job for their mail too. Objections have no limit, but each saves its advice again with all the earlier ones, so a thousand long ones to one piece take gigabytes of disk.
+- They take the word of Stet's store and accounts, on what's saved, in what order, and who is calling. The store can still refuse a fair request, as when its disk is full. Once the server's memory is full, it takes an objection only if the reason is short: about 640 bytes for each of the first four on a piece of advice. For later ones it varies with their number, and not with repairs: the tenth fits in about 100 bytes, and the 29th not at all. The mail about its repairs then waits until there's room. Objections have no limit, but each saves its advice again with all the earlier ones, so a thousand long ones to one piece take gigabytes of disk.
 - A person is an account. They can't tell that two accounts are one person, or that a name is true.
 - They take the date in Berlin from src/workshop_time.stet, which is only tested.
 - The rules are about changes. They don't cover rows that a migration converts, or that another build saved.
@@ -53,21 +58,22 @@ Starting a repair, ending it and clearing a trade also succeed exactly when they
 ## What's only tested
 - All that the page shows, including the labels Checked and Provisional, and a warning on a card, on a printout and in the dialogs for signing and for starting a repair.
 - Which buttons each person is offered, the order of provisional advice, the board's counts and the For you list. src/workshop.tests compares those with a plain model, on random steps by four people.
-- The lists of aircraft and of repairs, the alarms that a repair shows, who is named as able to clear it, and who is mailed. The plain model covers those too. A mail can arrive twice if the server stops just as it's sent.
+- The lists of aircraft and of repairs, the alarms and handovers that a repair shows, who is named as able to clear it, and who is mailed. The plain model covers those too. A mail can arrive twice if the server stops just as it's sent.
+- Who is offered as a new repairer, and that a handover sends no mail.
 - A question's list of photos with its marks, and the note that a leader has set an objection aside.
 - The board's search, and how the history and the register are sent for display.
 - That the other fair requests are accepted, such as an edit, a question, a photo or a qualification, and that each refusal gives its reason.
 - That someone who is joining learns that a name is taken only with the right code.
 - That visitors see nothing, and that no other reply or refusal gives away an email address. No table is private, since every member may read all the rest.
 - The limit of eight photos, and that a photo's hidden notes, such as where it was taken, are removed. Its color profile stays, and may name the camera's make.
-- Old screens, races, lost replies and crashes, in simulation. test/largest.py runs the largest inputs and 1,000 questions through the built server, and test/flood.py checks that the screens still load once 16 strangers have written all that they can. test/full.py checks that a short objection is still saved once they've filled the server's memory. test/repairs.py raises alarms on 10,000 repairs with no mail set up, and test/upgrade.py opens data from before there were repairs.
+- Old screens, races, lost replies and crashes, in simulation. test/largest.py runs the largest inputs and 1,000 questions through the built server, and test/flood.py checks that the screens still load once 16 strangers have written all that they can. test/full.py checks that an objection of 440 letters is still saved once they've filled the server's memory, with 0, 1, 30 or 1,000 repairs, and that the mail goes once there's room. test/repairs.py raises alarms on 10,000 repairs with no mail set up, test/handovers.py hands one over 20,000 times, and test/upgrade.py opens data from before there were repairs, and from before there were handovers.
 
 Run the tests with `stet test`, and add `--scripts` for those in test/.
 
 ## Finding your way
 src/ is the server. Start with records.stet for the data, state.stet and rules/ for how it may change, access.stet for who may do what, standing.stet for what counts as checked, and doubt.stet for a repair's alarms. The page is in site/, and the trades are listed in share/trades.stet. Run `stet accept` after changing a saved type.
 
-The page uses Stet's look, data table, diff view, zoomable picture, uploads, dialogs, menus, tabs and toasts. It leaves out the combobox's MultiSelect, since an author should see all seven trades when ticking them, and tooltips, since a workshop's phones can't hover. Signing uses a dialog of its own in place of `dialog.confirm`, which couldn't show a warning that comes while it's open. Stet's package for removing a photo's hidden notes isn't in this toolchain, so src/metadata.stet does that.
+The page uses Stet's look, data table, diff view, zoomable picture, uploads, dialogs, menus, tabs, toasts and searchable select. It leaves out the combobox's MultiSelect, since an author should see all seven trades when ticking them, and tooltips, since a workshop's phones can't hover. Signing uses a dialog of its own in place of `dialog.confirm`, which couldn't show a warning that comes while it's open. Stet's package for removing a photo's hidden notes isn't in this toolchain, so src/metadata.stet does that.
 
 ## Putting it online
 Stet's pages are experimental.
@@ -79,4 +85,4 @@ For a hosting service, run `stet release --verify --target x86_64-linux-gnu` and
 - ADMIN_EMAIL and ADMIN_PASSWORD add a workshop leader. Use an address that's yours, since its mail can reset the password. Any leader can demote or disable another, and if none can sign in, a new address adds one.
 - SMTP is the mail relay's HOST:PORT, and SMTP_LOGIN is user:password@HOST if it needs a login. MAIL_FROM is the sender's address, and SITE_URL is where a mail's links lead. Without them, a repair in doubt is still on For you, but nobody is mailed.
 
-Once a repair is saved, a build from before repairs won't start on that data unless you tell it to drop them.
+Once a repair is saved, a build from before repairs won't start on that data unless you tell it to drop them. The same goes for a build from before handovers, once a handover or a new objection is saved. If it drops those, the history and the alarms lose the new objections' reasons, so go back by a backup instead.
