@@ -6,7 +6,7 @@ import ./account { joined, mailed_code, signed_in }
 import ./advice { Posted, advised, card_of, reword, withdraw_advice }
 import ./aircraft
 import ./clearances { clear_trade }
-import ./handovers { hand_over, hand_to_chosen }
+import ./handovers { hand_to_chosen }
 import ./main { play }
 import ./objections { lift_objection, object, overrule }
 import ./people { id_of, invited }

@@ -37,8 +37,7 @@ export mutation raise(edit db: State, edit tx: Tx, seen: Version, trade: Trade, 
       and standing.of(db, now, today) is :objected
   }
 
-  // A full server only takes a small change, so repairs mustn't add to this one. It saves the same
-  // three rows with or without them.
+  // A full server only takes a small change, so repairs mustn't add to this one.
   claim never uses jobs.Queue.add
   claim if succeeds {
     identical(db, State {
