@@ -12,20 +12,20 @@ NOTES.md has the rules in full, and the choices made where the brief is silent.
 
 An open objection also shows as a warning on its author's other advice on that question, so posting again doesn't shake it off. Words aren't compared, so a copy by another member, or on another question, has no warning.
 
-Signatures are shown by name, so nobody can take a name that another account has, in any case or spacing. Names that merely look alike get through, such as "Jorg" beside "Jörg", or one with a letter from another alphabet.
+Signatures are shown by name, so nobody can take a name that another account has, in any case or spacing. Names that merely look alike get through, such as "Jorg" beside "Jörg", or one with a letter from another alphabet or an invisible character.
 
 ## What's proved
-**No mutation can break these,** including one that's added later. They're checked again on every save, and no change may skip their proofs (`State.rules` in src/state.stet). That a trade is ticked and that a reason or a note isn't blank come from the types in src/records.stet.
+**No request can break these,** even of a kind that's added later. They're also checked on every save (`State.rules` in src/state.stet, and the types in src/records.stet).
 - Nobody signs their own advice, or objects to it. People sign and object only as themselves, and only in a trade that they're qualified for that day. They sign only for a ticked trade, and never have a signature beside their own open objection.
 - Only its author edits advice, and any edit clears its signatures. Otherwise only its signer can remove a signature.
 - An objection begins open, has a reason, and is never erased, reworded or reopened. Only its checker closes it, or a leader who gives a reason, and never the advice's author.
 - Advice is given only on an open question, has a trade ticked, and is never erased or moved. Only its author or a leader withdraws it, in their own name and for good, and it's then never edited, signed or objected to.
 - A question keeps its asker, and only they reword it or add a photo to it. Once it has advice it's never reworded or deleted, and only a leader removes a photo.
 - Only a leader changes a qualification, or a name that has been set.
-- Nobody joins, is invited or is renamed under a name that another account has. A leader who has no name yet and names themselves is let off, which is how ADMIN_EMAIL adds one. Accounts that already share a name keep it. Which spellings count as one name is only tested.
-- A member whose room is used up can't ask, reword, advise, edit, start a repair or hand one over, and a question takes only so much advice, in all and from one author (src/room.stet). The counting is only tested.
+- Nobody joins, is invited or is renamed under a name that another account has. The exception is the leader whom ADMIN_EMAIL adds. Accounts that already share a name keep it. Which spellings count as one name is only tested.
+- A member who has used up their room, which is 10 MB of writing, can't ask, reword, advise, edit, start a repair or hand one over, and a question takes only so much advice, in all and from one author (src/room.stet). The counting is only tested.
 - Each change to advice has one entry in its history, with the right person, time, version and deed. Each change to a qualification is in the register's log, with the right leader, time and outcome. Neither has an entry for something that didn't happen, and no entry is ever changed or removed.
-- A repair starts only on advice that's checked at that moment, and begins with its true starter, time, version, trades and counting signatures. Its words are an entry in the advice's history, and that this has the advice's present words is checked at every start.
+- A repair starts only on advice that's checked at that moment. It keeps who started it and when, the advice's version and trades, and the signatures that counted. That it keeps the right words is checked at every start.
 - Nothing in a repair's record, including its handovers, or in an aircraft's registration, is ever altered or erased. An aircraft never has two repairs under way on the same advice. Which spellings count as one aircraft is only tested.
 - Only its present repairer or a leader ends a repair, once and in their own name, and it's never finished while in doubt.
 - Only its present repairer or a leader hands a repair over, and only while it's under way. Each handover says truly who did it, from whom and when, and is to someone else. The present repairer is whoever the last one was to, or else its starter.
@@ -35,22 +35,24 @@ Signatures are shown by name, so nobody can take a name that another account has
 - Advice is checked exactly when each ticked trade has a signature from someone other than its author who is qualified that day, no objection is open, and it hasn't been withdrawn (src/standing.stet).
 - A question's screen is sent each piece of its advice once, with what's checked first. Each has its own words, version, author, standing and open objections. A trade is marked as covered exactly when it is, and a signature as counting exactly when it does. Those named as able to cover a trade are exactly the people, other than the author, who are qualified for it that day (`thread.get`, and src/card_claims.stet).
 - Each piece that isn't withdrawn is sent a warning of exactly those other pieces, by its author and on its question, that have an open objection. The page draws the warning from those pieces' objections, which is only tested.
-- A repair is in doubt exactly when a trade that's needed hasn't been cleared since its latest alarm. If it has had an alarm and isn't in doubt, each of its trades was cleared after that alarm (src/doubt.stet, and src/doubt_claims.stet). Alarms are read from the advice's history. Sorting its entries into kinds, such as an edit or an objection, is only tested.
+- A repair is in doubt from any alarm until each trade that's needed has been cleared since its latest one. Those are its own trades, and the trade of each objection behind the doubt (src/doubt_claims.stet). An objection, an edit, a withdrawal or taking back a kept signature should each raise an alarm, but that's only partly proved. Each is proved to go in the advice's history, where alarms are read from. That it goes last, and is read as the right kind of entry, is only tested.
 - Each repair that an aircraft's page is sent has the words that it kept, its outcome, and just the trades that remain (`aircraft.get`). Which repairs are sent, and the rest of each one, are only tested.
 - A question that the board lists is marked as checked exactly when it has checked advice. Which questions it lists is only tested.
 - The register's email field is empty unless a leader is asking.
 
-**A fair request is accepted.** Giving advice, withdrawing it, signing, taking a signature back, objecting, and lifting or setting aside an objection each succeed exactly when they're allowed, and then do what was asked. Of those, only giving advice needs room, so a checker who is qualified today can always object to someone else's advice that isn't withdrawn. A signature is accepted only for the version number that its screen sent. Disabling an account ends all of its qualifications.
-
-Starting a repair, ending it and clearing a trade also succeed exactly when they're allowed. Only starting needs room. A start is accepted only for the version that its screen sent, and a clearance only for the latest alarm.
-
-A handover succeeds exactly when it's allowed, its doer has room, its screen had shown every earlier one, and it's to an account that's neither disabled nor only invited. It's then the repair's last handover, and no other row changes, so it raises no alarm and ends no doubt.
-
-Whether the app accepts an objection doesn't depend on repairs. An objection adds no job, and changes nothing but advice, the history and the list of entries to follow up with mail. That a full store takes it just the same with any number of repairs is only tested.
+**A fair request is accepted,** unless the server's memory or disk is full.
+- Giving advice, withdrawing it, signing, taking a signature back, objecting, and lifting or setting aside an objection each succeed exactly when they're allowed, and then do what was asked. So do starting a repair, ending it and clearing a trade. Of all these, only giving advice and starting a repair are refused to a member who has used up their room.
+- A checker who is qualified today can object to anyone else's advice that isn't withdrawn, however many repairs it has.
+- A handover succeeds exactly when it's allowed, whoever does it has room, and it's to an account that's neither disabled nor only invited. That person is then the repairer. It raises no alarm and ends no doubt.
+- A request from an old screen is refused: signing or starting a repair after an edit, clearing after a new alarm, and handing over after another handover. This goes by what the page says that it showed.
+- Disabling an account ends all of its qualifications.
 
 ### Where the proofs stop
-- They end at the server's reply, and say nothing of what the page draws or sends.
-- They take the word of Stet's store and accounts, on what's saved, in what order, and who is calling. The store can still refuse a fair request, as when its disk is full. Once the server's memory is full, it takes an objection only if the reason is short: about 640 bytes for each of the first four on a piece of advice. For later ones it varies with their number, and not with repairs: the tenth fits in about 100 bytes, and the 29th not at all. The mail about its repairs then waits until there's room. Objections have no limit, but each saves its advice again with all the earlier ones, so a thousand long ones to one piece take gigabytes of disk.
+- They end at the server's reply, and say nothing of what the page draws or sends. So it's only tested that a signature is for the words that its signer read, and that can fail on a slow network (REVIEWS.md).
+- They take the word of Stet's store and accounts, on what's saved, in what order, who is calling and who is a leader.
+- They say nothing of memory or disk. A screen that has too much to show may not load, and a checker then can't object from it (REVIEWS.md).
+- Once the server's memory is full, it can refuse a fair request, even to take back a signature or withdraw one's own advice. It takes an objection only if the reason is short: about 640 bytes for each of the first four on a piece of advice, and about 100 for the tenth. The 29th may not fit at all. That repairs don't lower these is only tested, and the mail about them waits until there's memory for it.
+- Objections have no limit, but each saves its advice again with all the earlier ones, so a thousand long ones to one piece take gigabytes of disk.
 - A person is an account. They can't tell that two accounts are one person, or that a name is true.
 - They take the date in Berlin from src/workshop_time.stet, which is only tested.
 - The rules are about changes. They don't cover rows that a migration converts, or that another build saved.
@@ -66,7 +68,7 @@ Whether the app accepts an objection doesn't depend on repairs. An objection add
 - That someone who is joining learns that a name is taken only with the right code.
 - That visitors see nothing, and that no other reply or refusal gives away an email address. No table is private, since every member may read all the rest.
 - The limit of eight photos, and that a photo's hidden notes, such as where it was taken, are removed. Its color profile stays, and may name the camera's make.
-- Old screens, races, lost replies and crashes, in simulation. test/largest.py runs the largest inputs and 1,000 questions through the built server, and test/flood.py checks that the screens still load once 16 strangers have written all that they can. test/full.py checks that an objection of 440 letters is still saved once they've filled the server's memory, with 0, 1, 30 or 1,000 repairs, and that the mail goes once there's room. test/repairs.py raises alarms on 10,000 repairs with no mail set up, test/handovers.py hands one over 20,000 times, and test/upgrade.py opens data from before there were repairs, and from before there were handovers.
+- Old screens, races, lost replies and crashes, in simulation. test/largest.py runs the largest inputs and 1,000 questions through the built server, and test/flood.py checks that the screens still load once 16 strangers have used up their room on long posts. Many short ones can still stop For you from loading (REVIEWS.md). test/full.py checks that an objection of 440 letters is still saved once they've filled the server's memory, with 0, 1, 30 or 1,000 repairs, and that the mail goes once there's room. test/repairs.py raises alarms on 10,000 repairs with no mail set up, test/handovers.py hands one over 20,000 times, and test/upgrade.py opens data from before there were repairs, and from before there were handovers.
 
 Run the tests with `stet test`, and add `--scripts` for those in test/.
 
