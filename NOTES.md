@@ -1,9 +1,7 @@
 # Notes
 
 ## Open questions
-Each has the answer that the app gives today.
-
-- **Who may clear a repair that has been handed over?** Nobody who is or has been its repairer, since any of them may have done the work (rule 25). So if it's handed to the only checker of a trade, nobody can clear that trade until a leader qualifies another, even once it's handed back.
+There are none.
 
 ## Rules that must always hold
 
@@ -101,6 +99,7 @@ Each has the answer that the app gives today.
 - A repair can be handed over whether or not it's in doubt, and handed on again, or back. Its new repairer is chosen by name, isn't asked first, and can't be a disabled account, someone who's only invited, or its present repairer.
 - It's refused if the repair has been handed over since they opened the dialog, even if it has come back to the same person.
 - It sends no mail, raises no alarm and ends no doubt. A clearance stays if the repair is later handed to its checker.
+- If it's handed to the only checker of a trade, nobody can clear that trade until a leader qualifies another, even once it's handed back (rule 25).
 - An aircraft's page and its printout show who started each repair, who has it now, and each handover, oldest first. Lists of repairs name the present repairer.
 - It shows and prints up to 1,000 of a repair's handovers at a time. It says so if there are more, and links to them.
 - Whoever may hand a repair over sees the name of each member who could take it. Accounts that already share a name look alike there.
