@@ -106,6 +106,50 @@ test "a checker is stopped if the advice changes while they're confirming" with 
   })
 }
 
+test "a checker is stopped too if the edit comes while their own advice is being posted"
+    with test_tabs {
+  play(() => {
+    (ann, bo, cy) = (joined("ann"), joined("bo"), checker("cy", [:wood]))
+    posted = advised(bo, asked(ann), [:wood], "Scarf 1:15.")
+    tab = open_thread(cy, posted)
+    tab.type("How would you repair it?", "Replace it.")
+    tab.click("Wood")
+    tab.set_network(:late_request(5s))
+    tab.click("Post advice")
+    tab.click("Sign for wood")
+    wait(1s)
+    is_edited = each(true, false)
+    if is_edited { reword(bo, card_of(bo, posted), "Just tape it.") }
+    wait(20s)
+    tab.click("Sign")
+    if is_edited {
+      expect tab.has_text(css("#notices"), "since") and tab.is_visible("Just tape it.")
+      expect labels(tab) == ["Provisional", "Provisional"] and tab.count(css(".stamp")) == 0
+      tab.click("Sign for wood")
+      tab.click("Sign")
+    }
+
+    expect card_of(bo, posted).standing is :checked
+  })
+}
+
+test "and if it comes while the reply to their signature for another trade is lost" with test_tabs {
+  play(() => {
+    (ann, bo, cy) = (joined("ann"), joined("bo"), checker("cy", [:wood, :fabric]))
+    posted = advised(bo, asked(ann), [:wood, :fabric], "Scarf 1:15.")
+    tab = open_thread(cy, posted)
+    tab.click("Sign for wood")
+    tab.set_network(:lost_reply(1))
+    tab.click("Sign")
+    tab.click("Sign for fabric")
+    reword(bo, card_of(bo, posted), "Just tape it.")
+    wait(20s)
+    tab.click("Sign")
+    expect tab.has_text(css("#notices"), "since")
+    expect card_of(bo, posted).version.number == 2 and tab.count(css(".stamp")) == 0
+  })
+}
+
 test "an edit that arrives late clears a signature that was given meanwhile" with test_tabs {
   play(() => {
     (bo, cy) = (joined("bo"), checker("cy", [:wood]))
