@@ -17,7 +17,7 @@ There are none.
 3. Advice always has at least one trade ticked.
 4. Nobody signs their own advice.
 5. Only its author can edit advice, and any edit clears its signatures.
-6. A signature is only for the version that its signer saw.
+6. A signature is only for words that were on its signer's screen when they opened the dialog, however the network behaves.
 7. People sign and object only in their own name, and only in a trade that they're qualified for at that moment. Nobody has a signature beside their own open objection.
 8. Only its signer can take back a signature, short of an edit.
 9. An objection begins open, has a reason, and is never reworded or erased. Only its checker can close it, or a leader who gives a reason, and never the advice's author.
@@ -75,7 +75,7 @@ There are none.
 - Objecting takes back all of that checker's signatures on the advice, and they can't sign it while their objection is open.
 - An objection is never refused for lack of room, but it uses some up.
 - An edit doesn't close an objection. A leader who wrote the advice needs a second leader to set one aside.
-- An objection from an old screen is kept, and says which version it was about. An old screen can't close one, or withdraw advice.
+- An objection from an old screen is kept, and says which version it was about. An old screen can't close one, or withdraw advice, and nor can a dialog that was opened before an edit.
 - A checker can still lift their objection or take back their signature once their qualification has ended.
 - An objection to withdrawn advice can be lifted or set aside like any other, and the advice stays withdrawn.
 - Advice that isn't withdrawn has a warning for each open objection to its author's other advice on that question, whether that's older, newer or withdrawn. It gives the objector, trade and reason, and says that it's about other advice. It's on a printout too, and the dialogs for signing and for starting a repair repeat it.

@@ -48,7 +48,7 @@ Signatures are shown by name, so nobody can take a name that another account has
 - Disabling an account ends all of its qualifications.
 
 ### Where the proofs stop
-- They end at the server's reply, and say nothing of what the page draws or sends. So it's only tested that a signature is for the words that its signer read, and that can fail on a slow network (REVIEWS.md).
+- They end at the server's reply, and say nothing of what the page draws or sends. So it's only tested that a signature is for the words that its dialog opened on. src/dialogs.tests tries that, and the other dialogs that decide about someone's words, on slow and lossy networks.
 - They take the word of Stet's store and accounts, on what's saved, in what order, who is calling and who is a leader.
 - They say nothing of memory or disk. A screen that has too much to show may not load, and a checker then can't object from it (REVIEWS.md).
 - Once the server's memory is full, it can refuse a fair request, even to take back a signature or withdraw one's own advice. It takes an objection only if the reason is short: about 640 bytes for each of the first four on a piece of advice, and about 100 for the tenth. The 29th may not fit at all. That repairs don't lower these is only tested, and the mail about them waits until there's memory for it.

@@ -1,8 +1,9 @@
 // The open objections on a piece of advice, and the forms that raise one and set one aside.
-import calls
+import calls { Seen }
 import icons { Icon }
 import locale
 import widgets/dialog
+import ../../src/advice { Version }
 import ../../src/cards { Card, OpenObjection }
 import ../../src/objections
 
@@ -11,7 +12,9 @@ const stays_withdrawn =
 
 pub view ObjectionNote(card: Card, objection: OpenObjection) {
   live decision = calls.deciding_on(card.version)
-  var is_setting_aside = false
+
+  // This is the version that they'd read when they began, since the dialog hides a newer one.
+  var setting_aside: Seen<Version>? = none
 
   action lift() {
     skip if running
@@ -43,15 +46,15 @@ pub view ObjectionNote(card: Card, objection: OpenObjection) {
       <button class="link no-print" on.click={lift()}>"Lift my objection"</button>
     }
     if objection.may_set_aside {
-      <button class="link no-print" on.click={@is_setting_aside = true}>"Set aside"</button>
+      <button class="link no-print" on.click={@setting_aside = @decision.seen}>"Set aside"</button>
     }
   </aside>
-  if @is_setting_aside {
-    <dialog.Dialog aria-label="Set this objection aside" on.close={@is_setting_aside = false}>
+  if @setting_aside is some(seen) {
+    <dialog.Dialog aria-label="Set this objection aside" on.close={@setting_aside = none}>
       <form
         on.submit={
-          await Server.objections.set_aside(@decision.seen, objection.number, form)
-          @is_setting_aside = false
+          await Server.objections.set_aside(seen, objection.number, form)
+          @setting_aside = none
         }
       >
         <h2>"Set {objection.objector}'s objection aside"</h2>
@@ -65,7 +68,7 @@ pub view ObjectionNote(card: Card, objection: OpenObjection) {
         </p>
         <ReasonField label="Why doesn't it apply?"/>
         <footer>
-          <button type="button" on.click={@is_setting_aside = false}>"Cancel"</button>
+          <button type="button" on.click={@setting_aside = none}>"Cancel"</button>
           <button class="primary">"Set it aside"</button>
         </footer>
       </form>

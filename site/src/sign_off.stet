@@ -1,22 +1,27 @@
 // The boxes under a piece of advice, one for each ticked trade, like those on an inspection sheet.
-import calls
+import calls { Seen }
 import icons { Icon }
 import locale
 import widgets/dialog
 import ../../share/trades { Trade }
+import ../../src/advice { Version }
 import ../../src/cards { Card, Slot, Stamp }
 import ../../src/signatures
 import ./objection_views { Warnings }
 
+// `seen` is from when they opened the dialog, which hides a newer version. Later, the decision may
+// have taken an edit for their own change, if it came with the answer to a save of theirs.
+data Signing { trade: Trade, seen: Seen<Version> }
+
 pub view SignOff(card: Card, opposed: List<Card>) {
   live decision = calls.deciding_on(card.version)
-  var signing_for: Trade? = none
+  var signing: Signing? = none
 
-  action sign(trade: Trade) {
+  action sign(seen: Seen<Version>, trade: Trade) {
     skip if running
 
-    @signing_for = none
-    await Server.signatures.sign(@decision.seen, trade)
+    @signing = none
+    await Server.signatures.sign(seen, trade)
   }
 
   <ul class="slots">
@@ -31,7 +36,7 @@ pub view SignOff(card: Card, opposed: List<Card>) {
           <button
             class="small no-print"
             class.primary={not slot.is_covered and card.objections.is_empty()}
-            on.click={@signing_for = slot.trade}
+            on.click={@signing = Signing { trade: slot.trade, seen: @decision.seen }}
           >
             <Icon name={icons.signature}/>
             "Sign for {slot.trade.word()}"
@@ -51,9 +56,9 @@ pub view SignOff(card: Card, opposed: List<Card>) {
   </ul>
 
   // This isn't `dialog.confirm`, whose words would miss a warning that came while it was open.
-  if @signing_for is some(trade) {
-    <dialog.AlertDialog aria-label="Sign for {trade.word()}?" on.close={@signing_for = none}>
-      <form on.submit={sign(trade)}>
+  if @signing is some(Signing { trade, seen }) {
+    <dialog.AlertDialog aria-label="Sign for {trade.word()}?" on.close={@signing = none}>
+      <form on.submit={sign(seen, trade)}>
         // The focus starts above any warnings, or a small screen would scroll past them.
         <hgroup>
           <h2 tabindex="-1" autofocus>"Sign for {trade.word()}?"</h2>
@@ -63,7 +68,7 @@ pub view SignOff(card: Card, opposed: List<Card>) {
         </hgroup>
         <Warnings opposed={opposed}/>
         <footer>
-          <button type="button" on.click={@signing_for = none}>"Cancel"</button>
+          <button type="button" on.click={@signing = none}>"Cancel"</button>
           <button class="primary">"Sign"</button>
         </footer>
       </form>
