@@ -162,6 +162,69 @@ test "a clearance is refused if an alarm came behind its dialog, however often i
   })
 }
 
+fn alarms_in_dialog(tab: BrowserTab) -> List<Text> { tab.texts(css("dialog li p")) }
+
+fn press_clear(tab: BrowserTab) {
+  tab.type("What did you find?", "The scarf is long enough.")
+  tab.click("Clear it")
+}
+
+const ed_objected = "ed objected to the advice, as a checker of wood"
+
+test "the dialog for clearing shows the present doubt's alarms, newest first" {
+  play(() => {
+    Club { ann, bo, cy, di, ed, scarf, .. } = checked_club()
+    repair = started(ann, scarf)
+    object(ed, scarf, :wood, "The scarf is short.")
+    tab = open_logbook(cy, repair)
+    object(ed, scarf, :wood, "The glue is wrong too.")
+    wait(5s)
+    tab.click("Clear wood")
+    both: List<Text> = [ed_objected, "The glue is wrong too.", ed_objected, "The scarf is short."]
+    expect alarms_in_dialog(tab) == both
+    expect tab.count(css("dialog li small"), showing: "1 Mar 2027") == 2
+
+    reword(bo, card_of(bo, scarf), "Scarf 1:20.")
+    wait(5s)
+    press_clear(tab)
+    expect tab.has_text(css("dialog"), "This repair has a new alarm.")
+    tab.click("Cancel")
+    tab.click("Clear wood")
+    expect alarms_in_dialog(tab) == ["bo edited the advice"] + both
+    press_clear(tab)
+    clear_trade(di, repair, :fabric)
+
+    object(ed, scarf, :wood, "It's cracked again.")
+    wait(5s)
+    tab.click("Clear wood")
+    expect alarms_in_dialog(tab) == [ed_objected, "It's cracked again."]
+  })
+}
+
+test "it shows 20 alarms and counts the rest, and opens on a phone with the newest in view" {
+  set_time_limit(2m)
+  play(() => {
+    Club { ann, cy, ed, scarf, .. } = checked_club()
+    (repair, count) = (started(ann, scarf), each(20, 21, 23))
+    for number in 1..=count { object(ed, scarf, :wood, "Fault {number}.") }
+    tab = open_logbook(cy, repair)
+    tab.resize(360, 640)
+    tab.click("Clear wood")
+    expect tab.texts(css("dialog .written")) == List.filled_by(20, i => "Fault {count - i}.")
+    expect tab.texts(css("dialog .more-alarms")) == match count {
+      20 => []
+      21 => ["The aircraft's page has 1 more alarm in this doubt."]
+      else => ["The aircraft's page has 3 more alarms in this doubt."]
+    }
+
+    (frame, newest) = (tab.bounding_box(css("dialog")), tab.bounding_boxes(css("dialog li"))[0])
+    expect 0.0 <= frame.y <= newest.y
+      and newest.y + newest.height <= frame.y + frame.height <= 640.0
+    press_clear(tab)
+    expect trades_left(ann, repair) == [:fabric]
+  })
+}
+
 fn choose_repairer(tab: BrowserTab, typed: Str, name: Str) {
   tab.type("New repairer", typed)
   tab.click(css("[role=option]", text: name))
