@@ -4,14 +4,17 @@ import calls { Edit }
 import test_server { NetworkMode }
 import test_tabs { BrowserTab, css }
 import server/scenarios { TestClient, wait }
+import ../share/trades { Trade }
 import ./account { joined, signed_in }
 import ./advice { advised, card_of, reword }
+import ./clearances { clear_trade }
+import ./doubt { trades_left }
 import ./history
 import ./main { play }
 import ./objections { object }
 import ./qualifications { checker, qualify }
 import ./questions { asked, problem_titled }
-import ./repairs { fleet }
+import ./repairs { Club, checked_club, fleet, started }
 import ./signatures { sign_for }
 import ./thread { open_thread }
 
@@ -91,5 +94,62 @@ test "a question is only deleted in the words that its dialog opened on" {
     wait(20s)
     expect (ann.post_call(Server.thread.get(id)).status() == 200) == is_edited
     expect was_told(tab) == is_edited
+  })
+}
+
+type Upset = objection | edit_by_author | signature_lost | wood_cleared | doubt_ended
+
+// Whatever has happened, and however much of it the screen has had, nobody clears an alarm that
+// their dialog neither showed nor counted.
+test "a clearance is accepted just when its dialog has every alarm of the present doubt" (
+  upsets: [Upset; 8],
+  is_last_one_late: Bool,
+) {
+  set_time_limit(5m)
+  play(() => {
+    Club { ann, bo, cy, di, ed, scarf, .. } = checked_club()
+    repair = started(ann, scarf)
+    tab = di.open_tab("/aircraft/D-1234")
+    var alarms = List<Text>(), left = List<Trade>(), has_kept_signature = true
+    for i, upset in upsets[..] + [Upset.objection] {
+      alarm_count = alarms.size
+      match upset {
+        :objection => {
+          object(ed, scarf, :wood, "Fault {i}.")
+          alarms.push("ed objected to the advice, as a checker of wood Fault {i}.")
+        }
+        :edit_by_author => {
+          reword(bo, card_of(bo, scarf), "Scarf 1:{20 + i}.")
+          alarms.push("bo edited the advice")
+          has_kept_signature = false
+        }
+        :signature_lost => if has_kept_signature {
+          cy.send(Server.signatures.take_back(scarf.id, :wood))
+          alarms.push("cy took back their signature for wood")
+          has_kept_signature = false
+        }
+        :wood_cleared | :doubt_ended => {
+          if left.has(:wood) { clear_trade(cy, repair, :wood) }
+          left.retain(it => it != :wood)
+          if upset is :doubt_ended and left.has(:fabric) {
+            clear_trade(di, repair, :fabric)
+            left.clear()
+            alarms.clear()
+          }
+        }
+      }
+
+      if alarms.size > alarm_count { left = [:wood, :fabric] }
+    }
+
+    wait(5s)
+    tab.click("Clear fabric")
+    if is_last_one_late { object(ed, scarf, :wood, "One more.") }
+    wait(5s)
+    shown = tab.texts(css("dialog li")).map(it => Text(it.cut_text(" Alarm · 1 Mar 2027").0))
+    expect shown == alarms.reversed()
+    tab.type("What did you find?", "It's tight.")
+    tab.click("Clear it")
+    expect trades_left(ann, repair).has(:fabric) == is_last_one_late
   })
 }
