@@ -91,6 +91,7 @@ There are none.
 - A qualification that ends raises no alarm, nor does a warning about other advice. Nor does taking back a signature that was given after the start, even if the repair kept an earlier one from that signer.
 - Closing the objection, signing again or abandoning the repair doesn't end a doubt.
 - Only a trade that remains can be cleared, so the second of two checkers is refused. A clearance outlasts its checker's qualification. It's refused if an alarm has come since they opened the dialog.
+- The dialog for clearing shows the present doubt's alarms as they were when it opened, newest first and with the newest in view. Beyond 20, it says how many more there are.
 - Advice lists its repairs with those in doubt first, and then the newest. The Aircraft screen lists those with a repair in doubt first, and then goes by registration.
 - An aircraft's page has its repairs newest first. One in doubt shows which trades remain, and who could clear them.
 - A list of repairs shows 25, and more on request. An aircraft's page shows and prints up to 200 at a time, or about 2 MB. It says so if there are more, and a link to a repair always shows that one.

@@ -58,7 +58,7 @@ Signatures are shown by name, so nobody can take a name that another account has
 - The rules are about changes. They don't cover rows that a migration converts, or that another build saved.
 
 ## What's only tested
-- All that the page shows, including the labels Checked and Provisional, and a warning on a card, on a printout and in the dialogs for signing and for starting a repair.
+- All that the page shows, including the labels Checked and Provisional, a warning on a card, on a printout and in the dialogs for signing and for starting a repair, and the alarms in the dialog for clearing.
 - Which buttons each person is offered, the order of provisional advice, the board's counts and the For you list. src/workshop.tests compares those with a plain model, on random steps by four people.
 - The lists of aircraft and of repairs, the alarms and handovers that a repair shows, who is named as able to clear it, and who is mailed. The plain model covers those too. A mail can arrive twice if the server stops just as it's sent.
 - Who is offered as a new repairer, and that a handover sends no mail.

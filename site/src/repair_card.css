@@ -8,16 +8,14 @@
 .repairer { margin: 0; margin-inline-start: auto; font-weight: 700 }
 .body { --gap: 1.25rem; margin: 0; padding: 1rem 1.25rem }
 
-.part, .part > ul, .entries, .entries > li, .handovers, .handovers > li { display: grid; gap: 0.375rem }
+.part, .part > ul, .handovers, .handovers > li { display: grid; gap: 0.375rem }
 .part, .part * { margin: 0 }
-.part > ul, .entries, .handovers { padding: 0; list-style: none }
+.part > ul, .handovers { padding: 0; list-style: none }
 h3 { display: flex; align-items: center; gap: 0.5rem; font-family: var(--font-sans); font-size: 0.9375rem; break-after: avoid }
 
 .doubt { padding: 0.875rem 1rem; border-radius: var(--radius); background: var(--destructive-soft) }
 .doubt h3 { color: var(--destructive) }
 .remaining > li { display: flex; flex-wrap: wrap; align-items: center; justify-content: space-between; gap: 0.25rem 1rem }
 
-.entries, .handovers { gap: 0.75rem }
-.entries > li, .handovers > li { gap: 0.125rem; padding-inline-start: 0.75rem; border-inline-start: 3px solid var(--destructive); break-inside: avoid }
-.entries > .cleared { border-color: var(--success) }
-.handovers > li { border-color: var(--input) }
+.handovers { gap: 0.75rem }
+.handovers > li { gap: 0.125rem; padding-inline-start: 0.75rem; border-inline-start: 3px solid var(--input); break-inside: avoid }

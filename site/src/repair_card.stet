@@ -1,8 +1,9 @@
 // One repair in full: what it kept, its handovers, how it ended, and its alarms and clearances.
 import icons { Icon }
 import locale
-import ../../src/aircraft { Entry, Happening, Record }
+import ../../src/aircraft { Record }
 import ./badges { RepairBadges }
+import ./repair_entries { EntryList }
 import ./repair_forms { ClearButton, RepairerButtons }
 
 pub view RepairCard(record: Record) {
@@ -39,9 +40,7 @@ pub view RepairCard(record: Record) {
       if not record.entries.is_empty() {
         <div class="part">
           <h3>"Alarms and clearances"</h3>
-          <ol class="entries">
-            for i, entry in record.entries key i { <EntryRow entry={entry}/> }
-          </ol>
+          <EntryList entries={record.entries}/>
         </div>
       }
       <RepairerButtons record={record}/>
@@ -117,28 +116,4 @@ view Handovers(record: Record) {
       }
     </ol>
   </div>
-}
-
-view EntryRow(entry: Entry) {
-  <li class.cleared={entry.happening is :cleared(_, _, _)}>
-    <p><strong>{entry.actor}</strong>" {summary(entry.happening)}"</p>
-    if entry.happening is :objected(_, words) | :cleared(_, words, _) {
-      <p class="written">{words}</p>
-    }
-    <small class="muted">
-      if entry.happening is :cleared(_, _, _) { "Clearance" } else { "Alarm" }
-      " · {locale.date_time(entry.at)}"
-    </small>
-  </li>
-}
-
-fn summary(happening: Happening) -> Text {
-  match happening {
-    :objected(trade, _) => "objected to the advice, as a checker of {trade.word()}"
-    :edited => "edited the advice"
-    :withdrew => "withdrew the advice"
-    :took_back(trade) => "took back their signature for {trade.word()}"
-    :cleared(trade, _, false) => "cleared {trade.word()}"
-    :cleared(trade, _, true) => "cleared {trade.word()}, which ended the doubt"
-  }
 }

@@ -6,7 +6,7 @@ import widgets/combobox { Option, SearchableSelect }
 import widgets/dialog
 import widgets/toasts
 import ../../share/trades { Trade }
-import ../../src/aircraft { Record }
+import ../../src/aircraft { Entry, Record }
 import ../../src/cards { Card }
 import ../../src/clearances
 import ../../src/handovers
@@ -14,6 +14,7 @@ import ../../src/records { Outcome }
 import ../../src/repairs
 import ./layout { Field }
 import ./objection_views { Warnings }
+import ./repair_entries { EntryList }
 
 // `opposed` is the other advice that the card warns of.
 pub view StartDialog(card: Card, opposed: List<Card>, on.close) {
@@ -95,7 +96,7 @@ pub view RepairerButtons(record: Record) {
           if outcome is :abandoned { " An abandoned repair gets no further alarms." }
           if not record.remaining.is_empty() { " It stays in doubt until it's cleared." }
         </p>
-        <NoteField label={if outcome is :finished { "What was done?" } else { "Why?" }}/>
+        <NoteField label={if outcome is :finished { "What was done?" } else { "Why?" }} autofocus/>
         <footer>
           <button type="button" on.click={@ending_as = none}>"Cancel"</button>
           <button class="primary">"Mark as {outcome.name}"</button>
@@ -146,29 +147,31 @@ view HandOverDialog(handing: Handing, on.close) {
 }
 
 pub view ClearButton(record: Record, trade: Trade) {
-  // This is the latest alarm that they'd read when they began, since the dialog hides a newer one.
-  var seen_alarm: Int? = none
+  // This is the repair as it was when they began. The dialog shows just the alarms that it answers.
+  var seen: Record? = none
 
-  <button class="small no-print" on.click={@seen_alarm = record.latest_alarm}>
+  <button class="small no-print" on.click={@seen = record}>
     <Icon name={icons.clipboard_check}/>
     "Clear {trade.word()}"
   </button>
-  if @seen_alarm is some(number) {
-    <dialog.Dialog aria-label="Clear this repair for {trade.word()}" on.close={@seen_alarm = none}>
+  if @seen is some(Record { latest_alarm: some(number), entries, .. }) {
+    <dialog.Dialog aria-label="Clear this repair for {trade.word()}" on.close={@seen = none}>
       <form
         on.submit={
           // allow(unchecked-edit): a refresh can't change this number.
           await Server.clearances.clear(record.id, Seen.of(number), trade, form)
-          if @seen_alarm == number { @seen_alarm = none }
+          if @seen?.latest_alarm == number { @seen = none }
         }
       >
-        <h2>"Clear {record.repairer}'s repair for {trade.word()}"</h2>
+        // The focus starts above the alarms, or a small screen would scroll past them.
+        <h2 tabindex="-1" autofocus>"Clear {record.repairer}'s repair for {trade.word()}"</h2>
+        <PresentAlarms entries={entries}/>
         <p class="muted">
           "You're saying that you've read the alarms and looked at the aircraft, and that you've found nothing wrong with this repair's {trade.word()}."
         </p>
         <NoteField label="What did you find?"/>
         <footer>
-          <button type="button" on.click={@seen_alarm = none}>"Cancel"</button>
+          <button type="button" on.click={@seen = none}>"Cancel"</button>
           <button class="primary">"Clear it"</button>
         </footer>
       </form>
@@ -176,6 +179,34 @@ pub view ClearButton(record: Record, trade: Trade) {
   }
 }
 
-view NoteField(label: Str) {
-  <div><label>{label} <textarea name="note" required autofocus></textarea></label></div>
+const most_alarms_shown = 20
+
+view PresentAlarms(entries: List<Entry>) {
+  live alarms = present_alarms(entries)
+  live more_count = @alarms.size - most_alarms_shown
+
+  <EntryList entries={@alarms[..min(most_alarms_shown, @alarms.size)]}/>
+  if @more_count > 0 {
+    <p class="alert warning more-alarms">
+      "The aircraft's page has {@more_count.with_noun("more alarm", "more alarms")} in this doubt."
+    </p>
+  }
+}
+
+// The alarms since the last doubt ended, newest first.
+fn present_alarms(entries: [Entry]) -> List<Entry> {
+  var alarms = List<Entry>()
+  for entry in reverse entries {
+    match entry.happening {
+      :cleared(_, _, true) => break
+      :cleared(_, _, false) => {}
+      else => alarms.push(entry)
+    }
+  }
+
+  alarms
+}
+
+view NoteField(label: Str, ...textarea) {
+  <div><label>{label} <textarea name="note" required ...></textarea></label></div>
 }
