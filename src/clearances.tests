@@ -1,7 +1,9 @@
 import tasks
-import server/scenarios { TestClient }
-import ./advice { card_of, reword, withdraw_advice }
+import server/scenarios { TestClient, checkpoint }
+import ./advice { Posted, card_of, reword, withdraw_advice }
 import ./aircraft { Record }
+import ./alarm_mail { mailed }
+import ./desk { alerted }
 import ./doubt { cannot_finish, happenings, trades_left }
 import ./main { play }
 import ./objections { lift_objection, object }
@@ -81,6 +83,49 @@ test "an objection's trade that was cleared is needed again, if that doubt hadn'
     expect trades_left(ann, repair) == [:wood, :fabric]
     reword(bo, card_of(bo, scarf), "Scarf 1:20.")
     expect trades_left(ann, repair) == [:wood, :fabric, :cables]
+  })
+}
+
+fn retick(author: TestClient, posted: Posted, trades: [Trade]) {
+  edited = records.Content { text: "Scarf 1:15. Retension the cable.", trades }
+  change = calls.Edit.of(card_of(author, posted).content, edited)
+  _ = author.send(Server.advice.revise(posted.id, change))
+}
+
+test "a trade that an edit ticks has to be cleared too, for that doubt alone" {
+  play(() => {
+    club = checked_club(has_fabric: false)
+    Club { ann, bo, cy, ed, fay, scarf, .. } = club
+    (repair, since) = (started(ann, scarf), checkpoint())
+    retick(bo, scarf, [:wood, :cables])
+    expect trades_left(ann, repair) == [:wood, :cables]
+    expect alerted(club) == ["ann", "cy", "ed", "fay", "lea"] and mailed(since) == ["admin", "ann"]
+
+    clear_trade(cy, repair, :wood)
+    expect finish(ann, repair) fails e and e.message == cannot_finish
+    clear_trade(fay, repair, :cables)
+    finish(ann, repair)
+    kept = record_of(ann, repair)
+    expect kept.content == records.Content { text: "Scarf 1:15.", trades: [:wood] }
+    expect signers_kept(kept) == [("cy", :wood)]
+
+    object(ed, scarf, :wood)
+    expect trades_left(ann, repair) == [:wood]
+  })
+}
+
+test "unticking it doesn't lift that, and a repair that's abandoned gains no trade" {
+  play(() => {
+    Club { ann, bo, scarf, .. } = checked_club(has_fabric: false)
+    repair = started(ann, scarf)
+    (early, late) = (started(ann, scarf, "D-1"), started(ann, scarf, "D-2"))
+    abandon(ann, early)
+    retick(bo, scarf, [:wood, :cables])
+    abandon(ann, late)
+    retick(bo, scarf, [:metal])
+    expect record_of(ann, repair).remaining.map(it => (it.trade, it.candidates))
+      == [(:wood, ["cy", "ed"]), (:cables, ["fay"]), (:metal, [])]
+    expect trades_left(ann, early).is_empty() and trades_left(ann, late) == [:wood, :cables]
   })
 }
 

@@ -27,13 +27,14 @@ pub data Club {
   scarf: Posted,
 }
 
-pub fn checked_club() -> Club {
+pub fn checked_club(has_fabric: Bool = true) -> Club {
   (ann, bo) = (joined("ann"), joined("bo"))
   (cy, di) = (checker("cy", [:wood]), checker("di", [:fabric]))
   (ed, fay) = (checker("ed", [:wood]), checker("fay", [:cables]))
-  scarf = advised(bo, asked(ann), [:wood, :fabric], "Scarf 1:15.")
+  ticked: List<Trade> = if has_fabric { [:wood, :fabric] } else { [:wood] }
+  scarf = advised(bo, asked(ann), ticked, "Scarf 1:15.")
   sign_for(cy, scarf, :wood)
-  sign_for(di, scarf, :fabric)
+  if has_fabric { sign_for(di, scarf, :fabric) }
   Club { ann, bo, cy, di, ed, fay, lea: signed_in("admin"), scarf }
 }
 

@@ -12,6 +12,11 @@ def restore(archive):
     subprocess.run(["tar", "-xzf", pathlib.Path(__file__).with_name(archive)], check=True)
 
 
+def trades_left(member, registration):
+    [repair] = member.call("aircraft/get", registration=registration)["repairs"]
+    return [it["trade"] for it in repair["remaining"]]
+
+
 # Bo has asked a question and edited his advice to "Scarf 1:15.", and Cy has signed that.
 restore("before_repairs.tar.gz")
 with running_server() as leader:
@@ -47,3 +52,17 @@ with running_server() as leader:
 
     wait_for(lambda: len(alarm_mails()) >= 2)
     assert sorted(alarm_mails()) == [("gus", "D-1234"), ("leader", "D-1234")]
+
+# Ann has started two repairs on Bo's wood advice, and he has since ticked control cables. Cy has cleared
+# wood on D-5678, which was then all that it needed. The mail about both has gone.
+restore("before_edited_trades.tar.gz")
+with running_server() as leader:
+    assert trades_left(leader, "D-1234") == ["wood", "cables"]
+    assert trades_left(leader, "D-5678") == []
+
+    # Mail goes in order, so any that was owed would come with that about this new doubt.
+    [repair] = leader.call("aircraft/get", registration="D-5678")["repairs"]
+    leader.call("advice/withdraw", seen={"advice_id": repair["advice_id"], "number": 2})
+    wait_for(lambda: len(alarm_mails()) >= 2)
+    assert sorted(alarm_mails()) == [("ann", "D-5678"), ("leader", "D-5678")]
+    assert trades_left(leader, "D-5678") == ["wood"]
