@@ -48,6 +48,27 @@ pub spec fn remains(marks: [Mark], repair: Repair, trade: Trade) -> Bool {
   }
 }
 
+// No doubt ends until every trade ticked by an edit behind it has been cleared since the latest
+// alarm. This reads the edit as it's saved, and not its mark. `State.rules` lets neither a doubt
+// end nor a repair be finished while another trade is among those `remaining`.
+pub proof fn no_ticked_trade_is_skipped(db: State, repair: Repair, edit_number: Int, trade: Trade) {
+  spec history = db.history.all().under(repair.advice_id).values()
+
+  require history.get(edit_number)?.deed is some(:edited(content, _)) and content.trades.has(trade)
+  require repair.history_size <= edit_number
+  require if repair.ending is some(ending) and ending.outcome is :abandoned {
+    edit_number < ending.history_size
+  }
+
+  require every it in repair.clearances { it.history_size <= edit_number or not it.ends_doubt }
+
+  claim doubt.story_of(db, repair.advice_id).remaining(repair).has(trade) or every number: Int {
+    if is_alarm(marks_of(db, repair.advice_id), repair, number) {
+      any it in repair.clearances { it.trade == trade and it.history_size > number }
+    }
+  }
+}
+
 pub spec fn is_in_doubt(db: State, repair: Repair) -> Bool {
   any trade: Trade { remains(marks_of(db, repair.advice_id), repair, trade) }
 }

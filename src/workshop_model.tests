@@ -159,7 +159,7 @@ pub fn Model.apply(edit self, who: Person, step: Step) {
       @answers[n] = Answer { ..@answers[n], text, trades, version, signed: [] }
       for edit doubt in @answers[n].doubts { doubt.is_answered = true }
       @note_writing(n)
-      @alarm(who, n, [], _ => true)
+      @alarm(who, n, trades, _ => true)
     }
     :withdraw(n, _) => {
       @answers[n].is_withdrawn = true
