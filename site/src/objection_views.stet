@@ -54,7 +54,7 @@ pub view ObjectionNote(card: Card, objection: OpenObjection) {
       <form
         on.submit={
           await Server.objections.set_aside(seen, objection.number, form)
-          @setting_aside = none
+          if @setting_aside?.value == seen.value { @setting_aside = none }
         }
       >
         <h2>"Set {objection.objector}'s objection aside"</h2>
