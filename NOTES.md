@@ -41,7 +41,7 @@ There are none.
 21. An aircraft never has two repairs under way on the same advice.
 22. Only its present repairer or a leader ends a repair, once and with a note. One that's in doubt can be abandoned, but not finished.
 23. An objection to advice, an edit or its withdrawal puts an alarm on every repair already started on it, in any version, unless that's abandoned. So does a signer taking back a signature that the repair kept.
-24. A repair is in doubt from any alarm until every trade needed has been cleared since its latest alarm. Those are its own trades, and the trade of each objection behind this doubt.
+24. A repair is in doubt from any alarm until every trade needed has been cleared since its latest alarm. Those are its own trades, the trade of each objection behind this doubt, and every trade that's ticked in the new version of each edit behind it, even if it has been unticked since.
 25. People clear only in their own name, with a note, and in a trade that they're qualified for that day. Nobody clears a repair that is or was their own, or one that followed their own advice.
 26. Repairs, handovers and clearances change nothing about the advice.
 27. Only its present repairer or a leader hands a repair over, and only while it's under way.
@@ -89,6 +89,7 @@ There are none.
 - A note has the limits of a reason: it isn't blank, and has up to 2,000 characters.
 - An alarm says who did what and when, with any reason. An objection that takes back a signature is one alarm.
 - A qualification that ends raises no alarm, nor does a warning about other advice. Nor does taking back a signature that was given after the start, even if the repair kept an earlier one from that signer.
+- A doubt that has ended stays ended, even if it's in older data and an edit's trades were never cleared.
 - Closing the objection, signing again or abandoning the repair doesn't end a doubt.
 - Only a trade that remains can be cleared, so the second of two checkers is refused. A clearance outlasts its checker's qualification. It's refused if an alarm has come since they opened the dialog.
 - The dialog for clearing shows the present doubt's alarms as they were when it opened, newest first and with the newest in view. Beyond 20, it says how many more there are.

@@ -35,7 +35,7 @@ Signatures are shown by name, so nobody can take a name that another account has
 - Advice is checked exactly when each ticked trade has a signature from someone other than its author who is qualified that day, no objection is open, and it hasn't been withdrawn (src/standing.stet).
 - A question's screen is sent each piece of its advice once, with what's checked first. Each has its own words, version, author, standing and open objections. A trade is marked as covered exactly when it is, and a signature as counting exactly when it does. Those named as able to cover a trade are exactly the people, other than the author, who are qualified for it that day (`thread.get`, and src/card_claims.stet).
 - Each piece that isn't withdrawn is sent a warning of exactly those other pieces, by its author and on its question, that have an open objection. The page draws the warning from those pieces' objections, which is only tested.
-- A repair is in doubt from any alarm until each trade that's needed has been cleared since its latest one. Those are its own trades, and the trade of each objection behind the doubt (src/doubt_claims.stet). An objection, an edit, a withdrawal or taking back a kept signature should each raise an alarm, but that's only partly proved. Each is proved to go in the advice's history, where alarms are read from. That it goes last, and is read as the right kind of entry, is only tested.
+- A repair is in doubt from any alarm until each trade that's needed has been cleared since its latest one. Those are its own trades, the trade of each objection behind the doubt, and every trade that an edit behind it has ticked (src/doubt_claims.stet). An objection, an edit, a withdrawal or taking back a kept signature should each raise an alarm, but that's only partly proved. Each is proved to go in the advice's history, where alarms are read from. That it goes last, and is read as the right kind of entry, is only tested.
 - Each repair that an aircraft's page is sent has the words that it kept, its outcome, and just the trades that remain (`aircraft.get`). Which repairs are sent, and the rest of each one, are only tested.
 - A question that the board lists is marked as checked exactly when it has checked advice. Which questions it lists is only tested.
 - The register's email field is empty unless a leader is asking.
@@ -68,7 +68,7 @@ Signatures are shown by name, so nobody can take a name that another account has
 - That someone who is joining learns that a name is taken only with the right code.
 - That visitors see nothing, and that no other reply or refusal gives away an email address. No table is private, since every member may read all the rest.
 - The limit of eight photos, and that a photo's hidden notes, such as where it was taken, are removed. Its color profile stays, and may name the camera's make.
-- Old screens, races, lost replies and crashes, in simulation. test/largest.py runs the largest inputs and 1,000 questions through the built server, and test/flood.py checks that the screens still load once 16 strangers have used up their room on long posts. Many short ones can still stop For you from loading (REVIEWS.md). test/full.py checks that an objection of 440 letters is still saved once they've filled the server's memory, with 0, 1, 30 or 1,000 repairs, and that the mail goes once there's room. test/repairs.py raises alarms on 10,000 repairs with no mail set up, test/handovers.py hands one over 20,000 times, and test/upgrade.py opens data from before there were repairs, and from before there were handovers.
+- Old screens, races, lost replies and crashes, in simulation. test/largest.py runs the largest inputs and 1,000 questions through the built server, and test/flood.py checks that the screens still load once 16 strangers have used up their room on long posts. Many short ones can still stop For you from loading (REVIEWS.md). test/full.py checks that an objection of 440 letters is still saved once they've filled the server's memory, with 0, 1, 30 or 1,000 repairs, and that the mail goes once there's room. test/repairs.py raises alarms on 10,000 repairs with no mail set up, test/handovers.py hands one over 20,000 times, and test/upgrade.py opens data from before there were repairs, from before there were handovers, and from before an edit's trades were needed.
 
 Run the tests with `stet test`, and add `--scripts` for those in test/.
 

@@ -6,18 +6,19 @@ import ./doubt_claims
 import ./records { Event, Repair }
 import ./state { State }
 
-// All that matters here about an entry in the history.
+// All that matters here about an entry in the history. A fault is an edit, an objection or a
+// withdrawal, and `needs` are the trades that its alarm adds to a repair's own.
 pub type Mark =
-  | edited_or_withdrew
-  | objected(Trade)
+  | fault(needs: List<Trade>)
   | signed(signer_id: Text, trade: Trade)
   | took_back(signer_id: Text, trade: Trade)
   | other
 
 pub fn mark_of(event: Event) -> Mark {
   match event.deed {
-    :edited(_, _) | :withdrew => :edited_or_withdrew
-    :objected(trade, _, _) => :objected(trade)
+    :edited(content, _) => :fault(content.trades)
+    :objected(trade, _, _) => :fault([trade])
+    :withdrew => :fault([])
     :signed(trade) => :signed(event.actor_id, trade)
     :took_back(trade) => :took_back(event.actor_id, trade)
     :gave(_) | :lifted(_) | :set_aside(_, _) => :other
@@ -25,23 +26,27 @@ pub fn mark_of(event: Event) -> Mark {
 }
 
 // One piece of advice's history, which all of its repairs share. An entry's number is its place in
-// `marks`. `objections` has the numbers of those, so that each repair needn't look through what may
-// be thousands of edits.
-pub type Story { pub readonly marks: List<Mark>, objections: List<Int> }
-  claim every number: Int {
-    @objections.has(number) == (@marks.get(number) is some(:objected(_)))
-  }
+// `marks`. `numbers` has those that need each trade, in order, so that each repair needn't look
+// through what may be thousands of edits.
+pub type Story { pub readonly marks: List<Mark>, numbers: Map<Trade, List<Int>> }
 
 pub fn story_of(db: State, advice_id: Str) -> Story {
   claim result.marks == doubt_claims.marks_of(db, advice_id)
 
   marks = db.history.all().under(advice_id).values().map(event => mark_of(event))
-  var objections = List<Int>()
+  var numbers = Map<Trade, List<Int>>()
   for number, mark in marks {
-    if mark is :objected(_) { objections.push(number) }
+    :fault(needs) = mark else continue
+    for trade in needs { numbers.get_or_insert(trade, []).push(number) }
   }
 
-  Story { marks, objections }
+  Story { marks, numbers }
+}
+
+// The number of the first entry that needs this trade, from `start` on.
+fn Story.first_from(self, trade: Trade, start: Int) -> Int? {
+  numbers = try @numbers.get(trade)
+  numbers.get(numbers.partition_point(it => it < start))
 }
 
 // The number of the first entry that's too late to alarm this repair.
@@ -58,7 +63,7 @@ pub fn Story.is_alarm(self, repair: Repair, number: Int) -> Bool {
 
   if not (repair.history_size <= number < @end_for(repair)) { return false }
   match @marks[number] {
-    :edited_or_withdrew | :objected(_) => true
+    :fault(_) => true
     :took_back(signer_id, trade) => {
       // If they've signed since the start, this was a newer signature than the one that was kept.
       signing = Mark.signed(signer_id, trade)
@@ -111,11 +116,12 @@ pub fn Story.remaining(self, repair: Repair) -> List<Trade> {
 fn Story.is_needed(self, repair: Repair, trade: Trade) -> Bool {
   claim result == doubt_claims.is_needed(@marks, repair, trade)
 
-  repair.trades.has(trade) or @objections.any(number => {
-    @marks[number] == :objected(trade)
-      and @is_alarm(repair, number)
-      and not repair.clearances.any(it => it.ends_doubt and it.history_size > number)
-  })
+  last_ended = repair.clearances
+    .filter_map(it => if it.ends_doubt { some(it.history_size) } else { none })
+    .max()
+  start = max(repair.history_size, last_ended else 0)
+  repair.trades.has(trade)
+    or (@first_from(trade, start) is some(number) and number < @end_for(repair))
 }
 
 // Whether this entry put the repair in doubt, and wasn't a further alarm during one. Nothing that

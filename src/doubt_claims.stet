@@ -16,7 +16,7 @@ pub spec fn is_alarm(marks: [Mark], repair: Repair, number: Int) -> Bool {
   was_abandoned =
     repair.ending is some(ending) and ending.outcome is :abandoned and ending.history_size <= number
   was_started and not was_abandoned and match marks.get(number) {
-    some(:edited_or_withdrew | :objected(_)) => true
+    some(:fault(_)) => true
     some(:took_back(signer_id, trade)) => (any kept in repair.signatures {
       kept.signer_id == signer_id and kept.trade == trade
     }) and every i in repair.history_size..number { marks[i] != :signed(signer_id, trade) }
@@ -31,11 +31,11 @@ pub spec fn is_latest_alarm(db: State, repair: Repair, latest: Int) -> Bool {
   }
 }
 
-// It's one of the repair's trades, or that of an objection whose doubt hasn't ended.
+// It's one of the repair's trades, or an objection or an edit needs it, whose doubt hasn't ended.
 pub spec fn is_needed(marks: [Mark], repair: Repair, trade: Trade) -> Bool {
   repair.trades.has(trade) or any number: Int {
     is_alarm(marks, repair, number)
-      and marks.get(number) == some(Mark.objected(trade))
+      and (marks.get(number) is some(:fault(needs)) and needs.has(trade))
       and every it in repair.clearances { it.history_size <= number or not it.ends_doubt }
   }
 }
