@@ -11,6 +11,7 @@ import uuid
 PORT = int(os.environ["PORT"])
 LEADER = {"email": "leader@example.com", "password": "a-long-password"}
 LARGEST_LETTER = "\N{SMALL AIRPLANE}"  # This takes four bytes.
+PROBLEM = {"title": "Cracked rib", "glider": "Ka 8b", "description": "It split."}
 
 
 class Refused(Exception):
@@ -68,6 +69,35 @@ def checker(leader, name, trade):
     qualified = {"was": None, "now": {"last_day": None, "basis": ""}}
     leader.call("qualifications/set", person_id=person_id, trade=trade, change=qualified)
     return member
+
+
+def fill(crowd):
+    """Asks long questions until the server has no room for another."""
+    for stranger in crowd:
+        try:
+            for _ in range(500):
+                stranger.call("questions/ask", problem={**PROBLEM, "description": LARGEST_LETTER * 5_000})
+        except Refused as refusal:
+            if refusal.status == 507:
+                return
+            if refusal.status != 403:
+                raise
+    raise SystemExit("The server never filled up.")
+
+
+def advise_until_refused(stranger, title):
+    """Uses up their room on one-letter advice to questions of their own, and gives the count of pieces."""
+    problem, count = {**PROBLEM, "title": title}, 0
+    content = {"text": "x", "trades": ["wood"], "source": ""}
+    try:
+        while True:
+            question_id = stranger.call("questions/ask", problem=problem)
+            for _ in range(20):
+                stranger.call("advice/give", question_id=question_id, seen=problem, content=content)
+                count += 1
+    except Refused as refusal:
+        assert refusal.status == 403
+        return count
 
 
 def alarm_mails():

@@ -3,24 +3,9 @@
 import os
 import shutil
 
-from client import LARGEST_LETTER, Refused, alarm_mails, checker, joined, running_server, wait_for
+from client import PROBLEM, alarm_mails, checker, fill, joined, running_server, wait_for
 
-PROBLEM = {"title": "Cracked rib", "glider": "Ka 8b", "description": "It split."}
 CONTENT = {"text": "Scarf 1:15.", "trades": ["wood", "fabric"], "source": ""}
-
-
-def fill(crowd):
-    """Asks long questions until the server has no room for another."""
-    for stranger in crowd:
-        try:
-            for _ in range(500):
-                stranger.call("questions/ask", problem={**PROBLEM, "description": LARGEST_LETTER * 5_000})
-        except Refused as refusal:
-            if refusal.status == 507:
-                return
-            if refusal.status != 403:
-                raise
-    raise SystemExit("The server never filled up.")
 
 
 def object_when_full(leader, registrations):
