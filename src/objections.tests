@@ -1,12 +1,14 @@
 import tasks
+import test_server
 import test_tabs { css }
-import server/scenarios { TestClient, wait }
+import server/scenarios { TestClient, becomes_true, served_routes, wait }
 import ./account { joined, signed_in }
 import ./advice { Posted, advised, card_of, reword, withdraw_advice }
 import ./main { play }
 import ./people { invited }
 import ./qualifications { checker, disqualify }
 import ./questions { asked }
+import ./repairs { Club, checked_club, started }
 import ./signatures { sign_for, sign_seen }
 import ./thread { labels, open_thread, verdicts }
 
@@ -162,6 +164,31 @@ test "a checker objects, sees the advice edited, lifts the objection and signs" 
     tab.click("Sign for fabric")
     tab.click("Sign")
     expect labels(tab) == ["Checked"]
+  })
+}
+
+// These are all that a checker can't object without.
+const needed_to_object: [Str] = [
+  "/_calls/account/me", "/_calls/thread/get", "/_calls/objections/raise",
+]
+
+test "a checker can object while any other call can't be had, even one that's added later"
+    with test_tabs {
+  set_time_limit(2m)
+  play(() => {
+    Club { ann, ed, scarf, .. } = checked_club()
+    _ = started(ann, scarf)
+    paths = served_routes().map(it => it.1).filter(it => it.starts_with("/_calls/"))
+    path = each(paths.filter(it => not needed_to_object.has(it)))
+    tab = ed.open_tab("/account")
+    tab.set_network(:lost_request(test_server.every_time), only: "POST {path}", optional: true)
+    tab.visit("/questions/{scarf.question_id}")
+    wait(10s)
+    expect labels(tab) == ["Checked"]
+    tab.click("Object")
+    tab.type("What's wrong or missing?", "The scarf is short.")
+    tab.click("Raise objection")
+    expect becomes_true(10s, () => labels(tab) == ["Provisional"])
   })
 }
 
