@@ -46,7 +46,7 @@ There are none.
 26. Repairs, handovers and clearances change nothing about the advice.
 27. Only its present repairer or a leader hands a repair over, and only while it's under way.
 28. Every handover stays on the record, with who did it, from whom, to whom and when.
-29. An objection that would be accepted with no repairs on the advice is accepted with any number.
+29. An objection that would be accepted with no repairs on the advice is accepted with any number, and its question's screen opens to take it. Nor does what's waiting on For you keep that screen from opening.
 
 ## Other rules
 
@@ -123,6 +123,8 @@ There are none.
 - Provisional advice is listed with the fewest uncovered trades first, then any that has an objection, then any that's withdrawn. Ties go to the older.
 - The asker or a leader can close a question and reopen it. While it's closed it takes no new advice and is left off For you, apart from its repairs in doubt, but its advice can still be edited, signed and objected to.
 - The asker can add up to eight JPEG or PNG photos of 15 MB each, and has room for 1 GB or 1,000 photos in all. Once there's advice, a new photo is marked as later, and only a leader can remove one.
+- A question's screen doesn't wait for its lists of repairs. Under advice that has repairs, it says if their list is still loading, can't be loaded or may be out of date.
+- No screen waits for For you's count. The header shows "?" until it has come, and while the page can't be brought up to date.
 - Photos don't affect advice or its signatures. One that's swapped while the first answer is being written doesn't stop its author, and isn't marked as later.
 - A printout has only what's saved, whatever form or dialog is open. It has the day of the last news from the server, but no time, and doesn't say if the screen had lost its connection.
 - The screens are in English, with each trade's German name beside it.

@@ -27,6 +27,7 @@ textarea { min-height: 7rem }
 fieldset[name=code] { display: contents }
 
 nav .count { margin-inline-start: 0.375rem; padding: 0 0.375rem; border-radius: 1rem; background: var(--primary); color: var(--primary-foreground); font-size: 0.75rem; font-weight: 700 }
+nav .count.unknown { background: var(--muted-foreground); color: var(--background) }
 .account-link { color: inherit; text-decoration: none; --gap: 0.5rem }
 
 @media screen { .print-only { display: none !important } }

@@ -1,5 +1,6 @@
+import test_server
 import test_tabs { css }
-import server/scenarios { TestClient, kill, move_clock, start }
+import server/scenarios { TestClient, becomes_true, kill, move_clock, start, wait }
 import ./account { joined, signed_in }
 import ./advice { advised, card_of, reword, withdraw_advice }
 import ./cards { reposted }
@@ -41,6 +42,27 @@ test "a checker's desk has just the uncovered trades that they could sign for" w
     tab.click("Sign")
     expect tab.texts(css("nav .count")) == ["1"]
     expect bo.open_tab("/desk").is_visible("Nothing is waiting for you.")
+  })
+}
+
+test "the header says that the count is unknown while it can't be had" with test_tabs {
+  play(() => {
+    (bo, cy) = (joined("bo"), checker("cy", [:wood]))
+    _ = advised(bo, asked(bo), [:wood])
+    tab = cy.open_tab("/")
+    expect tab.texts(css("nav .count")) == ["1"]
+    if each(true, false) {
+      tab.set_network(:lost_request(test_server.every_time), only: "/desk/job_count")
+      tab.reload()
+    } else {
+      tab.set_network(:offline)
+    }
+
+    wait(40s)
+    expect tab.texts(css("nav .count")) == ["?"]
+      and tab.name_of(css("nav .count")) == "count unknown"
+    tab.set_network(:ok)
+    expect becomes_true(30s, () => tab.texts(css("nav .count")) == ["1"])
   })
 }
 

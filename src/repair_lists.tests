@@ -1,6 +1,7 @@
 // Starting a repair on a question's screen, and how its advice lists it.
+import test_server
 import test_tabs { BrowserTab, css }
-import server/scenarios { becomes_true }
+import server/scenarios { becomes_true, wait }
 import ./advice { Posted, advised, card_of, reword }
 import ./handovers { hand_over }
 import ./main { play }
@@ -88,5 +89,26 @@ test "advice lists its repairs in doubt first, then the newest, and more on requ
     expect tab.is_visible("These are 25 of 26 repairs.") and not tab.is_visible("OE-1")
     tab.click("Show more repairs")
     expect tab.is_visible("OE-1") and not tab.is_visible("Show more repairs")
+  })
+}
+
+test "a list of repairs that can't be had says so in its place, until it can" {
+  play(() => {
+    Club { ann, bo, scarf, .. } = checked_club()
+    _ = (started(ann, scarf), advised(bo, scarf.question_id, [:wood]))
+    tab = bo.open_tab("/")
+    tab.set_network(:lost_request(test_server.every_time), only: "/repair_lists/on_question")
+    tab.click("Cracked rib")
+    expect tab.texts(css(".repairs p")) == ["The list of repairs is loading…"]
+    wait(10s)
+    expect tab.texts(css("#advice-{scarf.id} .repairs p"))
+      == ["This advice has repairs, but their list can't be loaded just now."]
+    expect tab.count(css(".repairs")) == 1
+    tab.set_network(:ok)
+    expect becomes_true(30s, () => repairs_under(tab, scarf) == ["D-1234", "Under way"])
+    expect tab.count(css(".repairs p")) == 0
+
+    tab.set_network(:offline)
+    expect becomes_true(1m, () => tab.texts(css(".repairs p")) == ["This list may be out of date."])
   })
 }

@@ -12,7 +12,8 @@ import ./workshop_time
 // Whoever gave the first advice can't have seen a photo that's later than it.
 pub data ShownPhoto { key id: Text, added_at: Moment, is_later_than_advice: Bool }
 
-// `allowed` is what this member may do to the question.
+// `allowed` is what this member may do to the question. `followed` has the ids of the advice that
+// has repairs, which are listed by a query of their own.
 pub data Thread {
   id: Text,
   problem: Problem,
@@ -22,6 +23,7 @@ pub data Thread {
   is_closed: Bool,
   allowed: List<QuestionAction>,
   cards: List<Card>,
+  followed: List<Text>,
   as_of: time.Date,
 }
 
@@ -55,6 +57,7 @@ export query get(user: User, now: Now, db: State, id: Text) -> Thread {
       access.question_refusal(db, viewer, id, question, action) is none
     }),
     cards: cards.for_question(db, viewer, id),
+    followed: db.advice.all_with_key(it => it.question, id).keys().filter(it => db.has_repairs(it)),
     as_of: viewer.today,
   }
 }

@@ -10,13 +10,14 @@ import ../../src/repair_lists { Lines }
 import ./advice_forms { AdviceEditor }
 import ./badges { StandingBadge }
 import ./history_sheet { HistorySheet }
+import ./layout
 import ./objection_views { ObjectionDialog, ObjectionNote, Warnings }
 import ./repair_forms { StartDialog }
 import ./repair_rows { RepairRows }
 import ./sign_off { SignOff }
 
-// `opposed` is the other advice that it warns of.
-pub view AdviceCard(card: Card, opposed: List<Card>, repairs: Lines, on.more_repairs) {
+// `opposed` is the other advice that it warns of. `children` is its list of repairs.
+pub view AdviceCard(card: Card, opposed: List<Card>, children: view()) {
   var is_editing = false
 
   <article
@@ -50,17 +51,31 @@ pub view AdviceCard(card: Card, opposed: List<Card>, repairs: Lines, on.more_rep
       }
       <Warnings opposed={opposed}/>
       <SignOff card={card} opposed={opposed}/>
-      if repairs.count > 0 {
-        <div class="repairs stack">
-          <h3>"Repairs that followed this advice"</h3>
-          <RepairRows lines={repairs} on.more={on.more_repairs()}/>
-        </div>
-      }
+      children()
       if not @is_editing {
         <Buttons card={card} opposed={opposed} on.edit={@is_editing = true}/>
       }
     </div>
   </article>
+}
+
+// For advice that has repairs. `lines` is none until their list has come.
+pub view AdviceRepairs(lines: Lines?, has_failed: Bool, on.more) {
+  <div class="repairs stack">
+    <h3>"Repairs that followed this advice"</h3>
+    if has_failed or (lines is none and layout.is_out_of_date) {
+      <p class="alert warning">
+        "This advice has repairs, but their list can't be loaded just now."
+      </p>
+    } else if lines is some(listed) {
+      if layout.is_out_of_date {
+        <p class="alert warning no-print">"This list may be out of date."</p>
+      }
+      <RepairRows lines={listed} on.more={on.more()}/>
+    } else {
+      <p class="muted">"The list of repairs is loading…"</p>
+    }
+  </div>
 }
 
 // Says why the advice is checked, or all that still stands in its way.

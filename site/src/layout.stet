@@ -2,12 +2,16 @@
 import avatar { Avatar }
 import drafts
 import icons { Icon }
+import notices
 import router
 import widgets/dialog
 import widgets/toasts
 import ../../src/account
 import ../../src/desk
 import ./sign_in { SignInAgain }
+
+// A query that has had a result keeps it when it next fails, and only this tells of that.
+pub live is_out_of_date = notices.all.any(it => it.kind is :out_of_date | :saved_but_out_of_date)
 
 // Goes around every screen.
 pub view Layout(children: view()) {
@@ -27,7 +31,10 @@ pub view Lobby(children: view()) in Layout { <main class="flow narrow">children(
 // Goes around the members' screens.
 pub view Shell(children: view()) in Layout {
   live me = await Server.account.me()
-  live job_count = await Server.desk.job_count()
+
+  // This isn't awaited, so that every screen opens without it.
+  live job_count = Server.desk.job_count()
+  live known_count = if @is_out_of_date { none } else { @job_count }
 
   task live { await Server.follow_changes() }
 
@@ -38,7 +45,7 @@ pub view Shell(children: view()) in Layout {
         <NavLink href="/" section="questions" label="Questions">
           <Icon name={icons.messages_square}/>
         </NavLink>
-        <NavLink href="/desk" section="desk" label="For you" count={@job_count}>
+        <NavLink href="/desk" section="desk" label="For you" count={@known_count}>
           <Icon name={icons.inbox}/>
         </NavLink>
         <NavLink href="/aircraft" section="aircraft" label="Aircraft">
@@ -67,15 +74,26 @@ pub view Shell(children: view()) in Layout {
   <toasts.ToastList/>
 }
 
-// `section` is how its screens' addresses begin, and `children` is its icon.
-view NavLink(href: Href, section: Str, label: Str, count: Int = 0, children: view()) {
+// `section` is how its screens' addresses begin, and `children` is its icon. `count` is none while
+// it's unknown.
+view NavLink(href: Href, section: Str, label: Str, count: Int? = 0, children: view()) {
   live is_current = (router.segments().first() else "questions") == section
 
   <a href={href} aria-current={if @is_current { "page" }}>
     children()
     <span>
       {label}
-      if count > 0 { <span class="count">"{count}"</span> }
+      match count {
+        none => <span
+          class="count unknown"
+          role="img"
+          aria-label="count unknown"
+          title="The count is unknown."
+        >
+          "?"
+        </span>
+        some(known) => if known > 0 { <span class="count">"{known}"</span> }
+      }
     </span>
   </a>
 }

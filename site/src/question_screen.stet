@@ -6,9 +6,9 @@ import router
 import widgets/dialog
 import ../../src/cards { Card }
 import ../../src/questions
-import ../../src/repair_lists { Lines, OnAdvice }
+import ../../src/repair_lists { OnAdvice }
 import ../../src/thread { Thread }
-import ./advice_card { AdviceCard }
+import ./advice_card { AdviceCard, AdviceRepairs }
 import ./advice_forms { NewAdviceForm }
 import ./ask_screen { QuestionEditor }
 import ./layout { Shell }
@@ -17,8 +17,11 @@ import ./repair_rows { repairs_at_a_time }
 
 view QuestionScreen(id: Text, edit limit: Size = repairs_at_a_time) at "/questions/{id}" in Shell {
   live shown = await Server.thread.get(id)
-  live repairs = await Server.repair_lists.on_question(id, @limit)
   live problem = @shown.problem
+
+  // This isn't awaited, so that no number of repairs keeps a checker from objecting.
+  live latest_repairs = Server.repair_lists.on_question(id, @limit)
+  live repairs = calls.keep_previous(@latest_repairs)
   var is_editing = false
 
   <title>{@problem.title}</title>
@@ -41,7 +44,9 @@ view QuestionScreen(id: Text, edit limit: Size = repairs_at_a_time) at "/questio
     if not @is_editing { <Toolbar shown={@shown} on.edit={@is_editing = true}/> }
     <AdviceList
       cards={@shown.cards}
-      repairs={@repairs}
+      followed={@shown.followed}
+      repairs={@repairs.value else []}
+      have_repairs_failed={@latest_repairs.failure is not none}
       on.more_repairs={@limit += repairs_at_a_time}
     />
     if @shown.allowed.has(:answer) { <NewAdviceForm question_id={id} problem={@problem}/> }
@@ -83,7 +88,13 @@ view Toolbar(shown: Thread, on.edit) {
 }
 
 // This is one loop, so that a card keeps an open form when someone's signature moves it.
-view AdviceList(cards: List<Card>, repairs: List<OnAdvice>, on.more_repairs) {
+view AdviceList(
+  cards: List<Card>,
+  followed: List<Text>,
+  repairs: List<OnAdvice>,
+  have_repairs_failed: Bool,
+  on.more_repairs,
+) {
   live checked_count = cards.count(card => card.standing is :checked)
 
   if cards.is_empty() { <p class="empty">"Nobody has given any advice yet."</p> }
@@ -95,11 +106,14 @@ view AdviceList(cards: List<Card>, repairs: List<OnAdvice>, on.more_repairs) {
         <p>"This hasn't been cleared by the checkers, so don't start a repair on it."</p>
       </hgroup>
     }
-    <AdviceCard
-      card={card}
-      opposed={cards.filter(other => card.warns_of.has(other.id))}
-      repairs={repairs.first_where(it => it.advice_id == card.id)?.lines else Lines {}}
-      on.more_repairs={on.more_repairs()}
-    />
+    <AdviceCard card={card} opposed={cards.filter(other => card.warns_of.has(other.id))}>
+      if followed.has(card.id) {
+        <AdviceRepairs
+          lines={copy repairs.first_where(it => it.advice_id == card.id)?.lines}
+          has_failed={have_repairs_failed}
+          on.more={on.more_repairs()}
+        />
+      }
+    </AdviceCard>
   }
 }
