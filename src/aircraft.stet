@@ -21,9 +21,9 @@ pub Summary is fields.Fields
 // Gives every aircraft, with those that have a repair in doubt first, and then by registration.
 export query list(_user: User, db: State) -> List<Summary> {
   var doubt_counts = Map<Text, Int>()
-  for verdict in doubt.repairs_in_doubt(db) {
-    doubt_counts.get_or_insert(access.repair(db, verdict.id).aircraft_key, 0) += 1
-  }
+  doubt.each_repair_in_doubt(db, (_, repair, _) => {
+    doubt_counts.get_or_insert(repair.aircraft_key, 0) += 1
+  })
 
   var fleet = db.aircraft.all().map(row => Summary {
     key: row.key(),

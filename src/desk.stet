@@ -4,10 +4,10 @@ import ../share/trades { Trade }
 import ./access { Actor }
 import ./account { name_of }
 import ./board { Listing }
-import ./doubt { Verdict }
+import ./doubt
 import ./history
 import ./records { Advice, Objection }
-import ./repair_lists { Lines }
+import ./repair_lists { Lines, Shortlist }
 import ./standing
 import ./state { State }
 
@@ -42,60 +42,67 @@ pub data Desk { repairs: Lines, jobs: List<Job>, questions: List<Listing> }
 export query get(user: User, now: Now, db: State, limit: Size = 25) -> Desk {
   viewer = access.viewer(user, now)
   asked = db.questions.all_with_key(it => it.asker, viewer.id).reversed().to_list()
+  var repairs = Shortlist(:oldest_first, limit), jobs = List<Job>()
+  each_repair_for(db, viewer, (id, remaining) => repairs.add(id, remaining))
+  each_job_for(
+    db,
+    viewer,
+    (id, advice, duty, trades) => jobs.push(job(db, viewer, id, advice, duty, trades)),
+  )
   Desk {
-    repairs: repair_lists.first_lines(
-      db,
-      repairs_for(db, viewer).sorted_by(it => it.id[..]),
-      limit,
-      has_titles: true,
-    ),
-    jobs: jobs_for(db, viewer),
+    repairs: repairs.lines(db, has_titles: true),
+    jobs,
     questions: asked.filter(it => not it.1.is_closed).map(it => board.listing(db, viewer, it.0)),
   }
 }
 
+// Every screen asks for this, so it holds none of what it counts.
 export query job_count(user: User, now: Now, db: State) -> Int {
   viewer = access.viewer(user, now)
-  Int(repairs_for(db, viewer).size) + jobs_for(db, viewer).size
+  var count = 0
+  each_repair_for(db, viewer, (_, _) => { count += 1 })
+  each_job_for(db, viewer, (_, _, _, _) => { count += 1 })
+  count
 }
 
 // Unlike a job, a repair in doubt is listed even if its question is closed or its advice withdrawn.
-fn repairs_for(db: State, viewer: Actor) -> List<Verdict> {
-  doubt.repairs_in_doubt(db).filter(verdict => {
-    viewer.is_leader
-      or db.repairs.read(verdict.id, saved => {
-        db.repairer_of(verdict.id, saved) == viewer.id or verdict.remaining.any(trade => {
-          access.clearing_refusal(db, viewer, verdict.id, saved, verdict.remaining, trade) is none
-        })
-      }) == true
+fn each_repair_for(db: State, viewer: Actor, visit: fn(Str, [Trade])) {
+  doubt.each_repair_in_doubt(db, (id, saved, remaining) => {
+    is_theirs = viewer.is_leader
+      or db.repairer_of(id, saved) == viewer.id
+      or remaining.any(
+        trade => access.clearing_refusal(db, viewer, id, saved, remaining, trade) is none
+      )
+    if is_theirs { visit(id, remaining) }
   })
 }
 
-fn jobs_for(db: State, viewer: Actor) -> List<Job> {
+// Visits each job, oldest first, with its advice's id.
+fn each_job_for(db: State, viewer: Actor, visit: fn(Str, Advice, Duty, [Trade])) {
   doubts = doubts_of(db, viewer)
-  var jobs = List<Job>()
   for row in db.advice.all() {
-    advice = row.value()
-    question = access.question(db, viewer, advice.question_id, :read)
-    if advice.is_withdrawn() or question.is_closed { continue }
+    (id, advice) = (row.key(), row.value())
+    is_closed = db.questions.read(advice.question_id, it => it.is_closed)
+      else panic("a question that has advice is never deleted")
+    if advice.is_withdrawn() or is_closed { continue }
     for duty in Duty.all {
-      trades =
-        Trade.all.filter(trade => is_owed(db, viewer, doubts, row.key(), advice, duty, trade))
-      if trades.is_empty() { continue }
-      jobs.push(Job {
-        duty,
-        advice_id: row.key(),
-        question_id: advice.question_id,
-        title: question.problem.title,
-        author: name_of(db, advice.author_id),
-        given_at: advice.given_at,
-        trades,
-        stranded: if duty is :settle { stranded(db, viewer, advice) } else { [] },
-      })
+      trades = Trade.all.filter(trade => is_owed(db, viewer, doubts, id, advice, duty, trade))
+      if not trades.is_empty() { visit(id, advice, duty, trades) }
     }
   }
+}
 
-  jobs
+fn job(db: State, viewer: Actor, id: Str, advice: Advice, duty: Duty, trades: [Trade]) -> Job {
+  Job {
+    duty,
+    advice_id: id,
+    question_id: advice.question_id,
+    title: repair_lists.title_of(db, id),
+    author: name_of(db, advice.author_id),
+    given_at: advice.given_at,
+    trades,
+    stranded: if duty is :settle { stranded(db, viewer, advice) } else { [] },
+  }
 }
 
 fn is_owed(

@@ -33,7 +33,7 @@ pub type Story { pub readonly marks: List<Mark>, numbers: Map<Trade, List<Int>> 
 pub fn story_of(db: State, advice_id: Str) -> Story {
   claim result.marks == doubt_claims.marks_of(db, advice_id)
 
-  marks = db.history.all().under(advice_id).values().map(event => mark_of(event))
+  marks = db.history.all().under(advice_id).map(row => row.read(event => mark_of(event)))
   var numbers = Map<Trade, List<Int>>()
   for number, mark in marks {
     :fault(needs) = mark else continue
@@ -137,21 +137,21 @@ pub fn Story.begins_doubt(self, repair: Repair, number: Int) -> Bool {
   true
 }
 
-// One repair's id, and the trades that remain.
-pub data Verdict { id: Text, remaining: List<Trade> }
-
-// Gives the repairs on one piece of advice, oldest first.
-pub fn repairs_on(db: State, advice_id: Str) -> List<Verdict> {
-  if not db.has_repairs(advice_id) { return [] }
+// Visits each repair on one piece of advice, with its id and the trades that remain.
+// There may be too many to list, and a full server has only a megabyte or two for a query.
+pub fn each_repair_on(db: State, advice_id: Str, visit: fn(Str, Repair, [Trade])) {
+  if not db.has_repairs(advice_id) { return }
   story = story_of(db, advice_id)
-  db.repairs.all_with_key(it => it.advice, advice_id).map(row => {
-    Verdict { id: row.key(), remaining: row.read(repair => story.remaining(repair)) }
-  })
+  for row in db.repairs.all_with_key(it => it.advice, advice_id) {
+    row.read(repair => visit(row.key(), repair, story.remaining(repair)))
+  }
 }
 
-// Gives every repair that's in doubt.
-pub fn repairs_in_doubt(db: State) -> List<Verdict> {
-  db.advice.all()
-    .keys()
-    .flat_map(id => repairs_on(db, id).filter(it => not it.remaining.is_empty()))
+// Visits every repair that's in doubt in the same way, one piece of advice at a time.
+pub fn each_repair_in_doubt(db: State, visit: fn(Str, Repair, [Trade])) {
+  for row in db.advice.all() {
+    each_repair_on(db, row.key(), (id, repair, remaining) => {
+      if not remaining.is_empty() { visit(id, repair, remaining) }
+    })
+  }
 }

@@ -40,26 +40,47 @@ export query on_question(
   _ = access.question(db, access.viewer(user, now), question_id, :read)
   var found = List<OnAdvice>()
   for advice_id in db.advice.all_with_key(it => it.question, question_id).keys() {
-    var repairs = doubt.repairs_on(db, advice_id).reversed()
-    if repairs.is_empty() { continue }
-    repairs.sort_by(it => it.remaining.is_empty())
-    found.push(OnAdvice { advice_id, lines: first_lines(db, repairs, limit) })
+    if not db.has_repairs(advice_id) { continue }
+    var shortlist = Shortlist(:doubts_then_newest, limit)
+    doubt.each_repair_on(db, advice_id, (id, _, remaining) => shortlist.add(id, remaining))
+    found.push(OnAdvice { advice_id, lines: shortlist.lines(db) })
   }
 
   found
 }
 
-pub fn first_lines(
-  db: State,
-  repairs: [doubt.Verdict],
-  limit: Size,
-  has_titles: Bool = false,
-) -> Lines {
-  shown = repairs[..min(limit, repairs.size)].map(it => line(db, it, has_titles))
-  Lines { shown, count: repairs.size }
+// One repair's id, and the trades that remain.
+data Verdict { id: Text, remaining: List<Trade> }
+
+pub type Order = oldest_first | doubts_then_newest
+
+// Counts any number of repairs, but holds at most twice as many as it will give.
+pub type Shortlist { order: Order, limit: Size, kept: List<Verdict> = [], count: Int = 0 }
+
+pub fn Shortlist.new(order: Order, limit: Size) -> Shortlist { Shortlist { order, limit } }
+
+pub fn Shortlist.add(edit self, id: Str, remaining: [Trade]) {
+  @count += 1
+  @kept.push(Verdict { id, remaining })
+  if @kept.size > 2 * Int(@limit) { @trim() }
 }
 
-fn line(db: State, verdict: doubt.Verdict, has_title: Bool) -> Line {
+fn Shortlist.trim(edit self) {
+  @kept.sort_by(it => it.id[..])
+  if @order is :doubts_then_newest {
+    @kept.reverse()
+    @kept.sort_by(it => it.remaining.is_empty())
+  }
+
+  @kept.truncate(@limit)
+}
+
+pub fn Shortlist.lines(edit self, db: State, has_titles: Bool = false) -> Lines {
+  @trim()
+  Lines { shown: @kept.map(it => line(db, it, has_titles)), count: @count }
+}
+
+fn line(db: State, verdict: Verdict, has_title: Bool) -> Line {
   saved = db.repairs.get(verdict.id) else panic("only saved repairs are listed")
   Line {
     id: verdict.id,
@@ -75,7 +96,7 @@ fn line(db: State, verdict: doubt.Verdict, has_title: Bool) -> Line {
   }
 }
 
-fn title_of(db: State, advice_id: Str) -> Text {
+pub fn title_of(db: State, advice_id: Str) -> Text {
   question_id =
     db.advice.read(advice_id, it => copy it.question_id) else panic("advice is never erased")
   db.questions.read(question_id, it => copy it.problem.title) else panic("nor is its question")
