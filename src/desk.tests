@@ -45,6 +45,48 @@ test "a checker's desk has just the uncovered trades that they could sign for" w
   })
 }
 
+test "each list shows 25, says how many it has, and gives 25 more on request" with test_tabs {
+  set_time_limit(2m)
+  play(() => {
+    (bo, cy) = (joined("bo"), checker("cy", [:wood]))
+    titles = List.filled_by(51, i => "Rib {i + 1}")
+    for title in titles[..25] { _ = advised(bo, asked(cy, title), [:wood]) }
+    tab = cy.open_tab("/desk")
+    expect tab.texts(css(".duty-sign a")) == titles[..25] and tab.count(css("main button")) == 0
+
+    for title in titles[25..] { _ = advised(bo, asked(cy, title), [:wood]) }
+    tab.reload()
+    expect tab.texts(css(".duty-sign a")) == titles[..25] and tab.texts(css("nav .count")) == ["51"]
+    expect tab.texts(css(".group .row > *")) == [
+      "These are 25 of 51 pieces of advice.",
+      "Show more advice",
+      "These are 25 of 51 questions.",
+      "Show more questions",
+    ]
+
+    tab.click("Show more advice")
+    expect tab.texts(css(".duty-sign a")) == titles[..50]
+    expect tab.texts(css(".my-questions a")) == titles.reversed()[..25]
+    tab.click("Show more questions")
+    expect tab.texts(css(".my-questions a")) == titles.reversed()[..50]
+    tab.click("Show more advice")
+    expect tab.texts(css(".duty-sign a")) == titles and not tab.is_visible("Show more advice")
+  })
+}
+
+test "asking for more of one duty leaves the others as they are" with test_tabs {
+  set_time_limit(2m)
+  play(() => {
+    (lea, bo) = (signed_in("admin"), joined("bo"))
+    qualify("admin", :wood)
+    for _ in 0..26 { _ = advised(bo, asked(bo), [:wood, :metal]) }
+    tab = lea.open_tab("/desk")
+    tab.click(css(".duty-recruit button"))
+    expect tab.count(css(".duty-sign li")) == 25 and tab.count(css(".duty-recruit li")) == 26
+    expect tab.texts(css("nav .count")) == ["52"]
+  })
+}
+
 test "the header says that the count is unknown while it can't be had" with test_tabs {
   play(() => {
     (bo, cy) = (joined("bo"), checker("cy", [:wood]))
