@@ -2,6 +2,7 @@
 import contextlib
 import http.client
 import json
+import multiprocessing
 import os
 import re
 import subprocess
@@ -85,10 +86,10 @@ def fill(crowd):
     raise SystemExit("The server never filled up.")
 
 
-def advise_until_refused(stranger, title):
+def advise_until_refused(stranger, title, trades=("wood",)):
     """Uses up their room on one-letter advice to questions of their own, and gives the count of pieces."""
     problem, count = {**PROBLEM, "title": title}, 0
-    content = {"text": "x", "trades": ["wood"], "source": ""}
+    content = {"text": "x", "trades": trades, "source": ""}
     try:
         while True:
             question_id = stranger.call("questions/ask", problem=problem)
@@ -98,6 +99,21 @@ def advise_until_refused(stranger, title):
     except Refused as refusal:
         assert refusal.status == 403
         return count
+
+
+def at_once(work, arguments):
+    with multiprocessing.get_context("fork").Pool(8) as pool:
+        return pool.starmap(work, arguments)
+
+
+def open_desk(member):
+    """Gives what For you is sent and the header's count, which have to be small and come soon."""
+    started = time.monotonic()
+    desk, count = member.call("desk/get"), member.call("desk/job_count")
+    seconds, size = time.monotonic() - started, len(json.dumps(desk, ensure_ascii=False).encode())
+    print(f"For you: {count} waiting, {size} bytes, {seconds:.2f} s")
+    assert seconds < 8 and size < 200_000
+    return desk, count
 
 
 def alarm_mails():
