@@ -48,6 +48,9 @@ There are none.
 28. Every handover stays on the record, with who did it, from whom, to whom and when.
 29. An objection that would be accepted with no repairs on the advice is accepted with any number, and its question's screen opens to take it. Nor does what's waiting on For you keep that screen from opening.
 
+### For you
+30. Nothing that members write keeps For you from loading on a server with memory to spare.
+
 ## Other rules
 
 ### Accounts and names
@@ -113,10 +116,11 @@ There are none.
 - The only other mail is codes and links for accounts. Nobody is mailed that advice has gained or lost its check.
 
 ### For you
+- Each list shows its first 25. If it has more, it says how many in all, and gives 25 more on request. The header counts every repair and job that's waiting, but not the member's own questions.
 - A repair in doubt comes first, for its present repairer, every leader, and each checker who could clear a remaining trade, even if the question is closed. They're listed oldest first, each with its question's title.
 - It shows an open objection to the advice's author until their next edit, and to its checker once there's a newer version than they objected to. One from an old screen goes to both.
 - It shows an objector each piece of advice that warns of their objection and was given or edited after they raised it, while they have neither a signature nor an open objection on that piece.
-- It shows a leader each open objection whose checker isn't qualified today in its trade, and says that this is why, unless the advice is withdrawn or is that leader's own. The objection stays open until someone closes it.
+- It shows a leader each open objection whose checker isn't qualified today in its trade, and says that this is why, unless the advice is withdrawn or is that leader's own. The objection stays open until someone closes it. Beyond 25 on one piece of advice, it only counts them.
 - It doesn't ask anyone to sign advice that has an open objection of its own. A warning doesn't stop it, so an objector can be asked both to sign a piece and to look at it.
 
 ### Questions and screens

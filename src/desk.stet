@@ -1,5 +1,6 @@
 // What's waiting for one member.
 import server/backend { Now, User }
+import ../share/lists { rows_at_a_time }
 import ../share/trades { Trade }
 import ./access { Actor }
 import ./account { name_of }
@@ -19,7 +20,8 @@ pub type Duty =
   | recruit  // They're a leader, and nobody is able to cover a trade.
   | settle   // They're a leader, and an open objection's checker isn't qualified in its trade.
 
-// `trades` are the ones that the duty is about. Only a job to settle has any `stranded`.
+// `trades` are the ones that the duty is about. Only a job to settle has any `stranded`, which are
+// the first of `stranded_count`.
 pub data Job {
   duty: Duty,
   advice_id: Text,
@@ -29,30 +31,57 @@ pub data Job {
   given_at: Moment,
   trades: List<Trade>,
   stranded: List<Stranded>,
+  stranded_count: Int,
 }
 
 // An open objection whose checker isn't qualified today in its trade.
 pub data Stranded { objector: Text, trade: Trade }
 
-// The repairs in doubt and the jobs are oldest first, and `questions` are the member's open ones,
-// newest first.
-pub data Desk { repairs: Lines, jobs: List<Job>, questions: List<Listing> }
+// The start of each list, and how many it has in all. The repairs in doubt and the jobs are oldest
+// first, and `questions` are the member's open ones, newest first.
+pub data Desk {
+  repairs: Lines,
+  jobs: List<Job>,
+  job_counts: Map<Duty, Int>,
+  questions: List<Listing>,
+  question_count: Int,
+}
 
-// `limit` is how many of the repairs to give.
-export query get(user: User, now: Now, db: State, limit: Size = 25) -> Desk {
+// `limit` is how many of the repairs to give, and `job_limits` how many jobs of each duty.
+export query get(
+  user: User,
+  now: Now,
+  db: State,
+  limit: Size = rows_at_a_time,
+  job_limits: Map<Duty, Size> = Map(),
+  question_limit: Size = rows_at_a_time,
+) -> Desk {
   viewer = access.viewer(user, now)
-  asked = db.questions.all_with_key(it => it.asker, viewer.id).reversed().to_list()
-  var repairs = Shortlist(:oldest_first, limit), jobs = List<Job>()
+  var repairs = Shortlist(:oldest_first, limit)
   each_repair_for(db, viewer, (id, remaining) => repairs.add(id, remaining))
-  each_job_for(
-    db,
-    viewer,
-    (id, advice, duty, trades) => jobs.push(job(db, viewer, id, advice, duty, trades)),
-  )
+
+  var jobs = List<Job>(), job_counts = Map<Duty, Int>()
+  each_job_for(db, viewer, (id, advice, duty, trades) => {
+    edit count = job_counts.get_or_insert(duty, 0)
+    count += 1
+    if count <= (job_limits.get(duty) else rows_at_a_time) {
+      jobs.push(job(db, viewer, id, advice, duty, trades))
+    }
+  })
+
+  var open_ids = List<Text>()
+  for row in db.questions.all_with_key(it => it.asker, viewer.id).reversed() {
+    if not row.read(it => it.is_closed) { open_ids.push(row.key()) }
+  }
+
   Desk {
     repairs: repairs.lines(db, has_titles: true),
     jobs,
-    questions: asked.filter(it => not it.1.is_closed).map(it => board.listing(db, viewer, it.0)),
+    job_counts,
+    questions: open_ids[..min(question_limit, open_ids.size)].map(
+      id => board.listing(db, viewer, id)
+    ),
+    question_count: open_ids.size,
   }
 }
 
@@ -93,6 +122,7 @@ fn each_job_for(db: State, viewer: Actor, visit: fn(Str, Advice, Duty, [Trade]))
 }
 
 fn job(db: State, viewer: Actor, id: Str, advice: Advice, duty: Duty, trades: [Trade]) -> Job {
+  left_open = if duty is :settle { stranded(db, viewer, advice) } else { [] }
   Job {
     duty,
     advice_id: id,
@@ -101,7 +131,8 @@ fn job(db: State, viewer: Actor, id: Str, advice: Advice, duty: Duty, trades: [T
     author: name_of(db, advice.author_id),
     given_at: advice.given_at,
     trades,
-    stranded: if duty is :settle { stranded(db, viewer, advice) } else { [] },
+    stranded: left_open[..min(rows_at_a_time, left_open.size)],
+    stranded_count: left_open.size,
   }
 }
 

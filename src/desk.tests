@@ -58,19 +58,19 @@ test "each list shows 25, says how many it has, and gives 25 more on request" wi
     tab.reload()
     expect tab.texts(css(".duty-sign a")) == titles[..25] and tab.texts(css("nav .count")) == ["51"]
     expect tab.texts(css(".group .row > *")) == [
-      "These are 25 of 51 pieces of advice.",
-      "Show more advice",
+      "These are 25 of 51 answers.",
+      "Show more answers",
       "These are 25 of 51 questions.",
       "Show more questions",
     ]
 
-    tab.click("Show more advice")
+    tab.click("Show more answers")
     expect tab.texts(css(".duty-sign a")) == titles[..50]
     expect tab.texts(css(".my-questions a")) == titles.reversed()[..25]
     tab.click("Show more questions")
     expect tab.texts(css(".my-questions a")) == titles.reversed()[..50]
-    tab.click("Show more advice")
-    expect tab.texts(css(".duty-sign a")) == titles and not tab.is_visible("Show more advice")
+    tab.click("Show more answers")
+    expect tab.texts(css(".duty-sign a")) == titles and not tab.is_visible("Show more answers")
   })
 }
 
@@ -254,6 +254,18 @@ test "a leader sees each such objection, unless the advice is theirs, withdrawn 
       "di objected, and isn't qualified to check wood today.",
       "cy objected, and isn't qualified to check wood today.",
     ]
+  })
+}
+
+test "a job to settle names the first 25 such objections, and counts them all" with test_tabs {
+  play(() => {
+    (bo, cy) = (joined("bo"), checker("cy", [:wood]))
+    posted = advised(bo, asked(bo), [:wood])
+    for _ in 0..26 { object(cy, posted, :wood) }
+    disqualify("cy", :wood)
+    expect signed_in("admin").open_tab("/desk").texts(css(".stranded"))
+      == List<Text>.filled(25, "cy objected, and isn't qualified to check wood today.")
+        + ["These are 25 of 26 such objections."]
   })
 }
 

@@ -1,6 +1,7 @@
 // Short lists of repairs, which lead to their aircraft's pages. One member can start thousands, so
 // a screen asks for only as many as it shows.
 import server/backend { Now, User }
+import ../share/lists { rows_at_a_time }
 import ../share/trades { Trade }
 import ./access
 import ./account { name_of }
@@ -35,7 +36,7 @@ export query on_question(
   now: Now,
   db: State,
   question_id: Text,
-  limit: Size = 25,
+  limit: Size = rows_at_a_time,
 ) -> List<OnAdvice> {
   _ = access.question(db, access.viewer(user, now), question_id, :read)
   var found = List<OnAdvice>()

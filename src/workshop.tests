@@ -307,8 +307,22 @@ fn Workshop.check_desk(self, viewer: Person) -> List<Duty> {
     }
   }
 
-  jobs = @members[Int(viewer)].0.send(Server.desk.get()).jobs
+  client = @members[Int(viewer)].0
+  jobs = client.send(Server.desk.get(job_limits: Map.of(Duty.all, it => (it, Size(1_000))))).jobs
   expect jobs.map(job => (job.advice_id, job.duty, job.trades)) == expected
+
+  // A short list is the start of the whole one, and is still counted in full.
+  short = client.send(Server.desk.get(2, Map.of(Duty.all, it => (it, Size(2)))))
+  for duty in Duty.all {
+    owed = jobs.filter(it => it.duty == duty)
+    expect short.jobs.filter(it => it.duty == duty) == owed[..min(2, owed.size)]
+    expect (short.job_counts.get(duty) else 0) == owed.size
+  }
+
+  alerts = List.filled_by(@repairs.size, r => r).filter(r => @model.alerts(viewer, @model.works[r]))
+  expect short.repairs.shown.map(it => it.id)
+    == alerts[..min(2, alerts.size)].map(r => @repairs[r].id)
+  expect client.send(Server.desk.job_count()) == expected.size + alerts.size
   for job in jobs {
     answer = @model.answers[@advice_ids.find(job.advice_id) else never]
     doubts = if job.duty is :settle { @model.stranded(answer) } else { [] }

@@ -1,9 +1,10 @@
 // What's waiting for this member, and how their own questions are doing.
 import widgets/relative_time { RelativeTime }
+import ../../share/lists { rows_at_a_time }
 import ../../src/desk { Duty, Job }
-import ./layout { Shell }
+import ./layout { Shell, ShowMore }
 import ./question_rows { QuestionRows }
-import ./repair_rows { RepairRows, repairs_at_a_time }
+import ./repair_rows { RepairRows }
 
 table heading(duty: Duty) -> Str {
   :sign    => "Waiting for your signature"
@@ -14,15 +15,25 @@ table heading(duty: Duty) -> Str {
   :settle  => "Objections whose checker is no longer qualified"
 }
 
-view DeskScreen(edit limit: Size = repairs_at_a_time) at "/desk" in Shell {
-  live mine = await Server.desk.get(@limit)
+fn job_limits(more: [Duty]) -> Map<Duty, Size> {
+  Map.of(Duty.all, duty => (duty, Size(rows_at_a_time * (1 + more.count(it => it == duty)))))
+}
+
+// `limit` is for the repairs, and `more` has a duty once for each time that they've asked for more
+// of it.
+view DeskScreen(
+  edit limit: Size = rows_at_a_time,
+  edit more: List<Duty> = [],
+  edit question_limit: Size = rows_at_a_time,
+) at "/desk" in Shell {
+  live mine = await Server.desk.get(@limit, job_limits(@more), @question_limit)
 
   <title>"For you"</title>
   <h1>"For you"</h1>
   if @mine.repairs.count > 0 {
     <div class="group stack repairs-in-doubt">
       <h2>"Repairs in doubt"</h2>
-      <RepairRows lines={@mine.repairs} on.more={@limit += repairs_at_a_time}/>
+      <RepairRows lines={@mine.repairs} on.more={@limit += rows_at_a_time}/>
     </div>
   } else if @mine.jobs.is_empty() {
     <p class="empty">"Nothing is waiting for you."</p>
@@ -35,13 +46,25 @@ view DeskScreen(edit limit: Size = repairs_at_a_time) at "/desk" in Shell {
         <ul class="link-rows">
           for job in jobs key job.advice_id { <JobRow job={job}/> }
         </ul>
+        <ShowMore
+          shown={jobs.size}
+          count={@mine.job_counts.get(duty) else 0}
+          things="answers"
+          on.more={@more.push(duty)}
+        />
       </div>
     }
   }
-  if not @mine.questions.is_empty() {
+  if @mine.question_count > 0 {
     <div class="group stack my-questions">
       <h2>"Your open questions"</h2>
       <QuestionRows listings={@mine.questions}/>
+      <ShowMore
+        shown={@mine.questions.size}
+        count={@mine.question_count}
+        things="questions"
+        on.more={@question_limit += rows_at_a_time}
+      />
     </div>
   }
 }
@@ -54,6 +77,11 @@ view JobRow(job: Job) {
       for i, objection in job.stranded key i {
         <small class="stranded">
           "{objection.objector} objected, and isn't qualified to check {objection.trade.word()} today."
+        </small>
+      }
+      if job.stranded.size < job.stranded_count {
+        <small class="stranded">
+          "These are {job.stranded.size} of {job.stranded_count.with_commas()} such objections."
         </small>
       }
     </div>

@@ -101,3 +101,13 @@ view NavLink(href: Href, section: Str, label: Str, count: Int? = 0, children: vi
 // An input and its label. If what's typed is refused, Stet puts the reason after the label, inside
 // the div.
 pub view Field(label: Str, ...input) {<div><label>{label} <input .../></label></div>}
+
+// Goes under a list that shows only some of its `count` things.
+pub view ShowMore(shown: Int, count: Int, things: Str, on.more) {
+  if shown < count {
+    <div class="row">
+      <p class="muted">"These are {shown} of {count.with_commas()} {things}."</p>
+      <button class="small no-print" on.click={on.more()}>"Show more {things}"</button>
+    </div>
+  }
+}

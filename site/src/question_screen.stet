@@ -4,6 +4,7 @@ import icons { Icon }
 import locale
 import router
 import widgets/dialog
+import ../../share/lists { rows_at_a_time }
 import ../../src/cards { Card }
 import ../../src/questions
 import ../../src/repair_lists { OnAdvice }
@@ -13,9 +14,8 @@ import ./advice_forms { NewAdviceForm }
 import ./ask_screen { QuestionEditor }
 import ./layout { Shell }
 import ./photo_strip { PhotoStrip }
-import ./repair_rows { repairs_at_a_time }
 
-view QuestionScreen(id: Text, edit limit: Size = repairs_at_a_time) at "/questions/{id}" in Shell {
+view QuestionScreen(id: Text, edit limit: Size = rows_at_a_time) at "/questions/{id}" in Shell {
   live shown = await Server.thread.get(id)
   live problem = @shown.problem
 
@@ -47,7 +47,7 @@ view QuestionScreen(id: Text, edit limit: Size = repairs_at_a_time) at "/questio
       followed={@shown.followed}
       repairs={@repairs.value else []}
       have_repairs_failed={@latest_repairs.failure is not none}
-      on.more_repairs={@limit += repairs_at_a_time}
+      on.more_repairs={@limit += rows_at_a_time}
     />
     if @shown.allowed.has(:answer) { <NewAdviceForm question_id={id} problem={@problem}/> }
   </div>

@@ -2,9 +2,7 @@
 import locale
 import ../../src/repair_lists { Lines }
 import ./badges { RepairBadges }
-
-// How many repairs a list shows at first, and how many more each time it's asked.
-pub const repairs_at_a_time = 25
+import ./layout { ShowMore }
 
 pub view RepairRows(lines: Lines, on.more) {
   <ul class="link-rows repair-rows">
@@ -35,10 +33,5 @@ pub view RepairRows(lines: Lines, on.more) {
       </li>
     }
   </ul>
-  if lines.shown.size < lines.count {
-    <div class="row">
-      <p class="muted">"These are {lines.shown.size} of {lines.count.with_commas()} repairs."</p>
-      <button class="small no-print" on.click={on.more()}>"Show more repairs"</button>
-    </div>
-  }
+  <ShowMore shown={lines.shown.size} count={lines.count} things="repairs" on.more={on.more()}/>
 }
