@@ -5,9 +5,8 @@ import server/backend { Now, User }
 import ../share/trades { Trade }
 import ./access { Actor }
 import ./account { name_of }
-import ./cards
 import ./records { Advice, Question }
-import ./standing
+import ./standing { Standing }
 import ./state { State }
 import ./workshop_time
 
@@ -95,7 +94,7 @@ fn matching(db: State, search: Str, trade: Trade?, today: time.Date) -> List<Mat
     advice = advice_in_force(db, id)
     if trade is some(wanted) and not advice.any(it => it.content.trades.has(wanted)) { continue }
     if not search.is_blank() and not has_words(question, advice, search) { continue }
-    progress = progress_of(db, advice, today)
+    progress = progress_of(advice.map(it => standing.of(db, it, today)))
     matches.push(Match { id, is_closed: question.is_closed, progress })
   }
 
@@ -119,11 +118,28 @@ fn advice_in_force(db: State, question_id: Str) -> List<Advice> {
   db.advice_on(question_id).map(row => row.1).filter(advice => not advice.is_withdrawn())
 }
 
-fn progress_of(db: State, advice: [Advice], today: time.Date) -> Progress {
-  claim (result is :checked) == any one in advice { standing.of(db, one, today) is :checked }
+// `standings` are those of the advice that isn't withdrawn.
+fn progress_of(standings: [Standing]) -> Progress {
+  claim (result is :checked) == standings.has(:checked)
 
-  if advice.is_empty() { return :unanswered }
-  if advice.any(it => standing.of(db, it, today) is :checked) { :checked } else { :provisional }
+  if standings.is_empty() { return :unanswered }
+  if standings.has(:checked) { :checked } else { :provisional }
+}
+
+// All that a listing needs of one piece of advice. Its objections have no limit, so a question's
+// advice may be too large to hold at once.
+data Glance { standing: Standing, trades: List<TradeMark> }
+
+fn glance(db: State, advice: Advice, today: time.Date) -> Glance {
+  claim result.standing == standing.of(db, advice, today)
+
+  Glance {
+    standing: standing.of(db, advice, today),
+    trades: advice.content.trades.map(trade => TradeMark {
+      trade,
+      is_covered: standing.is_covered(db, advice, trade, today),
+    }),
+  }
 }
 
 pub fn listing(db: State, viewer: Actor, id: Str) -> Listing {
@@ -131,17 +147,20 @@ pub fn listing(db: State, viewer: Actor, id: Str) -> Listing {
   claim (result.progress is :checked) == has_checked_advice(db, id, viewer.today)
 
   question = db.questions.get(id) else panic("only saved questions are listed")
-  shown = cards.for_question(db, viewer, id).filter(card => card.standing is not :withdrawn)
-  slots = shown.first()?.slots else []
+  glances = db.advice
+    .all_with_key(it => it.question, id)
+    .map(row => row.read(advice => glance(db, advice, viewer.today)))
+    .filter(it => it.standing is not :withdrawn)
+  first = glances.min_by(it => (Int(it.standing), it.trades.count(mark => not mark.is_covered)))
   Listing {
     id,
     title: question.problem.title,
     glider: question.problem.glider,
     asker: name_of(db, question.asker_id),
     asked_at: question.asked_at,
-    progress: progress_of(db, advice_in_force(db, id), viewer.today),
-    advice_count: shown.size,
-    trades: slots.map(slot => TradeMark { trade: slot.trade, is_covered: slot.is_covered }),
-    has_objection: shown.first()?.standing is some(:objected),
+    progress: progress_of(glances.map(it => it.standing)),
+    advice_count: glances.size,
+    trades: first?.trades else [],
+    has_objection: first?.standing is some(:objected),
   }
 }
