@@ -25,28 +25,49 @@ pub fn mark_of(event: Event) -> Mark {
   }
 }
 
+// What a repair looks for in the history.
+type Topic =
+  | any_fault
+  | need(Trade)
+  | signing(signer_id: Text, trade: Trade)
+  | taking_back(signer_id: Text, trade: Trade)
+
+fn topics_of(mark: Mark) -> List<Topic> {
+  match mark {
+    :fault(needs) => [Topic.any_fault] + needs.map(trade => Topic.need(trade))
+    :signed(signer_id, trade) => [:signing(signer_id, trade)]
+    :took_back(signer_id, trade) => [:taking_back(signer_id, trade)]
+    :other => []
+  }
+}
+
 // One piece of advice's history, which all of its repairs share. An entry's number is its place in
-// `marks`. `numbers` has those that need each trade, in order, so that each repair needn't look
-// through what may be thousands of edits.
-pub type Story { pub readonly marks: List<Mark>, numbers: Map<Trade, List<Int>> }
+// `marks`. `numbers` has those on each topic, in order, so that each of thousands of repairs
+// needn't look through thousands of entries.
+pub type Story { pub readonly marks: List<Mark>, numbers: Map<Topic, List<Int>> }
 
 pub fn story_of(db: State, advice_id: Str) -> Story {
   claim result.marks == doubt_claims.marks_of(db, advice_id)
 
   marks = db.history.all().under(advice_id).map(row => row.read(event => mark_of(event)))
-  var numbers = Map<Trade, List<Int>>()
+  var numbers = Map<Topic, List<Int>>()
   for number, mark in marks {
-    :fault(needs) = mark else continue
-    for trade in needs { numbers.get_or_insert(trade, []).push(number) }
+    for topic in topics_of(mark) { numbers.get_or_insert(topic, []).push(number) }
   }
 
   Story { marks, numbers }
 }
 
-// The number of the first entry that needs this trade, from `start` on.
-fn Story.first_from(self, trade: Trade, start: Int) -> Int? {
-  numbers = try @numbers.get(trade)
+// The number of the first entry on a topic, from `start` on.
+fn Story.first_from(self, topic: Topic, start: Int) -> Int? {
+  numbers = try @numbers.get(topic)
   numbers.get(numbers.partition_point(it => it < start))
+}
+
+// The number of the last entry on a topic, before `end`.
+fn Story.last_before(self, topic: Topic, end: Int) -> Int? {
+  numbers = try @numbers.get(topic)
+  numbers.get(numbers.partition_point(it => it < end) - 1)
 }
 
 // The number of the first entry that's too late to alarm this repair.
@@ -80,11 +101,16 @@ pub fn Story.latest_alarm(self, repair: Repair) -> Int? {
     if doubt_claims.is_alarm(@marks, repair, number) { result is some(latest) and number <= latest }
   }
 
-  for number in reverse repair.history_size..@end_for(repair) {
-    if @is_alarm(repair, number) { return number }
+  (start, end) = (repair.history_size, @end_for(repair))
+  var latest = @last_before(:any_fault, end) else -1
+  for kept in repair.signatures {
+    signed_again = @first_from(:signing(kept.signer_id, kept.trade), start) else end
+    lost =
+      @last_before(:taking_back(kept.signer_id, kept.trade), min(signed_again, end)) else continue
+    latest = max(latest, lost)
   }
 
-  none
+  if latest >= start { latest } else { none }
 }
 
 // The trades that have to be cleared. The repair is in doubt while there are any.
@@ -121,7 +147,7 @@ fn Story.is_needed(self, repair: Repair, trade: Trade) -> Bool {
     .max()
   start = max(repair.history_size, last_ended else 0)
   repair.trades.has(trade)
-    or (@first_from(trade, start) is some(number) and number < @end_for(repair))
+    or (@first_from(:need(trade), start) is some(number) and number < @end_for(repair))
 }
 
 // Whether this entry put the repair in doubt, and wasn't a further alarm during one. Nothing that
