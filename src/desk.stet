@@ -108,17 +108,31 @@ fn each_repair_for(db: State, viewer: Actor, visit: fn(Str, [Trade])) {
 
 // Visits each job, oldest first, with its advice's id.
 fn each_job_for(db: State, viewer: Actor, visit: fn(Str, Advice, Duty, [Trade])) {
-  doubts = doubts_of(db, viewer)
+  (doubts, checkers) = (doubts_of(db, viewer), checkers_today(db, viewer))
   for row in db.advice.all() {
-    (id, advice) = (row.key(), row.value())
-    is_closed = db.questions.read(advice.question_id, it => it.is_closed)
-      else panic("a question that has advice is never deleted")
-    if advice.is_withdrawn() or is_closed { continue }
-    for duty in Duty.all {
-      trades = Trade.all.filter(trade => is_owed(db, viewer, doubts, id, advice, duty, trade))
-      if not trades.is_empty() { visit(id, advice, duty, trades) }
-    }
+    id = row.key()
+    row.read(advice => {
+      is_closed = db.questions.read(advice.question_id, it => it.is_closed)
+        else panic("a question that has advice is never deleted")
+      if advice.is_withdrawn() or is_closed { return }
+      for duty in Duty.all {
+        trades =
+          Trade.all.filter(trade => is_owed(db, viewer, doubts, checkers, id, advice, duty, trade))
+        if not trades.is_empty() { visit(id, advice, duty, trades) }
+      }
+    })
   }
+}
+
+// Each qualification that's valid today, with its holder's id. These are found once, and not for
+// each piece of advice.
+type Checkers = List<(Trade, Text)>
+
+fn checkers_today(db: State, viewer: Actor) -> Checkers {
+  db.qualifications.all().keys().filter_map(((person_id, name)) => {
+    trade = try Trade.from_name(name)
+    if db.is_qualified(person_id, trade, viewer.today) { some((trade, person_id)) } else { none }
+  })
 }
 
 fn job(db: State, viewer: Actor, id: Str, advice: Advice, duty: Duty, trades: [Trade]) -> Job {
@@ -140,6 +154,7 @@ fn is_owed(
   db: State,
   viewer: Actor,
   doubts: Doubts,
+  checkers: Checkers,
   id: Str,
   advice: Advice,
   duty: Duty,
@@ -159,7 +174,7 @@ fn is_owed(
       and has_new_objection(db, id, advice, trade)
     :recruit => viewer.is_leader
       and awaits_signature(db, viewer, advice, trade)
-      and standing.candidates(db, advice, trade, viewer.today).is_empty()
+      and not checkers.any(it => it.0 == trade and it.1 != advice.author_id)
     :settle => viewer.is_leader
       and advice.author_id != viewer.id
       and objections.any(it => is_stranded(db, viewer, it))
