@@ -130,9 +130,10 @@ fn progress_of(standings: [Standing]) -> Progress {
 // advice may be too large to hold at once.
 data Glance { standing: Standing, trades: List<TradeMark> }
 
-fn glance(db: State, advice: Advice, today: time.Date) -> Glance {
-  claim result.standing == standing.of(db, advice, today)
+fn glance(db: State, id: Str, today: time.Date) -> Glance {
+  claim db.advice.row(id) is some(advice) and result.standing == standing.of(db, advice, today)
 
+  advice = db.advice.get(id) else panic("only saved advice is listed")
   Glance {
     standing: standing.of(db, advice, today),
     trades: advice.content.trades.map(trade => TradeMark {
@@ -147,9 +148,8 @@ pub fn listing(db: State, viewer: Actor, id: Str) -> Listing {
   claim (result.progress is :checked) == has_checked_advice(db, id, viewer.today)
 
   question = db.questions.get(id) else panic("only saved questions are listed")
-  glances = db.advice
-    .all_with_key(it => it.question, id)
-    .map(row => row.read(advice => glance(db, advice, viewer.today)))
+  glances = db.advice_ids_on(id)
+    .map(it => glance(db, it, viewer.today))
     .filter(it => it.standing is not :withdrawn)
   first = glances.min_by(it => (Int(it.standing), it.trades.count(mark => not mark.is_covered)))
   Listing {

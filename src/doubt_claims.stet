@@ -7,8 +7,13 @@ import ./doubt { Mark }
 import ./records { Repair }
 import ./state { State }
 
+spec fn entry_keys(db: State, advice_id: Str) -> [(Text, Text)] {
+  db.history.all().under(advice_id).keys()
+}
+
 pub spec fn marks_of(db: State, advice_id: Str) -> [Mark] {
-  db.history.all().under(advice_id).values().map(event => doubt.mark_of(event))
+  entry_keys(db, advice_id)
+    .map(key => db.history.row(key).map(event => doubt.mark_of(event)) else Mark.other)
 }
 
 pub spec fn is_alarm(marks: [Mark], repair: Repair, number: Int) -> Bool {
@@ -52,9 +57,9 @@ pub spec fn remains(marks: [Mark], repair: Repair, trade: Trade) -> Bool {
 // alarm. This reads the edit as it's saved, and not its mark. `State.rules` lets neither a doubt
 // end nor a repair be finished while another trade is among those `remaining`.
 pub proof fn no_ticked_trade_is_skipped(db: State, repair: Repair, edit_number: Int, trade: Trade) {
-  spec history = db.history.all().under(repair.advice_id).values()
-
-  require history.get(edit_number)?.deed is some(:edited(content, _)) and content.trades.has(trade)
+  require entry_keys(db, repair.advice_id).get(edit_number) is some(key)
+    and db.history.row(key)?.deed is some(:edited(content, _))
+    and content.trades.has(trade)
   require repair.history_size <= edit_number
   require if repair.ending is some(ending) and ending.outcome is :abandoned {
     edit_number < ending.history_size

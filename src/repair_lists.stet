@@ -40,7 +40,7 @@ export query on_question(
 ) -> List<OnAdvice> {
   _ = access.question(db, access.viewer(user, now), question_id, :read)
   var found = List<OnAdvice>()
-  for advice_id in db.advice.all_with_key(it => it.question, question_id).keys() {
+  for advice_id in db.advice_ids_on(question_id) {
     if not db.has_repairs(advice_id) { continue }
     var shortlist = Shortlist(:doubts_then_newest, limit)
     doubt.each_repair_on(db, advice_id, (id, _, remaining) => shortlist.add(id, remaining))

@@ -165,6 +165,15 @@ pub fn State.advice_on(self, question_id: Str) -> List<(Text, Advice)> {
   @advice.all_with_key(it => it.question, question_id).to_list()
 }
 
+// Gives just the ids, oldest first.
+pub fn State.advice_ids_on(self, question_id: Str) -> List<Text> {
+  claim every id: Text {
+    result.has(id) == (@advice.row(id)?.question_id == question_id)
+  }
+
+  @advice.all_with_key(it => it.question, question_id).keys()
+}
+
 pub fn State.has_advice(self, question_id: Str) -> Bool {
   claim result == any id: Text { @advice.row(id)?.question_id == question_id }
 

@@ -57,7 +57,7 @@ export query get(user: User, now: Now, db: State, id: Text) -> Thread {
       access.question_refusal(db, viewer, id, question, action) is none
     }),
     cards: cards.for_question(db, viewer, id),
-    followed: db.advice.all_with_key(it => it.question, id).keys().filter(it => db.has_repairs(it)),
+    followed: db.advice_ids_on(id).filter(it => db.has_repairs(it)),
     as_of: viewer.today,
   }
 }
