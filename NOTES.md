@@ -1,7 +1,9 @@
 # Notes
 
 ## Open questions
-There are none.
+Each has the answer that the app gives today.
+
+- **How large a flood does For you have to outlast (rule 30)?** What it sends doesn't grow, but its exact counts come from reading all the advice and repairs. So it would run out of time once roughly 800 accounts had each used up their room, and README.md has the figures. Going further would take saved counts, or a count that gives up at "over 10,000". Turning on invitations keeps strangers out altogether.
 
 ## Rules that must always hold
 

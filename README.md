@@ -35,7 +35,7 @@ Signatures are shown by name, so nobody can take a name that another account has
 - Advice is checked exactly when each ticked trade has a signature from someone other than its author who is qualified that day, no objection is open, and it hasn't been withdrawn (src/standing.stet).
 - A question's screen is sent each piece of its advice once, with what's checked first. Each has its own words, version, author, standing and open objections. A trade is marked as covered exactly when it is, and a signature as counting exactly when it does. Those named as able to cover a trade are exactly the people, other than the author, who are qualified for it that day (`thread.get`, and src/card_claims.stet).
 - Each piece that isn't withdrawn is sent a warning of exactly those other pieces, by its author and on its question, that have an open objection. The page draws the warning from those pieces' objections, which is only tested.
-- A repair is in doubt from any alarm until each trade that's needed has been cleared since its latest one. Those are its own trades, the trade of each objection behind the doubt, and every trade that an edit behind it has ticked (src/doubt_claims.stet). An objection, an edit, a withdrawal or taking back a kept signature should each raise an alarm, but that's only partly proved. Each is proved to go in the advice's history, where alarms are read from. That it goes last, and is read as the right kind of entry, is only tested.
+- A repair is in doubt from any alarm until each trade that's needed has been cleared since its latest one. Those are its own trades, the trade of each objection behind the doubt, and every trade that an edit behind it has ticked (src/doubt_claims.stet). An objection, an edit, a withdrawal or taking back a kept signature should each raise an alarm, but that's only partly proved. Each is proved to go in the advice's history, where alarms are read from, and an edit there is proved to need each trade that it ticks. That each goes last, and that the others are read as the right kind of entry, is only tested.
 - Each repair that an aircraft's page is sent has the words that it kept, its outcome, and just the trades that remain (`aircraft.get`). Which repairs are sent, and the rest of each one, are only tested.
 - A question that the board lists is marked as checked exactly when it has checked advice. Which questions it lists is only tested.
 - The register's email field is empty unless a leader is asking.
@@ -50,7 +50,7 @@ Signatures are shown by name, so nobody can take a name that another account has
 ### Where the proofs stop
 - They end at the server's reply, and say nothing of what the page draws or sends. So it's only tested that a signature is for the words that its dialog opened on. src/dialogs.tests tries that, and the other dialogs that decide about someone's words, on slow and lossy networks.
 - They take the word of Stet's store and accounts, on what's saved, in what order, who is calling and who is a leader.
-- They say nothing of memory or disk. A screen that has too much to show may not load, and a checker then can't object from it (REVIEWS.md).
+- They say nothing of memory or disk. A screen that has too much to show may not load (below), and a checker then can't object from it.
 - Once the server's memory is full, it can refuse a fair request, even to take back a signature or withdraw one's own advice. It takes an objection only if the reason is short: about 640 bytes for each of the first four on a piece of advice, and about 100 for the tenth. The 29th may not fit at all. That repairs don't lower these is only tested, and the mail about them waits until there's memory for it.
 - Objections have no limit, but each saves its advice again with all the earlier ones, so a thousand long ones to one piece take gigabytes of disk.
 - A person is an account. They can't tell that two accounts are one person, or that a name is true.
@@ -68,9 +68,18 @@ Signatures are shown by name, so nobody can take a name that another account has
 - That someone who is joining learns that a name is taken only with the right code.
 - That visitors see nothing, and that no other reply or refusal gives away an email address. No table is private, since every member may read all the rest.
 - The limit of eight photos, and that a photo's hidden notes, such as where it was taken, are removed. Its color profile stays, and may name the camera's make.
-- Old screens, races, lost replies and crashes, in simulation. test/largest.py runs the largest inputs and 1,000 questions through the built server, and test/flood.py checks that the screens still load once 16 strangers have used up their room on long posts. Many short ones can still stop For you from loading (REVIEWS.md). test/full.py checks that an objection of 440 letters is still saved once they've filled the server's memory, with 0, 1, 30 or 1,000 repairs, and that the mail goes once there's room. test/repairs.py raises alarms on 10,000 repairs with no mail set up, test/handovers.py hands one over 20,000 times, and test/upgrade.py opens data from before there were repairs, from before there were handovers, and from before an edit's trades were needed.
+- Old screens, races, lost replies and crashes, in simulation. test/largest.py runs the largest inputs and 1,000 questions through the built server, and test/flood.py checks that the screens still load once 16 strangers have used up their room on long posts. test/crowded_desk.py opens For you once they've used it up on short advice instead, and slow/desk_floods.py does so after floods of repairs, edits, signatures and objections. test/full_screen.py makes a question's calls on a full server that has 20,000 repairs or 9,500 pieces of advice. test/full.py checks that an objection of 440 letters is still saved once they've filled the server's memory, with 0, 1, 30 or 1,000 repairs, and that the mail goes once there's room. test/repairs.py raises alarms on 10,000 repairs with no mail set up, test/handovers.py hands one over 20,000 times, and test/upgrade.py opens data from before there were repairs, from before there were handovers, and from before an edit's trades were needed.
 
-Run the tests with `stet test`, and add `--scripts` for those in test/.
+Run the tests with `stet test`, and add `--scripts` for those in test/. The one in slow/ takes a few minutes, and says how to run it.
+
+## What can still keep a screen from loading
+A question's screen waits only for that question, its advice and the member's name. It doesn't wait for its lists of repairs, and no screen waits for For you's count.
+- **Once the server's memory is full,** it may stop any query that needs more than a megabyte or two. That can be a question with a lot of long advice or objections, as when two strangers each give it 20 pieces of 10,000 four-byte letters. The board, the list of aircraft, an aircraft's page and a History can fail in the same way once they're large. So can For you, its count and a list of repairs, if advice that has repairs also has thousands of entries in its history.
+- **On any server, a query has 256 MB.** A checker's objections have no limit, so about 10,000 of the longest on one question can stop its screen and the board. The list of aircraft and the board also hold a little for every aircraft or question. For you only reaches this if advice that has repairs has been signed and taken back something like a million times.
+- **It also has 10 seconds.** For you, its count and the board read all the advice. For you takes about 0.2 seconds once 16 strangers have used up their room on short advice, so it would fail at roughly 800 of them, or 8 million pieces (NOTES.md).
+- A History with many long edits can freeze its reader's tab (REVIEWS.md).
+
+Until the count and the screen's lists of repairs have first come, Stet holds back a form that has a list of boxes to tick, such as the one for advice, and says that it hasn't finished loading. Objecting isn't held back.
 
 ## Finding your way
 src/ is the server. Start with records.stet for the data, state.stet and rules/ for how it may change, access.stet for who may do what, standing.stet for what counts as checked, and doubt.stet for a repair's alarms. The page is in site/, and the trades are listed in share/trades.stet. Run `stet accept` after changing a saved type.
