@@ -8,7 +8,7 @@ A member who follows checked advice records the repair under the aircraft's regi
 
 Open http://127.0.0.1:8081 and sign in with those, as the first leader. Put in your name under People, and record the checkers under Checkers. Other people create their own accounts, or you invite them. Either takes a code that's mailed to them, which `stet run` prints instead. The server also starts with no settings, but then it has no leader, so nothing can be signed.
 
-NOTES.md has the rules in full, and the choices made where the brief is silent.
+NOTES.md has the rules that must always hold, and the others that neither SPEC.md nor this page gives.
 
 An open objection also shows as a warning on its author's other advice on that question, so posting again doesn't shake it off. Words aren't compared, so a copy by another member, or on another question, has no warning.
 
@@ -76,7 +76,7 @@ Run the tests with `stet test`, and add `--scripts` for those in test/. The one 
 A question's screen waits only for that question, its advice and the member's name. It doesn't wait for its lists of repairs, and no screen waits for For you's count.
 - **Once the server's memory is full,** it may stop any query that needs more than a megabyte or two. That can be a question with a lot of long advice or objections, as when two strangers each give it 20 pieces of 10,000 four-byte letters. The board, the list of aircraft, an aircraft's page and a History can fail in the same way once they're large. So can For you, its count and a list of repairs, if advice that has repairs also has thousands of entries in its history.
 - **On any server, a query has 256 MB.** A checker's objections have no limit, so about 10,000 of the longest on one question can stop its screen and the board. The list of aircraft and the board also hold a little for every aircraft or question. For you only reaches this if advice that has repairs has been signed and taken back something like a million times.
-- **It also has 10 seconds.** For you, its count and the board read all the advice. For you takes about 0.2 seconds once 16 strangers have used up their room on short advice, so it would fail at roughly 800 of them, or 8 million pieces (NOTES.md).
+- **It also has 10 seconds.** For you, its count and the board read all the advice. For you takes about 0.2 seconds once 16 strangers have used up their room on short advice, so it would fail at roughly 800 of them, or 8 million pieces.
 - A History with many long edits can freeze its reader's tab (REVIEWS.md).
 
 Until the count and the screen's lists of repairs have first come, Stet holds back a form that has a list of boxes to tick, such as the one for advice, and says that it hasn't finished loading. Objecting isn't held back.
