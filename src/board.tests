@@ -1,12 +1,16 @@
+import calls { Edit }
 import test_tabs { BrowserTab, css }
 import server/scenarios { TestClient, wait }
 import ./account { joined }
 import ./advice { advised, card_of, withdraw_advice }
+import ./desk
 import ./main { play }
 import ./objections { object }
 import ./qualifications { checker, disqualify }
 import ./questions { asked }
+import ./repairs { Club, checked_club }
 import ./signatures { sign_for }
+import ./thread
 
 with scenarios
 
@@ -54,6 +58,33 @@ test "the board says how far each question has got, newest first" with test_tabs
   })
 }
 
+// The trades on the row of this member's newest question, which the board and For you both have.
+fn trades_on_row(asker: TestClient) -> List<Trade> {
+  row = copy asker.send(Server.board.list()).listings[0]
+  expect asker.send(Server.desk.get()).questions[0] == row
+  row.trades.map(it => it.trade)
+}
+
+fn trades_on_screen(member: TestClient, question_id: Str) -> List<List<Trade>> {
+  member.send(Server.thread.get(question_id)).cards.map(card => card.slots.map(it => it.trade))
+}
+
+test "a question's row shows the advice that its screen has first" {
+  play(() => {
+    Club { ann, bo, fay, .. } = checked_club(has_fabric: false)
+    skid = asked(ann, "Worn skid")
+    _ = advised(bo, skid, [:wood, :fabric])
+    splice = advised(bo, skid, [:cables])
+    _ = advised(bo, skid, [:metal])
+    expect trades_on_screen(ann, skid) == [[:cables], [:metal], [:wood, :fabric]]
+    expect trades_on_row(ann) == [:cables]
+
+    object(fay, splice, :cables)
+    expect trades_on_screen(ann, skid) == [[:metal], [:wood, :fabric], [:cables]]
+    expect trades_on_row(ann) == [:metal]
+  })
+}
+
 test "each tab has its own questions" with test_tabs {
   play(() => {
     tab = open_busy_board()
@@ -80,6 +111,21 @@ test "the search ignores case and umlauts, and looks in advice that isn't withdr
     tab.type("Search", "")
     tab.type("Trade", "wood")
     expect titles(tab) == ["Aileron", "Rib"]
+  })
+}
+
+fn is_found(member: TestClient, search: Str) -> Bool {
+  not member.send(Server.board.list(search: search)).listings.is_empty()
+}
+
+test "the search looks in a source too, and only its first 200 bytes count" {
+  play(() => {
+    Club { ann, bo, scarf, .. } = checked_club(has_fabric: false)
+    was = card_of(bo, scarf).content
+    change = Edit.of(was, records.Content { ..was, source: "Werkstattpraxis" })
+    _ = bo.send(Server.advice.revise(scarf.id, change))
+    expect is_found(ann, "werkstattpraxis rib") and not is_found(ann, "rib zzz")
+    expect is_found(ann, "rib{" ".repeat(197)}zzz") and not is_found(ann, "rib{" ".repeat(196)}zzz")
   })
 }
 

@@ -86,7 +86,7 @@ test "an objection's trade that was cleared is needed again, if that doubt hadn'
   })
 }
 
-fn retick(author: TestClient, posted: Posted, trades: [Trade]) {
+pub fn retick(author: TestClient, posted: Posted, trades: [Trade]) {
   edited = records.Content { text: "Scarf 1:15. Retension the cable.", trades }
   change = calls.Edit.of(card_of(author, posted).content, edited)
   _ = author.send(Server.advice.revise(posted.id, change))

@@ -1,6 +1,8 @@
-import server/scenarios { TestClient, move_clock }
+import server/scenarios { TestClient, checkpoint, move_clock }
 import ./advice { advised, card_of, reword, withdraw_advice }
 import ./aircraft { Happening }
+import ./alarm_mail { mailed }
+import ./clearances { clear_trade, retick }
 import ./main { play }
 import ./objections { lift_objection, object }
 import ./qualifications { qualify }
@@ -8,6 +10,7 @@ import ./repairs {
   Club, Started, abandon, checked_club, finish, fleet, record_of, signers_kept, started,
 }
 import ./signatures { sign_for }
+import ./desk
 
 with scenarios
 
@@ -94,5 +97,48 @@ test "an objection that takes back a signature is one alarm, and none on an aban
     expect happenings(ann, kept) == [("cy", :objected(:wood, "Too steep."))]
     expect happenings(ann, dropped).is_empty() and trades_left(ann, dropped).is_empty()
     expect fleet(ann) == ["D-5678", "D-1234"]
+  })
+}
+
+test "a kept signature's loss is an alarm even if the advice is still checked" {
+  play(() => {
+    Club { ann, ed, scarf, .. } = checked_club(has_fabric: false)
+    sign_for(ed, scarf, :wood)
+    (first, since) = (started(ann, scarf), checkpoint())
+    ed.send(Server.signatures.take_back(scarf.id, :wood))
+    expect card_of(ann, scarf).standing is :checked and trades_left(ann, first) == [:wood]
+    expect finish(ann, first) fails e and e.message == cannot_finish
+    expect mailed(since) == ["admin", "ann"]
+
+    second = started(ann, scarf, "D-5678")
+    expect signers_kept(record_of(ann, second)) == [("cy", :wood)]
+    expect trades_left(ann, second).is_empty()
+  })
+}
+
+test "a signature that's taken back from withdrawn advice begins a new doubt" {
+  play(() => {
+    Club { ann, bo, cy, ed, scarf, .. } = checked_club(has_fabric: false)
+    (repair, since) = (started(ann, scarf), checkpoint())
+    withdraw_advice(bo, card_of(bo, scarf))
+    clear_trade(ed, repair, :wood)
+    expect trades_left(ann, repair).is_empty() and mailed(since) == ["admin", "ann"]
+
+    cy.send(Server.signatures.take_back(scarf.id, :wood))
+    expect trades_left(ann, repair) == [:wood]
+    expect mailed(since) == ["admin", "admin", "ann", "ann"]
+  })
+}
+
+test "a trade that was only ticked before the repair started isn't needed" {
+  play(() => {
+    Club { ann, bo, cy, ed, fay, scarf, .. } = checked_club(has_fabric: false)
+    retick(bo, scarf, [:wood, :cables])
+    retick(bo, scarf, [:wood])
+    sign_for(cy, scarf, :wood)
+    repair = started(ann, scarf)
+    object(ed, scarf, :wood)
+    expect record_of(ann, repair).version == 3 and trades_left(ann, repair) == [:wood]
+    expect fay.send(Server.desk.job_count()) == 0
   })
 }

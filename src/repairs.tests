@@ -5,8 +5,10 @@ import ./account { joined, signed_in }
 import ./advice { Posted, advised, card_of, reword, withdraw_advice }
 import ./aircraft { Record }
 import ./cards { Card }
+import ./history
 import ./main { play }
 import ./objections { object }
+import ./people { id_of }
 import ./qualifications { checker, disqualify }
 import ./questions { asked }
 import ./signatures { sign_for }
@@ -109,6 +111,19 @@ test "a repair keeps only the signatures that counted when it started" {
     sign_for(ed, scarf, :wood)
     disqualify("cy", :wood)
     expect signers_kept(record_of(ann, started(ann, scarf))) == [("di", :fabric), ("ed", :wood)]
+  })
+}
+
+test "a signer's new name shows on the advice, in its history and on a repair that kept it" {
+  play(() => {
+    Club { ann, lea, scarf, .. } = checked_club(has_fabric: false)
+    repair = started(ann, scarf)
+    _ = lea.send(Server.people.rename(id_of(lea, "cy"), calls.Edit.of("cy", "Cy K.")))
+
+    (card, record) = (card_of(ann, scarf), record_of(ann, repair))
+    expect card.slots[0].stamps.map(it => it.signer) == ["Cy K."] and card.standing is :checked
+    expect ann.send(Server.history.entries(scarf.id)).map(it => it.actor) == ["Cy K.", "bo"]
+    expect signers_kept(record) == [("Cy K.", :wood)] and record.remaining.is_empty()
   })
 }
 

@@ -11,6 +11,7 @@ import ./qualifications { checker }
 import ./questions { asked, problem_titled }
 import ./repairs { Club, checked_club, finish, started }
 import ./signatures { sign_for }
+import ./thread
 
 with scenarios
 
@@ -119,6 +120,23 @@ test "a checker whose room is used up can still raise an alarm, and clear a repa
     expect trades_left(ann, repair) == [:wood, :fabric]
     clear_trade(ed, repair, :wood)
     expect trades_left(ann, repair) == [:fabric]
+  })
+}
+
+test "room runs out at exactly 10 MB, and deleting a question frees what it took" {
+  set_time_limit(5m)
+  play(() => {
+    fay = joined("fay")
+    asking =
+      Server.questions.ask(Problem { title: "a", glider: "b", description: "c".repeat(4_998) })
+    ids = List.filled_by(2_000, _ => fay.send(asking))
+    is_full = "You've used up your room on the board."
+    expect fay.send(asking) fails e and e.message == is_full
+
+    problem = fay.send(Server.thread.get(ids[0])).problem
+    fay.send(Server.questions.delete(ids[0], calls.Seen.of(problem)))
+    _ = fay.send(asking)
+    expect fay.send(asking) fails e and e.message == is_full
   })
 }
 
