@@ -137,10 +137,7 @@ pub fn signing_refusal(db: State, who: Actor, saved: Advice, trade: Trade) -> Te
   }
 
   if saved.is_signed_by(who.id, trade) { return "You've already signed for {trade.word()}." }
-  if saved.objections.any(it => it.objector_id == who.id and it.is_open()) {
-    return "Lift your objection before you sign."
-  }
-
+  if saved.is_opposed_by(who.id) { return "Lift your objection before you sign." }
   none
 }
 

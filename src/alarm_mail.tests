@@ -4,7 +4,7 @@ import server/scenarios {
 }
 import ./advice { card_of, reword, withdraw_advice }
 import ./clearances { clear_trade }
-import ./desk { alerted }
+import ./duties { alerted }
 import ./doubt { happenings }
 import ./handovers { hand_over }
 import ./main { play }

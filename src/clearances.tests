@@ -3,7 +3,7 @@ import server/scenarios { TestClient, checkpoint }
 import ./advice { Posted, card_of, reword, withdraw_advice }
 import ./aircraft { Record }
 import ./alarm_mail { mailed }
-import ./desk { alerted }
+import ./duties { alerted }
 import ./doubt { cannot_finish, happenings, trades_left }
 import ./main { play }
 import ./objections { lift_objection, object }

@@ -92,6 +92,11 @@ pub fn Advice.is_signed_by(self, person_id: Str, trade: Trade) -> Bool {
   @signatures.any(it => it.signer_id == person_id and it.trade == trade)
 }
 
+// Whether this person has an open objection to it.
+pub fn Advice.is_opposed_by(self, person_id: Str) -> Bool {
+  @objections.any(it => it.objector_id == person_id and it.is_open())
+}
+
 // ## The history of advice
 
 pub type Deed =

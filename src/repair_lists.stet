@@ -97,8 +97,8 @@ fn line(db: State, verdict: Verdict, has_title: Bool) -> Line {
   }
 }
 
-pub fn title_of(db: State, advice_id: Str) -> Text {
+fn title_of(db: State, advice_id: Str) -> Text {
   question_id =
     db.advice.read(advice_id, it => copy it.question_id) else panic("advice is never erased")
-  db.questions.read(question_id, it => copy it.problem.title) else panic("nor is its question")
+  db.title_of(question_id)
 }

@@ -138,6 +138,10 @@ pub fn State.room_taken_by(self, person_id: Str) -> Int {
     + @handovers.sum_by(it => it.doer, person_id)
 }
 
+pub fn State.title_of(self, question_id: Str) -> Text {
+  @questions.read(question_id, it => copy it.problem.title) else panic("that question isn't saved")
+}
+
 pub fn State.advice_count(self, question_id: Str) -> Int {
   @advice.count_by(it => it.question, question_id)
 }

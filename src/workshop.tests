@@ -11,7 +11,8 @@ import ./alarm_mail { mailed }
 import ./board { Progress }
 import ./cards { Card }
 import ./clearances
-import ./desk { Duty }
+import ./desk
+import ./duties { Duty }
 import ./handovers
 import ./main { play }
 import ./objections

@@ -1,7 +1,7 @@
 // A slow, plain workshop with one question, written from the brief and NOTES.md. It shares no code
 // with the server, which workshop.tests compares with it.
 import ../share/trades { Trade }
-import ./desk { Duty }
+import ./duties { Duty }
 import ./records { Outcome }
 import ./standing { Standing }
 

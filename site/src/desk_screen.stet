@@ -1,7 +1,8 @@
 // What's waiting for this member, and how their own questions are doing.
 import widgets/relative_time { RelativeTime }
 import ../../share/lists { rows_at_a_time }
-import ../../src/desk { Duty, Job }
+import ../../src/desk { Job }
+import ../../src/duties { Duty }
 import ./layout { Shell, ShowMore }
 import ./question_rows { QuestionRows }
 import ./repair_rows { RepairRows }
