@@ -13,8 +13,8 @@ import ./standing
 import ./state { State }
 import ./workshop_time
 
-// A doubt is worth keeping even if it comes from an old screen, so this isn't refused after an
-// edit. The objection says which version it was about.
+// An objection is worth keeping even if it comes from an old screen, so this isn't refused after an
+// edit. It says which version it was about.
 export mutation raise(edit db: State, edit tx: Tx, seen: Version, trade: Trade, reason: Reason) {
   spec today = workshop_time.day_of(old tx.now)
   claim succeeds

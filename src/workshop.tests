@@ -135,7 +135,7 @@ fn choose(edit rng: random.Rng, model: Model) -> (Person, Step) {
   (person, trade) = (pick(edit rng, Person.all), pick(edit rng, two_trades))
   text = if rng.below(2) == 0 { "Scarf it." } else { "Glue it." }
   ticked: List<Trade> = if rng.below(2) == 0 { [trade] } else { copy two_trades }
-  objection = answer.doubts.size - rng.below(3)
+  objection = answer.objections.size - rng.below(3)
   step: Step = match rng.below(30) {
     0 | 1 => :give(text, ticked)
     2..=4 => :revise(number, text, ticked)
@@ -290,10 +290,10 @@ fn check_card(card: Card, model: Model, viewer: Person, n: Int) {
       == signers.map(it => (Text(it.name), able.has(it), it == viewer))
   }
 
-  expect card.objections.size == answer.doubts.count(it => it.is_open)
+  expect card.objections.size == answer.objections.count(it => it.is_open)
   for note in card.objections {
-    doubt = answer.doubts[note.number]
-    expect doubt.is_open and note.objector == doubt.by.name and note.version == doubt.version
+    raised = answer.objections[note.number]
+    expect raised.is_open and note.objector == raised.by.name and note.version == raised.version
     expect note.may_lift == model.allows(viewer, :lift(n, seen, note.number))
     expect note.may_set_aside == model.allows(viewer, :set_aside(n, seen, note.number))
   }
@@ -326,9 +326,9 @@ fn Workshop.check_desk(self, viewer: Person) -> List<Duty> {
   expect client.send(Server.desk.job_count()) == expected.size + alerts.size
   for job in jobs {
     answer = @model.answers[@advice_ids.find(job.advice_id) else never]
-    doubts = if job.duty is :settle { @model.stranded(answer) } else { [] }
+    stranded = if job.duty is :settle { @model.stranded(answer) } else { [] }
     expect job.stranded.map(it => (it.objector, it.trade))
-      == doubts.map(it => (Text(it.by.name), it.trade))
+      == stranded.map(it => (Text(it.by.name), it.trade))
   }
 
   jobs.map(job => job.duty)

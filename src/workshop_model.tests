@@ -30,7 +30,7 @@ pub type Step =
 
 // `is_answered` is whether the author has made an edit since it was raised, and `written_since` has
 // the numbers of all the advice that has been given or edited since.
-pub data Doubt {
+pub data Objection {
   by: Person,
   trade: Trade,
   version: Int,
@@ -45,7 +45,7 @@ pub data Answer {
   trades: List<Trade>,
   version: Int = 1,
   signed: List<(Person, Trade)> = [],
-  doubts: List<Doubt> = [],
+  objections: List<Objection> = [],
   is_withdrawn: Bool = false,
 }
 
@@ -94,7 +94,7 @@ pub fn Model.uncovered(self, answer: Answer) -> List<Trade> {
 
 pub fn Model.standing(self, answer: Answer) -> Standing {
   if answer.is_withdrawn { return :withdrawn }
-  if answer.doubts.any(it => it.is_open) { return :objected }
+  if answer.objections.any(it => it.is_open) { return :objected }
   if @uncovered(answer).is_empty() { :checked } else { :uncovered }
 }
 
@@ -107,14 +107,14 @@ pub fn Model.allows(self, who: Person, step: Step) -> Bool {
       and @answers[n].trades.has(trade)
       and @could_cover(who, @answers[n], trade)
       and not @answers[n].signed.has((who, trade))
-      and not @answers[n].doubts.any(it => it.by == who and it.is_open)
+      and not @answers[n].objections.any(it => it.by == who and it.is_open)
     :take_back(n, trade) => @answers[n].signed.has((who, trade))
     :object(n, _, trade) => not @answers[n].is_withdrawn and @could_cover(who, @answers[n], trade)
-    :lift(n, seen, i) => @answers[n].version == seen and @open_doubt_by(n, i) == who
+    :lift(n, seen, i) => @answers[n].version == seen and @open_objection_by(n, i) == who
     :set_aside(n, seen, i) => @answers[n].version == seen
       and who is :lea
       and who != @answers[n].author
-      and @open_doubt_by(n, i) is some(:ann | :bo | :cy)
+      and @open_objection_by(n, i) is some(:ann | :bo | :cy)
     :set_closed(_) => who is :ann | :lea
     :qualify(_, _, _) | :disqualify(_, _) => who is :lea
     :start(n, seen, aircraft) => @answers[n].version == seen
@@ -143,9 +143,9 @@ fn Model.stands_at(self, number: Int, version: Int) -> Bool {
   @answers[number].version == version and not @answers[number].is_withdrawn
 }
 
-fn Model.open_doubt_by(self, number: Int, objection: Int) -> Person? {
-  doubt = try @answers[number].doubts.get(objection)
-  if doubt.is_open { doubt.by } else { none }
+fn Model.open_objection_by(self, number: Int, place: Int) -> Person? {
+  objection = try @answers[number].objections.get(place)
+  if objection.is_open { objection.by } else { none }
 }
 
 pub fn Model.apply(edit self, who: Person, step: Step) {
@@ -157,7 +157,7 @@ pub fn Model.apply(edit self, who: Person, step: Step) {
     :revise(n, text, trades) => if text != @answers[n].text or trades != @answers[n].trades {
       version = @answers[n].version + 1
       @answers[n] = Answer { ..@answers[n], text, trades, version, signed: [] }
-      for edit doubt in @answers[n].doubts { doubt.is_answered = true }
+      for edit objection in @answers[n].objections { objection.is_answered = true }
       @note_writing(n)
       @alarm(who, n, trades, _ => true)
     }
@@ -172,10 +172,10 @@ pub fn Model.apply(edit self, who: Person, step: Step) {
     }
     :object(n, seen, trade) => {
       @answers[n].signed.retain(it => it.0 != who)
-      @answers[n].doubts.push(Doubt { by: who, trade, version: seen })
+      @answers[n].objections.push(Objection { by: who, trade, version: seen })
       @alarm(who, n, [trade], _ => true)
     }
-    :lift(n, _, i) | :set_aside(n, _, i) => @answers[n].doubts[i].is_open = false
+    :lift(n, _, i) | :set_aside(n, _, i) => @answers[n].objections[i].is_open = false
     :set_closed(is_closed) => @is_closed = is_closed
     :qualify(person, trade, last_day) => @last_days[(person, trade)] = last_day
     :disqualify(person, trade) => _ = @last_days.swap_remove((person, trade))
@@ -223,7 +223,7 @@ pub fn Model.alerts(self, who: Person, work: Work) -> Bool {
 
 fn Model.note_writing(edit self, number: Int) {
   for edit answer in @answers {
-    for edit doubt in answer.doubts { doubt.written_since.push(number) }
+    for edit objection in answer.objections { objection.written_since.push(number) }
   }
 }
 
@@ -241,7 +241,7 @@ pub fn Model.warnings(self, number: Int) -> List<Int> {
   List.filled_by(@answers.size, n => n).filter(n => {
     n != number
       and @answers[n].author == @answers[number].author
-      and @answers[n].doubts.any(it => it.is_open)
+      and @answers[n].objections.any(it => it.is_open)
   })
 }
 
@@ -250,16 +250,16 @@ pub fn Model.asks(self, who: Person, number: Int, duty: Duty, trade: Trade) -> B
   answer = @answers[number]
   if @is_closed or answer.is_withdrawn { return false }
   is_wanted = @standing(answer) is :uncovered and @uncovered(answer).has(trade)
-  doubts = answer.doubts.filter(it => it.is_open and it.trade == trade)
+  raised = answer.objections.filter(it => it.is_open and it.trade == trade)
   match duty {
     :sign => is_wanted and @could_cover(who, answer, trade)
-    :recheck => doubts.any(it => it.by == who and it.version != answer.version)
+    :recheck => raised.any(it => it.by == who and it.version != answer.version)
     :compare => not answer.signed.any(it => it.0 == who)
-      and not answer.doubts.any(it => it.by == who and it.is_open)
-      and @warnings(number).flat_map(n => @answers[n].doubts).any(it => {
+      and not answer.objections.any(it => it.by == who and it.is_open)
+      and @warnings(number).flat_map(n => @answers[n].objections).any(it => {
         it.is_open and it.by == who and it.trade == trade and it.written_since.has(number)
       })
-    :mend => who == answer.author and doubts.any(it => not it.is_answered)
+    :mend => who == answer.author and raised.any(it => not it.is_answered)
     :recruit =>
       who is :lea and is_wanted and not Person.all.any(it => @could_cover(it, answer, trade))
     :settle =>
@@ -268,6 +268,6 @@ pub fn Model.asks(self, who: Person, number: Int, duty: Duty, trade: Trade) -> B
 }
 
 // An objector is never the author, so they could cover just the trades that they're qualified for.
-pub fn Model.stranded(self, answer: Answer) -> List<Doubt> {
-  answer.doubts.filter(it => it.is_open and not @could_cover(it.by, answer, it.trade))
+pub fn Model.stranded(self, answer: Answer) -> List<Objection> {
+  answer.objections.filter(it => it.is_open and not @could_cover(it.by, answer, it.trade))
 }
