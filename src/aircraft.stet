@@ -11,6 +11,7 @@ import ./account { name_of }
 import ./doubt { Story }
 import ./doubt_claims
 import ./records { Advice, Content, Deed, Outcome, Repair }
+import ./repair_walks
 import ./standing
 import ./state { State }
 
@@ -21,7 +22,7 @@ pub Summary is fields.Fields
 // Gives every aircraft, with those that have a repair in doubt first, and then by registration.
 export query list(_user: User, db: State) -> List<Summary> {
   var doubt_counts = Map<Text, Int>()
-  doubt.each_repair_in_doubt(db, (_, repair, _) => {
+  repair_walks.each_repair_in_doubt(db, (_, repair, _) => {
     doubt_counts.get_or_insert(repair.aircraft_key, 0) += 1
   })
 

@@ -1,16 +1,16 @@
 // Who is asked to do what on For you. desk.stet counts these, and sends the first of them.
 import ../share/trades { Trade }
 import ./access { Actor }
-import ./doubt
 import ./history
 import ./records { Advice, Objection }
+import ./repair_walks
 import ./standing
 import ./state { State }
 
 // Visits each repair in doubt that's waiting for this member, with its id and the trades that
 // remain. Unlike a job, it waits even if its question is closed or its advice withdrawn.
 pub fn each_repair_for(db: State, viewer: Actor, visit: fn(Str, [Trade])) {
-  doubt.each_repair_in_doubt(db, (id, saved, remaining) => {
+  repair_walks.each_repair_in_doubt(db, (id, saved, remaining) => {
     is_theirs = viewer.is_leader
       or db.repairer_of(id, saved) == viewer.id
       or remaining.any(

@@ -5,8 +5,8 @@ import ../share/lists { rows_at_a_time }
 import ../share/trades { Trade }
 import ./access
 import ./account { name_of }
-import ./doubt
 import ./records { Outcome }
+import ./repair_walks
 import ./state { State }
 
 // `outcome` is none while it's under way, and it's in doubt while any trade remains. `title` is its
@@ -43,7 +43,7 @@ export query on_question(
   for advice_id in db.advice_ids_on(question_id) {
     if not db.has_repairs(advice_id) { continue }
     var shortlist = Shortlist(:doubts_then_newest, limit)
-    doubt.each_repair_on(db, advice_id, (id, _, remaining) => shortlist.add(id, remaining))
+    repair_walks.each_repair_on(db, advice_id, (id, _, remaining) => shortlist.add(id, remaining))
     found.push(OnAdvice { advice_id, lines: shortlist.lines(db) })
   }
 
