@@ -252,11 +252,17 @@ fn entries(db: State, story: Story, followed: Advice, saved: Repair) -> List<Ent
     (Int(it.history_size), Entry { actor: name_of(db, it.checker_id), at: it.at, happening })
   })
 
+  var alarms_left = story.alarms(saved)
   for number, row in db.history.all().under(saved.advice_id) {
-    if not story.is_alarm(saved, number) { continue }
-    event = row.value()
-    happening = as_alarm(event.full_deed(followed))
-    found.push((number, Entry { actor: name_of(db, event.actor_id), at: event.at, happening }))
+    if alarms_left.last() != number { continue }
+    _ = alarms_left.pop()
+    entry = row.read(event => Entry {
+      actor: name_of(db, event.actor_id),
+      at: event.at,
+      happening: as_alarm(event.full_deed(followed)),
+    })
+
+    found.push((number, entry))
   }
 
   found.sorted_by(it => it.0).map(it => it.1)

@@ -48,21 +48,15 @@ fn Story.is_needed(self, repair: Repair, trade: Trade) -> Bool {
     .filter_map(it => if it.ends_doubt { some(it.history_size) } else { none })
     .max()
   start = max(repair.history_size, last_ended else 0)
-  repair.trades.has(trade)
-    or (@first_from(:need(trade), start) is some(number) and number < @end_for(repair))
+  repair.trades.has(trade) or @first_between(:need(trade), start, @end_for(repair)) is not none
 }
 
 // Whether this entry put the repair in doubt, and wasn't a further alarm during one. Nothing that
 // happens later changes the answer.
 pub fn Story.begins_doubt(self, repair: Repair, number: Int) -> Bool {
   if not @is_alarm(repair, number) { return false }
-  for earlier in reverse repair.history_size..number {
-    if @is_alarm(repair, earlier) {
-      return repair.clearances.any(it => it.ends_doubt and earlier < it.history_size <= number)
-    }
-  }
-
-  true
+  earlier = @last_alarm_before(repair, number) else return true
+  repair.clearances.any(it => it.ends_doubt and earlier < it.history_size <= number)
 }
 
 // ## Alarms
@@ -86,29 +80,31 @@ pub fn mark_of(event: Event) -> Mark {
   }
 }
 
-// The number of the first entry that's too late to alarm this repair.
-fn Story.end_for(self, repair: Repair) -> Size {
-  if repair.ending is some(ending) and ending.outcome is :abandoned {
-    min(ending.history_size, @marks.size)
-  } else {
-    @marks.size
+// The numbers of all of a repair's alarms, newest first.
+pub fn Story.alarms(self, repair: Repair) -> List<Int> {
+  claim every number: Int {
+    result.has(number) == doubt_claims.is_alarm(@marks, repair, number)
   }
+
+  claim every i in 1..result.size { result[i] < result[i - 1] }
+
+  var found = List<Int>(), end: Int = @marks.size
+  while @last_alarm_before(repair, end) is some(last) {
+    invariant every number: Int {
+      found.has(number) == (number >= end and doubt_claims.is_alarm(@marks, repair, number))
+    }
+
+    found.push(last)
+    end = last
+  }
+
+  found
 }
 
-pub fn Story.is_alarm(self, repair: Repair, number: Int) -> Bool {
+fn Story.is_alarm(self, repair: Repair, number: Int) -> Bool {
   claim result == doubt_claims.is_alarm(@marks, repair, number)
 
-  if not (repair.history_size <= number < @end_for(repair)) { return false }
-  match @marks[number] {
-    :fault(_) => true
-    :took_back(signer_id, trade) => {
-      // If they've signed since the start, this was a newer signature than the one that was kept.
-      signing = Mark.signed(signer_id, trade)
-      repair.signatures.any(it => it.signer_id == signer_id and it.trade == trade)
-        and @marks[repair.history_size..number].find_last_where(it => it == signing) is none
-    }
-    :signed(_, _) | :other => false
-  }
+  number < @marks.size and @last_alarm_before(repair, number + 1) == number
 }
 
 pub fn Story.latest_alarm(self, repair: Repair) -> Int? {
@@ -117,14 +113,36 @@ pub fn Story.latest_alarm(self, repair: Repair) -> Int? {
     if doubt_claims.is_alarm(@marks, repair, number) { result is some(latest) and number <= latest }
   }
 
-  (start, end) = (repair.history_size, @end_for(repair))
-  var latest = @last_before(:any_fault, end) else -1
-  for kept in repair.signatures {
-    signed_again = @first_from(:signing(kept.signer_id, kept.trade), start) else end
-    lost =
-      @last_before(:taking_back(kept.signer_id, kept.trade), min(signed_again, end)) else continue
-    latest = max(latest, lost)
+  @last_alarm_before(repair, @marks.size)
+}
+
+// Every alarm is found by this.
+fn Story.last_alarm_before(self, repair: Repair, limit: Int) -> Int? {
+  claim if result is some(last) { last < limit and doubt_claims.is_alarm(@marks, repair, last) }
+  claim every number: Int {
+    if number < limit and doubt_claims.is_alarm(@marks, repair, number) {
+      result is some(last) and number <= last
+    }
   }
 
-  if latest >= start { latest } else { none }
+  (start, end) = (repair.history_size, min(limit, @end_for(repair)))
+  var last = @last_between(:any_fault, start, end)
+  if last is some(fault) and fault == end - 1 { return fault }  // Nothing can be later.
+  for kept in repair.signatures {
+    // Once they've signed again, what they take back is a newer signature than the one that's kept.
+    signed_again = @first_between(:signing(kept.signer_id, kept.trade), start, end) else end
+    losing = Topic.taking_back(kept.signer_id, kept.trade)
+    last = @last_between(losing, last else start, signed_again) else continue
+  }
+
+  last
+}
+
+// The number of the first entry that's too late to alarm this repair.
+fn Story.end_for(self, repair: Repair) -> Size {
+  if repair.ending is some(ending) and ending.outcome is :abandoned {
+    min(ending.history_size, @marks.size)
+  } else {
+    @marks.size
+  }
 }

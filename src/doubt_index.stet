@@ -83,30 +83,32 @@ pub fn story_of(db: State, advice_id: Str) -> Story {
   Story { marks, numbers }
 }
 
-// The number of the first entry on a topic, from `start` on.
-fn Story.first_from(self, topic: Topic, start: Int) -> Int? {
+// The number of the first entry on a topic, from `start` on and before `end`.
+fn Story.first_between(self, topic: Topic, start: Int, end: Int) -> Int? {
   claim if result is some(first) {
-    first >= start and @marks.get(first) is some(mark) and is_about(mark, topic)
+    start <= first < end and @marks.get(first) is some(mark) and is_about(mark, topic)
   }
 
   claim every number, mark in @marks {
-    if number >= start and is_about(mark, topic) { result is some(first) and first <= number }
+    if start <= number < end and is_about(mark, topic) { result is some(first) and first <= number }
   }
 
   numbers = try @numbers.get(topic)
-  numbers.get(numbers.partition_point(it => it < start))
+  found = try numbers.get(numbers.partition_point(it => it < start))
+  if found < end { found } else { none }
 }
 
-// The number of the last entry on a topic, before `end`.
-fn Story.last_before(self, topic: Topic, end: Int) -> Int? {
+// The number of the last entry on a topic, from `start` on and before `end`.
+fn Story.last_between(self, topic: Topic, start: Int, end: Int) -> Int? {
   claim if result is some(last) {
-    last < end and @marks.get(last) is some(mark) and is_about(mark, topic)
+    start <= last < end and @marks.get(last) is some(mark) and is_about(mark, topic)
   }
 
   claim every number, mark in @marks {
-    if number < end and is_about(mark, topic) { result is some(last) and number <= last }
+    if start <= number < end and is_about(mark, topic) { result is some(last) and number <= last }
   }
 
   numbers = try @numbers.get(topic)
-  numbers.get(numbers.partition_point(it => it < end) - 1)
+  found = try numbers.get(numbers.partition_point(it => it < end) - 1)
+  if found >= start { found } else { none }
 }
