@@ -5,7 +5,7 @@ import server/backend { Now, User }
 import ../share/trades { Trade }
 import ./access { Actor }
 import ./account { name_of }
-import ./records { Advice, Question }
+import ./records { Question }
 import ./standing { Standing }
 import ./state { State }
 import ./workshop_time
@@ -88,14 +88,14 @@ export query list(
 }
 
 fn matching(db: State, search: Str, trade: Trade?, today: time.Date) -> List<Match> {
+  is_searching = not search.is_blank()
   var matches = List<Match>()
   for row in db.questions.all().reversed() {
     (id, question) = (row.key(), row.value())
-    advice = advice_in_force(db, id)
-    if trade is some(wanted) and not advice.any(it => it.content.trades.has(wanted)) { continue }
-    if not search.is_blank() and not has_words(question, advice, search) { continue }
-    progress = progress_of(advice.map(it => standing.of(db, it, today)))
-    matches.push(Match { id, is_closed: question.is_closed, progress })
+    advice = advice_in_force(db, id, today, with_words: is_searching)
+    if trade is some(wanted) and not advice.any(it => it.has_ticked(wanted)) { continue }
+    if is_searching and not has_words(question, advice, search) { continue }
+    matches.push(Match { id, is_closed: question.is_closed, progress: progress_of(advice) })
   }
 
   matches
@@ -104,9 +104,9 @@ fn matching(db: State, search: Str, trade: Trade?, today: time.Date) -> List<Mat
 // A longer search is cut short, so that it can't keep the server busy.
 const max_search_bytes = 200
 
-fn has_words(question: Question, advice: [Advice], search: Str) -> Bool {
+fn has_words(question: Question, advice: [Glance], search: Str) -> Bool {
   problem = question.problem
-  answers = advice.map(it => "{it.content.text} {it.content.source}").join(" ")
+  answers = advice.map(it => it.words[..]).join(" ")
   text = text_search.fold("{problem.title} {problem.glider} {problem.description} {answers}")
   text_search.fold(search.first_bytes(max_search_bytes))
     .words()
@@ -114,53 +114,66 @@ fn has_words(question: Question, advice: [Advice], search: Str) -> Bool {
     .all(word => text.contains(word))
 }
 
-fn advice_in_force(db: State, question_id: Str) -> List<Advice> {
-  db.advice_on(question_id).map(row => row.1).filter(advice => not advice.is_withdrawn())
-}
-
-// `standings` are those of the advice that isn't withdrawn.
-fn progress_of(standings: [Standing]) -> Progress {
-  claim (result is :checked) == standings.has(:checked)
-
-  if standings.is_empty() { return :unanswered }
-  if standings.has(:checked) { :checked } else { :provisional }
-}
-
-// All that a listing needs of one piece of advice. Its objections have no limit, so a question's
-// advice may be too large to hold at once.
-data Glance { standing: Standing, trades: List<TradeMark> }
-
-fn glance(db: State, id: Str, today: time.Date) -> Glance {
-  claim db.advice.row(id) is some(advice) and result.standing == standing.of(db, advice, today)
-
-  advice = db.advice.get(id) else panic("only saved advice is listed")
-  Glance {
-    standing: standing.of(db, advice, today),
-    trades: advice.content.trades.map(trade => TradeMark {
-      trade,
-      is_covered: standing.is_covered(db, advice, trade, today),
-    }),
-  }
-}
-
 pub fn listing(db: State, viewer: Actor, id: Str) -> Listing {
   claim result.id == id
   claim (result.progress is :checked) == has_checked_advice(db, id, viewer.today)
 
   question = db.questions.get(id) else panic("only saved questions are listed")
-  glances = db.advice_ids_on(id)
-    .map(it => glance(db, it, viewer.today))
-    .filter(it => it.standing is not :withdrawn)
-  first = glances.min_by(it => (Int(it.standing), it.trades.count(mark => not mark.is_covered)))
+  advice = advice_in_force(db, id, viewer.today, with_words: false)
+  first = advice.min_by(it => it.rank())
   Listing {
     id,
     title: question.problem.title,
     glider: question.problem.glider,
     asker: name_of(db, question.asker_id),
     asked_at: question.asked_at,
-    progress: progress_of(glances.map(it => it.standing)),
-    advice_count: glances.size,
+    progress: progress_of(advice),
+    advice_count: advice.size,
     trades: first?.trades else [],
     has_objection: first?.standing is some(:objected),
   }
+}
+
+fn progress_of(advice: [Glance]) -> Progress {
+  claim (result is :checked) == any it in advice { it.standing is :checked }
+
+  if advice.is_empty() { return :unanswered }
+  if advice.any(it => it.standing is :checked) { :checked } else { :provisional }
+}
+
+// ## A question's advice
+
+// All that the board holds of one piece of advice. Its objections have no limit, so a question's
+// advice may be too large to hold at once. `words` is empty unless it's being searched.
+data Glance { standing: Standing, trades: List<TradeMark>, words: Text }
+
+fn Glance.has_ticked(self, trade: Trade) -> Bool { @trades.any(it => it.trade == trade) }
+
+fn Glance.rank(self) -> standing.Rank {
+  standing.rank(@standing, @trades.count(it => not it.is_covered))
+}
+
+// Gives the advice that isn't withdrawn, oldest first.
+fn advice_in_force(
+  db: State,
+  question_id: Str,
+  today: time.Date,
+  with_words: Bool,
+) -> List<Glance> {
+  db.advice_ids_on(question_id)
+    .map(id => glance(db, id, today, with_words))
+    .filter(it => it.standing is not :withdrawn)
+}
+
+fn glance(db: State, id: Str, today: time.Date, with_words: Bool) -> Glance {
+  claim db.advice.row(id) is some(advice) and result.standing == standing.of(db, advice, today)
+
+  db.advice.read(id, advice => Glance {
+    standing: standing.of(db, advice, today),
+    trades: advice.content.trades.map(trade => TradeMark {
+      trade,
+      is_covered: standing.is_covered(db, advice, trade, today),
+    }),
+    words: if with_words { "{advice.content.text} {advice.content.source}" } else { "" },
+  }) else panic("only saved advice is listed")
 }

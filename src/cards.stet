@@ -54,8 +54,7 @@ pub data OpenObjection {
   may_set_aside: Bool,
 }
 
-// Gives a question's advice with what's checked first. The rest follows by how close it is to being
-// checked, and ties go to the older.
+// Gives a question's advice in the order of `standing.rank`. Ties go to the older.
 pub fn for_question(db: State, viewer: Actor, question_id: Str) -> List<Card> {
   claim result.size == db.advice_on(question_id).size
   claim card_claims.lists_question(result, db, question_id, viewer.today)
@@ -63,8 +62,7 @@ pub fn for_question(db: State, viewer: Actor, question_id: Str) -> List<Card> {
 
   rows = db.advice_on(question_id)
   var cards = rows.map(((id, saved)) => card(db, viewer, id, saved, warnings(rows, id, saved)))
-  cards.sort_by(it => it.slots.count(slot => not slot.is_covered))
-  cards.sort_by(it => Int(it.standing))
+  cards.sort_by(it => standing.rank(it.standing, it.slots.count(slot => not slot.is_covered)))
   cards
 }
 

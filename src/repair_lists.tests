@@ -42,6 +42,19 @@ test "a member starts a repair from checked advice, which then lists it" {
   })
 }
 
+test "a question names the advice that has repairs, oldest first, wherever its cards are" {
+  play(() => {
+    Club { ann, bo, cy, ed, scarf, .. } = checked_club()
+    _ = advised(bo, scarf.question_id, [:wood], "Nail it.")
+    patch = advised(bo, scarf.question_id, [:wood], "Patch it.")
+    sign_for(cy, patch, :wood)
+    for posted in [copy patch, copy scarf] { _ = started(ann, posted) }
+    object(ed, scarf, :wood)
+    shown = ann.send(Server.thread.get(scarf.question_id))
+    expect shown.cards[0].id == patch.id and shown.followed == [scarf.id, patch.id]
+  })
+}
+
 test "advice's list of repairs names the present repairer" {
   play(() => {
     Club { ann, bo, scarf, .. } = checked_club()

@@ -13,7 +13,7 @@ import ./workshop_time
 pub data ShownPhoto { key id: Text, added_at: Moment, is_later_than_advice: Bool }
 
 // `allowed` is what this member may do to the question. `followed` has the ids of the advice that
-// has repairs, which are listed by a query of their own.
+// has repairs, oldest first. Those repairs are listed by a query of their own.
 pub data Thread {
   id: Text,
   problem: Problem,
@@ -41,7 +41,9 @@ export query get(user: User, now: Now, db: State, id: Text) -> Thread {
 
   viewer = access.viewer(user, now)
   question = access.question(db, viewer, id, :read)
-  first_advised_at = db.advice_on(id).map(row => row.1.given_at).min()
+  shown = cards.for_question(db, viewer, id)
+  first_advised_at = shown.map(card => card.given_at).min()
+  followed = shown.map(card => card.id).filter(it => db.has_repairs(it)).sorted()
   Thread {
     id,
     problem: question.problem,
@@ -56,8 +58,8 @@ export query get(user: User, now: Now, db: State, id: Text) -> Thread {
     allowed: QuestionAction.all.filter(action => {
       access.question_refusal(db, viewer, id, question, action) is none
     }),
-    cards: cards.for_question(db, viewer, id),
-    followed: db.advice_ids_on(id).filter(it => db.has_repairs(it)),
+    cards: shown,
+    followed,
     as_of: viewer.today,
   }
 }
