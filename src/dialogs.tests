@@ -153,3 +153,83 @@ test "a clearance is accepted just when its dialog has every alarm of the presen
     expect trades_left(ann, repair).has(:fabric) == is_last_one_late
   })
 }
+
+test "an objection is about the version that its dialog opened on" {
+  play(() => {
+    Club { bo, ed, scarf, .. } = checked_club()
+    tab = open_thread(ed, scarf)
+    reword(bo, card_of(bo, scarf), "Scarf 1:20.")
+    wait(5s)
+    tab.click("Object")
+    reword(bo, card_of(bo, scarf), "Just tape it.")
+    wait(5s)
+    tab.type("What's wrong or missing?", "Too steep.")
+    tab.click("Raise objection")
+    expect card_of(bo, scarf).objections.map(it => it.version) == [2]
+  })
+}
+
+test "an edit that's drawn before the dialog opens stops a decision too, but not a start" {
+  play(() => {
+    (Club { bo, cy, di, lea, scarf, .. }, decision) = (checked_club(), each(Decision.all))
+    qualify("admin", :wood)
+    if decision is :lift { object(lea, scarf, :wood) }
+    if decision is :set_aside { object(cy, scarf, :wood) }
+    tab = open_thread(lea, scarf)
+    reword(bo, card_of(bo, scarf), "Just tape it.")
+    if decision is :start {
+      sign_for(cy, scarf, :wood)
+      sign_for(di, scarf, :fabric)
+    }
+
+    wait(5s)
+    saved_count = bo.send(Server.history.entries(scarf.id)).size
+    tab.click(decision.opener)
+    if decision.field is some(label) { tab.type(label, "D-1234") }
+    tab.click(decision.button)
+    expect bo.send(Server.history.entries(scarf.id)).size == saved_count
+    expect fleet(bo).size == (if decision is :start { 1 } else { 0 })
+    expect was_told(tab) == (decision is not :start)
+  })
+}
+
+// ## Answers that come late
+
+table Form  | opener: Str      | field: Str                 | button: Str         | is_about_repair: Bool {
+  object    | "Object"         | "What's wrong or missing?" | "Raise objection"   | false
+  set_aside | "Set aside"      | "Why doesn't it apply?"    | "Set it aside"      | false
+  start     | "Start a repair" | "Registration"             | "Start repair"      | false
+  end       | "Abandon repair" | "Why?"                     | "Mark as abandoned" | true
+  clear     | "Clear wood"     | "What did you find?"       | "Clear it"          | true
+  hand_over | "Hand over"      | "New repairer"             | "Hand it over"      | true
+}
+
+test "a late answer closes a dialog that's been opened again, unless that's for one more" {
+  set_time_limit(5m)
+  play(() => {
+    (Club { ann, ed, lea, scarf, .. }, form) = (checked_club(), each(Form.all))
+    qualify("admin", :wood)
+    _ = started(ann, scarf)
+    if form is :set_aside | :clear { object(ed, scarf, :wood) }
+    tab = if form.is_about_repair {
+      lea.open_tab("/aircraft/D-1234")
+    } else {
+      open_thread(lea, scarf)
+    }
+
+    tab.click(form.opener)
+    tab.type(form.field, "fay")
+    if form is :hand_over { tab.click(css("[role=option]", text: "fay")) }
+    tab.set_network(:lost_reply(test_server.every_time))
+    tab.click(form.button)
+    wait(31s)  // Until then, a dialog that's saving can't be closed.
+    tab.click("Cancel")
+    tab.click(form.opener)
+
+    // The one for handing over waits for its list of members, which waits for the answer.
+    expect tab.count(css("dialog")) == (if form is :hand_over { 0 } else { 1 })
+    tab.set_network(:ok)
+    wait(40s)
+    expect tab.count(css("dialog")) == (if form is :object | :start | :hand_over { 1 } else { 0 })
+  })
+}
