@@ -8,8 +8,8 @@ import ./state { State }
 // These are in the order that advice is shown in. All but the first are provisional.
 pub type Standing = checked | uncovered | objected | withdrawn
 
-// Advice is shown in the order of its rank: what's checked first, and the rest by how close it is to
-// being checked. A question's screen and its row on the board both go by this.
+// Advice is shown in the order of its rank: what's checked first, and the rest by how close it is
+// to being checked. A question's screen and its row on the board both go by this.
 pub type Rank = (Int, Int)
 
 pub fn rank(standing: Standing, uncovered_count: Int) -> Rank { (Int(standing), uncovered_count) }

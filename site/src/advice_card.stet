@@ -1,10 +1,10 @@
 // One piece of advice: how it stands, what it says, and who has signed for it.
 import avatar { Avatar }
-import calls
+import calls { Seen }
 import icons { Icon }
 import locale
 import widgets/dialog
-import ../../src/advice
+import ../../src/advice { Version }
 import ../../src/cards { Card }
 import ../../src/repair_lists { Lines }
 import ./advice_forms { AdviceEditor }
@@ -12,9 +12,9 @@ import ./badges { StandingBadge }
 import ./history_sheet { HistorySheet }
 import ./layout
 import ./objection_views { ObjectionDialog, ObjectionNote, Warnings }
-import ./repair_forms { StartDialog }
 import ./repair_rows { RepairRows }
 import ./sign_off { SignOff }
+import ./start_dialog { StartDialog }
 
 // `opposed` is the other advice that it warns of. `children` is its list of repairs.
 pub view AdviceCard(card: Card, opposed: List<Card>, children: view()) {
@@ -106,8 +106,8 @@ view Byline(card: Card) {
 
 view Buttons(card: Card, opposed: List<Card>, on.edit) {
   live decision = calls.deciding_on(card.version)
-  var is_starting = false
-  var is_objecting = false
+  var starting: Seen<Version>? = none
+  var objecting: Version? = none
   var shows_history = false
 
   action withdraw() {
@@ -124,13 +124,13 @@ view Buttons(card: Card, opposed: List<Card>, on.edit) {
 
   <footer class="row no-print">
     if card.may_start_repair {
-      <button class="small" on.click={@is_starting = true}>
+      <button class="small" on.click={@starting = start_dialog.seen_on(card)}>
         <Icon name={icons.wrench}/>
         "Start a repair"
       </button>
     }
     if not card.may_object_in.is_empty() {
-      <button class="ghost small" on.click={@is_objecting = true}>
+      <button class="ghost small" on.click={@objecting = card.version}>
         <Icon name={icons.octagon_alert}/>
         "Object"
       </button>
@@ -153,10 +153,10 @@ view Buttons(card: Card, opposed: List<Card>, on.edit) {
   if @shows_history {
     <HistorySheet card={card} on.close={@shows_history = false}/>
   }
-  if @is_starting {
-    <StartDialog card={card} opposed={opposed} on.close={@is_starting = false}/>
+  if @starting is some(seen) {
+    <StartDialog card={card} opposed={opposed} seen={seen} on.close={@starting = none}/>
   }
-  if @is_objecting {
-    <ObjectionDialog card={card} on.close={@is_objecting = false}/>
+  if @objecting is some(seen) {
+    <ObjectionDialog card={card} seen={seen} on.close={@objecting = none}/>
   }
 }

@@ -102,6 +102,11 @@ view NavLink(href: Href, section: Str, label: Str, count: Int? = 0, children: vi
 // the div.
 pub view Field(label: Str, ...input) {<div><label>{label} <input .../></label></div>}
 
+// The same as a Field, with room for several lines.
+pub view LongField(label: Str, ...textarea) {
+  <div><label>{label} <textarea ...></textarea></label></div>
+}
+
 // Goes under a list that shows only some of its `count` things.
 pub view ShowMore(shown: Int, count: Int, things: Str, on.more) {
   if shown < count {

@@ -6,6 +6,7 @@ import widgets/dialog
 import ../../src/advice { Version }
 import ../../src/cards { Card, OpenObjection }
 import ../../src/objections
+import ./layout { LongField }
 
 const stays_withdrawn =
   "The advice stays withdrawn, and no other advice will warn of this objection."
@@ -13,7 +14,7 @@ const stays_withdrawn =
 pub view ObjectionNote(card: Card, objection: OpenObjection) {
   live decision = calls.deciding_on(card.version)
 
-  // This is the version that they'd read when they began, since the dialog hides a newer one.
+  // As with signing, this is from the decision, so that an edit from before the press stops it too.
   var setting_aside: Seen<Version>? = none
 
   action lift() {
@@ -50,30 +51,46 @@ pub view ObjectionNote(card: Card, objection: OpenObjection) {
     }
   </aside>
   if @setting_aside is some(seen) {
-    <dialog.Dialog aria-label="Set this objection aside" on.close={@setting_aside = none}>
-      <form
-        on.submit={
-          await Server.objections.set_aside(seen, objection.number, form)
-          if @setting_aside?.value == seen.value { @setting_aside = none }
-        }
-      >
-        <h2>"Set {objection.objector}'s objection aside"</h2>
-        <p class="muted">
-          if card.standing is :withdrawn {
-            {stays_withdrawn}
-          } else {
-            "It will no longer hold this advice back."
-          }
-          " Everyone can read your reason."
-        </p>
-        <ReasonField label="Why doesn't it apply?"/>
-        <footer>
-          <button type="button" on.click={@setting_aside = none}>"Cancel"</button>
-          <button class="primary">"Set it aside"</button>
-        </footer>
-      </form>
-    </dialog.Dialog>
+    <SetAsideDialog
+      card={card}
+      objection={objection}
+      seen={seen}
+      on.close={@setting_aside = none}
+      on.saved={if @setting_aside?.value == value { @setting_aside = none }}
+    />
   }
+}
+
+view SetAsideDialog(
+  card: Card,
+  objection: OpenObjection,
+  seen: Seen<Version>,
+  on.close,
+  on.saved: Version,
+) {
+  <dialog.Dialog aria-label="Set this objection aside" on.close={on.close()}>
+    <form
+      on.submit={
+        await Server.objections.set_aside(seen, objection.number, form)
+        await on.saved(seen.value)
+      }
+    >
+      <h2>"Set {objection.objector}'s objection aside"</h2>
+      <p class="muted">
+        if card.standing is :withdrawn {
+          {stays_withdrawn}
+        } else {
+          "It will no longer hold this advice back."
+        }
+        " Everyone can read your reason."
+      </p>
+      <LongField label="Why doesn't it apply?" name="reason" required autofocus/>
+      <footer>
+        <button type="button" on.click={on.close()}>"Cancel"</button>
+        <button class="primary">"Set it aside"</button>
+      </footer>
+    </form>
+  </dialog.Dialog>
 }
 
 // The open objections to an author's other advice on the same question.
@@ -95,10 +112,8 @@ pub view Warnings(opposed: List<Card>) {
   }
 }
 
-pub view ObjectionDialog(card: Card, on.close) {
-  // This is the version that they'd read when they began, even if an edit arrives meanwhile.
-  var version = card.version
-
+// `seen` is a plain Version, since no edit stops an objection. It only says which one it's about.
+pub view ObjectionDialog(card: Card, seen: Version, on.close) {
   // The trades that are ticked come first, so that one of those is chosen to begin with.
   live offered = card.may_object_in.sorted_by(trade => not card.content.trades.has(trade))
   live has_signed = card.slots.any(slot => slot.stamps.any(stamp => stamp.is_mine))
@@ -106,7 +121,7 @@ pub view ObjectionDialog(card: Card, on.close) {
   <dialog.Dialog aria-label="Object to this advice" on.close={on.close()}>
     <form
       on.submit={
-        await Server.objections.raise(@version, form)
+        await Server.objections.raise(seen, form)
         on.close()
       }
     >
@@ -126,15 +141,11 @@ pub view ObjectionDialog(card: Card, on.close) {
           }
         </select>
       </label>
-      <ReasonField label="What's wrong or missing?"/>
+      <LongField label="What's wrong or missing?" name="reason" required autofocus/>
       <footer>
         <button type="button" on.click={on.close()}>"Cancel"</button>
         <button class="danger">"Raise objection"</button>
       </footer>
     </form>
   </dialog.Dialog>
-}
-
-view ReasonField(label: Str) {
-  <div><label>{label} <textarea name="reason" required autofocus></textarea></label></div>
 }

@@ -1,57 +1,17 @@
-// The buttons and dialogs that start a repair, hand it over, end it and clear it.
+// The buttons and dialogs that hand a repair over, end it and clear it.
 import calls { Seen }
 import icons { Icon }
 import text_search
 import widgets/combobox { Option, SearchableSelect }
 import widgets/dialog
-import widgets/toasts
 import ../../share/trades { Trade }
 import ../../src/aircraft { Entry, Record }
-import ../../src/cards { Card }
 import ../../src/clearances
 import ../../src/handovers
 import ../../src/records { Outcome }
 import ../../src/repairs
-import ./layout { Field }
-import ./objection_views { Warnings }
+import ./layout { LongField }
 import ./repair_entries { EntryList }
-
-// `opposed` is the other advice that the card warns of.
-pub view StartDialog(card: Card, opposed: List<Card>, on.close) {
-  // This is the version that they'd read when they began, since the dialog hides a newer one.
-  var version = card.version
-
-  <dialog.Dialog aria-label="Start a repair on this advice" on.close={on.close()}>
-    <form
-      on.submit={
-        // allow(unchecked-edit): a refresh can't change this var.
-        _ = await Server.repairs.start(Seen.of(@version), form)
-        toasts.show("The repair is on the aircraft's record.", kind: :success)
-        on.close()
-      }
-    >
-      // The focus starts above any warnings, or a small screen would scroll past them.
-      <hgroup>
-        <h2 tabindex="-1" autofocus>"Start a repair on {card.author}'s advice"</h2>
-        <p>
-          "The aircraft's record will keep these words and signatures for good, and you'll be told if the advice fails."
-        </p>
-      </hgroup>
-      <Warnings opposed={opposed}/>
-      <Field
-        label="Registration"
-        name="registration"
-        placeholder="D-1234"
-        required
-        autocapitalize="characters"
-      />
-      <footer>
-        <button type="button" on.click={on.close()}>"Cancel"</button>
-        <button class="primary">"Start repair"</button>
-      </footer>
-    </form>
-  </dialog.Dialog>
-}
 
 table verb(outcome: Outcome) -> Str {
   :finished  => "Finish"
@@ -96,7 +56,12 @@ pub view RepairerButtons(record: Record) {
           if outcome is :abandoned { " An abandoned repair gets no further alarms." }
           if not record.remaining.is_empty() { " It stays in doubt until it's cleared." }
         </p>
-        <NoteField label={if outcome is :finished { "What was done?" } else { "Why?" }} autofocus/>
+        <LongField
+          label={if outcome is :finished { "What was done?" } else { "Why?" }}
+          name="note"
+          required
+          autofocus
+        />
         <footer>
           <button type="button" on.click={@ending_as = none}>"Cancel"</button>
           <button class="primary">"Mark as {outcome.name}"</button>
@@ -169,7 +134,7 @@ pub view ClearButton(record: Record, trade: Trade) {
         <p class="muted">
           "You're saying that you've read the alarms and looked at the aircraft, and that you've found nothing wrong with this repair's {trade.word()}."
         </p>
-        <NoteField label="What did you find?"/>
+        <LongField label="What did you find?" name="note" required/>
         <footer>
           <button type="button" on.click={@seen = none}>"Cancel"</button>
           <button class="primary">"Clear it"</button>
@@ -205,8 +170,4 @@ fn present_alarms(entries: [Entry]) -> List<Entry> {
   }
 
   alarms
-}
-
-view NoteField(label: Str, ...textarea) {
-  <div><label>{label} <textarea name="note" required ...></textarea></label></div>
 }

@@ -9,14 +9,11 @@ import ../../src/cards { Card, Slot, Stamp }
 import ../../src/signatures
 import ./objection_views { Warnings }
 
-// `seen` is from when they opened the dialog, which hides a newer version. Later, the decision may
-// have taken an edit for their own change, if it came with the answer to a save of theirs.
-data Signing { trade: Trade, seen: Seen<Version> }
-
 pub view SignOff(card: Card, opposed: List<Card>) {
   live decision = calls.deciding_on(card.version)
   var signing: Signing? = none
 
+  // Nothing is typed in its dialog, so that closes first, and a refusal shows beside the new words.
   action sign(seen: Seen<Version>, trade: Trade) {
     skip if running
 
@@ -36,7 +33,7 @@ pub view SignOff(card: Card, opposed: List<Card>) {
           <button
             class="small no-print"
             class.primary={not slot.is_covered and card.objections.is_empty()}
-            on.click={@signing = Signing { trade: slot.trade, seen: @decision.seen }}
+            on.click={@signing = Signing { seen: @decision.seen, trade: slot.trade }}
           >
             <Icon name={icons.signature}/>
             "Sign for {slot.trade.word()}"
@@ -54,26 +51,39 @@ pub view SignOff(card: Card, opposed: List<Card>) {
       </li>
     }
   </ul>
-
-  // This isn't `dialog.confirm`, whose words would miss a warning that came while it was open.
-  if @signing is some(Signing { trade, seen }) {
-    <dialog.AlertDialog aria-label="Sign for {trade.word()}?" on.close={@signing = none}>
-      <form on.submit={sign(seen, trade)}>
-        // The focus starts above any warnings, or a small screen would scroll past them.
-        <hgroup>
-          <h2 tabindex="-1" autofocus>"Sign for {trade.word()}?"</h2>
-          <p>
-            "You're saying that you've read {card.author}'s advice, and that what it says about {trade.word()} is sound."
-          </p>
-        </hgroup>
-        <Warnings opposed={opposed}/>
-        <footer>
-          <button type="button" on.click={@signing = none}>"Cancel"</button>
-          <button class="primary">"Sign"</button>
-        </footer>
-      </form>
-    </dialog.AlertDialog>
+  if @signing is some(Signing { seen, trade }) {
+    <SignDialog
+      card={card}
+      opposed={opposed}
+      trade={trade}
+      on.sign={sign(seen, trade)}
+      on.close={@signing = none}
+    />
   }
+}
+
+// `seen` is from the decision, since they may have read the words long before they pressed, and an
+// edit since then has to stop them too.
+data Signing { seen: Seen<Version>, trade: Trade }
+
+// This isn't `dialog.confirm`, whose words would miss a warning that came while it was open.
+view SignDialog(card: Card, opposed: List<Card>, trade: Trade, on.sign, on.close) {
+  <dialog.AlertDialog aria-label="Sign for {trade.word()}?" on.close={on.close()}>
+    <form on.submit={on.sign()}>
+      // The focus starts above any warnings, or a small screen would scroll past them.
+      <hgroup>
+        <h2 tabindex="-1" autofocus>"Sign for {trade.word()}?"</h2>
+        <p>
+          "You're saying that you've read {card.author}'s advice, and that what it says about {trade.word()} is sound."
+        </p>
+      </hgroup>
+      <Warnings opposed={opposed}/>
+      <footer>
+        <button type="button" on.click={on.close()}>"Cancel"</button>
+        <button class="primary">"Sign"</button>
+      </footer>
+    </form>
+  </dialog.AlertDialog>
 }
 
 view StampMark(stamp: Stamp) {
