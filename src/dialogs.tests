@@ -204,24 +204,31 @@ table Form  | opener: Str      | field: Str                 | button: Str       
   hand_over | "Hand over"      | "New repairer"             | "Hand it over"      | true
 }
 
+// Has Lea send the form, which the server saves though no answer reaches her.
+fn left_unanswered(form: Form) -> BrowserTab {
+  Club { ann, ed, lea, scarf, .. } = checked_club()
+  qualify("admin", :wood)
+  _ = started(ann, scarf)
+  if form is :set_aside | :clear { object(ed, scarf, :wood) }
+  tab = if form.is_about_repair {
+    lea.open_tab("/aircraft/D-1234")
+  } else {
+    open_thread(lea, scarf)
+  }
+
+  tab.click(form.opener)
+  tab.type(form.field, "fay")
+  if form is :hand_over { tab.click(css("[role=option]", text: "fay")) }
+  tab.set_network(:lost_reply(test_server.every_time))
+  tab.click(form.button)
+  tab
+}
+
 test "a late answer closes a dialog that's been opened again, unless that's for one more" {
   set_time_limit(5m)
   play(() => {
-    (Club { ann, ed, lea, scarf, .. }, form) = (checked_club(), each(Form.all))
-    qualify("admin", :wood)
-    _ = started(ann, scarf)
-    if form is :set_aside | :clear { object(ed, scarf, :wood) }
-    tab = if form.is_about_repair {
-      lea.open_tab("/aircraft/D-1234")
-    } else {
-      open_thread(lea, scarf)
-    }
-
-    tab.click(form.opener)
-    tab.type(form.field, "fay")
-    if form is :hand_over { tab.click(css("[role=option]", text: "fay")) }
-    tab.set_network(:lost_reply(test_server.every_time))
-    tab.click(form.button)
+    form = each(Form.all)
+    tab = left_unanswered(form)
     wait(31s)  // Until then, a dialog that's saving can't be closed.
     tab.click("Cancel")
     tab.click(form.opener)
@@ -231,5 +238,17 @@ test "a late answer closes a dialog that's been opened again, unless that's for 
     tab.set_network(:ok)
     wait(40s)
     expect tab.count(css("dialog")) == (if form is :object | :start | :hand_over { 1 } else { 0 })
+  })
+}
+
+// Stet only takes its warning back if the view that has the dialog's var also sends its form.
+test "a reload leaves no warning about a clearance, an ending or a setting aside that was saved" {
+  play(() => {
+    tab = left_unanswered(each(Form.set_aside, :end, :clear))
+    wait(2s)
+    tab.set_network(:ok)
+    tab.reload()
+    wait(40s)
+    expect not tab.has_text(css("#notices"), "Your last change may not have been saved")
   })
 }

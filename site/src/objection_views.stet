@@ -6,6 +6,7 @@ import widgets/dialog
 import ../../src/advice { Version }
 import ../../src/cards { Card, OpenObjection }
 import ../../src/objections
+import ../../src/records { Reason }
 import ./layout { LongField }
 
 const stays_withdrawn =
@@ -54,27 +55,20 @@ pub view ObjectionNote(card: Card, objection: OpenObjection) {
     <SetAsideDialog
       card={card}
       objection={objection}
-      seen={seen}
+      on.save={
+        await Server.objections.set_aside(seen, objection.number, value)
+        if @setting_aside?.value == seen.value { @setting_aside = none }
+      }
       on.close={@setting_aside = none}
-      on.saved={if @setting_aside?.value == value { @setting_aside = none }}
     />
   }
 }
 
-view SetAsideDialog(
-  card: Card,
-  objection: OpenObjection,
-  seen: Seen<Version>,
-  on.close,
-  on.saved: Version,
-) {
+view SetAsideDialog(card: Card, objection: OpenObjection, on.save: Reason, on.close) {
+  fn save(reason: Reason) { await on.save(reason) }
+
   <dialog.Dialog aria-label="Set this objection aside" on.close={on.close()}>
-    <form
-      on.submit={
-        await Server.objections.set_aside(seen, objection.number, form)
-        await on.saved(seen.value)
-      }
-    >
+    <form on.submit={await save(form)}>
       <h2>"Set {objection.objector}'s objection aside"</h2>
       <p class="muted">
         if card.standing is :withdrawn {

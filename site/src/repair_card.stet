@@ -1,10 +1,16 @@
 // One repair in full: what it kept, its handovers, how it ended, and its alarms and clearances.
 import icons { Icon }
 import locale
+import ../../share/trades { Trade }
 import ../../src/aircraft { Record }
+import ../../src/clearances
+import ../../src/records { Outcome }
+import ../../src/repairs
 import ./badges { RepairBadges }
+import ./clear_dialog { ClearDialog, Clearing }
+import ./end_dialog { EndDialog, verb }
+import ./hand_over_dialog { HandOverDialog, Handing }
 import ./repair_entries { EntryList }
-import ./repair_forms { ClearButton, RepairerButtons }
 
 pub view RepairCard(record: Record) {
   live is_in_doubt = not record.remaining.is_empty()
@@ -69,6 +75,27 @@ view StillToClear(record: Record) {
   </div>
 }
 
+view ClearButton(record: Record, trade: Trade) {
+  var clearing: Clearing? = none
+
+  <button class="small no-print" on.click={@clearing = Clearing.of(record)}>
+    <Icon name={icons.clipboard_check}/>
+    "Clear {trade.word()}"
+  </button>
+  if @clearing is some(Clearing { seen, alarms }) {
+    <ClearDialog
+      record={record}
+      trade={trade}
+      alarms={alarms}
+      on.save={
+        await Server.clearances.clear(record.id, seen, trade, value)
+        if @clearing?.seen.value == seen.value { @clearing = none }
+      }
+      on.close={@clearing = none}
+    />
+  }
+}
+
 view Kept(record: Record) {
   <div class="part kept">
     <h3>"{record.author}'s advice, as it was at the start (version {record.version})"</h3>
@@ -116,4 +143,35 @@ view Handovers(record: Record) {
       }
     </ol>
   </div>
+}
+
+view RepairerButtons(record: Record) {
+  // This has no `seen`. The server refuses to finish a repair in doubt, whatever the screen showed.
+  var ending_as: Outcome? = none
+  var handing: Handing? = none
+
+  if not record.may_end_as.is_empty() or record.may_hand_over {
+    <footer class="row no-print">
+      for outcome in record.may_end_as {
+        <button class="small" on.click={@ending_as = outcome}>"{verb(outcome)} repair"</button>
+      }
+      if record.may_hand_over {
+        <button class="small" on.click={@handing = await Handing.load(record)}>"Hand over"</button>
+      }
+    </footer>
+  }
+  if @handing is some(handing) {
+    <HandOverDialog record={record} handing={handing} on.close={@handing = none}/>
+  }
+  if @ending_as is some(outcome) {
+    <EndDialog
+      record={record}
+      outcome={outcome}
+      on.save={
+        await Server.repairs.end(record.id, outcome, value)
+        if @ending_as == outcome { @ending_as = none }
+      }
+      on.close={@ending_as = none}
+    />
+  }
 }

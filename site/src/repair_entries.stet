@@ -1,4 +1,4 @@
-// A list of a repair's alarms and clearances.
+// A repair's alarms and clearances.
 import locale
 import ../../src/aircraft { Entry, Happening }
 
@@ -30,4 +30,18 @@ fn summary(happening: Happening) -> Text {
     :cleared(trade, _, false) => "cleared {trade.word()}"
     :cleared(trade, _, true) => "cleared {trade.word()}, which ended the doubt"
   }
+}
+
+// The alarms since the last doubt ended, newest first.
+pub fn present_alarms(entries: [Entry]) -> List<Entry> {
+  var alarms = List<Entry>()
+  for entry in reverse entries {
+    match entry.happening {
+      :cleared(_, _, true) => break
+      :cleared(_, _, false) => {}
+      else => alarms.push(entry)
+    }
+  }
+
+  alarms
 }

@@ -56,7 +56,7 @@ pub view SignOff(card: Card, opposed: List<Card>) {
       card={card}
       opposed={opposed}
       trade={trade}
-      on.sign={sign(seen, trade)}
+      on.save={sign(seen, trade)}
       on.close={@signing = none}
     />
   }
@@ -67,9 +67,9 @@ pub view SignOff(card: Card, opposed: List<Card>) {
 data Signing { seen: Seen<Version>, trade: Trade }
 
 // This isn't `dialog.confirm`, whose words would miss a warning that came while it was open.
-view SignDialog(card: Card, opposed: List<Card>, trade: Trade, on.sign, on.close) {
+view SignDialog(card: Card, opposed: List<Card>, trade: Trade, on.save, on.close) {
   <dialog.AlertDialog aria-label="Sign for {trade.word()}?" on.close={on.close()}>
-    <form on.submit={on.sign()}>
+    <form on.submit={on.save()}>
       // The focus starts above any warnings, or a small screen would scroll past them.
       <hgroup>
         <h2 tabindex="-1" autofocus>"Sign for {trade.word()}?"</h2>
