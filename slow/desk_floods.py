@@ -3,36 +3,17 @@
 
 Run it from an empty folder, with PROGRAM set to the built server and PORT to a free port."""
 import pathlib
-import shutil
 import sys
 
 sys.path.insert(0, str(pathlib.Path(__file__).resolve().parent.parent / "test"))
-from client import (
-    LARGEST_LETTER, PROBLEM, advise_until_refused, at_once, checker, joined, open_desk, running_server, wood_checker,
+from client import clear_data, running_server
+from club import CONTENT, LARGEST_LETTER, advised, asked, checker, id_of, members, signed_advice
+from floods import (
+    CROWD, MOST_REPAIRS, advise_until_refused, at_once, edit_back_and_forth, object_often, open_desk,
+    sign_and_take_back, start_most_repairs, strangers,
 )
 
 TRADES = ["wood", "fiberglass", "fabric", "cables", "metal", "canopy", "instruments"]
-CONTENT = {"text": "Scarf 1:15.", "trades": ["wood"], "source": ""}
-CROWD = 16
-
-
-def strangers(count):
-    return [joined(f"stranger{number}") for number in range(count)]
-
-
-def give(author, question_id):
-    advice_id = author.call("advice/give", question_id=question_id, seen=PROBLEM, content=CONTENT)
-    return {"advice_id": advice_id, "number": 1}
-
-
-def start_repairs(stranger, prefix, seen):
-    for number in range(10_000):
-        stranger.call("repairs/start", seen=seen, registration=f"{prefix}X{number}")
-
-
-def object_often(seen, times, reason):
-    for _ in range(times):
-        ed.call("objections/raise", seen=seen, trade="wood", reason=reason)
 
 
 def counts():
@@ -43,38 +24,32 @@ def counts():
 def every_trade_and_many_checkers():
     for number in range(40):
         checker(leader, f"checker{number}", TRADES[number % 6])
-    count = sum(at_once(advise_until_refused, [(it, "Rib", TRADES) for it in strangers(CROWD)]))
+    count = sum(at_once(advise_until_refused, [(it, "Rib", TRADES) for it in strangers()]))
     assert counts() == [0, 0, count, count]
 
 
 def repairs_on_a_long_history():
-    seen = give(bo, ann.call("questions/ask", problem=PROBLEM))
-    cy.call("signatures/sign", seen=seen, trade="wood")
-    at_once(start_repairs, [(it, number, seen) for number, it in enumerate(strangers(CROWD))])
-    for _ in range(10_000):
-        ed.call("signatures/sign", seen=seen, trade="wood")
-        ed.call("signatures/take_back", id=seen["advice_id"], trade="wood")
+    scarf = signed_advice(ann, bo, cy)
+    at_once(start_most_repairs, [(it, scarf, f"{number}X") for number, it in enumerate(strangers())])
+    sign_and_take_back(ed, scarf, 10_000)
     assert counts() == [0, 0, 0, 0]
 
-    versions = [CONTENT, {**CONTENT, "trades": ["wood", "cables"]}]
-    for n in range(9_000):
-        bo.call("advice/revise", id=seen["advice_id"], change={"was": versions[n % 2], "now": versions[1 - n % 2]})
-    object_often(seen, 300, "x")
-    assert counts() == [0, 1, CROWD * 10_000, CROWD * 10_000]
+    edit_back_and_forth(bo, scarf, [CONTENT, {**CONTENT, "trades": ["wood", "cables"]}], 9_000)
+    object_often(ed, scarf, 300, "x")
+    assert counts() == [0, 1, CROWD * MOST_REPAIRS, CROWD * MOST_REPAIRS]
 
 
 def long_objections_on_one_question():
-    question_id = ann.call("questions/ask", problem=PROBLEM)
-    pieces = [give(author, question_id) for author in strangers(10) for _ in range(20)]
-    at_once(object_often, [(seen, 70, LARGEST_LETTER * 2_000) for seen in pieces])
+    question_id = asked(ann)
+    pieces = [advised(author, question_id) for author in strangers(10) for _ in range(20)]
+    at_once(object_often, [(ed, it, 70, LARGEST_LETTER * 2_000) for it in pieces])
     assert counts() == [0, 0, 0, 0]
 
 
 def objections_whose_checker_has_left():
-    pieces = [give(bo, ann.call("questions/ask", problem=PROBLEM)) for _ in range(25)]
-    at_once(object_often, [(seen, 400, "x") for seen in pieces])
-    [eds] = [it["id"] for it in leader.call("people/list") if it["name"] == "ed"]
-    leader.call("people/set_disabled", id=eds, is_disabled=True)
+    pieces = [advised(bo, asked(ann)) for _ in range(25)]
+    at_once(object_often, [(ed, it, 400, "x") for it in pieces])
+    leader.call("people/set_disabled", id=id_of(leader, "ed"), is_disabled=True)
     assert counts() == [0, 25, 0, 25]
 
 
@@ -90,6 +65,6 @@ for flood in FLOODS:
         continue
     print(flood.__name__)
     with running_server() as leader:
-        ann, bo, cy, ed = joined("ann"), joined("bo"), wood_checker(leader, "cy"), wood_checker(leader, "ed")
+        ann, bo, cy, ed = members(leader)
         flood()
-    shutil.rmtree("data")
+    clear_data()

@@ -2,17 +2,16 @@
 import contextlib
 import http.client
 import json
-import multiprocessing
 import os
 import re
+import shutil
 import subprocess
 import time
 import uuid
 
 PORT = int(os.environ["PORT"])
-LEADER = {"email": "leader@example.com", "password": "a-long-password"}
-LARGEST_LETTER = "\N{SMALL AIRPLANE}"  # This takes four bytes.
-PROBLEM = {"title": "Cracked rib", "glider": "Ka 8b", "description": "It split."}
+PASSWORD = "a-long-password"
+DATA = "data"
 
 
 class Refused(Exception):
@@ -47,7 +46,7 @@ class Client:
 def joined(name):
     """Gives a new member, whose code to join is read from the server's log."""
     member = Client()
-    account = {"name": name, "email": f"{name}@example.com", "password": "a-long-password"}
+    account = {"name": name, "email": f"{name}@example.com", "password": PASSWORD}
     member.call("account/join", **account, code=None)
     for _ in range(300):
         with open("server.log") as log:
@@ -59,61 +58,27 @@ def joined(name):
     raise SystemExit("No code was mailed.")
 
 
-def wood_checker(leader, name):
-    return checker(leader, name, "wood")
-
-
-def checker(leader, name, trade):
-    """Gives a new member, whom the leader has qualified for the trade."""
-    member = joined(name)
-    person_id = next(it["id"] for it in leader.call("people/list") if it["name"] == name)
-    qualified = {"was": None, "now": {"last_day": None, "basis": ""}}
-    leader.call("qualifications/set", person_id=person_id, trade=trade, change=qualified)
+def signed_in(name):
+    member = Client()
+    member.call("account/sign_in", email=f"{name}@example.com", password=PASSWORD)
     return member
 
 
-def fill(crowd):
-    """Asks long questions until the server has no room for another."""
-    for stranger in crowd:
-        try:
-            for _ in range(500):
-                stranger.call("questions/ask", problem={**PROBLEM, "description": LARGEST_LETTER * 5_000})
-        except Refused as refusal:
-            if refusal.status == 507:
-                return
-            if refusal.status != 403:
-                raise
-    raise SystemExit("The server never filled up.")
-
-
-def advise_until_refused(stranger, title, trades=("wood",)):
-    """Uses up their room on one-letter advice to questions of their own, and gives the count of pieces."""
-    problem, count = {**PROBLEM, "title": title}, 0
-    content = {"text": "x", "trades": trades, "source": ""}
-    try:
-        while True:
-            question_id = stranger.call("questions/ask", problem=problem)
-            for _ in range(20):
-                stranger.call("advice/give", question_id=question_id, seen=problem, content=content)
-                count += 1
-    except Refused as refusal:
-        assert refusal.status == 403
-        return count
-
-
-def at_once(work, arguments):
-    with multiprocessing.get_context("fork").Pool(8) as pool:
-        return pool.starmap(work, arguments)
-
-
-def open_desk(member):
-    """Gives what For you is sent and the header's count, which have to be small and come soon."""
+def timed(member, export, /, **arguments):
+    """Makes a call, and prints how long it took."""
     started = time.monotonic()
-    desk, count = member.call("desk/get"), member.call("desk/job_count")
-    seconds, size = time.monotonic() - started, len(json.dumps(desk, ensure_ascii=False).encode())
-    print(f"For you: {count} waiting, {size} bytes, {seconds:.2f} s")
-    assert seconds < 8 and size < 200_000
-    return desk, count
+    result = member.call(export, **arguments)
+    print(f"{export}: {(time.monotonic() - started) * 1000:.0f} ms")
+    return result
+
+
+def expect_refusal(status, member, export, /, **arguments):
+    try:
+        member.call(export, **arguments)
+    except Refused as refusal:
+        assert refusal.status == status, refusal
+    else:
+        raise SystemExit(f"{export} should have been refused.")
 
 
 def alarm_mails():
@@ -139,18 +104,21 @@ def wait_until_ready():
     raise SystemExit("The server didn't start.")
 
 
+def clear_data():
+    """Has the next server start empty. Otherwise it goes on with what the last one saved."""
+    shutil.rmtree(DATA, ignore_errors=True)
+
+
 @contextlib.contextmanager
 def running_server(**settings):
     """Gives the first leader, who is signed in. A setting of None is left unset."""
-    usual = {"ADMIN_EMAIL": LEADER["email"], "ADMIN_PASSWORD": LEADER["password"], "SMTP": "log"}
+    usual = {"ADMIN_EMAIL": "leader@example.com", "ADMIN_PASSWORD": PASSWORD, "DATA": DATA, "SMTP": "log"}
     settings = {name: value for name, value in (usual | settings).items() if value is not None}
     with open("server.log", "w") as log:
         server = subprocess.Popen([os.environ["PROGRAM"]], env={**os.environ, **settings}, stderr=log)
     try:
         wait_until_ready()
-        leader = Client()
-        leader.call("account/sign_in", **LEADER)
-        yield leader
+        yield signed_in("leader")
     finally:
         server.terminate()
         server.wait()

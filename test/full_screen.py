@@ -1,23 +1,17 @@
 #!/usr/bin/env python3
 """Has strangers crowd a small server and fill its memory, and then has a checker open a question and object."""
-import os
-import shutil
-
-from client import PROBLEM, advise_until_refused, fill, joined, running_server, wood_checker
-
-CONTENT = {"text": "Scarf 1:15.", "trades": ["wood"], "source": ""}
-REPAIRS_EACH = 10_000
+from client import clear_data, joined, running_server
+from club import members, signed_advice, started
+from floods import MOST_REPAIRS, advise_until_refused, fill, start_most_repairs, strangers
 
 
-def start_repairs(seen):
+def start_repairs(posted):
     for name in ["x", "y"]:
-        stranger = joined(name)
-        for number in range(REPAIRS_EACH):
-            stranger.call("repairs/start", seen=seen, registration=f"{name}{number}")
-    return 2 * REPAIRS_EACH
+        start_most_repairs(joined(name), posted, name)
+    return 2 * MOST_REPAIRS
 
 
-def give_advice(_seen):
+def give_advice(_posted):
     assert advise_until_refused(joined("x"), "Rib") >= 9_500
     return 0
 
@@ -35,21 +29,18 @@ def visit(member, question_id, repair_count):
 
 for crowd_it in [start_repairs, give_advice]:
     with running_server(STET_MEMORY="128M") as leader:
-        ann, bo, cy, ed = joined("ann"), joined("bo"), wood_checker(leader, "cy"), wood_checker(leader, "ed")
-        crowd = [joined(f"stranger{number}") for number in range(16)]
-        question_id = ann.call("questions/ask", problem=PROBLEM)
-        advice_id = bo.call("advice/give", question_id=question_id, seen=PROBLEM, content=CONTENT)
-        seen = {"advice_id": advice_id, "number": 1}
-        cy.call("signatures/sign", seen=seen, trade="wood")
-        ann.call("repairs/start", seen=seen, registration="D-1234")
-        repair_count = 1 + crowd_it(seen)
+        ann, bo, cy, ed = members(leader)
+        crowd = strangers()
+        scarf = signed_advice(ann, bo, cy)
+        started(ann, scarf)
+        repair_count = 1 + crowd_it(scarf)
 
         # A large request frees a little memory, which is then filled again.
         for _ in range(5):
             fill(crowd)
-            assert visit(ed, question_id, repair_count) == "checked"
+            assert visit(ed, scarf.question_id, repair_count) == "checked"
 
         fill(crowd)
-        ed.call("objections/raise", seen=seen, trade="wood", reason="x" * 400)
-        assert visit(ed, question_id, repair_count) == "objected"
-    shutil.rmtree(os.environ.get("DATA", "data"))
+        ed.call("objections/raise", seen=scarf.seen, trade="wood", reason="x" * 400)
+        assert visit(ed, scarf.question_id, repair_count) == "objected"
+    clear_data()

@@ -1,48 +1,30 @@
 #!/usr/bin/env python3
 """Has two strangers with the longest names hand a repair back and forth until their room is used up."""
-import time
+from client import expect_refusal, joined, running_server, timed
+from club import LARGEST_LETTER, PROBLEM, checker, id_of, signed_advice, started
 
-from client import LARGEST_LETTER, Refused, joined, running_server, wood_checker
-
-PROBLEM = {"title": LARGEST_LETTER * 140, "glider": "Ka 8b", "description": "It split."}
-CONTENT = {"text": "Scarf it.", "trades": ["wood"], "source": ""}
+LONGEST_TITLE = LARGEST_LETTER * 140
 MOST_HANDOVERS = 19_998  # One of them has also started the repair.
 
-
-def timed(member, name, **arguments):
-    started = time.monotonic()
-    result = member.call(name, **arguments)
-    print(f"{name}: {(time.monotonic() - started) * 1000:.0f} ms")
-    return result
-
-
 with running_server() as leader:
-    ann, cy, strangers = joined("ann"), wood_checker(leader, "cy"), [joined("x"), joined("y")]
-    ids = {it["name"]: it["id"] for it in leader.call("people/list")}
+    ann, cy, strangers = joined("ann"), checker(leader, "cy"), [joined("x"), joined("y")]
+    ids = {name: id_of(leader, name) for name in ["ann", "x", "y"]}
     for name in "xy":
         leader.call("people/rename", id=ids[name], change={"was": name, "now": name + LARGEST_LETTER * 99})
 
-    question_id = ann.call("questions/ask", problem=PROBLEM)
-    advice_id = ann.call("advice/give", question_id=question_id, seen=PROBLEM, content=CONTENT)
-    seen = {"advice_id": advice_id, "number": 1}
-    cy.call("signatures/sign", seen=seen, trade="wood")
-    anns = ann.call("repairs/start", seen=seen, registration="D-1234")
+    scarf = signed_advice(ann, ann, cy, problem={**PROBLEM, "title": LONGEST_TITLE})
+    anns = started(ann, scarf)
     ann.call("repairs/end", id=anns, outcome="finished", note="Done.")
-    repair_id = strangers[0].call("repairs/start", seen=seen, registration="D-1234")
+    repair_id = started(strangers[0], scarf)
 
     for number in range(MOST_HANDOVERS):
         strangers[number % 2].call("handovers/add", id=repair_id, seen=number, to_id=ids["yx"[number % 2]])
-    try:
-        strangers[0].call("handovers/add", id=repair_id, seen=MOST_HANDOVERS, to_id=ids["y"])
-    except Refused as refusal:
-        assert refusal.status == 403
-    else:
-        raise SystemExit("A repair was handed over with no room.")
+    expect_refusal(403, strangers[0], "handovers/add", id=repair_id, seen=MOST_HANDOVERS, to_id=ids["y"])
 
     assert len(timed(leader, "handovers/candidates", id=repair_id)) == 4
     timed(leader, "handovers/add", id=repair_id, seen=MOST_HANDOVERS, to_id=ids["ann"])
-    timed(cy, "objections/raise", seen=seen, trade="wood", reason="Wrong glue.")
-    assert [it["title"] for it in timed(ann, "desk/get")["repairs"]["shown"]] == [PROBLEM["title"]] * 2
+    timed(cy, "objections/raise", seen=scarf.seen, trade="wood", reason="Wrong glue.")
+    assert [it["title"] for it in timed(ann, "desk/get")["repairs"]["shown"]] == [LONGEST_TITLE] * 2
 
     first, second = timed(ann, "aircraft/get", registration="D-1234")["repairs"]
     assert (first["repairer"], len(first["handovers"]), second["id"]) == ("ann", 1_000, anns)

@@ -1,9 +1,10 @@
 #!/usr/bin/env python3
 """Sends the built server the largest inputs that it allows, and then ten years' worth of questions."""
 import json
-import time
 
-from client import LARGEST_LETTER, Refused, joined, running_server, wood_checker
+from client import expect_refusal, joined, running_server, timed
+from club import CONTENT, LARGEST_LETTER, advised, asked, checker
+from floods import object_often
 
 MAX_PHOTO_BYTES = 15_000_000
 QUESTIONS = 1_000
@@ -11,9 +12,7 @@ OBJECTIONS_EACH = 70
 
 
 def ask_and_answer(problem, content):
-    question_id = leader.call("questions/ask", problem=problem)
-    leader.call("advice/give", question_id=question_id, seen=problem, content=content)
-    return question_id
+    return advised(leader, asked(leader, problem), content, problem).question_id
 
 
 def check_longest_texts():
@@ -43,57 +42,38 @@ def check_largest_photo(question_id):
     assert leader.request("GET", f"/photos/{question_id}/{photo_id}") == photo
 
 
-def timed(name, **arguments):
-    started = time.monotonic()
-    result = leader.call(name, **arguments)
-    print(f"{name} {arguments}: {(time.monotonic() - started) * 1000:.0f} ms")
-    return result
-
-
 def check_full_board():
     for number in range(QUESTIONS):
         problem = {"title": f"Rib {number}", "glider": "Ka 8b", "description": "Gerissen. " * 100}
         ask_and_answer(problem, {"text": "Schäften. " * 200, "trades": ["wood", "fabric"]})
 
-    assert timed("board/list")["tallies"][0]["count"] == QUESTIONS + 1
-    assert len(timed("board/list", search="schaften rib 999")["listings"]) == 1
+    assert timed(leader, "board/list")["tallies"][0]["count"] == QUESTIONS + 1
+    assert len(timed(leader, "board/list", search="schaften rib 999")["listings"]) == 1
 
     # There are no checkers, so the leader is told about each piece of advice.
-    assert timed("desk/job_count") == QUESTIONS + 1
+    assert timed(leader, "desk/job_count") == QUESTIONS + 1
 
 
 def check_longest_name():
     name = "\N{MUSICAL SYMBOL EIGHTH NOTE}" * 100  # Each is three letters when names are compared.
     leader.call("people/invite", name=name, email="first@example.com", role="member")
-    try:
-        leader.call("people/invite", name=name, email="second@example.com", role="member")
-    except Refused as refusal:
-        assert refusal.status == 400
-    else:
-        raise SystemExit("Two accounts have one name.")
+    expect_refusal(400, leader, "people/invite", name=name, email="second@example.com", role="member")
 
 
 def check_most_warnings():
     """Has a checker go past their room with objections, to an author who has all 20 answers."""
-    author, checker = joined("bo"), wood_checker(leader, "cy")
-    problem = {"title": "Spar", "glider": "Ka 8b", "description": "Gerissen."}
-    question_id = author.call("questions/ask", problem=problem)
-    content = {"text": LARGEST_LETTER * 10_000, "trades": ["wood"], "source": ""}
+    bo, cy = joined("bo"), checker(leader, "cy")
+    question_id, content = asked(bo), {**CONTENT, "text": LARGEST_LETTER * 10_000}
+    opposed = [advised(bo, question_id, content) for _ in range(19)]
+    for posted in opposed:
+        object_often(cy, posted, OBJECTIONS_EACH, LARGEST_LETTER * 2_000)
+    last = advised(bo, question_id, content)
 
-    def give():
-        return author.call("advice/give", question_id=question_id, seen=problem, content=content)
-
-    opposed = [give() for _ in range(19)]
-    for advice_id in opposed * OBJECTIONS_EACH:
-        seen = {"advice_id": advice_id, "number": 1}
-        checker.call("objections/raise", seen=seen, trade="wood", reason=LARGEST_LETTER * 2_000)
-    last = give()
-
-    for card in timed("thread/get", id=question_id)["cards"]:
-        assert card["warns_of"] == [it for it in opposed if it != card["id"]]
-        assert len(card["objections"]) == (0 if card["id"] == last else OBJECTIONS_EACH)
-    jobs = checker.call("desk/get")["jobs"]
-    assert [job["advice_id"] for job in jobs if job["duty"] == "compare"] == [last]
+    for card in timed(leader, "thread/get", id=question_id)["cards"]:
+        assert card["warns_of"] == [it.id for it in opposed if it.id != card["id"]]
+        assert len(card["objections"]) == (0 if card["id"] == last.id else OBJECTIONS_EACH)
+    jobs = cy.call("desk/get")["jobs"]
+    assert [job["advice_id"] for job in jobs if job["duty"] == "compare"] == [last.id]
 
 
 with running_server() as leader:

@@ -1,42 +1,28 @@
 #!/usr/bin/env python3
 """Has a stranger start all the repairs that they can, with no mail set up, and then raises alarms."""
-import time
+from client import expect_refusal, joined, running_server, timed
+from club import CONTENT, LARGEST_LETTER, members, signed_advice, started
+from floods import MOST_REPAIRS
 
-from client import LARGEST_LETTER, Refused, joined, running_server, wood_checker
-
-PROBLEM = {"title": "Cracked rib", "glider": "Ka 8b", "description": "It split."}
-CONTENT = {"text": LARGEST_LETTER * 10_000, "trades": ["wood"], "source": LARGEST_LETTER * 200}
+LONGEST_CONTENT = {**CONTENT, "text": LARGEST_LETTER * 10_000, "source": LARGEST_LETTER * 200}
 LONGEST_NOTE = LARGEST_LETTER * 2_000
-MOST_REPAIRS = 10_000
 EDITS = 1_000
-
-
-def timed(member, name, **arguments):
-    started = time.monotonic()
-    result = member.call(name, **arguments)
-    print(f"{name}: {(time.monotonic() - started) * 1000:.0f} ms")
-    return result
 
 
 def use_up_room(stranger):
     """Puts half of the repairs on Ann's aircraft, and each of the rest on one of its own."""
     for number in range(MOST_REPAIRS // 2):
-        stranger.call("repairs/start", seen=seen, registration=f"X{number:011}")
-        repair_id = stranger.call("repairs/start", seen=seen, registration="D-1234")
+        started(stranger, scarf, f"X{number:011}")
+        repair_id = started(stranger, scarf)
         stranger.call("repairs/end", id=repair_id, outcome="finished", note=LONGEST_NOTE)
-    try:
-        stranger.call("repairs/start", seen=seen, registration="D-1234")
-    except Refused as refusal:
-        assert refusal.status == 403
-    else:
-        raise SystemExit("A repair was started with no room.")
+    expect_refusal(403, stranger, "repairs/start", seen=scarf.seen, registration="D-1234")
 
 
 def edit_often():
-    was = CONTENT
+    was = LONGEST_CONTENT
     for number in range(EDITS):
-        now = {"text": f"Scarf 1:{number}.", "trades": ["wood"], "source": ""}
-        bo.call("advice/revise", id=seen["advice_id"], change={"was": was, "now": now})
+        now = {**CONTENT, "text": f"Scarf 1:{number}."}
+        bo.call("advice/revise", id=scarf.id, change={"was": was, "now": now})
         was = now
 
 
@@ -46,29 +32,27 @@ def check_screens(alarm_count):
     assert timed(cy, "desk/job_count") == MOST_REPAIRS + 1 + len(other_jobs)
     assert [it["id"] for it in timed(ann, "desk/get")["repairs"]["shown"]] == [anns]
     assert timed(leader, "desk/get")["repairs"]["count"] == MOST_REPAIRS + 1
-    lists = timed(ann, "repair_lists/on_question", question_id=question_id)
+    lists = timed(ann, "repair_lists/on_question", question_id=scarf.question_id)
     assert lists[0]["lines"]["count"] == MOST_REPAIRS + 1
     assert len(timed(ann, "aircraft/list")) == MOST_REPAIRS // 2 + 1
     assert timed(ann, "aircraft/get", registration="D-1234")["count"] == MOST_REPAIRS // 2 + 1
     [record] = timed(ann, "aircraft/get", registration="D-1234", repair_id=anns)["repairs"]
-    assert record["content"] == CONTENT and len(record["entries"]) == alarm_count
+    assert record["content"] == LONGEST_CONTENT and len(record["entries"]) == alarm_count
     return record
 
 
 # Joining needs mail.
 with running_server() as leader:
-    ann, bo, stranger, cy = joined("ann"), joined("bo"), joined("stranger"), wood_checker(leader, "cy")
+    ann, bo, cy, _ = members(leader)
+    stranger = joined("stranger")
 
 with running_server(SMTP=None) as leader:
-    question_id = ann.call("questions/ask", problem=PROBLEM)
-    advice_id = bo.call("advice/give", question_id=question_id, seen=PROBLEM, content=CONTENT)
-    seen = {"advice_id": advice_id, "number": 1}
-    cy.call("signatures/sign", seen=seen, trade="wood")
-    anns = ann.call("repairs/start", seen=seen, registration="D-1234")
+    scarf = signed_advice(ann, bo, cy, LONGEST_CONTENT)
+    anns = started(ann, scarf)
     timed(ann, "repairs/end", id=anns, outcome="finished", note=LONGEST_NOTE)
     use_up_room(stranger)
 
-    timed(cy, "objections/raise", seen=seen, trade="wood", reason=LONGEST_NOTE)
+    timed(cy, "objections/raise", seen=scarf.seen, trade="wood", reason=LONGEST_NOTE)
     check_screens(alarm_count=1)
     edit_often()
     latest_alarm = check_screens(alarm_count=1 + EDITS)["latest_alarm"]

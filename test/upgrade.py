@@ -1,14 +1,13 @@
 #!/usr/bin/env python3
 """Starts the built server on data that earlier builds saved."""
 import pathlib
-import shutil
 import subprocess
 
-from client import LEADER, Client, alarm_mails, running_server, wait_for
+from client import alarm_mails, clear_data, running_server, signed_in, wait_for
 
 
 def restore(archive):
-    shutil.rmtree("data", ignore_errors=True)
+    clear_data()
     subprocess.run(["tar", "-xzf", pathlib.Path(__file__).with_name(archive)], check=True)
 
 
@@ -33,10 +32,7 @@ with running_server() as leader:
 # Ann has started a repair on Bo's advice. Cy has objected since, and the mail about that has gone.
 restore("before_handovers.tar.gz")
 with running_server() as leader:
-    ann, cy = Client(), Client()
-    for member, name in [(ann, "ann"), (cy, "cy")]:
-        member.call("account/sign_in", email=f"{name}@example.com", password=LEADER["password"])
-
+    ann, cy = signed_in("ann"), signed_in("cy")
     [repair] = ann.call("aircraft/get", registration="D-1234")["repairs"]
     assert (repair["starter"], repair["repairer"], repair["handovers"]) == ("ann", "ann", [])
     [gus] = [it for it in ann.call("handovers/candidates", id=repair["id"]) if it["name"] == "gus"]
