@@ -68,7 +68,7 @@ Signatures are shown by name, so nobody can take a name that another account has
 - That someone who is joining learns that a name is taken only with the right code.
 - That visitors see nothing, and that no other reply or refusal gives away an email address. No table is private, since every member may read all the rest.
 - The limit of eight photos, and that a photo's hidden notes, such as where it was taken, are removed. Its color profile stays, and may name the camera's make.
-- Old screens, races, lost replies and crashes, in simulation. test/largest.py runs the largest inputs and 1,000 questions through the built server, and test/flood.py checks that the screens still load once 16 strangers have used up their room on long posts. test/crowded_desk.py opens For you once they've used it up on short advice instead, and slow/desk_floods.py does so after floods of repairs, edits, signatures and objections. test/full_screen.py makes a question's calls on a full server that has 20,000 repairs or 9,500 pieces of advice. test/full.py checks that an objection of 440 letters is still saved once they've filled the server's memory, with 0, 1, 30 or 1,000 repairs, and that the mail goes once there's room. test/repairs.py raises alarms on 10,000 repairs with no mail set up, test/handovers.py hands one over 20,000 times, and test/upgrade.py opens data from before there were repairs, from before there were handovers, and from before an edit's trades were needed.
+- Old screens, races, lost replies and crashes, in simulation. test/largest.py runs the largest inputs and 1,000 questions through the built server, and test/screens_after_long_posts.py checks that the screens still load once 16 strangers have used up their room on long posts. test/desk_after_short_advice.py opens For you once they've used it up on short advice instead, and slow/desk_after_other_floods.py does so after floods of repairs, edits, signatures and objections. test/full_server_opens_question.py makes a question's calls on a full server that has 20,000 repairs or 9,500 pieces of advice. test/full_server_takes_objection.py checks that an objection of 440 letters is still saved once they've filled the server's memory, with 0, 1, 30 or 1,000 repairs, and that the mail goes once there's room. test/repairs.py raises alarms on 10,000 repairs with no mail set up, test/handovers.py hands one over 20,000 times, and test/upgrade.py opens data from before there were repairs, from before there were handovers, and from before an edit's trades were needed.
 
 Run the tests with `stet test`, and add `--scripts` for those in test/. The one in slow/ takes a few minutes, and says how to run it.
 

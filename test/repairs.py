@@ -1,5 +1,7 @@
 #!/usr/bin/env python3
-"""Has a stranger start all the repairs that they can, with no mail set up, and then raises alarms."""
+"""Has a stranger start all the repairs that they can, with no mail set up, and then raises alarms.
+
+It needs the build that `--thorough` makes, since a development build prints its mail if none is set up."""
 from client import expect_refusal, joined, running_server, timed
 from club import CONTENT, LARGEST_LETTER, members, signed_advice, started
 from floods import MOST_REPAIRS
