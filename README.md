@@ -10,10 +10,6 @@ Open http://127.0.0.1:8081 and sign in with those, as the first leader. Put in y
 
 NOTES.md has the rules that must always hold, and the others that neither SPEC.md nor this page gives.
 
-An open objection also shows as a warning on its author's other advice on that question, so posting again doesn't shake it off. Words aren't compared, so a copy by another member, or on another question, has no warning.
-
-Signatures are shown by name, so nobody can take a name that another account has, in any case or spacing. Names that merely look alike get through, such as "Jorg" beside "Jörg", or one with a letter from another alphabet or an invisible character.
-
 ## What's proved
 **No request can break these,** even of a kind that's added later. They're also checked on every save (`State.rules` in src/state.stet, and the types in src/records.stet).
 - Nobody signs their own advice, or objects to it. People sign and object only as themselves, and only in a trade that they're qualified for that day. They sign only for a ticked trade, and never have a signature beside their own open objection.
@@ -72,12 +68,25 @@ Signatures are shown by name, so nobody can take a name that another account has
 
 Run the tests with `stet test`, and add `--scripts` for those in test/. The one in slow/ takes a few minutes, and says how to run it.
 
-## What can still keep a screen from loading
+## Limits
+- A warning only goes by the author and the question. Words aren't compared, so a copy of objected advice by another member, or on another question, has no warning.
+- Withdrawn advice takes no objection, so a checker can't add a trade to its repairs' doubt, or have a warning put on a copy of it.
+- Taking back a signature doesn't ask first, though it can put repairs in doubt.
+- A leader is mailed for each repair that falls into doubt, however many there are.
+- Names that merely look alike get through, such as "Jorg" beside "Jörg", or one with a letter from another alphabet or an invisible character. The list of new repairers has nothing else to tell them apart.
+- Anyone can join as "Workshop leader" once the first leader has put in their own name.
+- A checker who has only been invited is named as able to sign, so the leader isn't told that nobody can.
+- A withdrawn invitation loses its name in the register's log, which then says "A former member".
+- The search misses spellings such as "schaeften" for "schäften", and "ka8b" for "Ka 8b".
+- A PNG loses which way is up, though a JPEG doesn't.
+- When a full server refuses an objection, it doesn't say that a shorter reason might fit. It can also refuse a clearance, so that a repair in doubt can't be finished.
+
+### What can still keep a screen from loading
 A question's screen waits only for that question, its advice and the member's name. It doesn't wait for its lists of repairs, and no screen waits for For you's count.
 - **Once the server's memory is full,** it may stop any query that needs more than a megabyte or two. That can be a question with a lot of long advice or objections, as when two strangers each give it 20 pieces of 10,000 four-byte letters. The board, the list of aircraft, an aircraft's page and a History can fail in the same way once they're large. So can For you, its count and a list of repairs, if advice that has repairs also has thousands of entries in its history.
 - **On any server, a query has 256 MB.** A checker's objections have no limit, so about 10,000 of the longest on one question can stop its screen and the board. The list of aircraft and the board also hold a little for every aircraft or question. For you only reaches this if advice that has repairs has been signed and taken back something like a million times.
 - **It also has 10 seconds.** For you, its count and the board read all the advice. For you takes about 0.2 seconds once 16 strangers have used up their room on short advice, so it would fail at roughly 800 of them, or 8 million pieces.
-- A History with many long edits can freeze its reader's tab (REVIEWS.md).
+- **A History with many long edits can freeze its reader's tab.** A hundred edits of 5,000 random lines each froze it for over two minutes.
 
 Until the count and the screen's lists of repairs have first come, Stet holds back a form that has a list of boxes to tick, such as the one for advice, and says that it hasn't finished loading. Objecting isn't held back.
 
