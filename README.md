@@ -1,16 +1,31 @@
 # Second Signature
 
-A question board for a sailplane workshop. Members ask how to handle a repair, with photos, and anyone can answer, ticking the trades involved. That advice stays provisional until other qualified people have signed for every one of those trades and no objection is open. The workshop leader keeps the register of who may check what.
+Second Signature is a question board for a sailplane workshop. Members ask how to handle a repair, with photos, and anyone can answer, ticking the trades involved. That advice stays provisional until other qualified people have signed for every one of those trades and no objection is open. The workshop leader keeps the register of who may check what. An open objection also shows as a warning on its author's other advice on that question, so posting again doesn't shake it off.
 
-A member who follows checked advice records the repair under the aircraft's registration. If that advice is later objected to, edited or withdrawn, or loses a signature that the repair kept, the repair is in doubt until checkers have looked at the aircraft and cleared it. Its repairer and the leaders are told by mail. While it's under way, its repairer or a leader can hand it over to another member.
-
-    ADMIN_EMAIL=you@example.com ADMIN_PASSWORD=… stet run --watch
-
-Open http://127.0.0.1:8081 and sign in with those, as the first leader. Put in your name under People, and record the checkers under Checkers. Other people create their own accounts, or you invite them. Either takes a code that's mailed to them, which `stet run` prints instead. The server also starts with no settings, but then it has no leader, so nothing can be signed.
+A member who follows checked advice records the repair under the aircraft's registration. If that advice is later objected to, edited or withdrawn, or loses a signature that the repair kept, the repair is in doubt until checkers have looked at the aircraft and cleared it. Its repairer and the leaders are told by mail. While it's under way, its repairer or a leader can hand it over to another member. Each member's For you screen lists what's waiting for them.
 
 NOTES.md has the rules that must always hold, and the others that neither SPEC.md nor this page gives.
 
+## Trying it
+Run this in the project's folder. It starts the server, adds a first leader whose name is "Workshop leader", and saves everything in data/.
+
+    ADMIN_EMAIL=admin@example.com ADMIN_PASSWORD=a-password stet run --watch
+
+Nobody signs their own advice, so a first piece of checked advice takes two people.
+
+1. Open http://127.0.0.1:8081, and sign in as `admin@example.com` with the password `a-password`.
+2. Go to **Checkers**, press the cell under Wood in your own row, and press **Save**. You may now check wood.
+3. Open the same address in a private window, and press **Create an account**. Enter `bo@example.com`, `Bo` and `another-password`, and press **Join**.
+4. No mail is set up, so the server prints Bo's code in the terminal, under "Your code to join". Enter it, and press **Join** again.
+5. As Bo, press **Ask a question**. Enter `Cracked rib`, `Ka 8b` and `It split.`, and press **Post question**.
+6. Under Give advice, write `Scarf 1:15.`, tick **Wood**, and press **Post advice**. It's labeled Provisional.
+7. In the leader's window, go to **For you** and open "Cracked rib". Press **Sign for wood**, and then **Sign**. Both windows now show the advice as Checked.
+
+For a real workshop, choose an address and a password of your own, and put in your name under People, where you can also invite others. The server starts with no settings too, but then it has no leader, so nothing can be signed. The last section says how to put it online.
+
 ## What's proved
+Stet's prover has shown that these hold for every input. `stet prove` checks them again.
+
 **No request can break these,** even of a kind that's added later. They're also checked on every save (`State.rules` in src/state.stet, and the types in src/records.stet).
 - Nobody signs their own advice, or objects to it. People sign and object only as themselves, and only in a trade that they're qualified for that day. They sign only for a ticked trade, and never have a signature beside their own open objection.
 - Only its author edits advice, and any edit clears its signatures. Otherwise only its signer can remove a signature.
@@ -46,7 +61,7 @@ NOTES.md has the rules that must always hold, and the others that neither SPEC.m
 ### Where the proofs stop
 - They end at the server's reply, and say nothing of what the page draws or sends. So it's only tested that a signature is for the words that its dialog opened on. src/dialogs.tests tries that, and the other dialogs that decide about someone's words, on slow and lossy networks.
 - They take the word of Stet's store and accounts, on what's saved, in what order, who is calling and who is a leader.
-- They say nothing of memory or disk. A screen that has too much to show may not load (below), and a checker then can't object from it.
+- They say nothing of memory or disk. A screen that has too much to show may not load (see Limits), and a checker then can't object from it.
 - Once the server's memory is full, it can refuse a fair request, even to take back a signature or withdraw one's own advice. It takes an objection only if the reason is short: about 640 bytes for each of the first four on a piece of advice, and about 100 for the tenth. The 29th may not fit at all. That repairs don't lower these is only tested, and the mail about them waits until there's memory for it.
 - Objections have no limit, but each saves its advice again with all the earlier ones, so a thousand long ones to one piece take gigabytes of disk.
 - A person is an account. They can't tell that two accounts are one person, or that a name is true.
@@ -54,19 +69,31 @@ NOTES.md has the rules that must always hold, and the others that neither SPEC.m
 - The rules are about changes. They don't cover rows that a migration converts, or that another build saved.
 
 ## What's only tested
-- All that the page shows, including the labels Checked and Provisional, a warning on a card, on a printout and in the dialogs for signing and for starting a repair, and the alarms in the dialog for clearing.
-- Which buttons each person is offered, the order of provisional advice, the board's counts and the For you list. src/workshop.tests compares those with a plain model, on random steps by four people.
-- The lists of aircraft and of repairs, the alarms and handovers that a repair shows, who is named as able to clear it, and who is mailed. The plain model covers those too. A mail can arrive twice if the server stops just as it's sent.
-- Who is offered as a new repairer, and that a handover sends no mail.
-- A question's list of photos with its marks, and the note that a leader has set an objection aside.
-- The board's search, and how the history and the register are sent for display.
-- That the other fair requests are accepted, such as an edit, a question, a photo or a qualification, and that each refusal gives its reason.
-- That someone who is joining learns that a name is taken only with the right code.
-- That visitors see nothing, and that no other reply or refusal gives away an email address. No table is private, since every member may read all the rest.
-- The limit of eight photos, and that a photo's hidden notes, such as where it was taken, are removed. Its color profile stays, and may name the camera's make.
-- Old screens, races, lost replies and crashes, in simulation. test/largest.py runs the largest inputs and 1,000 questions through the built server, and test/screens_after_long_posts.py checks that the screens still load once 16 strangers have used up their room on long posts. test/desk_after_short_advice.py opens For you once they've used it up on short advice instead, and slow/desk_after_other_floods.py does so after floods of repairs, edits, signatures and objections. test/full_server_opens_question.py makes a question's calls on a full server that has 20,000 repairs or 9,500 pieces of advice. test/full_server_takes_objection.py checks that an objection of 440 letters is still saved once they've filled the server's memory, with 0, 1, 30 or 1,000 repairs, and that the mail goes once there's room. test/repairs.py raises alarms on 10,000 repairs with no mail set up, test/handovers.py hands one over 20,000 times, and test/upgrade.py opens data from before there were repairs, from before there were handovers, and from before an edit's trades were needed.
+- Scenes test all that the page shows. That includes the labels Checked and Provisional, the alarms in the dialog for clearing, and a warning on a card, on a printout and in the dialogs for signing and for starting a repair. One follows the example above.
+- src/workshop.tests compares the server with a plain model, on random steps by four people. It covers which buttons each person is offered, the order of provisional advice, the board's counts and rows, and For you.
+- That model also covers the lists of aircraft and of repairs, the alarms and handovers that a repair shows, who is named as able to clear it, and who is mailed. A mail can arrive twice if the server stops just as it's sent.
+- Tests check who is offered as a new repairer, and that a handover sends no mail.
+- They check the board's search, a question's list of photos with its marks, the note that a leader has set an objection aside, and how the history and the register are sent for display.
+- They check that the other fair requests are accepted, such as an edit, a question, a photo or a qualification, and that each refusal gives its reason.
+- They check that someone who is joining learns that a name is taken only with the right code.
+- They check that visitors see nothing, and that no other reply or refusal gives away an email address. No table is private, since every member may read all the rest.
+- They check the limit of eight photos, and that a photo's hidden notes, such as where it was taken, are removed. Its color profile stays, and may name the camera's make.
+- Old screens, races, lost replies and crashes are tried in simulation.
 
-Run the tests with `stet test`, and add `--scripts` for those in test/. The one in slow/ takes a few minutes, and says how to run it.
+`stet test` runs those. `stet test --thorough --scripts` also runs the scripts in test/, which try the built server at full size. The one in slow/ takes a few minutes, and says how to run it.
+
+| Script | What it checks |
+|-|-|
+| test/largest.py | The largest inputs are accepted, and the board works with 1,000 questions. |
+| test/screens_after_long_posts.py | The screens still load once 16 strangers have used up their room on long posts. |
+| test/desk_after_short_advice.py | For you opens once they've used it up on one-letter advice instead. |
+| slow/desk_after_other_floods.py | For you opens after floods of repairs, edits, signatures and objections. |
+| test/full_server_opens_question.py | A question's calls succeed on a full server that has 20,000 repairs or 9,500 pieces of advice. |
+| test/full_server_takes_objection.py | A full server saves an objection of 440 letters, with 0, 1, 30 or 1,000 repairs, and the mail goes once there's room. |
+| test/repairs.py | Alarms reach 10,000 repairs, with no mail set up. |
+| test/handovers.py | A repair's page still loads once it has been handed over 20,000 times. |
+| test/upgrade.py | Data opens from before there were repairs, before there were handovers, and before an edit's trades were needed. |
+| test/play.sh | The first screen opens in Chromium. |
 
 ## Limits
 - A warning only goes by the author and the question. Words aren't compared, so a copy of objected advice by another member, or on another question, has no warning.
@@ -91,7 +118,7 @@ A question's screen waits only for that question, its advice and the member's na
 Until the count and the screen's lists of repairs have first come, Stet holds back a form that has a list of boxes to tick, such as the one for advice, and says that it hasn't finished loading. Objecting isn't held back.
 
 ## Finding your way
-src/ is the server. Start with records.stet for the data, state.stet and rules/ for how it may change, access.stet for who may do what, standing.stet for what counts as checked, and doubt.stet for a repair's alarms. The page is in site/, and the trades are listed in share/trades.stet. Run `stet accept` after changing a saved type.
+The server is in src/. Start with records.stet for the data, and with state.stet and rules/ for how it may change. Then access.stet says who may do what, standing.stet what counts as checked, doubt.stet when a repair is in doubt, and duties.stet what's waiting on For you. The page is in site/, and the trades are listed in share/trades.stet. The scripts share test/client.py, which calls the server, test/club.py, which sets up the usual members, and test/floods.py. Run `stet accept` after changing a saved type. AGENTS.md says what to keep in mind when you change something.
 
 The page uses Stet's look, data table, diff view, zoomable picture, uploads, dialogs, menus, tabs, toasts and searchable select. It leaves out the combobox's MultiSelect, since an author should see all seven trades when ticking them, and tooltips, since a workshop's phones can't hover. Signing uses a dialog of its own in place of `dialog.confirm`, which couldn't show a warning that comes while it's open. Stet's package for removing a photo's hidden notes isn't in this toolchain, so src/metadata.stet does that.
 
