@@ -24,7 +24,7 @@ Nobody signs their own advice, so a first piece of checked advice takes two peop
 For a real workshop, choose an address and a password of your own, and put in your name under People, where you can also invite others. The server starts with no settings too, but then it has no leader, so nothing can be signed. The last section says how to put it online.
 
 ## What's proved
-Stet's prover has shown that these hold for every input. `stet prove` checks them again.
+Stet's prover has shown that these hold for every input, except where a line says that a part is only tested. `stet prove` checks them again.
 
 **No request can break these,** even of a kind that's added later. They're also checked on every save (`State.rules` in src/state.stet, and the types in src/records.stet).
 - Nobody signs their own advice, or objects to it. People sign and object only as themselves, and only in a trade that they're qualified for that day. They sign only for a ticked trade, and never have a signature beside their own open objection.
