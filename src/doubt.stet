@@ -129,9 +129,11 @@ fn Story.last_alarm_before(self, repair: Repair, limit: Int) -> Int? {
   var last = @last_between(:any_fault, start, end)
   if last is some(fault) and fault == end - 1 { return fault }  // Nothing can be later.
   for kept in repair.signatures {
+    losing = Topic.taking_back(kept.signer_id, kept.trade)
+    if not @has_any(losing) { continue }
+
     // Once they've signed again, what they take back is a newer signature than the one that's kept.
     signed_again = @first_between(:signing(kept.signer_id, kept.trade), start, end) else end
-    losing = Topic.taking_back(kept.signer_id, kept.trade)
     last = @last_between(losing, last else start, signed_again) else continue
   }
 

@@ -83,6 +83,14 @@ pub fn story_of(db: State, advice_id: Str) -> Story {
   Story { marks, numbers }
 }
 
+fn Story.has_any(self, topic: Topic) -> Bool {
+  claim every mark in @marks {
+    if is_about(mark, topic) { result }
+  }
+
+  @numbers.has(topic)
+}
+
 // The number of the first entry on a topic, from `start` on and before `end`.
 fn Story.first_between(self, topic: Topic, start: Int, end: Int) -> Int? {
   claim if result is some(first) {
